@@ -1,0 +1,24 @@
+// Short ways to write an expense in a test. They're all in March 2026.
+import time { Date }
+import ./expense { Expense }
+import ./money { Amount }
+
+pub fn march(day: Int) -> Date { Date.of(2026, 3, day) else panic("March has no such day") }
+
+pub fn meal(
+  claimant: Str,
+  amount: Amount,
+  guests: List<Text> = [],
+  at: Str = "Luca",
+  day: Int = 2,
+) -> Expense {
+  Expense { date: march(day), claimant, category: :meal, merchant: at, amount, guests }
+}
+
+pub fn hotel(claimant: Str, amount: Amount, nights: Int = 1, day: Int = 2) -> Expense {
+  Expense { date: march(day), claimant, category: :hotel, merchant: "Inn", amount, nights }
+}
+
+pub fn purchase(claimant: Str, amount: Amount, at: Str = "Shop", day: Int = 2) -> Expense {
+  Expense { date: march(day), claimant, category: :purchase, merchant: at, amount }
+}

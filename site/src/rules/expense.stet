@@ -1,0 +1,45 @@
+// What a claimant hands in, and the limits that it's held to.
+import time { Date }
+import ./money { Amount, Currency }
+
+pub table Category | label: Str | limit_name: Str {
+  meal             | "Meal"     | "daily meal limit"
+  hotel            | "Hotel"    | "nightly hotel limit"
+  purchase         | "Purchase" | "single purchase limit"
+}
+
+pub type Nights = Int where 1 <= it <= 366
+
+pub data Expense {
+  // For a hotel, this is the first night.
+  date: Date,
+  claimant: Text,
+  category: Category,
+  merchant: Text,
+  amount: Amount,
+  // Who else ate a meal. The list may repeat a name, or have the claimant's own.
+  guests: List<Text> = [],
+  nights: Nights = 1,
+  note: Text = "",
+}
+
+pub fn Expense.day(self) -> Int { @date.day_number() }
+
+pub fn Expense.has_diner(self, person: Text) -> Bool {
+  @category == :meal and (person == @claimant or @guests.has(person))
+}
+
+pub data Policy {
+  meal: Amount = 75_00,
+  hotel: Amount = 200_00,
+  purchase: Amount = 500_00,
+  currency: Currency = :dollar,
+}
+
+pub fn Policy.limit(self, category: Category) -> Amount {
+  match category {
+    :meal => @meal
+    :hotel => @hotel
+    :purchase => @purchase
+  }
+}

@@ -1,0 +1,20 @@
+// Money is counted in whole cents, so nothing is ever rounded.
+
+// What one line may claim, or one limit allow. The ceiling keeps a month's sums from overflowing.
+pub type Amount = Int where 1 <= it <= 1_000_000_000
+
+pub table Currency | code: Str | sign: Str {
+  dollar           | "USD"     | "$"
+  euro             | "EUR"     | "€"
+  pound            | "GBP"     | "£"
+}
+
+// Writes an amount for a person, as in $1,234.50.
+pub fn Currency.show(self, cents: Int) -> Text {
+  minus = if cents < 0 { "−" } else { "" }
+  "{minus}{@sign}{(cents / 100).abs().with_commas()}.{(cents % 100).abs().zero_pad(2)}"
+}
+
+expect Currency.dollar.show(123_450) == "$1,234.50"
+expect Currency.euro.show(5) == "€0.05"
+expect Currency.pound.show(-99) == "−£0.99"
