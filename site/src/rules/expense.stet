@@ -29,6 +29,10 @@ pub fn Expense.has_diner(self, person: Text) -> Bool {
   @category == :meal and (person == @claimant or @guests.has(person))
 }
 
+pub fn Expense.is_shared(self) -> Bool {
+  @category == :meal and @guests.any(guest => guest != @claimant)
+}
+
 pub data Policy {
   meal: Amount = 75_00,
   hotel: Amount = 200_00,
