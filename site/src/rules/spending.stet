@@ -1,0 +1,41 @@
+// How much of each allowance has been used, and so how much of another expense would fit.
+import ./expense { Policy }
+import ./shares { Allowance, Shares }
+
+pub type Spending { pub readonly policy: Policy, totals: Shares }
+
+pub fn Spending.new(policy: Policy) -> Spending { Spending { policy, totals: Shares() } }
+
+pub fn Spending.used(self, allowance: Allowance) -> Int { @totals.get(allowance) else 0 }
+
+pub fn Spending.limit(self, allowance: Allowance) -> Int { @policy.limit(allowance.category) }
+
+pub fn Spending.remaining(self, allowance: Allowance) -> Int {
+  if @used(allowance) < @limit(allowance) { @limit(allowance) - @used(allowance) } else { 0 }
+}
+
+pub fn Spending.add(edit self, shares: Shares) {
+  claim @policy == old @policy
+  claim every one: Allowance { @used(one) == old @used(one) + (shares.get(one) else 0) }
+
+  for allowance, cents in shares {
+    invariant every one: Allowance {
+      @used(one) == old @used(one) + (if _rest.has(one) { 0 } else { shares.get(one) else 0 })
+    }
+
+    @totals[allowance] = @used(allowance) + cents
+  }
+}
+
+// The part of each share that fits. One diner's unused allowance never covers for another.
+pub fn Spending.fitting(self, shares: Shares) -> Shares {
+  claim every allowance: Allowance { result.has(allowance) == shares.has(allowance) }
+  claim every allowance, cents in shares {
+    result.get(allowance) == min(cents, @remaining(allowance))
+  }
+
+  var fits = Shares()
+  for allowance, cents in shares { fits[allowance] = min(cents, @remaining(allowance)) }
+
+  fits
+}
