@@ -1,5 +1,6 @@
-// Short ways to write an expense in a test. They're all in March 2026.
+// Short ways to write an expense or a decision in a test. They're all in March 2026.
 import time { Date }
+import ./decision { Decision, written }
 import ./expense { Expense }
 import ./money { Amount }
 
@@ -21,4 +22,14 @@ pub fn hotel(claimant: Str, amount: Amount, nights: Int = 1, day: Int = 2) -> Ex
 
 pub fn purchase(claimant: Str, amount: Amount, at: Str = "Shop", day: Int = 2) -> Expense {
   Expense { date: march(day), claimant, category: :purchase, merchant: at, amount }
+}
+
+pub fn approve(id: Size, because: Str = "") -> Decision {
+  Decision { id, verdict: :approve, reason: written(because) }
+}
+
+pub fn trim(id: Size, to: Int) -> Decision { Decision { id, verdict: :trim(to) } }
+
+pub fn reject(id: Size, because: Str = "No receipt") -> Decision {
+  Decision { id, verdict: :reject, reason: written(because) }
 }

@@ -1,0 +1,31 @@
+// What a manager says about one claim. The ledger decides whether it can stand.
+import unicode
+import ./expense { Expense }
+
+pub type Words = Text where not unicode.trim(it).is_empty(), "can't be blank"
+
+// Returns none if nothing but space was typed.
+pub fn written(text: Str) -> Words? { Words.of(unicode.trim(text)) }
+
+// A trim names the amount that the manager saw, so that it can't quietly turn into another.
+pub type Verdict = approve | trim(to: Int) | reject
+
+pub data Decision {
+  // A claim's id is its position among the month's expenses.
+  id: Size,
+  verdict: Verdict,
+  reason: Words? = none,
+  // The manager has found that this isn't the bill that it resembles.
+  is_separate_bill: Bool = false,
+}
+
+pub fn Decision.repays(self, expense: Expense) -> Int {
+  match @verdict {
+    :approve => expense.amount
+    :trim(to) => to
+    :reject => 0
+  }
+}
+
+expect written(" \u{a0}\n") is none
+expect written(" Client visit ") == "Client visit"

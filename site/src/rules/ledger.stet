@@ -1,0 +1,130 @@
+// The decisions that stand, in the order that they were made. The spec's rules are claims on the
+// ledger's type, and `decide` is the only way to add to it.
+import ./decision { Decision }
+import ./expense { Expense, Policy }
+import ./same_bill { may_be_same_bill }
+import ./shares { Allowance, Shares, draws_on, shares_of }
+import ./spending { Spending }
+
+pub table Refusal | message: Str {
+  unknown_claim   | "That claim is no longer in the month."
+  already_decided | "That claim has already been decided."
+  over_limit      | "This goes over a limit. Write a reason to approve it in full."
+  unexplained     | "Write a reason to reject it. It goes on the repayment list."
+  wrong_trim      | "The allowance has changed, so look at the figures again."
+  paid_twice      | "This bill seems to be approved already. To pay it too, tick that it's a separate bill and write why."
+}
+
+pub type Entry {
+  pub readonly expense: Expense,
+  pub readonly decision: Decision,
+  pub readonly paid: Shares,
+  // The part of each share that its allowance had room for, when this was decided.
+  pub readonly fitted: Shares,
+}
+  // What's repaid is charged to the expense's own diners or nights, once each, and to the cent.
+  claim every allowance: Allowance { @paid.has(allowance) == draws_on(@expense, allowance) }
+  claim every _, cents in @paid { cents >= 0 }
+  claim @paid.values().sum() == @decision.repays(@expense)
+  claim if @decision.verdict == :approve { @paid == shares_of(@expense) }
+  // Nobody is repaid more than they claimed, or turned down without being told why.
+  claim 0 <= @decision.repays(@expense) <= @expense.amount
+  claim if @decision.verdict == :reject { @decision.reason is not none }
+
+pub fn Entry.repays(self) -> Int { @decision.repays(@expense) }
+
+pub fn Entry.charge(self, allowance: Allowance) -> Int { @paid.get(allowance) else 0 }
+
+fn Entry.is_excused(self) -> Bool {
+  @decision.verdict == :approve and @decision.reason is not none
+}
+
+fn Entry.pays_for(self, other: Expense) -> Bool {
+  @repays() > 0 and may_be_same_bill(@expense, other)
+}
+
+spec fn charged(entries: [Entry], allowance: Allowance) -> Int {
+  entries.sum(entry => entry.charge(allowance))
+}
+
+pub type Ledger {
+  pub readonly expenses: List<Expense>,
+  pub readonly entries: List<Entry> = [],
+  pub readonly spending: Spending,
+}
+  claim every entry in @entries { @expenses.get(entry.decision.id) == entry.expense }
+  claim every later, entry in @entries {
+    every earlier in 0..later { @entries[earlier].decision.id != entry.decision.id }
+  }
+  claim every allowance: Allowance { @spending.used(allowance) == charged(@entries, allowance) }
+  // A payment that leaves an allowance over its limit has a written reason.
+  claim every at, entry in @entries {
+    every allowance: Allowance {
+      entry.is_excused()
+        or entry.charge(allowance) == 0
+        or charged(@entries[..at], allowance) + entry.charge(allowance)
+          <= @spending.limit(allowance)
+    }
+  }
+  // However small the steps, what's paid without a reason never adds up to more than the limit.
+  claim every allowance: Allowance {
+    @entries.sum(entry => if entry.is_excused() { 0 } else { entry.charge(allowance) })
+      <= min(@spending.limit(allowance), charged(@entries, allowance))
+  }
+  // A bill isn't paid a second time, unless the manager has written why it's another bill.
+  claim every later, entry in @entries {
+    every earlier in 0..later {
+      if entry.repays() > 0 and @entries[earlier].pays_for(entry.expense) {
+        entry.decision.is_separate_bill and entry.decision.reason is not none
+      }
+    }
+  }
+
+pub fn Ledger.new(policy: Policy, take expenses: List<Expense>) -> Ledger {
+  Ledger { expenses, spending: Spending(policy) }
+}
+
+pub fn Ledger.has_paid_for(self, expense: Expense) -> Bool {
+  @entries.any(entry => entry.pays_for(expense))
+}
+
+pub fn Ledger.decide(edit self, decision: Decision) {
+  claim @expenses == old @expenses and @spending.policy == old @spending.policy
+  claim if fails { identical(self, old self) }
+  claim if succeeds {
+    @entries.last()?.decision == decision and @entries[..@entries.size - 1] == old @entries
+  }
+
+  expense = @expenses.get(decision.id) else fail Refusal.unknown_claim
+  if @entries.any(entry => entry.decision.id == decision.id) { fail Refusal.already_decided }
+  is_explained = decision.is_separate_bill and decision.reason is not none
+  if decision.repays(expense) > 0 and @has_paid_for(expense) and not is_explained {
+    fail Refusal.paid_twice
+  }
+
+  entry = entry_for(expense, decision, @spending)
+  @spending.add(entry.paid)
+  @entries.push(entry)
+}
+
+fn entry_for(expense: Expense, decision: Decision, spending: Spending) -> Entry {
+  claim if succeeds { result.expense == expense and result.decision == decision }
+  claim if succeeds and not result.is_excused() {
+    every allowance: Allowance {
+      0 <= result.charge(allowance) <= spending.remaining(allowance)
+    }
+  }
+
+  shares = shares_of(expense)
+  fitted = spending.fitting(shares)
+  paid = match decision.verdict {
+    :approve if fitted != shares and decision.reason is none => fail Refusal.over_limit
+    :approve => shares
+    :trim(to) if to >= expense.amount or to != fitted.values().sum() => fail Refusal.wrong_trim
+    :trim(_) => fitted
+    :reject if decision.reason is none => fail Refusal.unexplained
+    :reject => Map.of(shares.keys(), allowance => (allowance, 0))
+  }
+
+  Entry { expense, decision, paid, fitted }
+}
