@@ -3,6 +3,7 @@ import ./expense { Policy }
 import ./shares { Allowance, Shares }
 
 pub type Spending { pub readonly policy: Policy, totals: Shares }
+  claim every _, cents in @totals { cents >= 0 }
 
 pub fn Spending.new(policy: Policy) -> Spending { Spending { policy, totals: Shares() } }
 
@@ -15,6 +16,7 @@ pub fn Spending.remaining(self, allowance: Allowance) -> Int {
 }
 
 pub fn Spending.add(edit self, shares: Shares) {
+  require every _, cents in shares { cents >= 0 }
   claim @policy == old @policy
   claim every one: Allowance { @used(one) == old @used(one) + (shares.get(one) else 0) }
 

@@ -1,0 +1,66 @@
+// Everything that's saved. A month only lists its decisions, and they count once the ledger has
+// accepted them, so not even a month that was edited by hand can break the rules.
+import json { Json }
+import ./decision { Decision, Words }
+import ./expense { Expense, Policy }
+import ./ledger { Ledger }
+
+pub data Question { id: Size, text: Words, answer: Words? = none }
+
+pub data Month {
+  policy: Policy = Policy {},
+  expenses: List<Expense> = [],
+  decisions: List<Decision> = [],
+  questions: List<Question> = [],
+}
+
+pub Month is Json
+
+// Replays the decisions, and leaves out any that no longer stands.
+pub fn Month.ledger(self) -> Ledger {
+  claim result.expenses == @expenses and result.spending.policy == @policy
+
+  var replayed = Ledger(@policy, @expenses)
+  for decision in @decisions {
+    _ = replayed.decide(decision) catch _ {}
+  }
+
+  replayed
+}
+
+// Makes all of the decisions, or else none.
+pub fn Month.decide(edit self, decisions: [Decision]) {
+  claim if fails { identical(self, old self) }
+
+  var checked = @ledger()
+  for decision in decisions { checked.decide(decision) }
+  @decisions = checked.entries.map(entry => entry.decision)
+}
+
+// This also reopens a later trim that now has more room, so that nobody is left short.
+pub fn Month.reopen(edit self, id: Size) {
+  @decisions.retain(decision => decision.id != id)
+  @drop_fallen_decisions()
+}
+
+pub fn Month.set_policy(edit self, policy: Policy) {
+  @policy = policy
+  @drop_fallen_decisions()
+}
+
+// If they were kept, a later change of limits could bring them back unasked.
+fn Month.drop_fallen_decisions(edit self) {
+  @decisions = @ledger().entries.map(entry => entry.decision)
+}
+
+pub fn Month.count_reopened_by(self, policy: Policy) -> Int {
+  @ledger().entries.size - Month { ..self, policy }.ledger().entries.size
+}
+
+pub fn Month.ask(edit self, id: Size, text: Words) { @questions.push(Question { id, text }) }
+
+// Answers the oldest open question about a claim.
+pub fn Month.answer(edit self, id: Size, text: Words) {
+  at = @questions.find_where(question => question.id == id and question.answer is none) else return
+  @questions[at].answer = text
+}
