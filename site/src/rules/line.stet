@@ -1,0 +1,83 @@
+// One claim as it stands, and the totals of any number of them.
+import ./expense { Expense }
+import ./ledger { Entry, Ledger }
+import ./month { Question }
+import ./shares { Allowance, Shares, shares_of }
+
+pub table Status | label: Str  | tone: Literal {
+  waiting        | "To review" | "neutral"
+  asked          | "Asked"     | "hue-1"
+  approved       | "Approved"  | "success"
+  trimmed        | "Trimmed"   | "warning"
+  rejected       | "Rejected"  | "danger"
+}
+
+pub type Line {
+  pub readonly id: Size,
+  pub readonly expense: Expense,
+  pub readonly shares: Shares,
+  // This is none while the claim is pending.
+  pub readonly entry: Entry?,
+  pub readonly questions: List<Question>,
+}
+  claim if @entry is some(entry) { entry.expense == @expense }
+
+pub fn Line.new(id: Size, ledger: Ledger, questions: [Question]) -> Line {
+  expense = ledger.expenses[id]
+  Line {
+    id,
+    expense,
+    shares: shares_of(expense),
+    entry: ledger.entries.first_where(entry => entry.decision.id == id),
+    questions: questions.filter(question => question.id == id),
+  }
+}
+
+pub fn Line.number(self) -> Text { "#{@id + 1}" }
+
+pub fn Line.is_pending(self) -> Bool { @entry is none }
+
+pub fn Line.open_question(self) -> Text? {
+  @questions.first_where(question => question.answer is none)?.text
+}
+
+pub fn Line.status(self) -> Status {
+  entry = @entry else return if @open_question() is none { :waiting } else { :asked }
+  match entry.decision.verdict {
+    :approve => :approved
+    :trim(_) => :trimmed
+    :reject => :rejected
+  }
+}
+
+pub fn Line.approved(self) -> Int { @entry?.repays() else 0 }
+
+pub fn Line.refused(self) -> Int {
+  if @is_pending() { 0 } else { @expense.amount - @approved() }
+}
+
+pub fn Line.pending(self) -> Int {
+  if @is_pending() { @expense.amount } else { 0 }
+}
+
+pub fn Line.share(self, allowance: Allowance) -> Int { @shares.get(allowance) else 0 }
+
+pub type Totals {
+  pub readonly claimed: Int,
+  pub readonly approved: Int,
+  pub readonly refused: Int,
+  pub readonly pending: Int,
+}
+  claim @approved + @refused + @pending == @claimed
+  claim @approved >= 0 and @refused >= 0 and @pending >= 0
+
+pub fn totals_of(lines: [Line]) -> Totals {
+  claim result.claimed == lines.sum(line => line.expense.amount)
+
+  Totals {
+    claimed: lines.sum(line => Int(line.expense.amount)),
+    approved: lines.sum(line => line.approved()),
+    refused: lines.sum(line => line.refused()),
+    pending: lines.sum(line => line.pending()),
+  }
+}
