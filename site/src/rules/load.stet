@@ -1,0 +1,48 @@
+// What's approved against an allowance, and what more is being asked of it.
+import ./line { Line }
+import ./review { Review }
+import ./same_bill { may_be_same_bill }
+import ./shares { Allowance }
+
+pub data Part { key id: Size, cents: Int, is_pending: Bool }
+
+pub data Load { allowance: Allowance, limit: Int, parts: List<Part> }
+
+pub fn Load.total(self) -> Int { @parts.sum(part => part.cents) }
+
+pub fn Load.approved(self) -> Int {
+  @parts.sum(part => if part.is_pending { 0 } else { part.cents })
+}
+
+pub fn Load.pending(self) -> Int { @total() - @approved() }
+
+// This is negative once something has been approved over the limit.
+pub fn Load.left(self) -> Int { @limit - @approved() }
+
+// A bill that was handed in twice counts once. That's the copy that was paid if there is one, or
+// else the largest. The claim that's `in_view` always counts, to show what paying it would do.
+pub fn load_on(review: Review, allowance: Allowance, in_view: Size? = none) -> Load {
+  var candidates = review
+    .ids_on(allowance.day, line => line.shares.has(allowance))
+    .map(id => part_of(review.lines[id], allowance))
+    .filter(part => part.cents > 0)
+  candidates.sort_by(part => (part.is_pending, part.id != in_view, -part.cents))
+
+  var parts = List<Part>()
+  for part in candidates {
+    expense = review.lines[part.id].expense
+    is_copy = parts.any(other => may_be_same_bill(review.lines[other.id].expense, expense))
+    if not part.is_pending or part.id == in_view or not is_copy { parts.push(part) }
+  }
+
+  Load { allowance, limit: review.ledger.spending.limit(allowance), parts }
+}
+
+pub fn loads_for(review: Review, line: Line) -> List<Load> {
+  line.shares.map((allowance, _) => load_on(review, allowance, in_view: line.id))
+}
+
+fn part_of(line: Line, allowance: Allowance) -> Part {
+  cents = line.entry?.charge(allowance) else line.share(allowance)
+  Part { id: line.id, cents, is_pending: line.is_pending() }
+}
