@@ -25,6 +25,10 @@ pub data Expense {
 
 pub fn Expense.day(self) -> Int { @date.day_number() }
 
+pub fn Expense.last_day(self) -> Int {
+  if @category == :hotel { @day() + @nights - 1 } else { @day() }
+}
+
 pub fn Expense.has_diner(self, person: Text) -> Bool {
   @category == :meal and (person == @claimant or @guests.has(person))
 }

@@ -60,6 +60,9 @@ pub fn Line.pending(self) -> Int {
   if @is_pending() { @expense.amount } else { 0 }
 }
 
+// What has been approved, or still could be.
+pub fn Line.standing(self) -> Int { @approved() + @pending() }
+
 pub fn Line.share(self, allowance: Allowance) -> Int { @shares.get(allowance) else 0 }
 
 pub type Totals {

@@ -1,4 +1,5 @@
 // A month laid out for looking things up: each claim with its outcome and its neighbors.
+import ./expense { Policy }
 import ./ledger { Ledger }
 import ./line { Line, Totals, totals_of }
 import ./month { Month }
@@ -41,3 +42,7 @@ pub fn Review.ids_on(self, day: Int, wanted: fn(Line) -> Bool) -> List<Size> {
   ids = @ids_by_day.get(day) else return []
   ids.filter(id => wanted(@lines[id]))
 }
+
+pub fn Review.policy(self) -> Policy { @ledger.spending.policy }
+
+pub fn Review.money(self, cents: Int) -> Text { @policy().currency.show(cents) }

@@ -1,0 +1,62 @@
+import ./decision { Decision }
+import ./examples { approve, hotel, meal, purchase, reject }
+import ./month { Month }
+
+// The doubts about the first expense, each with the ids of its related claims.
+fn found(expenses: List<Expense>, decisions: List<Decision> = []) -> List<Text> {
+  review = Review(Month { expenses, decisions })
+  doubts_about(review, review.lines[0]).map(doubt => {
+    "{doubt.kind.name}{doubt.related.map(id => " {id}").join("")}"
+  })
+}
+
+test "a limit may be reached, but not passed" {
+  expect found([each(meal("Ana", 75_00), hotel("Ana", 400_00, nights: 2), purchase("Ana", 500_00))])
+    == []
+  expect found([each(meal("Ana", 75_01), hotel("Ana", 400_01, nights: 2), purchase("Ana", 500_01))])
+    == ["over_limit"]
+}
+
+test "small meals add up, including one that a colleague paid for" {
+  day: List<Expense> = [
+    meal("Ana", 20_00, at: "Cafe"),
+    meal("Ana", 25_01, at: "Deli"),
+    meal("Ben", 60_00, guests: ["Ana"]),
+  ]
+  expect found(day) == ["adds_up 2 1"]
+  expect found(day, decisions: [approve(1)]) == ["adds_up 1 2"]
+  expect found(day, decisions: [reject(1)]) == []
+}
+
+test "a dinner's copy is one doubt, until it's rejected" {
+  dinners: List<Expense> = [
+    meal("Ana", 120_00, guests: ["Ben"]),
+    meal("Ben", 120_00, guests: ["Ana"]),
+  ]
+  expect found(dinners) == ["claimed_twice 1"]
+  expect found(dinners, decisions: [approve(1)]) == ["claimed_twice 1"]
+  expect found(dinners, decisions: [reject(1)]) == []
+}
+
+test "a colleague's other meal is shown if it has two of the same people" {
+  lunch = meal("Ana", 30_00, guests: ["Cy", "Dee"], at: "Deli")
+  expect found([lunch, meal("Ben", 60_00, guests: ["Cy", "Dee"])]) == ["same_guests 1"]
+  expect found([lunch, meal("Ben", 60_00, guests: ["Cy"])]) == []
+}
+
+test "a purchase may be split over two days either way, or between colleagues on one day" {
+  first = purchase("Ana", 300_00, day: 10)
+  expect found([first, purchase("Ana", 200_01, day: each(8, 10, 12))]) == ["split_purchase 1"]
+  expect found([first, purchase("Ben", 200_01, day: 10)]) == ["split_purchase 1"]
+  expect found([first, purchase("Ana", 200_00, day: 10)]) == []
+  expect found([first, purchase("Ana", 250_00, day: each(7, 13))]) == []
+  expect found([first, purchase("Ben", 250_00, day: 11)]) == []
+  expect found([first, purchase("Ana", 250_00, at: "Other", day: 10)]) == []
+}
+
+test "stays overlap by their nights, and not by the day of leaving" {
+  expect found([hotel("Ana", 100_00, nights: 2), hotel("Ana", 60_00, day: 3)]) == ["same_night 1"]
+  expect found([hotel("Ana", 60_00, day: 3), hotel("Ana", 100_00, nights: 2)]) == ["same_night 1"]
+  expect found([hotel("Ana", 100_00, nights: 2), hotel("Ana", 60_00, day: 4), hotel("Ben", 60_00)])
+    == []
+}
