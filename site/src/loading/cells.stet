@@ -1,0 +1,69 @@
+// Reads single cells as people and their spreadsheets write them, and refuses what's ambiguous.
+import text_search
+import time { Date }
+import unicode
+import ../rules/expense { Category }
+import ../rules/money { Amount, Currency }
+
+pub table DateOrder | label: Str {
+  month_first       | "Month first, as in 12/31/2026"
+  day_first         | "Day first, as in 31/12/2026"
+}
+
+const meal_words: List<Text> = [
+  "meal", "breakfast", "lunch", "dinner", "dining", "coffee", "drink", "snack", "food",
+  "restaurant",
+]
+
+const hotel_words: List<Text> = ["hotel", "lodging", "accommodation"]
+
+// Reads 1,234.50 and 1.234,50 alike. The sign of any other currency is refused.
+pub fn read_amount(cell: Str, currency: Currency) -> Amount? {
+  number = unicode.words(cell.replace(currency.sign, "").replace(currency.code, "")).join(" ")
+  Amount.of(cents_in(number, '.', ",") else try cents_in(number, ',', "."))
+}
+
+fn cents_in(number: Str, decimal_mark: u8, group_mark: Str) -> Int? {
+  (whole, fraction) = number.cut(decimal_mark)
+
+  // 1.234 might be a price with three decimals, so a point only groups before a decimal comma.
+  if fraction is none and group_mark == "." { return none }
+  places = fraction else "00"
+  groups = whole.replace(group_mark, " ").split(' ').list().map(group => Text(group))
+  if places.size is not 1..=2 or groups[1..].any(group => group.size != 3) { return none }
+
+  "{groups.join("")}{places.pad_end(2, fill: '0')}".parse_digits(10)
+}
+
+pub fn read_date(cell: Str, order: DateOrder) -> Date? {
+  if Date.parse(cell) is some(date) { return date }
+  slashed = cell.replace(".", "/")
+  [first, second, year] = slashed.split('/').list() else return none
+  (month, day) = if order == :month_first { (first, second) } else { (second, first) }
+  full_year = match year.size {
+    2 => "20{year}"
+    4 => "{year}"
+    else => return none
+  }
+
+  Date.of(try full_year.parse_digits(10), try month.parse_digits(10), try day.parse_digits(10))
+}
+
+// Whatever isn't a meal or a hotel, such as a taxi, is held to the limit for single purchases.
+pub fn read_category(cell: Str) -> Category {
+  if meal_words.any(word => text_search.contains(cell, word)) { return :meal }
+  if hotel_words.any(word => text_search.contains(cell, word)) { :hotel } else { :purchase }
+}
+
+// A comma separates names, unless they're written `like` one that has a comma, such as "Ruiz, Ana".
+pub fn read_names(cell: Str, like: Str = "") -> List<Text> {
+  unicode
+    .split_where(
+      cell.replace(" and ", ";"),
+      c => c is ';' | '|' | '&' | '\n' or (c == ',' and not like.has(',')),
+    )
+    .map(name => tidy(name))
+    .filter(name => not name.is_empty())
+}
+
+pub fn tidy(cell: Str) -> Text { unicode.words(cell).join(" ") }

@@ -1,0 +1,31 @@
+test "amounts are read to the cent" {
+  expect read_amount(each("1234.5", "$1,234.50", "1.234,50", "1 234,5", "1234.50 USD"), :dollar)
+    == 1234_50
+  expect read_amount("1,234", :dollar) == 1234_00
+  expect read_amount("0,07 €", :euro) == 7
+}
+
+test "an amount that's doubtful is refused" {
+  expect read_amount(
+    each("", "0", "-5.00", "(5.00)", "1.234", "12.3456", "1,23.00", "5.", "12 50"),
+    :dollar,
+  ) is none
+  expect read_amount(each("€5", "C$5", "ten", "10000000.01", "99999999999999999999999"), :dollar)
+    is none
+}
+
+test "any amount that the page shows reads back" (cents: Amount, currency: Currency) {
+  expect read_amount(currency.show(cents), currency) == cents
+}
+
+test "dates follow the chosen order, unless they begin with the year" {
+  expect read_date(each("2026-03-04", "3/4/2026", "03/04/26"), :month_first) == Date.of(2026, 3, 4)
+  expect read_date(each("2026-03-04", "4/3/2026", "04.03.26"), :day_first) == Date.of(2026, 3, 4)
+  expect read_date(each("13/1/2026", "2026-02-30", "3/4", "soon", ""), :month_first) is none
+}
+
+expect ["Team lunch", "LODGING", "Hotel breakfast", "Taxi"].map(cell => read_category(cell).name)
+  == ["meal", "hotel", "meal", "purchase"]
+
+expect read_names(" Ana  Ruiz; Ben,Cy and Sandy;") == ["Ana Ruiz", "Ben", "Cy", "Sandy"]
+expect read_names("Ruiz, Ana; Li, Cy", like: "Okafor, Ben") == ["Ruiz, Ana", "Li, Cy"]

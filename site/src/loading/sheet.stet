@@ -1,0 +1,128 @@
+// Reads a CSV file, or rows pasted from a spreadsheet. Each row becomes an expense or a problem.
+import csv
+import ../rules/expense { Expense, Nights }
+import ../rules/money { Currency }
+import ./cells { DateOrder }
+
+table Column | is_required: Bool | headings: Str {
+  date       | true              | "date,day,expense date,transaction date"
+  claimant   | true              | "claimant,employee,name,person,submitted by"
+  category   | true              | "category,type,kind,expense type"
+  merchant   | true              | "merchant,vendor,supplier,payee,place"
+  amount     | true              | "amount,total,cost"
+  guests     | false             | "guests,attendees,diners"
+  nights     | false             | "nights"
+  note       | false             | "note,notes,description,purpose,memo"
+  currency   | false             | "currency"
+}
+
+pub data Sheet { expenses: List<Expense> = [], problems: List<Text> = [] }
+
+type Problem { message: Text }
+
+type Row { cells: Map<Column, Text> }
+
+pub fn read_sheet(text: Str, currency: Currency, order: DateOrder) -> Sheet {
+  read_rows(text, currency, order) catch error {
+    message = match error {
+      Problem(problem) => problem.message
+      csv.ParseError(broken) => "This isn’t valid CSV: {broken}."
+    }
+
+    Sheet { problems: [message] }
+  }
+}
+
+fn read_rows(text: Str, currency: Currency, order: DateOrder) -> Sheet {
+  // Only the heading is used, since a list of guests may have separators of its own.
+  separator = csv.guess_separator(text.trim().cut('\n').0)
+  repaired = csv.repair(text, separator, csv.Leniency { quotes: :allow_bare })
+  var reader = csv.reader(repaired, separator), sheet = Sheet {}
+  if not reader.next() { return sheet }
+  width = reader.row.size
+  positions = find_columns(reader.row)
+
+  while reader.next() {
+    if reader.row.all(cell => cell.is_blank()) { continue }
+    _ = sheet.expenses.push(
+      Row(reader.row, positions, width).expense(currency, order)
+    ) catch problem {
+      sheet.problems.push("Line {reader.line}: {problem.message}")
+    }
+  }
+
+  sheet
+}
+
+fn find_columns(heading: [Text]) -> Map<Column, Int> {
+  names = heading.map(cell => cells.tidy(cell).lower_ascii())
+  var positions = Map<Column, Int>(), missing = List<Text>()
+  for column in Column.all {
+    match column.headings.split(',').list().filter_map(name => names.find(name)).first() {
+      some(position) => positions[column] = position
+      none => if column.is_required { missing.push(column.name) }
+    }
+  }
+
+  if not missing.is_empty() {
+    fail Problem {
+      message: "The first line has to name the columns. It’s missing: {missing.join(", ")}.",
+    }
+  }
+
+  positions
+}
+
+fn Row.new(texts: [Text], positions: Map<Column, Int>, width: Size) -> Row {
+  // Otherwise an unquoted 1,200.00 would be read as 1.
+  if texts.size > width {
+    fail Problem {
+      message: "it has more cells than there are columns. Put quotes round any that has a comma.",
+    }
+  }
+
+  Row { cells: Map.of_pairs(positions.map((column, at) => (column, Text(texts.get(at) else "")))) }
+}
+
+fn Row.text(self, column: Column) -> Text {
+  text = cells.tidy(@cells.get(column) else "")
+  if text.is_empty() and column.is_required {
+    fail Problem { message: "the {column.name} is missing." }
+  }
+
+  text
+}
+
+fn Row.is_not(self, column: Column, wanted: Str) -> Problem {
+  Problem { message: "“{@text(column)}” isn’t {wanted}." }
+}
+
+fn Row.expense(self, currency: Currency, order: DateOrder) -> Expense {
+  code = @text(:currency).upper_ascii()
+  if code != "" and code != currency.code and code != currency.sign {
+    fail @is_not(:currency, "this month’s currency, {currency.code}")
+  }
+
+  category = cells.read_category(@text(:category))
+  Expense {
+    date: cells.read_date(@text(:date), order) else fail @is_not(:date, "a date"),
+    claimant: @text(:claimant),
+    category,
+    merchant: @text(:merchant),
+    amount: cells.read_amount(@text(:amount), currency)
+      else fail @is_not(:amount, "an amount above zero in {currency.code}"),
+    guests: if category == :meal {
+      cells.read_names(@cells.get(:guests) else "", like: @text(:claimant))
+    } else {
+      []
+    },
+    nights: if category == :hotel { @nights() } else { 1 },
+    note: @text(:note),
+  }
+}
+
+fn Row.nights(self) -> Nights {
+  if @text(:nights).is_empty() { return 1 }
+  count = @text(:nights).to_int() else fail @is_not(:nights, "a number of nights")
+  Nights.of(count) else fail @is_not(:nights, "from 1 to 366 nights")
+}

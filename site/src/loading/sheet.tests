@@ -1,0 +1,48 @@
+import ../rules/examples { hotel, meal, purchase }
+
+fn sheet_of(text: Str) -> Sheet { read_sheet(text, :dollar, :month_first) }
+
+test "columns are found by their usual names, in any order" {
+  sheet = sheet_of(
+    "\u{feff}Total,Employee,Vendor,Type,Date,Attendees,Nights\r\n\"1,200.00\",Ana,Inn,Lodging,3/2/2026,Ben,3\r\n,,,,\r\n45, Ben ,Luca,Dinner,2026-03-02,Ana; Cy\r\n"
+  )
+  expect sheet == Sheet {
+    expenses: [hotel("Ana", 1200_00, nights: 3), meal("Ben", 45_00, guests: ["Ana", "Cy"])],
+  }
+}
+
+test "rows may be separated by tabs or semicolons" {
+  text = "date,claimant,category,merchant,amount\n2026-03-02,Ana,Taxi,Shop,9.50"
+  expect sheet_of(text.replace(",", each("\t", ";"))).expenses == [purchase("Ana", 9_50)]
+}
+
+test "each bad row is reported by its line, and the rest are kept" {
+  sheet = sheet_of("""
+    date,claimant,category,merchant,nights,currency,amount
+    2026-03-32,Ana,meal,Luca,,,5
+    2026-03-02,,meal,Luca,,,5
+    2026-03-02,Ana,meal,Luca,,usd,5
+    2026-03-02,Ana,meal,Luca,,EUR,5
+    2026-03-02,Ana,meal,Luca,,,-5
+    2026-03-02,Ana,hotel,Inn,0,,5
+    2026-03-02,Ana,hotel,Inn,1,,1,200.00
+    """)
+  expect sheet.expenses == [meal("Ana", 5_00)]
+  expect sheet.problems == [
+    "Line 2: “2026-03-32” isn’t a date.",
+    "Line 3: the claimant is missing.",
+    "Line 5: “EUR” isn’t this month’s currency, USD.",
+    "Line 6: “-5” isn’t an amount above zero in USD.",
+    "Line 7: “0” isn’t from 1 to 366 nights.",
+    "Line 8: it has more cells than there are columns. Put quotes round any that has a comma.",
+  ]
+}
+
+expect sheet_of("") == Sheet {}
+
+expect sheet_of("date,name,amount").problems
+  == ["The first line has to name the columns. It’s missing: category, merchant."]
+
+test "no text makes it panic" (rest: Text) {
+  _ = sheet_of("date,claimant,category,merchant,amount\n{rest}")
+}
