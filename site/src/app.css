@@ -1,0 +1,5 @@
+.page { max-width: 90rem; margin-inline: auto; padding: 0 clamp(0.75rem, 2vw, 1.75rem) 2rem; }
+
+header { display: flex; flex-wrap: wrap; align-items: center; gap: 0.25rem 2rem; padding-block: 0.75rem; }
+h1 { display: flex; align-items: center; gap: 0.4rem; font-size: 1.35rem; color: var(--primary-text); }
+main { display: grid; grid-template-columns: minmax(0, 1fr); gap: 1.25rem; }

@@ -1,0 +1,15 @@
+// Steps and readings that the page tests share.
+import test_tabs { BrowserTab, css, open_tab }
+
+pub fn open_sample() -> BrowserTab {
+  tab = open_tab("/")
+  tab.click("Try a sample month")
+  tab
+}
+
+pub fn open_claim(tab: BrowserTab, number: Int) { tab.click(css("#stub-{number}")) }
+
+// Claimed, approved, refused and pending.
+pub fn totals(tab: BrowserTab) -> List<Text> { tab.texts(css(".tally dd")) }
+
+pub fn heading(tab: BrowserTab) -> Text { tab.texts(css(".receipt .eyebrow")).join("") }

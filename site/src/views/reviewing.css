@@ -1,0 +1,14 @@
+.reviewing, article, article > div { display: grid; grid-template-columns: minmax(0, 1fr); align-items: start; gap: 1rem; }
+#claim { outline: none; }
+
+@media (min-width: 50rem) {
+  .reviewing { grid-template-columns: 17rem minmax(0, 1fr); gap: 1.25rem; }
+}
+
+/* With room, the evidence stands beside the receipt. Otherwise it's read before the buttons. */
+@media (min-width: 70rem) {
+  article { grid-template: "paper evidence" auto "actions evidence" 1fr / minmax(0, 1fr) minmax(0, 1.05fr); column-gap: 1.25rem; }
+  .paper { grid-area: paper; }
+  .evidence { grid-area: evidence; }
+  .actions { grid-area: actions; }
+}

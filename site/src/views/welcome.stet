@@ -1,0 +1,47 @@
+// The first screen, for as long as no lines are loaded.
+import ../desk
+import ../loading/sample
+
+pub view Welcome() {
+  <section class="welcome">
+    <p class="eyebrow">"Expense claim approvals"</p>
+    <h2>"Every claim looks fine " <em>"on its own."</em></h2>
+    <p class="lead">
+      "Load your team’s expenses, and see each one beside the claims that make it doubtful. "
+      "You finish with a repayment list that has a reason for every cut."
+    </p>
+    <div class="row">
+      <button class="primary" on.click={desk.start_month(sample.expenses())}>
+        "Try a sample month"
+      </button>
+    </div>
+    <small class="muted">"Nothing leaves this browser."</small>
+    <ul class="catches">
+      <Catch title="A split purchase" slips={[("Monitor", "$389.00"), ("Arm and dock", "$274.50")]}>
+        "Each is under the $500 limit. They’re from one shop, on one day."
+      </Catch>
+      <Catch
+        title="A meal claimed twice"
+        slips={[("Ana, with Ben", "$248.00"), ("Ben, with Ana", "$248.00")]}
+      >
+        "Two colleagues hand in the same dinner, with the same guests."
+      </Catch>
+      <Catch
+        title="A limit crossed in steps"
+        slips={[("Her own two meals", "$45.15"), ("Dinner, as a guest", "$48.50")]}
+      >
+        "No meal comes near the $75 daily limit, but the day is over it."
+      </Catch>
+    </ul>
+  </section>
+}
+
+view Catch(title: Str, slips: [(Text, Text)], children: view()) {
+  <li>
+    <div class="slips">
+      for (what, amount) in slips key what { <p><span>{what}</span><b>{amount}</b></p> }
+    </div>
+    <h3>{title}</h3>
+    <p class="muted">children()</p>
+  </li>
+}
