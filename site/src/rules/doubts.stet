@@ -5,9 +5,7 @@ import ./line { Line }
 import ./load { Load, loads_for }
 import ./review { Review }
 import ./same_bill { may_be_same_bill }
-
-// The parts of a split purchase may be this many days before or after the claim.
-const split_days = 2
+import ./split
 
 pub table Kind   | label: Str        | tone: Literal {
   claimed_twice  | "Claimed twice?"  | "danger"
@@ -127,11 +125,12 @@ fn same_night(review: Review, line: Line) -> Doubt? {
 }
 
 fn split_purchase(review: Review, line: Line) -> Doubt? {
-  related = others_within(split_days, review, line, other => {
-    other.merchant == line.expense.merchant
-      and (other.claimant == line.expense.claimant or other.date == line.expense.date)
-  })
-
+  related = others_within(
+    split.max_days_apart,
+    review,
+    line,
+    other => split.may_be_one_purchase(line.expense, other),
+  )
   total = line.expense.amount + related.sum(id => review.lines[id].standing())
   if related.is_empty() or total <= review.policy().purchase { return none }
 

@@ -5,6 +5,7 @@ import ./expense { Expense, Policy }
 import ./same_bill { may_be_same_bill }
 import ./shares { Allowance, Shares, draws_on, shares_of }
 import ./spending { Spending }
+import ./split { may_be_one_purchase }
 
 pub table Refusal | message: Str {
   unknown_claim   | "That claim is no longer in the month."
@@ -43,6 +44,10 @@ fn Entry.pays_for(self, other: Expense) -> Bool {
   @repays() > 0 and may_be_same_bill(@expense, other)
 }
 
+fn Entry.pays_toward(self, purchase: Expense) -> Int {
+  if may_be_one_purchase(@expense, purchase) { @repays() } else { 0 }
+}
+
 spec fn charged(entries: [Entry], allowance: Allowance) -> Int {
   entries.sum(entry => entry.charge(allowance))
 }
@@ -71,6 +76,13 @@ pub type Ledger {
     @entries.sum(entry => if entry.is_excused() { 0 } else { entry.charge(allowance) })
       <= min(@spending.limit(allowance), charged(@entries, allowance))
   }
+  // The part that takes a split purchase over the limit has a written reason.
+  claim every at, entry in @entries {
+    if entry.expense.category == :purchase and entry.repays() > 0 and not entry.is_excused() {
+      @entries[..at].sum(earlier => earlier.pays_toward(entry.expense)) + entry.repays()
+        <= @spending.policy.purchase
+    }
+  }
   // A bill isn't paid a second time, unless the manager has written why it's another bill.
   claim every later, entry in @entries {
     every earlier in 0..later {
@@ -88,6 +100,16 @@ pub fn Ledger.has_paid_for(self, expense: Expense) -> Bool {
   @entries.any(entry => entry.pays_for(expense))
 }
 
+// The part of each share that could be paid now without going over a limit.
+pub fn Ledger.fitting(self, expense: Expense) -> Shares {
+  if expense.category != :purchase { return @spending.fitting(shares_of(expense)) }
+  @spending.fitting(shares_of(expense), at_most: @room_for(expense))
+}
+
+fn Ledger.room_for(self, purchase: Expense) -> Int {
+  max(0, @spending.policy.purchase - @entries.sum(entry => entry.pays_toward(purchase)))
+}
+
 pub fn Ledger.decide(edit self, decision: Decision) {
   claim @expenses == old @expenses and @spending.policy == old @spending.policy
   claim if fails { identical(self, old self) }
@@ -102,21 +124,25 @@ pub fn Ledger.decide(edit self, decision: Decision) {
     fail Refusal.paid_twice
   }
 
-  entry = entry_for(expense, decision, @spending)
+  entry = @entry_for(expense, decision)
   @spending.add(entry.paid)
   @entries.push(entry)
 }
 
-fn entry_for(expense: Expense, decision: Decision, spending: Spending) -> Entry {
+fn Ledger.entry_for(self, expense: Expense, decision: Decision) -> Entry {
   claim if succeeds { result.expense == expense and result.decision == decision }
   claim if succeeds and not result.is_excused() {
     every allowance: Allowance {
-      0 <= result.charge(allowance) <= spending.remaining(allowance)
+      0 <= result.charge(allowance) <= @spending.remaining(allowance)
     }
   }
 
+  claim if succeeds and not result.is_excused() and expense.category == :purchase {
+    result.repays() <= @room_for(expense)
+  }
+
   shares = shares_of(expense)
-  fitted = spending.fitting(shares)
+  fitted = @fitting(expense)
   paid = match decision.verdict {
     :approve if fitted != shares and decision.reason is none => fail Refusal.over_limit
     :approve => shares

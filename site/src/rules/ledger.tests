@@ -43,3 +43,12 @@ test "a shared meal isn't paid twice, even if both copies would fit" {
   expect ledger.decide(Decision { ..approve(0), is_separate_bill: true }) fails Refusal.paid_twice
   ledger.decide(Decision { ..explained, is_separate_bill: true })
 }
+
+test "the parts of a split purchase share one limit" {
+  second = each(purchase("Ana", 300_00, day: 4), purchase("Ben", 300_00))
+  var ledger = Ledger(Policy {}, [purchase("Ana", 400_00), second, purchase("Ana", 500_00, day: 7)])
+  ledger.decide(approve(0))
+  expect ledger.decide(approve(1)) fails Refusal.over_limit
+  ledger.decide(trim(1, 100_00))
+  ledger.decide(approve(2))
+}

@@ -2,6 +2,7 @@
 import ./line { Line }
 import ./review { Review }
 import ./same_bill { may_be_same_bill }
+import ./split
 import ./shares { Allowance }
 
 pub data Part { key id: Size, cents: Int, is_pending: Bool }
@@ -39,7 +40,28 @@ pub fn load_on(review: Review, allowance: Allowance, in_view: Size? = none) -> L
 }
 
 pub fn loads_for(review: Review, line: Line) -> List<Load> {
-  line.shares.map((allowance, _) => load_on(review, allowance, in_view: line.id))
+  line.shares.map((allowance, _) => match allowance.category {
+    :meal | :hotel => load_on(review, allowance, in_view: line.id)
+    :purchase => Load {
+      allowance,
+      limit: review.policy().purchase,
+      parts: parts_of_purchase(review, line),
+    }
+  })
+}
+
+fn parts_of_purchase(review: Review, line: Line) -> List<Part> {
+  var parts = List<Part>()
+  for offset in -split.max_days_apart..=split.max_days_apart {
+    for id in review.ids_on(line.expense.day() + offset, other => other.standing() > 0) {
+      other = review.lines[id]
+      if split.may_be_one_purchase(line.expense, other.expense) {
+        parts.push(Part { id, cents: other.standing(), is_pending: other.is_pending() })
+      }
+    }
+  }
+
+  parts.sorted_by(part => (part.is_pending, part.id != line.id))
 }
 
 fn part_of(line: Line, allowance: Allowance) -> Part {

@@ -30,14 +30,16 @@ pub fn Spending.add(edit self, shares: Shares) {
 }
 
 // The part of each share that fits. One diner's unused allowance never covers for another.
-pub fn Spending.fitting(self, shares: Shares) -> Shares {
+pub fn Spending.fitting(self, shares: Shares, at_most: Int? = none) -> Shares {
   claim every allowance: Allowance { result.has(allowance) == shares.has(allowance) }
   claim every allowance, cents in shares {
-    result.get(allowance) == min(cents, @remaining(allowance))
+    result.get(allowance) == min(min(cents, at_most else cents), @remaining(allowance))
   }
 
   var fits = Shares()
-  for allowance, cents in shares { fits[allowance] = min(cents, @remaining(allowance)) }
+  for allowance, cents in shares {
+    fits[allowance] = min(min(cents, at_most else cents), @remaining(allowance))
+  }
 
   fits
 }
