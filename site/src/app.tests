@@ -20,3 +20,41 @@ test "the sample month opens at its first doubtful claim, and outlasts a reload"
   expect tab.texts(css(".receipt dd, .receipt .money"))
     == ["Sofia Lindqvist", "2", "The Larimer was full", "$529.00"]
 }
+
+test "a claim is shown with the colleague's claim that lists the same guests" {
+  tab = open_sample()
+  expect tab.texts(css(".doubt h3, .doubt p"))
+    == ["Claimed twice?", "Another claim with diners in common has the same day, place and amount."]
+  expect tab.texts(css(".related b")) == ["#2 Trattoria Luca", "$248.00"]
+  expect tab.is_visible("With Ana Ruiz, Priya Nair, and Tom Hale")
+  expect tab.texts(css(".gauge li")) == List.filled(4, Text("This claim: $62.00 pending"))
+  tab.click(css(".related"))
+  expect heading(tab) == "Claim #2 · Meal"
+}
+
+test "small steps are added up, and drawn to scale against the limit" {
+  tab = open_sample()
+  open_claim(tab, 5)
+  expect tab.texts(css(".doubt p")) == [
+    "Priya Nair’s 3 meals that day come to $93.65, which is $18.65 over the $75.00 daily meal limit.",
+  ]
+  expect tab.texts(css(".gauge li"))
+    == ["This claim: $18.40 pending", "#7: $48.50 pending", "#6: $26.75 pending"]
+
+  // The whole bar is $93.75.
+  expect tab.attribute(css(".part.is-this-claim"), "style") == "width: 19.6%;"
+  expect tab.attribute(css(".beyond"), "style") == "width: 20%;"
+}
+
+test "a split purchase is added up, and a stay is shown by the night" {
+  tab = open_sample()
+  open_claim(tab, 14)
+  expect tab.texts(css(".doubt p")) == [
+    "2 purchases at Inkwell Print come to $815.00, which is $315.00 over the $500.00 single purchase limit.",
+  ]
+  expect tab.texts(css(".gauge li")) == ["This claim: $395.00 pending", "#13: $420.00 pending"]
+  open_claim(tab, 9)
+  expect tab.texts(css(".doubt p"))
+    == ["It comes to $264.50 a night, which is $64.50 over the $200.00 nightly hotel limit."]
+  expect tab.texts(css(".gauge b")) == ["Night of Dec 3", "Night of Dec 4"]
+}

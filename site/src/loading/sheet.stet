@@ -104,8 +104,12 @@ fn Row.expense(self, currency: Currency, order: DateOrder) -> Expense {
   }
 
   category = cells.read_category(@text(:category))
+  date = cells.read_date(@text(:date), order) else fail @is_not(:date, "a date")
+  nights: Nights = if category == :hotel { @nights() } else { 1 }
+  if date.plus_days(nights) is none { fail @is_not(:date, "a real date") }
+
   Expense {
-    date: cells.read_date(@text(:date), order) else fail @is_not(:date, "a date"),
+    date,
     claimant: @text(:claimant),
     category,
     merchant: @text(:merchant),
@@ -116,7 +120,7 @@ fn Row.expense(self, currency: Currency, order: DateOrder) -> Expense {
     } else {
       []
     },
-    nights: if category == :hotel { @nights() } else { 1 },
+    nights,
     note: @text(:note),
   }
 }

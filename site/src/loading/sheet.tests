@@ -46,3 +46,7 @@ expect sheet_of("date,name,amount").problems
 test "no text makes it panic" (rest: Text) {
   _ = sheet_of("date,claimant,category,merchant,amount\n{rest}")
 }
+
+test "a stay can't run off the end of the calendar" {
+  expect sheet_of("date,name,type,place,cost,nights\n9999-12-31,Ana,hotel,Inn,5,3").expenses == []
+}

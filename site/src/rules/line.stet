@@ -35,6 +35,11 @@ pub fn Line.new(id: Size, ledger: Ledger, questions: [Question]) -> Line {
 
 pub fn Line.number(self) -> Text { "#{@id + 1}" }
 
+// The other diners, once each.
+pub fn Line.guests(self) -> List<Text> {
+  @shares.map((allowance, _) => allowance.person).filter(person => person != @expense.claimant)
+}
+
 pub fn Line.is_pending(self) -> Bool { @entry is none }
 
 pub fn Line.open_question(self) -> Text? {

@@ -1,6 +1,9 @@
 // The main screen: the queue, and one claim from it.
 import ../desk
+import ../rules/doubts { Doubt }
 import ../rules/line { Line }
+import ./evidence { Doubts }
+import ./gauges { Gauges }
 import ./piles { Piles }
 import ./receipt { Receipt }
 
@@ -8,15 +11,19 @@ pub view Reviewing() {
   <div class="reviewing">
     <div id="claim" tabindex="-1">
       if desk.current is some(id) {
-        <OneClaim key={id} line={desk.review.lines[id]}/>
+        <OneClaim key={id} line={desk.review.lines[id]} doubts={desk.places[id].doubts}/>
       }
     </div>
     <Piles/>
   </div>
 }
 
-view OneClaim(line: Line) {
+view OneClaim(line: Line, doubts: [Doubt]) {
   <article aria-label="Claim {line.number()}">
     <div class="paper"><Receipt line={line}/></div>
+    <div class="evidence">
+      <Doubts doubts={doubts}/>
+      <Gauges line={line}/>
+    </div>
   </article>
 }

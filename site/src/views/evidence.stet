@@ -1,0 +1,52 @@
+// The doubts about a claim, each with the related claims that raise it.
+import avatar { Avatar }
+import icons { Icon }
+import locale
+import ../desk
+import ../rules/doubts { Doubt }
+
+pub view Doubts(doubts: [Doubt]) {
+  for doubt in doubts key doubt.kind {
+    <section class="panel doubt tone-{doubt.kind.tone}">
+      <h3><Icon name={icons.triangle_alert}/>{doubt.kind.label}</h3>
+      <p>{doubt.detail}</p>
+      for id in doubt.related { <Related id={id}/> }
+    </section>
+  }
+  if doubts.is_empty() {
+    <section class="panel doubt tone-success">
+      <h3><Icon name={icons.circle_check}/>"No doubts"</h3>
+      <p>"It’s within the limits, and no other claim calls it into question."</p>
+    </section>
+  }
+}
+
+// Another claim in brief, which opens when it's pressed.
+pub view Related(id: Size) {
+  line = desk.review.lines.get(id) else return
+  expense = line.expense
+
+  <button class="plain related" on.click={desk.show(id)}>
+    <Avatar name={expense.claimant} aria-hidden="true"/>
+    <span class="about">
+      <b>"{line.number()} {expense.merchant}"</b>
+      <small class="muted">
+        "{expense.claimant} · {locale.date(expense.date, :month_and_day)}"
+      </small>
+      if expense.is_shared() {
+        <small class="muted">"With {locale.list(line.guests())}"</small>
+      }
+      if expense.note != "" { <small class="muted">"“{expense.note}”"</small> }
+    </span>
+    <span class="outcome">
+      <b class="money">{desk.money(expense.amount)}</b>
+      <span class="badge {line.status().tone}">
+        if line.status() == :trimmed {
+          "Trimmed to {desk.money(line.approved())}"
+        } else {
+          {line.status().label}
+        }
+      </span>
+    </span>
+  </button>
+}
