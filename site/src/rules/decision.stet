@@ -15,8 +15,18 @@ pub data Decision {
   id: Size,
   verdict: Verdict,
   reason: Words? = none,
+  // The manager was told that this is over a limit. Without that, the reason is only a note.
+  is_exception: Bool = false,
   // The manager has found that this isn't the bill that it resembles.
   is_separate_bill: Bool = false,
+}
+
+pub fn Decision.excuses_excess(self) -> Bool {
+  claim if result {
+    @reason is some(words) and not unicode.trim(words).is_empty()
+  }
+
+  @verdict == :approve and @is_exception and @reason is not none
 }
 
 pub fn Decision.repays(self, expense: Expense) -> Int {

@@ -25,7 +25,7 @@ pub fn purchase(claimant: Str, amount: Amount, at: Str = "Shop", day: Int = 2) -
 }
 
 pub fn approve(id: Size, because: Str = "") -> Decision {
-  Decision { id, verdict: :approve, reason: written(because) }
+  Decision { id, verdict: :approve, reason: written(because), is_exception: true }
 }
 
 pub fn trim(id: Size, to: Int) -> Decision { Decision { id, verdict: :trim(to) } }

@@ -36,9 +36,7 @@ pub fn Entry.repays(self) -> Int { @decision.repays(@expense) }
 
 pub fn Entry.charge(self, allowance: Allowance) -> Int { @paid.get(allowance) else 0 }
 
-fn Entry.is_excused(self) -> Bool {
-  @decision.verdict == :approve and @decision.reason is not none
-}
+fn Entry.is_excused(self) -> Bool { @decision.excuses_excess() }
 
 fn Entry.pays_for(self, other: Expense) -> Bool {
   @repays() > 0 and may_be_same_bill(@expense, other)
@@ -144,7 +142,7 @@ fn Ledger.entry_for(self, expense: Expense, decision: Decision) -> Entry {
   shares = shares_of(expense)
   fitted = @fitting(expense)
   paid = match decision.verdict {
-    :approve if fitted != shares and decision.reason is none => fail Refusal.over_limit
+    :approve if fitted != shares and not decision.excuses_excess() => fail Refusal.over_limit
     :approve => shares
     :trim(to) if to >= expense.amount or to != fitted.values().sum() => fail Refusal.wrong_trim
     :trim(_) => fitted

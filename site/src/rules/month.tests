@@ -47,3 +47,9 @@ test "a month reads back as it was saved" {
   expect month.questions.map(question => question.answer is none) == [false, true]
   expect json.try_decode<Month>(json.encode(month)) == month
 }
+
+test "a note on a claim that was within the limit doesn't excuse it under a lower one" {
+  var month = Month { expenses: [meal("Ana", 70_00)] }
+  month.decide([Decision { id: 0, verdict: :approve, reason: "Receipt seen" }])
+  expect month.count_reopened_by(Policy { meal: 60_00 }) == 1
+}
