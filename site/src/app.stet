@@ -1,13 +1,17 @@
 import icons { Icon }
+import widgets/toasts
+import widgets/tooltips
 import ./desk
 import ./views/reviewing { Reviewing }
 import ./views/tally { Tally }
+import ./views/toolbar { Toolbar }
 import ./views/welcome { Welcome }
 
 view Page() {
   <div class="page">
     <header>
       <h1><Icon name={icons.receipt_text}/>"Second Look"</h1>
+      <Toolbar/>
     </header>
     <main>
       if desk.review.lines.is_empty() {
@@ -17,5 +21,7 @@ view Page() {
         <Reviewing/>
       }
     </main>
+    <toasts.ToastList/>
+    <tooltips.Tooltips/>
   </div>
 }

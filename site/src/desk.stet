@@ -1,12 +1,22 @@
-// The page's state: the saved month, and the claim that the manager is looking at.
+// The page's state: the saved month, its history, and the claim that the manager is looking at.
 import storage
+import extra/undo
+import widgets/toasts
 import ./loading/merging
+import ./rules/decision { Decision }
 import ./rules/expense { Expense }
 import ./rules/month { Month }
 import ./rules/queue
 import ./rules/review { Review }
 
-live saved = storage.slot("month", Month {})
+// Long enough to see the stamp, and for a double click not to land on the next claim.
+const stamp_time = 700ms
+
+// Undo goes back to the claim that was changed, so that its effect can be seen.
+data Step { month: Month, shown: Size? }
+
+var history = undo.History<Step>.new(max_steps: 100)
+live saved = storage.slot("month", Month {}, on.outside_change: @history.clear())
 
 // With none, the queue chooses.
 var chosen: Size? = none
@@ -20,11 +30,78 @@ pub live current: Size? = if @chosen is some(id) and id < @places.size {
   queue.next_to_review(@places)
 }
 
+pub live can_undo = @history.can_undo()
+pub live can_redo = @history.can_redo()
+pub live is_moving_on = move_on.running
+
 pub fn money(cents: Int) -> Text { @review.money(cents) }
 
-pub fn show(id: Size) { @chosen = id }
+pub fn show(id: Size?) {
+  move_on.stop()
+  turn_to(id)
+}
+
+action move_on(from: Size) {
+  restart if running
+
+  @chosen = from
+  await sleep(stamp_time)
+  turn_to(queue.next_to_review(@places, after: from))
+}
+
+fn turn_to(id: Size?) {
+  @chosen = id
+  Window.focus("claim")
+}
+
+// Every change to the month comes through here. If it fails, nothing is saved.
+fn change<E>(make_change: fn(edit Month) fails E) fails E {
+  @saved.read_again()
+  var step = Step { month: @saved.value, shown: @current }
+  @history.change(edit step, it => make_change(edit it.month))
+  @saved.set(step.month)
+}
+
+pub type Direction = back | forward
+
+pub fn travel(direction: Direction) {
+  @saved.read_again()
+  var step = Step { month: @saved.value, shown: @current }
+  has_moved = if direction == :back { @history.undo(edit step) } else { @history.redo(edit step) }
+  if not has_moved { return }
+  @saved.set(step.month)
+  show(step.shown)
+}
+
+pub fn decide(decision: Decision) {
+  change(month => month.decide([decision]))
+  move_on(decision.id)
+}
+
+pub fn approve_clear_claims() {
+  decisions = @places
+    .filter(place => place.pile == :clear)
+    .map(place => Decision { id: place.id, verdict: :approve })
+  change(month => month.decide(decisions)) catch refusal {
+    return toasts.show(refusal.message, kind: :error)
+  }
+
+  toasts.show("Approved {decisions.size.with_noun("claim", "claims")}.", kind: :success)
+  if decisions.any(decision => decision.id == @chosen) { show(none) }
+}
+
+pub fn reopen(id: Size) {
+  decided_before = @review.ledger.entries.size
+  change(month => month.reopen(id))
+  others = decided_before - 1 - @review.ledger.entries.size
+  if others > 0 {
+    toasts.show(
+      "That made room for {others.with_noun("trimmed claim", "trimmed claims")}, now back in the queue."
+    )
+  }
+}
 
 pub fn start_month(expenses: [Expense]) {
-  @saved.set(Month { policy: @review.policy(), expenses: merging.new_lines([], expenses) })
-  @chosen = none
+  change(month => month = Month { policy: month.policy, expenses: merging.new_lines([], expenses) })
+  show(none)
 }

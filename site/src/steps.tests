@@ -1,5 +1,5 @@
 // Steps and readings that the page tests share.
-import test_tabs { BrowserTab, css, open_tab }
+import test_tabs { BrowserTab, css, open_tab, wait }
 
 pub fn open_sample() -> BrowserTab {
   tab = open_tab("/")
@@ -13,3 +13,11 @@ pub fn open_claim(tab: BrowserTab, number: Int) { tab.click(css("#stub-{number}"
 pub fn totals(tab: BrowserTab) -> List<Text> { tab.texts(css(".tally dd")) }
 
 pub fn heading(tab: BrowserTab) -> Text { tab.texts(css(".receipt .eyebrow")).join("") }
+
+// Presses one of a claim's buttons, and waits for the queue to move on.
+pub fn decide(tab: BrowserTab, number: Int, button: Str, note: Str = "") {
+  open_claim(tab, number)
+  if note != "" { tab.type("Reason or question", note) }
+  tab.click(button)
+  wait(1s)
+}

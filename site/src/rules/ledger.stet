@@ -98,6 +98,10 @@ pub fn Ledger.has_paid_for(self, expense: Expense) -> Bool {
   @entries.any(entry => entry.pays_for(expense))
 }
 
+pub fn Ledger.paid_copy_of(self, expense: Expense) -> Size? {
+  @entries.first_where(entry => entry.pays_for(expense))?.decision.id
+}
+
 // The part of each share that could be paid now without going over a limit.
 pub fn Ledger.fitting(self, expense: Expense) -> Shares {
   if expense.category != :purchase { return @spending.fitting(shares_of(expense)) }

@@ -10,6 +10,9 @@ pub view Piles() {
       <section class="pile-{pile.name}">
         <header>
           <h2 class="eyebrow">"{pile.label} · {places.size}"</h2>
+          if pile == :clear {
+            <button class="small" on.click={desk.approve_clear_claims()}>"Approve all"</button>
+          }
         </header>
         for place in places { <Stub place={place}/> }
       </section>

@@ -2,6 +2,7 @@
 import ../desk
 import ../rules/doubts { Doubt }
 import ../rules/line { Line }
+import ./deciding { Deciding, Outcome }
 import ./evidence { Doubts }
 import ./gauges { Gauges }
 import ./piles { Piles }
@@ -24,6 +25,13 @@ view OneClaim(line: Line, doubts: [Doubt]) {
     <div class="evidence">
       <Doubts doubts={doubts}/>
       <Gauges line={line}/>
+    </div>
+    <div class="actions">
+      if line.entry is some(entry) {
+        <Outcome line={line} entry={entry}/>
+      } else {
+        <Deciding line={line}/>
+      }
     </div>
   </article>
 }

@@ -1,0 +1,53 @@
+// What the manager is writing about each claim, and the buttons' work of turning it into a
+// decision.
+import ./desk
+import ./rules/decision { Decision, Verdict, written }
+import ./rules/expense { Expense }
+import ./rules/line { Line }
+
+pub data Note { text: Text = "", is_separate_bill: Bool = false, problem: Text = "" }
+
+// The expense is part of the key, so that a note can't pass to another month's claim.
+var notes = Map<(Size, Expense), Note>()
+
+fn key_of(line: Line) -> (Size, Expense) { (line.id, Expense { ..line.expense, guests: [] }) }
+
+pub fn note_on(line: Line) -> Note { @notes.get(key_of(line)) else Note {} }
+
+pub fn write(line: Line, text: Str) {
+  @notes[key_of(line)] = Note { ..note_on(line), text, problem: "" }
+}
+
+pub fn mark_separate(line: Line, is_separate_bill: Bool) {
+  @notes[key_of(line)] = Note { ..note_on(line), is_separate_bill, problem: "" }
+}
+
+// The most that could be repaid now without going over a limit.
+pub fn within_limits(line: Line) -> Int { desk.review.ledger.fitting(line.expense).values().sum() }
+
+pub fn excess(line: Line) -> Int { line.expense.amount - within_limits(line) }
+
+pub fn decide(line: Line, verdict: Verdict) {
+  note = note_on(line)
+  decision = Decision {
+    id: line.id,
+    verdict,
+    reason: written(note.text),
+    is_exception: verdict == :approve and excess(line) > 0,
+    is_separate_bill: note.is_separate_bill and desk.review.ledger.has_paid_for(line.expense),
+  }
+
+  desk.decide(decision) catch refusal { return complain(line, refusal.message) }
+  @notes.swap_remove(key_of(line))
+}
+
+// Whatever the manager has already written is kept after the reason.
+pub fn reject_because(line: Line, reason: Str) {
+  write(line, "{reason} {note_on(line).text}")
+  decide(line, :reject)
+}
+
+fn complain(line: Line, problem: Str) {
+  @notes[key_of(line)] = Note { ..note_on(line), problem }
+  Window.focus("note")
+}

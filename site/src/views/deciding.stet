@@ -1,0 +1,88 @@
+// What can be done with a pending claim, and what was done with a decided one.
+import icons { Icon }
+import ../desk
+import ../drafting
+import ../rules/ledger { Entry }
+import ../rules/line { Line }
+import ../rules/reasons { reason_for }
+
+pub view Deciding(line: Line) {
+  live excess = drafting.excess(line)
+  live paid_copy = desk.review.ledger.paid_copy_of(line.expense)
+
+  note = drafting.note_on(line)
+
+  <section class="panel deciding" aria-label="Your decision">
+    if @paid_copy is some(id) {
+      <PaidAlready line={line} other={desk.review.lines[id]}/>
+    }
+    if @excess > 0 {
+      <p class="excess">
+        <b class="warning">"{desk.money(@excess)} doesn’t fit."</b>
+        " Approving it in full needs a reason."
+      </p>
+    }
+    <label>
+      "Reason or question"
+      <textarea
+        id="note"
+        rows="2"
+        aria-invalid={note.problem != ""}
+        value={note.text}
+        on.input={drafting.write(line, value)}
+      ></textarea>
+    </label>
+    if note.problem != "" { <p class="danger" role="alert">{note.problem}</p> }
+    <div class="buttons">
+      <button
+        class.primary={@excess == 0 and @paid_copy is none}
+        on.click={drafting.decide(line, :approve)}
+      >
+        <Icon name={icons.check}/>"Approve"
+      </button>
+      <button
+        class.primary={@excess > 0 and @paid_copy is none}
+        disabled={@excess == 0}
+        on.click={drafting.decide(line, :trim(line.expense.amount - @excess))}
+      >
+        <Icon name={icons.scissors}/>
+        if @excess > 0 { "Trim to {desk.money(line.expense.amount - @excess)}" } else { "Trim" }
+      </button>
+      <button on.click={drafting.decide(line, :reject)}><Icon name={icons.x}/>"Reject"</button>
+    </div>
+  </section>
+}
+
+view PaidAlready(line: Line, other: Line) {
+  reason = "The same bill as claim {other.number()} from {other.expense.claimant}."
+
+  <div class="paid-already">
+    <p><b class="danger">"Claim {other.number()} already pays for this bill."</b></p>
+    <button class="primary" on.click={drafting.reject_because(line, reason)}>
+      "Reject as a duplicate"
+    </button>
+    <label>
+      <input
+        type="checkbox"
+        checked={drafting.note_on(line).is_separate_bill}
+        on.change={drafting.mark_separate(line, checked)}
+      />
+      "It’s a separate bill"
+    </label>
+  </div>
+}
+
+pub view Outcome(line: Line, entry: Entry) {
+  reason = reason_for(entry, desk.review.policy())
+
+  <section class="panel decided" aria-label="Your decision">
+    <h3>
+      "{desk.money(line.approved())} to repay"
+      if line.refused() > 0 { ", {desk.money(line.refused())} refused" }
+    </h3>
+    if reason != "" { <p>{reason}</p> }
+    <button disabled={desk.is_moving_on} on.click={desk.reopen(line.id)}>
+      <Icon name={icons.rotate_ccw}/>"Reopen"
+    </button>
+  </section>
+}

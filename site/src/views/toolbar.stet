@@ -1,0 +1,26 @@
+// The buttons that act on the whole month.
+import icons { Icon }
+import ../desk
+
+pub view Toolbar() {
+  <div class="toolbar">
+    <button
+      class="ghost icon"
+      aria-label="Undo"
+      data-tip="Undo"
+      disabled={not desk.can_undo}
+      on.click={desk.travel(:back)}
+    >
+      <Icon name={icons.undo_2}/>
+    </button>
+    <button
+      class="ghost icon"
+      aria-label="Redo"
+      data-tip="Redo"
+      disabled={not desk.can_redo}
+      on.click={desk.travel(:forward)}
+    >
+      <Icon name={icons.redo_2}/>
+    </button>
+  </div>
+}
