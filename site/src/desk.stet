@@ -3,7 +3,7 @@ import storage
 import extra/undo
 import widgets/toasts
 import ./loading/merging
-import ./rules/decision { Decision }
+import ./rules/decision { Decision, Words }
 import ./rules/expense { Expense }
 import ./rules/month { Month }
 import ./rules/queue
@@ -39,6 +39,10 @@ pub fn money(cents: Int) -> Text { @review.money(cents) }
 pub fn show(id: Size?) {
   move_on.stop()
   turn_to(id)
+}
+
+pub fn skip() {
+  show(queue.next_to_review(@places, after: @current else return))
 }
 
 action move_on(from: Size) {
@@ -100,6 +104,13 @@ pub fn reopen(id: Size) {
     )
   }
 }
+
+pub fn ask(id: Size, question: Words) {
+  change(month => month.ask(id, question))
+  show(id)
+}
+
+pub fn answer(id: Size, text: Words) { change(month => month.answer(id, text)) }
 
 pub fn start_month(expenses: [Expense]) {
   change(month => month = Month { policy: month.policy, expenses: merging.new_lines([], expenses) })

@@ -47,6 +47,12 @@ pub fn reject_because(line: Line, reason: Str) {
   decide(line, :reject)
 }
 
+pub fn ask(line: Line) {
+  question = written(note_on(line).text) else return complain(line, "Write your question first.")
+  desk.ask(line.id, question)
+  @notes.swap_remove(key_of(line))
+}
+
 fn complain(line: Line, problem: Str) {
   @notes[key_of(line)] = Note { ..note_on(line), problem }
   Window.focus("note")

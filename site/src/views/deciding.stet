@@ -49,6 +49,9 @@ pub view Deciding(line: Line) {
         if @excess > 0 { "Trim to {desk.money(line.expense.amount - @excess)}" } else { "Trim" }
       </button>
       <button on.click={drafting.decide(line, :reject)}><Icon name={icons.x}/>"Reject"</button>
+      <button disabled={line.status() == :asked} on.click={drafting.ask(line)}>
+        <Icon name={icons.message_circle}/>"Ask"
+      </button>
     </div>
   </section>
 }

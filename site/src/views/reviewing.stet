@@ -6,6 +6,7 @@ import ./deciding { Deciding, Outcome }
 import ./evidence { Doubts }
 import ./gauges { Gauges }
 import ./piles { Piles }
+import ./questions { Questions }
 import ./receipt { Receipt }
 
 pub view Reviewing() {
@@ -23,6 +24,7 @@ view OneClaim(line: Line, doubts: [Doubt]) {
   <article aria-label="Claim {line.number()}">
     <div class="paper"><Receipt line={line}/></div>
     <div class="evidence">
+      <Questions line={line}/>
       <Doubts doubts={doubts}/>
       <Gauges line={line}/>
     </div>
