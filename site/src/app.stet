@@ -2,6 +2,8 @@ import icons { Icon }
 import widgets/toasts
 import widgets/tooltips
 import ./desk
+import ./frame
+import ./views/limits { LimitsDialog }
 import ./views/reviewing { Reviewing }
 import ./views/tally { Tally }
 import ./views/toolbar { Toolbar }
@@ -21,6 +23,10 @@ view Page() {
         <Reviewing/>
       }
     </main>
+    match frame.popup {
+      some(:limits) => <LimitsDialog/>
+      none => {}
+    }
     <toasts.ToastList/>
     <tooltips.Tooltips/>
   </div>

@@ -4,7 +4,7 @@ import extra/undo
 import widgets/toasts
 import ./loading/merging
 import ./rules/decision { Decision, Words }
-import ./rules/expense { Expense }
+import ./rules/expense { Expense, Policy }
 import ./rules/month { Month }
 import ./rules/queue
 import ./rules/review { Review }
@@ -21,7 +21,8 @@ live saved = storage.slot("month", Month {}, on.outside_change: @history.clear()
 // With none, the queue chooses.
 var chosen: Size? = none
 
-pub live review = Review(@saved.value)
+pub live month = @saved.value
+pub live review = Review(@month)
 pub live places = queue.places_in(@review)
 
 pub live current: Size? = if @chosen is some(id) and id < @places.size {
@@ -78,7 +79,7 @@ pub fn travel(direction: Direction) {
 }
 
 pub fn decide(decision: Decision) {
-  change(month => month.decide([decision]))
+  change(it => it.decide([decision]))
   move_on(decision.id)
 }
 
@@ -86,7 +87,7 @@ pub fn approve_clear_claims() {
   decisions = @places
     .filter(place => place.pile == :clear)
     .map(place => Decision { id: place.id, verdict: :approve })
-  change(month => month.decide(decisions)) catch refusal {
+  change(it => it.decide(decisions)) catch refusal {
     return toasts.show(refusal.message, kind: :error)
   }
 
@@ -96,7 +97,7 @@ pub fn approve_clear_claims() {
 
 pub fn reopen(id: Size) {
   decided_before = @review.ledger.entries.size
-  change(month => month.reopen(id))
+  change(it => it.reopen(id))
   others = decided_before - 1 - @review.ledger.entries.size
   if others > 0 {
     toasts.show(
@@ -106,13 +107,15 @@ pub fn reopen(id: Size) {
 }
 
 pub fn ask(id: Size, question: Words) {
-  change(month => month.ask(id, question))
+  change(it => it.ask(id, question))
   show(id)
 }
 
-pub fn answer(id: Size, text: Words) { change(month => month.answer(id, text)) }
+pub fn answer(id: Size, text: Words) { change(it => it.answer(id, text)) }
+
+pub fn set_policy(policy: Policy) { change(it => it.set_policy(policy)) }
 
 pub fn start_month(expenses: [Expense]) {
-  change(month => month = Month { policy: month.policy, expenses: merging.new_lines([], expenses) })
+  change(it => it = Month { policy: it.policy, expenses: merging.new_lines([], expenses) })
   show(none)
 }

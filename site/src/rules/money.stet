@@ -15,6 +15,14 @@ pub fn Currency.show(self, cents: Int) -> Text {
   "{minus}{@sign}{(cents / 100).abs().with_commas()}.{(cents % 100).abs().zero_pad(2)}"
 }
 
+// Writes an amount for a field or a file, as in 1234.50.
+pub fn plain(cents: Int) -> Text {
+  require cents >= 0
+
+  "{cents / 100}.{(cents % 100).zero_pad(2)}"
+}
+
+expect plain(123_405) == "1234.05"
 expect Currency.dollar.show(123_450) == "$1,234.50"
 expect Currency.euro.show(5) == "€0.05"
 expect Currency.pound.show(-99) == "−£0.99"

@@ -1,6 +1,7 @@
 // The buttons that act on the whole month.
 import icons { Icon }
 import ../desk
+import ../frame
 
 pub view Toolbar() {
   <div class="toolbar">
@@ -21,6 +22,9 @@ pub view Toolbar() {
       on.click={desk.travel(:forward)}
     >
       <Icon name={icons.redo_2}/>
+    </button>
+    <button class="ghost" aria-label="Limits" on.click={frame.open(:limits)}>
+      <Icon name={icons.sliders_horizontal}/><span class="wide-only">"Limits"</span>
     </button>
   </div>
 }
