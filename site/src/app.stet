@@ -1,9 +1,11 @@
 import icons { Icon }
+import widgets/dialog
 import widgets/toasts
 import widgets/tooltips
 import ./desk
 import ./frame
 import ./views/limits { LimitsDialog }
+import ./views/loader { LoadDialog }
 import ./views/reviewing { Reviewing }
 import ./views/tally { Tally }
 import ./views/toolbar { Toolbar }
@@ -25,8 +27,10 @@ view Page() {
     </main>
     match frame.popup {
       some(:limits) => <LimitsDialog/>
+      some(:loader) => <LoadDialog/>
       none => {}
     }
+    <dialog.ConfirmDialog/>
     <toasts.ToastList/>
     <tooltips.Tooltips/>
   </div>

@@ -119,3 +119,7 @@ pub fn start_month(expenses: [Expense]) {
   change(it => it = Month { policy: it.policy, expenses: merging.new_lines([], expenses) })
   show(none)
 }
+
+pub fn add_lines(expenses: [Expense]) {
+  change(it => it.expenses += merging.new_lines(it.expenses, expenses))
+}

@@ -1,6 +1,6 @@
 // Which parts of the page are open.
 
-pub type Popup = limits
+pub type Popup = limits | loader
 
 pub var popup: Popup? = none
 

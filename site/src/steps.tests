@@ -21,3 +21,11 @@ pub fn decide(tab: BrowserTab, number: Int, button: Str, note: Str = "") {
   tab.click(button)
   wait(1s)
 }
+
+pub fn paste_rows(tab: BrowserTab, rows: Str) {
+  tab.click("Load lines")
+  tab.paste(
+    "Or paste rows from a spreadsheet",
+    "date,claimant,category,merchant,amount,guests\n{rows}",
+  )
+}

@@ -26,5 +26,8 @@ pub view Toolbar() {
     <button class="ghost" aria-label="Limits" on.click={frame.open(:limits)}>
       <Icon name={icons.sliders_horizontal}/><span class="wide-only">"Limits"</span>
     </button>
+    <button class="ghost" aria-label="Load lines" on.click={frame.open(:loader)}>
+      <Icon name={icons.upload}/><span class="wide-only">"Load lines"</span>
+    </button>
   </div>
 }

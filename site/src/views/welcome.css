@@ -1,5 +1,7 @@
 .welcome { display: grid; justify-items: center; gap: 1rem; padding-top: clamp(1rem, 8vh, 5rem); text-align: center; }
 .row { justify-content: center; }
+button { min-height: 2.75rem; padding-inline: 1.25rem; font-size: 1rem; }
+button:not(.primary) { background: var(--card); border: 1px solid var(--input); }
 
 h2 { font-size: clamp(2.1rem, 5vw, 3.6rem); line-height: 1.1; letter-spacing: -0.02em; }
 h2 em { color: var(--refused); white-space: nowrap; }

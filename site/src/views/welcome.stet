@@ -1,6 +1,7 @@
 // The first screen, for as long as no lines are loaded.
 import ../desk
 import ../loading/sample
+import ../frame
 
 pub view Welcome() {
   <section class="welcome">
@@ -14,6 +15,7 @@ pub view Welcome() {
       <button class="primary" on.click={desk.start_month(sample.expenses())}>
         "Try a sample month"
       </button>
+      <button on.click={frame.open(:loader)}>"Load your expenses"</button>
     </div>
     <small class="muted">"Nothing leaves this browser."</small>
     <ul class="catches">

@@ -1,0 +1,164 @@
+// The dialog that loads expense lines. It shows what it has read before anything changes.
+import browser
+import icons { Icon }
+import locale
+import uploads
+import widgets/dialog
+import ../desk
+import ../frame
+import ../loading/cells { DateOrder }
+import ../loading/merging
+import ../loading/sample
+import ../loading/sheet { Sheet, read_sheet }
+import ../rules/expense { Category, Expense }
+
+// A team's month is far smaller. This stops a wrong file from freezing the page.
+const max_file_bytes = 1_000_000
+const problems_shown = 5
+
+pub view LoadDialog() {
+  var text = ""
+  var order = if locale.is_month_first() { DateOrder.month_first } else { DateOrder.day_first }
+  var file_problem = ""
+
+  live found = read_sheet(@text, desk.review.policy().currency, @order)
+
+  action open_files(files: List<File>) {
+    restart if running
+
+    @text = ""
+    @file_problem = ""
+    [file] = files else return refuse("Load one file at a time.")
+    if Files.size(file) > max_file_bytes { return refuse("That file is over 1 MB.") }
+    @text = await Files.read_text(file)
+      else return refuse("That file isn’t text. Save it as “CSV UTF-8”, or paste its rows.")
+  }
+
+  fn refuse(problem: Str) { @file_problem = problem }
+
+  <dialog.AlertDialog class="loader" aria-label="Load expense lines" on.close={frame.close()}>
+    <div class="stack">
+      <h2>"Load expense lines"</h2>
+      <p class="muted">
+        "The columns are "
+        <b>"date, claimant, category, merchant"</b>
+        " and "
+        <b>"amount"</b>
+        ". Add "
+        <b>"guests"</b>
+        " for shared meals, "
+        <b>"nights"</b>
+        " for hotels, and a "
+        <b>"note"</b>
+        " if you like. "
+        <button
+          class="link"
+          on.click={Files.download(File([sample.text()], "example-expenses.csv"))}
+        >
+          "Download an example"
+        </button>
+      </p>
+      <uploads.DropZone class="drop" on.files={open_files(value)}>
+        <uploads.FileButton
+          autofocus
+          accept=".csv,.tsv,.txt"
+          multiple={false}
+          on.files={open_files(value)}
+        >
+          <Icon name={icons.upload}/>"Choose a CSV file"
+        </uploads.FileButton>
+        <span class="muted">"or drop one here"</span>
+      </uploads.DropZone>
+      <label>
+        "Or paste rows from a spreadsheet"
+        <textarea
+          spellcheck="false"
+          placeholder="date,claimant,category,merchant,amount,guests,nights,note"
+          value={edit @text}
+          on.input={@file_problem = ""}
+        ></textarea>
+      </label>
+      <select aria-label="Order of dates" value={edit @order}>
+        for choice in DateOrder.all { <option value={choice.name}>{choice.label}</option> }
+      </select>
+      if @file_problem != "" { <p class="alert danger" role="alert">{@file_problem}</p> }
+      <Preview found={@found}/>
+      <Choices expenses={@found.expenses}/>
+    </div>
+  </dialog.AlertDialog>
+}
+
+view Preview(found: Sheet) {
+  dates = found.expenses.map(expense => expense.date)
+
+  if dates.min() is some(first) and dates.max() is some(last) {
+    total = desk.money(found.expenses.sum(expense => Int(expense.amount)))
+    counts = Category.all.map(
+      category => "{category.label}s: {found.expenses.count(expense => expense.category == category)}"
+    )
+    <div class="found" role="status">
+      <b>"{lines(found.expenses.size)} for {total}"</b>
+      <p>"{locale.date(first)} to {locale.date(last)} · {counts.join(" · ")}"</p>
+    </div>
+  }
+  if not found.problems.is_empty() {
+    <div class="problems" role="status">
+      <b>
+        if found.expenses.is_empty() {
+          "Nothing could be read"
+        } else {
+          "{lines(found.problems.size)} will be left out"
+        }
+      </b>
+      for at in 0..min(found.problems.size, problems_shown) { <p>{found.problems[at]}</p> }
+      if found.problems.size > problems_shown {
+        <p>"And {found.problems.size - problems_shown} more."</p>
+      }
+    </div>
+  }
+}
+
+view Choices(expenses: [Expense]) {
+  live new_count = merging.new_lines(desk.month.expenses, expenses).size
+
+  fn start() {
+    desk.start_month(expenses)
+    frame.close()
+  }
+
+  fn add() {
+    desk.add_lines(expenses)
+    frame.close()
+  }
+
+  if @new_count < expenses.size {
+    <p class="muted">"This month already has {expenses.size - @new_count} of these."</p>
+  }
+  <footer class="row">
+    <button class="ghost end" on.click={frame.close()}>"Cancel"</button>
+    if desk.month.expenses.is_empty() {
+      <button class="primary" disabled={expenses.is_empty()} on.click={start()}>
+        "Start reviewing"
+      </button>
+    } else {
+      <button disabled={expenses.is_empty()} on.click={if await agrees_to_replace() { start() }}>
+        "Replace this month"
+      </button>
+      <button class="primary" disabled={@new_count == 0} on.click={add()}>
+        "Add {lines(@new_count)}"
+      </button>
+    }
+  </footer>
+}
+
+fn agrees_to_replace() -> Bool {
+  await dialog.confirm(
+    "Replace this month?",
+    detail: "Its claims and your decisions will go, so download the repayment list first if you need it. The limits stay.",
+    accept: "Replace",
+    decline: "Keep it",
+    is_destructive: true,
+  )
+}
+
+fn lines(count: Int) -> Text { count.with_noun("line", "lines") }

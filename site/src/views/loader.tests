@@ -1,0 +1,57 @@
+import test_tabs { css, open_tab }
+import ../steps { decide, open_claim, open_sample, paste_rows, totals }
+
+with test_tabs
+
+test "a dropped file is summed up before it's loaded" {
+  tab = open_tab("/")
+  tab.click("Load your expenses")
+  tab.add_file("sheet.xlsx", "application/zip", [0xff, 0xfe])
+  tab.drop_files(css(".drop-zone"), ["sheet.xlsx"])
+  expect tab.has_text(css(".alert"), "That file isn’t text.") and tab.is_disabled("Start reviewing")
+
+  tab.add_file("december.csv", "text/csv", sample.text().bytes)
+  tab.drop_files(css(".drop-zone"), ["december.csv"])
+  expect tab.texts(css(".found > *")) == [
+    "24 lines for $4,591.78",
+    "Dec 1, 2026 to Dec 18, 2026 · Meals: 13 · Hotels: 3 · Purchases: 8",
+  ]
+  tab.click("Start reviewing")
+  expect totals(tab)[0] == "$4,591.78"
+}
+
+test "a late line joins the month's decisions, and a bad one is named" {
+  tab = open_sample()
+  decide(tab, 19, "Approve")
+  paste_rows(tab, "14/12/2026,ANA RUIZ,lunch,Cart,20\n14/12/2026,Ben,lunch,Cart,free")
+  expect tab.is_visible("Nothing could be read")
+  tab.type("Order of dates", "Day first, as in 31/12/2026")
+  expect tab.texts(css(".problems > *"))
+    == ["1 line will be left out", "Line 3: “free” isn’t an amount above zero in USD."]
+  tab.click("Add 1 line")
+  decide(tab, 25, "Trim to $16.75")
+  expect totals(tab) == ["$4,611.78", "$75.00", "$3.25", "$4,533.53"]
+}
+
+test "the same file can't be added twice" {
+  tab = open_sample()
+  tab.click("Load lines")
+  tab.type("Or paste rows from a spreadsheet", sample.text())
+  expect tab.is_visible("This month already has 24 of these.") and tab.is_disabled("Add 0 lines")
+}
+
+test "a new month is asked about first, and inherits no decision or note" {
+  tab = open_sample()
+  decide(tab, 2, "Approve")
+  open_claim(tab, 1)
+  tab.type("Reason or question", "Old note")
+  paste_rows(tab, "2027-01-04,Ana,taxi,Cab,20\n2027-01-05,Ben,taxi,Cab,30")
+  tab.click("Replace this month")
+  tab.click("Keep it")
+  tab.click("Replace this month")
+  tab.click("Replace")
+  expect totals(tab) == ["$50.00", "$0.00", "$0.00", "$50.00"]
+  expect tab.value("Reason or question") == ""
+  tab.click("Undo")
+  expect totals(tab)[1] == "$248.00"
+}
