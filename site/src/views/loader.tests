@@ -36,7 +36,7 @@ test "a late line joins the month's decisions, and a bad one is named" {
 test "the same file can't be added twice" {
   tab = open_sample()
   tab.click("Load lines")
-  tab.type("Or paste rows from a spreadsheet", sample.text())
+  tab.paste("Or paste rows from a spreadsheet", sample.text())
   expect tab.is_visible("This month already has 24 of these.") and tab.is_disabled("Add 0 lines")
 }
 
