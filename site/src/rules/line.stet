@@ -81,6 +81,9 @@ pub type Totals {
 
 pub fn totals_of(lines: [Line]) -> Totals {
   claim result.claimed == lines.sum(line => line.expense.amount)
+  claim result.approved == lines.sum(line => line.approved())
+  claim result.pending
+    == lines.sum(line => if line.entry is none { line.expense.amount } else { 0 })
 
   Totals {
     claimed: lines.sum(line => Int(line.expense.amount)),
