@@ -3,3 +3,12 @@
 header { display: flex; flex-wrap: wrap; align-items: center; gap: 0.25rem 2rem; padding-block: 0.75rem; }
 h1 { display: flex; align-items: center; gap: 0.4rem; font-size: 1.35rem; color: var(--primary-text); }
 main { display: grid; grid-template-columns: minmax(0, 1fr); gap: 1.25rem; }
+
+.screen { margin: 0; padding: 0; }
+.screens { border: 0; box-shadow: none; }
+
+@media (max-width: 50rem) {
+  header { column-gap: 0; }
+  .screens { order: 1; flex-basis: 100%; }
+}
+@media print { .screens { display: none; } }

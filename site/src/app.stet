@@ -1,11 +1,13 @@
 import icons { Icon }
 import widgets/dialog
+import widgets/tabs
 import widgets/toasts
 import widgets/tooltips
 import ./desk
-import ./frame
+import ./frame { Screen }
 import ./views/limits { LimitsDialog }
 import ./views/loader { LoadDialog }
+import ./views/repaying { Repaying }
 import ./views/reviewing { Reviewing }
 import ./views/tally { Tally }
 import ./views/toolbar { Toolbar }
@@ -15,6 +17,18 @@ view Page() {
   <div class="page">
     <header>
       <h1><Icon name={icons.receipt_text}/>"Second Look"</h1>
+      if not desk.review.lines.is_empty() {
+        <tabs.Tabs
+          id="screens"
+          class="screens"
+          aria-label="Screens"
+          items={Screen.all}
+          selected={frame.screen}
+          on.select={frame.go_to(value)}
+        >
+          view label(screen) { {screen.label} }
+        </tabs.Tabs>
+      }
       <Toolbar/>
     </header>
     <main>
@@ -22,7 +36,12 @@ view Page() {
         <Welcome/>
       } else {
         <Tally totals={desk.review.totals}/>
-        <Reviewing/>
+        <tabs.Panel id="screens" class="screen">
+          match frame.screen {
+            :review => <Reviewing/>
+            :repayment => <Repaying/>
+          }
+        </tabs.Panel>
       }
     </main>
     match frame.popup {

@@ -1,8 +1,22 @@
 // Which parts of the page are open.
+import ./desk
+
+pub table Screen | label: Str {
+  review         | "Review"
+  repayment      | "Repayment"
+}
 
 pub type Popup = limits | loader
 
+pub var screen = Screen.review
 pub var popup: Popup? = none
+
+pub fn go_to(wanted: Screen) { @screen = wanted }
+
+pub fn go_to_claim(id: Size) {
+  @screen = :review
+  desk.show(id)
+}
 
 pub fn open(wanted: Popup) { @popup = wanted }
 

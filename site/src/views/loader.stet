@@ -123,6 +123,7 @@ view Choices(expenses: [Expense]) {
 
   fn start() {
     desk.start_month(expenses)
+    frame.go_to(:review)
     frame.close()
   }
 

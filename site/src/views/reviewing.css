@@ -12,3 +12,7 @@
   .evidence { grid-area: evidence; }
   .actions { grid-area: actions; }
 }
+
+.panel.finished { justify-items: center; gap: 1rem; padding-block: 5rem; text-align: center; }
+.finished h2 { font-size: 2rem; }
+.seal { width: 4rem; height: 4rem; color: var(--approved); }

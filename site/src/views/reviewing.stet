@@ -1,5 +1,7 @@
 // The main screen: the queue, and one claim from it.
+import icons { Icon }
 import ../desk
+import ../frame
 import ../rules/doubts { Doubt }
 import ../rules/line { Line }
 import ./deciding { Deciding, Outcome }
@@ -14,6 +16,8 @@ pub view Reviewing() {
     <div id="claim" tabindex="-1">
       if desk.current is some(id) {
         <OneClaim key={id} line={desk.review.lines[id]} doubts={desk.places[id].doubts}/>
+      } else {
+        <Finished/>
       }
     </div>
     <Piles/>
@@ -36,4 +40,22 @@ view OneClaim(line: Line, doubts: [Doubt]) {
       }
     </div>
   </article>
+}
+
+view Finished() {
+  asked = desk.places.count(place => place.pile == :asked)
+
+  <section class="panel finished">
+    <Icon name={icons.badge_check} class="seal"/>
+    <h2>
+      if asked == 0 { "Every claim is decided." } else { "That’s all for now." }
+    </h2>
+    <p class="muted">
+      "You’ve approved {desk.money(desk.review.totals.approved)} and refused {desk.money(desk.review.totals.refused)}."
+      if asked > 0 {
+        " You’re waiting to hear about {asked.with_noun("claim", "claims")}."
+      }
+    </p>
+    <button class="primary" on.click={frame.go_to(:repayment)}>"See the repayment list"</button>
+  </section>
 }

@@ -1,0 +1,100 @@
+// The repayment list: a statement for each person, to read, print or download.
+import avatar { Avatar }
+import browser
+import icons { Icon }
+import locale
+import ../desk
+import ../frame
+import ../rules/line { Line }
+import ../rules/repayment { Statement }
+
+pub view Repaying() {
+  live statements = in_name_order(repayment.statements_for(desk.review.lines))
+  live dates = desk.month.expenses.map(expense => expense.date)
+  live pending = desk.review.lines.count(line => line.is_pending())
+
+  first = @dates.min() else return
+  last = @dates.max() else return
+
+  <div class="repaying">
+    <header class="row">
+      <hgroup>
+        <h2>"Repayment list"</h2>
+        <p class="muted">"{locale.date(first)} to {locale.date(last)}"</p>
+      </hgroup>
+      <div class="row end exports">
+        <button class="ghost" on.click={Window.print()}><Icon name={icons.printer}/>"Print"</button>
+        <button
+          class="ghost"
+          on.click={download(repayment.payments_csv(desk.review), "payments-{last}.csv")}
+        >
+          <Icon name={icons.download}/>"Totals only"
+        </button>
+        <button
+          class="primary"
+          on.click={download(repayment.details_csv(desk.review), "repayment-list-{last}.csv")}
+        >
+          <Icon name={icons.download}/>"Download with reasons"
+        </button>
+      </div>
+    </header>
+    if @pending > 0 {
+      <p class="alert warning">
+        "This isn’t final, with {@pending.with_noun("claim", "claims")} for {desk.money(desk.review.totals.pending)} still pending."
+      </p>
+    }
+    for statement in @statements { <PersonsStatement statement={statement}/> }
+  </div>
+}
+
+view PersonsStatement(statement: Statement) {
+  totals = statement.totals
+
+  <section class="panel statement" aria-label={statement.person}>
+    <header>
+      <Avatar name={statement.person} aria-hidden="true"/>
+      <div>
+        <h3>{statement.person}</h3>
+        <small class="muted">
+          "{desk.money(totals.claimed)} claimed · {desk.money(totals.refused)} refused · {desk.money(totals.pending)} pending"
+        </small>
+      </div>
+      <p class="due">
+        <span class="eyebrow">"Repay"</span><b class="money">{desk.money(totals.approved)}</b>
+      </p>
+    </header>
+    <ul>
+      for line in statement.lines key line.id { <Item line={line}/> }
+    </ul>
+  </section>
+}
+
+view Item(line: Line) {
+  remark = repayment.remark_on(line, desk.review)
+
+  <li class.cut={line.refused() > 0}>
+    <span class="muted">{locale.date(line.expense.date, :month_and_day)}</span>
+    <div>
+      <button class="plain" on.click={frame.go_to_claim(line.id)}>
+        "{line.number()} {line.expense.merchant}"
+      </button>
+      if remark != "" { <p class="remark">{remark}</p> }
+    </div>
+    <span class="money amounts">
+      if line.refused() > 0 { <del class="muted">{desk.money(line.expense.amount)}</del> }
+      if line.is_pending() {
+        <span class="muted">"{desk.money(line.pending())} pending"</span>
+      } else {
+        <span>{desk.money(line.approved())}</span>
+      }
+    </span>
+  </li>
+}
+
+fn in_name_order(take statements: List<Statement>) -> List<Statement> {
+  locale.sort_by(edit statements, statement => statement.person)
+  statements
+}
+
+// Excel needs the byte-order mark to read the file as UTF-8.
+fn download(text: Str, name: Str) { Files.download(File(["\u{feff}{text}"], name)) }
