@@ -5,6 +5,7 @@ import widgets/toasts
 import widgets/tooltips
 import ./desk
 import ./frame { Screen }
+import ./views/allowances { Allowances }
 import ./views/limits { LimitsDialog }
 import ./views/loader { LoadDialog }
 import ./views/repaying { Repaying }
@@ -39,6 +40,7 @@ view Page() {
         <tabs.Panel id="screens" class="screen">
           match frame.screen {
             :review => <Reviewing/>
+            :allowances => <Allowances/>
             :repayment => <Repaying/>
           }
         </tabs.Panel>

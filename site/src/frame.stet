@@ -3,6 +3,7 @@ import ./desk
 
 pub table Screen | label: Str {
   review         | "Review"
+  allowances     | "Allowances"
   repayment      | "Repayment"
 }
 

@@ -1,4 +1,5 @@
 // What's approved against an allowance, and what more is being asked of it.
+import ./expense { Category }
 import ./line { Line }
 import ./review { Review }
 import ./same_bill { may_be_same_bill }
@@ -48,6 +49,14 @@ pub fn loads_for(review: Review, line: Line) -> List<Load> {
       parts: parts_of_purchase(review, line),
     }
   })
+}
+
+// Every allowance in a category that any claim draws on, once each.
+pub fn allowances_in(review: Review, category: Category) -> List<Allowance> {
+  var seen = Set<Allowance>()
+  review.lines
+    .flat_map(line => line.shares.keys())
+    .filter(one => one.category == category and seen.add(one))
 }
 
 fn parts_of_purchase(review: Review, line: Line) -> List<Part> {

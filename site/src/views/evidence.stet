@@ -3,6 +3,7 @@ import avatar { Avatar }
 import icons { Icon }
 import locale
 import ../desk
+import ../frame
 import ../rules/doubts { Doubt }
 
 pub view Doubts(doubts: [Doubt]) {
@@ -26,7 +27,7 @@ pub view Related(id: Size) {
   line = desk.review.lines.get(id) else return
   expense = line.expense
 
-  <button class="plain related" on.click={desk.show(id)}>
+  <button class="plain related" on.click={frame.go_to_claim(id)}>
     <Avatar name={expense.claimant} aria-hidden="true"/>
     <span class="about">
       <b>"{line.number()} {expense.merchant}"</b>

@@ -1,0 +1,32 @@
+import test_tabs { css, open_tab }
+import ../steps { decide, heading, open_sample, paste_rows }
+
+with test_tabs
+
+test "each day shows what's left, and the days that are overclaimed stand out" {
+  tab = open_sample()
+  for number in [1, 5, 8] { decide(tab, number, "Approve") }
+  tab.click("Allowances")
+  expect tab.is_visible("Tom Hale, Dec 1: $13.00 left")
+
+  // Ana, Ben and Grace on the 15th, Priya on the 3rd and Sofia on the 11th, but not the 1st's
+  // dinner.
+  expect tab.texts(css(".crossed"))
+    == ["$75.00 left", "$75.00 left", "$75.00 left", "$56.60 left", "$75.00 left"]
+  tab.click("Priya Nair, Dec 3: $56.60 left")
+  expect tab.texts(css(".gauge li"))
+    == ["#5: $18.40 approved", "#7: $48.50 pending", "#6: $26.75 pending"]
+
+  tab.click("Hotels")
+  tab.click("Priya Nair, Dec 4: $11.00 left")
+  tab.click(css(".related"))
+  expect heading(tab) == "Claim #8 · Hotel"
+}
+
+test "a month with no meals says so" {
+  tab = open_tab("/")
+  paste_rows(tab, "2027-01-04,Ana,taxi,Cab,20")
+  tab.click("Start reviewing")
+  tab.click("Allowances")
+  expect tab.is_visible("There are no such claims this month.")
+}
