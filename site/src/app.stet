@@ -5,6 +5,7 @@ import widgets/toasts
 import widgets/tooltips
 import ./desk
 import ./frame { Screen }
+import ./views/all_claims { AllClaims }
 import ./views/allowances { Allowances }
 import ./views/limits { LimitsDialog }
 import ./views/loader { LoadDialog }
@@ -41,6 +42,7 @@ view Page() {
           match frame.screen {
             :review => <Reviewing/>
             :allowances => <Allowances/>
+            :all_claims => <AllClaims/>
             :repayment => <Repaying/>
           }
         </tabs.Panel>

@@ -4,6 +4,7 @@ import ./desk
 pub table Screen | label: Str {
   review         | "Review"
   allowances     | "Allowances"
+  all_claims     | "All claims"
   repayment      | "Repayment"
 }
 
