@@ -113,6 +113,12 @@ pub fn ask(id: Size, question: Words) {
 
 pub fn answer(id: Size, text: Words) { change(it => it.answer(id, text)) }
 
+pub fn set_guests(id: Size, guests: [Text]) {
+  var spellings = merging.Spellings(@month.expenses)
+  change(it => it.set_guests(id, guests.map(guest => spellings.of(guest))))
+  show(id)
+}
+
 pub fn set_policy(policy: Policy) { change(it => it.set_policy(policy)) }
 
 pub fn start_month(expenses: [Expense]) {

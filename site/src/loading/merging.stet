@@ -42,14 +42,26 @@ fn Spellings.respell(edit self, expense: Expense) -> Expense {
 pub fn new_lines(loaded: [Expense], incoming: [Expense]) -> List<Expense> {
   var spellings = Spellings(loaded), unmatched = Map<Expense, Int>(), added = List<Expense>()
   spellings.learn(incoming)
+  team = Set.of((loaded + incoming).map(expense => spellings.of(expense.claimant)))
   for expense in loaded { unmatched.increment(identity(expense)) }
   for expense in incoming {
-    respelled = spellings.respell(expense)
+    var respelled = spellings.respell(expense)
+    respelled.guests = respelled.guests.map(guest => full_name(guest, team))
     edit copies = unmatched.get_or_insert(identity(respelled), 0)
     if copies > 0 { copies -= 1 } else { added.push(respelled) }
   }
 
   added
+}
+
+// A guest called "Ben" is taken for Ben Okafor, if he's the only Ben among the claimants.
+fn full_name(guest: Str, team: Set<Text>) -> Text {
+  var namesakes = List<Text>()
+  for name in team {
+    if text_search.fold(name.cut(' ').0) == text_search.fold(guest) { namesakes.push(name) }
+  }
+
+  if namesakes is [only] { only } else { guest }
 }
 
 // The guests are left out, since the manager may have corrected them.

@@ -18,3 +18,9 @@ test "loading anything twice adds nothing" (expenses: List<Expense>) {
   expect first.map(expense => expense.amount) == expenses.map(expense => expense.amount)
   expect new_lines(first, expenses).is_empty()
 }
+
+test "a guest's first name is completed only if just one claimant has it" {
+  team = [meal("Ben Okafor", 1), meal("Cy Li", 2), meal("Cy Wu", 3)]
+  added = new_lines(team, [meal("Ana Ruiz", 4, guests: ["ben", "Cy", "Ana", "Ben Hale"])])
+  expect added[0].guests == ["Ben Okafor", "Cy", "Ana Ruiz", "Ben Hale"]
+}

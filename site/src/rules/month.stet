@@ -48,6 +48,12 @@ pub fn Month.set_policy(edit self, policy: Policy) {
   @drop_fallen_decisions()
 }
 
+// The claim is reopened, since any decision was about other shares.
+pub fn Month.set_guests(edit self, id: Size, guests: [Text]) {
+  @expenses[id].guests = guests
+  @reopen(id)
+}
+
 // If they were kept, a later change of limits could bring them back unasked.
 fn Month.drop_fallen_decisions(edit self) {
   @decisions = @ledger().entries.map(entry => entry.decision)

@@ -18,6 +18,7 @@
 }
 
 header { display: grid; gap: 0.15rem; text-align: center; }
+header button { position: absolute; top: 0.5rem; right: 0.5rem; }
 h2 { font-size: 1.7rem; line-height: 1.2; }
 
 dl {

@@ -1,9 +1,13 @@
 // One claim, drawn as a receipt, with a stamp once something has been done about it.
+import icons { Icon }
 import locale
 import ../desk
 import ../rules/line { Line }
+import ./guests { GuestsDialog }
 
 pub view Receipt(line: Line) {
+  var is_correcting = false
+
   expense = line.expense
 
   <div class="receipt">
@@ -11,6 +15,16 @@ pub view Receipt(line: Line) {
       <p class="eyebrow">"Claim {line.number()} · {expense.category.label}"</p>
       <h2>{expense.merchant}</h2>
       <p class="muted">{locale.date(expense.date, :full)}</p>
+      if expense.category == :meal and line.is_pending() {
+        <button
+          class="ghost icon"
+          aria-label="Correct the guests"
+          data-tip="Correct the guests"
+          on.click={@is_correcting = true}
+        >
+          <Icon name={icons.user_pen}/>
+        </button>
+      }
     </header>
     <dl>
       <dt>"From"</dt><dd>{expense.claimant}</dd>
@@ -29,4 +43,7 @@ pub view Receipt(line: Line) {
       <b class="money">{desk.money(expense.amount)}</b>
     </p>
   </div>
+  if @is_correcting {
+    <GuestsDialog line={line} on.close={@is_correcting = false}/>
+  }
 }
