@@ -3,6 +3,7 @@ import widgets/dialog
 import widgets/tabs
 import widgets/toasts
 import widgets/tooltips
+import ./commands { ShortcutsDialog }
 import ./desk
 import ./frame { Screen }
 import ./views/all_claims { AllClaims }
@@ -16,7 +17,7 @@ import ./views/toolbar { Toolbar }
 import ./views/welcome { Welcome }
 
 view Page() {
-  <div class="page">
+  <div class="page" on.keydown={commands.press(event)}>
     <header>
       <h1><Icon name={icons.receipt_text}/>"Second Look"</h1>
       if not desk.review.lines.is_empty() {
@@ -51,6 +52,7 @@ view Page() {
     match frame.popup {
       some(:limits) => <LimitsDialog/>
       some(:loader) => <LoadDialog/>
+      some(:shortcuts) => <ShortcutsDialog/>
       none => {}
     }
     <dialog.ConfirmDialog/>

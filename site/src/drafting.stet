@@ -41,6 +41,10 @@ pub fn decide(line: Line, verdict: Verdict) {
   @notes.swap_remove(key_of(line))
 }
 
+pub fn trim(line: Line) {
+  if excess(line) > 0 { decide(line, :trim(within_limits(line))) }
+}
+
 // Whatever the manager has already written is kept after the reason.
 pub fn reject_because(line: Line, reason: Str) {
   write(line, "{reason} {note_on(line).text}")
@@ -48,6 +52,7 @@ pub fn reject_because(line: Line, reason: Str) {
 }
 
 pub fn ask(line: Line) {
+  if line.status() == :asked { return }
   question = written(note_on(line).text) else return complain(line, "Write your question first.")
   desk.ask(line.id, question)
   @notes.swap_remove(key_of(line))

@@ -8,7 +8,7 @@ pub table Screen | label: Str {
   repayment      | "Repayment"
 }
 
-pub type Popup = limits | loader
+pub type Popup = limits | loader | shortcuts
 
 pub var screen = Screen.review
 pub var popup: Popup? = none

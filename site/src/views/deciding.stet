@@ -43,7 +43,7 @@ pub view Deciding(line: Line) {
       <button
         class.primary={@excess > 0 and @paid_copy is none}
         disabled={@excess == 0}
-        on.click={drafting.decide(line, :trim(line.expense.amount - @excess))}
+        on.click={drafting.trim(line)}
       >
         <Icon name={icons.scissors}/>
         if @excess > 0 { "Trim to {desk.money(line.expense.amount - @excess)}" } else { "Trim" }

@@ -23,6 +23,14 @@ pub view Toolbar() {
     >
       <Icon name={icons.redo_2}/>
     </button>
+    <button
+      class="ghost icon wide-only"
+      aria-label="Keyboard shortcuts"
+      data-tip="Keyboard shortcuts"
+      on.click={frame.open(:shortcuts)}
+    >
+      <Icon name={icons.keyboard}/>
+    </button>
     <button class="ghost" aria-label="Limits" on.click={frame.open(:limits)}>
       <Icon name={icons.sliders_horizontal}/><span class="wide-only">"Limits"</span>
     </button>
