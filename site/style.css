@@ -20,6 +20,7 @@
 
 h1, h2, h3, p, ul { margin: 0; }
 h1, h2 { font-family: var(--font-heading); }
+dialog h2 { font-size: 1.35rem; }
 
 .eyebrow {
   font: 600 0.72rem/1.4 var(--font-sans);
@@ -29,6 +30,7 @@ h1, h2 { font-family: var(--font-heading); }
 }
 
 .panel {
+  --background: var(--card);
   display: grid;
   grid-template-columns: minmax(0, 1fr);
   align-content: start;
@@ -39,6 +41,7 @@ h1, h2 { font-family: var(--font-heading); }
   border-radius: 0.75rem;
 }
 
+.asking { color: var(--this-claim); }
 .money { font-variant-numeric: tabular-nums; white-space: nowrap; }
 .clipped { overflow: hidden; text-overflow: ellipsis; white-space: nowrap; }
 

@@ -1,4 +1,4 @@
-import test_tabs { css, open_tab }
+import test_tabs { css, open_tab, wait }
 import ./steps { heading, open_claim, open_sample, totals }
 
 with test_tabs
@@ -43,6 +43,7 @@ test "small steps are added up, and drawn to scale against the limit" {
 
   // The whole bar is $93.75.
   expect tab.attribute(css(".part.is-this-claim"), "style") == "width: 19.6%;"
+  expect tab.attribute(css(".overflow"), "style") == "left: 80%; right: 0.1%;"
   expect tab.attribute(css(".beyond"), "style") == "width: 20%;"
 }
 
@@ -57,4 +58,18 @@ test "a split purchase is added up, and a stay is shown by the night" {
   expect tab.texts(css(".doubt p"))
     == ["It comes to $264.50 a night, which is $64.50 over the $200.00 nightly hotel limit."]
   expect tab.texts(css(".gauge b")) == ["Night of Dec 3", "Night of Dec 4"]
+}
+
+test "every screen fits a phone, and the next claim starts in view" {
+  set_time_limit(120s)
+  tab = open_sample()
+  tab.resize(360, 640)
+  tab.click("Approve")
+  wait(2s)
+  expect heading(tab) == "Claim #2 · Meal"
+  expect -1.0 <= tab.bounding_box(css(".receipt")).y < 400.0
+  for screen in ["Review", "Allowances", "All claims", "Repayment"] {
+    tab.click(screen)
+    expect not tab.overflows_horizontally(css("html"))
+  }
 }

@@ -57,6 +57,8 @@ action move_on(from: Size) {
 fn turn_to(id: Size?) {
   @chosen = id
   Window.focus("claim")
+  if @current is some(shown) { Window.scroll_into_view("stub-{shown + 1}") }
+  Window.scroll_into_view("receipt")
 }
 
 // Every change to the month comes through here. If it fails, nothing is saved.

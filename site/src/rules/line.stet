@@ -6,7 +6,7 @@ import ./shares { Allowance, Shares, shares_of }
 
 pub table Status | label: Str  | tone: Literal {
   waiting        | "To review" | "neutral"
-  asked          | "Asked"     | "hue-1"
+  asked          | "Asked"     | "asking"
   approved       | "Approved"  | "success"
   trimmed        | "Trimmed"   | "warning"
   rejected       | "Rejected"  | "danger"

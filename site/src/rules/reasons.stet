@@ -31,7 +31,9 @@ fn whose(entry: Entry) -> Text {
   short =
     shares_of(entry.expense).filter((allowance, cents) => entry.fitted.get(allowance) != cents)
   if entry.expense.category == :hotel { return " across {short.size.with_noun("night", "nights")}" }
-  " for {short.map((allowance, _) => allowance.person).join(" and ")}"
+  names = short.map((allowance, _) => allowance.person)
+  if names.size <= 2 { return " for {names.join(" and ")}" }
+  " for {names[..names.size - 1].join(", ")} and {names[names.size - 1]}"
 }
 
 // Without this, a cut to a claim that's under the limit by itself would look like a mistake.

@@ -42,9 +42,9 @@ pub view Allowances() {
           }
         </div>
         <small class="swatch is-approved end">"Approved"</small>
-        <small class="swatch is-pending">"Pending"</small>
-        <small class="danger">
-          "Red: more is claimed than the {desk.money(desk.review.policy().limit(@category))} limit"
+        <small class="swatch is-pending">"Pending (+)"</small>
+        <small class="swatch is-refused">
+          "Together over the {desk.money(desk.review.policy().limit(@category))} limit"
         </small>
       </div>
       <data_table.Table
@@ -87,11 +87,12 @@ view Day(allowance: Allowance, is_shown: Bool, on.pick) {
     aria-label="{allowance.person}, {short_date(allowance.day)}: {balance(load)}"
     on.click={on.pick()}
   >
-    {balance(load)}
+    <span class="balance">{balance(load)}</span>
     <span class="level">
       <span class="is-approved" style.width="{percent(load.approved(), full)}%"></span>
       <span class="is-pending" style.width="{percent(load.pending(), full)}%"></span>
     </span>
+    if load.pending() > 0 { <small>"+{desk.money(load.pending())}"</small> }
   </button>
 }
 
@@ -114,13 +115,13 @@ fn people_in(used: [Allowance]) -> List<Person> {
 
 // A day's column is named by its number.
 fn columns_for(used: [Allowance]) -> List<Column> {
-  var columns: List<Column> = [data_table.column("name", "Person", width: 150)]
+  var columns: List<Column> = [data_table.column("name", "Person", width: 130)]
   for day in Set.of(used.map(one => one.day).sorted()) {
     columns.push(
       data_table.column(
         "{day}",
         short_date(day),
-        width: 92,
+        width: 86,
         cell_class: "day-cell",
         has_data: false,
       )

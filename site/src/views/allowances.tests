@@ -4,6 +4,7 @@ import ../steps { decide, heading, open_sample, paste_rows }
 with test_tabs
 
 test "each day shows what's left, and the days that are overclaimed stand out" {
+  set_time_limit(120s)
   tab = open_sample()
   for number in [1, 5, 8] { decide(tab, number, "Approve") }
   tab.click("Allowances")
@@ -11,8 +12,10 @@ test "each day shows what's left, and the days that are overclaimed stand out" {
 
   // Ana, Ben and Grace on the 15th, Priya on the 3rd and Sofia on the 11th, but not the 1st's
   // dinner.
-  expect tab.texts(css(".crossed"))
+  expect tab.texts(css(".crossed .balance"))
     == ["$75.00 left", "$75.00 left", "$75.00 left", "$56.60 left", "$75.00 left"]
+  expect tab.texts(css(".crossed small"))
+    == ["+$80.00", "+$80.00", "+$80.00", "+$75.25", "+$112.30"]
   tab.click("Priya Nair, Dec 3: $56.60 left")
   expect tab.texts(css(".gauge li"))
     == ["#5: $18.40 approved", "#7: $48.50 pending", "#6: $26.75 pending"]

@@ -18,8 +18,8 @@ pub view Deciding(line: Line) {
     }
     if @excess > 0 {
       <p class="excess">
-        <b class="warning">"{desk.money(@excess)} doesn’t fit."</b>
-        " Approving it in full needs a reason."
+        <b class="warning">"{desk.money(@excess)} of this is over the limit."</b>
+        " Approving it needs a reason."
       </p>
     }
     <label>

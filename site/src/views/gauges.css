@@ -4,13 +4,8 @@ p { display: flex; justify-content: space-between; gap: 1rem; }
 .track { position: relative; display: flex; height: 0.7rem; background: var(--secondary); }
 .part { background: var(--fill); box-shadow: inset -1px 0 var(--card); transition: background-color 300ms, width 300ms; }
 
-/* What lies past the limit is hatched. */
-.beyond {
-  position: absolute;
-  inset: -2px 0 -2px auto;
-  border-left: 2px solid var(--foreground);
-  background: repeating-linear-gradient(-45deg, color-mix(in srgb, var(--refused) 55%, transparent) 0 2px, transparent 2px 6px) center / 100% 0.7rem no-repeat;
-}
+.overflow { position: absolute; inset-block: 0; background: var(--refused); }
+.beyond { position: absolute; inset: -3px 0 -3px auto; border-left: 2px solid var(--foreground); }
 
 ul { display: flex; flex-wrap: wrap; gap: 0 0.9rem; padding: 0; list-style: none; font-size: 0.78rem; color: var(--muted-foreground); }
 li { margin: 0; }

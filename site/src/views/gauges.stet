@@ -36,6 +36,13 @@ pub view Gauge(load: Load, in_view: Size? = none) {
       for part in load.parts {
         <span class="part {fill(part, in_view)}" style.width="{percent(part.cents, full)}%"></span>
       }
+      if load.total() > load.limit {
+        <span
+          class="overflow"
+          style.left="{percent(load.limit, full)}%"
+          style.right="{percent(full - load.total(), full)}%"
+        ></span>
+      }
       <span class="beyond" style.width="{percent(full - load.limit, full)}%"></span>
     </div>
     <ul>

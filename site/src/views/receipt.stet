@@ -10,7 +10,7 @@ pub view Receipt(line: Line) {
 
   expense = line.expense
 
-  <div class="receipt">
+  <div id="receipt" class="receipt">
     <header>
       <p class="eyebrow">"Claim {line.number()} · {expense.category.label}"</p>
       <h2>{expense.merchant}</h2>

@@ -26,7 +26,7 @@ test "a whole month ends in a list with a reason for every cut" {
     == "$1,183.10 claimed · $643.00 refused · $0.00 pending"
   expect tab.texts(css(".cut .amounts > *"))[..4] == ["$171.00", "$156.00", "$248.00", "$0.00"]
   expect tab.texts(css(".cut .remark")) == [
-    "$15.00 over the $75.00 daily meal limit for Ana Ruiz and Ben Okafor and Grace Wu, counting claims already approved.",
+    "$15.00 over the $75.00 daily meal limit for Ana Ruiz, Ben Okafor and Grace Wu, counting claims already approved.",
     "The same bill as claim #1 from Ana Ruiz.",
     "Use a purchase order.",
     "$163.50 over the $500.00 single purchase limit, counting claims already approved.",
