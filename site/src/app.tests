@@ -73,3 +73,22 @@ test "every screen fits a phone, and the next claim starts in view" {
     expect not tab.overflows_horizontally(css("html"))
   }
 }
+
+test "a saved approval that breaks a limit doesn't count, and a damaged save is reported" {
+  tab = open_tab("/")
+  line = `{"date":"2026-03-02","claimant":"Ana","category":"meal","merchant":"Luca","amount":9000}`
+  tab.store(
+    :local,
+    "month",
+    `{"decisions":[{"id":0,"verdict":"approve"}],"expenses":[` + line + "]}",
+  )
+  expect totals(tab) == ["$90.00", "$0.00", "$0.00", "$90.00"]
+  tab.store(:local, "month", "nonsense")
+  tab.reload()
+  expect tab.has_text(css(".alert"), "can’t be read")
+}
+
+test "random use never breaks the page" {
+  set_time_limit(120s)
+  open_sample().run_random_steps(80)
+}

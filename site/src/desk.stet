@@ -31,6 +31,7 @@ pub live current: Size? = if @chosen is some(id) and id < @places.size {
   queue.next_to_review(@places)
 }
 
+pub live is_unreadable = @saved.is_unreadable
 pub live can_undo = @history.can_undo()
 pub live can_redo = @history.can_redo()
 pub live is_moving_on = move_on.running

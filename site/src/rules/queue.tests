@@ -1,0 +1,78 @@
+// Plays generated months, which are crowded so that their claims often meet.
+import ./examples { approve, march, reject, trim }
+import ./expense { Category, Expense, Policy }
+import ./month { Month }
+
+type Few = Int where 0 <= it <= 2
+type Pick = Int where 0 <= it <= 7
+data Spend { who: Few, guest: Few?, day: Few, is_at_deli: Bool, category: Category, size: Pick }
+
+type Move =
+  | settle(Pick)
+  | excuse(Pick)
+  | refuse(Pick)
+  | reopen(Pick)
+  | set_limits(Pick)
+  | approve_clear
+
+fn expense_for(spend: Spend) -> Expense {
+  Expense {
+    date: march(1 + spend.day * spend.day),
+    claimant: "P{spend.who}",
+    category: spend.category,
+    merchant: if spend.is_at_deli { "Deli" } else { "Luca" },
+    amount: 10_01 * (spend.size + 1),
+    guests: if spend.guest is some(guest) { ["P{guest}"] } else { [] },
+    nights: 1 + (spend.guest else 0),
+  }
+}
+
+fn play(edit month: Month, move: Move) {
+  review = Review(month)
+  count = review.lines.size
+  match move {
+    :settle(pick) => settle(edit month, review, review.lines[pick % count])
+    :excuse(pick) => _ = month.decide([approve(pick % count, because: "Agreed")]) catch _ {}
+    :refuse(pick) => if review.lines[pick % count].is_pending() {
+      month.decide([reject(pick % count)])
+    }
+    :reopen(pick) => month.reopen(pick % count)
+    :set_limits(pick) => month.set_policy(Policy {
+      meal: 20_00 * (pick + 1),
+      hotel: 15_00 * (pick + 1),
+      purchase: 25_00 * (pick + 1),
+    })
+    :approve_clear => month.decide(
+      places_in(review).filter(place => place.pile == :clear).map(place => approve(place.id))
+    )
+  }
+}
+
+// Presses the button that the page would suggest, which the ledger must never refuse.
+fn settle(edit month: Month, review: Review, line: Line) {
+  if not line.is_pending() { return }
+  if review.ledger.paid_copy_of(line.expense) is not none { return month.decide([reject(line.id)]) }
+  fits = review.ledger.fitting(line.expense).values().sum()
+  month.decide([if fits == line.expense.amount { approve(line.id) } else { trim(line.id, fits) }])
+}
+
+test "what the page suggests is accepted, and whatever is refused has a doubt to explain it" (
+  spends: [Spend; 8],
+  limits: Pick,
+  moves: [Move; 10],
+) {
+  set_time_limit(120s)
+  var month = Month { expenses: spends.map(spend => expense_for(spend)) }
+  play(edit month, :set_limits(limits))
+  for move in moves {
+    play(edit month, move)
+    review = Review(month)
+    expect review.ledger.entries.size == month.decisions.size
+    for line in review.lines.filter(one => one.is_pending()) {
+      is_over = review.ledger.fitting(line.expense) != line.shares
+      if is_over or review.ledger.has_paid_for(line.expense) {
+        expect not doubts_about(review, line).is_empty()
+      }
+    }
+  }
+}
