@@ -94,6 +94,8 @@ pub fn Ledger.new(policy: Policy, take expenses: List<Expense>) -> Ledger {
   Ledger { expenses, spending: Spending(policy) }
 }
 
+fn Ledger.is_open(self, id: Size) -> Bool { @entries.all(entry => entry.decision.id != id) }
+
 pub fn Ledger.has_paid_for(self, expense: Expense) -> Bool {
   @entries.any(entry => entry.pays_for(expense))
 }
@@ -119,8 +121,20 @@ pub fn Ledger.decide(edit self, decision: Decision) {
     @entries.last()?.decision == decision and @entries[..@entries.size - 1] == old @entries
   }
 
+  // Nothing is refused but what the rules forbid, and a trim pays all that fits.
+  claim if @expenses.get(decision.id) is some(claimed)
+      and old @is_open(decision.id)
+      and not old @has_paid_for(claimed) {
+    fits = old @fitting(claimed)
+    succeeds == match decision.verdict {
+      :approve => fits == shares_of(claimed) or decision.excuses_excess()
+      :trim(to) => to == fits.values().sum() and to < claimed.amount
+      :reject => decision.reason is not none
+    }
+  }
+
   expense = @expenses.get(decision.id) else fail Refusal.unknown_claim
-  if @entries.any(entry => entry.decision.id == decision.id) { fail Refusal.already_decided }
+  if not @is_open(decision.id) { fail Refusal.already_decided }
   is_explained = decision.is_separate_bill and decision.reason is not none
   if decision.repays(expense) > 0 and @has_paid_for(expense) and not is_explained {
     fail Refusal.paid_twice
