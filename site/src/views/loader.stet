@@ -14,6 +14,7 @@ import ../rules/expense { Category, Expense }
 
 // A team's month is far smaller. This stops a wrong file from freezing the page.
 const max_file_bytes = 1_000_000
+const comfortable_lines = 2000
 const problems_shown = 5
 
 pub view LoadDialog() {
@@ -99,6 +100,7 @@ view Preview(found: Sheet) {
     <div class="found" role="status">
       <b>"{lines(found.expenses.size)} for {total}"</b>
       <p>"{locale.date(first)} to {locale.date(last)} · {counts.join(" · ")}"</p>
+      if found.expenses.size > comfortable_lines { <p>"With this many, the page will be slow."</p> }
     </div>
   }
   if not found.problems.is_empty() {
