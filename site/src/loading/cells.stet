@@ -12,7 +12,7 @@ pub table DateOrder | label: Str {
 
 const meal_words: List<Text> = [
   "meal", "breakfast", "lunch", "dinner", "dining", "coffee", "drink", "snack", "food",
-  "restaurant",
+  "restaurant", "entertainment",
 ]
 
 const hotel_words: List<Text> = ["hotel", "lodging", "accommodation"]

@@ -29,3 +29,4 @@ expect ["Team lunch", "LODGING", "Hotel breakfast", "Taxi"].map(cell => read_cat
 
 expect read_names(" Ana  Ruiz; Ben,Cy and Sandy;") == ["Ana Ruiz", "Ben", "Cy", "Sandy"]
 expect read_names("Ruiz, Ana; Li, Cy", like: "Okafor, Ben") == ["Ruiz, Ana", "Li, Cy"]
+expect read_category("Client entertainment") == :meal
