@@ -20,13 +20,7 @@ pub fn Spending.add(edit self, shares: Shares) {
   claim @policy == old @policy
   claim every one: Allowance { @used(one) == old @used(one) + (shares.get(one) else 0) }
 
-  for allowance, cents in shares {
-    invariant every one: Allowance {
-      @used(one) == old @used(one) + (if _rest.has(one) { 0 } else { shares.get(one) else 0 })
-    }
-
-    @totals[allowance] = @used(allowance) + cents
-  }
+  for allowance, cents in shares { @totals[allowance] = @used(allowance) + cents }
 }
 
 // The part of each share that fits. One diner's unused allowance never covers for another.
