@@ -8,7 +8,9 @@
   display: grid;
   grid-template-columns: 1fr;
   gap: 0.2rem;
+  align-content: start;
   width: 100%;
+  min-height: 3.25rem;
   padding: 0.25rem 0.3rem 0.35rem;
   border-radius: 0.4rem;
   background: var(--secondary);

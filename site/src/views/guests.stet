@@ -26,6 +26,8 @@ pub view GuestsDialog(line: Line, on.close) {
       </p>
       <MultiSelect
         aria-label="Guests"
+        autofocus
+        placeholder="Add a name"
         allows_custom={true}
         chosen={as_options(@guests)}
         options={as_options(@offered)}

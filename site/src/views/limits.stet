@@ -67,7 +67,7 @@ view LimitField(label: Str, hint: Str, currency: Currency, edit text: Text) {
   <label>
     {label}
     <span class="input">
-      {currency.sign}
+      <span>{currency.sign}</span>
       <input inputmode="decimal" aria-label={label} aria-invalid={is_wrong} value={edit @text}/>
     </span>
     <small class.danger={is_wrong}>

@@ -6,7 +6,9 @@ import ../frame
 pub view Welcome() {
   <section class="welcome">
     if desk.is_unreadable {
-      <p class="alert danger">"The month that was saved here can’t be read. Load its lines again."</p>
+      <p class="alert danger">
+        "The month that was saved here can’t be read. Load its lines again."
+      </p>
     }
     <p class="eyebrow">"Expense claim approvals"</p>
     <h2>"Every claim looks fine " <em>"on its own."</em></h2>
