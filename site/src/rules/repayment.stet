@@ -12,6 +12,7 @@ pub fn statements_for(lines: [Line]) -> List<Statement> {
   claim every statement in result {
     own = lines.filter(line => line.expense.claimant == statement.person)
     statement.totals.approved == own.sum(line => line.approved())
+      and statement.totals.claimed == own.sum(line => line.expense.amount)
   }
 
   claim result.sum(statement => statement.totals.approved) == lines.sum(line => line.approved())

@@ -12,6 +12,8 @@ pub fn Spending.used(self, allowance: Allowance) -> Int { @totals.get(allowance)
 pub fn Spending.limit(self, allowance: Allowance) -> Int { @policy.limit(allowance.category) }
 
 pub fn Spending.remaining(self, allowance: Allowance) -> Int {
+  claim result == max(0, @limit(allowance) - @used(allowance))
+
   if @used(allowance) < @limit(allowance) { @limit(allowance) - @used(allowance) } else { 0 }
 }
 
