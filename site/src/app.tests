@@ -8,6 +8,8 @@ test "the sample month opens at its first doubtful claim, and outlasts a reload"
   tab.reload()
   expect totals(tab) == ["$4,591.78", "$0.00", "$0.00", "$4,591.78"]
   expect tab.texts(css(".piles h2")) == ["Needs a look · 13", "No doubts · 11"]
+  expect tab.texts(css("#stub-4 > *"))
+    == ["Circuit Depot", "$274.50", "#4 Marek Novak", "Split purchase?"]
   expect heading(tab) == "Claim #1 · Meal"
   expect tab.texts(css(".receipt dd")) == [
     "Ana Ruiz",

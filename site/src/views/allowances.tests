@@ -19,6 +19,8 @@ test "each day shows what's left, and the days that are overclaimed stand out" {
   tab.click("Priya Nair, Dec 3: $56.60 left")
   expect tab.texts(css(".gauge li"))
     == ["#5: $18.40 approved", "#7: $48.50 pending", "#6: $26.75 pending"]
+  expect tab.attribute(css(".day[aria-pressed=true] .is-approved"), "style") == "width: 19.6%;"
+  expect tab.attribute(css(".day[aria-pressed=true] .is-pending"), "style") == "width: 80.3%;"
 
   tab.click("Hotels")
   tab.click("Priya Nair, Dec 4: $11.00 left")

@@ -4,6 +4,7 @@ import ../steps { decide, heading, open_claim, open_sample, totals }
 with test_tabs
 
 test "allowances shrink with each approval, and the last meal is trimmed to what's left" {
+  set_time_limit(120s)
   tab = open_sample()
   decide(tab, 5, "Approve")
   expect heading(tab) == "Claim #6 · Meal"

@@ -38,3 +38,13 @@ test "a mistyped limit can't be saved, and Cancel forgets it" {
   tab.click("Limits")
   expect tab.value("Meals") == "75.00"
 }
+
+test "a reason outlasts a lower limit only if it was written about going over" {
+  tab = open_sample()
+  decide(tab, 19, "Approve", note: "Receipt seen")
+  decide(tab, 17, "Approve", note: "Bid deadline")
+  tab.click("Limits")
+  tab.type("Meals", "50")
+  tab.click("Save limits")
+  expect totals(tab)[1] == "$112.30"
+}

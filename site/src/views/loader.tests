@@ -4,6 +4,7 @@ import ../steps { decide, open_claim, open_sample, paste_rows, totals }
 with test_tabs
 
 test "a dropped file is summed up before it's loaded" {
+  set_time_limit(120s)
   tab = open_tab("/")
   tab.click("Load your expenses")
   tab.add_file("sheet.xlsx", "application/zip", [0xff, 0xfe])

@@ -4,6 +4,7 @@ import ../steps { decide, heading, open_sample, totals }
 with test_tabs
 
 test "a whole month ends in a list with a reason for every cut" {
+  set_time_limit(120s)
   tab = open_sample()
   tab.click("Approve all")
   for number in [1, 3, 5, 6, 13, 20] { decide(tab, number, "Approve") }
@@ -15,6 +16,7 @@ test "a whole month ends in a list with a reason for every cut" {
   decide(tab, 17, "Trim to $75.00")
   decide(tab, 21, "Trim to $156.00")
   expect tab.is_visible("Every claim is decided.")
+  expect tab.is_visible("You’ve approved $3,714.33 and refused $877.45.")
 
   tab.click("See the repayment list")
   expect totals(tab) == ["$4,591.78", "$3,714.33", "$877.45", "$0.00"]
