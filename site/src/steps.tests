@@ -29,3 +29,11 @@ pub fn paste_rows(tab: BrowserTab, rows: Str) {
     "date,claimant,category,merchant,amount,guests\n{rows}",
   )
 }
+
+// Starts from an empty page, with the usual limits.
+pub fn open_with(rows: Str) -> BrowserTab {
+  tab = open_tab("/")
+  paste_rows(tab, rows)
+  tab.click("Start reviewing")
+  tab
+}

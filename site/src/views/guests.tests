@@ -1,7 +1,9 @@
 import test_tabs { css }
-import ../steps { open_claim, open_sample }
+import ../steps { open_claim, open_sample, open_with }
 
-test "a guest who's added takes one share, however their name is typed" with test_tabs {
+with test_tabs
+
+test "a guest who's added takes one share, however their name is typed" {
   tab = open_sample()
   open_claim(tab, 17)
   tab.click("Correct the guests")
@@ -11,4 +13,26 @@ test "a guest who's added takes one share, however their name is typed" with tes
   expect tab.texts(css(".gauge li")) == ["This claim: $56.15 pending", "This claim: $56.15 pending"]
   tab.click("Approve")
   expect tab.is_visible("$112.30 to repay") and not tab.is_visible("Correct the guests")
+}
+
+test "a guests cell that names nobody leaves one diner" {
+  guests = each("N/A", "none", "Self", "-", "0", "3")
+  tab = open_with("2026-12-01,Ana Ruiz,Dinner,Luca,140,{guests}")
+  expect tab.texts(css(".gauge b")) == ["Ana Ruiz"]
+  expect tab.texts(css(".piles h2, .doubt h3")) == ["Over the limit", "Needs a look · 1"]
+  expect tab.is_visible("Trim to $75.00")
+}
+
+test "a claimant who lists themselves as me has one share" {
+  tab = open_with("2026-12-01,Ana Ruiz,Dinner,Luca,140,me; Ben Okafor")
+  expect tab.texts(css(".gauge b")) == ["Ana Ruiz", "Ben Okafor"]
+  expect tab.texts(css(".gauge li")) == List.filled(2, Text("This claim: $70.00 pending"))
+  expect tab.texts(css(".piles h2")) == ["No doubts · 1"]
+}
+
+test "a comma in brackets doesn't make another guest" {
+  tab = open_with(`2026-12-06,Ana Ruiz,Dinner,Luca,210,"Tom Hale (CFO, Northwind)"`)
+  expect tab.texts(css(".gauge b")) == ["Ana Ruiz", "Tom Hale (CFO, Northwind)"]
+  expect tab.texts(css(".gauge li")) == List.filled(2, Text("This claim: $105.00 pending"))
+  expect tab.is_visible("Trim to $150.00")
 }
