@@ -30,3 +30,36 @@ expect ["Team lunch", "LODGING", "Hotel breakfast", "Taxi"].map(cell => read_cat
 expect read_names(" Ana  Ruiz; Ben,Cy and Sandy;") == ["Ana Ruiz", "Ben", "Cy", "Sandy"]
 expect read_names("Ruiz, Ana; Li, Cy", like: "Okafor, Ben") == ["Ruiz, Ana", "Li, Cy"]
 expect read_category("Client entertainment") == :meal
+
+const people: List<Text> = ["Tom Hale", "Mei", "Sandy Self", "Nona", "李", "Guest 2"]
+
+const fillers: List<Text> = [
+  "n/a", "none", "nobody", "alone", "self", "me", "myself", "None", " n/a ", "", "-", "—", "0", "3",
+  "(2)", "?",
+]
+
+const breaks: List<Text> = [";", ", ", "|", " & ", "\n", " and "]
+
+type Mention = person(name: u8, break_in_brackets: u8?) | filler(word: u8, is_capitals: Bool)
+
+test "the guests are just the people who were written down" (mentions: List<(Mention, u8)>) {
+  var cell = "", guests = List<Text>()
+  for (mention, then) in mentions {
+    match mention {
+      :person(name, inside) => {
+        aside = inside.map(pick => " (CFO{breaks[pick % breaks.size]}Northwind)") else ""
+        guest = people[name % people.size] + aside
+        cell += guest
+        guests.push(guest.replace("\n", " "))
+      }
+      :filler(word, is_capitals) => {
+        filler = fillers[word % fillers.size]
+        cell += if is_capitals { filler.upper_ascii() } else { filler }
+      }
+    }
+
+    cell += breaks[then % breaks.size]
+  }
+
+  expect read_names(cell) == guests
+}
