@@ -17,6 +17,8 @@ const meal_words: List<Text> = [
 
 const hotel_words: List<Text> = ["hotel", "lodging", "accommodation"]
 
+const words_for_nobody: List<Text> = ["n/a", "none", "nobody", "alone", "self", "me", "myself"]
+
 // Reads 1,234.50 and 1.234,50 alike. The sign of any other currency is refused.
 pub fn read_amount(cell: Str, currency: Currency) -> Amount? {
   number = unicode.words(cell.replace(currency.sign, "").replace(currency.code, "")).join(" ")
@@ -57,13 +59,43 @@ pub fn read_category(cell: Str) -> Category {
 
 // A comma separates names, unless they're written `like` one that has a comma, such as "Ruiz, Ana".
 pub fn read_names(cell: Str, like: Str = "") -> List<Text> {
-  unicode
-    .split_where(
-      cell.replace(" and ", ";"),
-      c => c is ';' | '|' | '&' | '\n' or (c == ',' and not like.has(',')),
-    )
-    .map(name => tidy(name))
-    .filter(name => not name.is_empty())
+  var separators: List<Text> = [";", "|", "&", "\n", " and "]
+  if not like.has(',') { separators.push(",") }
+  split_outside_brackets(cell, separators)
+    .map(entry => tidy(entry))
+    .filter(entry => is_somebody(entry))
+}
+
+fn is_somebody(entry: Str) -> Bool {
+  entry.char_list().any(unicode.is_letter) and not words_for_nobody.has(entry.lower_ascii())
+}
+
+fn split_outside_brackets(cell: Str, separators: [Text]) -> List<Text> {
+  closings = bracket_pairs(cell)
+  var entries = List<Text>(), start = 0, at = 0
+  while at < cell.size {
+    if separators.first_where(one => cell.bytes[at..].starts_with(one)) is some(separator) {
+      entries.push(cell[start..at])
+      at += separator.size
+      start = at
+    } else {
+      at = (closings.get(at) else at) + 1
+    }
+  }
+
+  entries.push(cell[start..])
+  entries
+}
+
+// Where each round bracket closes, by where it opens. One that's never closed encloses nothing.
+fn bracket_pairs(cell: Str) -> Map<Int, Int> {
+  var unclosed = List<Int>(), closings = Map<Int, Int>()
+  for at, byte in cell.bytes {
+    if byte == '(' { unclosed.push(at) }
+    if byte == ')' and unclosed.pop() is some(opening) { closings[opening] = at }
+  }
+
+  closings
 }
 
 pub fn tidy(cell: Str) -> Text { unicode.words(cell).join(" ") }

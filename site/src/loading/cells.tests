@@ -31,6 +31,13 @@ expect read_names(" Ana  Ruiz; Ben,Cy and Sandy;") == ["Ana Ruiz", "Ben", "Cy", 
 expect read_names("Ruiz, Ana; Li, Cy", like: "Okafor, Ben") == ["Ruiz, Ana", "Li, Cy"]
 expect read_category("Client entertainment") == :meal
 
+test "brackets nest, and a stray one hides no guest" {
+  expect read_names("Tom (CFO (acting), Northwind), Zoë")
+    == ["Tom (CFO (acting), Northwind)", "Zoë"]
+  expect read_names("Tom (CFO; Ben (IT, Leeds)") == ["Tom (CFO", "Ben (IT, Leeds)"]
+  expect read_names("Tom); Ben (IT, Leeds)") == ["Tom)", "Ben (IT, Leeds)"]
+}
+
 const people: List<Text> = ["Tom Hale", "Mei", "Sandy Self", "Nona", "李", "Guest 2"]
 
 const fillers: List<Text> = [
