@@ -1,5 +1,5 @@
 import test_tabs { css, open_tab }
-import ../steps { decide, open_claim, open_sample, paste_rows, totals }
+import ../steps { decide, open_claim, open_sample, open_with, paste_rows, totals }
 
 with test_tabs
 
@@ -55,4 +55,33 @@ test "a new month is asked about first, and inherits no decision or note" {
   expect tab.value("Reason or question") == ""
   tab.click("Undo")
   expect totals(tab)[1] == "$248.00"
+}
+
+test "a guest whose own file comes later is one person, and his meal is looked at again" {
+  set_time_limit(120s)
+  tab = open_with("2026-12-01,Ana Ruiz,Dinner,Luca,140,Ben")
+  decide(tab, 1, "Approve")
+  paste_rows(tab, "2026-12-01,Ben Okafor,Lunch,Fork,70,")
+  tab.click("Add 1 line")
+  expect totals(tab) == ["$210.00", "$0.00", "$0.00", "$210.00"]
+  expect tab.is_visible("A guest was matched to a new claimant, so 1 claim went back to the queue.")
+  expect tab.texts(css(".stub .warning")) == ["Adds up", "Adds up"]
+  tab.click("Allowances")
+  expect tab.texts(css("tbody tr > :first-child")) == ["Ana Ruiz", "Ben Okafor"]
+
+  tab.click("Review")
+  decide(tab, 1, "Approve")
+  decide(tab, 2, "Trim to $5.00")
+  expect totals(tab) == ["$210.00", "$145.00", "$65.00", "$0.00"]
+}
+
+test "a guest isn't matched when two claimants of that name come together" {
+  tab = open_with("2026-12-01,Ana Ruiz,Dinner,Luca,140,Ben")
+  decide(tab, 1, "Approve")
+  paste_rows(tab, "2026-12-01,Ben Okafor,Lunch,Fork,70,\n2026-12-02,Ben Stone,Lunch,Fork,20,")
+  tab.click("Add 2 lines")
+  expect tab.texts(css(".piles h2")) == ["No doubts · 2", "Decided · 1"]
+  expect not tab.screen().contains("back to the queue")
+  open_claim(tab, 1)
+  expect tab.texts(css(".stamp, .gauge b")) == ["Approved", "Ana Ruiz", "Ben"]
 }
