@@ -130,5 +130,5 @@ pub fn start_month(expenses: [Expense]) {
 }
 
 pub fn add_lines(expenses: [Expense]) {
-  change(it => it.expenses += merging.new_lines(it.expenses, expenses))
+  change(it => merging.add_lines(edit it, expenses))
 }

@@ -3,6 +3,7 @@
 import text_search
 import unicode
 import ../rules/expense { Expense }
+import ../rules/month { Month }
 
 pub type Spellings { by_key: Map<Text, Text> }
 
@@ -35,6 +36,10 @@ fn Spellings.respell(edit self, expense: Expense) -> Expense {
     merchant: @of(expense.merchant),
     guests: expense.guests.map(guest => @of(guest)),
   }
+}
+
+pub fn add_lines(edit month: Month, incoming: [Expense]) {
+  month.expenses += new_lines(month.expenses, incoming)
 }
 
 // Returns the incoming lines that aren't loaded yet, so loading a file twice adds nothing. A line

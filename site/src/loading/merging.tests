@@ -1,4 +1,5 @@
-import ../rules/examples { meal }
+import ../rules/examples { approve, meal, reject, trim }
+import ../rules/review { Review }
 
 test "a name takes the spelling that the month knows, or else its owner's" {
   loaded = [meal("Ana Ruíz", 5_00, at: "Joe's Café")]
@@ -23,4 +24,66 @@ test "a guest's first name is completed only if just one claimant has it" {
   team = [meal("Ben Okafor", 1), meal("Cy Li", 2), meal("Cy Wu", 3)]
   added = new_lines(team, [meal("Ana Ruiz", 4, guests: ["ben", "Cy", "Ana", "Ben Hale"])])
   expect added[0].guests == ["Ben Okafor", "Cy", "Ana Ruiz", "Ben Hale"]
+}
+
+const staff: List<Text> = ["Ana Ruiz", "Ben Okafor", "Ben Stone", "Cy Li"]
+const guest_names: List<Text> = ["Ben", "Cy", "Ben Stone", "Tom"]
+
+type Pick = Int where 0 <= it <= 3
+type Outcome = approved | trimmed | rejected | pending
+data Dinner { host: Pick, guest: Pick, file: Pick, outcome: Outcome }
+
+// The first file to give a guest any namesake among the claimants settles who they are for good.
+fn true_guest(dinner: Dinner, dinners: [Dinner], last_file: Int) -> Text {
+  written = guest_names[dinner.guest]
+  for file in dinner.file..=last_file {
+    namesakes = staff.filter(name => {
+      name.starts_with("{written} ")
+        and dinners.any(one => one.file <= file and staff[one.host] == name)
+    })
+
+    if not namesakes.is_empty() {
+      return if namesakes.size == 1 { namesakes[0] } else { written }
+    }
+  }
+
+  written
+}
+
+test "however the files come, a meal counts against its true diners, and was paid for just those" (
+  drawn: [Dinner; 6],
+) {
+  dinners = drawn.sorted_by(dinner => dinner.file)
+
+  // Each is on its own day, so that no decision depends on another.
+  meals = List.filled_by(dinners.size, id => {
+    meal(staff[dinners[id].host], 200_00, guests: [guest_names[dinners[id].guest]], day: 1 + 2 * id)
+  })
+
+  var month = Month {}
+  for file in 0..=3 {
+    earlier = Review(month).lines
+    loaded = dinners.count(dinner => dinner.file <= file)
+    add_lines(edit month, meals[earlier.size..loaded])
+    for line in Review(month).lines {
+      dinner = dinners[line.id]
+      expect Set.of(line.shares.map((allowance, _) => allowance.person))
+        == Set.of([staff[dinner.host], true_guest(dinner, dinners, file)])
+
+      if earlier.get(line.id) is some(was) {
+        stands = was.shares == line.shares or was.status() == :rejected
+        expect line.status() == if stands { was.status() } else { :waiting }
+        continue
+      }
+
+      match dinner.outcome {
+        :approved => month.decide([approve(line.id, because: "Agreed")])
+        :trimmed => month.decide([trim(line.id, 75_00 * line.shares.size)])
+        :rejected => month.decide([reject(line.id)])
+        :pending => {}
+      }
+    }
+  }
+
+  expect month.expenses.size == dinners.size
 }
