@@ -130,5 +130,12 @@ pub fn start_month(expenses: [Expense]) {
 }
 
 pub fn add_lines(expenses: [Expense]) {
+  decided_before = @review.ledger.entries.size
   change(it => merging.add_lines(edit it, expenses))
+  reopened = decided_before - @review.ledger.entries.size
+  if reopened > 0 {
+    toasts.show(
+      "A guest was matched to a new claimant, so {reopened.with_noun("claim", "claims")} went back to the queue."
+    )
+  }
 }

@@ -39,7 +39,13 @@ fn Spellings.respell(edit self, expense: Expense) -> Expense {
 }
 
 pub fn add_lines(edit month: Month, incoming: [Expense]) {
+  known = Set.of(month.expenses.map(expense => expense.claimant))
   month.expenses += new_lines(month.expenses, incoming)
+
+  // Only a new claimant is matched to earlier guests, so that a manager's correction isn't undone.
+  var newcomers = by_first_name(month.expenses.map(expense => expense.claimant))
+  newcomers.retain((_, name) => not known.has(name))
+  month.rename_guests(guest => full_name(guest, newcomers))
 }
 
 // Returns the incoming lines that aren't loaded yet, so loading a file twice adds nothing. A line
@@ -47,7 +53,7 @@ pub fn add_lines(edit month: Month, incoming: [Expense]) {
 pub fn new_lines(loaded: [Expense], incoming: [Expense]) -> List<Expense> {
   var spellings = Spellings(loaded), unmatched = Map<Expense, Int>(), added = List<Expense>()
   spellings.learn(incoming)
-  team = Set.of((loaded + incoming).map(expense => spellings.of(expense.claimant)))
+  team = by_first_name((loaded + incoming).map(expense => spellings.of(expense.claimant)))
   for expense in loaded { unmatched.increment(identity(expense)) }
   for expense in incoming {
     var respelled = spellings.respell(expense)
@@ -60,13 +66,18 @@ pub fn new_lines(loaded: [Expense], incoming: [Expense]) -> List<Expense> {
 }
 
 // A guest called "Ben" is taken for Ben Okafor, if he's the only Ben among the claimants.
-fn full_name(guest: Str, team: Set<Text>) -> Text {
-  var namesakes = List<Text>()
-  for name in team {
-    if text_search.fold(name.cut(' ').0) == text_search.fold(guest) { namesakes.push(name) }
+fn full_name(guest: Str, team: Map<Text, Text>) -> Text {
+  team.get(text_search.fold(guest)) else guest
+}
+
+// Those who share a first name are left out.
+fn by_first_name(claimants: [Text]) -> Map<Text, Text> {
+  var team = Map<Text, Text>()
+  for first_name, names in claimants.group_by(name => text_search.fold(name.cut(' ').0)) {
+    if Set.of(names).size == 1 { team[first_name] = names[0] }
   }
 
-  if namesakes is [only] { only } else { guest }
+  team
 }
 
 // The guests are left out, since the manager may have corrected them.

@@ -26,6 +26,27 @@ test "a guest's first name is completed only if just one claimant has it" {
   expect added[0].guests == ["Ben Okafor", "Cy", "Ana Ruiz", "Ben Hale"]
 }
 
+test "a late match also reopens the trim that the meal had caused" {
+  var month = Month {
+    expenses: [meal("Ana Ruiz", 140_00, guests: ["BEN"]), meal("Ana Ruiz", 9_00, at: "Cafe")],
+  }
+
+  month.decide([approve(0), trim(1, 5_00)])
+  add_lines(edit month, [meal("Ben Okafor", 70_00, at: "Fork")])
+  expect month.decisions.is_empty()
+}
+
+test "a guest who was corrected to another Ben isn't matched again by more of Ben's lines" {
+  var month = Month {}
+  add_lines(edit month, [
+    meal("Ana Ruiz", 140_00, guests: ["Ben"]),
+    meal("Ben Okafor", 5_00, day: 5),
+  ])
+  month.set_guests(0, ["Ben"])
+  add_lines(edit month, [meal("Ben Okafor", 6_00, day: 6)])
+  expect month.expenses[0].guests == ["Ben"]
+}
+
 const staff: List<Text> = ["Ana Ruiz", "Ben Okafor", "Ben Stone", "Cy Li"]
 const guest_names: List<Text> = ["Ben", "Cy", "Ben Stone", "Tom"]
 

@@ -54,6 +54,18 @@ pub fn Month.set_guests(edit self, id: Size, guests: [Text]) {
   @reopen(id)
 }
 
+// A meal that's changed is reopened if it was approved or trimmed, since that was about other
+// people's allowances. A rejection used none, so it stays.
+pub fn Month.rename_guests(edit self, new_name: fn(Text) -> Text) {
+  renamed = @expenses.map(expense => Expense { ..expense, guests: expense.guests.map(new_name) })
+  @decisions = @decisions.filter(
+    decision => decision.verdict == :reject
+      or renamed.get(decision.id) == @expenses.get(decision.id)
+  )
+  @expenses = renamed
+  @drop_fallen_decisions()
+}
+
 // If they were kept, a later change of limits could bring them back unasked.
 fn Month.drop_fallen_decisions(edit self) {
   @decisions = @ledger().entries.map(entry => entry.decision)
