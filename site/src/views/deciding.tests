@@ -1,5 +1,5 @@
 import test_tabs { css, open_tab, role, wait }
-import ../steps { decide, heading, open_claim, open_sample, totals }
+import ../steps { decide, heading, open_claim, open_sample, open_with, totals }
 
 with test_tabs
 
@@ -96,4 +96,57 @@ test "two tabs share one allowance, and neither can undo the other's work" {
   expect totals(second)[1] == "$389.00"
   second.click("Trim to $111.00")
   expect totals(first)[1] == "$500.00" and first.is_disabled("Undo")
+}
+
+// The first and the last are too far apart to count together, but both count with the middle one.
+const depot_rows = """
+  2026-12-01,Ana Ruiz,Equipment,Depot,240,
+  2026-12-03,Ana Ruiz,Equipment,Depot,241,
+  2026-12-04,Ana Ruiz,Equipment,Depot,242,
+  """
+
+test "every part of a split purchase is flagged, and shows the others" {
+  tab = open_with(depot_rows)
+  expect tab.texts(css(".stub .danger")) == List.filled(3, Text("Split purchase?"))
+  for (number, one, other) in [(1, 2, 3), (2, 1, 3), (3, 1, 2)] {
+    open_claim(tab, number)
+    expect tab.texts(css(".related .about b")) == ["#{one} Depot", "#{other} Depot"]
+    expect tab.texts(css(".doubt p")) == [
+      "3 purchases at Depot come to $723.00, which is $223.00 over the $500.00 single purchase limit.",
+    ]
+  }
+}
+
+test "a split purchase is held to the limit when its middle part is paid first" {
+  tab = open_with(depot_rows)
+  for number in [2, 1, 3] { decide(tab, number, "Approve") }
+  expect totals(tab)[1] == "$481.00"
+  expect tab.has_text(css(".deciding [role=alert]"), "This goes over a limit.")
+  expect tab.texts(css(".gauge .left, .gauge li")) == [
+    "$19.00 left",
+    "#1: $240.00 approved",
+    "#2: $241.00 approved",
+    "This claim: $242.00 pending",
+  ]
+  tab.click("Trim to $19.00")
+  expect totals(tab) == ["$723.00", "$500.00", "$223.00", "$0.00"]
+  expect tab.texts(css(".doubt h3, .decided p")) == [
+    "Split purchase?",
+    "$223.00 over the $500.00 single purchase limit, counting claims already approved.",
+  ]
+}
+
+test "a split purchase is held to the limit when its middle part is paid last" {
+  tab = open_with(depot_rows)
+  for number in [1, 3] { decide(tab, number, "Approve") }
+  decide(tab, 2, "Trim to $18.00")
+  expect totals(tab)[1] == "$500.00"
+}
+
+test "a rejected purchase doesn't tie its neighbors together" {
+  tab = open_with(depot_rows)
+  decide(tab, 2, "Reject", note: "Not for work")
+  expect tab.texts(css(".piles h2")) == ["No doubts · 2", "Decided · 1"]
+  tab.click("Approve all")
+  expect totals(tab)[1] == "$482.00"
 }
