@@ -50,6 +50,10 @@ spec fn charged(entries: [Entry], allowance: Allowance) -> Int {
   entries.sum(entry => entry.charge(allowance))
 }
 
+spec fn paid_into_group(entries: [Entry], purchase: Expense) -> Int {
+  entries.sum(entry => entry.pays_toward(purchase))
+}
+
 pub type Ledger {
   pub readonly expenses: List<Expense>,
   pub readonly entries: List<Entry> = [],
@@ -79,6 +83,20 @@ pub type Ledger {
     if entry.expense.category == :purchase and entry.repays() > 0 and not entry.is_excused() {
       @entries[..at].sum(earlier => earlier.pays_toward(entry.expense)) + entry.repays()
         <= @spending.policy.purchase
+    }
+  }
+  // So has a payment into the group of a purchase that was paid earlier, if it leaves that over.
+  claim every at, entry in @entries {
+    every earlier in @entries[..at] {
+      if earlier.repays() > 0 and entry.pays_toward(earlier.expense) > 0 and not entry.is_excused() {
+        paid_into_group(@entries[..at], earlier.expense) + entry.repays() <= @spending.policy.purchase
+      }
+    }
+  }
+  // Whatever the order, no paid purchase's group is over the limit without a reason on some part.
+  claim every entry in @entries {
+    if entry.repays() > 0 and paid_into_group(@entries, entry.expense) > @spending.policy.purchase {
+      @entries.any(part => part.pays_toward(entry.expense) > 0 and part.is_excused())
     }
   }
   // A bill isn't paid a second time, unless the manager has written why it's another bill.

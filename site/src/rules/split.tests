@@ -1,0 +1,109 @@
+// Decides generated purchases in any order, beside a slow model that's written from README.md.
+import ./examples { approve, purchase, reject, trim }
+import ./ledger { Refusal }
+import ./load { loads_for }
+import ./month { Month }
+import ./queue { places_in }
+import ./review { Review }
+
+const limit = 500_00
+
+type Pick = Int where 0 <= it <= 6
+data Buy { is_by_ana: Bool, day: Pick, size: Pick }
+type Move = settle(Pick) | excuse(Pick) | refuse(Pick) | reopen(Pick) | approve_all
+
+// `paid` is none while a purchase is pending.
+data Part { id: Size, buy: Buy, amount: Int, paid: Int? }
+
+fn parts_in(buys: [Buy], month: Month) -> List<Part> {
+  Review(month).lines.map(line => Part {
+    id: line.id,
+    buy: buys[line.id],
+    amount: line.expense.amount,
+    paid: line.entry?.repays(),
+  })
+}
+
+fn group_of(own: Part, parts: [Part]) -> List<Part> {
+  if own.paid == 0 { return [] }
+  parts.filter(part => {
+    days = if part.buy.is_by_ana == own.buy.is_by_ana { 2 } else { 0 }
+    part.paid != 0 and (part.buy.day - own.buy.day).abs() <= days
+  })
+}
+
+fn paid_in(group: [Part]) -> Int { group.sum(part => part.paid else 0) }
+
+// This is negative if a group is over the limit already.
+fn left_for(own: Part, parts: [Part]) -> Int {
+  var left = limit - paid_in(group_of(own, parts))
+  for other in parts {
+    group = group_of(other, parts)
+    if other.paid is not none and group.has(own) { left = min(left, limit - paid_in(group)) }
+  }
+
+  left
+}
+
+fn split_with(own: Part, parts: [Part]) -> List<Size> {
+  crossed = parts
+    .map(other => group_of(other, parts))
+    .filter(group => group.has(own) and group.sum(part => part.paid else part.amount) > limit)
+  parts.filter(part => part != own and crossed.any(group => group.has(part))).map(part => part.id)
+}
+
+fn play(edit month: Month, parts: [Part], move: Move) {
+  match move {
+    :settle(id) | :excuse(id) | :refuse(id) if parts[id].paid is not none => {}
+    :settle(id) if parts[id].amount <= left_for(parts[id], parts) => month.decide([approve(id)])
+    :settle(id) => {
+      expect month.decide([approve(id)]) fails Refusal.over_limit
+      month.decide([trim(id, max(0, left_for(parts[id], parts)))])
+    }
+    :excuse(id) => month.decide([approve(id, because: "Agreed")])
+    :refuse(id) => month.decide([reject(id)])
+    :reopen(id) => month.reopen(id)
+    :approve_all => month.decide(
+      places_in(Review(month)).filter(place => place.pile == :clear).map(place => approve(place.id))
+    )
+  }
+}
+
+test "in any order, the flags, the trims and the need for a reason follow the groups" (
+  buys: [Buy; 7],
+  moves: [Move; 10],
+) {
+  set_time_limit(120s)
+
+  // The odd cents keep any two from looking like one bill.
+  var month = Month {
+    expenses: List.filled_by(buys.size, id => {
+      buy = buys[id]
+      purchase(
+        if buy.is_by_ana { "Ana" } else { "Ben" },
+        90_00 + 35_00 * buy.size + id,
+        day: 1 + buy.day,
+      )
+    }),
+  }
+
+  for move in moves {
+    earlier = parts_in(buys, month)
+    play(edit month, earlier, move)
+    parts = parts_in(buys, month)
+    review = Review(month)
+    for place in places_in(review) {
+      own = parts[place.id]
+      if own.paid is none {
+        others = split_with(own, parts)
+        expect place.doubts.any(doubt => doubt.kind == :split_purchase) == not others.is_empty()
+        expect place.doubts.flat_map(doubt => doubt.related).sorted() == others
+        expect loads_for(review, review.lines[own.id]).map(load => load.left())
+          == [left_for(own, parts)]
+      } else if move == :approve_all
+          and group_of(own, parts).any(part => part != earlier[part.id]) {
+        expect paid_in(group_of(own, parts)) <= limit
+      }
+    }
+  }
+}
