@@ -5,7 +5,6 @@ import ./line { Line }
 import ./load { Load, loads_for }
 import ./review { Review }
 import ./same_bill { may_be_same_bill }
-import ./split
 
 pub table Kind   | label: Str        | tone: Literal {
   claimed_twice  | "Claimed twice?"  | "danger"
@@ -16,8 +15,15 @@ pub table Kind   | label: Str        | tone: Literal {
   same_guests    | "Same guests"     | "warning"
 }
 
-// `related` has the ids of the other claims that raise the doubt.
-pub data Doubt { kind: Kind, detail: Text, related: List<Size> = [] }
+// `related` has the ids of the other claims that raise the doubt. A split purchase has the ids of
+// its `groups` instead, since merging their parts for every claim in the queue would be slow.
+pub data Doubt { kind: Kind, detail: Text, related: List<Size> = [], groups: List<Size> = [] }
+
+// The ids of the claims to show beside the one that's in doubt.
+pub fn Doubt.others(self, review: Review, line: Line) -> List<Size> {
+  parts = distinct(@groups.flat_map(id => review.groups[id].parts))
+  @related + parts.filter(id => id != line.id)
+}
 
 // A claim that was refused in full casts no doubt on any other.
 pub fn doubts_about(review: Review, line: Line) -> List<Doubt> {
@@ -124,21 +130,23 @@ fn same_night(review: Review, line: Line) -> Doubt? {
   }
 }
 
+// A purchase is in its own group, and in that of each other part of it.
 fn split_purchase(review: Review, line: Line) -> Doubt? {
-  related = others_within(
-    split.max_days_apart,
-    review,
-    line,
-    other => split.may_be_one_purchase(line.expense, other),
-  )
-  total = line.expense.amount + related.sum(id => review.lines[id].standing())
-  if related.is_empty() or total <= review.policy().purchase { return none }
+  neighbors = review.groups[line.id].parts.filter(id => id != line.id)
+  if neighbors.is_empty() { return none }
 
-  purchases = "{related.size + 1} purchases at {line.expense.merchant}"
+  // As with the other doubts, a claim that's been cut still shows what it would have come to.
+  groups = ([line.id] + neighbors).filter(
+    id => review.groups[id].standing + line.refused() > review.policy().purchase
+  )
+  worst = review.groups[try groups.max_by(id => review.groups[id].standing)]
+  total = worst.standing + line.refused()
+
+  purchases = "{worst.parts.count(id => id != line.id) + 1} purchases at {line.expense.merchant}"
   Doubt {
     kind: :split_purchase,
     detail: "{purchases} come to {review.money(total)}, {overshoot(review, :purchase, total)}.",
-    related,
+    groups,
   }
 }
 

@@ -6,7 +6,7 @@ import ./month { Month }
 fn found(expenses: List<Expense>, decisions: List<Decision> = []) -> List<Text> {
   review = Review(Month { expenses, decisions })
   doubts_about(review, review.lines[0]).map(doubt => {
-    "{doubt.kind.name}{doubt.related.map(id => " {id}").join("")}"
+    "{doubt.kind.name}{doubt.others(review, review.lines[0]).map(id => " {id}").join("")}"
   })
 }
 

@@ -58,12 +58,18 @@ pub type Ledger {
   pub readonly expenses: List<Expense>,
   pub readonly entries: List<Entry> = [],
   pub readonly spending: Spending,
+  // What's been paid into each entry's group. Adding these up for each decision would be too slow.
+  group_totals: List<Int> = [],
 }
   claim every entry in @entries { @expenses.get(entry.decision.id) == entry.expense }
   claim every later, entry in @entries {
     every earlier in 0..later { @entries[earlier].decision.id != entry.decision.id }
   }
   claim every allowance: Allowance { @spending.used(allowance) == charged(@entries, allowance) }
+  claim @group_totals.size == @entries.size
+  claim every at, entry in @entries {
+    @group_totals[at] == paid_into_group(@entries, entry.expense)
+  }
   // A payment that leaves an allowance over its limit has a written reason.
   claim every at, entry in @entries {
     every allowance: Allowance {
@@ -78,18 +84,20 @@ pub type Ledger {
     @entries.sum(entry => if entry.is_excused() { 0 } else { entry.charge(allowance) })
       <= min(@spending.limit(allowance), charged(@entries, allowance))
   }
-  // The part that takes a split purchase over the limit has a written reason.
+  // A payment that leaves its own purchase's group over the limit has a written reason.
   claim every at, entry in @entries {
     if entry.expense.category == :purchase and entry.repays() > 0 and not entry.is_excused() {
-      @entries[..at].sum(earlier => earlier.pays_toward(entry.expense)) + entry.repays()
-        <= @spending.policy.purchase
+      paid_into_group(@entries[..at], entry.expense) + entry.repays() <= @spending.policy.purchase
     }
   }
   // So has a payment into the group of a purchase that was paid earlier, if it leaves that over.
   claim every at, entry in @entries {
     every earlier in @entries[..at] {
-      if earlier.repays() > 0 and entry.pays_toward(earlier.expense) > 0 and not entry.is_excused() {
-        paid_into_group(@entries[..at], earlier.expense) + entry.repays() <= @spending.policy.purchase
+      if earlier.repays() > 0
+          and entry.pays_toward(earlier.expense) > 0
+          and not entry.is_excused() {
+        paid_into_group(@entries[..at], earlier.expense) + entry.repays()
+          <= @spending.policy.purchase
       }
     }
   }
@@ -128,8 +136,29 @@ pub fn Ledger.fitting(self, expense: Expense) -> Shares {
   @spending.fitting(shares_of(expense), at_most: @room_for(expense))
 }
 
+// A payment has to fit its own group, and that of each paid purchase that it counts with.
 fn Ledger.room_for(self, purchase: Expense) -> Int {
-  max(0, @spending.policy.purchase - @entries.sum(entry => entry.pays_toward(purchase)))
+  spec taken = @spending.policy.purchase - result
+  claim result == 0 or paid_into_group(@entries, purchase) <= taken
+  claim every entry in @entries {
+    if result > 0 and entry.pays_toward(purchase) > 0 {
+      paid_into_group(@entries, entry.expense) <= taken
+    }
+  }
+
+  // It's the most that fits, since it leaves one of those groups full.
+  claim result >= 0
+  claim paid_into_group(@entries, purchase) >= taken
+    or @entries.any(
+      entry => entry.pays_toward(purchase) > 0 and paid_into_group(@entries, entry.expense) >= taken
+    )
+
+  var fullest = @entries.sum(entry => entry.pays_toward(purchase))
+  for at, entry in @entries {
+    if entry.pays_toward(purchase) > 0 { fullest = max(fullest, @group_totals[at]) }
+  }
+
+  max(0, @spending.policy.purchase - fullest)
 }
 
 pub fn Ledger.decide(edit self, decision: Decision) {
@@ -159,8 +188,24 @@ pub fn Ledger.decide(edit self, decision: Decision) {
   }
 
   entry = @entry_for(expense, decision)
+  add_to_groups(edit @group_totals, @entries, entry)
   @spending.add(entry.paid)
   @entries.push(entry)
+}
+
+fn add_to_groups(edit totals: List<Int>, entries: [Entry], added: Entry) {
+  require totals.size == entries.size
+  claim totals.size == entries.size + 1
+  claim every at, entry in entries {
+    totals[at] == (old totals)[at] + added.pays_toward(entry.expense)
+  }
+
+  claim totals[entries.size]
+    == paid_into_group(entries, added.expense) + added.pays_toward(added.expense)
+
+  if added.expense.category != :purchase { return totals.push(0) }
+  for at, entry in entries { totals[at] += added.pays_toward(entry.expense) }
+  totals.push(entries.sum(entry => entry.pays_toward(added.expense)) + added.repays())
 }
 
 fn Ledger.entry_for(self, expense: Expense, decision: Decision) -> Entry {

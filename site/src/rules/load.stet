@@ -3,7 +3,6 @@ import ./expense { Category }
 import ./line { Line }
 import ./review { Review }
 import ./same_bill { may_be_same_bill }
-import ./split
 import ./shares { Allowance }
 
 pub data Part { key id: Size, cents: Int, is_pending: Bool }
@@ -59,18 +58,21 @@ pub fn allowances_in(review: Review, category: Category) -> List<Allowance> {
     .filter(one => one.category == category and seen.add(one))
 }
 
+// Of the groups that a payment has to fit, this is the one with the least left.
 fn parts_of_purchase(review: Review, line: Line) -> List<Part> {
-  var parts = List<Part>()
-  for offset in -split.max_days_apart..=split.max_days_apart {
-    for id in review.ids_on(line.expense.day() + offset, other => other.standing() > 0) {
-      other = review.lines[id]
-      if split.may_be_one_purchase(line.expense, other.expense) {
-        parts.push(Part { id, cents: other.standing(), is_pending: other.is_pending() })
-      }
-    }
+  var fullest = line.id
+  for id in review.groups[line.id].parts {
+    is_fuller = review.groups[id].approved > review.groups[fullest].approved
+    if is_fuller and not review.lines[id].is_pending() { fullest = id }
   }
 
-  parts.sorted_by(part => (part.is_pending, part.id != line.id))
+  review.groups[fullest].parts
+    .map(id => Part {
+      id,
+      cents: review.lines[id].standing(),
+      is_pending: review.lines[id].is_pending(),
+    })
+    .sorted_by(part => (part.is_pending, part.id != line.id))
 }
 
 fn part_of(line: Line, allowance: Allowance) -> Part {

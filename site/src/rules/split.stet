@@ -1,4 +1,6 @@
 // Tells when two purchases may be the parts of one, which are then held to one limit together.
+// A purchase's group is itself and those that may be one with it. Groups overlap, since two
+// purchases can each count with a third, and not with each other.
 import ./expense { Expense }
 
 pub const max_days_apart = 2

@@ -5,13 +5,14 @@ import locale
 import ../desk
 import ../frame
 import ../rules/doubts { Doubt }
+import ../rules/line { Line }
 
-pub view Doubts(doubts: [Doubt]) {
+pub view Doubts(line: Line, doubts: [Doubt]) {
   for doubt in doubts key doubt.kind {
     <section class="panel doubt tone-{doubt.kind.tone}">
       <h3><Icon name={icons.triangle_alert}/>{doubt.kind.label}</h3>
       <p>{doubt.detail}</p>
-      for id in doubt.related { <Related id={id}/> }
+      for id in doubt.others(desk.review, line) { <Related id={id}/> }
     </section>
   }
   if doubts.is_empty() {

@@ -29,7 +29,7 @@ view OneClaim(line: Line, doubts: [Doubt]) {
     <div class="paper"><Receipt line={line}/></div>
     <div class="evidence">
       <Questions line={line}/>
-      <Doubts doubts={doubts}/>
+      <Doubts line={line} doubts={doubts}/>
       <Gauges line={line}/>
     </div>
     <div class="actions">
