@@ -90,6 +90,26 @@ test "a saved approval that breaks a limit doesn't count, and a damaged save is 
   expect tab.has_text(css(".alert"), "can’t be read")
 }
 
+test "an earlier month keeps its lines, and an approval that's now ruled out stays in the queue" {
+  tab = open_tab("/")
+  tab.store(
+    :local,
+    "month",
+    `{"expenses":[`
+      + `{"date":"2026-12-01","claimant":"Ana","category":"purchase","merchant":"Depot","amount":24000},`
+      + `{"date":"2026-12-03","claimant":"Ana","category":"purchase","merchant":"Depot","amount":24100},`
+      + `{"date":"2026-12-04","claimant":"Ana","category":"purchase","merchant":"Depot","amount":24200},`
+      + `{"date":"2026-12-01","claimant":"Ana","category":"meal","merchant":"Luca","amount":14000,"guests":["N/A"]}`
+      + `],"decisions":[{"id":1,"verdict":"approve"},{"id":0,"verdict":"approve"},`
+      + `{"id":2,"verdict":"approve"},{"id":3,"verdict":"approve"}]}`,
+  )
+  tab.reload()
+  expect totals(tab) == ["$863.00", "$621.00", "$0.00", "$242.00"]
+  open_claim(tab, 1)
+  tab.click("Reopen")
+  expect totals(tab) == ["$863.00", "$381.00", "$0.00", "$482.00"]
+}
+
 test "random use never breaks the page" {
   set_time_limit(120s)
   open_sample().run_random_steps(80)
