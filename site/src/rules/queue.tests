@@ -76,3 +76,21 @@ test "what the page suggests is accepted, and whatever is refused has a doubt to
     }
   }
 }
+
+test "whatever was saved, a claim that's in the queue is never decided unasked" (
+  spends: [Spend; 8],
+  limits: Pick,
+  pick: Pick,
+) {
+  var month = Month { expenses: spends.map(spend => expense_for(spend)) }
+  play(edit month, :set_limits(limits))
+  month.decisions = List.filled_by(spends.size, id => approve(id))
+  saved = month
+  play(edit month, each(Move.reopen(pick), Move.set_limits(pick)))
+
+  stood = saved.ledger().entries.map(entry => entry.decision)
+  expect month.decisions.all(decision => stood.has(decision))
+  if month.policy != saved.policy {
+    expect saved.count_reopened_by(month.policy) == stood.size - month.decisions.size
+  }
+}
