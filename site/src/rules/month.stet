@@ -39,40 +39,46 @@ pub fn Month.decide(edit self, decisions: [Decision]) {
 
 // This also reopens a later trim that now has more room, so that nobody is left short.
 pub fn Month.reopen(edit self, id: Size) {
-  @decisions.retain(decision => decision.id != id)
-  @drop_fallen_decisions()
+  @revise(it => it.decisions.retain(decision => decision.id != id))
 }
 
-pub fn Month.set_policy(edit self, policy: Policy) {
-  @policy = policy
-  @drop_fallen_decisions()
-}
+pub fn Month.set_policy(edit self, policy: Policy) { @revise(it => it.policy = policy) }
 
 // The claim is reopened, since any decision was about other shares.
 pub fn Month.set_guests(edit self, id: Size, guests: [Text]) {
-  @expenses[id].guests = guests
   @reopen(id)
+  @expenses[id].guests = guests
 }
 
 // A meal that's changed is reopened if it was approved or trimmed, since that was about other
 // people's allowances. A rejection used none, so it stays.
 pub fn Month.rename_guests(edit self, new_name: fn(Text) -> Text) {
   renamed = @expenses.map(expense => Expense { ..expense, guests: expense.guests.map(new_name) })
-  @decisions = @decisions.filter(
-    decision => decision.verdict == :reject
-      or renamed.get(decision.id) == @expenses.get(decision.id)
-  )
-  @expenses = renamed
-  @drop_fallen_decisions()
+  if renamed == @expenses { return }
+
+  @revise(it => {
+    it.decisions = it.decisions.filter(
+      decision => decision.verdict == :reject or renamed[decision.id] == it.expenses[decision.id]
+    )
+    it.expenses = renamed
+  })
 }
 
-// If they were kept, a later change of limits could bring them back unasked.
-fn Month.drop_fallen_decisions(edit self) {
-  @decisions = @ledger().entries.map(entry => entry.decision)
+// If a decision that no longer stands were kept, a change could bring it back unasked. A month that
+// was saved under earlier rules may start with some.
+fn Month.revise(edit self, make_change: fn(edit Month)) {
+  @decisions = @standing_decisions()
+  make_change(edit self)
+  @decisions = @standing_decisions()
+}
+
+fn Month.standing_decisions(self) -> List<Decision> {
+  @ledger().entries.map(entry => entry.decision)
 }
 
 pub fn Month.count_reopened_by(self, policy: Policy) -> Int {
-  @ledger().entries.size - Month { ..self, policy }.ledger().entries.size
+  decisions = @standing_decisions()
+  decisions.size - Month { ..self, policy, decisions }.ledger().entries.size
 }
 
 pub fn Month.ask(edit self, id: Size, text: Words) { @questions.push(Question { id, text }) }
