@@ -85,3 +85,23 @@ test "a guest isn't matched when two claimants of that name come together" {
   open_claim(tab, 1)
   expect tab.texts(css(".stamp, .gauge b")) == ["Approved", "Ana Ruiz", "Ben"]
 }
+
+test "supper is a meal and a motel is a hotel, as the preview shows" {
+  tab = open_tab("/")
+  paste_rows(tab, """
+    2026-12-06,Ana Ruiz,Supper,Luca,300,
+    2026-12-07,Ana Ruiz,Motel,Six,450,
+    2026-12-08,Ana Ruiz,Subsistence,Fork,90,
+    """)
+  previewed = tab.texts(css(".categories li"))
+  tab.click("Start reviewing")
+  expect tab.texts(css(".pile-clear .stub b")) == ["Fork"]
+  expect tab.is_visible("Trim to $75.00")
+  open_claim(tab, 2)
+  expect tab.is_visible("Trim to $200.00")
+  expect previewed == [
+    "Supper: $75.00 daily meal limit",
+    "Motel: $200.00 nightly hotel limit",
+    "Subsistence: $500.00 single purchase limit",
+  ]
+}
