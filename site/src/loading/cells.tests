@@ -27,6 +27,22 @@ test "dates follow the chosen order, unless they begin with the year" {
 expect ["Team lunch", "LODGING", "Hotel breakfast", "Taxi"].map(cell => read_category(cell).name)
   == ["meal", "hotel", "meal", "purchase"]
 
+test "each word in README.md picks its limit, however it's written" {
+  (category, words) = each(
+    (
+      Category.meal,
+      "meal breakfast brunch lunch dinner supper dining coffee drink snack food restaurant entertainment",
+    ),
+    (Category.hotel, "hotel motel lodging accommodation"),
+    (Category.purchase, "subsistence supplies taxi remotely"),
+  )
+  for word in words.words() {
+    for cell in ["{word}s", word.upper_ascii(), "Team {word} (Denver)"] {
+      expect read_category(cell) == category
+    }
+  }
+}
+
 expect read_names(" Ana  Ruiz; Ben,Cy and Sandy;") == ["Ana Ruiz", "Ben", "Cy", "Sandy"]
 expect read_names("Ruiz, Ana; Li, Cy", like: "Okafor, Ben") == ["Ruiz, Ana", "Li, Cy"]
 expect read_category("Client entertainment") == :meal

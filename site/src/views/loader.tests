@@ -105,3 +105,27 @@ test "supper is a meal and a motel is a hotel, as the preview shows" {
     "Subsistence: $500.00 single purchase limit",
   ]
 }
+
+// Known or not, a category is never held to a limit that the manager wasn't shown.
+test "the preview lists each category once, with the limit that its lines are then held to" {
+  set_time_limit(120s)
+  tab = open_tab("/")
+  tab.click("Limits")
+  for (field, limit) in [("Meals", "11"), ("Hotels", "22"), ("Single purchases", "33")] {
+    tab.type(field, limit)
+  }
+
+  tab.click("Save limits")
+  written: List<Text> = ["Lunch", "LUNCH", "Per diem", "B&B", "Hôtel", "Hotel brunch", "宿泊"]
+  rows = (written + written).map(category => "2026-12-01,Ana,{category},Shop,900,")
+  paste_rows(tab, rows.join("\n") + "\n2026-12-01,Ana,Refund,Shop,-5,")
+  previewed = tab.texts(css(".categories li"))
+  expect previewed.size == written.size
+
+  tab.click("Start reviewing")
+  for at, category in written {
+    open_claim(tab, at + 1)
+    limit = tab.texts(css(".buttons .primary"))[0].replace("Trim to ", "")
+    expect previewed[at].starts_with("{category}: {limit} ")
+  }
+}
