@@ -11,11 +11,11 @@ pub table DateOrder | label: Str {
 }
 
 const meal_words: List<Text> = [
-  "meal", "breakfast", "lunch", "dinner", "dining", "coffee", "drink", "snack", "food",
-  "restaurant", "entertainment",
+  "meal", "breakfast", "brunch", "lunch", "dinner", "supper", "dining", "coffee", "drink", "snack",
+  "food", "restaurant", "entertainment",
 ]
 
-const hotel_words: List<Text> = ["hotel", "lodging", "accommodation"]
+const hotel_words: List<Text> = ["hotel", "motel", "lodging", "accommodation"]
 
 const words_for_nobody: List<Text> = ["n/a", "none", "nobody", "alone", "self", "me", "myself"]
 
@@ -53,8 +53,10 @@ pub fn read_date(cell: Str, order: DateOrder) -> Date? {
 
 // Whatever isn't a meal or a hotel, such as a taxi, is held to the limit for single purchases.
 pub fn read_category(cell: Str) -> Category {
-  if meal_words.any(word => text_search.contains(cell, word)) { return :meal }
-  if hotel_words.any(word => text_search.contains(cell, word)) { :hotel } else { :purchase }
+  // "Remotely" has "motel" inside it.
+  folded = text_search.fold(cell).replace("remotely", " ")
+  if meal_words.any(word => folded.contains(word)) { return :meal }
+  if hotel_words.any(word => folded.contains(word)) { :hotel } else { :purchase }
 }
 
 // A comma separates names, unless they're written `like` one that has a comma, such as "Ruiz, Ana".

@@ -1,6 +1,6 @@
 // Reads a CSV file, or rows pasted from a spreadsheet. Each row becomes an expense or a problem.
 import csv
-import ../rules/expense { Expense, Nights }
+import ../rules/expense { Category, Expense, Nights }
 import ../rules/money { Currency }
 import ./cells { DateOrder }
 
@@ -16,7 +16,12 @@ table Column | is_required: Bool | headings: Str {
   currency   | false             | "currency"
 }
 
-pub data Sheet { expenses: List<Expense> = [], problems: List<Text> = [] }
+pub data Sheet {
+  expenses: List<Expense> = [],
+  // How each of their categories was read, by the file's words for it.
+  categories: Map<Text, Category> = Map(),
+  problems: List<Text> = [],
+}
 
 type Problem { message: Text }
 
@@ -44,14 +49,18 @@ fn read_rows(text: Str, currency: Currency, order: DateOrder) -> Sheet {
 
   while reader.next() {
     if reader.row.all(cell => cell.is_blank()) { continue }
-    _ = sheet.expenses.push(
-      Row(reader.row, positions, width).expense(currency, order)
-    ) catch problem {
+    sheet.add(Row(reader.row, positions, width), currency, order) catch problem {
       sheet.problems.push("Line {reader.line}: {problem.message}")
     }
   }
 
   sheet
+}
+
+fn Sheet.add(edit self, row: Row, currency: Currency, order: DateOrder) {
+  expense = row.expense(currency, order)
+  @categories[row.text(:category)] = expense.category
+  @expenses.push(expense)
 }
 
 fn find_columns(heading: [Text]) -> Map<Column, Int> {

@@ -8,6 +8,7 @@ test "columns are found by their usual names, in any order" {
   )
   expect sheet == Sheet {
     expenses: [hotel("Ana", 1200_00, nights: 3), meal("Ben", 45_00, guests: ["Ana", "Cy"])],
+    categories: Map.of_pairs([(Text("Lodging"), Category.hotel), ("Dinner", :meal)]),
   }
 }
 

@@ -17,3 +17,13 @@ textarea { height: 6.5rem; field-sizing: fixed; font: 0.8rem/1.5 var(--font-rece
 .found, .problems { padding: 0.6rem 0.8rem; border-radius: 0.5rem; overflow-wrap: anywhere; }
 .found { background: var(--success-soft); }
 .problems { background: var(--destructive-soft); }
+
+.categories {
+  margin: 0;
+  padding: 0 0.8rem;
+  list-style: none;
+  columns: 17rem;
+  overflow-wrap: anywhere;
+  font-size: 0.875rem;
+}
+.categories li { break-inside: avoid; }

@@ -102,6 +102,12 @@ view Preview(found: Sheet) {
       <p>"{locale.date(first)} to {locale.date(last)} · {counts.join(" · ")}"</p>
       if found.expenses.size > comfortable_lines { <p>"With this many, the page will be slow."</p> }
     </div>
+    <ul class="categories" aria-label="The limit for each category">
+      for written, category in found.categories key written {
+        limit = desk.money(desk.review.policy().limit(category))
+        <li><b>{written}</b>": {limit} {category.limit_name}"</li>
+      }
+    </ul>
   }
   if not found.problems.is_empty() {
     <div class="problems" role="status">
