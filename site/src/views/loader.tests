@@ -129,3 +129,14 @@ test "the preview lists each category once, with the limit that its lines are th
     expect previewed[at].starts_with("{category}: {limit} ")
   }
 }
+
+test "a supper that an earlier version loaded as a purchase isn't added again as a meal" {
+  tab = open_tab("/")
+  line =
+    `{"date":"2026-12-06","claimant":"Ana","category":"purchase","merchant":"Luca","amount":6000}`
+  tab.store(:local, "month", `{"expenses":[` + line + "]}")
+  paste_rows(tab, "2026-12-06,Ana,Supper,Luca,60,\n2026-12-07,Ana,Supper,Luca,50,")
+  expect tab.is_visible("This month already has 1 of these.")
+  tab.click("Add 1 line")
+  expect totals(tab)[0] == "$110.00"
+}
