@@ -1,4 +1,6 @@
+import json
 import test_tabs { css, open_tab }
+import ../rules/month { Month }
 import ../steps { decide, open_claim, open_sample, open_with, paste_rows, totals }
 
 with test_tabs
@@ -139,4 +141,27 @@ test "a supper that an earlier version loaded as a purchase isn't added again as
   expect tab.is_visible("This month already has 1 of these.")
   tab.click("Add 1 line")
   expect totals(tab)[0] == "$110.00"
+}
+
+test "a file that an earlier version loaded adds nothing, whatever its categories" {
+  set_time_limit(120s)
+  words = ["Supper", "brunch", "MOTEL", "Lunch", "Hotel", "Taxi"]
+  var file = "date,claimant,category,merchant,amount,guests,nights"
+  for one in words {
+    for other in words {
+      file += "\n2026-12-06,Ana,{one} {other},Inn,{file.size},Ben,2"
+    }
+  }
+
+  // That version made nothing of these three words.
+  as_seen = file.replace("Supper", "x").replace("brunch", "x").replace("MOTEL", "x")
+  tab = open_tab("/")
+  tab.store(:local, "month", json.encode(Month {
+    expenses: read_sheet(as_seen, :dollar, :day_first).expenses,
+  }))
+
+  tab.click("Load lines")
+  tab.paste("Or paste rows from a spreadsheet", file)
+  expect tab.texts(css(".loader footer .primary")) == ["Add 0 lines"]
+  expect tab.is_visible("This month already has 36 of these.")
 }
