@@ -3,6 +3,7 @@ import storage
 import extra/undo
 import widgets/toasts
 import ./loading/merging
+import ./loading/sheet { Sheet }
 import ./rules/decision { Decision, Words }
 import ./rules/expense { Expense, Policy }
 import ./rules/month { Month }
@@ -129,9 +130,9 @@ pub fn start_month(expenses: [Expense]) {
   show(none)
 }
 
-pub fn add_lines(expenses: [Expense]) {
+pub fn add_lines(found: Sheet) {
   decided_before = @review.ledger.entries.size
-  change(it => merging.add_lines(edit it, expenses))
+  change(it => merging.add_lines(edit it, found.expenses, formerly: found.formerly))
   reopened = decided_before - @review.ledger.entries.size
   if reopened > 0 {
     toasts.show(

@@ -17,6 +17,9 @@ const meal_words: List<Text> = [
 
 const hotel_words: List<Text> = ["hotel", "motel", "lodging", "accommodation"]
 
+// A saved month may have lines that were loaded before these words were known.
+pub const newer_words: List<Text> = ["brunch", "supper", "motel"]
+
 const words_for_nobody: List<Text> = ["n/a", "none", "nobody", "alone", "self", "me", "myself"]
 
 // Reads 1,234.50 and 1.234,50 alike. The sign of any other currency is refused.
@@ -52,11 +55,13 @@ pub fn read_date(cell: Str, order: DateOrder) -> Date? {
 }
 
 // Whatever isn't a meal or a hotel, such as a taxi, is held to the limit for single purchases.
-pub fn read_category(cell: Str) -> Category {
+pub fn read_category(cell: Str, ignoring: [Text] = []) -> Category {
   // "Remotely" has "motel" inside it.
   folded = text_search.fold(cell).replace("remotely", " ")
-  if meal_words.any(word => folded.contains(word)) { return :meal }
-  if hotel_words.any(word => folded.contains(word)) { :hotel } else { :purchase }
+  found =
+    (meal_words + hotel_words).filter(word => folded.contains(word) and not ignoring.has(word))
+  if found.is_empty() { return :purchase }
+  if found.any(word => meal_words.has(word)) { :meal } else { :hotel }
 }
 
 // A comma separates names, unless they're written `like` one that has a comma, such as "Ruiz, Ana".

@@ -38,9 +38,9 @@ fn Spellings.respell(edit self, expense: Expense) -> Expense {
   }
 }
 
-pub fn add_lines(edit month: Month, incoming: [Expense]) {
+pub fn add_lines(edit month: Month, incoming: [Expense], formerly: Map<Expense, Expense> = Map()) {
   known = Set.of(month.expenses.map(expense => expense.claimant))
-  month.expenses += new_lines(month.expenses, incoming)
+  month.expenses += new_lines(month.expenses, incoming, formerly: formerly)
 
   // Only a new claimant is matched to earlier guests, so that a manager's correction isn't undone.
   var newcomers = by_first_name(month.expenses.map(expense => expense.claimant))
@@ -50,19 +50,36 @@ pub fn add_lines(edit month: Month, incoming: [Expense]) {
 
 // Returns the incoming lines that aren't loaded yet, so loading a file twice adds nothing. A line
 // that's repeated within a file is kept, since that's something for the manager to see.
-pub fn new_lines(loaded: [Expense], incoming: [Expense]) -> List<Expense> {
-  var spellings = Spellings(loaded), unmatched = Map<Expense, Int>(), added = List<Expense>()
+pub fn new_lines(
+  loaded: [Expense],
+  incoming: [Expense],
+  formerly: Map<Expense, Expense> = Map(),
+) -> List<Expense> {
+  var spellings = Spellings(loaded), unmatched = Map<Expense, Int>()
   spellings.learn(incoming)
   team = by_first_name((loaded + incoming).map(expense => spellings.of(expense.claimant)))
   for expense in loaded { unmatched.increment(identity(expense)) }
-  for expense in incoming {
-    var respelled = spellings.respell(expense)
-    respelled.guests = respelled.guests.map(guest => full_name(guest, team))
-    edit copies = unmatched.get_or_insert(identity(respelled), 0)
-    if copies > 0 { copies -= 1 } else { added.push(respelled) }
-  }
 
-  added
+  // Exact copies are paired off first, so that another line's former reading can't take their
+  // place.
+  var added = incoming.filter(expense => not pair_off(edit unmatched, spellings.respell(expense)))
+  added.retain(expense => {
+    former = formerly.get(expense) else return true
+    not pair_off(edit unmatched, spellings.respell(former))
+  })
+
+  added.map(expense => {
+    respelled = spellings.respell(expense)
+    Expense { ..respelled, guests: respelled.guests.map(guest => full_name(guest, team)) }
+  })
+}
+
+// Uses up one loaded copy of a line, and returns false if there's none left.
+fn pair_off(edit unmatched: Map<Expense, Int>, expense: Expense) -> Bool {
+  edit copies = unmatched.get_or_insert(identity(expense), 0)
+  if copies == 0 { return false }
+  copies -= 1
+  true
 }
 
 // A guest called "Ben" is taken for Ben Okafor, if he's the only Ben among the claimants.

@@ -1,4 +1,4 @@
-import ../rules/examples { approve, meal, reject, trim }
+import ../rules/examples { approve, hotel, meal, purchase, reject, trim }
 import ../rules/review { Review }
 
 test "a name takes the spelling that the month knows, or else its owner's" {
@@ -12,6 +12,12 @@ test "a repeat within a file is kept, and one that's already loaded isn't" {
   lunch = meal("Ana", 9_00)
   expect new_lines([], [lunch, lunch]) == [lunch, lunch]
   expect new_lines([lunch], [lunch, lunch]) == [lunch]
+}
+
+test "a motel isn't mistaken for its parking, when the file has both" {
+  (motel, parking) = (hotel("Ana", 20_00), purchase("Ana", 20_00, at: "Inn"))
+  expect new_lines([parking], [motel, parking], formerly: Map.of_pairs([(motel, parking)]))
+    == [motel]
 }
 
 test "loading anything twice adds nothing" (expenses: List<Expense>) {

@@ -20,6 +20,8 @@ pub data Sheet {
   expenses: List<Expense> = [],
   // How each of their categories was read, by the file's words for it.
   categories: Map<Text, Category> = Map(),
+  // How an earlier version would have saved an expense, where that's different.
+  formerly: Map<Expense, Expense> = Map(),
   problems: List<Text> = [],
 }
 
@@ -61,6 +63,10 @@ fn Sheet.add(edit self, row: Row, currency: Currency, order: DateOrder) {
   expense = row.expense(currency, order)
   @categories[row.text(:category)] = expense.category
   @expenses.push(expense)
+
+  // A row that the earlier version refused can't be in a saved month.
+  former = row.expense(currency, order, ignoring: cells.newer_words) catch Problem(_) { return }
+  if former != expense { @formerly[expense] = former }
 }
 
 fn find_columns(heading: [Text]) -> Map<Column, Int> {
@@ -106,13 +112,13 @@ fn Row.is_not(self, column: Column, wanted: Str) -> Problem {
   Problem { message: "“{@text(column)}” isn’t {wanted}." }
 }
 
-fn Row.expense(self, currency: Currency, order: DateOrder) -> Expense {
+fn Row.expense(self, currency: Currency, order: DateOrder, ignoring: [Text] = []) -> Expense {
   code = @text(:currency).upper_ascii()
   if code != "" and code != currency.code and code != currency.sign {
     fail @is_not(:currency, "this month’s currency, {currency.code}")
   }
 
-  category = cells.read_category(@text(:category))
+  category = cells.read_category(@text(:category), ignoring: ignoring)
   date = cells.read_date(@text(:date), order) else fail @is_not(:date, "a date")
   nights: Nights = if category == :hotel { @nights() } else { 1 }
   if date.plus_days(nights) is none { fail @is_not(:date, "a real date") }

@@ -84,7 +84,7 @@ pub view LoadDialog() {
       </select>
       if @file_problem != "" { <p class="alert danger" role="alert">{@file_problem}</p> }
       <Preview found={@found}/>
-      <Choices expenses={@found.expenses}/>
+      <Choices found={@found}/>
     </div>
   </dialog.AlertDialog>
 }
@@ -126,31 +126,35 @@ view Preview(found: Sheet) {
   }
 }
 
-view Choices(expenses: [Expense]) {
-  live new_count = merging.new_lines(desk.month.expenses, expenses).size
+view Choices(found: Sheet) {
+  live new_count =
+    merging.new_lines(desk.month.expenses, found.expenses, formerly: found.formerly).size
 
   fn start() {
-    desk.start_month(expenses)
+    desk.start_month(found.expenses)
     frame.go_to(:review)
     frame.close()
   }
 
   fn add() {
-    desk.add_lines(expenses)
+    desk.add_lines(found)
     frame.close()
   }
 
-  if @new_count < expenses.size {
-    <p class="muted">"This month already has {expenses.size - @new_count} of these."</p>
+  if @new_count < found.expenses.size {
+    <p class="muted">"This month already has {found.expenses.size - @new_count} of these."</p>
   }
   <footer class="row">
     <button class="ghost end" on.click={frame.close()}>"Cancel"</button>
     if desk.month.expenses.is_empty() {
-      <button class="primary" disabled={expenses.is_empty()} on.click={start()}>
+      <button class="primary" disabled={found.expenses.is_empty()} on.click={start()}>
         "Start reviewing"
       </button>
     } else {
-      <button disabled={expenses.is_empty()} on.click={if await agrees_to_replace() { start() }}>
+      <button
+        disabled={found.expenses.is_empty()}
+        on.click={if await agrees_to_replace() { start() }}
+      >
         "Replace this month"
       </button>
       <button class="primary" disabled={@new_count == 0} on.click={add()}>
