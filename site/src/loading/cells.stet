@@ -54,14 +54,50 @@ pub fn read_date(cell: Str, order: DateOrder) -> Date? {
   Date.of(try full_year.parse_digits(10), try month.parse_digits(10), try day.parse_digits(10))
 }
 
+// README.md's words for each limit. They're written out again here, so that a slip in the lists
+// above is caught.
+pub spec fn category_named(cell: Str) -> Category {
+  text = text_search.fold(cell)
+  if text.contains("meal")
+      or text.contains("breakfast")
+      or text.contains("brunch")
+      or text.contains("lunch")
+      or text.contains("dinner")
+      or text.contains("supper")
+      or text.contains("dining")
+      or text.contains("coffee")
+      or text.contains("drink")
+      or text.contains("snack")
+      or text.contains("food")
+      or text.contains("restaurant")
+      or text.contains("entertainment") {
+    return :meal
+  }
+
+  rest = text.replace("remotely", " ")
+  if rest.contains("hotel")
+      or rest.contains("motel")
+      or rest.contains("lodging")
+      or rest.contains("accommodation") {
+    return :hotel
+  }
+
+  :purchase
+}
+
 // Whatever isn't a meal or a hotel, such as a taxi, is held to the limit for single purchases.
 pub fn read_category(cell: Str, ignoring: [Text] = []) -> Category {
+  claim if ignoring.is_empty() { result == category_named(cell) }
+
+  folded = text_search.fold(cell)
+  if has_any(folded, meal_words, ignoring) { return :meal }
+
   // "Remotely" has "motel" inside it.
-  folded = text_search.fold(cell).replace("remotely", " ")
-  found =
-    (meal_words + hotel_words).filter(word => folded.contains(word) and not ignoring.has(word))
-  if found.is_empty() { return :purchase }
-  if found.any(word => meal_words.has(word)) { :meal } else { :hotel }
+  if has_any(folded.replace("remotely", " "), hotel_words, ignoring) { :hotel } else { :purchase }
+}
+
+fn has_any(text: Str, words: [Text], ignoring: [Text]) -> Bool {
+  words.any(word => text.contains(word) and not ignoring.has(word))
 }
 
 // A comma separates names, unless they're written `like` one that has a comma, such as "Ruiz, Ana".

@@ -30,6 +30,8 @@ pub fn Spellings.of(edit self, name: Str) -> Text {
 }
 
 fn Spellings.respell(edit self, expense: Expense) -> Expense {
+  claim differ_only_in_names(result, expense)
+
   Expense {
     ..expense,
     claimant: @of(expense.claimant),
@@ -55,6 +57,11 @@ pub fn new_lines(
   incoming: [Expense],
   formerly: Map<Expense, Expense> = Map(),
 ) -> List<Expense> {
+  // Only names are changed, so a line keeps the limit that the preview showed for it.
+  claim every line in result {
+    any source in incoming { differ_only_in_names(line, source) }
+  }
+
   var spellings = Spellings(loaded), unmatched = Map<Expense, Int>()
   spellings.learn(incoming)
   team = by_first_name((loaded + incoming).map(expense => spellings.of(expense.claimant)))
@@ -68,10 +75,21 @@ pub fn new_lines(
     not pair_off(edit unmatched, spellings.respell(former))
   })
 
-  added.map(expense => {
+  prove every expense in added { incoming.has(expense) }
+  var lines = List<Expense>()
+  for expense in added {
     respelled = spellings.respell(expense)
-    Expense { ..respelled, guests: respelled.guests.map(guest => full_name(guest, team)) }
-  })
+    lines.push(Expense {
+      ..respelled,
+      guests: respelled.guests.map(guest => full_name(guest, team)),
+    })
+  }
+
+  lines
+}
+
+pub spec fn differ_only_in_names(a: Expense, b: Expense) -> Bool {
+  a == Expense { ..b, claimant: a.claimant, merchant: a.merchant, guests: a.guests }
 }
 
 // Uses up one loaded copy of a line, and returns false if there's none left.

@@ -60,6 +60,13 @@ fn read_rows(text: Str, currency: Currency, order: DateOrder) -> Sheet {
 }
 
 fn Sheet.add(edit self, row: Row, currency: Currency, order: DateOrder) {
+  // The line is held to the limit that its category names, which is the one that the preview shows.
+  claim if succeeds {
+    row.text(:category) returns written
+      and @expenses.last()?.category == cells.category_named(written)
+      and @categories.get(written) == cells.category_named(written)
+  }
+
   expense = row.expense(currency, order)
   @categories[row.text(:category)] = expense.category
   @expenses.push(expense)

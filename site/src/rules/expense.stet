@@ -23,13 +23,19 @@ pub data Expense {
   note: Text = "",
 }
 
-pub fn Expense.day(self) -> Int { @date.day_number() }
+pub fn Expense.day(self) -> Int {
+  claim result == time.epoch_day(@date)
+
+  @date.day_number()
+}
 
 pub fn Expense.last_day(self) -> Int {
   if @category == :hotel { @day() + @nights - 1 } else { @day() }
 }
 
 pub fn Expense.has_diner(self, person: Text) -> Bool {
+  claim result == (@category == :meal and ([@claimant] + @guests).has(person))
+
   @category == :meal and (person == @claimant or @guests.has(person))
 }
 
@@ -45,6 +51,10 @@ pub data Policy {
 }
 
 pub fn Policy.limit(self, category: Category) -> Amount {
+  claim if category == :meal { result == @meal }
+  claim if category == :hotel { result == @hotel }
+  claim if category == :purchase { result == @purchase }
+
   match category {
     :meal => @meal
     :hotel => @hotel

@@ -76,13 +76,13 @@ pub type Ledger {
       entry.is_excused()
         or entry.charge(allowance) == 0
         or charged(@entries[..at], allowance) + entry.charge(allowance)
-          <= @spending.limit(allowance)
+          <= @spending.policy.limit(allowance.category)
     }
   }
   // However small the steps, what's paid without a reason never adds up to more than the limit.
   claim every allowance: Allowance {
     @entries.sum(entry => if entry.is_excused() { 0 } else { entry.charge(allowance) })
-      <= min(@spending.limit(allowance), charged(@entries, allowance))
+      <= min(@spending.policy.limit(allowance.category), charged(@entries, allowance))
   }
   // A payment that leaves its own purchase's group over the limit has a written reason.
   claim every at, entry in @entries {
