@@ -6,6 +6,9 @@ import ./same_bill { may_be_same_bill }
 import ./shares { Allowance, Shares, draws_on, shares_of }
 import ./spending { Spending }
 import ./split { may_be_one_purchase }
+import ./terms { Terms, is_open, share }
+
+part proofs/ledger
 
 pub table Refusal | message: Str {
   unknown_claim   | "That claim is no longer in the month."
@@ -28,6 +31,7 @@ pub type Entry {
   claim every _, cents in @paid { cents >= 0 }
   claim @paid.values().sum() == @decision.repays(@expense)
   claim if @decision.verdict == :approve { @paid == shares_of(@expense) }
+  claim if @decision.verdict is :trim(_) { @fitted.values().sum() == @decision.repays(@expense) }
   // Nobody is repaid more than they claimed, or turned down without being told why.
   claim 0 <= @decision.repays(@expense) <= @expense.amount
   claim if @decision.verdict == :reject { @decision.reason is not none }
@@ -54,6 +58,8 @@ spec fn paid_into_group(entries: [Entry], purchase: Expense) -> Int {
   entries.sum(entry => entry.pays_toward(purchase))
 }
 
+pub spec fn decisions_in(entries: [Entry]) -> [Decision] { entries.map(entry => entry.decision) }
+
 pub type Ledger {
   pub readonly expenses: List<Expense>,
   pub readonly entries: List<Entry> = [],
@@ -66,6 +72,15 @@ pub type Ledger {
     every earlier in 0..later { @entries[earlier].decision.id != entry.decision.id }
   }
   claim every allowance: Allowance { @spending.used(allowance) == charged(@entries, allowance) }
+  claim every allowance: Allowance {
+    if allowance.category != :purchase {
+      @spending.remaining(allowance)
+        == Terms { policy: @spending.policy, expenses: @expenses }.left(
+          decisions_in(@entries),
+          allowance,
+        )
+    }
+  }
   claim @group_totals.size == @entries.size
   claim every at, entry in @entries {
     @group_totals[at] == paid_into_group(@entries, entry.expense)
@@ -120,6 +135,10 @@ pub fn Ledger.new(policy: Policy, take expenses: List<Expense>) -> Ledger {
   Ledger { expenses, spending: Spending(policy) }
 }
 
+pub spec fn Ledger.terms(self) -> Terms { Terms { policy: @spending.policy, expenses: @expenses } }
+
+pub spec fn Ledger.decisions(self) -> [Decision] { decisions_in(@entries) }
+
 fn Ledger.is_open(self, id: Size) -> Bool { @entries.all(entry => entry.decision.id != id) }
 
 pub fn Ledger.has_paid_for(self, expense: Expense) -> Bool {
@@ -132,8 +151,40 @@ pub fn Ledger.paid_copy_of(self, expense: Expense) -> Size? {
 
 // The part of each share that could be paid now without going over a limit.
 pub fn Ledger.fitting(self, expense: Expense) -> Shares {
-  if expense.category != :purchase { return @spending.fitting(shares_of(expense)) }
-  @spending.fitting(shares_of(expense), at_most: @room_for(expense))
+  claim every allowance: Allowance {
+    result.has(allowance) == draws_on(expense, allowance)
+      and 0 <= (result.get(allowance) else 0) <= @spending.remaining(allowance)
+  }
+
+  claim every allowance: Allowance {
+    if allowance.category != :purchase {
+      (result.get(allowance) else 0)
+        == min(share(expense, allowance), @spending.remaining(allowance))
+    }
+  }
+
+  claim if expense.category == :purchase { result.values().sum() <= @room_for(expense) }
+
+  // So the trim that the page offers is the one that the terms allow.
+  claim (result == shares_of(expense)) == @terms().fits(@decisions(), expense)
+  claim every cents in 0..expense.amount {
+    (result.values().sum() == cents) == @terms().is_most_that_fits(@decisions(), expense, cents)
+  }
+
+  shares = shares_of(expense)
+  if expense.category != :purchase {
+    fitted = @spending.fitting(shares)
+    proof fits_allowances(@terms(), @decisions(), @spending, expense, shares, fitted)
+    return fitted
+  }
+
+  room = @room_for(expense)
+  fitted = @spending.fitting(shares, at_most: room)
+  proof group_covers_allowance(@entries, expense, shares.entry_list()[0].key)
+  proof fits_one_share(@spending, shares, fitted, room)
+  prove (fitted == shares) == (expense.amount <= room)
+  prove fitted.values().sum() == min(expense.amount, room)
+  fitted
 }
 
 // A payment has to fit its own group, and that of each paid purchase that it counts with.
@@ -153,6 +204,13 @@ fn Ledger.room_for(self, purchase: Expense) -> Int {
       entry => entry.pays_toward(purchase) > 0 and paid_into_group(@entries, entry.expense) >= taken
     )
 
+  claim every cents: Int {
+    if cents > 0 {
+      (cents <= result) == @terms().groups_have_room(@decisions(), purchase, cents)
+    }
+  }
+
+  proof groups_agree(self)
   var fullest = @entries.sum(entry => entry.pays_toward(purchase))
   for at, entry in @entries {
     if entry.pays_toward(purchase) > 0 { fullest = max(fullest, @group_totals[at]) }
@@ -168,7 +226,11 @@ pub fn Ledger.decide(edit self, decision: Decision) {
     @entries.last()?.decision == decision and @entries[..@entries.size - 1] == old @entries
   }
 
-  // Nothing is refused but what the rules forbid, and a trim pays all that fits.
+  // Nothing is refused but what the rules forbid.
+  claim succeeds == (old self).terms().allows((old self).decisions(), decision)
+  claim if succeeds { @decisions() == (old self).decisions() + [decision] }
+
+  // The figures that the page takes from `fitting` are the ones that are accepted.
   claim if @expenses.get(decision.id) is some(claimed)
       and old @is_open(decision.id)
       and not old @has_paid_for(claimed) {
@@ -181,13 +243,16 @@ pub fn Ledger.decide(edit self, decision: Decision) {
   }
 
   expense = @expenses.get(decision.id) else fail Refusal.unknown_claim
+  proof finds_earlier_decisions(self, expense, decision.id)
   if not @is_open(decision.id) { fail Refusal.already_decided }
   is_explained = decision.is_separate_bill and decision.reason is not none
   if decision.repays(expense) > 0 and @has_paid_for(expense) and not is_explained {
     fail Refusal.paid_twice
   }
 
-  entry = @entry_for(expense, decision)
+  entry = entry_for(expense, decision, @fitting(expense))
+  proof one_more_taken(@terms(), @decisions(), decision)
+  prove decisions_in(@entries + [entry]) == @decisions() + [decision]
   add_to_groups(edit @group_totals, @entries, entry)
   @spending.add(entry.paid)
   @entries.push(entry)
@@ -208,20 +273,38 @@ fn add_to_groups(edit totals: List<Int>, entries: [Entry], added: Entry) {
   totals.push(entries.sum(entry => entry.pays_toward(added.expense)) + added.repays())
 }
 
-fn Ledger.entry_for(self, expense: Expense, decision: Decision) -> Entry {
+fn entry_for(expense: Expense, decision: Decision, take fitted: Shares) -> Entry {
+  proved require every allowance: Allowance {
+    fitted.has(allowance) == draws_on(expense, allowance) and (fitted.get(allowance) else 0) >= 0
+  }
+
+  claim succeeds == match decision.verdict {
+    :approve => fitted == shares_of(expense) or decision.excuses_excess()
+    :trim(to) => 0 <= to < expense.amount and to == fitted.values().sum()
+    :reject => decision.reason is not none
+  }
+
   claim if succeeds { result.expense == expense and result.decision == decision }
-  claim if succeeds and not result.is_excused() {
+  claim if succeeds {
     every allowance: Allowance {
-      0 <= result.charge(allowance) <= @spending.remaining(allowance)
+      result.charge(allowance) == match decision.verdict {
+        :approve => share(expense, allowance)
+        :trim(_) => fitted.get(allowance) else 0
+        :reject => 0
+      }
     }
   }
 
-  claim if succeeds and not result.is_excused() and expense.category == :purchase {
-    result.repays() <= @room_for(expense)
+  claim if succeeds and not result.is_excused() {
+    result.repays() <= fitted.values().sum()
+      and every allowance: Allowance { result.charge(allowance) <= (fitted.get(allowance) else 0) }
   }
 
   shares = shares_of(expense)
-  fitted = @fitting(expense)
+  prove if fitted == shares { fitted.values().sum() == expense.amount } by {
+    permutation_of_equal_maps(fitted, shares)
+  }
+
   paid = match decision.verdict {
     :approve if fitted != shares and not decision.excuses_excess() => fail Refusal.over_limit
     :approve => shares

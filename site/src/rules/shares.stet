@@ -25,6 +25,7 @@ pub fn shares_of(expense: Expense) -> Shares {
   // Each diner, or each night, has one share, and nobody else has any.
   claim every allowance: Allowance { result.has(allowance) == draws_on(expense, allowance) }
   claim result.values().sum() == expense.amount
+  claim if expense.category == :purchase { result.size == 1 }
 
   // Nobody carries more than a cent over anyone else.
   claim every _, one in result {

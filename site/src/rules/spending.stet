@@ -25,12 +25,18 @@ pub fn Spending.add(edit self, shares: Shares) {
   for allowance, cents in shares { @totals[allowance] = @used(allowance) + cents }
 }
 
+pub spec fn Spending.is_fitting(self, fits: Shares, shares: Shares, at_most: Int?) -> Bool {
+  (every allowance: Allowance { fits.has(allowance) == shares.has(allowance) })
+    and (every allowance, cents in shares {
+      fits.get(allowance) == min(min(cents, at_most else cents), @remaining(allowance))
+    })
+    and fits.values().sum() == shares.entry_list()
+      .sum(one => min(min(one.value, at_most else one.value), @remaining(one.key)))
+}
+
 // The part of each share that fits. One diner's unused allowance never covers for another.
 pub fn Spending.fitting(self, shares: Shares, at_most: Int? = none) -> Shares {
-  claim every allowance: Allowance { result.has(allowance) == shares.has(allowance) }
-  claim every allowance, cents in shares {
-    result.get(allowance) == min(min(cents, at_most else cents), @remaining(allowance))
-  }
+  claim @is_fitting(result, shares, at_most)
 
   var fits = Shares()
   for allowance, cents in shares {

@@ -1,0 +1,82 @@
+// Shows that the ledger's running totals give the answers that terms.stet asks for.
+part of ledger
+
+proof fn finds_earlier_decisions(ledger: Ledger, bill: Expense, id: Size) {
+  claim ledger.is_open(id) == is_open(ledger.decisions(), id)
+  claim ledger.has_paid_for(bill)
+    == any one in ledger.decisions() { ledger.terms().pays_for(one, bill) }
+
+  prove every at, entry in ledger.entries {
+    ledger.decisions()[at] == entry.decision
+      and entry.pays_for(bill) == ledger.terms().pays_for(ledger.decisions()[at], bill)
+  }
+}
+
+proof fn groups_agree(ledger: Ledger) {
+  claim every purchase: Expense {
+    paid_into_group(ledger.entries, purchase)
+      == ledger.terms().group_total(ledger.decisions(), purchase)
+  }
+
+  claim every purchase: Expense {
+    every at, entry in ledger.entries {
+      entry.pays_toward(purchase) == ledger.terms().pays_toward(ledger.decisions()[at], purchase)
+    }
+  }
+}
+
+proof fn fits_allowances(
+  terms: Terms,
+  made: [Decision],
+  spending: Spending,
+  expense: Expense,
+  shares: Shares,
+  fitted: Shares,
+) {
+  require expense.category != :purchase
+  require shares_of(expense) returns _ and identical(shares, shares_of(expense))
+  require spending.is_fitting(fitted, shares, none)
+  require every allowance: Allowance {
+    if allowance.category != :purchase {
+      spending.remaining(allowance) == terms.left(made, allowance)
+    }
+  }
+
+  claim (fitted == shares) == terms.fits(made, expense)
+  claim every cents: Int {
+    (fitted.values().sum() == cents) == terms.is_most_that_fits(made, expense, cents)
+  }
+
+  prove every allowance: Allowance { share(expense, allowance) == (shares.get(allowance) else 0) }
+  prove every allowance, cents in shares {
+    fitted.get(allowance) == min(cents, terms.left(made, allowance))
+  }
+
+  sum_same(
+    shares.entry_list(),
+    one => min(one.value, spending.remaining(one.key)),
+    one => min(one.value, terms.left(made, one.key)),
+  )
+}
+
+// So a purchase's own allowance never has less left than its group.
+proof fn group_covers_allowance(entries: [Entry], purchase: Expense, allowance: Allowance) {
+  require purchase.category == :purchase and draws_on(purchase, allowance)
+  claim charged(entries, allowance) <= paid_into_group(entries, purchase)
+
+  sum_le(entries, entry => entry.charge(allowance), entry => entry.pays_toward(purchase))
+}
+
+proof fn fits_one_share(spending: Spending, shares: Shares, fitted: Shares, room: Int) {
+  require shares.size == 1 and spending.is_fitting(fitted, shares, room)
+  require room <= spending.remaining(shares.entry_list()[0].key)
+  claim (fitted == shares) == (shares.values().sum() <= room)
+  claim fitted.values().sum() == min(shares.values().sum(), room)
+}
+
+proof fn one_more_taken(terms: Terms, made: [Decision], decision: Decision) {
+  claim every allowance: Allowance {
+    terms.left(made + [decision], allowance)
+      == max(0, terms.left(made, allowance) - terms.takes(decision, allowance))
+  }
+}
