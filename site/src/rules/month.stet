@@ -4,6 +4,7 @@ import json { Json }
 import ./decision { Decision, Words }
 import ./expense { Expense, Policy }
 import ./ledger { Ledger }
+import ./terms { Terms }
 
 pub data Question { id: Size, text: Words, answer: Words? = none }
 
@@ -16,12 +17,24 @@ pub data Month {
 
 pub Month is Json
 
-// Replays the decisions, and leaves out any that no longer stands.
+pub proof fn reads_back_as_saved(month: Month) {
+  claim json.try_decode<Month>(json.encode(month)) == month
+}
+
+pub spec fn Month.terms(self) -> Terms { Terms { policy: @policy, expenses: @expenses } }
+
+pub spec fn Month.standing(self) -> [Decision] { @terms().standing(@decisions) }
+
+// Replays the decisions. It keeps every one that still stands, in order, and no other.
 pub fn Month.ledger(self) -> Ledger {
   claim result.expenses == @expenses and result.spending.policy == @policy
+  claim result.decisions() == @standing()
 
   var replayed = Ledger(@policy, @expenses)
-  for decision in @decisions {
+  for at, decision in @decisions {
+    invariant replayed.expenses == @expenses and replayed.spending.policy == @policy
+    invariant replayed.decisions() == @terms().standing(@decisions[..at])
+
     _ = replayed.decide(decision) catch _ {}
   }
 
@@ -30,10 +43,31 @@ pub fn Month.ledger(self) -> Ledger {
 
 // Makes all of the decisions, or else none.
 pub fn Month.decide(edit self, decisions: [Decision]) {
+  spec made = (old self).standing()
+  claim succeeds == every at, decision in decisions {
+    (old self).terms().allows(made + decisions[..at], decision)
+  }
+
   claim if fails { identical(self, old self) }
 
+  // They're kept after those that stood, nothing else changes, and a replay finds them all.
+  claim if succeeds { @decisions == made + decisions and @standing() == @decisions }
+  claim self == Month { ..old self, decisions: @decisions }
+
   var checked = @ledger()
-  for decision in decisions { checked.decide(decision) }
+  for at, decision in decisions {
+    invariant checked.expenses == @expenses and checked.spending.policy == @policy
+    invariant checked.decisions() == @standing() + decisions[..at]
+    invariant every done in 0..at {
+      @terms().allows(@standing() + decisions[..done], decisions[done])
+    }
+
+    invariant @terms().all_stand(checked.decisions())
+
+    checked.decide(decision)
+  }
+
+  proof terms.replay_keeps_all(@terms(), checked.decisions())
   @decisions = checked.entries.map(entry => entry.decision)
 }
 

@@ -6,16 +6,29 @@ import ./same_bill { may_be_same_bill }
 import ./shares { Allowance, draws_on, shares_of }
 import ./split { may_be_one_purchase }
 
+part proofs/replay
+
 pub spec data Terms { policy: Policy, expenses: [Expense] }
 
 // The decisions that stand, when each is judged after the earlier ones that do.
 pub spec fn Terms.standing(self, decisions: [Decision]) -> [Decision] {
+  claim @all_stand(result)
+  claim every decision in result { decisions.has(decision) }
+
   last = decisions.last() else return []
   made = @standing(decisions[..decisions.size - 1])
   if @allows(made, last) { made + [last] } else { made }
 }
 
+pub spec fn Terms.all_stand(self, decisions: [Decision]) -> Bool {
+  every at, decision in decisions { @allows(decisions[..at], decision) }
+}
+
 pub spec fn Terms.allows(self, made: [Decision], decision: Decision) -> Bool {
+  opaque
+
+  claim if result { decision.id < @expenses.size and is_open(made, decision.id) }
+
   expense = @expenses.get(decision.id) else return false
   is_open(made, decision.id)
     and not @pays_twice(made, expense, decision)

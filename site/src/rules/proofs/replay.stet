@@ -1,0 +1,9 @@
+// Facts about replaying a list of decisions.
+part of terms
+
+pub proof fn replay_keeps_all(terms: Terms, decisions: [Decision]) {
+  require terms.all_stand(decisions)
+  claim terms.standing(decisions) == decisions
+
+  if decisions.size > 0 { replay_keeps_all(terms, decisions[..decisions.size - 1]) }
+}
