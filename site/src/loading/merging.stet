@@ -42,12 +42,12 @@ fn Spellings.respell(edit self, expense: Expense) -> Expense {
 
 pub fn add_lines(edit month: Month, incoming: [Expense], formerly: Map<Expense, Expense> = Map()) {
   known = Set.of(month.expenses.map(expense => expense.claimant))
-  month.expenses += new_lines(month.expenses, incoming, formerly: formerly)
+  lines = month.expenses + new_lines(month.expenses, incoming, formerly: formerly)
 
   // Only a new claimant is matched to earlier guests, so that a manager's correction isn't undone.
-  var newcomers = by_first_name(month.expenses.map(expense => expense.claimant))
+  var newcomers = by_first_name(lines.map(expense => expense.claimant))
   newcomers.retain((_, name) => not known.has(name))
-  month.rename_guests(guest => full_name(guest, newcomers))
+  month.set_expenses(lines.map(expense => with_full_names(expense, newcomers)))
 }
 
 // Returns the incoming lines that aren't loaded yet, so loading a file twice adds nothing. A line
@@ -78,11 +78,7 @@ pub fn new_lines(
   prove every expense in added { incoming.has(expense) }
   var lines = List<Expense>()
   for expense in added {
-    respelled = spellings.respell(expense)
-    lines.push(Expense {
-      ..respelled,
-      guests: respelled.guests.map(guest => full_name(guest, team)),
-    })
+    lines.push(with_full_names(spellings.respell(expense), team))
   }
 
   lines
@@ -98,6 +94,10 @@ fn pair_off(edit unmatched: Map<Expense, Int>, expense: Expense) -> Bool {
   if copies == 0 { return false }
   copies -= 1
   true
+}
+
+fn with_full_names(expense: Expense, team: Map<Text, Text>) -> Expense {
+  Expense { ..expense, guests: expense.guests.map(guest => full_name(guest, team)) }
 }
 
 // A guest called "Ben" is taken for Ben Okafor, if he's the only Ben among the claimants.

@@ -53,6 +53,16 @@ test "a guest who was corrected to another Ben isn't matched again by more of Be
   expect month.expenses[0].guests == ["Ben"]
 }
 
+test "a saved decision about no claim doesn't decide a line that's added later" {
+  var month = Month {
+    expenses: [meal("Ana", 9_00)],
+    decisions: [approve(0), approve(1, because: "Agreed")],
+  }
+
+  add_lines(edit month, [meal("Ben", 900_00)])
+  expect month.decisions == [approve(0)]
+}
+
 const staff: List<Text> = ["Ana Ruiz", "Ben Okafor", "Ben Stone", "Cy Li"]
 const guest_names: List<Text> = ["Ben", "Cy", "Ben Stone", "Tom"]
 

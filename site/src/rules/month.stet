@@ -72,37 +72,36 @@ pub fn Month.decide(edit self, decisions: [Decision]) {
 }
 
 // This also reopens a later trim that now has more room, so that nobody is left short.
-pub fn Month.reopen(edit self, id: Size) {
-  @revise(it => it.decisions.retain(decision => decision.id != id))
-}
+pub fn Month.reopen(edit self, id: Size) { @revise(@policy, @expenses, reopened: id) }
 
-pub fn Month.set_policy(edit self, policy: Policy) { @revise(it => it.policy = policy) }
+pub fn Month.set_policy(edit self, policy: Policy) { @revise(policy, @expenses) }
 
 // The claim is reopened, since any decision was about other shares.
 pub fn Month.set_guests(edit self, id: Size, guests: [Text]) {
-  @reopen(id)
-  @expenses[id].guests = guests
+  var corrected = @expenses
+  corrected[id].guests = guests
+  @revise(@policy, corrected, reopened: id)
 }
 
-// A meal that's changed is reopened if it was approved or trimmed, since that was about other
-// people's allowances. A rejection used none, so it stays.
-pub fn Month.rename_guests(edit self, new_name: fn(Text) -> Text) {
-  renamed = @expenses.map(expense => Expense { ..expense, guests: expense.guests.map(new_name) })
-  if renamed == @expenses { return }
-
-  @revise(it => {
-    it.decisions = it.decisions.filter(
-      decision => decision.verdict == :reject or renamed[decision.id] == it.expenses[decision.id]
-    )
-    it.expenses = renamed
-  })
-}
+// A line that's changed is reopened if it was approved or trimmed, since that was about other
+// allowances. A rejection used none, so it stays.
+pub fn Month.set_expenses(edit self, take expenses: List<Expense>) { @revise(@policy, expenses) }
 
 // If a decision that no longer stands were kept, a change could bring it back unasked. A month that
 // was saved under earlier rules may start with some.
-fn Month.revise(edit self, make_change: fn(edit Month)) {
-  @decisions = @standing_decisions()
-  make_change(edit self)
+fn Month.revise(
+  edit self,
+  take policy: Policy,
+  take expenses: List<Expense>,
+  reopened: Size? = none,
+) {
+  @decisions = @standing_decisions().filter(decision => {
+    decision.id != reopened
+      and (decision.verdict == :reject or expenses[decision.id] == @expenses[decision.id])
+  })
+
+  @policy = policy
+  @expenses = expenses
   @decisions = @standing_decisions()
 }
 
