@@ -1,6 +1,7 @@
 // Everything that's saved. A month only lists its decisions, and they count once the ledger has
 // accepted them, so not even a month that was edited by hand can break the rules.
 import json { Json }
+import ./change { Change }
 import ./decision { Decision, Words }
 import ./expense { Expense, Policy }
 import ./ledger { Ledger }
@@ -71,21 +72,74 @@ pub fn Month.decide(edit self, decisions: [Decision]) {
   @decisions = checked.entries.map(entry => entry.decision)
 }
 
-// This also reopens a later trim that now has more room, so that nobody is left short.
-pub fn Month.reopen(edit self, id: Size) { @revise(@policy, @expenses, reopened: id) }
+// What every change promises. It decides nothing, drops what it reopens, and leaves alone the
+// questions and every decision that it has no cause to undo.
+pub spec fn Month.is_revision_of(self, earlier: Month, reopened: Size?) -> Bool {
+  made = Change { before: earlier.terms(), after: @terms(), reopened }
+  @questions == earlier.questions
+    and @standing() == @decisions
+    and made.spares_the_rest(earlier.standing(), @decisions)
+    and every decision in @decisions {
+      earlier.standing().has(decision) and not made.reopens(decision)
+    }
+}
 
-pub fn Month.set_policy(edit self, policy: Policy) { @revise(policy, @expenses) }
+// This also reopens a later trim that now has more room, so that nobody is left short.
+pub fn Month.reopen(edit self, id: Size) {
+  claim @is_revision_of(old self, id)
+  claim @policy == old @policy and @expenses == old @expenses
+  claim every decision in (old self).standing() {
+    if decision.verdict is not :trim(_) { @decisions.has(decision) == (decision.id != id) }
+  }
+
+  @revise(@policy, @expenses, reopened: id)
+}
+
+pub fn Month.set_policy(edit self, policy: Policy) {
+  claim @is_revision_of(old self, none)
+  claim @policy == policy and @expenses == old @expenses
+  claim @decisions == @terms().standing((old self).standing())
+
+  // Nothing is reopened in a category whose limit is the same.
+  claim every decision in (old self).standing() {
+    category = @expenses[decision.id].category
+    if policy.limit(category) == (old @policy).limit(category) { @decisions.has(decision) }
+  }
+
+  spec before = self
+  @revise(policy, @expenses)
+  spec made = Change { before: before.terms(), after: @terms(), reopened: none }
+  proof filter_all(before.standing(), decision => not made.reopens(decision))
+  proof change.same_limit_keeps_all(made, before.standing(), @decisions)
+}
 
 // The claim is reopened, since any decision was about other shares.
 pub fn Month.set_guests(edit self, id: Size, guests: [Text]) {
+  claim @is_revision_of(old self, id)
+  claim @policy == old @policy
+  claim @expenses == (old @expenses).with_item_at(id, Expense { ..(old @expenses)[id], guests })
+
+  // The page only offers this for a pending claim, and then no decision changes.
+  claim if terms.is_open((old self).standing(), id) { @decisions == (old self).standing() }
+
+  spec before = self
   var corrected = @expenses
   corrected[id].guests = guests
   @revise(@policy, corrected, reopened: id)
+  proof change.no_cause_keeps_all(
+    Change { before: before.terms(), after: @terms(), reopened: id },
+    before.standing(),
+  )
 }
 
-// A line that's changed is reopened if it was approved or trimmed, since that was about other
-// allowances. A rejection used none, so it stays.
-pub fn Month.set_expenses(edit self, take expenses: List<Expense>) { @revise(@policy, expenses) }
+// A line that's changed is reopened if it was approved or trimmed. A rejection stays.
+pub fn Month.set_expenses(edit self, take expenses: List<Expense>) {
+  require expenses.size >= @expenses.size
+  claim @is_revision_of(old self, none)
+  claim @policy == old @policy and @expenses == old expenses
+
+  @revise(@policy, expenses)
+}
 
 // If a decision that no longer stands were kept, a change could bring it back unasked. A month that
 // was saved under earlier rules may start with some.
@@ -95,21 +149,39 @@ fn Month.revise(
   take expenses: List<Expense>,
   reopened: Size? = none,
 ) {
+  require expenses.size >= @expenses.size
+  claim @is_revision_of(old self, reopened)
+  claim @policy == old policy and @expenses == old expenses
+  claim @decisions == Change { before: (old self).terms(), after: @terms(), reopened }.outcome(
+    (old self).standing()
+  )
+
+  spec stood = @standing()
+  spec made = Change { before: @terms(), after: Terms { policy, expenses }, reopened }
   @decisions = @standing_decisions().filter(decision => {
     decision.id != reopened
       and (decision.verdict == :reject or expenses[decision.id] == @expenses[decision.id])
   })
 
+  prove @decisions == stood.filter(decision => not made.reopens(decision))
   @policy = policy
   @expenses = expenses
   @decisions = @standing_decisions()
+  proof change.replay_spares_the_rest(made, stood)
+  proof terms.replay_keeps_all(@terms(), @decisions)
 }
 
 fn Month.standing_decisions(self) -> List<Decision> {
+  claim result == @standing()
+
   @ledger().entries.map(entry => entry.decision)
 }
 
 pub fn Month.count_reopened_by(self, policy: Policy) -> Int {
+  // That's just as many as `set_policy` would drop.
+  claim result
+    == @standing().size - Terms { policy, expenses: @expenses }.standing(@standing()).size
+
   decisions = @standing_decisions()
   decisions.size - Month { ..self, policy, decisions }.ledger().entries.size
 }

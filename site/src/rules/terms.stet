@@ -70,7 +70,9 @@ pub spec fn Terms.is_most_that_fits(self, made: [Decision], expense: Expense, ce
       and not @groups_have_room(made, expense, cents + 1)
   }
 
-  cents == shares_of(expense).entry_list().sum(one => min(one.value, @left(made, one.key)))
+  cents == shares_of(expense)
+    .entry_list()
+    .sum(one => min(share(expense, one.key), @left(made, one.key)))
 }
 
 pub spec fn share(expense: Expense, allowance: Allowance) -> Int {

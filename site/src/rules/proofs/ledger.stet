@@ -55,7 +55,7 @@ proof fn fits_allowances(
   sum_same(
     shares.entry_list(),
     one => min(one.value, spending.remaining(one.key)),
-    one => min(one.value, terms.left(made, one.key)),
+    one => min(share(expense, one.key), terms.left(made, one.key)),
   )
 }
 

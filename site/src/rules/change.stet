@@ -1,0 +1,53 @@
+// Says which decisions a change to a month has to leave alone. None of this is built.
+import ./decision { Decision }
+import ./expense { Category, Expense }
+import ./proofs/sums { sum_within }
+import ./shares { Allowance, Shares, draws_on }
+import ./split { may_be_one_purchase }
+import ./terms { Terms, ids_differ, share }
+
+part proofs/change
+
+pub spec data Change { before: Terms, after: Terms, reopened: Size? }
+
+// A line that's changed is reopened if it was approved or trimmed, since that was about other
+// allowances. A rejection used none, so it stays.
+pub spec fn Change.reopens(self, decision: Decision) -> Bool {
+  is_same = @after.expenses.get(decision.id) == @before.expenses.get(decision.id)
+  decision.id == @reopened or not (is_same or decision.verdict == :reject)
+}
+
+// Of the decisions that `stood`, every one that the change has no cause to undo is `kept`.
+pub spec fn Change.spares_the_rest(self, stood: [Decision], kept: [Decision]) -> Bool {
+  every at, decision in stood {
+    kept.has(decision) or @reopens(decision) or @may_unsettle(stood[..at], decision, kept)
+  }
+}
+
+pub spec fn Change.may_unsettle(
+  self,
+  earlier: [Decision],
+  decision: Decision,
+  kept: [Decision],
+) -> Bool {
+  expense = @before.expenses.get(decision.id) else return false
+  rise = @after.policy.limit(expense.category) - @before.policy.limit(expense.category)
+  match decision.verdict {
+    :reject => false
+    :approve => rise < 0 and not decision.excuses_excess()
+    :trim(_) => rise != 0
+      or any one in earlier { not kept.has(one) and may_crowd(@before, one, expense) }
+  }
+}
+
+// Whether an approval or a trim can have left less room for an expense.
+pub spec fn may_crowd(terms: Terms, decision: Decision, expense: Expense) -> Bool {
+  other = terms.expenses.get(decision.id) else return false
+  if decision.verdict == :reject or other.category != expense.category { return false }
+  if expense.category == :purchase {
+    // Two purchases in one group can be this far apart.
+    other.merchant == expense.merchant and (other.day() - expense.day()).abs() <= 4
+  } else {
+    any allowance: Allowance { draws_on(other, allowance) and draws_on(expense, allowance) }
+  }
+}

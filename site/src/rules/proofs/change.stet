@@ -1,0 +1,221 @@
+// Shows that a replay after a change spares what it should. Fewer decisions never leave less room.
+part of change
+
+pub spec fn Change.outcome(self, stood: [Decision]) -> [Decision] {
+  claim @after.all_stand(result)
+  claim every decision in result { stood.has(decision) and not @reopens(decision) }
+
+  @after.standing(stood.filter(decision => not @reopens(decision)))
+}
+
+spec fn is_part_of(kept: [Decision], stood: [Decision]) -> Bool {
+  every later, decision in kept {
+    stood.has(decision) and every earlier in 0..later { kept[earlier].id != decision.id }
+  }
+}
+
+pub proof fn replay_spares_the_rest(change: Change, stood: [Decision]) {
+  require change.before.all_stand(stood)
+  require change.after.expenses.size >= change.before.expenses.size
+  claim change.spares_the_rest(stood, change.outcome(stood))
+
+  last = stood.last() else return
+  earlier = stood[..stood.size - 1]
+  kept = change.outcome(earlier)
+  now = change.outcome(stood)
+  replay_spares_the_rest(change, earlier)
+  replay_one_more(change, stood)
+  ids_differ(change.after, kept)
+  ids_differ(change.before, stood)
+  prove every one in earlier { now.has(one) == kept.has(one) }
+  prove every at, decision in stood {
+    change.may_unsettle(stood[..at], decision, now)
+      == change.may_unsettle(earlier[..at], decision, kept)
+  }
+
+  if not change.reopens(last) and not change.may_unsettle(earlier, last, kept) {
+    still_stands(change, earlier, last, kept)
+  }
+}
+
+proof fn replay_one_more(change: Change, stood: [Decision]) {
+  require stood.size > 0
+
+  spec last = stood[stood.size - 1]
+  spec kept = change.outcome(stood[..stood.size - 1])
+  claim change.outcome(stood)
+    == if not change.reopens(last) and change.after.allows(kept, last) {
+      kept + [last]
+    } else {
+      kept
+    }
+
+  filter_join(
+    stood[..stood.size - 1],
+    [stood[stood.size - 1]],
+    decision => not change.reopens(decision),
+  )
+}
+
+proof fn still_stands(change: Change, earlier: [Decision], decision: Decision, kept: [Decision]) {
+  require is_part_of(kept, earlier) and every one in kept { not change.reopens(one) }
+  require change.after.expenses.size >= change.before.expenses.size
+  require change.before.allows(earlier, decision)
+  require not change.reopens(decision) and not change.may_unsettle(earlier, decision, kept)
+  require is_part_of(earlier, earlier)
+  claim change.after.allows(kept, decision)
+
+  if decision.verdict == :reject { return }
+  (before, after) = (change.before, change.after)
+  expense = before.expenses[decision.id]
+  prove every one in kept {
+    after.pays_for(one, expense) == before.pays_for(one, expense)
+  }
+
+  prove not after.pays_twice(kept, expense, decision)
+  if decision.excuses_excess() { return }
+  leaves_as_much(after, kept, before, earlier, expense)
+  if decision.verdict is :trim(to) {
+    leaves_as_much(before, earlier, after, kept, expense)
+    same_trim(before, earlier, after, kept, expense, to)
+  }
+}
+
+// If all that crowds an expense among the `few` does so among the `many`, the few leave as much
+// room.
+proof fn leaves_as_much(
+  loose: Terms,
+  few: [Decision],
+  tight: Terms,
+  many: [Decision],
+  expense: Expense,
+) {
+  require is_part_of(few, few)
+  require every one in few {
+    if may_crowd(loose, one, expense) {
+      many.has(one) and tight.expenses.get(one.id) == loose.expenses.get(one.id)
+    }
+  }
+
+  require loose.policy.limit(expense.category) >= tight.policy.limit(expense.category)
+  claim has_as_much_room(loose, few, tight, many, expense)
+  claim if tight.fits(many, expense) { loose.fits(few, expense) }
+
+  if expense.category != :purchase {
+    prove every allowance: Allowance {
+      if draws_on(expense, allowance) { loose.left(few, allowance) >= tight.left(many, allowance) }
+    } by {
+      sum_within(
+        few,
+        id_of,
+        one => loose.takes(one, allowance),
+        many,
+        id_of,
+        one => tight.takes(one, allowance),
+      )
+    }
+
+    return
+  }
+
+  prove every other: Expense {
+    if may_be_one_purchase(other, expense) {
+      loose.group_total(few, other) <= tight.group_total(many, other)
+    }
+  } by {
+    prove every one in few {
+      if loose.pays_toward(one, other) > 0 { may_crowd(loose, one, expense) }
+    }
+
+    sum_within(
+      few,
+      id_of,
+      one => loose.pays_toward(one, other),
+      many,
+      id_of,
+      one => tight.pays_toward(one, other),
+    )
+  }
+
+  prove may_be_one_purchase(expense, expense)
+  prove every one in few {
+    if loose.pays_toward(one, expense) > 0 {
+      may_crowd(loose, one, expense) and tight.pays_toward(one, expense) > 0
+    }
+  }
+}
+
+spec fn id_of(decision: Decision) -> Int { decision.id }
+
+spec fn has_as_much_room(
+  loose: Terms,
+  few: [Decision],
+  tight: Terms,
+  many: [Decision],
+  expense: Expense,
+) -> Bool {
+  if expense.category == :purchase {
+    every cents in 0..=expense.amount {
+      if tight.groups_have_room(many, expense, cents) {
+        loose.groups_have_room(few, expense, cents)
+      }
+    }
+  } else {
+    every allowance: Allowance {
+      if draws_on(expense, allowance) { loose.left(few, allowance) >= tight.left(many, allowance) }
+    }
+  }
+}
+
+proof fn same_trim(
+  before: Terms,
+  earlier: [Decision],
+  after: Terms,
+  kept: [Decision],
+  expense: Expense,
+  to: Int,
+) {
+  require has_as_much_room(before, earlier, after, kept, expense)
+  require has_as_much_room(after, kept, before, earlier, expense)
+  require 0 <= to < expense.amount and before.is_most_that_fits(earlier, expense, to)
+  claim after.is_most_that_fits(kept, expense, to)
+
+  if expense.category == :purchase { return }
+  prove every shares: Shares {
+    shares.entry_list().sum(one => min(share(expense, one.key), before.left(earlier, one.key)))
+      == shares.entry_list().sum(one => min(share(expense, one.key), after.left(kept, one.key)))
+  }
+}
+
+pub proof fn same_limit_keeps_all(change: Change, stood: [Decision], kept: [Decision]) {
+  require change.spares_the_rest(stood, kept)
+    and every decision in stood { not change.reopens(decision) }
+  claim every decision in stood {
+    if has_same_limit(change, decision) { kept.has(decision) }
+  }
+
+  prove every at in 0..stood.size {
+    if has_same_limit(change, stood[at]) { kept.has(stood[at]) }
+  }
+}
+
+spec fn has_same_limit(change: Change, decision: Decision) -> Bool {
+  change.before.expenses.get(decision.id) is some(expense)
+    and change.after.policy.limit(expense.category) == change.before.policy.limit(expense.category)
+}
+
+pub proof fn no_cause_keeps_all(change: Change, stood: [Decision]) {
+  require change.before.all_stand(stood) and change.after.policy == change.before.policy
+  require change.after.expenses.size >= change.before.expenses.size
+  claim if every decision in stood { not change.reopens(decision) } {
+    change.outcome(stood) == stood
+  }
+
+  last = stood.last() else return
+  if stood.any(decision => change.reopens(decision)) { return }
+  earlier = stood[..stood.size - 1]
+  no_cause_keeps_all(change, earlier)
+  replay_one_more(change, stood)
+  ids_differ(change.before, stood)
+  still_stands(change, earlier, last, earlier)
+}

@@ -1,0 +1,35 @@
+// A sum is at most another, if each of its terms is covered by its own one of the other's.
+pub proof fn sum_within<A: Exact, B: Exact>(
+  few: [A],
+  few_id: fn(A) -> Int,
+  f: fn(A) -> Int,
+  many: [B],
+  many_id: fn(B) -> Int,
+  g: fn(B) -> Int,
+) {
+  require every later, x in few {
+    every earlier in 0..later { few_id(few[earlier]) != few_id(x) }
+  }
+
+  require every x in few {
+    f(x) <= 0 or any y in many { many_id(y) == few_id(x) and f(x) <= g(y) }
+  }
+
+  require every y in many { g(y) >= 0 }
+  decreases few.size
+  claim few.sum(f) <= many.sum(g)
+
+  last = few.last() else return
+  rest = few[..few.size - 1]
+  if many.find_where(y => many_id(y) == few_id(last) and f(last) <= g(y)) is some(at) {
+    others = many.without(at)
+    prove every i, y in many {
+      i == at or identical(y, others[if i < at { i } else { i - 1 }])
+    }
+
+    sum_without(many, at, g)
+    sum_within(rest, few_id, f, others, many_id, g)
+  } else {
+    sum_within(rest, few_id, f, many, many_id, g)
+  }
+}
