@@ -41,13 +41,58 @@ fn Spellings.respell(edit self, expense: Expense) -> Expense {
 }
 
 pub fn add_lines(edit month: Month, incoming: [Expense], formerly: Map<Expense, Expense> = Map()) {
+  claim month.is_revision_of(old month, none) and month.policy == (old month).policy
+
+  // Every earlier line keeps its place, and all but the names of its guests.
+  claim month.expenses.size >= (old month).expenses.size
+  claim every id, was in (old month).expenses {
+    now = month.expenses[id]
+    now == Expense { ..was, guests: now.guests } and now.guests.size == was.guests.size
+  }
+
+  // A guest becomes a new claimant who's the only one with that first name, and nobody else.
+  claim every id, was in (old month).expenses {
+    every at, guest in was.guests {
+      is_matched(
+        guest,
+        month.expenses[id].guests[at],
+        claimants_in((old month).expenses),
+        claimants_in(month.expenses),
+      )
+    }
+  }
+
   known = Set.of(month.expenses.map(expense => expense.claimant))
   lines = month.expenses + new_lines(month.expenses, incoming, formerly: formerly)
 
   // Only a new claimant is matched to earlier guests, so that a manager's correction isn't undone.
   var newcomers = by_first_name(lines.map(expense => expense.claimant))
   newcomers.retain((_, name) => not known.has(name))
+  prove every wanted: Text {
+    every name: Text {
+      (newcomers.get(wanted) == name)
+        == (is_only_one_called(wanted, name, claimants_in(lines))
+          and not claimants_in(month.expenses).has(name))
+    }
+  }
+
   month.set_expenses(lines.map(expense => with_full_names(expense, newcomers)))
+  prove claimants_in(month.expenses) == claimants_in(lines)
+}
+
+spec fn claimants_in(expenses: [Expense]) -> [Text] { expenses.map(expense => expense.claimant) }
+
+spec fn is_matched(guest: Text, now: Text, known: [Text], claimants: [Text]) -> Bool {
+  wanted = text_search.fold(guest)
+  (now == guest or (is_only_one_called(wanted, now, claimants) and not known.has(now)))
+    and every name in claimants {
+      if is_only_one_called(wanted, name, claimants) and not known.has(name) { now == name }
+    }
+}
+
+spec fn is_only_one_called(wanted: Text, name: Text, claimants: [Text]) -> Bool {
+  claimants.has(name)
+    and every other in claimants { (first_name_of(other) == wanted) == (other == name) }
 }
 
 // Returns the incoming lines that aren't loaded yet, so loading a file twice adds nothing. A line
@@ -97,6 +142,12 @@ fn pair_off(edit unmatched: Map<Expense, Int>, expense: Expense) -> Bool {
 }
 
 fn with_full_names(expense: Expense, team: Map<Text, Text>) -> Expense {
+  claim result == Expense { ..expense, guests: result.guests }
+  claim result.guests.size == expense.guests.size
+  claim every at, guest in expense.guests {
+    result.guests[at] == (team.get(text_search.fold(guest)) else guest)
+  }
+
   Expense { ..expense, guests: expense.guests.map(guest => full_name(guest, team)) }
 }
 
@@ -107,13 +158,33 @@ fn full_name(guest: Str, team: Map<Text, Text>) -> Text {
 
 // Those who share a first name are left out.
 fn by_first_name(claimants: [Text]) -> Map<Text, Text> {
+  claim every wanted: Text {
+    every name: Text {
+      (result.get(wanted) == name) == is_only_one_called(wanted, name, claimants)
+    }
+  }
+
   var team = Map<Text, Text>()
-  for first_name, names in claimants.group_by(name => text_search.fold(name.cut(' ').0)) {
-    if Set.of(names).size == 1 { team[first_name] = names[0] }
+  namesakes = claimants.group_by(name => first_name_of(name))
+  for first_name, names in namesakes {
+    invariant every wanted: Text {
+      every name: Text {
+        (team.get(wanted) == name)
+          == (is_only_one_called(wanted, name, claimants) and not _rest.has(wanted))
+      }
+    }
+
+    prove every name: Text {
+      names.has(name) == (claimants.has(name) and first_name_of(name) == first_name)
+    }
+
+    if names.all(name => name == names[0]) { team[first_name] = names[0] }
   }
 
   team
 }
+
+fn first_name_of(name: Str) -> Text { text_search.fold(name.cut(' ').0) }
 
 // The guests are left out, since the manager may have corrected them.
 fn identity(expense: Expense) -> Expense { Expense { ..expense, guests: [] } }
