@@ -2,7 +2,8 @@
 import ./expense { Expense }
 import ./ledger { Entry, Ledger }
 import ./month { Question }
-import ./shares { Allowance, Shares, shares_of }
+import ./shares { Allowance, Shares, draws_on, shares_of }
+import ./terms
 
 pub table Status | label: Str  | tone: Literal {
   waiting        | "To review" | "neutral"
@@ -20,7 +21,11 @@ pub type Line {
   pub readonly entry: Entry?,
   pub readonly questions: List<Question>,
 }
-  claim if @entry is some(entry) { entry.expense == @expense }
+  claim if @entry is some(entry) { entry.expense == @expense and entry.decision.id == @id }
+  claim every allowance: Allowance {
+    @shares.has(allowance) == draws_on(@expense, allowance)
+      and (@shares.get(allowance) else 0) == terms.share(@expense, allowance)
+  }
 
 pub fn Line.new(id: Size, ledger: Ledger, questions: [Question]) -> Line {
   expense = ledger.expenses[id]

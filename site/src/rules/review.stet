@@ -3,11 +3,52 @@ import ./expense { Expense, Policy }
 import ./ledger { Ledger }
 import ./line { Line, Totals, totals_of }
 import ./month { Month }
+import ./proofs/sums { sum_within }
 import ./split
+
+part proofs/review
 
 // The ids of a purchase and those that count with it, leaving out any that was refused in full.
 // `standing` is their approved and pending amounts together.
 pub data Group { parts: List<Size>, approved: Int, standing: Int }
+
+// The ids are those of the wanted lines, once each.
+pub spec fn lists(ids: [Size], lines: [Line], wanted: fn(Line) -> Bool) -> Bool {
+  (every later, id in ids {
+    every earlier in 0..later { ids[earlier] != id }
+  })
+    and (every id in ids { id < lines.size and wanted(lines[id]) })
+    and every line in lines { ids.has(line.id) or not wanted(line) }
+}
+
+pub spec fn counts_with(purchase: Expense, line: Line) -> Bool {
+  line.standing() > 0 and split.may_be_one_purchase(purchase, line.expense)
+}
+
+pub spec fn Group.is_that_of(self, purchase: Expense, lines: [Line]) -> Bool {
+  lists(@parts, lines, line => counts_with(purchase, line))
+    and @approved
+      == lines.sum(line => if counts_with(purchase, line) { line.approved() } else { 0 })
+    and @standing == standing_with(purchase, lines)
+}
+
+pub spec fn standing_with(purchase: Expense, lines: [Line]) -> Int {
+  lines.sum(line => if counts_with(purchase, line) { line.standing() } else { 0 })
+}
+
+pub spec fn falls_on(line: Line, day: Int) -> Bool {
+  line.expense.day() <= day <= line.expense.last_day()
+}
+
+pub spec fn are_numbered(lines: [Line]) -> Bool {
+  every id, line in lines { line.id == id }
+}
+
+spec fn is_index_of(ids_by_day: Map<Int, List<Size>>, lines: [Line]) -> Bool {
+  every day: Int {
+    lists(ids_by_day.get(day) else [], lines, line => falls_on(line, day))
+  }
+}
 
 pub type Review {
   pub readonly ledger: Ledger,
@@ -18,15 +59,20 @@ pub type Review {
   pub readonly groups: List<Group>,
   ids_by_day: Map<Int, List<Size>>,
 }
+  claim are_numbered(@lines) and @lines.size == @ledger.expenses.size == @groups.size
+  // A line's outcome is the ledger's own, and none of those is left out.
+  claim every id, line in @lines {
+    line.expense == @ledger.expenses[id]
+      and line.entry == @ledger.entries.first_where(entry => entry.decision.id == id)
+  }
+  claim every id, line in @lines { @groups[id].is_that_of(line.expense, @lines) }
+  claim is_index_of(@ids_by_day, @lines)
 
 pub fn Review.new(month: Month) -> Review {
   claim result.lines.map(line => line.expense) == month.expenses
   claim result.totals.claimed == month.expenses.sum(expense => expense.amount)
-
-  // A line's outcome is the ledger's own, and none of those is left out.
-  claim every id, line in result.lines {
-    line.entry == result.ledger.entries.first_where(entry => entry.decision.id == id)
-  }
+  claim result.ledger.expenses == month.expenses and result.policy() == month.policy
+  claim result.ledger.decisions() == month.standing()
 
   ledger = month.ledger()
   lines = List.filled_by(month.expenses.size, id => Line(id, ledger, month.questions))
@@ -36,16 +82,26 @@ pub fn Review.new(month: Month) -> Review {
 }
 
 fn group_of(expense: Expense, lines: [Line], ids_by_day: Map<Int, List<Size>>) -> Group {
+  proved require are_numbered(lines) and is_index_of(ids_by_day, lines)
+  claim result.is_that_of(expense, lines)
+
   var parts = List<Size>()
   if expense.category == :purchase {
-    for offset in -split.max_days_apart..=split.max_days_apart {
-      ids = ids_by_day.get(expense.day() + offset) else continue
-      parts += ids.filter(
+    for day in expense.day() - split.max_days_apart..expense.day() + split.max_days_apart + 1 {
+      invariant lists(parts, lines, line => counts_with(expense, line) and line.expense.day() < day)
+
+      prove lists(ids_by_day.get(day) else [], lines, line => falls_on(line, day))
+      ids = ids_by_day.get(day) else continue
+      found = ids.filter(
         id => lines[id].standing() > 0 and split.may_be_one_purchase(expense, lines[id].expense)
       )
+      prove lists(found, lines, line => counts_with(expense, line) and line.expense.day() == day)
+      parts += found
     }
   }
 
+  proof sum_of_listed(parts, lines, line => counts_with(expense, line), line => line.approved())
+  proof sum_of_listed(parts, lines, line => counts_with(expense, line), line => line.standing())
   Group {
     approved: parts.sum(id => lines[id].approved()),
     standing: parts.sum(id => lines[id].standing()),
@@ -55,17 +111,32 @@ fn group_of(expense: Expense, lines: [Line], ids_by_day: Map<Int, List<Size>>) -
 
 // A stay is listed under each of its nights.
 fn index_by_day(lines: [Line]) -> Map<Int, List<Size>> {
+  proved require are_numbered(lines)
+  claim is_index_of(result, lines)
+
   var ids = Map<Int, List<Size>>()
-  for line in lines {
-    for day in Set.of(line.shares.map((allowance, _) => allowance.day)) {
-      ids.get_or_insert(day, []).push(line.id)
-    }
+  for at, line in lines {
+    invariant is_index_of(ids, lines[..at])
+
+    list_under(edit ids, line.id, line.expense.day(), line.expense.last_day())
   }
 
   ids
 }
 
+fn list_under(edit ids: Map<Int, List<Size>>, id: Size, first_day: Int, last_day: Int) {
+  claim every day: Int {
+    earlier = (old ids).get(day) else []
+    (ids.get(day) else []) == if first_day <= day <= last_day { earlier + [id] } else { earlier }
+  }
+
+  for day in first_day..last_day + 1 { ids.get_or_insert(day, []).push(id) }
+}
+
 pub fn Review.ids_on(self, day: Int, wanted: fn(Line) -> Bool) -> List<Size> {
+  claim lists(result, @lines, line => falls_on(line, day) and wanted(line))
+
+  prove lists(@ids_by_day.get(day) else [], @lines, line => falls_on(line, day))
   ids = @ids_by_day.get(day) else return []
   ids.filter(id => wanted(@lines[id]))
 }
