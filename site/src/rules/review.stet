@@ -68,6 +68,10 @@ pub type Review {
   claim every id, line in @lines { @groups[id].is_that_of(line.expense, @lines) }
   claim is_index_of(@ids_by_day, @lines)
 
+pub spec fn Review.holds(self, line: Line) -> Bool {
+  line.id < @lines.size and identical(@lines[line.id], line)
+}
+
 pub fn Review.new(month: Month) -> Review {
   claim result.lines.map(line => line.expense) == month.expenses
   claim result.totals.claimed == month.expenses.sum(expense => expense.amount)
