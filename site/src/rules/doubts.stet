@@ -1,10 +1,15 @@
 // Finds what makes a claim doubtful. A doubt only informs the manager. It's the ledger that
 // refuses.
 import ./expense { Category, Expense }
+import ./grounds
 import ./line { Line }
-import ./load { Load, loads_for }
-import ./review { Review }
+import ./load { Load, Part, are_true_parts, load_on, weight_on }
+import ./proofs/sums { sum_within }
+import ./review { Review, counts_with, lists, standing_with }
 import ./same_bill { may_be_same_bill }
+import ./shares { Allowance }
+
+part proofs/doubts
 
 pub table Kind   | label: Str        | tone: Literal {
   claimed_twice  | "Claimed twice?"  | "danger"
@@ -25,20 +30,62 @@ pub fn Doubt.others(self, review: Review, line: Line) -> List<Size> {
   @related + parts.filter(id => id != line.id)
 }
 
-// A claim that was refused in full casts no doubt on any other.
+spec fn raises(doubts: [Doubt], kind: Kind) -> Bool {
+  any doubt in doubts { doubt.kind == kind }
+}
+
+// Each doubt is raised whenever there are grounds for it, and only then.
+pub spec fn are_right(doubts: [Doubt], review: Review, line: Line) -> Bool {
+  raises(doubts, :claimed_twice) == grounds.has_copy(review, line)
+    and raises(doubts, :over_limit) == grounds.is_over_limit(review, line)
+    and raises(doubts, :split_purchase) == grounds.is_split(review, line)
+    and raises(doubts, :same_night)
+      == (any other in review.lines { grounds.shares_a_night(line, other) })
+    and raises(doubts, :same_guests)
+      == (any other in review.lines { grounds.shares_guests(line, other) })
+    and if raises(doubts, :adds_up) {
+      grounds.may_add_up(review, line)
+    } else {
+      not grounds.surely_adds_up(review, line)
+    }
+}
+
 pub fn doubts_about(review: Review, line: Line) -> List<Doubt> {
-  var found: List<Doubt?> = [claimed_twice(review, line), over_limit(review, line)]
+  proved require review.holds(line)
+  claim are_right(result, review, line)
+
+  var found = List<Doubt>()
+  raise(edit found, claimed_twice(review, line))
+  raise(edit found, over_limit(review, line))
   match line.expense.category {
-    :meal => found += [adds_up(review, line), same_guests(review, line)]
-    :hotel => found.push(same_night(review, line))
-    :purchase => found.push(split_purchase(review, line))
+    :meal => {
+      raise(edit found, adds_up(review, line))
+      raise(edit found, same_guests(review, line))
+    }
+    :hotel => raise(edit found, same_night(review, line))
+    :purchase => raise(edit found, split_purchase(review, line))
   }
 
-  found.filter_map(doubt => doubt)
+  found
+}
+
+fn raise(edit found: List<Doubt>, take doubt: Doubt?) {
+  claim every kind: Kind {
+    raises(found, kind) == (raises(old found, kind) or (old doubt)?.kind == kind)
+  }
+
+  found.push(doubt else return)
 }
 
 fn claimed_twice(review: Review, line: Line) -> Doubt? {
+  claim (result is not none) == grounds.has_copy(review, line)
+  claim if result is some(doubt) {
+    doubt.kind == :claimed_twice
+      and lists(doubt.related, review.lines, other => grounds.is_copy(line, other))
+  }
+
   related = others_within(1, review, line, other => may_be_same_bill(line.expense, other))
+  prove lists(related, review.lines, other => grounds.is_copy(line, other))
   other = review.lines[try related.first()].expense
   alike = likeness(
     other.date == line.expense.date,
@@ -63,6 +110,9 @@ table likeness(day: Bool, place: Bool, amount: Bool) -> Str {
 }
 
 fn over_limit(review: Review, line: Line) -> Doubt? {
+  claim (result is not none) == grounds.is_over_limit(review, line)
+  claim if result is some(doubt) { doubt.kind == :over_limit }
+
   category = line.expense.category
   limit = review.policy().limit(category)
   largest = try line.shares.values().max()
@@ -76,9 +126,18 @@ fn over_limit(review: Review, line: Line) -> Doubt? {
 }
 
 fn adds_up(review: Review, line: Line) -> Doubt? {
-  crossed = loads_for(review, line)
-    .map(load => without_copies(review, line, load))
-    .filter(load => load.parts.size > 1 and load.total() > load.limit)
+  proved require review.holds(line) and line.expense.category == :meal
+  claim if result is some(doubt) {
+    doubt.kind == :adds_up and grounds.may_add_up(review, line)
+  } else {
+    not grounds.surely_adds_up(review, line)
+  }
+
+  var crossed = List<Load>()
+  for allowance, _ in line.shares {
+    if crossed_load(review, line, allowance) is some(load) { crossed.push(load) }
+  }
+
   worst = try crossed.max_by(load => load.total())
   related =
     distinct(crossed.flat_map(load => load.parts.map(part => part.id))).filter(id => id != line.id)
@@ -91,15 +150,37 @@ fn adds_up(review: Review, line: Line) -> Doubt? {
   }
 }
 
-// A paid copy of this claim has its own doubt, and isn't another meal.
-fn without_copies(review: Review, line: Line, take load: Load) -> Load {
-  load.parts.retain(
+// Returns a diner's meals that day, if there are several and they come to more than the limit.
+fn crossed_load(review: Review, line: Line, allowance: Allowance) -> Load? {
+  proved require review.holds(line)
+  spec limit = review.policy().limit(allowance.category)
+  spec own = weight_on(allowance, line)
+  claim if result is not none { grounds.asked_at_most(review, allowance) > limit }
+  claim if result is none and own > 0 and not grounds.has_copy(review, line) {
+    grounds.asked_at_least(review, allowance) <= max(own, limit)
+  }
+
+  var meals = load_on(review, allowance, in_view: line.id)
+  spec counted = meals.parts
+  proof counts_at_least(review, allowance, meals)
+
+  // A paid copy of this claim has its own doubt, and isn't another meal.
+  meals.parts.retain(
     part => part.id == line.id or not may_be_same_bill(line.expense, review.lines[part.id].expense)
   )
-  load
+  prove if not grounds.has_copy(review, line) { meals.parts == counted }
+  proof counts_at_most(review, allowance, meals.parts)
+  if meals.parts.size > 1 and meals.total() > meals.limit { meals } else { none }
 }
 
 fn same_guests(review: Review, line: Line) -> Doubt? {
+  proved require line.expense.category == :meal
+  claim (result is not none) == any other in review.lines { grounds.shares_guests(line, other) }
+  claim if result is some(doubt) {
+    doubt.kind == :same_guests
+      and lists(doubt.related, review.lines, other => grounds.shares_guests(line, other))
+  }
+
   related = others_within(0, review, line, other => {
     in_common = line.shares.count((allowance, _) => other.has_diner(allowance.person))
     in_common >= 2
@@ -117,6 +198,13 @@ fn same_guests(review: Review, line: Line) -> Doubt? {
 }
 
 fn same_night(review: Review, line: Line) -> Doubt? {
+  proved require line.expense.category == :hotel
+  claim (result is not none) == any other in review.lines { grounds.shares_a_night(line, other) }
+  claim if result is some(doubt) {
+    doubt.kind == :same_night
+      and lists(doubt.related, review.lines, other => grounds.shares_a_night(line, other))
+  }
+
   related = others_within(0, review, line, other => {
     other.claimant == line.expense.claimant and not may_be_same_bill(line.expense, other)
   })
@@ -132,13 +220,30 @@ fn same_night(review: Review, line: Line) -> Doubt? {
 
 // A purchase is in its own group, and in that of each other part of it.
 fn split_purchase(review: Review, line: Line) -> Doubt? {
+  proved require review.holds(line)
+  claim (result is not none) == grounds.is_split(review, line)
+  claim if result is some(doubt) {
+    doubt.kind == :split_purchase and every part in review.lines {
+      doubt.groups.has(part.id) == grounds.is_in_crossed_group(review, line, part)
+    }
+  }
+
   neighbors = review.groups[line.id].parts.filter(id => id != line.id)
+  prove lists(
+    neighbors,
+    review.lines,
+    other => other.id != line.id and counts_with(line.expense, other),
+  )
   if neighbors.is_empty() { return none }
 
   // As with the other doubts, a claim that's been cut still shows what it would have come to.
   groups = ([line.id] + neighbors).filter(
     id => review.groups[id].standing + line.refused() > review.policy().purchase
   )
+  prove every part in review.lines {
+    groups.has(part.id) == grounds.is_in_crossed_group(review, line, part)
+  }
+
   worst = review.groups[try groups.max_by(id => review.groups[id].standing)]
   total = worst.standing + line.refused()
 
@@ -152,8 +257,26 @@ fn split_purchase(review: Review, line: Line) -> Doubt? {
 
 // Returns the ids of the wanted claims in the same category, within some days of this one's.
 fn others_within(days: Int, review: Review, line: Line, wanted: fn(Expense) -> Bool) -> List<Size> {
+  require days >= 0
+  claim lists(result, review.lines, other => {
+    grounds.is_other(line, other)
+      and wanted(other.expense)
+      and other.expense.day() <= line.expense.last_day() + days
+      and line.expense.day() <= other.expense.last_day() + days
+  })
+
   var found = List<Size>()
-  for day in line.expense.day() - days..=line.expense.last_day() + days {
+  first_day = line.expense.day() - days
+  for day in first_day..line.expense.last_day() + days + 1 {
+    invariant every id in found { id < review.lines.size }
+    invariant every other in review.lines {
+      found.has(other.id)
+        == (grounds.is_other(line, other)
+          and wanted(other.expense)
+          and max(first_day, other.expense.day()) < day
+          and first_day <= other.expense.last_day())
+    }
+
     found += review.ids_on(day, other => {
       other.id != line.id
         and other.expense.category == line.expense.category
@@ -166,8 +289,21 @@ fn others_within(days: Int, review: Review, line: Line, wanted: fn(Expense) -> B
 }
 
 fn distinct(ids: [Size]) -> List<Size> {
-  var seen = Set<Size>()
-  ids.filter(id => seen.add(id))
+  claim every id: Size { result.has(id) == ids.has(id) }
+  claim every later, id in result {
+    every earlier in 0..later { result[earlier] != id }
+  }
+
+  var seen = Set<Size>(), found = List<Size>()
+  for at, id in ids {
+    invariant every one: Size {
+      seen.has(one) == ids[..at].has(one) and found.has(one) == seen.has(one)
+    }
+
+    if seen.add(id) { found.push(id) }
+  }
+
+  found
 }
 
 fn overshoot(review: Review, category: Category, cents: Int) -> Text {

@@ -1,0 +1,83 @@
+// Says when each doubt has to be raised, by looking at every line. None of this is built.
+import ./line { Line }
+import ./load { weight_on }
+import ./review { Review, counts_with, standing_with }
+import ./same_bill { may_be_same_bill }
+import ./shares { Allowance }
+
+// A claim that was refused in full casts no doubt on any other.
+pub spec fn is_other(line: Line, other: Line) -> Bool {
+  other.id != line.id and other.standing() > 0 and other.expense.category == line.expense.category
+}
+
+pub spec fn is_copy(line: Line, other: Line) -> Bool {
+  is_other(line, other) and may_be_same_bill(line.expense, other.expense)
+}
+
+pub spec fn has_copy(review: Review, line: Line) -> Bool {
+  any other in review.lines { is_copy(line, other) }
+}
+
+pub spec fn is_over_limit(review: Review, line: Line) -> Bool {
+  any _, cents in line.shares { cents > review.policy().limit(line.expense.category) }
+}
+
+pub spec fn shares_a_night(line: Line, other: Line) -> Bool {
+  (stay, second) = (line.expense, other.expense)
+  stay.category == :hotel
+    and is_other(line, other)
+    and not is_copy(line, other)
+    and second.claimant == stay.claimant
+    and second.day() < stay.day() + stay.nights
+    and stay.day() < second.day() + second.nights
+}
+
+pub spec fn shares_guests(line: Line, other: Line) -> Bool {
+  (meal, second) = (line.expense, other.expense)
+  meal.category == :meal
+    and is_other(line, other)
+    and not is_copy(line, other)
+    and second.claimant != meal.claimant
+    and second.day() == meal.day()
+    and line.shares.count((allowance, _) => second.has_diner(allowance.person)) >= 2
+}
+
+// It counts with another purchase, and one of the groups that it's in comes to more than the limit.
+pub spec fn is_split(review: Review, line: Line) -> Bool {
+  (any other in review.lines { other.id != line.id and counts_with(line.expense, other) })
+    and any part in review.lines { is_in_crossed_group(review, line, part) }
+}
+
+// The line is in `part`'s group, and that comes to more than the limit.
+pub spec fn is_in_crossed_group(review: Review, line: Line, part: Line) -> Bool {
+  (part.id == line.id or counts_with(line.expense, part))
+    and standing_with(part.expense, review.lines) + line.refused() > review.policy().purchase
+}
+
+// Only one of a bill's pending copies counts against an allowance, so what's asked of it lies
+// between this and `asked_at_most`. With no such copies, they're equal.
+pub spec fn asked_at_least(review: Review, allowance: Allowance) -> Int {
+  review.lines.sum(line => sure_weight_on(allowance, review, line))
+}
+
+pub spec fn sure_weight_on(allowance: Allowance, review: Review, line: Line) -> Int {
+  if line.is_pending() and has_copy(review, line) { 0 } else { weight_on(allowance, line) }
+}
+
+pub spec fn asked_at_most(review: Review, allowance: Allowance) -> Int {
+  review.lines.sum(line => weight_on(allowance, line))
+}
+
+pub spec fn surely_adds_up(review: Review, line: Line) -> Bool {
+  line.expense.category == :meal
+    and not has_copy(review, line)
+    and any allowance, _ in line.shares {
+      own = weight_on(allowance, line)
+      own > 0 and asked_at_least(review, allowance) > max(own, review.policy().meal)
+    }
+}
+
+pub spec fn may_add_up(review: Review, line: Line) -> Bool {
+  line.expense.category == :meal
+    and any allowance, _ in line.shares { asked_at_most(review, allowance) > review.policy().meal }
+}
