@@ -88,9 +88,7 @@ pub fn decide(decision: Decision) {
 }
 
 pub fn approve_clear_claims() {
-  decisions = @places
-    .filter(place => place.pile == :clear)
-    .map(place => Decision { id: place.id, verdict: :approve })
+  decisions = queue.approvals_in(@places)
   change(it => it.decide(decisions)) catch refusal {
     return toasts.show(refusal.message, kind: :error)
   }

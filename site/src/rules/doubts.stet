@@ -36,6 +36,10 @@ spec fn raises(doubts: [Doubt], kind: Kind) -> Bool {
 
 // Each doubt is raised whenever there are grounds for it, and only then.
 pub spec fn are_right(doubts: [Doubt], review: Review, line: Line) -> Bool {
+  opaque
+
+  claim if result and doubts.is_empty() { grounds.is_beyond_doubt(review, line) }
+
   raises(doubts, :claimed_twice) == grounds.has_copy(review, line)
     and raises(doubts, :over_limit) == grounds.is_over_limit(review, line)
     and raises(doubts, :split_purchase) == grounds.is_split(review, line)

@@ -81,3 +81,15 @@ pub spec fn may_add_up(review: Review, line: Line) -> Bool {
   line.expense.category == :meal
     and any allowance, _ in line.shares { asked_at_most(review, allowance) > review.policy().meal }
 }
+
+pub spec fn is_beyond_doubt(review: Review, line: Line) -> Bool {
+  opaque
+
+  not (has_copy(review, line)
+      or is_over_limit(review, line)
+      or is_split(review, line)
+      or surely_adds_up(review, line))
+    and every other in review.lines {
+      not shares_a_night(line, other) and not shares_guests(line, other)
+    }
+}

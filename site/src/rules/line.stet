@@ -22,6 +22,9 @@ pub type Line {
   pub readonly questions: List<Question>,
 }
   claim if @entry is some(entry) { entry.expense == @expense and entry.decision.id == @id }
+  claim if @expense.category == :purchase {
+    any _, cents in @shares { cents == @expense.amount }
+  }
   claim every allowance: Allowance {
     @shares.has(allowance) == draws_on(@expense, allowance)
       and (@shares.get(allowance) else 0) == terms.share(@expense, allowance)

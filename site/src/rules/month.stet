@@ -42,13 +42,14 @@ pub fn Month.ledger(self) -> Ledger {
   replayed
 }
 
+pub spec fn Month.accepts(self, decisions: [Decision]) -> Bool {
+  every at, decision in decisions { @terms().allows(@standing() + decisions[..at], decision) }
+}
+
 // Makes all of the decisions, or else none.
 pub fn Month.decide(edit self, decisions: [Decision]) {
   spec made = (old self).standing()
-  claim succeeds == every at, decision in decisions {
-    (old self).terms().allows(made + decisions[..at], decision)
-  }
-
+  claim succeeds == (old self).accepts(decisions)
   claim if fails { identical(self, old self) }
 
   // They're kept after those that stood, nothing else changes, and a replay finds them all.

@@ -1,7 +1,18 @@
 // The order in which claims come to the manager.
-import ./doubts { Doubt, doubts_about }
+import ./decision { Decision }
+import ./doubts { Doubt, are_right, doubts_about }
+import ./expense { Expense }
+import ./grounds { is_beyond_doubt }
 import ./line { Line }
-import ./review { Review }
+import ./load { weight_on }
+import ./month { Month }
+import ./proofs/sums { sum_within }
+import ./review { Review, counts_with, standing_with }
+import ./same_bill
+import ./shares { Allowance }
+import ./terms { Terms, is_open, share }
+
+part proofs/queue
 
 pub table Pile | label: Str {
   doubtful     | "Needs a look"
@@ -12,8 +23,24 @@ pub table Pile | label: Str {
 
 pub data Place { key id: Size, pile: Pile, doubts: List<Doubt> }
 
+pub spec fn are_places_in(review: Review, places: [Place]) -> Bool {
+  places.size == review.lines.size
+    and every id, place in places { is_place_of(review, review.lines[id], place) }
+}
+
+// "No doubts" has just the pending claims that have no doubt and were never questioned.
+spec fn is_place_of(review: Review, line: Line, place: Place) -> Bool {
+  place.id == line.id
+    and are_right(place.doubts, review, line)
+    and (place.pile == :clear)
+      == (line.is_pending() and place.doubts.is_empty() and line.questions.is_empty())
+    and (place.pile == :decided) == not line.is_pending()
+}
+
 // Returns each claim's place, in the order of their ids.
 pub fn places_in(review: Review) -> List<Place> {
+  claim are_places_in(review, result)
+
   review.lines.map(line => {
     found = doubts_about(review, line)
     Place { id: line.id, pile: pile_for(line, found), doubts: found }
@@ -27,6 +54,42 @@ fn pile_for(line: Line, found: [Doubt]) -> Pile {
     :asked => :asked
     :approved | :trimmed | :rejected => :decided
   }
+}
+
+// The decisions that "Approve all" makes. They give no reason, so none can go over a limit.
+pub fn approvals_in(places: [Place]) -> List<Decision> {
+  claim result
+    == places.filter(place => place.pile == :clear).map(place => plain_approval(place.id))
+
+  places
+    .filter(place => place.pile == :clear)
+    .map(place => Decision { id: place.id, verdict: :approve })
+}
+
+spec fn plain_approval(id: Size) -> Decision { Decision { id, verdict: :approve, reason: none } }
+
+pub proof fn approve_all_always_succeeds(month: Month) {
+  claim if Review(month) returns review
+      and places_in(review) returns places
+      and approvals_in(places) returns approvals {
+    month.accepts(approvals)
+  }
+
+  if Review(month) returns review
+      and places_in(review) returns places
+      and approvals_in(places) returns approvals {
+    clear_claims_stand(review, places, approvals)
+    prove review.ledger.terms() == month.terms()
+  }
+}
+
+// The manager is never refused an approval without being shown why.
+pub proof fn a_refusal_has_a_doubt(review: Review, line: Line, found: [Doubt]) {
+  require review.holds(line) and line.is_pending() and are_right(found, review, line)
+  claim review.ledger.terms().allows(review.ledger.decisions(), plain_approval(line.id))
+    or not found.is_empty()
+
+  if found.is_empty() { approval_stands(review, [], plain_approval(line.id)) }
 }
 
 // Doubtful claims come first. Within a pile, this goes on from `after`, and then starts over.

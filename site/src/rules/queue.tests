@@ -42,9 +42,7 @@ fn play(edit month: Month, move: Move) {
       hotel: 15_00 * (pick + 1),
       purchase: 25_00 * (pick + 1),
     })
-    :approve_clear => month.decide(
-      places_in(review).filter(place => place.pile == :clear).map(place => approve(place.id))
-    )
+    :approve_clear => month.decide(approvals_in(places_in(review)))
   }
 }
 

@@ -77,6 +77,9 @@ pub fn Review.new(month: Month) -> Review {
   claim result.totals.claimed == month.expenses.sum(expense => expense.amount)
   claim result.ledger.expenses == month.expenses and result.policy() == month.policy
   claim result.ledger.decisions() == month.standing()
+  claim every id, line in result.lines {
+    line.questions == month.questions.filter(question => question.id == id)
+  }
 
   ledger = month.ledger()
   lines = List.filled_by(month.expenses.size, id => Line(id, ledger, month.questions))

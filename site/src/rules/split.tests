@@ -3,7 +3,7 @@ import ./examples { approve, purchase, reject, trim }
 import ./ledger { Refusal }
 import ./load { loads_for }
 import ./month { Month }
-import ./queue { places_in }
+import ./queue { approvals_in, places_in }
 import ./review { Review }
 
 const limit = 500_00
@@ -63,9 +63,7 @@ fn play(edit month: Month, parts: [Part], move: Move) {
     :excuse(id) => month.decide([approve(id, because: "Agreed")])
     :refuse(id) => month.decide([reject(id)])
     :reopen(id) => month.reopen(id)
-    :approve_all => month.decide(
-      places_in(Review(month)).filter(place => place.pile == :clear).map(place => approve(place.id))
-    )
+    :approve_all => month.decide(approvals_in(places_in(Review(month))))
   }
 }
 

@@ -83,6 +83,8 @@ pub spec fn share(expense: Expense, allowance: Allowance) -> Int {
 pub spec fn Terms.left(self, made: [Decision], allowance: Allowance) -> Int {
   opaque
 
+  claim result >= 0
+
   max(0, @policy.limit(allowance.category) - made.sum(one => @takes(one, allowance)))
 }
 
