@@ -71,6 +71,23 @@ fn change<E>(make_change: fn(edit Month) fails E) fails E {
   @saved.set(step.month)
 }
 
+// A tab that's frozen misses what another one saves. A claim's id may then name another claim, so a
+// change to one is only made to the month that the manager saw. Returns false if it wasn't made.
+fn change_as_seen<E>(make_change: fn(edit Month) fails E) -> Bool fails E {
+  seen = @saved.value
+  @saved.read_again()
+  if @saved.value != seen {
+    toasts.show(
+      "The month was changed in another tab, so that wasn’t saved. Look again.",
+      kind: :error,
+    )
+    return false
+  }
+
+  change(make_change)
+  true
+}
+
 pub type Direction = back | forward
 
 pub fn travel(direction: Direction) {
@@ -82,24 +99,27 @@ pub fn travel(direction: Direction) {
   show(step.shown)
 }
 
-pub fn decide(decision: Decision) {
-  change(it => it.decide([decision]))
+// Returns false if the manager has to look again first.
+pub fn decide(decision: Decision) -> Bool {
+  if not change_as_seen(it => it.decide([decision])) { return false }
   move_on(decision.id)
+  true
 }
 
 pub fn approve_clear_claims() {
   decisions = queue.approvals_in(@places)
-  change(it => it.decide(decisions)) catch refusal {
+  is_made = change_as_seen(it => it.decide(decisions)) catch refusal {
     return toasts.show(refusal.message, kind: :error)
   }
 
+  if not is_made { return }
   toasts.show("Approved {decisions.size.with_noun("claim", "claims")}.", kind: :success)
   if decisions.any(decision => decision.id == @chosen) { show(none) }
 }
 
 pub fn reopen(id: Size) {
   decided_before = @review.ledger.entries.size
-  change(it => it.reopen(id))
+  if not change_as_seen(it => it.reopen(id)) { return }
   others = decided_before - 1 - @review.ledger.entries.size
   if others > 0 {
     toasts.show(
@@ -108,17 +128,19 @@ pub fn reopen(id: Size) {
   }
 }
 
-pub fn ask(id: Size, question: Words) {
-  change(it => it.ask(id, question))
+// Returns false if the manager has to look again first.
+pub fn ask(id: Size, question: Words) -> Bool {
+  if not change_as_seen(it => it.ask(id, question)) { return false }
   show(id)
+  true
 }
 
-pub fn answer(id: Size, text: Words) { change(it => it.answer(id, text)) }
+pub fn answer(id: Size, text: Words) { _ = change_as_seen(it => it.answer(id, text)) }
 
 pub fn set_guests(id: Size, guests: [Text]) {
   var spellings = merging.Spellings(@month.expenses)
-  change(it => it.set_guests(id, guests.map(guest => spellings.of(guest))))
-  show(id)
+  respelled = guests.map(guest => spellings.of(guest))
+  if change_as_seen(it => it.set_guests(id, respelled)) { show(id) }
 }
 
 pub fn set_policy(policy: Policy) { change(it => it.set_policy(policy)) }

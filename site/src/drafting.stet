@@ -10,7 +10,7 @@ pub data Note { text: Text = "", is_separate_bill: Bool = false, problem: Text =
 // The expense is part of the key, so that a note can't pass to another month's claim.
 var notes = Map<(Size, Expense), Note>()
 
-fn key_of(line: Line) -> (Size, Expense) { (line.id, Expense { ..line.expense, guests: [] }) }
+pub fn key_of(line: Line) -> (Size, Expense) { (line.id, Expense { ..line.expense, guests: [] }) }
 
 pub fn note_on(line: Line) -> Note { @notes.get(key_of(line)) else Note {} }
 
@@ -37,8 +37,8 @@ pub fn decide(line: Line, verdict: Verdict) {
     is_separate_bill: note.is_separate_bill and desk.review.ledger.has_paid_for(line.expense),
   }
 
-  desk.decide(decision) catch refusal { return complain(line, refusal.message) }
-  @notes.swap_remove(key_of(line))
+  is_made = desk.decide(decision) catch refusal { return complain(line, refusal.message) }
+  if is_made { @notes.swap_remove(key_of(line)) }
 }
 
 pub fn trim(line: Line) {
@@ -54,8 +54,7 @@ pub fn reject_because(line: Line, reason: Str) {
 pub fn ask(line: Line) {
   if line.status() == :asked { return }
   question = written(note_on(line).text) else return complain(line, "Write your question first.")
-  desk.ask(line.id, question)
-  @notes.swap_remove(key_of(line))
+  if desk.ask(line.id, question) { @notes.swap_remove(key_of(line)) }
 }
 
 fn complain(line: Line, problem: Str) {

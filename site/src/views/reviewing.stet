@@ -1,6 +1,7 @@
 // The main screen: the queue, and one claim from it.
 import icons { Icon }
 import ../desk
+import ../drafting
 import ../frame
 import ../rules/doubts { Doubt }
 import ../rules/line { Line }
@@ -15,7 +16,9 @@ pub view Reviewing() {
   <div class="reviewing">
     <div id="claim" tabindex="-1">
       if desk.current is some(id) {
-        <OneClaim key={id} line={desk.review.lines[id]} doubts={desk.places[id].doubts}/>
+        line = desk.review.lines[id]
+        // Another tab may put a different claim at this id, which mustn't inherit an open dialog.
+        <OneClaim key={drafting.key_of(line)} line={line} doubts={desk.places[id].doubts}/>
       } else {
         <Finished/>
       }

@@ -1,0 +1,92 @@
+// What reaches the browser's storage, including when another tab writes there at the same time.
+import json
+import test_tabs { BrowserTab, css, open_blank_tab }
+import ./rules/examples { approve, meal, reject }
+import ./rules/month { Month }
+import ./steps { decide, open_claim, totals }
+
+with test_tabs
+
+const look_again = "The month was changed in another tab, so that wasn’t saved. Look again."
+
+fn open_on(month: Month) -> BrowserTab {
+  tab = open_blank_tab()
+  tab.store(:local, "month", json.encode(month))
+  tab.visit("/")
+  tab
+}
+
+fn stored_in(tab: BrowserTab) -> Month? { json.try_decode<Month>(try tab.stored(:local, "month")) }
+
+// A tab that's frozen in the background doesn't hear what another one saves.
+fn save_unheard(tab: BrowserTab, month: Month) {
+  tab.store(:local, "month", json.encode(month), is_heard: false)
+}
+
+test "a reason that was written about one claim never approves another" {
+  tab = open_on(Month { expenses: [meal("Ana", 80_00)] })
+  tab.type("Reason or question", "Only $5 over.")
+  replaced = Month { expenses: [meal("Ben", 900_00)] }
+  save_unheard(tab, replaced)
+  tab.click(each("Approve", "Trim to $75.00", "Reject", "Ask"))
+  expect totals(tab) == ["$900.00", "$0.00", "$0.00", "$900.00"]
+  expect stored_in(tab) == replaced and tab.is_visible(look_again)
+}
+
+test "Approve all doesn't pay a claim that another tab has questioned" {
+  var month = Month { expenses: [meal("Ana", 9_00), meal("Ben", 20_00)] }
+  tab = open_on(month)
+  month.ask(0, "Was this for work?")
+  save_unheard(tab, month)
+  tab.click("Approve all")
+  expect stored_in(tab) == month and tab.is_visible(look_again)
+  tab.click("Approve all")
+  expect totals(tab) == ["$29.00", "$20.00", "$0.00", "$9.00"]
+}
+
+test "a reason outlasts the look again, and the decision is then saved beside the other tab's" {
+  var month = Month { expenses: [meal("Ana", 80_00), meal("Ben", 20_00)] }
+  tab = open_on(month)
+  tab.type("Reason or question", "Airport")
+  month.decide([reject(1)])
+  save_unheard(tab, month)
+  tab.click("Approve")
+  tab.click("Approve")
+  expect stored_in(tab)?.decisions == [reject(1), approve(0, because: "Airport")]
+  tab.reload()
+  expect totals(tab) == ["$100.00", "$80.00", "$20.00", "$0.00"]
+}
+
+test "reopening, answering and correcting guests leave another month's claims alone" {
+  var month = Month { expenses: [meal("Ana", 9_00), meal("Ben", 20_00)], decisions: [approve(0)] }
+  month.ask(1, "Who with?")
+  tab = open_on(month)
+  button = each("Reopen", "Save answer", "Save guests")
+  open_claim(tab, if button == "Reopen" { 1 } else { 2 })
+  if button == "Save answer" { tab.type("Their answer", "Cy") }
+  if button == "Save guests" { tab.click("Correct the guests") }
+
+  replaced = Month { ..month, expenses: [meal("Cy", 5_00), meal("Dee", 30_00, guests: ["Eve"])] }
+  save_unheard(tab, replaced)
+  tab.click(button)
+  expect stored_in(tab) == replaced and tab.is_visible(look_again)
+}
+
+test "a list of guests that's being corrected isn't saved onto another month's meal" {
+  tab = open_on(Month { expenses: [meal("Ana", 90_00, guests: ["Ben", "Cy"])] })
+  tab.click("Correct the guests")
+  expect tab.is_visible("Save guests")
+  tab.store(:local, "month", json.encode(Month { expenses: [meal("Dee", 200_00)] }))
+  expect not tab.is_visible("Save guests")
+}
+
+test "the manager is told if a decision couldn't be stored, and the next save makes up for it" {
+  tab = open_on(Month { expenses: [meal("Ana", 9_00), meal("Ben", 20_00)] })
+  tab.set_storage_full(true)
+  decide(tab, 1, "Approve")
+  expect tab.screen().contains("Your changes couldn't be saved on this device.")
+  tab.set_storage_full(false)
+  decide(tab, 2, "Approve")
+  tab.reload()
+  expect totals(tab) == ["$29.00", "$29.00", "$0.00", "$0.00"]
+}
