@@ -63,7 +63,15 @@ pub fn Line.status(self) -> Status {
   }
 }
 
-pub fn Line.approved(self) -> Int { @entry?.repays() else 0 }
+pub fn Line.approved(self) -> Int {
+  claim result == match @entry?.decision.verdict {
+    some(:approve) => Int(@expense.amount)
+    some(:trim(to)) => to
+    some(:reject) | none => 0
+  }
+
+  @entry?.repays() else 0
+}
 
 pub fn Line.refused(self) -> Int {
   if @is_pending() { 0 } else { @expense.amount - @approved() }
@@ -90,6 +98,7 @@ pub type Totals {
 pub fn totals_of(lines: [Line]) -> Totals {
   claim result.claimed == lines.sum(line => line.expense.amount)
   claim result.approved == lines.sum(line => line.approved())
+  claim result.refused == lines.sum(line => line.refused())
   claim result.pending
     == lines.sum(line => if line.entry is none { line.expense.amount } else { 0 })
 

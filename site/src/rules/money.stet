@@ -15,10 +15,25 @@ pub fn Currency.show(self, cents: Int) -> Text {
   "{minus}{@sign}{(cents / 100).abs().with_commas()}.{(cents % 100).abs().zero_pad(2)}"
 }
 
+// Whether a cell has just the whole units of an amount, a point, and two digits for its cents.
+pub spec fn spells(cell: [u8], cents: Int) -> Bool {
+  opaque
+
+  point = cell.size - 3
+  point > 0
+    and cell[point] == '.'
+    and cell[..point].parse_digits(10) is some(whole)
+    and cell[point + 1..].parse_digits(10) is some(fraction)
+    and whole * 100 + fraction == cents
+}
+
 // Writes an amount for a field or a file, as in 1234.50.
 pub fn plain(cents: Int) -> Text {
   require cents >= 0
+  claim spells(result, cents)
 
+  proof number_reads_back(cents / 100, 0)
+  proof number_reads_back(cents % 100, 2)
   "{cents / 100}.{(cents % 100).zero_pad(2)}"
 }
 

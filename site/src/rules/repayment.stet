@@ -1,11 +1,15 @@
 // The result of the month: what each person is repaid, and why that isn't more.
-import csv
+import ./csv_file { is_file_of, write_table }
 import ./line { Line, Totals, totals_of }
-import ./money { plain }
+import ./money { plain, spells }
 import ./reasons { reason_for }
 import ./review { Review }
 
 pub data Statement { key person: Text, lines: List<Line>, totals: Totals }
+
+spec fn own_lines(person: Text, lines: [Line]) -> [Line] {
+  lines.filter(line => line.expense.claimant == person)
+}
 
 pub fn statements_for(lines: [Line]) -> List<Statement> {
   // Each person is repaid for their own claims, and together that's all that was approved.
@@ -17,8 +21,22 @@ pub fn statements_for(lines: [Line]) -> List<Statement> {
 
   claim result.sum(statement => statement.totals.approved) == lines.sum(line => line.approved())
 
+  // Everyone who claims has one statement, which lists all of their claims.
+  claim every line in lines {
+    any statement in result { statement.person == line.expense.claimant }
+  }
+
+  claim every later, statement in result {
+    identical(statement.lines, own_lines(statement.person, lines))
+      and not statement.lines.is_empty()
+      and every earlier in 0..later { result[earlier].person != statement.person }
+  }
+
+  claim result.sum(statement => Int(statement.lines.size)) == lines.size
+
   groups = lines.group_by(line => line.expense.claimant)
   proof sum_by_groups(lines, line => line.expense.claimant, groups, line => line.approved())
+  proof sum_by_groups(lines, line => line.expense.claimant, groups, _ => 1)
   groups.map((person, own) => Statement { person, lines: own, totals: totals_of(own) })
 }
 
@@ -34,42 +52,153 @@ pub fn remark_on(line: Line, review: Review) -> Text {
   }
 }
 
+// Whether the cells are the currency, and then the lines' claimed, repaid, refused and pending
+// sums.
+spec fn are_figures_of(cells: [Text], lines: [Line], review: Review) -> Bool {
+  opaque
+
+  cells.size == 5
+    and cells[0] == review.policy().currency.code
+    and spells(cells[1], lines.sum(line => line.expense.amount))
+    and spells(cells[2], lines.sum(line => line.approved()))
+    and spells(cells[3], lines.sum(line => line.refused()))
+    and spells(cells[4], lines.sum(line => if line.entry is none {
+      line.expense.amount
+    } else {
+      0
+    }))
+}
+
+spec fn is_payments_table(rows: [List<Text>], review: Review) -> Bool {
+  rows.size > 0
+    and rows[0] == ["claimant", "currency", "claimed", "repay", "refused", "pending"]
+    and (every row in rows[1..] { is_payment_row(row, review) })
+    and (every line in review.lines {
+      any row in rows[1..] { row.first() == line.expense.claimant }
+    })
+    and every later in 1..rows.size {
+      every earlier in 1..later { rows[earlier].first() != rows[later].first() }
+    }
+}
+
+spec fn is_payment_row(row: [Text], review: Review) -> Bool {
+  person = row.first() else return false
+  own = own_lines(person, review.lines)
+  own.size > 0 and are_figures_of(row[1..], own, review)
+}
+
+spec fn is_details_table(rows: [List<Text>], review: Review) -> Bool {
+  rows.size == review.lines.size + 1
+    and rows[0] == [
+      "claimant", "claim", "date", "merchant", "currency", "claimed", "repay", "refused", "pending",
+      "reason",
+    ]
+    and (every row in rows[1..] {
+      any line in review.lines { is_row_of(row, line, review) }
+    })
+    and every line in review.lines {
+      any row in rows[1..] { is_row_of(row, line, review) }
+    }
+}
+
+spec fn is_row_of(row: [Text], line: Line, review: Review) -> Bool {
+  opaque
+
+  claim if result { row.size == 10 }
+
+  row.size == 10
+    and row[0] == line.expense.claimant
+    and row[1] == "#" + signed_decimal(line.id + 1)
+    and row[2] == "{line.expense.date}"
+    and row[3] == line.expense.merchant
+    and are_figures_of(row[4..9], [line], review)
+    and row[9] == remark_on(line, review)
+}
+
 // A row for each person, for whoever makes the payments.
 pub fn payments_csv(review: Review) -> Text {
-  var out = csv.Writer.for_people(',')
-  out.write_row(["claimant", "currency", "claimed", "repay", "refused", "pending"])
-  for statement in statements_for(review.lines) {
-    out.write_cell(statement.person)
-    write_totals(edit out, statement.totals, review)
-    out.end_row()
-  }
+  claim any rows: List<List<Text>> { is_file_of(result, rows) and is_payments_table(rows, review) }
 
-  out.take_text()
+  var rows: List<List<Text>> = [["claimant", "currency", "claimed", "repay", "refused", "pending"]]
+  statements = statements_for(review.lines)
+  rows += statements.map(statement => payment_row(statement, review))
+  prove every at, statement in statements { rows[1..][at].first() == statement.person }
+  prove is_payments_table(rows, review)
+  write_table(rows)
+}
+
+fn payment_row(statement: Statement, review: Review) -> List<Text> {
+  claim result.first() == statement.person and are_figures_of(result[1..], statement.lines, review)
+
+  [statement.person] + figures_of(statement.lines, review)
 }
 
 // A row for each claim, with its reason.
 pub fn details_csv(review: Review) -> Text {
-  var out = csv.Writer.for_people(',')
-  out.write_row([
-    "claimant", "claim", "date", "merchant", "currency", "claimed", "repay", "refused", "pending",
-    "reason",
-  ])
-  for line in statements_for(review.lines).flat_map(statement => statement.lines) {
-    out.write_cell(line.expense.claimant)
-    out.write_cell(line.number())
-    out.write_cell("{line.expense.date}")
-    out.write_cell(line.expense.merchant)
-    write_totals(edit out, totals_of([line]), review)
-    out.write_cell(remark_on(line, review))
-    out.end_row()
-  }
+  claim any rows: List<List<Text>> { is_file_of(result, rows) and is_details_table(rows, review) }
 
-  out.take_text()
+  var rows: List<List<Text>> = [
+    [
+      "claimant", "claim", "date", "merchant", "currency", "claimed", "repay", "refused", "pending",
+      "reason",
+    ],
+  ]
+  lines = by_person(review.lines)
+  rows += lines.map(line => details_row(line, review))
+  prove every at, line in lines { is_row_of(rows[1..][at], line, review) }
+  prove is_details_table(rows, review)
+  write_table(rows)
 }
 
-fn write_totals(edit out: csv.Writer, totals: Totals, review: Review) {
-  out.write_cell(review.policy().currency.code)
-  for cents in [totals.claimed, totals.approved, totals.refused, totals.pending] {
-    out.write_cell(plain(cents))
+spec fn is_among(line: Line, lines: [Line]) -> Bool {
+  any one in lines { identical(one, line) }
+}
+
+fn by_person(lines: [Line]) -> List<Line> {
+  claim result.size == lines.size
+  claim every line in lines { is_among(line, result) }
+  claim every line in result { is_among(line, lines) }
+
+  statements = statements_for(lines)
+  var listed = List<Line>()
+  for at, statement in statements {
+    invariant listed.size == statements[..at].sum(one => Int(one.lines.size))
+    invariant every line in listed { is_among(line, lines) }
+    invariant every line in lines {
+      is_among(line, listed)
+        or every one in statements[..at] { one.person != line.expense.claimant }
+    }
+
+    prove every line in statement.lines { is_among(line, lines) }
+    prove every line in lines {
+      line.expense.claimant != statement.person or is_among(line, statement.lines)
+    }
+
+    listed += statement.lines
   }
+
+  listed
+}
+
+fn details_row(line: Line, review: Review) -> List<Text> {
+  claim is_row_of(result, line, review)
+
+  expense = line.expense
+  var row: List<Text> = [expense.claimant, line.number(), "{expense.date}", expense.merchant]
+  row += figures_of([line], review)
+  row.push(remark_on(line, review))
+  row
+}
+
+fn figures_of(lines: [Line], review: Review) -> List<Text> {
+  claim result.size == 5 and are_figures_of(result, lines, review)
+
+  totals = totals_of(lines)
+  [
+    Text(review.policy().currency.code),
+    plain(totals.claimed),
+    plain(totals.approved),
+    plain(totals.refused),
+    plain(totals.pending),
+  ]
 }

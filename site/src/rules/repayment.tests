@@ -1,3 +1,4 @@
+import csv
 import ./examples { approve, meal, purchase, reject, trim }
 import ./month { Month }
 
