@@ -31,7 +31,13 @@ pub type Entry {
   claim every _, cents in @paid { cents >= 0 }
   claim @paid.values().sum() == @decision.repays(@expense)
   claim if @decision.verdict == :approve { @paid == shares_of(@expense) }
-  claim if @decision.verdict is :trim(_) { @fitted.values().sum() == @decision.repays(@expense) }
+  claim @fitted.values().sum() >= 0
+  // A trim pays just what fitted, and an approval that didn't fit was over by at least a cent.
+  claim match @decision.verdict {
+    :trim(to) => @fitted.values().sum() == to < @expense.amount
+    :approve => @fitted == @paid or @fitted.values().sum() < @expense.amount
+    :reject => true
+  }
   // Nobody is repaid more than they claimed, or turned down without being told why.
   claim 0 <= @decision.repays(@expense) <= @expense.amount
   claim if @decision.verdict == :reject { @decision.reason is not none }
@@ -165,6 +171,8 @@ pub fn Ledger.fitting(self, expense: Expense) -> Shares {
 
   claim if expense.category == :purchase { result.values().sum() <= @room_for(expense) }
 
+  claim result == shares_of(expense) or 0 <= result.values().sum() < expense.amount
+
   // So the trim that the page offers is the one that the terms allow.
   claim (result == shares_of(expense)) == @terms().fits(@decisions(), expense)
   claim every cents in 0..expense.amount {
@@ -230,7 +238,11 @@ pub fn Ledger.decide(edit self, decision: Decision) {
   claim succeeds == (old self).terms().allows((old self).decisions(), decision)
   claim if succeeds { @decisions() == (old self).decisions() + [decision] }
 
-  // The figures that the page takes from `fitting` are the ones that are accepted.
+  // The figures that the page takes from `fitting` are the ones that are accepted, and kept.
+  claim if succeeds {
+    @entries.last()?.fitted == (old self).fitting(@expenses[decision.id])
+  }
+
   claim if @expenses.get(decision.id) is some(claimed)
       and old @is_open(decision.id)
       and not old @has_paid_for(claimed) {
@@ -274,6 +286,7 @@ fn add_to_groups(edit totals: List<Int>, entries: [Entry], added: Entry) {
 }
 
 fn entry_for(expense: Expense, decision: Decision, take fitted: Shares) -> Entry {
+  proved require fitted == shares_of(expense) or 0 <= fitted.values().sum() < expense.amount
   proved require every allowance: Allowance {
     fitted.has(allowance) == draws_on(expense, allowance) and (fitted.get(allowance) else 0) >= 0
   }
@@ -284,7 +297,12 @@ fn entry_for(expense: Expense, decision: Decision, take fitted: Shares) -> Entry
     :reject => decision.reason is not none
   }
 
-  claim if succeeds { result.expense == expense and result.decision == decision }
+  claim if succeeds {
+    result.expense == expense
+      and result.decision == decision
+      and identical(result.fitted, old fitted)
+  }
+
   claim if succeeds {
     every allowance: Allowance {
       result.charge(allowance) == match decision.verdict {

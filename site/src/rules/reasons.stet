@@ -1,11 +1,46 @@
 // Puts a decision into words for the claimant.
-import ./expense { Policy }
+import ./expense { Category, Policy }
 import ./ledger { Entry }
+import ./money { Amount }
 import ./shares { shares_of }
+
+// A reason ends with all that the manager wrote. If the claim went over a limit, it begins with by
+// how much, which for a trim is just what was cut, and with which limit that was.
+pub spec fn explains(text: [u8], entry: Entry, policy: Policy) -> Bool {
+  opaque
+
+  expense = entry.expense
+  written = entry.decision.reason else ""
+  match entry.decision.verdict {
+    :reject => text == written
+    :trim(to) =>
+      names_excess(text, expense.amount - to, expense.category, policy) and text.ends_with(written)
+    :approve if entry.fitted != entry.paid => names_excess(
+      text,
+      expense.amount - entry.fitted.values().sum(),
+      expense.category,
+      policy,
+    ) and text.ends_with("Allowed: " + written)
+    :approve if entry.decision.is_separate_bill => text == "A separate bill: " + written
+    :approve => text == written
+  }
+}
+
+spec fn names_excess(text: [u8], cents: Int, category: Category, policy: Policy) -> Bool {
+  excess = Amount.of(cents) else return false
+  (limit, name) = match category {
+    :meal => (policy.meal, "daily meal limit")
+    :hotel => (policy.hotel, "nightly hotel limit")
+    :purchase => (policy.purchase, "single purchase limit")
+  }
+
+  text.starts_with("{policy.currency.show(excess)} over the {policy.currency.show(limit)} {name}")
+}
 
 pub fn reason_for(entry: Entry, policy: Policy) -> Text {
   // Every cut has a reason.
   claim if entry.repays() < entry.expense.amount { not result.is_empty() }
+  claim explains(result, entry, policy)
 
   written = entry.decision.reason else ""
   match entry.decision.verdict {
@@ -19,6 +54,9 @@ pub fn reason_for(entry: Entry, policy: Policy) -> Text {
 }
 
 fn excess_in_words(entry: Entry, policy: Policy) -> Text {
+  spec over = entry.expense.amount - entry.fitted.values().sum()
+  claim if over > 0 { names_excess(result, over, entry.expense.category, policy) }
+
   category = entry.expense.category
   excess = policy.currency.show(entry.expense.amount - entry.fitted.values().sum())
   limit = policy.currency.show(policy.limit(category))

@@ -2,7 +2,7 @@
 import ./csv_file { is_file_of, write_table }
 import ./line { Line, Totals, totals_of }
 import ./money { plain, spells }
-import ./reasons { reason_for }
+import ./reasons { explains, reason_for }
 import ./review { Review }
 
 pub data Statement { key person: Text, lines: List<Line>, totals: Totals }
@@ -43,6 +43,11 @@ pub fn statements_for(lines: [Line]) -> List<Statement> {
 // What the list says beside a claim. It's empty only for a plain approval.
 pub fn remark_on(line: Line, review: Review) -> Text {
   claim if line.refused() > 0 { not result.is_empty() }
+  claim if line.entry is some(entry) {
+    explains(result, entry, review.policy())
+  } else {
+    not result.is_empty()
+  }
 
   if line.entry is some(entry) { return reason_for(entry, review.policy()) }
   if line.open_question() is some(question) {

@@ -1,5 +1,6 @@
 // How much of each allowance has been used, and so how much of another expense would fit.
 import ./expense { Policy }
+import ./proofs/sums { sum_lt }
 import ./shares { Allowance, Shares }
 
 pub type Spending { pub readonly policy: Policy, totals: Shares }
@@ -37,11 +38,17 @@ pub spec fn Spending.is_fitting(self, fits: Shares, shares: Shares, at_most: Int
 // The part of each share that fits. One diner's unused allowance never covers for another.
 pub fn Spending.fitting(self, shares: Shares, at_most: Int? = none) -> Shares {
   claim @is_fitting(result, shares, at_most)
+  claim result == shares or result.values().sum() < shares.values().sum()
 
   var fits = Shares()
   for allowance, cents in shares {
     fits[allowance] = min(min(cents, at_most else cents), @remaining(allowance))
   }
 
+  proof sum_lt(
+    shares.entry_list(),
+    one => min(min(one.value, at_most else one.value), @remaining(one.key)),
+    one => one.value,
+  )
   fits
 }

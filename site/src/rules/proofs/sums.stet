@@ -33,3 +33,14 @@ pub proof fn sum_within<A: Exact, B: Exact>(
     sum_within(rest, few_id, f, many, many_id, g)
   }
 }
+
+// One smaller term makes a smaller sum, if none is larger.
+pub proof fn sum_lt<T: Exact>(items: [T], f: fn(T) -> Int, g: fn(T) -> Int) {
+  require every item in items { f(item) <= g(item) }
+  claim items.sum(f) < items.sum(g) or every item in items { f(item) == g(item) }
+
+  at = items.find_where(item => f(item) < g(item)) else return
+  sum_without(items, at, f)
+  sum_without(items, at, g)
+  sum_le(items.without(at), f, g)
+}
