@@ -44,10 +44,13 @@ pub spec fn Change.may_unsettle(
 pub spec fn may_crowd(terms: Terms, decision: Decision, expense: Expense) -> Bool {
   other = terms.expenses.get(decision.id) else return false
   if decision.verdict == :reject or other.category != expense.category { return false }
-  if expense.category == :purchase {
+  match expense.category {
+    :meal => other.day() == expense.day()
+      and any diner in [other.claimant] + other.guests { expense.has_diner(diner) }
+    :hotel => other.claimant == expense.claimant
+      and other.day() < expense.day() + expense.nights
+      and expense.day() < other.day() + other.nights
     // Two purchases in one group can be this far apart.
-    other.merchant == expense.merchant and (other.day() - expense.day()).abs() <= 4
-  } else {
-    any allowance: Allowance { draws_on(other, allowance) and draws_on(expense, allowance) }
+    :purchase => other.merchant == expense.merchant and (other.day() - expense.day()).abs() <= 4
   }
 }

@@ -59,7 +59,7 @@ pub spec fn Terms.fits(self, made: [Decision], expense: Expense) -> Bool {
   opaque
 
   if expense.category == :purchase { return @groups_have_room(made, expense, expense.amount) }
-  every allowance: Allowance { share(expense, allowance) <= @left(made, allowance) }
+  every allowance, _ in shares_of(expense) { share(expense, allowance) <= @left(made, allowance) }
 }
 
 pub spec fn Terms.is_most_that_fits(self, made: [Decision], expense: Expense, cents: Int) -> Bool {
