@@ -50,6 +50,11 @@ pub fn add_lines(edit month: Month, incoming: [Expense], formerly: Map<Expense, 
     now == Expense { ..was, guests: now.guests } and now.guests.size == was.guests.size
   }
 
+  // The lines after those come from the file, and keep their amounts and categories.
+  claim every line in month.expenses[(old month).expenses.size..] {
+    any source in incoming { differ_only_in_names(line, source) }
+  }
+
   // A guest becomes a new claimant who's the only one with that first name, and nobody else.
   claim every id, was in (old month).expenses {
     every at, guest in was.guests {

@@ -11,6 +11,7 @@ pub spec fn is_file_of(text: [u8], rows: [List<Text>]) -> Bool {
 pub fn write_table(rows: [List<Text>]) -> Text {
   proved require every row in rows { row.size > 0 }
   claim is_file_of(result, rows)
+  claim csv.is_formula_free(result)
 
   var out = csv.Writer.for_people(',')
   for at, row in rows {

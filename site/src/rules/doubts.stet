@@ -26,6 +26,14 @@ pub data Doubt { kind: Kind, detail: Text, related: List<Size> = [], groups: Lis
 
 // The ids of the claims to show beside the one that's in doubt.
 pub fn Doubt.others(self, review: Review, line: Line) -> List<Size> {
+  claim every other in review.lines {
+    result.has(other.id)
+      == (@related.has(other.id)
+        or (other.id != line.id and any id in @groups {
+          review.groups.get(id) is some(group) and group.parts.has(other.id)
+        }))
+  }
+
   parts = distinct(@groups.flat_map(id => review.groups[id].parts))
   @related + parts.filter(id => id != line.id)
 }

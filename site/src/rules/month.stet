@@ -187,10 +187,24 @@ pub fn Month.count_reopened_by(self, policy: Policy) -> Int {
   decisions.size - Month { ..self, policy, decisions }.ledger().entries.size
 }
 
-pub fn Month.ask(edit self, id: Size, text: Words) { @questions.push(Question { id, text }) }
+pub fn Month.ask(edit self, id: Size, text: Words) {
+  claim self == Month { ..old self, questions: @questions }
+  claim @questions == old @questions + [Question { id, text, answer: none }]
+
+  @questions.push(Question { id, text })
+}
 
 // Answers the oldest open question about a claim.
 pub fn Month.answer(edit self, id: Size, text: Words) {
+  claim self == Month { ..old self, questions: @questions }
+    and @questions.size == old @questions.size
+  claim every number, was in old @questions {
+    @questions[number] == was
+      or (was.id == id
+        and was.answer is none
+        and @questions[number] == Question { ..was, answer: text })
+  }
+
   at = @questions.find_where(question => question.id == id and question.answer is none) else return
   @questions[at].answer = text
 }
