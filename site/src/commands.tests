@@ -30,3 +30,13 @@ test "a key decides nothing from another screen, or from behind a dialog" {
   tab.press("a")
   expect totals(tab)[1] == "$0.00"
 }
+
+test "a reason that's been written lets no key decide a claim that's out of sight" {
+  tab = open_sample()
+  open_claim(tab, 17)
+  tab.type("Reason or question", "Too dear")
+  saved = tab.stored(:local, "month")
+  tab.click(each("Repayment", "Keyboard shortcuts"))
+  for key in ["a", "t", "r", "q"] { tab.press(key) }
+  expect tab.stored(:local, "month") == saved
+}

@@ -90,3 +90,12 @@ test "the manager is told if a decision couldn't be stored, and the next save ma
   tab.reload()
   expect totals(tab) == ["$29.00", "$29.00", "$0.00", "$0.00"]
 }
+
+test "an undo and a redo are saved too" {
+  tab = open_on(Month { expenses: [meal("Ana", 9_00)] })
+  decide(tab, 1, "Reject", note: "No receipt")
+  tab.press("ctrl+z")
+  expect stored_in(tab)?.decisions == []
+  tab.press("ctrl+shift+z")
+  expect stored_in(tab)?.decisions == [reject(0)]
+}

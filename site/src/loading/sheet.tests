@@ -1,4 +1,5 @@
-import ../rules/examples { hotel, meal, purchase }
+import ../rules/examples { hotel, march, meal, purchase }
+import ../rules/money { Amount }
 
 fn sheet_of(text: Str) -> Sheet { read_sheet(text, :dollar, :month_first) }
 
@@ -50,4 +51,67 @@ test "no text makes it panic" (rest: Text) {
 
 test "a stay can't run off the end of the calendar" {
   expect sheet_of("date,name,type,place,cost,nights\n9999-12-31,Ana,hotel,Inn,5,3").expenses == []
+}
+
+type Day = Int where 1 <= it <= 31
+type Flaw = date | amount | merchant | currency
+data Written { day: Day, category: Category, amount: Amount, nights: Nights, flaw: Flaw? }
+
+test "every row becomes just the line that was written, or is reported by its number" (
+  written: List<Written>,
+  first_column: u8,
+  order: DateOrder,
+) {
+  var rows: List<List<Text>> = [
+    ["date", "claimant", "category", "merchant", "amount", "guests", "nights", "note", "currency"],
+  ]
+  var expenses = List<Expense>(), reported = List<Text>()
+  for one in written {
+    rows.push([
+      if one.flaw == :date {
+        "3/2026"
+      } else if order == :day_first {
+        "{one.day}/3/26"
+      } else {
+        "3/{one.day}/26"
+      },
+      "Ruiz, Ana",
+      one.category.label,
+      if one.flaw == :merchant { " " } else { `The "Inn"; Leeds` },
+      Currency.dollar.show(if one.flaw == :amount { -one.amount } else { one.amount }),
+      "Okafor, Ben; Li, Cy",
+      "{one.nights}",
+      "Trip {one.day}",
+      if one.flaw == :currency { "GBP" } else { "USD" },
+    ])
+    if one.flaw is not none {
+      reported.push("Line {rows.size}")
+      continue
+    }
+
+    expenses.push(Expense {
+      date: march(one.day),
+      claimant: "Ruiz, Ana",
+      category: one.category,
+      merchant: `The "Inn"; Leeds`,
+      amount: one.amount,
+      guests: if one.category == :meal { ["Okafor, Ben", "Li, Cy"] } else { [] },
+      nights: if one.category == :hotel { one.nights } else { 1 },
+      note: "Trip {one.day}",
+    })
+  }
+
+  var out = csv.Writer.for_programs(each(',', ';', '\t'))
+  for row in rows {
+    out.write_row(row[first_column % row.size..] + row[..first_column % row.size])
+  }
+
+  sheet = read_sheet(out.take_text(), :dollar, order)
+  expect sheet.expenses == expenses
+  expect sheet.problems.map(problem => Text(problem.cut(':').0)) == reported
+}
+
+test "nights in words are refused, and not taken for one" {
+  expect sheet_of("date,name,type,place,cost,nights\n2026-03-02,Ana,hotel,Inn,300,two").problems
+    == ["Line 2: “two” isn’t a number of nights."]
 }
