@@ -28,3 +28,38 @@ test "a reason says how much was over which limit, and for whom" {
     "No receipt",
   ]
 }
+
+type Dollars = Int where 0 <= it <= 75
+
+test "a trimmed meal's reason names just the diners who had no room, and says if others took it" (
+  lunches: [Dollars; 3],
+  extra: Dollars,
+) {
+  diners: List<Text> = ["Ana", "Ben", "Cy"]
+  head = 30 + extra
+  var month = Month {}, short = List<Text>(), cut = 0, is_crowded = false
+  for at, lunch in lunches {
+    if lunch > 0 {
+      month.expenses.push(meal(diners[at], lunch * 100, at: "Deli"))
+    }
+
+    if lunch + head <= 75 { continue }
+    short.push(diners[at])
+    cut += lunch + head - 75
+    is_crowded = is_crowded or lunch > 0
+  }
+
+  names = match short {
+    [] => return
+    [one] => "{one}"
+    [one, other] => "{one} and {other}"
+    else => "Ana, Ben and Cy"
+  }
+
+  dinner = month.expenses.size
+  month.expenses.push(meal("Ana", 3_00 * head, guests: ["Ben", "Cy"]))
+  month.decide(List.filled_by(dinner, id => approve(id)) + [trim(dinner, 3_00 * head - 100 * cut)])
+  ending = if is_crowded { ", counting claims already approved." } else { "." }
+  expect reason_for(month.ledger().entries[dinner], month.policy)
+    == "${cut}.00 over the $75.00 daily meal limit for {names}{ending}"
+}

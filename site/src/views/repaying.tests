@@ -1,5 +1,6 @@
+import csv
 import test_tabs { css }
-import ../steps { decide, heading, open_sample, totals }
+import ../steps { decide, heading, open_sample, open_with, totals }
 
 with test_tabs
 
@@ -53,4 +54,34 @@ test "an unfinished list says so, and leads back to each claim" {
     == ["This isn’t final, with 13 claims for $2,997.96 still pending."]
   tab.click("#9 Grand Union Hotel")
   expect heading(tab) == "Claim #9 · Hotel"
+}
+
+test "each button downloads its whole file, marked as UTF-8" {
+  tab = open_with("""
+    2026-12-01,Zoë Li,Dinner,Luca,80.05,
+    2026-12-02,"Ruiz, Ana",Equipment,Depot,"1,200.00",
+    2026-12-03,Zoë Li,Taxi,Cabs,9.00,
+    2026-12-04,"Ruiz, Ana",Taxi,Cabs,7.50,
+    """)
+  decide(tab, 1, "Trim to $75.00")
+  decide(tab, 2, "Approve", note: "Agreed")
+  decide(tab, 3, "Reject", note: `A "private" trip`)
+  tab.click("Repayment")
+  tab.click("Totals only")
+  tab.click("Download with reasons")
+
+  files = tab.downloads().map(file => file.body.utf8_lossy())
+  expect files.all(file => file.starts_with("\u{feff}"))
+  expect csv.rows(files[0], ',').map(row => row.join("|")) == [
+    "claimant|currency|claimed|repay|refused|pending",
+    "Zoë Li|USD|89.05|75.00|14.05|0.00",
+    "Ruiz, Ana|USD|1207.50|1200.00|0.00|7.50",
+  ]
+  expect csv.rows(files[1], ',').map(row => row.join("|")) == [
+    "claimant|claim|date|merchant|currency|claimed|repay|refused|pending|reason",
+    "Zoë Li|#1|2026-12-01|Luca|USD|80.05|75.00|5.05|0.00|$5.05 over the $75.00 daily meal limit.",
+    `Zoë Li|#3|2026-12-03|Cabs|USD|9.00|0.00|9.00|0.00|A "private" trip`,
+    "Ruiz, Ana|#2|2026-12-02|Depot|USD|1200.00|1200.00|0.00|0.00|$700.00 over the $500.00 single purchase limit. Allowed: Agreed",
+    "Ruiz, Ana|#4|2026-12-04|Cabs|USD|7.50|0.00|0.00|7.50|Not decided yet.",
+  ]
 }
