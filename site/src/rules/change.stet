@@ -1,10 +1,10 @@
 // Says which decisions a change to a month has to leave alone. None of this is built.
 import ./decision { Decision }
-import ./expense { Category, Expense }
+import ./expense { Expense }
 import ./proofs/sums { sum_within }
-import ./shares { Allowance, Shares, draws_on }
+import ./shares { Allowance, draws_on }
 import ./split { may_be_one_purchase }
-import ./terms { Terms, ids_differ, share }
+import ./terms { Terms }
 
 part proofs/change
 

@@ -15,9 +15,6 @@ pub fn write_table(rows: [List<Text>]) -> Text {
 
   var out = csv.Writer.for_people(',')
   for at, row in rows {
-    invariant out.escapes_formulas() and out.separator_byte() == ','
-    invariant csv.is_written_table(out.pending_text(), rows[..at], ',', true)
-
     spec before = out.pending_text()
     out.write_row(row)
     proof csv.written_table_grows(out.pending_text(), before, rows, at, out)

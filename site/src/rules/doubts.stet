@@ -5,7 +5,7 @@ import ./grounds
 import ./line { Line }
 import ./load { Load, Part, are_true_parts, load_on, weight_on }
 import ./proofs/sums { sum_within }
-import ./review { Review, counts_with, lists, standing_with }
+import ./review { Review, counts_with, lists }
 import ./same_bill { may_be_same_bill }
 import ./shares { Allowance }
 
@@ -97,7 +97,6 @@ fn claimed_twice(review: Review, line: Line) -> Doubt? {
   }
 
   related = others_within(1, review, line, other => may_be_same_bill(line.expense, other))
-  prove lists(related, review.lines, other => grounds.is_copy(line, other))
   other = review.lines[try related.first()].expense
   alike = likeness(
     other.date == line.expense.date,

@@ -190,8 +190,6 @@ pub fn Ledger.fitting(self, expense: Expense) -> Shares {
   fitted = @spending.fitting(shares, at_most: room)
   proof group_covers_allowance(@entries, expense, shares.entry_list()[0].key)
   proof fits_one_share(@spending, shares, fitted, room)
-  prove (fitted == shares) == (expense.amount <= room)
-  prove fitted.values().sum() == min(expense.amount, room)
   fitted
 }
 

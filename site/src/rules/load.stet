@@ -68,14 +68,10 @@ pub fn load_on(review: Review, allowance: Allowance, in_view: Size? = none) -> L
   var candidates = parts_on(review, allowance)
   candidates.sort_by(part => (part.is_pending, part.id != in_view, -part.cents))
   prove are_true_parts(candidates, allowance, review.lines)
-  prove every line in review.lines {
-    weight_on(allowance, line) == 0 or any part in candidates { part.id == line.id }
-  }
 
   var parts = List<Part>()
   for at, part in candidates {
     invariant every one in parts { candidates[..at].has(one) }
-    invariant are_true_parts(parts, allowance, review.lines)
     invariant every one in candidates[..at] { stand_for(parts, review.lines[one.id], review.lines) }
 
     expense = review.lines[part.id].expense

@@ -32,8 +32,6 @@ pub fn plain(cents: Int) -> Text {
   require cents >= 0
   claim spells(result, cents)
 
-  proof number_reads_back(cents / 100, 0)
-  proof number_reads_back(cents % 100, 2)
   "{cents / 100}.{(cents % 100).zero_pad(2)}"
 }
 

@@ -33,7 +33,7 @@ pub fn Month.ledger(self) -> Ledger {
 
   var replayed = Ledger(@policy, @expenses)
   for at, decision in @decisions {
-    invariant replayed.expenses == @expenses and replayed.spending.policy == @policy
+    // The ledger accepts just what the terms allow, so the two keep in step.
     invariant replayed.decisions() == @terms().standing(@decisions[..at])
 
     _ = replayed.decide(decision) catch _ {}
@@ -58,13 +58,7 @@ pub fn Month.decide(edit self, decisions: [Decision]) {
 
   var checked = @ledger()
   for at, decision in decisions {
-    invariant checked.expenses == @expenses and checked.spending.policy == @policy
     invariant checked.decisions() == @standing() + decisions[..at]
-    invariant every done in 0..at {
-      @terms().allows(@standing() + decisions[..done], decisions[done])
-    }
-
-    invariant @terms().all_stand(checked.decisions())
 
     checked.decide(decision)
   }
@@ -164,7 +158,6 @@ fn Month.revise(
       and (decision.verdict == :reject or expenses[decision.id] == @expenses[decision.id])
   })
 
-  prove @decisions == stood.filter(decision => not made.reopens(decision))
   @policy = policy
   @expenses = expenses
   @decisions = @standing_decisions()

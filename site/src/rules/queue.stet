@@ -79,7 +79,6 @@ pub proof fn approve_all_always_succeeds(month: Month) {
       and places_in(review) returns places
       and approvals_in(places) returns approvals {
     clear_claims_stand(review, places, approvals)
-    prove review.ledger.terms() == month.terms()
   }
 }
 

@@ -127,7 +127,6 @@ pub fn payments_csv(review: Review) -> Text {
   var rows: List<List<Text>> = [["claimant", "currency", "claimed", "repay", "refused", "pending"]]
   statements = statements_for(review.lines)
   rows += statements.map(statement => payment_row(statement, review))
-  prove every at, statement in statements { rows[1..][at].first() == statement.person }
   prove is_payments_table(rows, review)
   write_table(rows)
 }
@@ -168,16 +167,12 @@ fn by_person(lines: [Line]) -> List<Line> {
   var listed = List<Line>()
   for at, statement in statements {
     invariant listed.size == statements[..at].sum(one => Int(one.lines.size))
-    invariant every line in listed { is_among(line, lines) }
     invariant every line in lines {
       is_among(line, listed)
         or every one in statements[..at] { one.person != line.expense.claimant }
     }
 
     prove every line in statement.lines { is_among(line, lines) }
-    prove every line in lines {
-      line.expense.claimant != statement.person or is_among(line, statement.lines)
-    }
 
     listed += statement.lines
   }

@@ -44,7 +44,17 @@ fn allowances_of(expense: Expense) -> Set<Allowance> {
   match expense.category {
     :meal => {
       found.add(own)
-      for guest in expense.guests { found.add(Allowance { ..own, person: guest }) }
+      for at, guest in expense.guests {
+        // The claimant and the guests so far have a share. This keeps the proof's search short.
+        invariant every one: Allowance {
+          found.has(one)
+            == (one == own
+              or (one == Allowance { ..own, person: one.person }
+                and expense.guests[..at].has(one.person)))
+        }
+
+        found.add(Allowance { ..own, person: guest })
+      }
     }
     :hotel => for night in 0..expense.nights {
       found.add(Allowance { ..own, day: own.day + night })

@@ -1,6 +1,5 @@
 // How much of each allowance has been used, and so how much of another expense would fit.
 import ./expense { Policy }
-import ./proofs/sums { sum_lt }
 import ./shares { Allowance, Shares }
 
 pub type Spending { pub readonly policy: Policy, totals: Shares }
@@ -45,10 +44,5 @@ pub fn Spending.fitting(self, shares: Shares, at_most: Int? = none) -> Shares {
     fits[allowance] = min(min(cents, at_most else cents), @remaining(allowance))
   }
 
-  proof sum_lt(
-    shares.entry_list(),
-    one => min(min(one.value, at_most else one.value), @remaining(one.key)),
-    one => one.value,
-  )
   fits
 }

@@ -15,8 +15,6 @@ pub fn may_be_one_purchase(a: Expense, b: Expense) -> Bool {
       and a.merchant == b.merchant
       and (days == 0 or (a.claimant == b.claimant and -2 <= days <= 2)))
 
-  proof time.epoch_day_round_trip(a.date)
-  proof time.epoch_day_round_trip(b.date)
   if a.category != :purchase or b.category != :purchase or a.merchant != b.merchant { return false }
   if a.claimant == b.claimant {
     (a.day() - b.day()).abs() <= max_days_apart

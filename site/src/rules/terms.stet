@@ -6,8 +6,6 @@ import ./same_bill { may_be_same_bill }
 import ./shares { Allowance, draws_on, shares_of }
 import ./split { may_be_one_purchase }
 
-part proofs/replay
-
 pub spec data Terms { policy: Policy, expenses: [Expense] }
 
 // The decisions that stand, when each is judged after the earlier ones that do.
@@ -112,4 +110,11 @@ pub spec fn Terms.group_total(self, made: [Decision], purchase: Expense) -> Int 
 pub spec fn Terms.pays_toward(self, decision: Decision, purchase: Expense) -> Int {
   paid = @expenses.get(decision.id) else return 0
   if may_be_one_purchase(paid, purchase) { max(0, decision.repays(paid)) } else { 0 }
+}
+
+pub proof fn replay_keeps_all(terms: Terms, decisions: [Decision]) {
+  require terms.all_stand(decisions)
+  claim terms.standing(decisions) == decisions
+
+  if decisions.size > 0 { replay_keeps_all(terms, decisions[..decisions.size - 1]) }
 }

@@ -1,6 +1,7 @@
 // Shows that a replay after a change spares what it should. Fewer decisions never leave less room.
 part of change
 
+// What `Month.revise` keeps.
 pub spec fn Change.outcome(self, stood: [Decision]) -> [Decision] {
   claim @after.all_stand(result)
   claim every decision in result { stood.has(decision) and not @reopens(decision) }
@@ -8,9 +9,9 @@ pub spec fn Change.outcome(self, stood: [Decision]) -> [Decision] {
   @after.standing(stood.filter(decision => not @reopens(decision)))
 }
 
-spec fn is_part_of(kept: [Decision], stood: [Decision]) -> Bool {
-  every later, decision in kept {
-    stood.has(decision) and every earlier in 0..later { kept[earlier].id != decision.id }
+spec fn ids_differ(decisions: [Decision]) -> Bool {
+  every later, decision in decisions {
+    every earlier in 0..later { decisions[earlier].id != decision.id }
   }
 }
 
@@ -24,55 +25,25 @@ pub proof fn replay_spares_the_rest(change: Change, stood: [Decision]) {
   kept = change.outcome(earlier)
   now = change.outcome(stood)
   replay_spares_the_rest(change, earlier)
-  replay_one_more(change, stood)
-  ids_differ(change.after, kept)
-  ids_differ(change.before, stood)
   prove every one in earlier { now.has(one) == kept.has(one) }
-  prove every at, decision in stood {
-    change.may_unsettle(stood[..at], decision, now)
-      == change.may_unsettle(earlier[..at], decision, kept)
-  }
 
   if not change.reopens(last) and not change.may_unsettle(earlier, last, kept) {
     still_stands(change, earlier, last, kept)
   }
 }
 
-proof fn replay_one_more(change: Change, stood: [Decision]) {
-  require stood.size > 0
-
-  spec last = stood[stood.size - 1]
-  spec kept = change.outcome(stood[..stood.size - 1])
-  claim change.outcome(stood)
-    == if not change.reopens(last) and change.after.allows(kept, last) {
-      kept + [last]
-    } else {
-      kept
-    }
-
-  filter_join(
-    stood[..stood.size - 1],
-    [stood[stood.size - 1]],
-    decision => not change.reopens(decision),
-  )
-}
-
 proof fn still_stands(change: Change, earlier: [Decision], decision: Decision, kept: [Decision]) {
-  require is_part_of(kept, earlier) and every one in kept { not change.reopens(one) }
+  require every one in kept { earlier.has(one) and not change.reopens(one) }
   require change.after.expenses.size >= change.before.expenses.size
   require change.before.allows(earlier, decision)
   require not change.reopens(decision) and not change.may_unsettle(earlier, decision, kept)
-  require is_part_of(earlier, earlier)
+  require ids_differ(earlier) and ids_differ(kept)
   claim change.after.allows(kept, decision)
 
   if decision.verdict == :reject { return }
   (before, after) = (change.before, change.after)
   expense = before.expenses[decision.id]
-  prove every one in kept {
-    after.pays_for(one, expense) == before.pays_for(one, expense)
-  }
 
-  prove not after.pays_twice(kept, expense, decision)
   if decision.excuses_excess() { return }
   leaves_as_much(after, kept, before, earlier, expense)
   if decision.verdict is :trim(to) {
@@ -90,7 +61,7 @@ proof fn leaves_as_much(
   many: [Decision],
   expense: Expense,
 ) {
-  require is_part_of(few, few)
+  require ids_differ(few)
   require every one in few {
     if may_crowd(loose, one, expense) {
       many.has(one) and tight.expenses.get(one.id) == loose.expenses.get(one.id)
@@ -123,10 +94,6 @@ proof fn leaves_as_much(
       loose.group_total(few, other) <= tight.group_total(many, other)
     }
   } by {
-    prove every one in few {
-      if loose.pays_toward(one, other) > 0 { may_crowd(loose, one, expense) }
-    }
-
     sum_within(
       few,
       id_of,
@@ -137,7 +104,6 @@ proof fn leaves_as_much(
     )
   }
 
-  prove may_be_one_purchase(expense, expense)
   prove every one in few {
     if loose.pays_toward(one, expense) > 0 {
       may_crowd(loose, one, expense) and tight.pays_toward(one, expense) > 0
@@ -179,12 +145,6 @@ proof fn same_trim(
   require has_as_much_room(after, kept, before, earlier, expense)
   require 0 <= to < expense.amount and before.is_most_that_fits(earlier, expense, to)
   claim after.is_most_that_fits(kept, expense, to)
-
-  if expense.category == :purchase { return }
-  prove every shares: Shares {
-    shares.entry_list().sum(one => min(share(expense, one.key), before.left(earlier, one.key)))
-      == shares.entry_list().sum(one => min(share(expense, one.key), after.left(kept, one.key)))
-  }
 }
 
 pub proof fn same_limit_keeps_all(change: Change, stood: [Decision], kept: [Decision]) {
@@ -192,10 +152,6 @@ pub proof fn same_limit_keeps_all(change: Change, stood: [Decision], kept: [Deci
     and every decision in stood { not change.reopens(decision) }
   claim every decision in stood {
     if has_same_limit(change, decision) { kept.has(decision) }
-  }
-
-  prove every at in 0..stood.size {
-    if has_same_limit(change, stood[at]) { kept.has(stood[at]) }
   }
 }
 
@@ -215,7 +171,5 @@ pub proof fn no_cause_keeps_all(change: Change, stood: [Decision]) {
   if stood.any(decision => change.reopens(decision)) { return }
   earlier = stood[..stood.size - 1]
   no_cause_keeps_all(change, earlier)
-  replay_one_more(change, stood)
-  ids_differ(change.before, stood)
   still_stands(change, earlier, last, earlier)
 }

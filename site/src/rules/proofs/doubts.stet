@@ -14,12 +14,6 @@ proof fn counts_at_least(review: Review, allowance: Allowance, counted: Load) {
     every b: Expense { may_be_same_bill(a, b) == may_be_same_bill(b, a) }
   }
 
-  prove every line in review.lines {
-    if grounds.sure_weight_on(allowance, review, line) > 0 {
-      any part in counted.parts { part.id == line.id }
-    }
-  }
-
   sum_within(
     review.lines,
     line => Int(line.id),

@@ -5,11 +5,6 @@ proof fn finds_earlier_decisions(ledger: Ledger, bill: Expense, id: Size) {
   claim ledger.is_open(id) == is_open(ledger.decisions(), id)
   claim ledger.has_paid_for(bill)
     == any one in ledger.decisions() { ledger.terms().pays_for(one, bill) }
-
-  prove every at, entry in ledger.entries {
-    ledger.decisions()[at] == entry.decision
-      and entry.pays_for(bill) == ledger.terms().pays_for(ledger.decisions()[at], bill)
-  }
 }
 
 proof fn groups_agree(ledger: Ledger) {

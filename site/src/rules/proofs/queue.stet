@@ -43,7 +43,6 @@ proof fn clear_claims_stand(review: Review, places: [Place], approvals: [Decisio
       and is_beyond_doubt(review, review.lines[place.id])
   }
 
-  prove are_beyond_doubt(review, approvals)
   prove every at, decision in approvals {
     review.ledger.terms().allows(review.ledger.decisions() + approvals[..at], decision)
   } by {
@@ -51,18 +50,13 @@ proof fn clear_claims_stand(review: Review, places: [Place], approvals: [Decisio
   }
 }
 
+// An approval stands after any `earlier` ones from the pile, since its doubts allowed for them.
 proof fn approval_stands(review: Review, earlier: [Decision], approval: Decision) {
   require are_beyond_doubt(review, earlier + [approval])
   claim review.ledger.terms().allows(review.ledger.decisions() + earlier, approval)
 
-  prove (earlier + [approval])[earlier.size] == approval
-
   line = review.lines[approval.id]
   made = review.ledger.decisions() + earlier
-  approvals_repay_what_stands(review, earlier + [approval])
-  prove repay_what_stands(review, made + [approval])
-  prove (made + [approval])[made.size] == approval
-  prove every at, one in made { (made + [approval])[at] == one }
   prove repay_what_stands(review, made) and is_open(made, line.id)
   no_copy_is_paid(review, made, line)
   if line.expense.category == :purchase {
@@ -70,21 +64,6 @@ proof fn approval_stands(review: Review, earlier: [Decision], approval: Decision
   } else {
     shares_fit(review, earlier, approval, line.expense)
   }
-
-  prove review.ledger.terms().fits(made, line.expense)
-  fitting_approval_stands(review.ledger.terms(), made, approval, line.expense)
-}
-
-proof fn fitting_approval_stands(
-  rules: Terms,
-  made: [Decision],
-  approval: Decision,
-  expense: Expense,
-) {
-  require approval.verdict == :approve and rules.expenses.get(approval.id) == expense
-  require is_open(made, approval.id) and rules.fits(made, expense)
-  require every one in made { not rules.pays_for(one, expense) }
-  claim rules.allows(made, approval)
 }
 
 proof fn entries_have_lines(review: Review) {
@@ -93,24 +72,15 @@ proof fn entries_have_lines(review: Review) {
   }
 }
 
-proof fn approvals_repay_what_stands(review: Review, approvals: [Decision]) {
-  require are_beyond_doubt(review, approvals)
-  claim repay_what_stands(review, review.ledger.decisions() + approvals)
-
-  entries_have_lines(review)
-  prove repay_what_stands(review, review.ledger.decisions())
-  prove every one in review.ledger.decisions() { not review.lines[one.id].is_pending() }
-}
-
 proof fn no_copy_is_paid(review: Review, made: [Decision], line: Line) {
   require review.holds(line) and is_beyond_doubt(review, line)
   require repay_what_stands(review, made) and is_open(made, line.id)
   claim every one in made { not review.ledger.terms().pays_for(one, line.expense) } by {
     same_bill.order_does_not_matter(line.expense, review.lines[one.id].expense)
-    prove not grounds.is_copy(line, review.lines[one.id])
   }
 }
 
+// Either the purchase is alone, or all that's standing in each of its groups is within the limit.
 proof fn purchase_fits(review: Review, made: [Decision], line: Line) {
   require review.holds(line) and is_beyond_doubt(review, line)
   require line.is_pending() and line.expense.category == :purchase
@@ -123,7 +93,6 @@ proof fn purchase_fits(review: Review, made: [Decision], line: Line) {
   }
 
   if not review.lines.any(other => other.id != line.id and counts_with(own, other)) {
-    prove own.amount <= review.policy().purchase
     prove every one in made { rules.pays_toward(one, own) == 0 }
     return
   }
@@ -142,12 +111,6 @@ proof fn purchase_fits(review: Review, made: [Decision], line: Line) {
 proof fn paid_at_most_what_stands(review: Review, made: [Decision], purchase: Expense) {
   require repay_what_stands(review, made)
   claim review.ledger.terms().group_total(made, purchase) <= standing_with(purchase, review.lines)
-
-  prove every one in made {
-    line = review.lines[one.id]
-    review.ledger.terms().pays_toward(one, purchase)
-      == if counts_with(purchase, line) { line.standing() } else { 0 }
-  }
 
   sum_within(
     made,
@@ -172,6 +135,7 @@ proof fn shares_fit(review: Review, earlier: [Decision], approval: Decision, exp
   }
 }
 
+// What's asked of the allowance is within its limit, and includes all of these approvals.
 proof fn share_fits(review: Review, earlier: [Decision], approval: Decision, allowance: Allowance) {
   require are_beyond_doubt(review, earlier + [approval]) and approval.id < review.lines.size
 
@@ -181,12 +145,8 @@ proof fn share_fits(review: Review, earlier: [Decision], approval: Decision, all
 
   claim cents <= review.ledger.terms().left(review.ledger.decisions() + earlier, allowance)
 
-  prove (earlier + [approval])[earlier.size] == approval
-
   asked_within_limit(review, review.lines[approval.id], allowance)
   approvals_were_asked(review, earlier + [approval], allowance)
-  prove review.ledger.terms().left(review.ledger.decisions(), allowance)
-    == review.ledger.spending.remaining(allowance)
   last_one_fits(review.ledger.terms(), review.ledger.decisions(), earlier, approval, allowance)
 }
 
@@ -199,10 +159,6 @@ proof fn last_one_fits(
 ) {
   require (earlier + [last]).sum(one => rules.takes(one, allowance)) <= rules.left(made, allowance)
   claim rules.takes(last, allowance) <= rules.left(made + earlier, allowance)
-
-  prove earlier.sum(one => rules.takes(one, allowance)) >= 0
-
-  sum_join(made, earlier, one => rules.takes(one, allowance))
 }
 
 proof fn asked_within_limit(review: Review, line: Line, allowance: Allowance) {
@@ -217,12 +173,6 @@ proof fn asked_within_limit(review: Review, line: Line, allowance: Allowance) {
 
   // Nobody else asks for this night.
   prove every other in review.lines { other.id == line.id or weight_on(allowance, other) == 0 }
-  sum_differs_at(
-    review.lines,
-    line.id,
-    other => grounds.sure_weight_on(allowance, review, other),
-    _ => 0,
-  )
 }
 
 proof fn approvals_were_asked(review: Review, approvals: [Decision], allowance: Allowance) {

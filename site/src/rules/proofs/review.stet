@@ -12,11 +12,6 @@ pub proof fn sum_of_listed(
   claim ids.sum(id => f(lines[id])) == lines.sum(line => if wanted(line) { f(line) } else { 0 })
 
   listed = ids.map(id => lines[id])
-  prove every line in lines {
-    if wanted(line) {
-      any at in 0..ids.size { identical(listed[at], line) }
-    }
-  }
 
   sum_within(listed, id_of, f, lines, id_of, line => if wanted(line) { f(line) } else { 0 })
   sum_within(lines, id_of, line => if wanted(line) { f(line) } else { 0 }, listed, id_of, f)

@@ -23,24 +23,9 @@ pub proof fn sum_within<A: Exact, B: Exact>(
   rest = few[..few.size - 1]
   if many.find_where(y => many_id(y) == few_id(last) and f(last) <= g(y)) is some(at) {
     others = many.without(at)
-    prove every i, y in many {
-      i == at or identical(y, others[if i < at { i } else { i - 1 }])
-    }
 
-    sum_without(many, at, g)
     sum_within(rest, few_id, f, others, many_id, g)
   } else {
     sum_within(rest, few_id, f, many, many_id, g)
   }
-}
-
-// One smaller term makes a smaller sum, if none is larger.
-pub proof fn sum_lt<T: Exact>(items: [T], f: fn(T) -> Int, g: fn(T) -> Int) {
-  require every item in items { f(item) <= g(item) }
-  claim items.sum(f) < items.sum(g) or every item in items { f(item) == g(item) }
-
-  at = items.find_where(item => f(item) < g(item)) else return
-  sum_without(items, at, f)
-  sum_without(items, at, g)
-  sum_le(items.without(at), f, g)
 }
