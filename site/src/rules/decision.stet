@@ -26,6 +26,9 @@ pub fn Decision.excuses_excess(self) -> Bool {
     @reason is some(words) and not unicode.trim(words).is_empty()
   }
 
+  // A note on a claim that was within the limit doesn't, and a reason for going over always does.
+  claim if @reason is not none { result == (@verdict == :approve and @is_exception) }
+
   @verdict == :approve and @is_exception and @reason is not none
 }
 

@@ -82,7 +82,11 @@ pub fn Line.pending(self) -> Int {
 }
 
 // What has been approved, or still could be.
-pub fn Line.standing(self) -> Int { @approved() + @pending() }
+pub fn Line.standing(self) -> Int {
+  claim result == if @entry is none { Int(@expense.amount) } else { @approved() }
+
+  @approved() + @pending()
+}
 
 pub fn Line.share(self, allowance: Allowance) -> Int { @shares.get(allowance) else 0 }
 

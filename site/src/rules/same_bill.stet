@@ -1,4 +1,5 @@
 // Tells when two lines may be one bill that has been handed in twice.
+import time
 import ./expense { Expense }
 
 pub fn may_be_same_bill(a: Expense, b: Expense) -> Bool {
@@ -13,6 +14,19 @@ pub fn may_be_same_bill(a: Expense, b: Expense) -> Bool {
       and a.guests.has(b.claimant) {
     result
   }
+
+  // The whole rule, as README.md gives it.
+  spec alike = [a.date == b.date, a.merchant == b.merchant, a.amount == b.amount].count_of(true)
+  spec diners = [a.claimant] + a.guests
+  spec others = [b.claimant] + b.guests
+  claim result
+    == ((a.claimant == b.claimant and a.category == b.category and alike == 3)
+      or (a.category == :meal
+        and b.category == :meal
+        and (diners.any(one => one != a.claimant) or others.any(one => one != b.claimant))
+        and diners.any(one => others.has(one))
+        and alike >= 2
+        and -1 <= time.days_between(a.date, b.date) <= 1))
 
   a.category == b.category and (is_repeated_line(a, b) or is_same_shared_meal(a, b))
 }
