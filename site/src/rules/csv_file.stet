@@ -5,13 +5,12 @@ import csv
 pub spec fn is_file_of(text: [u8], rows: [List<Text>]) -> Bool {
   opaque
 
-  csv.is_written_table(text, rows, ',', true)
+  csv.is_written_table(text, rows, ',', true) and csv.is_formula_free(text)
 }
 
 pub fn write_table(rows: [List<Text>]) -> Text {
   proved require every row in rows { row.size > 0 }
   claim is_file_of(result, rows)
-  claim csv.is_formula_free(result)
 
   var out = csv.Writer.for_people(',')
   for at, row in rows {

@@ -191,11 +191,10 @@ pub fn Month.ask(edit self, id: Size, text: Words) {
 pub fn Month.answer(edit self, id: Size, text: Words) {
   claim self == Month { ..old self, questions: @questions }
     and @questions.size == old @questions.size
+  spec oldest =
+    (old @questions).find_where(question => question.id == id and question.answer is none)
   claim every number, was in old @questions {
-    @questions[number] == was
-      or (was.id == id
-        and was.answer is none
-        and @questions[number] == Question { ..was, answer: text })
+    @questions[number] == if number == oldest { Question { ..was, answer: text } } else { was }
   }
 
   at = @questions.find_where(question => question.id == id and question.answer is none) else return
