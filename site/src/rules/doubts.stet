@@ -144,11 +144,7 @@ fn adds_up(review: Review, line: Line) -> Doubt? {
     not grounds.surely_adds_up(review, line)
   }
 
-  var crossed = List<Load>()
-  for allowance, _ in line.shares {
-    if crossed_load(review, line, allowance) is some(load) { crossed.push(load) }
-  }
-
+  crossed = crossed_loads(review, line)
   worst = try crossed.max_by(load => load.total())
   related =
     distinct(crossed.flat_map(load => load.parts.map(part => part.id))).filter(id => id != line.id)
@@ -159,6 +155,22 @@ fn adds_up(review: Review, line: Line) -> Doubt? {
     detail: "{meals} come to {review.money(worst.total())}, {overshoot(review, :meal, worst.total())}.",
     related,
   }
+}
+
+fn crossed_loads(review: Review, line: Line) -> List<Load> {
+  proved require review.holds(line) and line.expense.category == :meal
+  claim if result.is_empty() {
+    not grounds.surely_adds_up(review, line)
+  } else {
+    grounds.may_add_up(review, line)
+  }
+
+  var crossed = List<Load>()
+  for allowance, _ in line.shares {
+    if crossed_load(review, line, allowance) is some(load) { crossed.push(load) }
+  }
+
+  crossed
 }
 
 // Returns a diner's meals that day, if there are several and they come to more than the limit.

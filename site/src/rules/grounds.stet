@@ -57,6 +57,8 @@ pub spec fn is_in_crossed_group(review: Review, line: Line, part: Line) -> Bool 
 // Only one of a bill's pending copies counts against an allowance, so what's asked of it lies
 // between this and `asked_at_most`. With no such copies, they're equal.
 pub spec fn asked_at_least(review: Review, allowance: Allowance) -> Int {
+  opaque
+
   review.lines.sum(line => sure_weight_on(allowance, review, line))
 }
 
@@ -65,6 +67,8 @@ pub spec fn sure_weight_on(allowance: Allowance, review: Review, line: Line) -> 
 }
 
 pub spec fn asked_at_most(review: Review, allowance: Allowance) -> Int {
+  opaque
+
   review.lines.sum(line => weight_on(allowance, line))
 }
 
