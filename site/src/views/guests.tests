@@ -36,3 +36,25 @@ test "a comma in brackets doesn't make another guest" {
   expect tab.texts(css(".gauge li")) == List.filled(2, Text("This claim: $105.00 pending"))
   expect tab.is_visible("Trim to $150.00")
 }
+
+test "a claimant who lists themselves as the host has one share" {
+  tab = open_with("2026-12-01,Ana Ruiz,Dinner,Luca,140,Ana Ruiz (host)")
+  expect tab.texts(css(".gauge b")) == ["Ana Ruiz"] and tab.is_visible("Trim to $75.00")
+}
+
+test "a dinner is caught twice although each guest has a department in brackets" {
+  tab = open_with("""
+    2026-12-01,Ana Ruiz,Dinner,Luca,140,Ben Okafor (Sales)
+    2026-12-01,Ben Okafor,Dinner,Luca,140,Ana Ruiz (Design)
+    """)
+  expect tab.texts(css(".stub .danger")) == ["Claimed twice?", "Claimed twice?"]
+}
+
+test "a full stop after one Ben doesn't hide him at every other meal" {
+  tab = open_with("""
+    2026-12-01,Ana Ruiz,Lunch,Deli,30,Cy and Ben.
+    2026-12-08,Ana Ruiz,Dinner,Luca,140,Ben
+    2026-12-08,Ben Okafor,Lunch,Fork,70,
+    """)
+  expect tab.texts(css(".stub .warning")) == ["Adds up", "Adds up"]
+}
