@@ -124,3 +124,66 @@ test "however the files come, a meal counts against its true diners, and was pai
 
   expect month.expenses.size == dinners.size
 }
+
+const colleagues: List<Text> = ["Ana Ruiz", "Ben Okafor", "Jean-Luc Roy", "Zoë O’Neil"]
+
+data Mention {
+  who: Pick,
+  is_first_name: Bool,
+  has_aside: Bool,
+  is_capitals: Bool,
+  is_plain: Bool,
+  has_full_stop: Bool,
+}
+
+fn as_written(mention: Mention) -> Text {
+  var name = colleagues[mention.who]
+  if mention.is_first_name {
+    name = Text(name.cut(' ').0)
+  } else if mention.has_aside {
+    name += " (Sales (EU), Leeds)"
+  }
+
+  if mention.is_plain {
+    name = name.replace("-", " ").replace("’", "").replace("ë", "e")
+  }
+
+  if mention.is_capitals { name = unicode.upper(name) }
+  if mention.has_full_stop { name + "." } else { name }
+}
+
+test "however colleagues are written as guests, each has one share and nobody else has any" (
+  dinners: [(Pick, List<Mention>); 3],
+) {
+  meals = List.filled_by(dinners.size, id => {
+    (host, mentions) = dinners[id]
+    meal(colleagues[host], 90_00, guests: mentions.map(mention => as_written(mention)), day: 1 + id)
+  })
+
+  var month = Month {}
+  add_lines(edit month, meals + colleagues.map(name => purchase(name, 5_00)))
+  for id, (host, mentions) in dinners {
+    expect Set.of(Review(month).lines[id].shares.map((allowance, _) => allowance.person))
+      == Set.of([colleagues[host]] + mentions.map(mention => colleagues[mention.who]))
+  }
+}
+
+test "however a guest is written, they become the colleague whose own file comes later" (
+  mention: Mention,
+) {
+  var month = Month {}
+  add_lines(edit month, [meal("Dee Wu", 90_00, guests: [as_written(mention)])])
+  month.decide([approve(0)])
+  add_lines(edit month, colleagues.map(name => purchase(name, 5_00)))
+
+  // They may go on under the guest list's spelling, so this asks who has their purchase.
+  guests = month.expenses[0].guests
+  expect guests == [month.expenses[1 + mention.who].claimant]
+  expect month.decisions.is_empty() == (guests != [as_written(mention)])
+}
+
+test "brackets that tell two people apart still do" {
+  team = [meal("Ben Okafor", 1), meal("Cy Li (IT)", 2), meal("Cy Li (Sales)", 3)]
+  guests: List<Text> = ["Ben (Northwind)", "Cy Li (IT)", "Cy Li", "Tom (Acme)", "Tom (Zeta)"]
+  expect new_lines(team, [meal("Ana Ruiz", 4, guests: guests)])[0].guests == guests
+}
