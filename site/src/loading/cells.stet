@@ -4,6 +4,7 @@ import time { Date }
 import unicode
 import ../rules/expense { Category }
 import ../rules/money { Amount, Currency }
+import ./names { bracket_pairs }
 
 pub table DateOrder | label: Str {
   month_first       | "Month first, as in 12/31/2026"
@@ -128,17 +129,6 @@ fn split_outside_brackets(cell: Str, separators: [Text]) -> List<Text> {
 
   entries.push(cell[start..])
   entries
-}
-
-// Where each round bracket closes, by where it opens. One that's never closed encloses nothing.
-fn bracket_pairs(cell: Str) -> Map<Int, Int> {
-  var unclosed = List<Int>(), closings = Map<Int, Int>()
-  for at, byte in cell.bytes {
-    if byte == '(' { unclosed.push(at) }
-    if byte == ')' and unclosed.pop() is some(opening) { closings[opening] = at }
-  }
-
-  closings
 }
 
 pub fn tidy(cell: Str) -> Text { unicode.words(cell).join(" ") }

@@ -1,9 +1,8 @@
 // Fits new lines in with those that are already loaded. The rules compare names exactly, so this is
 // where "ana ruiz" becomes the "Ana Ruíz" that the month already knows.
-import text_search
-import unicode
 import ../rules/expense { Expense }
 import ../rules/month { Month }
+import ./names { Team, is_only_match, key_of }
 
 pub type Spellings { by_key: Map<Text, Text> }
 
@@ -19,15 +18,7 @@ fn Spellings.learn(edit self, expenses: [Expense]) {
   for expense in expenses { _ = @respell(expense) }
 }
 
-// Case, accents, spaces and punctuation make no difference.
-pub fn Spellings.of(edit self, name: Str) -> Text {
-  folded = text_search.fold(name)
-  letters = unicode.split_where(
-    folded,
-    c => not unicode.is_letter(c) and not unicode.is_digit(c) and unicode.mark_category(c) is none,
-  )
-  @by_key.get_or_insert(letters.join(""), name)
-}
+pub fn Spellings.of(edit self, name: Str) -> Text { @by_key.get_or_insert(key_of(name), name) }
 
 fn Spellings.respell(edit self, expense: Expense) -> Expense {
   claim differ_only_in_names(result, expense)
@@ -55,7 +46,7 @@ pub fn add_lines(edit month: Month, incoming: [Expense], formerly: Map<Expense, 
     any source in incoming { differ_only_in_names(line, source) }
   }
 
-  // A guest becomes a new claimant who's the only one with that first name, and nobody else.
+  // A guest becomes a new claimant who's the only one that they may be, and nobody else.
   claim every id, was in (old month).expenses {
     every at, guest in was.guests {
       is_matched(
@@ -67,37 +58,24 @@ pub fn add_lines(edit month: Month, incoming: [Expense], formerly: Map<Expense, 
     }
   }
 
-  known = Set.of(month.expenses.map(expense => expense.claimant))
+  known = month.expenses.map(expense => expense.claimant)
   lines = month.expenses + new_lines(month.expenses, incoming, formerly: formerly)
 
   // Only a new claimant is matched to earlier guests, so that a manager's correction isn't undone.
-  var newcomers = by_first_name(lines.map(expense => expense.claimant))
-  newcomers.retain((_, name) => not known.has(name))
-  prove every wanted: Text {
-    every name: Text {
-      (newcomers.get(wanted) == name)
-        == (is_only_one_called(wanted, name, claimants_in(lines))
-          and not claimants_in(month.expenses).has(name))
-    }
-  }
-
-  month.set_expenses(lines.map(expense => with_full_names(expense, newcomers)))
+  team = Team(lines.map(expense => expense.claimant))
+  month.set_expenses(lines.map(expense => with_full_names(expense, team, except: known)))
   prove claimants_in(month.expenses) == claimants_in(lines)
 }
 
 spec fn claimants_in(expenses: [Expense]) -> [Text] { expenses.map(expense => expense.claimant) }
 
 spec fn is_matched(guest: Text, now: Text, known: [Text], claimants: [Text]) -> Bool {
-  wanted = text_search.fold(guest)
-  (now == guest or (is_only_one_called(wanted, now, claimants) and not known.has(now)))
-    and every name in claimants {
-      if is_only_one_called(wanted, name, claimants) and not known.has(name) { now == name }
-    }
-}
+  opaque
 
-spec fn is_only_one_called(wanted: Text, name: Text, claimants: [Text]) -> Bool {
-  claimants.has(name)
-    and every other in claimants { (first_name_of(other) == wanted) == (other == name) }
+  (now == guest or (is_only_match(guest, now, claimants) and not known.has(now)))
+    and every name in claimants {
+      if is_only_match(guest, name, claimants) and not known.has(name) { now == name }
+    }
 }
 
 // Returns the incoming lines that aren't loaded yet, so loading a file twice adds nothing. A line
@@ -114,7 +92,7 @@ pub fn new_lines(
 
   var spellings = Spellings(loaded), unmatched = Map<Expense, Int>()
   spellings.learn(incoming)
-  team = by_first_name((loaded + incoming).map(expense => spellings.of(expense.claimant)))
+  team = Team((loaded + incoming).map(expense => spellings.of(expense.claimant)))
   for expense in loaded { unmatched.increment(identity(expense)) }
 
   // Exact copies are paired off first, so that another line's former reading can't take their
@@ -146,50 +124,20 @@ fn pair_off(edit unmatched: Map<Expense, Int>, expense: Expense) -> Bool {
   true
 }
 
-fn with_full_names(expense: Expense, team: Map<Text, Text>) -> Expense {
+fn with_full_names(expense: Expense, team: Team, except: [Text] = []) -> Expense {
   claim result == Expense { ..expense, guests: result.guests }
   claim result.guests.size == expense.guests.size
   claim every at, guest in expense.guests {
-    result.guests[at] == (team.get(text_search.fold(guest)) else guest)
+    is_matched(guest, result.guests[at], except, team.claimants)
   }
 
-  Expense { ..expense, guests: expense.guests.map(guest => full_name(guest, team)) }
+  guests = expense.guests.map(guest => match team.find(guest) {
+    some(name) if not except.has(name) => name
+    else => guest
+  })
+
+  Expense { ..expense, guests }
 }
-
-// A guest called "Ben" is taken for Ben Okafor, if he's the only Ben among the claimants.
-fn full_name(guest: Str, team: Map<Text, Text>) -> Text {
-  team.get(text_search.fold(guest)) else guest
-}
-
-// Those who share a first name are left out.
-fn by_first_name(claimants: [Text]) -> Map<Text, Text> {
-  claim every wanted: Text {
-    every name: Text {
-      (result.get(wanted) == name) == is_only_one_called(wanted, name, claimants)
-    }
-  }
-
-  var team = Map<Text, Text>()
-  namesakes = claimants.group_by(name => first_name_of(name))
-  for first_name, names in namesakes {
-    invariant every wanted: Text {
-      every name: Text {
-        (team.get(wanted) == name)
-          == (is_only_one_called(wanted, name, claimants) and not _rest.has(wanted))
-      }
-    }
-
-    prove every name: Text {
-      names.has(name) == (claimants.has(name) and first_name_of(name) == first_name)
-    }
-
-    if names.all(name => name == names[0]) { team[first_name] = names[0] }
-  }
-
-  team
-}
-
-fn first_name_of(name: Str) -> Text { text_search.fold(name.cut(' ').0) }
 
 // The guests are left out, since the manager may have corrected them.
 fn identity(expense: Expense) -> Expense { Expense { ..expense, guests: [] } }

@@ -1,3 +1,4 @@
+import unicode
 import ../rules/examples { approve, hotel, meal, purchase, reject, trim }
 import ../rules/review { Review }
 
