@@ -188,3 +188,8 @@ test "brackets that tell two people apart still do" {
   guests: List<Text> = ["Ben (Northwind)", "Cy Li (IT)", "Cy Li", "Tom (Acme)", "Tom (Zeta)"]
   expect new_lines(team, [meal("Ana Ruiz", 4, guests: guests)])[0].guests == guests
 }
+
+test "a claimant isn't repaid under the name of a restaurant" {
+  loaded = [meal("Ana", 9_00, at: "Wendy's")]
+  expect new_lines(loaded, [purchase("Wendy S.", 30_00)]) == [purchase("Wendy S.", 30_00)]
+}
