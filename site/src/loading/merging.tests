@@ -193,3 +193,19 @@ test "a claimant isn't repaid under the name of a restaurant" {
   loaded = [meal("Ana", 9_00, at: "Wendy's")]
   expect new_lines(loaded, [purchase("Wendy S.", 30_00)]) == [purchase("Wendy S.", 30_00)]
 }
+
+test "people and places never take each other's spellings" (
+  drawn: List<(Pick, Pick, Pick)>,
+  first_file: u8,
+) {
+  people: List<Text> = ["Wendy S.", "Ana", "Dell", "Li Na"]
+  places: List<Text> = ["Wendy's", "ANA", "DELL", "Lina"]
+  meals = drawn.map(((host, guest, place)) => {
+    meal(people[host], 9_00, guests: [people[guest]], at: places[place])
+  })
+
+  var month = Month {}
+  add_lines(edit month, meals[..first_file % (meals.size + 1)])
+  add_lines(edit month, meals)
+  expect month.expenses == meals
+}
