@@ -4,11 +4,11 @@ import ../rules/expense { Expense }
 import ../rules/month { Month }
 import ./names { Team, is_only_match, key_of }
 
-pub type Spellings { by_key: Map<Text, Text> }
+pub type Spellings { people: Map<Text, Text>, places: Map<Text, Text> }
 
 // The first spelling of a name wins, and people's own come before a guest list's.
 pub fn Spellings.new(expenses: [Expense]) -> Spellings {
-  var spellings = Spellings { by_key: Map() }
+  var spellings = Spellings { people: Map(), places: Map() }
   spellings.learn(expenses)
   spellings
 }
@@ -18,7 +18,7 @@ fn Spellings.learn(edit self, expenses: [Expense]) {
   for expense in expenses { _ = @respell(expense) }
 }
 
-pub fn Spellings.of(edit self, name: Str) -> Text { @by_key.get_or_insert(key_of(name), name) }
+pub fn Spellings.of(edit self, name: Str) -> Text { @people.get_or_insert(key_of(name), name) }
 
 fn Spellings.respell(edit self, expense: Expense) -> Expense {
   claim differ_only_in_names(result, expense)
@@ -26,7 +26,7 @@ fn Spellings.respell(edit self, expense: Expense) -> Expense {
   Expense {
     ..expense,
     claimant: @of(expense.claimant),
-    merchant: @of(expense.merchant),
+    merchant: copy @places.get_or_insert(key_of(expense.merchant), expense.merchant),
     guests: expense.guests.map(guest => @of(guest)),
   }
 }
