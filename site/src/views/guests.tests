@@ -58,3 +58,14 @@ test "a full stop after one Ben doesn't hide him at every other meal" {
     """)
   expect tab.texts(css(".stub .warning")) == ["Adds up", "Adds up"]
 }
+
+test "a word for nobody is no diner with a full stop or brackets after it" {
+  guests = each("None.", "N/A (alone)", "me (host)")
+  tab = open_with("2026-12-01,Ana Ruiz,Dinner,Luca,140,{guests}")
+  expect tab.texts(css(".gauge b")) == ["Ana Ruiz"] and tab.is_visible("Trim to $75.00")
+}
+
+test "guests in capitals are each a diner" {
+  tab = open_with("2026-12-01,Ana Ruiz,Dinner,Luca,90,BEN AND CY")
+  expect tab.texts(css(".gauge b")) == ["Ana Ruiz", "BEN", "CY"]
+}
