@@ -54,16 +54,31 @@ test "brackets nest, and a stray one hides no guest" {
   expect read_names("Tom); Ben (IT, Leeds)") == ["Tom)", "Ben (IT, Leeds)"]
 }
 
-const people: List<Text> = ["Tom Hale", "Mei", "Sandy Self", "Nona", "李", "Guest 2"]
+const people: List<Text> = ["Tom Hale", "Mei", "Sandy Self", "Nona", "李", "Guest 2", "Na", "Mê"]
 
 const fillers: List<Text> = [
   "n/a", "none", "nobody", "alone", "self", "me", "myself", "None", " n/a ", "", "-", "—", "0", "3",
   "(2)", "?",
 ]
 
-const breaks: List<Text> = [";", ", ", "|", " & ", "\n", " and "]
+const trimmings: List<Text> = ["", ".", "!", " (host)"]
 
-type Mention = person(name: u8, break_in_brackets: u8?) | filler(word: u8, is_capitals: Bool)
+const breaks: List<Text> = [
+  ";",
+  ", ",
+  "|",
+  " & ",
+  "\n",
+  " and ",
+  " AND ",
+  ", And ",
+  "\u{a0}and\t",
+  " and\r\n",
+]
+
+type Mention =
+  | person(name: u8, break_in_brackets: u8?)
+  | filler(word: u8, is_capitals: Bool, trimming: u8)
 
 test "the guests are just the people who were written down" (mentions: List<(Mention, u8)>) {
   var cell = "", guests = List<Text>()
@@ -73,11 +88,14 @@ test "the guests are just the people who were written down" (mentions: List<(Men
         aside = inside.map(pick => " (CFO{breaks[pick % breaks.size]}Northwind)") else ""
         guest = people[name % people.size] + aside
         cell += guest
-        guests.push(guest.replace("\n", " "))
+        guests.push(unicode.words(guest).join(" "))
       }
-      :filler(word, is_capitals) => {
+      :filler(word, is_capitals, trimming) => {
         filler = fillers[word % fillers.size]
         cell += if is_capitals { filler.upper_ascii() } else { filler }
+        if filler.char_list().any(unicode.is_letter) {
+          cell += trimmings[trimming % trimmings.size]
+        }
       }
     }
 
