@@ -4,7 +4,7 @@ import time { Date }
 import unicode
 import ../rules/expense { Category }
 import ../rules/money { Amount, Currency }
-import ./names { bracket_pairs }
+import ./names { bracket_pairs, without_asides, words_joined }
 
 pub table DateOrder | label: Str {
   month_first       | "Month first, as in 12/31/2026"
@@ -105,20 +105,26 @@ fn has_any(text: Str, words: [Text], ignoring: [Text]) -> Bool {
 pub fn read_names(cell: Str, like: Str = "") -> List<Text> {
   var separators: List<Text> = [";", "|", "&", "\n", " and "]
   if not like.has(',') { separators.push(",") }
-  split_outside_brackets(cell, separators)
+
+  // Each word gets a plain space of its own on either side, so that every "and" is found.
+  spaced = cell.lines().map(line => " {unicode.words(line).join("  ")} ").join("\n")
+  split_outside_brackets(spaced, separators)
     .map(entry => tidy(entry))
     .filter(entry => is_somebody(entry))
 }
 
 fn is_somebody(entry: Str) -> Bool {
-  entry.char_list().any(unicode.is_letter) and not words_for_nobody.has(entry.lower_ascii())
+  // The slash makes "N.A." the same as "n/a", and leaves alone someone who's called Na.
+  words = words_joined(without_asides(entry).lower_ascii(), by: "/")
+  entry.char_list().any(unicode.is_letter) and not words_for_nobody.has(words)
 }
 
 fn split_outside_brackets(cell: Str, separators: [Text]) -> List<Text> {
   closings = bracket_pairs(cell)
+  lower = cell.lower_ascii()
   var entries = List<Text>(), start = 0, at = 0
   while at < cell.size {
-    if separators.first_where(one => cell.bytes[at..].starts_with(one)) is some(separator) {
+    if separators.first_where(one => lower.bytes[at..].starts_with(one)) is some(separator) {
       entries.push(cell[start..at])
       at += separator.size
       start = at

@@ -3,13 +3,15 @@ import text_search
 import unicode
 
 // Case, accents, spaces and punctuation make no difference to a name's key.
-pub fn key_of(name: Str) -> Text {
-  folded = text_search.fold(name)
-  letters = unicode.split_where(
-    folded,
+pub fn key_of(name: Str) -> Text { words_joined(text_search.fold(name)) }
+
+// Leaves out the spaces and punctuation, and puts `by` between the words that they separated.
+pub fn words_joined(text: Str, by: Str = "") -> Text {
+  words = unicode.split_where(
+    text,
     c => not unicode.is_letter(c) and not unicode.is_digit(c) and unicode.mark_category(c) is none,
   )
-  letters.join("")
+  words.filter(word => not word.is_empty()).join(by)
 }
 
 // Leaves out whatever is in round brackets, unless that would leave no name.
