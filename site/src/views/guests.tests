@@ -69,3 +69,11 @@ test "guests in capitals are each a diner" {
   tab = open_with("2026-12-01,Ana Ruiz,Dinner,Luca,90,BEN AND CY")
   expect tab.texts(css(".gauge b")) == ["Ana Ruiz", "BEN", "CY"]
 }
+
+test "typing that nobody else was there adds no diner" {
+  tab = open_with("2026-12-01,Ana Ruiz,Dinner,Luca,140,")
+  tab.click("Correct the guests")
+  tab.type("Guests", "nobody")
+  tab.click("Save guests")
+  expect tab.texts(css(".gauge b")) == ["Ana Ruiz"] and tab.is_visible("Trim to $75.00")
+}
