@@ -77,3 +77,28 @@ test "typing that nobody else was there adds no diner" {
   tab.click("Save guests")
   expect tab.texts(css(".gauge b")) == ["Ana Ruiz"] and tab.is_visible("Trim to $75.00")
 }
+
+test "a list of guests has the same diners whether it's loaded, typed or pasted" {
+  set_time_limit(120s)
+  guests = each("N/A", "me; Tom", "3", "Tom and Cy", "Tom & Cy, Dee", "Tom (CFO, Northwind); Cy")
+  tab = open_with("""
+    2026-12-01,Ana Ruiz,Dinner,Luca,140,"{guests}"
+    2026-12-09,Ana Ruiz,Dinner,Luca,140,
+    """)
+  open_claim(tab, 1)
+  loaded = tab.texts(css(".gauge b"))
+
+  open_claim(tab, 2)
+  tab.click("Correct the guests")
+  if each(true, false) { tab.type("Guests", guests) } else { tab.paste("Guests", guests) }
+  tab.click("Save guests")
+  expect tab.texts(css(".gauge b")) == loaded
+}
+
+test "names with commas are kept whole when another guest is added" {
+  tab = open_with(`2026-12-01,"Ruiz, Ana",Dinner,Luca,140,"Li, Cy; Tom (CFO, Acme)"`)
+  tab.click("Correct the guests")
+  tab.type("Guests", "Dee")
+  tab.click("Save guests")
+  expect tab.texts(css(".gauge b")) == ["Ruiz, Ana", "Li, Cy", "Tom (CFO, Acme)", "Dee"]
+}
