@@ -103,8 +103,17 @@ fn has_any(text: Str, words: [Text], ignoring: [Text]) -> Bool {
 
 // A comma separates names, unless they're written `like` one that has a comma, such as "Ruiz, Ana".
 pub fn read_names(cell: Str, like: Str = "") -> List<Text> {
+  names_in(cell, splits_at_commas: not like.has(','))
+}
+
+// Reads a list that a field has already split at its commas, even at those inside brackets.
+pub fn read_typed_names(entries: [Text]) -> List<Text> {
+  names_in(entries.join("\n"), splits_at_commas: false)
+}
+
+fn names_in(cell: Str, splits_at_commas: Bool = true) -> List<Text> {
   var separators: List<Text> = [";", "|", "&", "\n", " and "]
-  if not like.has(',') { separators.push(",") }
+  if splits_at_commas { separators.push(",") }
 
   // Each word gets a plain space of its own on either side, so that every "and" is found.
   spaced = cell.lines().map(line => " {unicode.words(line).join("  ")} ").join("\n")

@@ -3,6 +3,7 @@ import text_search
 import widgets/combobox { MultiSelect, Option }
 import widgets/dialog
 import ../desk
+import ../loading/cells { read_typed_names }
 import ../rules/line { Line }
 import ../rules/load { allowances_in }
 
@@ -32,7 +33,7 @@ pub view GuestsDialog(line: Line, on.close) {
         chosen={as_options(@guests)}
         options={as_options(@offered)}
         on.search={@search = value}
-        on.change={@guests = value.map(option => option.value)}
+        on.change={@guests = read_typed_names(value.map(option => option.value))}
       />
       <footer>
         <button type="button" on.click={on.close()}>"Cancel"</button>
