@@ -115,3 +115,15 @@ test "nights in words are refused, and not taken for one" {
   expect sheet_of("date,name,type,place,cost,nights\n2026-03-02,Ana,hotel,Inn,300,two").problems
     == ["Line 2: “two” isn’t a number of nights."]
 }
+
+const all_columns = "date,claimant,category,merchant,amount,guests,nights,note"
+
+test "an unquoted 1,200.00 isn't read as 1, when the row leaves off its last cells" {
+  sheet = sheet_of("{all_columns}\n2026-03-02,Ana,Equipment,Shop,1,200.00")
+  expect sheet.expenses == [] and sheet.problems.size == 1
+}
+
+test "a guest after an unquoted comma isn't lost among a meal's nights" {
+  sheet = sheet_of("{all_columns}\n2026-03-02,Ana,Dinner,Luca,140,Ben,Cy")
+  expect sheet.expenses == [] and sheet.problems.size == 1
+}
