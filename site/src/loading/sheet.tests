@@ -127,3 +127,33 @@ test "a guest after an unquoted comma isn't lost among a meal's nights" {
   sheet = sheet_of("{all_columns}\n2026-03-02,Ana,Dinner,Luca,140,Ben,Cy")
   expect sheet.expenses == [] and sheet.problems.size == 1
 }
+
+test "a row that's typed without quotes is read as it was meant, or else reported" (
+  amount: Amount,
+  guest_count: Day,
+) {
+  columns = each(all_columns, "date,claimant,category,merchant,amount,note,guests,nights,project")
+  guests = List.filled_by(guest_count % 4, at => Text("Guest {at}"))
+  shown = Currency.dollar.show(amount)
+  written = each(shown, shown.replace("$", ""), shown.replace(".00", ""), shown.replace(",", ""))
+  gap = if columns == all_columns { "" } else { "," }
+  rest = if guests.is_empty() { "" } else { ",{gap}{guests.join(each(", ", "; "))}" }
+
+  sheet = sheet_of("{columns}\n2026-03-02,Ana,Dinner,Luca,{written}{rest}")
+  if sheet.problems.is_empty() {
+    expect sheet.expenses == [meal("Ana", amount, guests: guests)]
+  } else {
+    expect sheet.expenses == [] and (written.has(',') or rest.contains(", "))
+  }
+}
+
+test "a number beside a whole amount is no cause to refuse a row that's complete" {
+  (columns, cells) = each(
+    ("amount,guests,nights", "140,3,"),
+    ("amount,guests,nights", "140,12,n/a"),
+    ("amount,cost center", "140,410"),
+    ("amount,note", "140.00,410"),
+  )
+  sheet = sheet_of("date,claimant,category,merchant,{columns}\n2026-03-02,Ana,Lunch,Luca,{cells}")
+  expect sheet.expenses.map(expense => Int(expense.amount)) == [140_00]
+}
