@@ -51,7 +51,10 @@ fn read_rows(text: Str, currency: Currency, order: DateOrder) -> Sheet {
 
   while reader.next() {
     if reader.row.all(cell => cell.is_blank()) { continue }
-    sheet.add(Row(reader.row, positions, width), currency, order) catch problem {
+    {
+      if separator == ',' { refuse_split_amount(reader.row, positions, width, currency) }
+      sheet.add(Row(reader.row, positions, width), currency, order)
+    } catch problem {
       sheet.problems.push("Line {reader.line}: {problem.message}")
     }
   }
@@ -95,6 +98,28 @@ fn find_columns(heading: [Text]) -> Map<Column, Int> {
   positions
 }
 
+// A row may leave off its last cells, so the comma in an unquoted 1,200.00 needn't make it too
+// wide.
+fn refuse_split_amount(
+  texts: [Text],
+  positions: Map<Column, Int>,
+  width: Size,
+  currency: Currency,
+) {
+  at = positions.get(:amount) else panic("the amount's column is required")
+  next = cells.tidy(texts.get(at + 1) else return)
+  joined = "{cells.tidy(texts[at])},{next}"
+  if next.size < 3 or cells.read_amount(joined, currency) is none { return }
+
+  // In a complete row, a column that isn't read may well hold a number, such as a cost center.
+  if texts.size < width
+      or positions.any((column, its) => its == at + 1 and not column.is_required) {
+    fail Problem {
+      message: "the amount may be {joined}. If so put quotes round it, and if not write its cents.",
+    }
+  }
+}
+
 fn Row.new(texts: [Text], positions: Map<Column, Int>, width: Size) -> Row {
   // Otherwise an unquoted 1,200.00 would be read as 1.
   if texts.size > width {
@@ -129,6 +154,11 @@ fn Row.expense(self, currency: Currency, order: DateOrder, ignoring: [Text] = []
   date = cells.read_date(@text(:date), order) else fail @is_not(:date, "a date")
   nights: Nights = if category == :hotel { @nights() } else { 1 }
   if date.plus_days(nights) is none { fail @is_not(:date, "a real date") }
+
+  // An unquoted list of guests runs on into the next column.
+  if category == :meal and not cells.read_names(@text(:nights)).is_empty() {
+    fail @is_not(:nights, "a number of nights. Put quotes round a list of guests")
+  }
 
   Expense {
     date,
