@@ -14,6 +14,10 @@ test "an amount that's doubtful is refused" {
     is none
 }
 
+test "4€50 isn't 450 euros, and nor is 0,450" {
+  expect read_amount(each("4€50", "0,450"), :euro) is none
+}
+
 test "any amount that the page shows reads back" (cents: Amount, currency: Currency) {
   expect read_amount(currency.show(cents), currency) == cents
 }
