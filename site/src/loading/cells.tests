@@ -22,6 +22,26 @@ test "any amount that the page shows reads back" (cents: Amount, currency: Curre
   expect read_amount(currency.show(cents), currency) == cents
 }
 
+type Digits = Int where 0 <= it <= 9999
+
+test "two runs of digits are only ever units and cents, or thousands and units" (
+  front: Digits,
+  back: Digits,
+) {
+  between = each(".", ",", " ", "€", " € ", "EUR", ",€")
+  digits = back.zero_pad(4)[each(0, 1, 2, 3)..]
+  meant = if between is "." | "," and digits.size <= 2 {
+    front * 100 + back % 10.pow(digits.size) * 10.pow(2 - digits.size)
+  } else if between is "," | " " and digits.size == 3 and 1 <= front <= 999 {
+    (front * 1000 + back % 1000) * 100
+  } else {
+    0
+  }
+
+  cell = "{front}{between}{digits}"
+  expect read_amount(each(cell, "€ {cell}", "{cell}€", "{cell} EUR"), :euro) == Amount.of(meant)
+}
+
 test "dates follow the chosen order, unless they begin with the year" {
   expect read_date(each("2026-03-04", "3/4/2026", "03/04/26"), :month_first) == Date.of(2026, 3, 4)
   expect read_date(each("2026-03-04", "4/3/2026", "04.03.26"), :day_first) == Date.of(2026, 3, 4)
