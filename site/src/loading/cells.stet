@@ -25,8 +25,13 @@ const words_for_nobody: List<Text> = ["n/a", "none", "nobody", "alone", "self", 
 
 // Reads 1,234.50 and 1.234,50 alike. The sign of any other currency is refused.
 pub fn read_amount(cell: Str, currency: Currency) -> Amount? {
-  number = unicode.words(cell.replace(currency.sign, "").replace(currency.code, "")).join(" ")
+  number = without_mark(without_mark(tidy(cell), currency.code), currency.sign)
   Amount.of(cents_in(number, '.', ",") else try cents_in(number, ',', "."))
+}
+
+// A mark in the middle stays, so that 4€50 isn't read as 450.
+fn without_mark(text: Str, mark: Str) -> Text {
+  tidy(text.strip_prefix(mark) else text.strip_suffix(mark) else text)
 }
 
 fn cents_in(number: Str, decimal_mark: u8, group_mark: Str) -> Int? {
@@ -37,6 +42,9 @@ fn cents_in(number: Str, decimal_mark: u8, group_mark: Str) -> Int? {
   places = fraction else "00"
   groups = whole.replace(group_mark, " ").split(' ').list().map(group => Text(group))
   if places.size is not 1..=2 or groups[1..].any(group => group.size != 3) { return none }
+
+  // Nor do 0,450 and 1234,567 have thousands.
+  if groups.size > 1 and (groups[0].size is not 1..=3 or groups[0].starts_with("0")) { return none }
 
   "{groups.join("")}{places.pad_end(2, fill: '0')}".parse_digits(10)
 }
