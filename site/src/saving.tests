@@ -2,6 +2,7 @@
 import json
 import test_tabs { BrowserTab, css, open_blank_tab }
 import ./rules/examples { approve, meal, reject }
+import ./rules/expense { Policy }
 import ./rules/month { Month }
 import ./steps { decide, open_claim, totals }
 
@@ -98,4 +99,34 @@ test "an undo and a redo are saved too" {
   expect stored_in(tab)?.decisions == []
   tab.press("ctrl+shift+z")
   expect stored_in(tab)?.decisions == [reject(0)]
+}
+
+test "a tab that still shows no month doesn't replace the one that another has saved" {
+  tab = open_on(Month {})
+  month = Month { expenses: [meal("Ana", 9_00)], decisions: [reject(0)] }
+  save_unheard(tab, month)
+  tab.click("Try a sample month")
+  expect stored_in(tab) == month and tab.is_visible(look_again)
+}
+
+test "saving a meal limit doesn't undo the hotel limit that another tab has just set" {
+  var month = Month { expenses: [meal("Ana", 9_00)] }
+  tab = open_on(month)
+  tab.click("Limits")
+  month.set_policy(Policy { hotel: 100_00 })
+  tab.store(:local, "month", json.encode(month))
+  tab.type("Meals", "60")
+  tab.click("Save limits")
+  expect stored_in(tab)?.policy == Policy { meal: 60_00, hotel: 100_00 }
+}
+
+test "a guests dialog that was left open doesn't undo another tab's rejection" {
+  var month = Month { expenses: [meal("Ana", 90_00, guests: ["Ben"])] }
+  tab = open_on(month)
+  open_claim(tab, 1)
+  tab.click("Correct the guests")
+  month.decide([reject(0)])
+  tab.store(:local, "month", json.encode(month))
+  if tab.is_visible("Save guests") { tab.click("Save guests") }
+  expect stored_in(tab) == month
 }
