@@ -4,7 +4,7 @@ import test_tabs { BrowserTab, css, open_blank_tab }
 import ./rules/examples { approve, meal, reject }
 import ./rules/expense { Policy }
 import ./rules/month { Month }
-import ./steps { decide, open_claim, totals }
+import ./steps { decide, open_claim, paste_rows, totals }
 
 with test_tabs
 
@@ -129,4 +129,65 @@ test "a guests dialog that was left open doesn't undo another tab's rejection" {
   tab.store(:local, "month", json.encode(month))
   if tab.is_visible("Save guests") { tab.click("Save guests") }
   expect stored_in(tab) == month
+}
+
+// Gets a change ready, and returns the button that would save it.
+fn begin(tab: BrowserTab, button: Str) -> Text {
+  open_claim(tab, 1)
+  match button {
+    "Save limits" => {
+      tab.click("Limits")
+      tab.type("Meals", "60")
+    }
+    "Save guests" => tab.click("Correct the guests")
+    "Add 1 line" => paste_rows(tab, "2026-03-09,Eve,Taxi,Cab,20,")
+    "Replace" => {
+      paste_rows(tab, "2026-03-09,Eve,Taxi,Cab,20,")
+      tab.click("Replace this month")
+    }
+    "Undo" => tab.click("Approve")
+    else => {}
+  }
+
+  button
+}
+
+type Elsewhere = limit | rejection | guests | question
+
+fn make(edit month: Month, change: Elsewhere) {
+  match change {
+    :limit => month.set_policy(Policy { hotel: 100_00 })
+    :rejection => month.decide([reject(0)])
+    :guests => month.set_guests(0, ["Cy"])
+    :question => month.ask(0, "Who with?")
+  }
+}
+
+test "no button saves over a change that its tab has missed" {
+  var month = Month { expenses: [meal("Ana", 90_00, guests: ["Ben"])] }
+  tab = open_on(month)
+  button = begin(
+    tab,
+    each("Approve", "Approve all", "Save limits", "Save guests", "Add 1 line", "Replace", "Undo"),
+  )
+  make(edit month, each(Elsewhere.all))
+  save_unheard(tab, month)
+  tab.click(button)
+  expect stored_in(tab) == month
+
+  // Rows that were pasted are still there to try again.
+  if button is "Add 1 line" | "Replace" { expect tab.is_visible("Add 1 line") }
+}
+
+test "no dialog that was left open takes back a change from another tab" {
+  var month = Month { expenses: [meal("Ana", 90_00, guests: ["Ben"])] }
+  tab = open_on(month)
+  button = begin(tab, each("Save limits", "Save guests", "Add 1 line"))
+  make(edit month, each(Elsewhere.all))
+  tab.store(:local, "month", json.encode(month))
+  if tab.is_visible(button) { tab.click(button) }
+
+  saved = stored_in(tab) else panic("a month was stored")
+  expect saved.policy.hotel == month.policy.hotel and saved.expenses[0] == month.expenses[0]
+  expect saved.decisions == month.decisions and saved.questions == month.questions
 }
