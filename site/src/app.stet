@@ -50,7 +50,8 @@ view Page() {
       }
     </main>
     match frame.popup {
-      some(:limits) => <LimitsDialog/>
+      // Its fields start over if another tab changes the limits, so that it can't put them back.
+      some(:limits) => <LimitsDialog key={desk.review.policy()}/>
       some(:loader) => <LoadDialog/>
       some(:shortcuts) => <ShortcutsDialog/>
       none => {}

@@ -64,16 +64,9 @@ fn turn_to(id: Size?) {
 }
 
 // Every change to the month comes through here. If it fails, nothing is saved.
-fn change<E>(make_change: fn(edit Month) fails E) fails E {
-  @saved.read_again()
-  var step = Step { month: @saved.value, shown: @current }
-  @history.change(edit step, it => make_change(edit it.month))
-  @saved.set(step.month)
-}
-
-// A tab that's frozen misses what another one saves. A claim's id may then name another claim, so a
-// change to one is only made to the month that the manager saw. Returns false if it wasn't made.
-fn change_as_seen<E>(make_change: fn(edit Month) fails E) -> Bool fails E {
+// A tab that's frozen misses what another one saves, so a change is only made to the month that the
+// manager saw. Returns false if they have to look again first, as do the callers that return a Bool.
+fn change<E>(make_change: fn(edit Month) fails E) -> Bool fails E {
   seen = @saved.value
   @saved.read_again()
   if @saved.value != seen {
@@ -84,7 +77,9 @@ fn change_as_seen<E>(make_change: fn(edit Month) fails E) -> Bool fails E {
     return false
   }
 
-  change(make_change)
+  var step = Step { month: seen, shown: @current }
+  @history.change(edit step, it => make_change(edit it.month))
+  @saved.set(step.month)
   true
 }
 
@@ -99,16 +94,15 @@ pub fn travel(direction: Direction) {
   show(step.shown)
 }
 
-// Returns false if the manager has to look again first.
 pub fn decide(decision: Decision) -> Bool {
-  if not change_as_seen(it => it.decide([decision])) { return false }
+  if not change(it => it.decide([decision])) { return false }
   move_on(decision.id)
   true
 }
 
 pub fn approve_clear_claims() {
   decisions = queue.approvals_in(@places)
-  is_made = change_as_seen(it => it.decide(decisions)) catch refusal {
+  is_made = change(it => it.decide(decisions)) catch refusal {
     return toasts.show(refusal.message, kind: :error)
   }
 
@@ -119,7 +113,7 @@ pub fn approve_clear_claims() {
 
 pub fn reopen(id: Size) {
   decided_before = @review.ledger.entries.size
-  if not change_as_seen(it => it.reopen(id)) { return }
+  if not change(it => it.reopen(id)) { return }
   others = decided_before - 1 - @review.ledger.entries.size
   if others > 0 {
     toasts.show(
@@ -128,35 +122,39 @@ pub fn reopen(id: Size) {
   }
 }
 
-// Returns false if the manager has to look again first.
 pub fn ask(id: Size, question: Words) -> Bool {
-  if not change_as_seen(it => it.ask(id, question)) { return false }
+  if not change(it => it.ask(id, question)) { return false }
   show(id)
   true
 }
 
-pub fn answer(id: Size, text: Words) { _ = change_as_seen(it => it.answer(id, text)) }
+pub fn answer(id: Size, text: Words) { _ = change(it => it.answer(id, text)) }
 
 pub fn set_guests(id: Size, guests: [Text]) {
   var spellings = merging.Spellings(@month.expenses)
   respelled = guests.map(guest => spellings.of(guest))
-  if change_as_seen(it => it.set_guests(id, respelled)) { show(id) }
+  if change(it => it.set_guests(id, respelled)) { show(id) }
 }
 
-pub fn set_policy(policy: Policy) { change(it => it.set_policy(policy)) }
+pub fn set_policy(policy: Policy) -> Bool { change(it => it.set_policy(policy)) }
 
-pub fn start_month(expenses: [Expense]) {
-  change(it => it = Month { policy: it.policy, expenses: merging.new_lines([], expenses) })
+pub fn start_month(expenses: [Expense]) -> Bool {
+  lines = merging.new_lines([], expenses)
+  if not change(it => it = Month { policy: it.policy, expenses: lines }) { return false }
   show(none)
+  true
 }
 
-pub fn add_lines(found: Sheet) {
+pub fn add_lines(found: Sheet) -> Bool {
   decided_before = @review.ledger.entries.size
-  change(it => merging.add_lines(edit it, found.expenses, formerly: found.formerly))
+  is_made = change(it => merging.add_lines(edit it, found.expenses, formerly: found.formerly))
+  if not is_made { return false }
   reopened = decided_before - @review.ledger.entries.size
   if reopened > 0 {
     toasts.show(
       "A guest was matched to a new claimant, so {reopened.with_noun("claim", "claims")} went back to the queue."
     )
   }
+
+  true
 }

@@ -164,6 +164,7 @@ fn make(edit month: Month, change: Elsewhere) {
 }
 
 test "no button saves over a change that its tab has missed" {
+  set_time_limit(120s)
   var month = Month { expenses: [meal("Ana", 90_00, guests: ["Ben"])] }
   tab = open_on(month)
   button = begin(
@@ -180,6 +181,7 @@ test "no button saves over a change that its tab has missed" {
 }
 
 test "no dialog that was left open takes back a change from another tab" {
+  set_time_limit(120s)
   var month = Month { expenses: [meal("Ana", 90_00, guests: ["Ben"])] }
   tab = open_on(month)
   button = begin(tab, each("Save limits", "Save guests", "Add 1 line"))

@@ -16,8 +16,7 @@ pub view LimitsDialog() {
   live reopened = @policy.map(wanted => desk.month.count_reopened_by(wanted)) else 0
 
   fn save() {
-    desk.set_policy(@policy else return)
-    frame.close()
+    if desk.set_policy(@policy else return) { frame.close() }
   }
 
   <dialog.Dialog aria-label="Set the limits" on.close={frame.close()}>

@@ -131,14 +131,13 @@ view Choices(found: Sheet) {
     merging.new_lines(desk.month.expenses, found.expenses, formerly: found.formerly).size
 
   fn start() {
-    desk.start_month(found.expenses)
+    if not desk.start_month(found.expenses) { return }
     frame.go_to(:review)
     frame.close()
   }
 
   fn add() {
-    desk.add_lines(found)
-    frame.close()
+    if desk.add_lines(found) { frame.close() }
   }
 
   if @new_count < found.expenses.size {

@@ -17,7 +17,7 @@ pub view Reviewing() {
     <div id="claim" tabindex="-1">
       if desk.current is some(id) {
         line = desk.review.lines[id]
-        // Another tab may put a different claim at this id, which mustn't inherit an open dialog.
+        // Another tab may put a different claim at this id, which mustn't inherit what's been typed.
         <OneClaim key={drafting.key_of(line)} line={line} doubts={desk.places[id].doubts}/>
       } else {
         <Finished/>
@@ -29,7 +29,8 @@ pub view Reviewing() {
 
 view OneClaim(line: Line, doubts: [Doubt]) {
   <article aria-label="Claim {line.number()}">
-    <div class="paper"><Receipt line={line}/></div>
+    // The guests dialog closes if another tab decides the claim or corrects it first.
+    <div class="paper"><Receipt key={(line.expense, line.is_pending())} line={line}/></div>
     <div class="evidence">
       <Questions line={line}/>
       <Doubts line={line} doubts={doubts}/>

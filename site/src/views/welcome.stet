@@ -17,7 +17,7 @@ pub view Welcome() {
       "You finish with a repayment list that has a reason for every cut."
     </p>
     <div class="row">
-      <button class="primary" on.click={desk.start_month(sample.expenses())}>
+      <button class="primary" on.click={_ = desk.start_month(sample.expenses())}>
         "Try a sample month"
       </button>
       <button on.click={frame.open(:loader)}>"Load your expenses"</button>
