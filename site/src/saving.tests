@@ -193,3 +193,19 @@ test "no dialog that was left open takes back a change from another tab" {
   expect saved.policy.hotel == month.policy.hotel and saved.expenses[0] == month.expenses[0]
   expect saved.decisions == month.decisions and saved.questions == month.questions
 }
+
+fn dinner_claimed_twice() -> Month {
+  Month {
+    expenses: [meal("Ana", 200_00, guests: ["Ben"]), meal("Ben", 200_00, guests: ["Ana"])],
+    decisions: [approve(0, because: "Agreed")],
+  }
+}
+
+test "the words for rejecting a duplicate never become a reason to approve it" {
+  month = dinner_claimed_twice()
+  tab = open_on(month)
+  save_unheard(tab, Month { ..month, decisions: [reject(0)] })
+  tab.click("Reject as a duplicate")
+  tab.click("Approve")
+  expect totals(tab) == ["$400.00", "$0.00", "$200.00", "$200.00"]
+}
