@@ -209,3 +209,17 @@ test "the words for rejecting a duplicate never become a reason to approve it" {
   tab.click("Approve")
   expect totals(tab) == ["$400.00", "$0.00", "$200.00", "$200.00"]
 }
+
+test "a press that saves nothing leaves the note just as the manager wrote it" {
+  month = dinner_claimed_twice()
+  tab = open_on(month)
+  note = each("", "See receipt")
+  tab.type("Reason or question", note)
+  save_unheard(tab, Month { ..month, policy: Policy { hotel: 100_00 } })
+  tab.click(each("Approve", "Trim to $0.00", "Reject", "Ask", "Reject as a duplicate"))
+  expect tab.value("Reason or question") == note
+
+  tab.click("Reject as a duplicate")
+  if tab.is_visible("Reject as a duplicate") { tab.click("Reject as a duplicate") }
+  expect tab.texts(css(".decided p")) == ["The same bill as claim #1 from Ana. {note}".trim()]
+}
