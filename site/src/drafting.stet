@@ -27,12 +27,13 @@ pub fn within_limits(line: Line) -> Int { desk.review.ledger.fitting(line.expens
 
 pub fn excess(line: Line) -> Int { line.expense.amount - within_limits(line) }
 
-pub fn decide(line: Line, verdict: Verdict) {
+// Whatever the manager has written is kept after the `preface`.
+pub fn decide(line: Line, verdict: Verdict, preface: Str = "") {
   note = note_on(line)
   decision = Decision {
     id: line.id,
     verdict,
-    reason: written(note.text),
+    reason: written("{preface} {note.text}"),
     is_exception: verdict == :approve and excess(line) > 0,
     is_separate_bill: note.is_separate_bill and desk.review.ledger.has_paid_for(line.expense),
   }
@@ -43,12 +44,6 @@ pub fn decide(line: Line, verdict: Verdict) {
 
 pub fn trim(line: Line) {
   if excess(line) > 0 { decide(line, :trim(within_limits(line))) }
-}
-
-// Whatever the manager has already written is kept after the reason.
-pub fn reject_because(line: Line, reason: Str) {
-  write(line, "{reason} {note_on(line).text}")
-  decide(line, :reject)
 }
 
 pub fn ask(line: Line) {

@@ -61,7 +61,7 @@ view PaidAlready(line: Line, other: Line) {
 
   <div class="paid-already">
     <p><b class="danger">"Claim {other.number()} already pays for this bill."</b></p>
-    <button class="primary" on.click={drafting.reject_because(line, reason)}>
+    <button class="primary" on.click={drafting.decide(line, :reject, preface: reason)}>
       "Reject as a duplicate"
     </button>
     <label>
