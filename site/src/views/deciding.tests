@@ -38,6 +38,12 @@ test "going over a limit, or rejecting, takes more than spaces" {
   expect tab.texts(css(".gauge .left")) == ["$37.30 over"]
 }
 
+test "characters that can't be seen are no reason" {
+  tab = open_with("2026-12-01,Ana Ruiz,Dinner,Luca,140,")
+  decide(tab, 1, each("Approve", "Reject"), note: each("\u{200b}", "\u{2060} \u{ad}", "\u{3164}"))
+  expect totals(tab)[3] == "$140.00"
+}
+
 test "a dinner's second copy is rejected in one press, and each diner is charged once" {
   tab = open_sample()
   decide(tab, 1, "Approve")
