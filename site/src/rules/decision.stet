@@ -4,8 +4,11 @@ import ./expense { Expense }
 
 pub type Words = Text where not unicode.trim(it).is_empty(), "can't be blank"
 
-// Returns none if nothing but space was typed.
-pub fn written(text: Str) -> Words? { Words.of(unicode.trim(text)) }
+// Returns none if nothing that can be seen was typed.
+pub fn written(text: Str) -> Words? {
+  if text.char_list().all(c => c.is_space() or unicode.is_default_ignorable(c)) { return none }
+  Words.of(unicode.trim(text))
+}
 
 // A trim names the amount that the manager saw, so that it can't quietly turn into another.
 pub type Verdict = approve | trim(to: Int) | reject
