@@ -25,3 +25,12 @@ test "a questioned claim stays pending, and comes back with its answer" with tes
   tab.click("Approve all")
   expect totals(tab)[1] == "$1,539.62"
 }
+
+test "a half-written answer outlasts a look at another claim" with test_tabs {
+  tab = open_sample()
+  decide(tab, 10, "Ask", note: "Was there no train?")
+  tab.type("Their answer", "Not at")
+  open_claim(tab, 9)
+  open_claim(tab, 10)
+  expect tab.value("Their answer") == "Not at"
+}
