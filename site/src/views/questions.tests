@@ -34,3 +34,23 @@ test "a half-written answer outlasts a look at another claim" with test_tabs {
   open_claim(tab, 10)
   expect tab.value("Their answer") == "Not at"
 }
+
+test "what's typed about a claim stays with it, and only it, until it's saved" with test_tabs {
+  set_time_limit(120s)
+  tab = open_sample()
+  for number in [9, 10] { decide(tab, number, "Ask", note: "Why?") }
+  field = each("Reason or question", "Their answer")
+  tab.type(field, "Not at")
+  tab.click(each("Repayment", "Next claim"))
+  tab.click("Review")
+  open_claim(tab, 9)
+  expect tab.value(field) == ""
+  open_claim(tab, 10)
+  expect tab.value(field) == "Not at"
+
+  tab.type("Their answer", "Not at 4 am.")
+  tab.click("Save answer")
+  expect tab.value("Reason or question") == if field == "Their answer" { "" } else { "Not at" }
+  decide(tab, 10, "Ask", note: "No bus either?")
+  expect tab.value("Their answer") == ""
+}
