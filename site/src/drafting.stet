@@ -5,7 +5,12 @@ import ./rules/decision { Decision, Verdict, written }
 import ./rules/expense { Expense }
 import ./rules/line { Line }
 
-pub data Note { text: Text = "", is_separate_bill: Bool = false, problem: Text = "" }
+pub data Note {
+  text: Text = "",
+  is_separate_bill: Bool = false,
+  answer: Text = "",
+  problem: Text = "",
+}
 
 // The expense is part of the key, so that a note can't pass to another month's claim.
 var notes = Map<(Size, Expense), Note>()
@@ -20,6 +25,10 @@ pub fn write(line: Line, text: Str) {
 
 pub fn mark_separate(line: Line, is_separate_bill: Bool) {
   @notes[key_of(line)] = Note { ..note_on(line), is_separate_bill, problem: "" }
+}
+
+pub fn write_answer(line: Line, answer: Str) {
+  @notes[key_of(line)] = Note { ..note_on(line), answer }
 }
 
 // The most that could be repaid now without going over a limit.
@@ -50,6 +59,10 @@ pub fn ask(line: Line) {
   if line.status() == :asked { return }
   question = written(note_on(line).text) else return complain(line, "Write your question first.")
   if desk.ask(line.id, question) { @notes.swap_remove(key_of(line)) }
+}
+
+pub fn save_answer(line: Line) {
+  if desk.answer(line.id, written(note_on(line).answer) else return) { write_answer(line, "") }
 }
 
 fn complain(line: Line, problem: Str) {

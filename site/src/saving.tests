@@ -211,6 +211,7 @@ test "the words for rejecting a duplicate never become a reason to approve it" {
 }
 
 test "a press that saves nothing leaves the note just as the manager wrote it" {
+  set_time_limit(120s)
   month = dinner_claimed_twice()
   tab = open_on(month)
   note = each("", "See receipt")

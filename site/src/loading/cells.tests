@@ -1,6 +1,8 @@
 test "amounts are read to the cent" {
-  expect read_amount(each("1234.5", "$1,234.50", "1.234,50", "1 234,5", "1234.50 USD", "USD $1234.50"), :dollar)
-    == 1234_50
+  expect read_amount(
+    each("1234.5", "$1,234.50", "1.234,50", "1 234,5", "1234.50 USD", "USD $1234.50"),
+    :dollar,
+  ) == 1234_50
   expect read_amount("1,234", :dollar) == 1234_00
   expect read_amount("0,07 €", :euro) == 7
 }

@@ -3,6 +3,7 @@ import icons { Icon }
 import locale
 import widgets/toasts
 import ../desk
+import ../drafting
 import ../rules/decision { written }
 import ../rules/line { Line }
 
@@ -20,18 +21,23 @@ pub view Questions(line: Line) {
 }
 
 view Awaiting(line: Line, question: Str) {
-  var answer = ""
+  answer = drafting.note_on(line).answer
 
-  <form on.submit={desk.answer(line.id, written(@answer) else return)}>
+  <form on.submit={drafting.save_answer(line)}>
     <p class="muted">
       "This page sends nothing. Copy the question into a message, and note the answer here."
     </p>
-    <input aria-label="Their answer" placeholder="Their answer" value={edit @answer}/>
+    <input
+      aria-label="Their answer"
+      placeholder="Their answer"
+      value={answer}
+      on.input={drafting.write_answer(line, value)}
+    />
     <div class="row">
       <button type="button" on.click={copy_message(message(line, question))}>
         <Icon name={icons.copy_icon}/>"Copy question"
       </button>
-      <button disabled={written(@answer) is none}>"Save answer"</button>
+      <button disabled={written(answer) is none}>"Save answer"</button>
       <button type="button" class="ghost end" on.click={desk.skip()}>
         "Next claim"<Icon name={icons.arrow_right}/>
       </button>

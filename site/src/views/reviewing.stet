@@ -17,7 +17,7 @@ pub view Reviewing() {
     <div id="claim" tabindex="-1">
       if desk.current is some(id) {
         line = desk.review.lines[id]
-        // Another tab may put a different claim at this id, which mustn't inherit what's been typed.
+        // Another tab may put a different claim at this id, which mustn't inherit an open dialog.
         <OneClaim key={drafting.key_of(line)} line={line} doubts={desk.places[id].doubts}/>
       } else {
         <Finished/>
