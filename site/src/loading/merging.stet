@@ -90,6 +90,12 @@ pub fn new_lines(
     any source in incoming { differ_only_in_names(line, source) }
   }
 
+  // A new month has every line of its file, once.
+  claim if loaded.is_empty() {
+    result.size == incoming.size
+      and every at, line in result { differ_only_in_names(line, incoming[at]) }
+  }
+
   var spellings = Spellings(loaded), unmatched = Map<Expense, Int>()
   spellings.learn(incoming)
   team = Team((loaded + incoming).map(expense => spellings.of(expense.claimant)))
@@ -97,15 +103,26 @@ pub fn new_lines(
 
   // Exact copies are paired off first, so that another line's former reading can't take their
   // place.
-  var added = incoming.filter(expense => not pair_off(edit unmatched, spellings.respell(expense)))
-  added.retain(expense => {
-    former = formerly.get(expense) else return true
-    not pair_off(edit unmatched, spellings.respell(former))
-  })
+  var inexact = List<Expense>(), lines = List<Expense>()
+  for at, expense in incoming {
+    invariant every one in inexact { incoming.has(one) }
+    invariant if loaded.is_empty() { unmatched.is_empty() and inexact == incoming[..at] }
 
-  prove every expense in added { incoming.has(expense) }
-  var lines = List<Expense>()
-  for expense in added {
+    if not pair_off(edit unmatched, spellings.respell(expense)) { inexact.push(expense) }
+  }
+
+  for at, expense in inexact {
+    invariant if loaded.is_empty() {
+      unmatched.is_empty()
+        and lines.size == at
+        and every done, line in lines { differ_only_in_names(line, incoming[done]) }
+    }
+
+    if formerly.get(expense) is some(former)
+        and pair_off(edit unmatched, spellings.respell(former)) {
+      continue
+    }
+
     lines.push(with_full_names(spellings.respell(expense), team))
   }
 
@@ -118,9 +135,11 @@ pub spec fn differ_only_in_names(a: Expense, b: Expense) -> Bool {
 
 // Uses up one loaded copy of a line, and returns false if there's none left.
 fn pair_off(edit unmatched: Map<Expense, Int>, expense: Expense) -> Bool {
-  edit copies = unmatched.get_or_insert(identity(expense), 0)
+  claim if (old unmatched).is_empty() { unmatched.is_empty() and not result }
+
+  copies = unmatched.get(identity(expense)) else 0
   if copies == 0 { return false }
-  copies -= 1
+  unmatched[identity(expense)] = copies - 1
   true
 }
 

@@ -30,7 +30,7 @@ pub view Reviewing() {
 view OneClaim(line: Line, doubts: [Doubt]) {
   <article aria-label="Claim {line.number()}">
     // The guests dialog closes if another tab decides the claim or corrects it first.
-    <div class="paper"><Receipt key={(line.expense, line.is_pending())} line={line}/></div>
+    <div class="paper"><Receipt key={(copy line.expense, line.is_pending())} line={line}/></div>
     <div class="evidence">
       <Questions line={line}/>
       <Doubts line={line} doubts={doubts}/>
