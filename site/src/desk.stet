@@ -65,8 +65,7 @@ fn turn_to(id: Size?) {
 
 // Every change to the month comes through here. If it fails, nothing is saved.
 // A tab that's frozen misses what another one saves, so a change is only made to the month that the
-// manager saw. Returns false if they have to look again first, as do the callers that return a
-// Bool.
+// manager saw. Returns false if they have to look again first.
 fn change<E>(make_change: fn(edit Month) fails E) -> Bool fails E {
   seen = @saved.value
   @saved.read_again()
