@@ -9,6 +9,12 @@ pub fn open_sample() -> BrowserTab {
 
 pub fn open_claim(tab: BrowserTab, number: Int) { tab.click(css("#stub-{number}")) }
 
+// Opens a claim, and returns the headings of its doubts.
+pub fn doubts_on(tab: BrowserTab, number: Int) -> List<Text> {
+  open_claim(tab, number)
+  tab.texts(css(".doubt h3"))
+}
+
 // Claimed, approved, refused and pending.
 pub fn totals(tab: BrowserTab) -> List<Text> { tab.texts(css(".tally dd")) }
 

@@ -1,5 +1,5 @@
 import test_tabs { css }
-import ../steps { open_claim, open_sample, open_with }
+import ../steps { decide, doubts_on, open_claim, open_sample, open_with, paste_rows, totals }
 
 with test_tabs
 
@@ -101,4 +101,48 @@ test "names with commas are kept whole when another guest is added" {
   tab.type("Guests", "Dee")
   tab.click("Save guests")
   expect tab.texts(css(".gauge b")) == ["Ruiz, Ana", "Li, Cy", "Tom (CFO, Acme)", "Dee"]
+}
+
+test "Approve all leaves a meal that only fits thanks to guests whom nobody knows" {
+  set_time_limit(120s)
+  tab = open_with("""
+    2026-12-01,Ana Ruiz,Dinner,Luca,350,"Okafor, Ben; Li, Cy"
+    2026-12-03,Ana Ruiz,Dinner,Fork,140,just me
+    2026-12-05,Ana Ruiz,Dinner,Oak,75,Tom Hale
+    """)
+  tab.click("Approve all")
+  expect totals(tab)[1] == "$75.00"
+  for number in [1, 2] { expect doubts_on(tab, number) == ["Check the guests"] }
+  expect doubts_on(tab, 3) == ["No doubts"]
+
+  decide(tab, 1, "Approve")
+  expect totals(tab)[1] == "$425.00" and doubts_on(tab, 1) == ["No doubts"]
+
+  open_claim(tab, 2)
+  tab.click("Correct the guests")
+  tab.click("Remove just me")
+  tab.click("Save guests")
+  expect doubts_on(tab, 2) == ["Over the limit"] and tab.is_visible("Trim to $75.00")
+}
+
+test "meals with outside guests are added up, and one without any is left alone" {
+  tab = open_with("""
+    2026-12-01,Ana Ruiz,Lunch,Fork,60,Tom Hale
+    2026-12-01,Ana Ruiz,Dinner,Luca,70,Grace Wu
+    2026-12-01,Ana Ruiz,Coffee,Bean,5,
+    """)
+  for number in [1, 2] { expect doubts_on(tab, number) == ["Check the guests"] }
+  expect doubts_on(tab, 3) == ["No doubts"]
+  expect tab.texts(css(".gauge li"))
+    == ["This claim: $5.00 pending", "#2: $35.00 pending", "#1: $30.00 pending"]
+  decide(tab, 1, "Reject", note: "Not for work")
+  expect doubts_on(tab, 2) == ["No doubts"]
+}
+
+test "a guest is named as a doubt until they have a claim of their own" {
+  tab = open_with("2026-12-01,Ana Ruiz,Dinner,Luca,140,Ben Okafor")
+  expect doubts_on(tab, 1) == ["Check the guests"] and tab.has_text(css(".doubt p"), "Ben Okafor")
+  paste_rows(tab, "2026-12-08,Ben Okafor,Taxi,Cabs,20,")
+  tab.click("Add 1 line")
+  expect tab.texts(css(".piles h2")) == ["No doubts · 2"]
 }
