@@ -86,6 +86,10 @@ pub spec fn may_add_up(review: Review, line: Line) -> Bool {
     and any allowance, _ in line.shares { asked_at_most(review, allowance) > review.policy().meal }
 }
 
+pub spec fn is_claimant(review: Review, person: Text) -> Bool {
+  any line in review.lines { line.expense.claimant == person }
+}
+
 pub spec fn is_beyond_doubt(review: Review, line: Line) -> Bool {
   opaque
 

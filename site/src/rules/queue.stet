@@ -9,7 +9,7 @@ import ./month { Month }
 import ./proofs/sums { sum_within }
 import ./review { Review, counts_with, standing_with }
 import ./same_bill
-import ./shares { Allowance }
+import ./shares { Allowance, draws_on }
 import ./terms { Terms, is_open, share }
 
 part proofs/queue
@@ -79,6 +79,24 @@ pub proof fn approve_all_always_succeeds(month: Month) {
       and places_in(review) returns places
       and approvals_in(places) returns approvals {
     clear_claims_stand(review, places, approvals)
+  }
+}
+
+// "Approve all" pays no meal that only fits thanks to a guest who isn't a claimant. With such
+// guests `struck` off it would still fit, even if every other pending meal were paid too.
+pub proof fn no_clear_meal_needs_an_outsider(
+  review: Review,
+  places: [Place],
+  line: Line,
+  struck: Expense,
+) {
+  require are_places_in(review, places) and review.holds(line) and places[line.id].pile == :clear
+  require line.expense.category == :meal and struck != line.expense
+  require struck == Expense { ..line.expense, guests: struck.guests }
+  require struck.guests == line.expense.guests.filter(guest => grounds.is_claimant(review, guest))
+  claim every allowance: Allowance {
+    others = grounds.asked_at_most(review, allowance) - line.share(allowance)
+    if draws_on(struck, allowance) { others + share(struck, allowance) <= review.policy().meal }
   }
 }
 

@@ -1,5 +1,5 @@
 // Plays generated months, which are crowded so that their claims often meet.
-import ./examples { approve, march, reject, trim }
+import ./examples { approve, march, meal, reject, trim }
 import ./expense { Category, Expense, Policy }
 import ./month { Month }
 
@@ -90,5 +90,41 @@ test "whatever was saved, a claim that's in the queue is never decided unasked" 
   expect month.decisions.all(decision => stood.has(decision))
   if month.policy != saved.policy {
     expect saved.count_reopened_by(month.policy) == stood.size - month.decisions.size
+  }
+}
+
+data Dinner { host: Few, guests: (Pick?, Pick?), size: Pick }
+
+// Only the first three of the eight people ever claim.
+fn one_evening(dinners: [Dinner]) -> Month {
+  Month {
+    expenses: dinners.map(
+      dinner => meal(
+        "P{dinner.host}",
+        13_01 * (dinner.size + 1),
+        guests: [dinner.guests.0, dinner.guests.1].filter_map(guest => guest.map(who => "P{who}")),
+        at: "Place {dinner.size}",
+      )
+    ),
+  }
+}
+
+test "a meal that Approve all pays would fit without the guests who aren't claimants" (
+  dinners: [Dinner; 4],
+  moves: [Move; 4],
+) {
+  set_time_limit(120s)
+  var month = one_evening(dinners)
+  claimants = month.expenses.map(expense => expense.claimant)
+  for move in moves {
+    play(edit month, move)
+    approvals = approvals_in(places_in(Review(month)))
+    for approval in approvals {
+      var rest = copy month
+      rest.decide(approvals.filter(other => other != approval))
+      paid = month.expenses[approval.id]
+      struck = Expense { ..paid, guests: paid.guests.filter(guest => claimants.has(guest)) }
+      expect rest.ledger().fitting(struck).values().sum() == paid.amount
+    }
   }
 }
