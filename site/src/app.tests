@@ -25,8 +25,12 @@ test "the sample month opens at its first doubtful claim, and outlasts a reload"
 
 test "a claim is shown with the colleague's claim that lists the same guests" {
   tab = open_sample()
-  expect tab.texts(css(".doubt h3, .doubt p"))
-    == ["Claimed twice?", "Another claim with diners in common has the same day, place and amount."]
+  expect tab.texts(css(".doubt h3, .doubt p")) == [
+    "Claimed twice?",
+    "Another claim with diners in common has the same day, place and amount.",
+    "Check the guests",
+    "“Tom Hale” isn’t a claimant this month. Shared among claimants alone, Ana Ruiz’s meals that day come to $165.34, which is $90.34 over the $75.00 daily meal limit.",
+  ]
   expect tab.texts(css(".related b")) == ["#2 Trattoria Luca", "$248.00"]
   expect tab.is_visible("With Ana Ruiz, Priya Nair, and Tom Hale")
   expect tab.texts(css(".gauge li")) == List.filled(4, Text("This claim: $62.00 pending"))

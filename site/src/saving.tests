@@ -165,7 +165,7 @@ fn make(edit month: Month, change: Elsewhere) {
 
 test "no button saves over a change that its tab has missed" {
   set_time_limit(120s)
-  var month = Month { expenses: [meal("Ana", 90_00, guests: ["Ben"])] }
+  var month = Month { expenses: [meal("Ana", 70_00, guests: ["Ben"])] }
   tab = open_on(month)
   button = begin(
     tab,

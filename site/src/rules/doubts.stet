@@ -5,19 +5,21 @@ import ./grounds
 import ./line { Line }
 import ./load { Load, Part, are_true_parts, load_on, weight_on }
 import ./proofs/sums { sum_within }
+import ./reasons { in_a_list }
 import ./review { Review, counts_with, lists }
 import ./same_bill { may_be_same_bill }
 import ./shares { Allowance }
 
 part proofs/doubts
 
-pub table Kind   | label: Str        | tone: Literal {
-  claimed_twice  | "Claimed twice?"  | "danger"
-  split_purchase | "Split purchase?" | "danger"
-  over_limit     | "Over the limit"  | "warning"
-  adds_up        | "Adds up"         | "warning"
-  same_night     | "Same night"      | "warning"
-  same_guests    | "Same guests"     | "warning"
+pub table Kind   | label: Str         | tone: Literal {
+  claimed_twice  | "Claimed twice?"   | "danger"
+  split_purchase | "Split purchase?"  | "danger"
+  over_limit     | "Over the limit"   | "warning"
+  adds_up        | "Adds up"          | "warning"
+  same_night     | "Same night"       | "warning"
+  same_guests    | "Same guests"      | "warning"
+  check_guests   | "Check the guests" | "warning"
 }
 
 // `related` has the ids of the other claims that raise the doubt. A split purchase has the ids of
@@ -55,6 +57,7 @@ pub spec fn are_right(doubts: [Doubt], review: Review, line: Line) -> Bool {
       == (any other in review.lines { grounds.shares_a_night(line, other) })
     and raises(doubts, :same_guests)
       == (any other in review.lines { grounds.shares_guests(line, other) })
+    and raises(doubts, :check_guests) == grounds.leans_on_outsiders(review, line)
     and if raises(doubts, :adds_up) {
       grounds.may_add_up(review, line)
     } else {
@@ -73,6 +76,8 @@ pub fn doubts_about(review: Review, line: Line) -> List<Doubt> {
     :meal => {
       raise(edit found, adds_up(review, line))
       raise(edit found, same_guests(review, line))
+      shown = found.flat_map(doubt => doubt.related)
+      raise(edit found, check_guests(review, line, shown))
     }
     :hotel => raise(edit found, same_night(review, line))
     :purchase => raise(edit found, split_purchase(review, line))
@@ -216,6 +221,37 @@ fn same_guests(review: Review, line: Line) -> Doubt? {
   Doubt {
     kind: :same_guests,
     detail: "A colleague lists some of the same people at another meal that day.",
+    related,
+  }
+}
+
+// It comes after the other doubts, and doesn't repeat the claims that those have `shown`.
+fn check_guests(review: Review, line: Line, shown: [Size]) -> Doubt? {
+  proved require review.holds(line) and line.expense.category == :meal
+  claim (result is not none) == grounds.leans_on_outsiders(review, line)
+  claim if result is some(doubt) { doubt.kind == :check_guests }
+
+  outsiders = line.guests().filter(guest => not review.claimants.has(guest))
+  if outsiders.is_empty() or not line.is_pending() { return none }
+
+  crossed =
+    line.shares.keys().filter(day => review.day_without_outsiders(day) > review.policy().meal)
+  worst = try crossed.max_by(day => review.day_without_outsiders(day))
+  total = review.day_without_outsiders(worst)
+  known = Set.of(shown)
+  related = review.ids_on(worst.day, other => {
+    other.id != line.id
+      and other.standing() > 0
+      and crossed.any(day => other.expense.has_diner(day.person))
+      and not known.has(other.id)
+  })
+
+  names = in_a_list(outsiders.map(guest => "“{guest}”"))
+  who = if outsiders.size == 1 { "{names} isn’t a claimant" } else { "{names} aren’t claimants" }
+  meals = "Shared among claimants alone, {worst.person}’s meals that day"
+  Doubt {
+    kind: :check_guests,
+    detail: "{who} this month. {meals} come to {review.money(total)}, {overshoot(review, :meal, total)}.",
     related,
   }
 }

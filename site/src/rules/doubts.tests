@@ -1,5 +1,5 @@
 import ./decision { Decision }
-import ./examples { approve, hotel, meal, purchase, reject }
+import ./examples { approve, hotel, meal, purchase, reject, trim }
 import ./month { Month }
 
 // The doubts about the first expense, each with the ids of its related claims.
@@ -42,6 +42,27 @@ test "a colleague's other meal is shown if it has two of the same people" {
   lunch = meal("Ana", 30_00, guests: ["Cy", "Dee"], at: "Deli")
   expect found([lunch, meal("Ben", 60_00, guests: ["Cy", "Dee"])]) == ["same_guests 1"]
   expect found([lunch, meal("Ben", 60_00, guests: ["Cy"])]) == []
+}
+
+test "an outside guest is a doubt once the day of any diner who's a claimant is over without them" {
+  taxi = purchase("Ben", 9_00)
+  expect found([meal("Ana", 150_00, guests: ["Ben", "Tom"]), taxi]) == []
+  expect found([meal("Ana", 150_01, guests: ["Ben", "Tom"]), taxi]) == ["check_guests"]
+  expect found([meal("Ana", 160_00, guests: ["Tom"])]) == ["over_limit", "check_guests"]
+
+  day: List<Expense> = [meal("Ana", 60_00, guests: ["Ben", "Tom"]), meal("Ben", 50_00, at: "Deli")]
+  expect found(day, decisions: [approve(1)]) == ["check_guests 1"]
+  expect found(day, decisions: [reject(1)]) == []
+}
+
+test "a trim that fell on another diner leaves no room for an outside guest to hide in" {
+  // The $65 is $32.50 a head, but $60 of it came out of Ana's day.
+  day: List<Expense> = [
+    meal("Ana", 30_00, guests: ["Tom"], at: "Cafe"),
+    meal("Ben", 70_00, at: "Deli"),
+    meal("Ana", 120_00, guests: ["Ben"]),
+  ]
+  expect found(day, decisions: [approve(1), trim(2, 65_00)]) == ["check_guests 2"]
 }
 
 test "a purchase may be split over two days either way, or between colleagues on one day" {

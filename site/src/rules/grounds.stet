@@ -1,6 +1,7 @@
 // Says when each doubt has to be raised, by looking at every line. None of this is built.
 import ./line { Line }
 import ./load { weight_on }
+import ./outsiders { weight_without_outsiders }
 import ./review { Review, counts_with, standing_with }
 import ./same_bill { may_be_same_bill }
 import ./shares { Allowance }
@@ -88,6 +89,20 @@ pub spec fn may_add_up(review: Review, line: Line) -> Bool {
 
 pub spec fn is_claimant(review: Review, person: Text) -> Bool {
   any line in review.lines { line.expense.claimant == person }
+}
+
+// It's a pending meal with a guest who isn't a claimant, and without such guests the day of one of
+// its diners is over the limit.
+pub spec fn leans_on_outsiders(review: Review, line: Line) -> Bool {
+  opaque
+
+  line.expense.category == :meal
+    and line.is_pending()
+    and (any guest in line.expense.guests { not is_claimant(review, guest) })
+    and any allowance, _ in line.shares {
+      review.lines.sum(meal => weight_without_outsiders(allowance, meal, review.claimants))
+        > review.policy().meal
+    }
 }
 
 pub spec fn is_beyond_doubt(review: Review, line: Line) -> Bool {

@@ -90,6 +90,11 @@ pub fn Line.standing(self) -> Int {
 
 pub fn Line.share(self, allowance: Allowance) -> Int { @shares.get(allowance) else 0 }
 
+// What's been paid from an allowance, or is asked of it while the claim is pending.
+pub fn Line.weight(self, allowance: Allowance) -> Int {
+  @entry?.charge(allowance) else @share(allowance)
+}
+
 pub type Totals {
   pub readonly claimed: Int,
   pub readonly approved: Int,

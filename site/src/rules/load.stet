@@ -131,6 +131,5 @@ fn parts_of_purchase(review: Review, line: Line) -> List<Part> {
 }
 
 fn part_of(line: Line, allowance: Allowance) -> Part {
-  cents = line.entry?.charge(allowance) else line.share(allowance)
-  Part { id: line.id, cents, is_pending: line.is_pending() }
+  Part { id: line.id, cents: line.weight(allowance), is_pending: line.is_pending() }
 }

@@ -128,3 +128,45 @@ test "a meal that Approve all pays would fit without the guests who aren't claim
     }
   }
 }
+
+// A slow model of "Check the guests", from README.md. It deals each meal's cents out in turn.
+fn day_without_outsiders(person: Text, lines: [Line]) -> Int {
+  lines.sum(line => {
+    var diners: List<Text> = [line.expense.claimant]
+    for guest in line.expense.guests {
+      if not diners.has(guest) and has_claimed(guest, lines) { diners.push(guest) }
+    }
+
+    turn = diners.find(person) else return 0
+    paid = line.entry?.paid.map((allowance, cents) => (allowance.person, cents)) else []
+    max(
+      (line.standing() - turn).ceil_div(diners.size),
+      paid.sum(((diner, cents)) => if diner == person { cents } else { 0 }),
+    )
+  })
+}
+
+fn has_claimed(person: Text, lines: [Line]) -> Bool {
+  lines.any(line => line.expense.claimant == person)
+}
+
+test "the guests are to be checked on just the meals that the model says, after any other doubt" (
+  dinners: [Dinner; 4],
+  moves: [Move; 4],
+) {
+  set_time_limit(120s)
+  var month = one_evening(dinners)
+  for move in moves {
+    play(edit month, move)
+    review = Review(month)
+    for line in review.lines {
+      diners = [line.expense.claimant] + line.expense.guests
+      is_flagged = line.is_pending()
+        and diners.any(diner => not has_claimed(diner, review.lines))
+        and diners.any(diner => day_without_outsiders(diner, review.lines) > month.policy.meal)
+      found = doubts_about(review, line)
+      expect found.find_where(doubt => doubt.kind == :check_guests)
+        == if is_flagged { found.size - 1 } else { none }
+    }
+  }
+}

@@ -69,9 +69,12 @@ fn whose(entry: Entry) -> Text {
   short =
     shares_of(entry.expense).filter((allowance, cents) => entry.fitted.get(allowance) != cents)
   if entry.expense.category == :hotel { return " across {short.size.with_noun("night", "nights")}" }
-  names = short.map((allowance, _) => allowance.person)
-  if names.size <= 2 { return " for {names.join(" and ")}" }
-  " for {names[..names.size - 1].join(", ")} and {names[names.size - 1]}"
+  " for {in_a_list(short.map((allowance, _) => allowance.person))}"
+}
+
+pub fn in_a_list(names: [Text]) -> Text {
+  if names.size <= 2 { return names.join(" and ") }
+  "{names[..names.size - 1].join(", ")} and {names[names.size - 1]}"
 }
 
 // Without this, a cut to a claim that's under the limit by itself would look like a mistake.

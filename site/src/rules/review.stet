@@ -3,7 +3,9 @@ import ./expense { Expense, Policy }
 import ./ledger { Ledger }
 import ./line { Line, Totals, totals_of }
 import ./month { Month }
+import ./outsiders { are_days_of, days_without_outsiders, weight_without_outsiders }
 import ./proofs/sums { sum_within }
+import ./shares { Allowance, Shares }
 import ./split
 
 part proofs/review
@@ -50,6 +52,14 @@ spec fn is_index_of(ids_by_day: Map<Int, List<Size>>, lines: [Line]) -> Bool {
   }
 }
 
+spec fn are_claimants_of(claimants: Set<Text>, lines: [Line]) -> Bool {
+  opaque
+
+  every person: Text {
+    claimants.has(person) == any line in lines { line.expense.claimant == person }
+  }
+}
+
 pub type Review {
   pub readonly ledger: Ledger,
   // A line's position here is its id.
@@ -57,6 +67,8 @@ pub type Review {
   pub readonly totals: Totals,
   // Each line's group, by its id. A meal's or a stay's is empty.
   pub readonly groups: List<Group>,
+  pub readonly claimants: Set<Text>,
+  without_outsiders: Shares,
   ids_by_day: Map<Int, List<Size>>,
 }
   claim are_numbered(@lines) and @lines.size == @ledger.expenses.size == @groups.size
@@ -66,6 +78,8 @@ pub type Review {
       and line.entry == @ledger.entries.first_where(entry => entry.decision.id == id)
   }
   claim every id, line in @lines { @groups[id].is_that_of(line.expense, @lines) }
+  claim are_claimants_of(@claimants, @lines)
+  claim are_days_of(@without_outsiders, @lines, @claimants)
   claim is_index_of(@ids_by_day, @lines)
 
 pub spec fn Review.holds(self, line: Line) -> Bool {
@@ -85,7 +99,10 @@ pub fn Review.new(month: Month) -> Review {
   lines = List.filled_by(month.expenses.size, id => Line(id, ledger, month.questions))
   ids_by_day = index_by_day(lines)
   groups = lines.map(line => group_of(line.expense, lines, ids_by_day))
-  Review { totals: totals_of(lines), groups, ids_by_day, ledger, lines }
+  claimants = Set.of(lines.map(line => line.expense.claimant))
+  without_outsiders = days_without_outsiders(lines, claimants)
+  totals = totals_of(lines)
+  Review { ledger, lines, totals, groups, claimants, without_outsiders, ids_by_day }
 }
 
 fn group_of(expense: Expense, lines: [Line], ids_by_day: Map<Int, List<Size>>) -> Group {
@@ -146,6 +163,13 @@ pub fn Review.ids_on(self, day: Int, wanted: fn(Line) -> Bool) -> List<Size> {
   prove lists(@ids_by_day.get(day) else [], @lines, line => falls_on(line, day))
   ids = @ids_by_day.get(day) else return []
   ids.filter(id => wanted(@lines[id]))
+}
+
+// What a claimant's day of meals would come to, if only claimants shared them.
+pub fn Review.day_without_outsiders(self, day: Allowance) -> Int {
+  claim result == @lines.sum(line => weight_without_outsiders(day, line, @claimants))
+
+  @without_outsiders.get(day) else 0
 }
 
 pub fn Review.policy(self) -> Policy { @ledger.spending.policy }

@@ -107,7 +107,7 @@ view Breakdown(allowance: Allowance) {
 }
 
 fn people_in(used: [Allowance]) -> List<Person> {
-  team = Set.of(desk.month.expenses.map(expense => expense.claimant))
+  team = desk.review.claimants
   Map
     .of(used, one => (one.person, Person { name: one.person, is_guest: not team.has(one.person) }))
     .values()

@@ -27,7 +27,8 @@ test "a claimant who lists themselves as me has one share" {
   tab = open_with("2026-12-01,Ana Ruiz,Dinner,Luca,140,me; Ben Okafor")
   expect tab.texts(css(".gauge b")) == ["Ana Ruiz", "Ben Okafor"]
   expect tab.texts(css(".gauge li")) == List.filled(2, Text("This claim: $70.00 pending"))
-  expect tab.texts(css(".piles h2")) == ["No doubts · 1"]
+  expect doubts_on(tab, 1) == ["Check the guests"]
+  expect tab.has_text(css(".doubt p"), "“Ben Okafor” isn’t a claimant")
 }
 
 test "a comma in brackets doesn't make another guest" {
@@ -114,13 +115,15 @@ test "Approve all leaves a meal that only fits thanks to guests whom nobody know
   expect totals(tab)[1] == "$75.00"
   for number in [1, 2] { expect doubts_on(tab, number) == ["Check the guests"] }
   expect doubts_on(tab, 3) == ["No doubts"]
+  open_claim(tab, 1)
+  expect tab.has_text(css(".doubt p"), "“Okafor”, “Ben”, “Li” and “Cy” aren’t claimants")
 
   decide(tab, 1, "Approve")
   expect totals(tab)[1] == "$425.00" and doubts_on(tab, 1) == ["No doubts"]
 
   open_claim(tab, 2)
   tab.click("Correct the guests")
-  tab.click("Remove just me")
+  tab.click("Remove: just me")
   tab.click("Save guests")
   expect doubts_on(tab, 2) == ["Over the limit"] and tab.is_visible("Trim to $75.00")
 }
@@ -132,6 +135,7 @@ test "meals with outside guests are added up, and one without any is left alone"
     2026-12-01,Ana Ruiz,Coffee,Bean,5,
     """)
   for number in [1, 2] { expect doubts_on(tab, number) == ["Check the guests"] }
+  expect tab.texts(css(".related .about b")) == ["#1 Fork", "#3 Bean"]
   expect doubts_on(tab, 3) == ["No doubts"]
   expect tab.texts(css(".gauge li"))
     == ["This claim: $5.00 pending", "#2: $35.00 pending", "#1: $30.00 pending"]
