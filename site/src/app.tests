@@ -114,6 +114,25 @@ test "an earlier month keeps its lines, and an approval that's now ruled out sta
   expect totals(tab) == ["$863.00", "$381.00", "$0.00", "$482.00"]
 }
 
+test "an earlier month loses just the second payment of a bill, and the trim that it caused" {
+  tab = open_tab("/")
+  tab.store(
+    :local,
+    "month",
+    `{"expenses":[`
+      + `{"date":"2026-12-01","claimant":"Ana","category":"hotel","merchant":"Inn","amount":19000},`
+      + `{"date":"2026-12-01","claimant":"Ana","category":"purchase","merchant":"Inn","amount":19000},`
+      + `{"date":"2026-12-02","claimant":"Ana","category":"purchase","merchant":"Inn","amount":40000},`
+      + `{"date":"2026-12-09","claimant":"Ana","category":"meal","merchant":"Luca","amount":14000,"guests":["just me"]},`
+      + `{"date":"2026-12-01","claimant":"Ana","category":"purchase","merchant":"Inn","amount":19000}`
+      + `],"decisions":[{"id":0,"verdict":"approve"},{"id":1,"verdict":"approve"},`
+      + `{"id":2,"verdict":{"trim":31000}},{"id":3,"verdict":"approve"},`
+      + `{"id":4,"verdict":"reject","reason":"The same bill as claim #2 from Ana."}]}`,
+  )
+  tab.reload()
+  expect totals(tab) == ["$1,110.00", "$330.00", "$190.00", "$590.00"]
+}
+
 test "random use never breaks the page" {
   set_time_limit(120s)
   open_sample().run_random_steps(80)

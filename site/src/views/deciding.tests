@@ -1,5 +1,5 @@
 import test_tabs { css, open_tab, role, wait }
-import ../steps { decide, heading, open_claim, open_sample, open_with, totals }
+import ../steps { decide, doubts_on, heading, open_claim, open_sample, open_with, totals }
 
 with test_tabs
 
@@ -60,6 +60,46 @@ test "paying the second copy takes a tick as well as a reason" {
   tab.click("It’s a separate bill")
   tab.click("Approve")
   expect totals(tab)[1] == "$496.00"
+}
+
+test "one bill isn't paid twice under two categories" {
+  set_time_limit(120s)
+  tab = open_with("""
+    2026-12-01,Ana Ruiz,Hotel,Harbor Inn,190,
+    2026-12-01,Ana Ruiz,Travel,Harbor Inn,190,
+    """)
+  for (number, other) in [(1, 2), (2, 1)] {
+    expect doubts_on(tab, number) == ["Claimed twice?"]
+    expect tab.texts(css(".related .about b")) == ["#{other} Harbor Inn"]
+  }
+
+  decide(tab, 1, "Approve")
+  decide(tab, 2, "Approve", note: "Parking")
+  expect totals(tab)[1] == "$190.00" and tab.is_visible("Reject as a duplicate")
+  expect tab.texts(css(".gauge .left")) == ["$500.00 left"]
+  tab.click("It’s a separate bill")
+  decide(tab, 2, "Approve", note: " ")
+  expect totals(tab)[1] == "$190.00"
+  decide(tab, 2, "Approve", note: "Parking")
+  expect totals(tab)[1] == "$380.00"
+}
+
+test "a shared dinner is caught when its guest hands it in as something else" {
+  tab = open_with("""
+    2026-12-01,Ana Ruiz,Dinner,Luca,70,Ben Okafor
+    2026-12-01,Ben Okafor,Client visit,Luca,70,
+    """)
+  for number in [1, 2] { expect doubts_on(tab, number) == ["Claimed twice?"] }
+}
+
+test "under two categories, another amount or a stranger makes it another bill" {
+  tab = open_with(
+    each(
+      "2026-12-01,Ana Ruiz,Hotel,Harbor Inn,190,\n2026-12-01,Ana Ruiz,Travel,Harbor Inn,190.01,",
+      "2026-12-01,Ana Ruiz,Dinner,Luca,70,Ben Okafor\n2026-12-01,Cy Dale,Client visit,Luca,70,",
+    )
+  )
+  expect tab.texts(css(".piles h2")) == ["No doubts · 2"]
 }
 
 test "a half-written reason stays with its own claim" {
