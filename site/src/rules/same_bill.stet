@@ -15,6 +15,15 @@ pub fn may_be_same_bill(a: Expense, b: Expense) -> Bool {
     result
   }
 
+  // No choice of category hides a bill that one person had a part in both times.
+  claim every person: Text {
+    if (a.date, a.merchant, a.amount) == (b.date, b.merchant, b.amount)
+        and (a.claimant == person or a.has_diner(person))
+        and (b.claimant == person or b.has_diner(person)) {
+      result
+    }
+  }
+
   // The whole rule, as README.md gives it.
   spec alike = [a.date == b.date, a.merchant == b.merchant, a.amount == b.amount].count_of(true)
   spec diners = [a.claimant] + a.guests
