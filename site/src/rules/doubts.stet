@@ -110,8 +110,10 @@ fn claimed_twice(review: Review, line: Line) -> Doubt? {
   )
   who = if other.claimant == line.expense.claimant {
     "from the same person"
-  } else {
+  } else if other.category == line.expense.category {
     "with diners in common"
+  } else {
+    "with a person in common"
   }
 
   Doubt { kind: :claimed_twice, detail: "Another claim {who} has the same {alike}.", related }
@@ -184,7 +186,7 @@ fn crossed_load(review: Review, line: Line, allowance: Allowance) -> Load? {
   spec limit = review.policy().limit(allowance.category)
   spec own = weight_on(allowance, line)
   claim if result is not none { grounds.asked_at_most(review, allowance) > limit }
-  claim if result is none and own > 0 and not grounds.has_copy(review, line) {
+  claim if result is none and own > 0 and not grounds.has_copy_in_category(review, line) {
     grounds.asked_at_least(review, allowance) <= max(own, limit)
   }
 
@@ -196,7 +198,7 @@ fn crossed_load(review: Review, line: Line, allowance: Allowance) -> Load? {
   meals.parts.retain(
     part => part.id == line.id or not may_be_same_bill(line.expense, review.lines[part.id].expense)
   )
-  prove if not grounds.has_copy(review, line) { meals.parts == counted }
+  prove if not grounds.has_copy_in_category(review, line) { meals.parts == counted }
   proof counts_at_most(review, allowance, meals.parts)
   if meals.parts.size > 1 and meals.total() > meals.limit { meals } else { none }
 }
@@ -265,7 +267,9 @@ fn same_night(review: Review, line: Line) -> Doubt? {
   }
 
   related = others_within(0, review, line, other => {
-    other.claimant == line.expense.claimant and not may_be_same_bill(line.expense, other)
+    other.category == :hotel
+      and other.claimant == line.expense.claimant
+      and not may_be_same_bill(line.expense, other)
   })
 
   if related.is_empty() { return none }
@@ -314,7 +318,7 @@ fn split_purchase(review: Review, line: Line) -> Doubt? {
   }
 }
 
-// Returns the ids of the wanted claims in the same category, within some days of this one's.
+// Returns the ids of the wanted claims within some days of this one's.
 fn others_within(days: Int, review: Review, line: Line, wanted: fn(Expense) -> Bool) -> List<Size> {
   require days >= 0
   claim lists(result, review.lines, other => {
@@ -337,10 +341,7 @@ fn others_within(days: Int, review: Review, line: Line, wanted: fn(Expense) -> B
     }
 
     found += review.ids_on(day, other => {
-      other.id != line.id
-        and other.expense.category == line.expense.category
-        and other.standing() > 0
-        and wanted(other.expense)
+      other.id != line.id and other.standing() > 0 and wanted(other.expense)
     })
   }
 

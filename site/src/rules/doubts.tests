@@ -38,6 +38,13 @@ test "a dinner's copy is one doubt, until it's rejected" {
   expect found(dinners, decisions: [reject(1)]) == []
 }
 
+test "a copy in another category is a doubt, and hides no other" {
+  (dinner, visit) = (meal("Ana", 70_00), purchase("Ana", 70_00, at: "Luca"))
+  expect found([dinner, visit, meal("Ana", 9_00, at: "Deli")]) == ["claimed_twice 1", "adds_up 2"]
+  expect found([dinner, visit], decisions: [reject(1)]) == []
+  expect found([hotel("Ana", 90_00), dinner, visit]) == []
+}
+
 test "a colleague's other meal is shown if it has two of the same people" {
   lunch = meal("Ana", 30_00, guests: ["Cy", "Dee"], at: "Deli")
   expect found([lunch, meal("Ben", 60_00, guests: ["Cy", "Dee"])]) == ["same_guests 1"]

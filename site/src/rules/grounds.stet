@@ -8,7 +8,7 @@ import ./shares { Allowance }
 
 // A claim that was refused in full casts no doubt on any other.
 pub spec fn is_other(line: Line, other: Line) -> Bool {
-  other.id != line.id and other.standing() > 0 and other.expense.category == line.expense.category
+  other.id != line.id and other.standing() > 0
 }
 
 pub spec fn is_copy(line: Line, other: Line) -> Bool {
@@ -19,6 +19,13 @@ pub spec fn has_copy(review: Review, line: Line) -> Bool {
   any other in review.lines { is_copy(line, other) }
 }
 
+// A copy in another category has its own limit, and so can't stand in for this line.
+pub spec fn has_copy_in_category(review: Review, line: Line) -> Bool {
+  any other in review.lines {
+    is_copy(line, other) and other.expense.category == line.expense.category
+  }
+}
+
 pub spec fn is_over_limit(review: Review, line: Line) -> Bool {
   any _, cents in line.shares { cents > review.policy().limit(line.expense.category) }
 }
@@ -26,6 +33,7 @@ pub spec fn is_over_limit(review: Review, line: Line) -> Bool {
 pub spec fn shares_a_night(line: Line, other: Line) -> Bool {
   (stay, second) = (line.expense, other.expense)
   stay.category == :hotel
+    and second.category == :hotel
     and is_other(line, other)
     and not is_copy(line, other)
     and second.claimant == stay.claimant
@@ -36,6 +44,7 @@ pub spec fn shares_a_night(line: Line, other: Line) -> Bool {
 pub spec fn shares_guests(line: Line, other: Line) -> Bool {
   (meal, second) = (line.expense, other.expense)
   meal.category == :meal
+    and second.category == :meal
     and is_other(line, other)
     and not is_copy(line, other)
     and second.claimant != meal.claimant
@@ -64,7 +73,11 @@ pub spec fn asked_at_least(review: Review, allowance: Allowance) -> Int {
 }
 
 pub spec fn sure_weight_on(allowance: Allowance, review: Review, line: Line) -> Int {
-  if line.is_pending() and has_copy(review, line) { 0 } else { weight_on(allowance, line) }
+  if line.is_pending() and has_copy_in_category(review, line) {
+    0
+  } else {
+    weight_on(allowance, line)
+  }
 }
 
 pub spec fn asked_at_most(review: Review, allowance: Allowance) -> Int {
@@ -75,7 +88,7 @@ pub spec fn asked_at_most(review: Review, allowance: Allowance) -> Int {
 
 pub spec fn surely_adds_up(review: Review, line: Line) -> Bool {
   line.expense.category == :meal
-    and not has_copy(review, line)
+    and not has_copy_in_category(review, line)
     and any allowance, _ in line.shares {
       own = weight_on(allowance, line)
       own > 0 and asked_at_least(review, allowance) > max(own, review.policy().meal)

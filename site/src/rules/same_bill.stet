@@ -26,41 +26,44 @@ pub fn may_be_same_bill(a: Expense, b: Expense) -> Bool {
 
   // The whole rule, as README.md gives it.
   spec alike = [a.date == b.date, a.merchant == b.merchant, a.amount == b.amount].count_of(true)
-  spec diners = [a.claimant] + a.guests
-  spec others = [b.claimant] + b.guests
+  spec people = if a.category == :meal { [a.claimant] + a.guests } else { [a.claimant] }
+  spec others = if b.category == :meal { [b.claimant] + b.guests } else { [b.claimant] }
   claim result
-    == ((a.claimant == b.claimant and a.category == b.category and alike == 3)
-      or (a.category == :meal
-        and b.category == :meal
-        and (diners.any(one => one != a.claimant) or others.any(one => one != b.claimant))
-        and diners.any(one => others.has(one))
-        and alike >= 2
-        and -1 <= time.days_between(a.date, b.date) <= 1))
+    == (people.any(one => others.has(one))
+      and (alike == 3
+        or (a.category == :meal
+          and b.category == :meal
+          and (people.any(one => one != a.claimant) or others.any(one => one != b.claimant))
+          and alike == 2
+          and -1 <= time.days_between(a.date, b.date) <= 1)))
 
-  a.category == b.category and (is_repeated_line(a, b) or is_same_shared_meal(a, b))
+  (is_repeated_line(a, b) or is_like_shared_meal(a, b)) and have_person_in_common(a, b)
 }
 
 fn is_repeated_line(a: Expense, b: Expense) -> Bool {
-  a.amount == b.amount
-    and a.date == b.date
-    and a.claimant == b.claimant
-    and a.merchant == b.merchant
+  a.amount == b.amount and a.date == b.date and a.merchant == b.merchant
 }
 
 // Two of the day, the place and the amount are enough, since a card may post a day late, a place
 // has many spellings, and one copy may leave out the tip.
-fn is_same_shared_meal(a: Expense, b: Expense) -> Bool {
+fn is_like_shared_meal(a: Expense, b: Expense) -> Bool {
+  if a.category != :meal or b.category != :meal { return false }
   is_alike = if a.date == b.date {
     a.amount == b.amount or a.merchant == b.merchant
   } else {
     a.amount == b.amount and a.merchant == b.merchant and (a.day() - b.day()).abs() == 1
   }
 
-  is_alike and (a.is_shared() or b.is_shared()) and have_diner_in_common(a, b)
+  is_alike and (a.is_shared() or b.is_shared())
 }
 
-fn have_diner_in_common(a: Expense, b: Expense) -> Bool {
-  b.has_diner(a.claimant) or a.guests.any(guest => b.has_diner(guest))
+fn have_person_in_common(a: Expense, b: Expense) -> Bool {
+  has_part_in(a.claimant, b)
+    or (a.category == :meal and a.guests.any(guest => has_part_in(guest, b)))
+}
+
+fn has_part_in(person: Text, expense: Expense) -> Bool {
+  person == expense.claimant or expense.has_diner(person)
 }
 
 // So it doesn't matter which of the two the manager comes to first.

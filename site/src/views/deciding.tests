@@ -90,6 +90,7 @@ test "a shared dinner is caught when its guest hands it in as something else" {
     2026-12-01,Ben Okafor,Client visit,Luca,70,
     """)
   for number in [1, 2] { expect doubts_on(tab, number) == ["Claimed twice?"] }
+  expect tab.is_visible("Another claim with a person in common has the same day, place and amount.")
 }
 
 test "under two categories, another amount or a stranger makes it another bill" {
