@@ -150,3 +150,13 @@ test "a guest is named as a doubt until they have a claim of their own" {
   tab.click("Add 1 line")
   expect tab.texts(css(".piles h2")) == ["No doubts · 2"]
 }
+
+test "a guest called Li Na isn't taken for Lina Berg" {
+  tab = open_with("""
+    2026-12-01,Ana Ruiz,Dinner,Luca,60,Li Na
+    2026-12-01,Lina Berg,Lunch,Fork,70,
+    """)
+  expect doubts_on(tab, 1) == ["No doubts"] and tab.texts(css(".gauge b")) == ["Ana Ruiz", "Li Na"]
+  expect doubts_on(tab, 2) == ["No doubts"]
+  expect tab.texts(css(".gauge li")) == ["This claim: $70.00 pending"]
+}

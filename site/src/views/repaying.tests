@@ -85,3 +85,14 @@ test "each button downloads its whole file, marked as UTF-8" {
     "Ruiz, Ana|#4|2026-12-04|Cabs|USD|7.50|0.00|0.00|7.50|Not decided yet.",
   ]
 }
+
+test "Li Na isn't repaid Lina's money" {
+  tab = open_with("""
+    2026-12-01,Li Na,Taxi,Cabs,40,
+    2026-12-09,Lina,Lunch,Fork,25,
+    2026-12-10,LI-NA,Books,Page One,10,
+    """)
+  tab.click("Approve all")
+  tab.click("Repayment")
+  expect tab.texts(css(".statement h3, .due b")) == ["Li Na", "$50.00", "Lina", "$25.00"]
+}
