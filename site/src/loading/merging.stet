@@ -2,7 +2,7 @@
 // where "ana ruiz" becomes the "Ana Ruíz" that the month already knows.
 import ../rules/expense { Expense }
 import ../rules/month { Month }
-import ./names { Team, is_only_match, key_of }
+import ./names { Team, is_only_match, key_of, merchant_key_of }
 
 pub type Spellings { people: Map<Text, Text>, places: Map<Text, Text> }
 
@@ -26,7 +26,7 @@ fn Spellings.respell(edit self, expense: Expense) -> Expense {
   Expense {
     ..expense,
     claimant: @of(expense.claimant),
-    merchant: copy @places.get_or_insert(key_of(expense.merchant), expense.merchant),
+    merchant: copy @places.get_or_insert(merchant_key_of(expense.merchant), expense.merchant),
     guests: expense.guests.map(guest => @of(guest)),
   }
 }

@@ -146,7 +146,7 @@ fn as_written(mention: Mention) -> Text {
   }
 
   if mention.is_plain {
-    name = name.replace("-", " ").replace("’", "").replace("ë", "e")
+    name = name.replace("-", " ").replace("’", "'").replace("ë", "e")
   }
 
   if mention.is_capitals { name = unicode.upper(name) }

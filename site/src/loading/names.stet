@@ -2,11 +2,18 @@
 import text_search
 import unicode
 
-// Case, accents, spaces and punctuation make no difference to a name's key.
-pub fn key_of(name: Str) -> Text { words_joined(text_search.fold(name)) }
+// A person's key has the words of their name, so Li Na is LI-NA and isn't Lina. A character that
+// can't be seen doesn't part two words.
+pub fn key_of(name: Str) -> Text {
+  visible = unicode.split_where(text_search.fold(name), unicode.is_default_ignorable).join("")
+  words_joined(visible, by: " ")
+}
+
+// A merchant's has just the letters and digits, so Joe's Café is JOES CAFE.
+pub fn merchant_key_of(name: Str) -> Text { words_joined(text_search.fold(name), by: "") }
 
 // Leaves out the spaces and punctuation, and puts `by` between the words that they separated.
-pub fn words_joined(text: Str, by: Str = "") -> Text {
+pub fn words_joined(text: Str, by: Str) -> Text {
   words = unicode.split_where(
     text,
     c => not unicode.is_letter(c) and not unicode.is_digit(c) and unicode.mark_category(c) is none,
@@ -14,13 +21,13 @@ pub fn words_joined(text: Str, by: Str = "") -> Text {
   words.filter(word => not word.is_empty()).join(by)
 }
 
-// Leaves out whatever is in round brackets, unless that would leave no name.
+// Puts a space for whatever is in round brackets, unless that would leave no name.
 pub fn without_asides(name: Str) -> Text {
   closings = bracket_pairs(name)
   var rest = "", start = 0
   for at in 0..name.size {
     if at >= start and closings.get(at) is some(closing) {
-      rest += name[start..at]
+      rest += "{name[start..at]} "
       start = closing + 1
     }
   }
