@@ -36,19 +36,24 @@ pub fn within_limits(line: Line) -> Int { desk.review.ledger.fitting(line.expens
 
 pub fn excess(line: Line) -> Int { line.expense.amount - within_limits(line) }
 
-// Whatever the manager has written is kept after the `preface`.
-pub fn decide(line: Line, verdict: Verdict, preface: Str = "") {
+pub fn decide(line: Line, verdict: Verdict, duplicate_of: Size? = none) {
   note = note_on(line)
+  preface = duplicate_of.map(id => same_bill_as(desk.review.lines[id])) else ""
   decision = Decision {
     id: line.id,
     verdict,
     reason: written("{preface} {note.text}"),
     is_exception: verdict == :approve and excess(line) > 0,
     is_separate_bill: note.is_separate_bill and desk.review.ledger.has_paid_for(line.expense),
+    duplicate_of,
   }
 
   is_made = desk.decide(decision) catch refusal { return complain(line, refusal.message) }
   if is_made { @notes.swap_remove(key_of(line)) }
+}
+
+fn same_bill_as(original: Line) -> Text {
+  "The same bill as claim {original.number()} from {original.expense.claimant}."
 }
 
 pub fn trim(line: Line) {

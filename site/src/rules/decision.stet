@@ -22,6 +22,8 @@ pub data Decision {
   is_exception: Bool = false,
   // The manager has found that this isn't the bill that it resembles.
   is_separate_bill: Bool = false,
+  // For a rejection as a duplicate, this is the claim that pays for the bill.
+  duplicate_of: Size? = none,
 }
 
 pub fn Decision.excuses_excess(self) -> Bool {

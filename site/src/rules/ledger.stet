@@ -136,6 +136,12 @@ pub type Ledger {
       }
     }
   }
+  // A claim stands rejected as a duplicate only while its original is paid something.
+  claim every entry in @entries {
+    if entry.decision.verdict == :reject and entry.decision.duplicate_of is some(original) {
+      any paid in @entries { paid.decision.id == original and paid.repays() > 0 }
+    }
+  }
 
 pub fn Ledger.new(policy: Policy, take expenses: List<Expense>) -> Ledger {
   Ledger { expenses, spending: Spending(policy) }

@@ -57,11 +57,9 @@ pub view Deciding(line: Line) {
 }
 
 view PaidAlready(line: Line, other: Line) {
-  reason = "The same bill as claim {other.number()} from {other.expense.claimant}."
-
   <div class="paid-already">
     <p><b class="danger">"Claim {other.number()} already pays for this bill."</b></p>
-    <button class="primary" on.click={drafting.decide(line, :reject, preface: reason)}>
+    <button class="primary" on.click={drafting.decide(line, :reject, duplicate_of: other.id)}>
       "Reject as a duplicate"
     </button>
     <label>
