@@ -112,12 +112,18 @@ pub fn approve_clear_claims() {
 }
 
 pub fn reopen(id: Size) {
-  decided_before = @review.ledger.entries.size
+  decided = @review.ledger.entries.map(entry => entry.decision)
   if not change(it => it.reopen(id)) { return }
-  others = decided_before - 1 - @review.ledger.entries.size
-  if others > 0 {
+  others = decided.filter(one => one.id != id and @review.lines[one.id].is_pending())
+  duplicates = others.count(one => one.original() is not none)
+  if duplicates > 0 {
+    claims = others.size.with_noun("other claim", "other claims")
     toasts.show(
-      "That made room for {others.with_noun("trimmed claim", "trimmed claims")}, now back in the queue."
+      "That sent {claims} back to the queue, including {duplicates.with_noun("duplicate", "duplicates")}."
+    )
+  } else if others.size > 0 {
+    toasts.show(
+      "That made room for {others.size.with_noun("trimmed claim", "trimmed claims")}, now back in the queue."
     )
   }
 }

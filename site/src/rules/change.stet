@@ -11,7 +11,7 @@ part proofs/change
 pub spec data Change { before: Terms, after: Terms, reopened: Size? }
 
 // A line that's changed is reopened if it was approved or trimmed, since that was about other
-// allowances. A rejection used none, so it stays.
+// allowances. A rejection used none, so it isn't.
 pub spec fn Change.reopens(self, decision: Decision) -> Bool {
   is_same = @after.expenses.get(decision.id) == @before.expenses.get(decision.id)
   decision.id == @reopened or not (is_same or decision.verdict == :reject)
@@ -33,11 +33,16 @@ pub spec fn Change.may_unsettle(
   expense = @before.expenses.get(decision.id) else return false
   rise = @after.policy.limit(expense.category) - @before.policy.limit(expense.category)
   match decision.verdict {
-    :reject => false
+    :reject => loses_original(decision, earlier, kept)
     :approve => rise < 0 and not decision.excuses_excess()
     :trim(_) => rise != 0
       or any one in earlier { not kept.has(one) and may_crowd(@before, one, expense) }
   }
+}
+
+// It's a rejection as a duplicate, and the claim that it names has gone back to the queue.
+pub spec fn loses_original(decision: Decision, stood: [Decision], kept: [Decision]) -> Bool {
+  any one in stood { one.id == decision.original() and not kept.has(one) }
 }
 
 // Whether an approval or a trim can have left less room for an expense.

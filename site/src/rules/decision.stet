@@ -37,6 +37,10 @@ pub fn Decision.excuses_excess(self) -> Bool {
   @verdict == :approve and @is_exception and @reason is not none
 }
 
+pub fn Decision.original(self) -> Size? {
+  if @verdict == :reject { @duplicate_of } else { none }
+}
+
 pub fn Decision.repays(self, expense: Expense) -> Int {
   match @verdict {
     :approve => expense.amount

@@ -33,3 +33,7 @@ pub fn trim(id: Size, to: Int) -> Decision { Decision { id, verdict: :trim(to) }
 pub fn reject(id: Size, because: Str = "No receipt") -> Decision {
   Decision { id, verdict: :reject, reason: written(because) }
 }
+
+pub fn duplicate(id: Size, of: Size) -> Decision {
+  Decision { ..reject(id, because: "The same bill"), duplicate_of: of }
+}

@@ -17,6 +17,7 @@ pub table Refusal | message: Str {
   unexplained     | "Write a reason to reject it. It goes on the repayment list."
   wrong_trim      | "The allowance has changed, so look at the figures again."
   paid_twice      | "This bill seems to be approved already. To pay it too, tick that it's a separate bill and write why."
+  unpaid_original | "The claim that this would be a duplicate of isn’t paid."
 }
 
 pub type Entry {
@@ -138,7 +139,7 @@ pub type Ledger {
   }
   // A claim stands rejected as a duplicate only while its original is paid something.
   claim every entry in @entries {
-    if entry.decision.verdict == :reject and entry.decision.duplicate_of is some(original) {
+    if entry.decision.original() is some(original) {
       any paid in @entries { paid.decision.id == original and paid.repays() > 0 }
     }
   }
@@ -152,6 +153,10 @@ pub spec fn Ledger.terms(self) -> Terms { Terms { policy: @spending.policy, expe
 pub spec fn Ledger.decisions(self) -> [Decision] { decisions_in(@entries) }
 
 fn Ledger.is_open(self, id: Size) -> Bool { @entries.all(entry => entry.decision.id != id) }
+
+fn Ledger.is_paid(self, id: Size) -> Bool {
+  @entries.any(entry => entry.decision.id == id and entry.repays() > 0)
+}
 
 pub fn Ledger.has_paid_for(self, expense: Expense) -> Bool {
   @entries.any(entry => entry.pays_for(expense))
@@ -255,6 +260,7 @@ pub fn Ledger.decide(edit self, decision: Decision) {
       :approve => fits == shares_of(claimed) or decision.excuses_excess()
       :trim(to) => to == fits.values().sum() and to < claimed.amount
       :reject => decision.reason is not none
+        and if decision.duplicate_of is some(original) { old @is_paid(original) }
     }
   }
 
@@ -264,6 +270,10 @@ pub fn Ledger.decide(edit self, decision: Decision) {
   is_explained = decision.is_separate_bill and decision.reason is not none
   if decision.repays(expense) > 0 and @has_paid_for(expense) and not is_explained {
     fail Refusal.paid_twice
+  }
+
+  if decision.original() is some(original) and not @is_paid(original) {
+    fail Refusal.unpaid_original
   }
 
   entry = entry_for(expense, decision, @fitting(expense))

@@ -1,4 +1,4 @@
-import ./examples { approve, meal, purchase, reject, trim }
+import ./examples { approve, duplicate, meal, purchase, reject, trim }
 
 test "the small step that crosses a daily limit needs a reason" {
   var ledger = Ledger(Policy {}, [meal("Ana", 40_00), meal("Ana", 35_00), meal("Ana", 1)])
@@ -42,6 +42,13 @@ test "a shared meal isn't paid twice, even if both copies would fit" {
   expect ledger.decide(explained) fails Refusal.paid_twice
   expect ledger.decide(Decision { ..approve(0), is_separate_bill: true }) fails Refusal.paid_twice
   ledger.decide(Decision { ..explained, is_separate_bill: true })
+}
+
+test "a duplicate's original has to be paid something" {
+  var ledger = Ledger(Policy {}, List.filled_by(5, id => meal("Ana", 75_00, at: "Place {id}")))
+  for decision in [approve(0), trim(1, 0), reject(2)] { ledger.decide(decision) }
+  expect ledger.decide(duplicate(4, of: each(1, 2, 3, 4, 5))) fails Refusal.unpaid_original
+  ledger.decide(duplicate(4, of: 0))
 }
 
 test "the parts of a split purchase share one limit" {

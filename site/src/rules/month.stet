@@ -1,7 +1,7 @@
 // Everything that's saved. A month only lists its decisions, and they count once the ledger has
 // accepted them, so not even a month that was edited by hand can break the rules.
 import json { Json }
-import ./change { Change }
+import ./change { Change, loses_original }
 import ./decision { Decision, Words }
 import ./expense { Expense, Policy }
 import ./ledger { Ledger }
@@ -79,12 +79,16 @@ pub spec fn Month.is_revision_of(self, earlier: Month, reopened: Size?) -> Bool 
     }
 }
 
-// This also reopens a later trim that now has more room, so that nobody is left short.
+// This also reopens a later trim that now has more room, and the duplicates of whatever goes back,
+// so that nobody is left short.
 pub fn Month.reopen(edit self, id: Size) {
   claim @is_revision_of(old self, id)
   claim @policy == old @policy and @expenses == old @expenses
   claim every decision in (old self).standing() {
-    if decision.verdict is not :trim(_) { @decisions.has(decision) == (decision.id != id) }
+    if decision.verdict is not :trim(_) {
+      @decisions.has(decision)
+        == (decision.id != id and not loses_original(decision, (old self).standing(), @decisions))
+    }
   }
 
   @revise(@policy, @expenses, reopened: id)
@@ -95,10 +99,13 @@ pub fn Month.set_policy(edit self, policy: Policy) {
   claim @policy == policy and @expenses == old @expenses
   claim @decisions == @terms().standing((old self).standing())
 
-  // Nothing is reopened in a category whose limit is the same.
+  // Nothing is reopened in a category whose limit is the same, except a duplicate with its
+  // original.
   claim every decision in (old self).standing() {
     category = @expenses[decision.id].category
-    if policy.limit(category) == (old @policy).limit(category) { @decisions.has(decision) }
+    if policy.limit(category) == (old @policy).limit(category) {
+      @decisions.has(decision) or loses_original(decision, (old self).standing(), @decisions)
+    }
   }
 
   spec before = self
@@ -127,7 +134,7 @@ pub fn Month.set_guests(edit self, id: Size, guests: [Text]) {
   )
 }
 
-// A line that's changed is reopened if it was approved or trimmed. A rejection stays.
+// A line that's changed is reopened if it was approved or trimmed, and so are its duplicates.
 pub fn Month.set_expenses(edit self, take expenses: List<Expense>) {
   require expenses.size >= @expenses.size
   claim @is_revision_of(old self, none)

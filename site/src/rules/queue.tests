@@ -1,5 +1,5 @@
 // Plays generated months, which are crowded so that their claims often meet.
-import ./examples { approve, march, meal, reject, trim }
+import ./examples { approve, duplicate, march, meal, reject, trim }
 import ./expense { Category, Expense, Policy }
 import ./month { Month }
 
@@ -49,7 +49,10 @@ fn play(edit month: Month, move: Move) {
 // Presses the button that the page would suggest, which the ledger must never refuse.
 fn settle(edit month: Month, review: Review, line: Line) {
   if not line.is_pending() { return }
-  if review.ledger.paid_copy_of(line.expense) is not none { return month.decide([reject(line.id)]) }
+  if review.ledger.paid_copy_of(line.expense) is some(original) {
+    return month.decide([duplicate(line.id, of: original)])
+  }
+
   fits = review.ledger.fitting(line.expense).values().sum()
   month.decide([if fits == line.expense.amount { approve(line.id) } else { trim(line.id, fits) }])
 }

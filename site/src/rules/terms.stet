@@ -34,11 +34,17 @@ pub spec fn Terms.allows(self, made: [Decision], decision: Decision) -> Bool {
       :approve => decision.excuses_excess() or @fits(made, expense)
       :trim(to) => 0 <= to < expense.amount and @is_most_that_fits(made, expense, to)
       :reject => decision.reason is not none
+        and if decision.duplicate_of is some(original) { @is_paid(made, original) }
     }
 }
 
 pub spec fn is_open(made: [Decision], id: Int) -> Bool {
   every one in made { one.id != id }
+}
+
+pub spec fn Terms.is_paid(self, made: [Decision], id: Size) -> Bool {
+  @expenses.get(id) is some(expense)
+    and any one in made { one.id == id and one.repays(expense) > 0 }
 }
 
 pub spec fn Terms.pays_twice(self, made: [Decision], expense: Expense, decision: Decision) -> Bool {

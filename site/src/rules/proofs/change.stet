@@ -151,7 +151,9 @@ pub proof fn same_limit_keeps_all(change: Change, stood: [Decision], kept: [Deci
   require change.spares_the_rest(stood, kept)
     and every decision in stood { not change.reopens(decision) }
   claim every decision in stood {
-    if has_same_limit(change, decision) { kept.has(decision) }
+    if has_same_limit(change, decision) {
+      kept.has(decision) or loses_original(decision, stood, kept)
+    }
   }
 }
 
