@@ -1,5 +1,5 @@
 import json
-import test_tabs { css, open_blank_tab, open_tab }
+import test_tabs { BrowserTab, css, open_blank_tab, open_tab }
 import ../rules/month { Month }
 import ../steps { decide, open_claim, open_sample, open_with, paste_rows, totals }
 
@@ -175,4 +175,35 @@ test "a date is read in the order that the browser's language writes it" {
   tab.click("Start reviewing")
   saved = json.decode<Month>(tab.stored(:local, "month") else "")
   expect saved.expenses.map(expense => Int(expense.date.month)) == [month]
+}
+
+fn preview_with(currency_heading: Str) -> BrowserTab {
+  tab = open_tab("/")
+  tab.click("Load lines")
+  tab.paste(
+    "Or paste rows from a spreadsheet",
+    """
+      date,claimant,category,merchant,amount,Guest,{currency_heading},Cost center
+      2026-12-01,Ana Ruiz,Dinner,Luca,60,Ben Okafor,USD,4100
+      2026-12-02,Ana Ruiz,Taxi,Cabs,40,,EUR,4100
+      """,
+  )
+  tab
+}
+
+test "columns headed Guest and Currency code are read, so euros aren't repaid as dollars" {
+  tab = preview_with("Currency code")
+  expect tab.texts(css(".problems > *"))
+    == ["1 line will be left out", "Line 3: “EUR” isn’t this month’s currency, USD."]
+  expect tab.texts(css(".unread")) == ["The column “Cost center” isn’t read."]
+  tab.click("Start reviewing")
+  expect totals(tab)[0] == "$60.00" and tab.texts(css(".gauge b")) == ["Ana Ruiz", "Ben Okafor"]
+}
+
+test "the preview names the columns that it won't read, and still offers the lines" {
+  tab = preview_with("Paid in")
+  expect tab.texts(css(".unread")) == ["The columns “Paid in” and “Cost center” aren’t read."]
+  expect tab.is_visible("2 lines for $100.00") and not tab.is_disabled("Start reviewing")
+  tab.type("Or paste rows from a spreadsheet", sample.text())
+  expect tab.is_visible("24 lines for $4,591.78") and tab.count(css(".unread")) == 0
 }
