@@ -23,6 +23,8 @@ pub data Sheet {
   // How an earlier version would have saved an expense, where that's different.
   formerly: Map<Expense, Expense> = Map(),
   problems: List<Text> = [],
+  // The headings of the columns that aren't read, as the file has them.
+  unread: List<Text> = [],
 }
 
 type Problem { message: Text }

@@ -157,3 +157,42 @@ test "a number beside a whole amount is no cause to refuse a row that's complete
   sheet = sheet_of("date,claimant,category,merchant,{columns}\n2026-03-02,Ana,Lunch,Luca,{cells}")
   expect sheet.expenses.map(expense => Int(expense.amount)) == [140_00]
 }
+
+// Each heading has a cell, and another that would change a meal or a stay if its column were read.
+const more_columns: List<(Text, Text, Text)> = [
+  ("Guests", "Ben", "Cy"),
+  ("Guest", "Ben", "Cy"),
+  ("Others present", "Ben", "Cy"),
+  ("Currency", "USD", "EUR"),
+  ("CURRENCY CODE", "USD", "EUR"),
+  ("Paid in", "USD", "EUR"),
+  ("Nights", "1", "2"),
+  ("Memo", "Trip", "Fair"),
+  ("Note", "Trip", "Fair"),
+  ("Total", "5.00", "6.00"),
+  ("Employee", "Ana", "Dee"),
+]
+
+fn sheet_with(columns: [(Text, Text, Text)], changed: Int? = none) -> Sheet {
+  headings = columns.map(column => ",{column.0}").join("")
+  rest = List.filled_by(
+    columns.size,
+    at => ",{if at == changed { columns[at].2 } else { columns[at].1 }}",
+  )
+  sheet_of("""
+    date,claimant,category,merchant,amount{headings}
+    2026-03-02,Ana,Lunch,Luca,5.00{rest.join("")}
+    2026-03-02,Ana,Hotel,Inn,5.00{rest.join("")}
+    """)
+}
+
+test "a heading is named as unread exactly when its cells make no difference" (picks: List<u8>) {
+  columns = picks.map(pick => more_columns[pick % more_columns.size])
+  sheet = sheet_with(columns)
+  var ignored = List<Text>()
+  for at, column in columns {
+    if sheet_with(columns, changed: at) == sheet { ignored.push(column.0) }
+  }
+
+  expect sheet.expenses.size == 2 and sheet.unread == ignored
+}
