@@ -10,10 +10,10 @@ table Column | is_required: Bool | headings: Str {
   category   | true              | "category,type,kind,expense type"
   merchant   | true              | "merchant,vendor,supplier,payee,place"
   amount     | true              | "amount,total,cost"
-  guests     | false             | "guests,attendees,diners"
+  guests     | false             | "guests,attendees,diners,guest"
   nights     | false             | "nights"
   note       | false             | "note,notes,description,purpose,memo"
-  currency   | false             | "currency"
+  currency   | false             | "currency,currency code"
 }
 
 pub data Sheet {
@@ -50,6 +50,7 @@ fn read_rows(text: Str, currency: Currency, order: DateOrder) -> Sheet {
   if not reader.next() { return sheet }
   width = reader.row.size
   positions = find_columns(reader.row)
+  sheet.unread = unread_headings(reader.row, positions)
 
   while reader.next() {
     if reader.row.all(cell => cell.is_blank()) { continue }
@@ -98,6 +99,16 @@ fn find_columns(heading: [Text]) -> Map<Column, Int> {
   }
 
   positions
+}
+
+fn unread_headings(heading: [Text], positions: Map<Column, Int>) -> List<Text> {
+  var unread = List<Text>()
+  for at, cell in heading {
+    name = cells.tidy(cell)
+    if name != "" and not positions.values().has(at) { unread.push(name) }
+  }
+
+  unread
 }
 
 // A row may leave off its last cells, so the comma in an unquoted 1,200.00 needn't make it too

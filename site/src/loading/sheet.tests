@@ -186,7 +186,10 @@ fn sheet_with(columns: [(Text, Text, Text)], changed: Int? = none) -> Sheet {
     """)
 }
 
-test "a heading is named as unread exactly when its cells make no difference" (picks: List<u8>) {
+// The test reads the file again for each column.
+type Picks = List<u8> where it.size <= 16
+
+test "a heading is named as unread exactly when its cells make no difference" (picks: Picks) {
   columns = picks.map(pick => more_columns[pick % more_columns.size])
   sheet = sheet_with(columns)
   var ignored = List<Text>()
@@ -196,3 +199,5 @@ test "a heading is named as unread exactly when its cells make no difference" (p
 
   expect sheet.expenses.size == 2 and sheet.unread == ignored
 }
+
+expect sheet_of("\u{feff}date,name,type,place,cost, Paid  in ,, ").unread == ["Paid in"]

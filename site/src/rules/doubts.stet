@@ -5,7 +5,7 @@ import ./grounds
 import ./line { Line }
 import ./load { Load, Part, are_true_parts, load_on, weight_on }
 import ./proofs/sums { sum_within }
-import ./reasons { in_a_list }
+import ./reasons { in_quotes }
 import ./review { Review, counts_with, lists }
 import ./same_bill { may_be_same_bill }
 import ./shares { Allowance }
@@ -248,7 +248,7 @@ fn check_guests(review: Review, line: Line, shown: [Size]) -> Doubt? {
       and not known.has(other.id)
   })
 
-  names = in_a_list(outsiders.map(guest => "“{guest}”"))
+  names = in_quotes(outsiders)
   who = if outsiders.size == 1 { "{names} isn’t a claimant" } else { "{names} aren’t claimants" }
   meals = "Shared among claimants alone, {worst.person}’s meals that day"
   Doubt {

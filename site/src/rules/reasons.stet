@@ -72,7 +72,10 @@ fn whose(entry: Entry) -> Text {
   " for {in_a_list(short.map((allowance, _) => allowance.person))}"
 }
 
-pub fn in_a_list(names: [Text]) -> Text {
+// Names from a file are quoted, since they may be any words and have commas of their own.
+pub fn in_quotes(names: [Text]) -> Text { in_a_list(names.map(name => "“{name}”")) }
+
+fn in_a_list(names: [Text]) -> Text {
   if names.size <= 2 { return names.join(" and ") }
   "{names[..names.size - 1].join(", ")} and {names[names.size - 1]}"
 }

@@ -14,8 +14,9 @@
 
 textarea { height: 6.5rem; field-sizing: fixed; font: 0.8rem/1.5 var(--font-receipt); white-space: pre; }
 
-.found, .problems { padding: 0.6rem 0.8rem; border-radius: 0.5rem; overflow-wrap: anywhere; }
+.found, .unread, .problems { padding: 0.6rem 0.8rem; border-radius: 0.5rem; overflow-wrap: anywhere; }
 .found { background: var(--success-soft); }
+.unread { background: var(--warning-soft); }
 .problems { background: var(--destructive-soft); }
 
 .categories {

@@ -11,6 +11,7 @@ import ../loading/merging
 import ../loading/sample
 import ../loading/sheet { Sheet, read_sheet }
 import ../rules/expense { Category, Expense }
+import ../rules/reasons { in_quotes }
 
 // A team's month is far smaller. This stops a wrong file from freezing the page.
 const max_file_bytes = 1_000_000
@@ -108,6 +109,16 @@ view Preview(found: Sheet) {
         <li><b>{written}</b>": {limit} {category.limit_name}"</li>
       }
     </ul>
+  }
+  if not found.unread.is_empty() {
+    names = in_quotes(found.unread)
+    <p class="unread" role="status">
+      if found.unread.size == 1 {
+        "The column {names} isn’t read."
+      } else {
+        "The columns {names} aren’t read."
+      }
+    </p>
   }
   if not found.problems.is_empty() {
     <div class="problems" role="status">
