@@ -198,7 +198,7 @@ fn crossed_load(review: Review, line: Line, allowance: Allowance) -> Load? {
   meals.parts.retain(
     part => part.id == line.id or not may_be_same_bill(line.expense, review.lines[part.id].expense)
   )
-  prove if not grounds.has_copy_in_category(review, line) { meals.parts == counted }
+  prove if own > 0 and not grounds.has_copy_in_category(review, line) { meals.parts == counted }
   proof counts_at_most(review, allowance, meals.parts)
   if meals.parts.size > 1 and meals.total() > meals.limit { meals } else { none }
 }
@@ -234,6 +234,11 @@ fn check_guests(review: Review, line: Line, shown: [Size]) -> Doubt? {
   claim if result is some(doubt) { doubt.kind == :check_guests }
 
   outsiders = line.guests().filter(guest => not review.claimants.has(guest))
+  prove every guest: Text {
+    review.claimants.has(guest) == grounds.is_claimant(review, guest)
+  }
+
+  prove outsiders.is_empty() == every guest in line.expense.guests { review.claimants.has(guest) }
   if outsiders.is_empty() or not line.is_pending() { return none }
 
   crossed =

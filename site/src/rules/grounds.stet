@@ -124,7 +124,8 @@ pub spec fn is_beyond_doubt(review: Review, line: Line) -> Bool {
   not (has_copy(review, line)
       or is_over_limit(review, line)
       or is_split(review, line)
-      or surely_adds_up(review, line))
+      or surely_adds_up(review, line)
+      or leans_on_outsiders(review, line))
     and every other in review.lines {
       not shares_a_night(line, other) and not shares_guests(line, other)
     }

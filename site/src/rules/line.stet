@@ -45,7 +45,17 @@ pub fn Line.number(self) -> Text { "#{@id + 1}" }
 
 // The other diners, once each.
 pub fn Line.guests(self) -> List<Text> {
-  @shares.map((allowance, _) => allowance.person).filter(person => person != @expense.claimant)
+  claim every person: Text {
+    result.has(person) == (person != @expense.claimant and @expense.has_diner(person))
+  }
+
+  prove every person: Text {
+    if @expense.has_diner(person) {
+      @shares.keys().has(Allowance { category: :meal, person, day: @expense.day() })
+    }
+  }
+
+  @shares.keys().map(allowance => allowance.person).filter(person => person != @expense.claimant)
 }
 
 pub fn Line.is_pending(self) -> Bool { @entry is none }

@@ -91,7 +91,9 @@ pub fn Month.reopen(edit self, id: Size) {
     }
   }
 
+  spec stood = @standing()
   @revise(@policy, @expenses, reopened: id)
+  proof change.duplicates_keep_originals(@terms(), stood, @decisions)
 }
 
 pub fn Month.set_policy(edit self, policy: Policy) {

@@ -17,6 +17,10 @@ fn shares_without_outsiders(line: Line, claimants: Set<Text>) -> Shares {
         and (allowance.person == line.expense.claimant or claimants.has(allowance.person)))
   }
 
+  claim every _, one in result {
+    every _, other in result { one <= other + 1 }
+  }
+
   if line.expense.category != :meal { return Shares() }
   amount = Amount.of(line.standing()) else return Shares()
   guests = line.expense.guests.filter(guest => claimants.has(guest))
@@ -29,7 +33,8 @@ pub spec fn weight_without_outsiders(
   line: Line,
   claimants: Set<Text>,
 ) -> Int {
-  even = shares_without_outsiders(line, claimants).get(allowance) else return 0
+  if allowance.category != :meal or not claimants.has(allowance.person) { return 0 }
+  even = shares_without_outsiders(line, claimants).get(allowance) else 0
   max(even, weight_on(allowance, line))
 }
 
@@ -44,6 +49,7 @@ pub spec fn are_days_of(days: Shares, lines: [Line], claimants: Set<Text>) -> Bo
 
 // Every copy of a bill counts here.
 pub fn days_without_outsiders(lines: [Line], claimants: Set<Text>) -> Shares {
+  proved require every line in lines { claimants.has(line.expense.claimant) }
   claim are_days_of(result, lines, claimants)
 
   var days = Shares()
@@ -53,6 +59,7 @@ pub fn days_without_outsiders(lines: [Line], claimants: Set<Text>) -> Shares {
 }
 
 fn add_meal(edit days: Shares, line: Line, claimants: Set<Text>) {
+  proved require claimants.has(line.expense.claimant)
   claim every one: Allowance {
     (days.get(one) else 0)
       == ((old days).get(one) else 0) + weight_without_outsiders(one, line, claimants)

@@ -6,7 +6,8 @@ import ./grounds { is_beyond_doubt }
 import ./line { Line }
 import ./load { weight_on }
 import ./month { Month }
-import ./proofs/sums { sum_within }
+import ./outsiders { weight_without_outsiders }
+import ./proofs/sums { sum_le_apart_from, sum_within }
 import ./review { Review, counts_with, standing_with }
 import ./same_bill
 import ./shares { Allowance, draws_on }
@@ -97,6 +98,8 @@ pub proof fn no_clear_meal_needs_an_outsider(
   claim every allowance: Allowance {
     others = grounds.asked_at_most(review, allowance) - line.share(allowance)
     if draws_on(struck, allowance) { others + share(struck, allowance) <= review.policy().meal }
+  } by {
+    if draws_on(struck, allowance) { fits_without_outsiders(review, line, struck, allowance) }
   }
 }
 

@@ -175,3 +175,16 @@ pub proof fn no_cause_keeps_all(change: Change, stood: [Decision]) {
   no_cause_keeps_all(change, earlier)
   still_stands(change, earlier, last, earlier)
 }
+
+pub proof fn duplicates_keep_originals(terms: Terms, stood: [Decision], kept: [Decision]) {
+  require terms.all_stand(stood) and terms.all_stand(kept)
+  require every decision in kept { stood.has(decision) }
+  claim every decision in kept { not loses_original(decision, stood, kept) }
+
+  prove ids_differ(stood)
+  prove every decision in kept {
+    if decision.original() is some(original) {
+      any one in kept { one.id == original }
+    }
+  }
+}

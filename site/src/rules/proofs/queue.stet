@@ -127,19 +127,26 @@ proof fn shares_fit(review: Review, earlier: [Decision], approval: Decision, exp
   require review.lines.get(approval.id)?.expense == expense and expense.category != :purchase
   claim review.ledger.terms().fits(review.ledger.decisions() + earlier, expense)
 
-  prove every allowance: Allowance {
-    share(expense, allowance)
-      <= review.ledger.terms().left(review.ledger.decisions() + earlier, allowance)
-  } by {
-    if share(expense, allowance) > 0 { share_fits(review, earlier, approval, allowance) }
+  line = review.lines[approval.id]
+  (rules, made) = (review.ledger.terms(), review.ledger.decisions() + earlier)
+  prove every allowance: Allowance { line.share(allowance) <= rules.left(made, allowance) } by {
+    if line.share(allowance) > 0 { share_fits(review, earlier, approval, allowance) }
   }
+
+  fits_if_each_share_does(rules, made, line)
+}
+
+proof fn fits_if_each_share_does(rules: Terms, made: [Decision], line: Line) {
+  require line.expense.category != :purchase
+  require every allowance: Allowance { line.share(allowance) <= rules.left(made, allowance) }
+  claim rules.fits(made, line.expense)
 }
 
 // What's asked of the allowance is within its limit, and includes all of these approvals.
 proof fn share_fits(review: Review, earlier: [Decision], approval: Decision, allowance: Allowance) {
   require are_beyond_doubt(review, earlier + [approval]) and approval.id < review.lines.size
 
-  spec cents = share(review.lines[approval.id].expense, allowance)
+  spec cents = review.lines[approval.id].share(allowance)
 
   require cents > 0 and allowance.category != :purchase
 
@@ -197,5 +204,37 @@ proof fn approvals_were_asked(review: Review, approvals: [Decision], allowance: 
     review.lines,
     line_id,
     line => if line.is_pending() { grounds.sure_weight_on(allowance, review, line) } else { 0 },
+  )
+}
+
+// No meal counts for less once the outsiders are left out, and this one counts as it's `struck`.
+proof fn fits_without_outsiders(review: Review, line: Line, struck: Expense, allowance: Allowance) {
+  require review.holds(line) and line.is_pending() and is_beyond_doubt(review, line)
+  require line.expense.category == :meal and struck != line.expense
+  require struck == Expense { ..line.expense, guests: struck.guests }
+  require struck.guests == line.expense.guests.filter(guest => grounds.is_claimant(review, guest))
+  require draws_on(struck, allowance)
+  claim grounds.asked_at_most(review, allowance) - line.share(allowance) + share(struck, allowance)
+    <= review.policy().meal
+
+  prove every guest: Text {
+    review.claimants.has(guest) == grounds.is_claimant(review, guest)
+  }
+
+  prove review.claimants.has(allowance.person) and line.shares.has(allowance)
+  prove any guest in line.expense.guests { not grounds.is_claimant(review, guest) }
+  prove review.lines.sum(meal => weight_without_outsiders(allowance, meal, review.claimants))
+    <= review.policy().meal
+  prove every meal in review.lines {
+    weight_on(allowance, meal) <= weight_without_outsiders(allowance, meal, review.claimants)
+  }
+
+  prove share(struck, allowance) <= weight_without_outsiders(allowance, line, review.claimants)
+
+  sum_le_apart_from(
+    review.lines,
+    line.id,
+    meal => weight_on(allowance, meal),
+    meal => weight_without_outsiders(allowance, meal, review.claimants),
   )
 }

@@ -29,3 +29,13 @@ pub proof fn sum_within<A: Exact, B: Exact>(
     sum_within(rest, few_id, f, many, many_id, g)
   }
 }
+
+// A sum that's at most another, term by term, still is with one term left out of both.
+pub proof fn sum_le_apart_from<T: Exact>(xs: [T], at: Int, f: fn(T) -> Int, g: fn(T) -> Int) {
+  require 0 <= at < xs.size and every x in xs { f(x) <= g(x) }
+  claim xs.sum(f) - f(xs[at]) <= xs.sum(g) - g(xs[at])
+
+  sum_without(xs, at, f)
+  sum_without(xs, at, g)
+  sum_le(xs.without(at), f, g)
+}
