@@ -9,11 +9,12 @@ if not chromium:
     pathlib.Path(os.environ["SKIP_FILE"]).write_text("Chromium wasn't found.")
     raise SystemExit
 
+# A third of the guests aren't claimants.
 pick = random.Random(1).randrange
 amounts = [pick(300, 9000) for _ in range(LINES)]
 rows = ["date,claimant,category,merchant,amount,guests"] + [
     f"2026-12-{pick(1, 32):02},Person {pick(40)},{['meal', 'meal', 'hotel', 'taxi'][pick(4)]},"
-    f"Place {pick(50)},{cents // 100}.{cents % 100:02},Person {pick(40)}"
+    f"Place {pick(50)},{cents // 100}.{cents % 100:02},Person {pick(60)}"
     for cents in amounts
 ]
 extra_files = {
