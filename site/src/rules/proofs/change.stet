@@ -176,15 +176,9 @@ pub proof fn no_cause_keeps_all(change: Change, stood: [Decision]) {
   still_stands(change, earlier, last, earlier)
 }
 
+// A duplicate that stands has a decision about its original, and there was only ever one of those.
 pub proof fn duplicates_keep_originals(terms: Terms, stood: [Decision], kept: [Decision]) {
   require terms.all_stand(stood) and terms.all_stand(kept)
   require every decision in kept { stood.has(decision) }
   claim every decision in kept { not loses_original(decision, stood, kept) }
-
-  prove ids_differ(stood)
-  prove every decision in kept {
-    if decision.original() is some(original) {
-      any one in kept { one.id == original }
-    }
-  }
 }

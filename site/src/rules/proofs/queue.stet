@@ -132,14 +132,6 @@ proof fn shares_fit(review: Review, earlier: [Decision], approval: Decision, exp
   prove every allowance: Allowance { line.share(allowance) <= rules.left(made, allowance) } by {
     if line.share(allowance) > 0 { share_fits(review, earlier, approval, allowance) }
   }
-
-  fits_if_each_share_does(rules, made, line)
-}
-
-proof fn fits_if_each_share_does(rules: Terms, made: [Decision], line: Line) {
-  require line.expense.category != :purchase
-  require every allowance: Allowance { line.share(allowance) <= rules.left(made, allowance) }
-  claim rules.fits(made, line.expense)
 }
 
 // What's asked of the allowance is within its limit, and includes all of these approvals.

@@ -35,7 +35,5 @@ pub proof fn sum_le_apart_from<T: Exact>(xs: [T], at: Int, f: fn(T) -> Int, g: f
   require 0 <= at < xs.size and every x in xs { f(x) <= g(x) }
   claim xs.sum(f) - f(xs[at]) <= xs.sum(g) - g(xs[at])
 
-  sum_without(xs, at, f)
-  sum_without(xs, at, g)
   sum_le(xs.without(at), f, g)
 }
