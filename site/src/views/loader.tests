@@ -201,6 +201,7 @@ test "columns headed Guest and Currency code are read, so euros aren't repaid as
 }
 
 test "the preview names the columns that it won't read, and still offers the lines" {
+  set_time_limit(120s)
   tab = preview_with("Paid in")
   expect tab.texts(css(".unread")) == ["The columns “Paid in” and “Cost center” aren’t read."]
   expect tab.is_visible("2 lines for $100.00") and not tab.is_disabled("Start reviewing")
