@@ -5,7 +5,7 @@ import ./expense { Expense, Policy }
 import ./same_bill { may_be_same_bill }
 import ./shares { Allowance, Shares, draws_on, shares_of }
 import ./spending { Spending }
-import ./split { may_be_one_purchase }
+import ./split { max_days_apart, may_be_one_purchase }
 import ./terms { Terms, is_open, share }
 
 part proofs/ledger
@@ -67,12 +67,19 @@ spec fn paid_into_group(entries: [Entry], purchase: Expense) -> Int {
 
 pub spec fn decisions_in(entries: [Entry]) -> [Decision] { entries.map(entry => entry.decision) }
 
+// Only an entry that's near an expense's day can be its copy, or in its group.
+spec fn near_day(entries: [Entry], day: Int) -> [Entry] {
+  entries.filter(entry => (entry.expense.day() - day).abs() <= max_days_apart)
+}
+
 pub type Ledger {
   pub readonly expenses: List<Expense>,
   pub readonly entries: List<Entry> = [],
   pub readonly spending: Spending,
-  // What's been paid into each entry's group. Adding these up for each decision would be too slow.
-  group_totals: List<Int> = [],
+  // What's been paid into each entry's group, by its id. Adding these up for each decision would be
+  // too slow, and so would looking through a whole year's entries.
+  group_totals: Map<Size, Int> = Map(),
+  entries_near: Map<Int, List<Entry>> = Map(),
 }
   claim every entry in @entries { @expenses.get(entry.decision.id) == entry.expense }
   claim every later, entry in @entries {
@@ -88,9 +95,11 @@ pub type Ledger {
         )
     }
   }
-  claim @group_totals.size == @entries.size
-  claim every at, entry in @entries {
-    @group_totals[at] == paid_into_group(@entries, entry.expense)
+  claim every entry in @entries {
+    @group_totals.get(entry.decision.id) == paid_into_group(@entries, entry.expense)
+  }
+  claim every day: Int {
+    identical(@entries_near.get(day) else [], near_day(@entries, day))
   }
   // A payment that leaves an allowance over its limit has a written reason.
   claim every at, entry in @entries {
@@ -152,14 +161,28 @@ pub spec fn Ledger.terms(self) -> Terms { Terms { policy: @spending.policy, expe
 
 pub spec fn Ledger.decisions(self) -> [Decision] { decisions_in(@entries) }
 
-fn Ledger.is_open(self, id: Size) -> Bool { @entries.all(entry => entry.decision.id != id) }
+fn Ledger.near(self, expense: Expense) -> [Entry] {
+  claim identical(result, near_day(@entries, expense.day()))
+
+  @entries_near.get(expense.day()) else []
+}
+
+pub fn Ledger.entry_about(self, id: Size) -> Entry? {
+  claim result == @entries.first_where(entry => entry.decision.id == id)
+
+  @near(try @expenses.get(id)).first_where(entry => entry.decision.id == id)
+}
+
+fn Ledger.is_open(self, id: Size) -> Bool { @entry_about(id) is none }
 
 fn Ledger.is_paid(self, id: Size) -> Bool {
   @entries.any(entry => entry.decision.id == id and entry.repays() > 0)
 }
 
 pub fn Ledger.has_paid_for(self, expense: Expense) -> Bool {
-  @entries.any(entry => entry.pays_for(expense))
+  claim result == @entries.any(entry => entry.pays_for(expense))
+
+  @near(expense).any(entry => entry.pays_for(expense))
 }
 
 pub fn Ledger.paid_copy_of(self, expense: Expense) -> Size? {
@@ -228,9 +251,10 @@ fn Ledger.room_for(self, purchase: Expense) -> Int {
   }
 
   proof groups_agree(self)
-  var fullest = @entries.sum(entry => entry.pays_toward(purchase))
-  for at, entry in @entries {
-    if entry.pays_toward(purchase) > 0 { fullest = max(fullest, @group_totals[at]) }
+  near = @near(purchase)
+  var fullest = near.sum(entry => entry.pays_toward(purchase))
+  for entry in near {
+    if entry.pays_toward(purchase) > 0 { fullest = max(fullest, @group_totals[entry.decision.id]) }
   }
 
   max(0, @spending.policy.purchase - fullest)
@@ -279,24 +303,34 @@ pub fn Ledger.decide(edit self, decision: Decision) {
   entry = entry_for(expense, decision, @fitting(expense))
   proof one_more_taken(@terms(), @decisions(), decision)
   prove decisions_in(@entries + [entry]) == @decisions() + [decision]
-  add_to_groups(edit @group_totals, @entries, entry)
+  add_to_groups(edit @group_totals, @entries_near.get(expense.day()) else [], entry)
+  list_near(edit @entries_near, entry)
   @spending.add(entry.paid)
   @entries.push(entry)
 }
 
-fn add_to_groups(edit totals: List<Int>, entries: [Entry], added: Entry) {
-  require totals.size == entries.size
-  claim totals.size == entries.size + 1
-  claim every at, entry in entries {
-    totals[at] == (old totals)[at] + added.pays_toward(entry.expense)
+fn add_to_groups(edit totals: Map<Size, Int>, near: [Entry], added: Entry) {
+  totals[added.decision.id] = added.pays_toward(added.expense)
+  if added.expense.category != :purchase { return }
+  for entry in near {
+    if may_be_one_purchase(entry.expense, added.expense) {
+      totals[entry.decision.id] += added.repays()
+      totals[added.decision.id] += entry.repays()
+    }
+  }
+}
+
+fn list_near(edit entries_near: Map<Int, List<Entry>>, added: Entry) {
+  claim every day: Int {
+    identical(
+      entries_near.get(day) else [],
+      ((old entries_near).get(day) else []) + near_day([added], day),
+    )
   }
 
-  claim totals[entries.size]
-    == paid_into_group(entries, added.expense) + added.pays_toward(added.expense)
-
-  if added.expense.category != :purchase { return totals.push(0) }
-  for at, entry in entries { totals[at] += added.pays_toward(entry.expense) }
-  totals.push(entries.sum(entry => entry.pays_toward(added.expense)) + added.repays())
+  for day in added.expense.day() - max_days_apart..added.expense.day() + max_days_apart + 1 {
+    entries_near.get_or_insert(day, []).push(added)
+  }
 }
 
 fn entry_for(expense: Expense, decision: Decision, take fitted: Shares) -> Entry {

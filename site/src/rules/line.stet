@@ -36,7 +36,7 @@ pub fn Line.new(id: Size, ledger: Ledger, questions: [Question]) -> Line {
     id,
     expense,
     shares: shares_of(expense),
-    entry: ledger.entries.first_where(entry => entry.decision.id == id),
+    entry: ledger.entry_about(id),
     questions: questions.filter(question => question.id == id),
   }
 }
