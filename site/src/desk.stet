@@ -6,7 +6,7 @@ import ./loading/merging
 import ./loading/sheet { Sheet }
 import ./rules/decision { Decision, Words }
 import ./rules/expense { Expense, Policy }
-import ./rules/month { Month }
+import ./rules/month { Month, read_saved }
 import ./rules/queue
 import ./rules/review { Review }
 
@@ -17,7 +17,9 @@ const stamp_time = 700ms
 data Step { month: Month, shown: Size? }
 
 var history = undo.History<Step>.new(max_steps: 100)
-live saved = storage.slot("month", Month {}, on.outside_change: @history.clear())
+
+live saved =
+  storage.slot("month", Month {}, from_text: read_saved, on.outside_change: @history.clear())
 
 // With none, the queue chooses.
 var chosen: Size? = none

@@ -1,7 +1,9 @@
 // The decisions that stand, in the order that they were made. The spec's rules are claims on the
-// ledger's type, and `decide` is the only way to add to it.
+// ledger's type, and `decide` is the only way to add to it. It starts with what the closed months
+// paid, which counts against the open month's claims and isn't judged again.
 import ./decision { Decision }
 import ./expense { Expense, Policy }
+import ./past { ClosedClaim, Past }
 import ./same_bill { may_be_same_bill }
 import ./shares { Allowance, Shares, draws_on, shares_of }
 import ./spending { Spending }
@@ -61,6 +63,10 @@ spec fn charged(entries: [Entry], allowance: Allowance) -> Int {
   entries.sum(entry => entry.charge(allowance))
 }
 
+spec fn unexcused(entries: [Entry], allowance: Allowance) -> Int {
+  entries.sum(entry => if entry.is_excused() { 0 } else { entry.charge(allowance) })
+}
+
 spec fn paid_into_group(entries: [Entry], purchase: Expense) -> Int {
   entries.sum(entry => entry.pays_toward(purchase))
 }
@@ -74,6 +80,8 @@ spec fn near_day(entries: [Entry], day: Int) -> [Entry] {
 
 pub type Ledger {
   pub readonly expenses: List<Expense>,
+  pub readonly past: Past,
+  // The closed claims come first.
   pub readonly entries: List<Entry> = [],
   pub readonly spending: Spending,
   // What's been paid into each entry's group, by its id. Adding these up for each decision would be
@@ -81,6 +89,8 @@ pub type Ledger {
   group_totals: Map<Size, Int> = Map(),
   entries_near: Map<Int, List<Entry>> = Map(),
 }
+  claim @past.claims.size <= @entries.size
+  claim decisions_in(@entries[..@past.claims.size]) == @past.decisions()
   claim every entry in @entries { @expenses.get(entry.decision.id) == entry.expense }
   claim every later, entry in @entries {
     every earlier in 0..later { @entries[earlier].decision.id != entry.decision.id }
@@ -89,7 +99,7 @@ pub type Ledger {
   claim every allowance: Allowance {
     if allowance.category != :purchase {
       @spending.remaining(allowance)
-        == Terms { policy: @spending.policy, expenses: @expenses }.left(
+        == Terms { policy: @spending.policy, expenses: @expenses, past: @past }.left(
           decisions_in(@entries),
           allowance,
         )
@@ -104,27 +114,35 @@ pub type Ledger {
   // A payment that leaves an allowance over its limit has a written reason.
   claim every at, entry in @entries {
     every allowance: Allowance {
-      entry.is_excused()
+      at < @past.claims.size
+        or entry.is_excused()
         or entry.charge(allowance) == 0
         or charged(@entries[..at], allowance) + entry.charge(allowance)
           <= @spending.policy.limit(allowance.category)
     }
   }
-  // However small the steps, what's paid without a reason never adds up to more than the limit.
+  // However small the steps, what's paid without a reason never adds up to more than the closed
+  // months have left of the limit.
   claim every allowance: Allowance {
-    @entries.sum(entry => if entry.is_excused() { 0 } else { entry.charge(allowance) })
-      <= min(@spending.policy.limit(allowance.category), charged(@entries, allowance))
+    closed = charged(@entries[..@past.claims.size], allowance)
+    most = max(closed, @spending.policy.limit(allowance.category))
+    closed + unexcused(@entries[@past.claims.size..], allowance)
+      <= min(most, charged(@entries, allowance))
   }
   // A payment that leaves its own purchase's group over the limit has a written reason.
   claim every at, entry in @entries {
-    if entry.expense.category == :purchase and entry.repays() > 0 and not entry.is_excused() {
+    if at >= @past.claims.size
+        and entry.expense.category == :purchase
+        and entry.repays() > 0
+        and not entry.is_excused() {
       paid_into_group(@entries[..at], entry.expense) + entry.repays() <= @spending.policy.purchase
     }
   }
   // So has a payment into the group of a purchase that was paid earlier, if it leaves that over.
   claim every at, entry in @entries {
     every earlier in @entries[..at] {
-      if earlier.repays() > 0
+      if at >= @past.claims.size
+          and earlier.repays() > 0
           and entry.pays_toward(earlier.expense) > 0
           and not entry.is_excused() {
         paid_into_group(@entries[..at], earlier.expense) + entry.repays()
@@ -132,32 +150,54 @@ pub type Ledger {
       }
     }
   }
-  // Whatever the order, no paid purchase's group is over the limit without a reason on some part.
+  // Whatever the order, the open month pays into no paid purchase's group that's over the limit,
+  // without a reason on one of its own parts.
   claim every entry in @entries {
-    if entry.repays() > 0 and paid_into_group(@entries, entry.expense) > @spending.policy.purchase {
-      @entries.any(part => part.pays_toward(entry.expense) > 0 and part.is_excused())
+    open = @entries[@past.claims.size..]
+    if entry.repays() > 0
+        and paid_into_group(@entries, entry.expense) > @spending.policy.purchase
+        and open.any(part => part.pays_toward(entry.expense) > 0) {
+      open.any(part => part.pays_toward(entry.expense) > 0 and part.is_excused())
     }
   }
   // A bill isn't paid a second time, unless the manager has written why it's another bill.
   claim every later, entry in @entries {
     every earlier in 0..later {
-      if entry.repays() > 0 and @entries[earlier].pays_for(entry.expense) {
+      if later >= @past.claims.size
+          and entry.repays() > 0
+          and @entries[earlier].pays_for(entry.expense) {
         entry.decision.is_separate_bill and entry.decision.reason is not none
       }
     }
   }
   // A claim stands rejected as a duplicate only while its original is paid something.
-  claim every entry in @entries {
+  claim every entry in @entries[@past.claims.size..] {
     if entry.decision.original() is some(original) {
       any paid in @entries { paid.decision.id == original and paid.repays() > 0 }
     }
   }
 
-pub fn Ledger.new(policy: Policy, take expenses: List<Expense>) -> Ledger {
-  Ledger { expenses, spending: Spending(policy) }
+pub fn Ledger.new(policy: Policy, take expenses: List<Expense>, past: Past = Past()) -> Ledger {
+  var ledger = Ledger { expenses, past, spending: Spending(policy) }
+  for id, closed in past.claims {
+    ledger.add(restored(ledger.expenses[id], closed) else panic("this was checked as it was read"))
+  }
+
+  ledger
 }
 
-pub spec fn Ledger.terms(self) -> Terms { Terms { policy: @spending.policy, expenses: @expenses } }
+// A closed claim's entry, as it was at closing. Returns none if the record has been damaged.
+pub fn restored(expense: Expense, closed: ClosedClaim) -> Entry? {
+  fitted = try closed.fitted_for(expense)
+  if fitted.values().sum() >= expense.amount and fitted != shares_of(expense) { return none }
+  entry_for(expense, closed.decision, fitted) catch _ { none }
+}
+
+pub spec fn Ledger.terms(self) -> Terms {
+  Terms { policy: @spending.policy, expenses: @expenses, past: @past }
+}
+
+pub fn Ledger.open_entries(self) -> [Entry] { @entries[@past.claims.size..] }
 
 pub spec fn Ledger.decisions(self) -> [Decision] { decisions_in(@entries) }
 
@@ -262,6 +302,7 @@ fn Ledger.room_for(self, purchase: Expense) -> Int {
 
 pub fn Ledger.decide(edit self, decision: Decision) {
   claim @expenses == old @expenses and @spending.policy == old @spending.policy
+  claim identical(@past, old @past)
   claim if fails { identical(self, old self) }
   claim if succeeds {
     @entries.last()?.decision == decision and @entries[..@entries.size - 1] == old @entries
@@ -303,7 +344,11 @@ pub fn Ledger.decide(edit self, decision: Decision) {
   entry = entry_for(expense, decision, @fitting(expense))
   proof one_more_taken(@terms(), @decisions(), decision)
   prove decisions_in(@entries + [entry]) == @decisions() + [decision]
-  add_to_groups(edit @group_totals, @entries_near.get(expense.day()) else [], entry)
+  @add(entry)
+}
+
+fn Ledger.add(edit self, take entry: Entry) {
+  add_to_groups(edit @group_totals, @entries_near.get(entry.expense.day()) else [], entry)
   list_near(edit @entries_near, entry)
   @spending.add(entry.paid)
   @entries.push(entry)

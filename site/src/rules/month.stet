@@ -1,19 +1,22 @@
-// Everything that's saved. A month only lists its decisions, and they count once the ledger has
-// accepted them, so not even a month that was edited by hand can break the rules.
+// Everything that's saved. The open month only lists its decisions, and they count once the ledger
+// has accepted them, so not even a month that was edited by hand can break the rules.
 import json { Json }
 import ./change { Change, loses_original }
-import ./decision { Decision, Words }
+import ./decision { Decision, Words, written }
 import ./expense { Expense, Policy }
-import ./ledger { Ledger }
+import ./ledger { Ledger, restored }
+import ./past { ClosedMonth, Past }
 import ./terms { Terms }
 
 pub data Question { id: Size, text: Words, answer: Words? = none }
 
 pub data Month {
   policy: Policy = Policy {},
+  // The expenses and the questions are those of every month, and the decisions just the open one's.
   expenses: List<Expense> = [],
   decisions: List<Decision> = [],
   questions: List<Question> = [],
+  past: Past = Past(),
 }
 
 pub Month is Json
@@ -22,19 +25,30 @@ pub proof fn reads_back_as_saved(month: Month) {
   claim json.try_decode<Month>(json.encode(month)) == month
 }
 
-pub spec fn Month.terms(self) -> Terms { Terms { policy: @policy, expenses: @expenses } }
+// A closed claim that's damaged makes it all unreadable, since dropping one could repay it twice.
+pub fn read_saved(text: Str) -> Month? {
+  month = try json.try_decode<Month>(text)
+  is_whole = month.past.line_count <= month.expenses.size
+    and month.past.claims.all((id, closed) => restored(month.expenses[id], closed) is not none)
+  if is_whole { month } else { none }
+}
+
+pub spec fn Month.terms(self) -> Terms {
+  Terms { policy: @policy, expenses: @expenses, past: @past }
+}
 
 pub spec fn Month.standing(self) -> [Decision] { @terms().standing(@decisions) }
 
 // Replays the decisions. It keeps every one that still stands, in order, and no other.
 pub fn Month.ledger(self) -> Ledger {
   claim result.expenses == @expenses and result.spending.policy == @policy
-  claim result.decisions() == @standing()
+  claim identical(result.past, @past)
+  claim result.decisions() == @past.decisions() + @standing()
 
-  var replayed = Ledger(@policy, @expenses)
+  var replayed = Ledger(@policy, @expenses, past: @past)
   for at, decision in @decisions {
     // The ledger accepts just what the terms allow, so the two keep in step.
-    invariant replayed.decisions() == @terms().standing(@decisions[..at])
+    invariant replayed.decisions() == @past.decisions() + @terms().standing(@decisions[..at])
 
     _ = replayed.decide(decision) catch _ {}
   }
@@ -43,7 +57,9 @@ pub fn Month.ledger(self) -> Ledger {
 }
 
 pub spec fn Month.accepts(self, decisions: [Decision]) -> Bool {
-  every at, decision in decisions { @terms().allows(@standing() + decisions[..at], decision) }
+  every at, decision in decisions {
+    @terms().allows(@past.decisions() + @standing() + decisions[..at], decision)
+  }
 }
 
 // Makes all of the decisions, or else none.
@@ -58,13 +74,13 @@ pub fn Month.decide(edit self, decisions: [Decision]) {
 
   var checked = @ledger()
   for at, decision in decisions {
-    invariant checked.decisions() == @standing() + decisions[..at]
+    invariant checked.decisions() == @past.decisions() + @standing() + decisions[..at]
 
     checked.decide(decision)
   }
 
-  proof terms.replay_keeps_all(@terms(), checked.decisions())
-  @decisions = checked.entries.map(entry => entry.decision)
+  proof terms.replay_keeps_all(@terms(), made + decisions)
+  @decisions = checked.open_entries().map(entry => entry.decision)
 }
 
 // What every change promises. It decides nothing, drops what it reopens, and leaves alone the
@@ -161,7 +177,7 @@ fn Month.revise(
   )
 
   spec stood = @standing()
-  spec made = Change { before: @terms(), after: Terms { policy, expenses }, reopened }
+  spec made = Change { before: @terms(), after: Terms { policy, expenses, past: @past }, reopened }
   @decisions = @standing_decisions().filter(decision => {
     decision.id != reopened
       and (decision.verdict == :reject or expenses[decision.id] == @expenses[decision.id])
@@ -177,16 +193,32 @@ fn Month.revise(
 fn Month.standing_decisions(self) -> List<Decision> {
   claim result == @standing()
 
-  @ledger().entries.map(entry => entry.decision)
+  @ledger().open_entries().map(entry => entry.decision)
 }
 
 pub fn Month.count_reopened_by(self, policy: Policy) -> Int {
   // That's just as many as `set_policy` would drop.
-  claim result
-    == @standing().size - Terms { policy, expenses: @expenses }.standing(@standing()).size
+  claim result == @standing().size - Terms { ..@terms(), policy }.standing(@standing()).size
 
   decisions = @standing_decisions()
-  decisions.size - Month { ..self, policy, decisions }.ledger().entries.size
+  decisions.size - Month { ..self, policy, decisions }.ledger().open_entries().size
+}
+
+pub table Unclosable | message: Str {
+  nothing_decided    | "No claim is decided, so there’s nothing to close."
+  blank_name         | "Give the month a name."
+  used_name          | "A past month already has that name."
+}
+
+// Every decided claim closes, and the pending ones are carried over.
+pub fn Month.close(edit self, name: Str) {
+  decided = @ledger()
+  if decided.open_entries().is_empty() { fail Unclosable.nothing_decided }
+  words = written(name) else fail Unclosable.blank_name
+  if @past.has_name(words) { fail Unclosable.used_name }
+
+  @past.add(ClosedMonth { name: words, policy: @policy }, decided.open_entries(), @expenses.size)
+  @decisions = []
 }
 
 pub fn Month.ask(edit self, id: Size, text: Words) {

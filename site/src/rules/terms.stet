@@ -1,25 +1,27 @@
 // Says in full when a decision stands, from nothing but the limits, the expenses and the decisions
-// that were `made` before it. None of this is built. The ledger is proved to agree with it.
+// that were `made` before it, which begin with those of the closed months. None of this is built.
+// The ledger is proved to agree with it.
 import ./decision { Decision }
 import ./expense { Expense, Policy }
+import ./past { Past }
 import ./same_bill { may_be_same_bill }
 import ./shares { Allowance, draws_on, shares_of }
 import ./split { may_be_one_purchase }
 
-pub spec data Terms { policy: Policy, expenses: [Expense] }
+pub spec data Terms { policy: Policy, expenses: [Expense], past: Past }
 
-// The decisions that stand, when each is judged after the earlier ones that do.
+// The open month's decisions that stand, when each is judged after the earlier ones that do.
 pub spec fn Terms.standing(self, decisions: [Decision]) -> [Decision] {
   claim @all_stand(result)
   claim every decision in result { decisions.has(decision) }
 
   last = decisions.last() else return []
   made = @standing(decisions[..decisions.size - 1])
-  if @allows(made, last) { made + [last] } else { made }
+  if @allows(@past.decisions() + made, last) { made + [last] } else { made }
 }
 
 pub spec fn Terms.all_stand(self, decisions: [Decision]) -> Bool {
-  every at, decision in decisions { @allows(decisions[..at], decision) }
+  every at, decision in decisions { @allows(@past.decisions() + decisions[..at], decision) }
 }
 
 pub spec fn Terms.allows(self, made: [Decision], decision: Decision) -> Bool {
@@ -92,9 +94,14 @@ pub spec fn Terms.left(self, made: [Decision], allowance: Allowance) -> Int {
   max(0, @policy.limit(allowance.category) - made.sum(one => @takes(one, allowance)))
 }
 
-// A share that's trimmed leaves nothing of its allowance, so it may as well count in full.
+// A share that's trimmed leaves nothing of its allowance, so it may as well count in full. Once
+// it's closed the limit may rise, so then it counts for just what was paid.
 pub spec fn Terms.takes(self, decision: Decision, allowance: Allowance) -> Int {
   expense = @expenses.get(decision.id) else return 0
+  if decision.verdict is :trim(_) and @past.claims.get(decision.id) is some(closed) {
+    return max(0, closed.fitted_for(expense)?.get(allowance) else 0)
+  }
+
   if decision.verdict == :reject { 0 } else { share(expense, allowance) }
 }
 

@@ -1,0 +1,98 @@
+import json
+import ./examples { approve, duplicate, hotel, meal, purchase, reject, trim }
+import ./ledger { Refusal }
+import ./month { Month, Unclosable, read_saved }
+
+// Decides some of the expenses, and closes them.
+fn after_closing(expenses: List<Expense>, decisions: List<Decision>) -> Month {
+  var month = Month { expenses }
+  month.decide(decisions)
+  month.close("March")
+  month
+}
+
+fn fits(month: Month, id: Size) -> Int { month.ledger().fitting(month.expenses[id]).values().sum() }
+
+test "a closing needs a decided claim, and a name that isn't blank or used" {
+  var month = after_closing([meal("Ana", 9_00), meal("Ben", 8_00)], [approve(0)])
+  expect month.close("April") fails Unclosable.nothing_decided
+  month.decide([reject(1)])
+  expect month.close(each("", " ", "\u{200b}")) fails Unclosable.blank_name
+  month.close(" Late  March ")
+  expect month.past.months.map(closed => Text(closed.name)) == ["March", "Late  March"]
+  expect month.past.has_name(each("March", " MARCH", "late march"))
+  expect not month.past.has_name("March (2)")
+}
+
+test "a closed claim can't be decided again, and isn't reopened" {
+  var month = after_closing([meal("Ana", 70_00)], [approve(0)])
+  paid = month.ledger().entries
+  month.reopen(0)
+  month.set_policy(Policy { meal: 10_00 })
+  expect month.decide([reject(0)]) fails Refusal.already_decided
+  expect month.ledger().entries == paid
+}
+
+test "a closed trim counts for what each diner was paid, under whatever limit comes later" {
+  var month = after_closing(
+    [
+      meal("Ben", 20_00, at: "Deli"),
+      meal("Ana", 160_00, guests: ["Ben"]),
+      meal("Ana", 40_00, at: "Cafe"),
+      meal("Ben", 41_00, at: "Fork"),
+    ],
+    [approve(0), trim(1, 130_00)],
+  )
+  (limit, left) = each((50_00, 0), (75_00, 0), (90_00, 15_00))
+  month.set_policy(Policy { meal: limit })
+  expect (fits(month, 2), fits(month, 3)) == (left, left)
+}
+
+test "a closed stay takes from its nights" {
+  stays: List<Expense> = [hotel("Ana", 570_00, nights: 3), hotel("Ana", 300_00, nights: 2, day: 4)]
+  expect fits(after_closing(stays, [approve(0)]), 1) == 160_00
+}
+
+test "a payment has to fit a closed purchase's group, though it's far from the other end of it" {
+  buys: List<Expense> = [
+    purchase("Ana", 200_00, day: 1),
+    purchase("Ana", 210_00, day: 3),
+    purchase("Ana", 220_00, day: 5),
+  ]
+  expect fits(after_closing(buys, [approve(0), approve(1)]), 2) == 90_00
+}
+
+test "a closed bill isn't paid again without the tick, and its duplicate outlasts a lower limit" {
+  var month = after_closing([meal("Ana", 30_00), meal("Ana", 30_00)], [approve(0)])
+  expect month.decide([approve(1, because: "Agreed")]) fails Refusal.paid_twice
+  month.decide([duplicate(1, of: 0)])
+  month.set_policy(Policy { meal: 10_00 })
+  expect month.decisions == [duplicate(1, of: 0)]
+}
+
+test "a saved decision that no longer stands doesn't close" {
+  var month = Month {
+    expenses: [meal("Ana", 90_00), meal("Ben", 9_00)],
+    decisions: [approve(0), approve(1)],
+  }
+
+  month.close("March")
+  month.set_policy(Policy { meal: 90_00 })
+  expect month.ledger().entries.map(entry => entry.decision) == [approve(1)]
+}
+
+test "closed months read back, unless they've been damaged" {
+  month = after_closing([meal("Ana", 90_00)], [trim(0, 75_00)])
+  saved = json.encode(month)
+  expect read_saved(saved) == month
+
+  (part, damage) = each(
+    ("[7500]", "[7400]"),
+    ("[7500]", "[7500,0]"),
+    (`"line_count":1`, `"line_count":2`),
+    (`"line_count":1`, `"line_count":0`),
+    (`"month":0`, `"month":1`),
+    (`"id":0`, `"id":1`),
+  )
+  expect saved.contains(part) and read_saved(saved.replace(part, damage)) is none
+}
