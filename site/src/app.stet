@@ -20,7 +20,7 @@ view Page() {
   <div class="page" on.keydown={commands.press(event)}>
     <header>
       <h1><Icon name={icons.receipt_text}/>"Second Look"</h1>
-      if not desk.review.lines.is_empty() {
+      if not desk.open_lines.is_empty() {
         <tabs.Tabs
           id="screens"
           class="screens"
@@ -35,7 +35,7 @@ view Page() {
       <Toolbar/>
     </header>
     <main>
-      if desk.review.lines.is_empty() {
+      if desk.open_lines.is_empty() {
         <Welcome/>
       } else {
         <Tally totals={desk.review.totals}/>

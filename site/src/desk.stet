@@ -26,9 +26,10 @@ var chosen: Size? = none
 
 pub live month = @saved.value
 pub live review = Review(@month)
+pub live open_lines = @review.lines_in(none)
 pub live places = queue.places_in(@review)
 
-pub live current: Size? = if @chosen is some(id) and id < @places.size {
+pub live current: Size? = if @chosen is some(id) and id < @places.size and not @month.past.has(id) {
   id
 } else {
   queue.next_to_review(@places)

@@ -20,6 +20,8 @@ pub type Line {
   // This is none while the claim is pending.
   pub readonly entry: Entry?,
   pub readonly questions: List<Question>,
+  // Its month's position among the closed ones. This is none while it's in the open month.
+  pub readonly closed_in: Size?,
 }
   claim if @entry is some(entry) { entry.expense == @expense and entry.decision.id == @id }
   claim if @expense.category == :purchase {
@@ -38,6 +40,7 @@ pub fn Line.new(id: Size, ledger: Ledger, questions: [Question]) -> Line {
     shares: shares_of(expense),
     entry: ledger.entry_about(id),
     questions: questions.filter(question => question.id == id),
+    closed_in: ledger.past.claims.get(id)?.month,
   }
 }
 
@@ -59,6 +62,8 @@ pub fn Line.guests(self) -> List<Text> {
 }
 
 pub fn Line.is_pending(self) -> Bool { @entry is none }
+
+pub fn Line.is_closed(self) -> Bool { @closed_in is not none }
 
 pub fn Line.open_question(self) -> Text? {
   @questions.first_where(question => question.answer is none)?.text

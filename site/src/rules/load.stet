@@ -105,10 +105,10 @@ pub fn loads_for(review: Review, line: Line) -> List<Load> {
   })
 }
 
-// Every allowance in a category that any claim draws on, once each.
-pub fn allowances_in(review: Review, category: Category) -> List<Allowance> {
+// Every allowance in a category that any of the lines draws on, once each.
+pub fn allowances_in(lines: [Line], category: Category) -> List<Allowance> {
   var seen = Set<Allowance>()
-  review.lines
+  lines
     .flat_map(line => line.shares.keys())
     .filter(one => one.category == category and seen.add(one))
 }

@@ -20,6 +20,7 @@ pub table Pile | label: Str {
   clear        | "No doubts"
   asked        | "Waiting for an answer"
   decided      | "Decided"
+  closed       | "Closed"
 }
 
 pub data Place { key id: Size, pile: Pile, doubts: List<Doubt> }
@@ -29,13 +30,19 @@ pub spec fn are_places_in(review: Review, places: [Place]) -> Bool {
     and every id, place in places { is_place_of(review, review.lines[id], place) }
 }
 
-// "No doubts" has just the pending claims that have no doubt and were never questioned.
+// "No doubts" has just the pending claims that have no doubt and were never questioned. A closed
+// claim is out of the queue, and nothing is doubted about it.
 spec fn is_place_of(review: Review, line: Line, place: Place) -> Bool {
+  if line.is_closed() {
+    return place.id == line.id and place.pile == :closed and place.doubts.is_empty()
+  }
+
   place.id == line.id
     and are_right(place.doubts, review, line)
     and (place.pile == :clear)
       == (line.is_pending() and place.doubts.is_empty() and line.questions.is_empty())
     and (place.pile == :decided) == not line.is_pending()
+    and place.pile != :closed
 }
 
 // Returns each claim's place, in the order of their ids.
@@ -43,12 +50,13 @@ pub fn places_in(review: Review) -> List<Place> {
   claim are_places_in(review, result)
 
   review.lines.map(line => {
-    found = doubts_about(review, line)
+    found = if line.is_closed() { [] } else { doubts_about(review, line) }
     Place { id: line.id, pile: pile_for(line, found), doubts: found }
   })
 }
 
 fn pile_for(line: Line, found: [Doubt]) -> Pile {
+  if line.is_closed() { return :closed }
   match line.status() {
     // An answer has to be read, so a claim that was questioned is never approved in bulk.
     :waiting => if found.is_empty() and line.questions.is_empty() { :clear } else { :doubtful }

@@ -1,9 +1,19 @@
-// The result of the month: what each person is repaid, and why that isn't more.
+// The result of a month: what each person is repaid, and why that isn't more.
 import ./csv_file { is_file_of, write_table }
+import ./expense { Policy }
 import ./line { Line, Totals, totals_of }
 import ./money { plain, spells }
 import ./reasons { explains, reason_for }
 import ./review { Review }
+
+// One month's claims, and the limits that their reasons name.
+pub data RepaymentList { lines: List<Line>, policy: Policy }
+
+// The list of a closed month, or with none, that of the open one.
+pub fn list_of(review: Review, month: Size?) -> RepaymentList {
+  policy = if month is some(at) { review.ledger.past.months[at].policy } else { review.policy() }
+  RepaymentList { lines: review.lines_in(month), policy }
+}
 
 pub data Statement { key person: Text, lines: List<Line>, totals: Totals }
 
@@ -41,15 +51,15 @@ pub fn statements_for(lines: [Line]) -> List<Statement> {
 }
 
 // What the list says beside a claim. It's empty only for a plain approval.
-pub fn remark_on(line: Line, review: Review) -> Text {
+pub fn remark_on(line: Line, policy: Policy) -> Text {
   claim if line.refused() > 0 { not result.is_empty() }
   claim if line.entry is some(entry) {
-    explains(result, entry, review.policy())
+    explains(result, entry, policy)
   } else {
     not result.is_empty()
   }
 
-  if line.entry is some(entry) { return reason_for(entry, review.policy()) }
+  if line.entry is some(entry) { return reason_for(entry, policy) }
   if line.open_question() is some(question) {
     "Waiting for an answer: {question}"
   } else {
@@ -59,11 +69,11 @@ pub fn remark_on(line: Line, review: Review) -> Text {
 
 // Whether the cells are the currency, and then the lines' claimed, repaid, refused and pending
 // sums.
-spec fn are_figures_of(cells: [Text], lines: [Line], review: Review) -> Bool {
+spec fn are_figures_of(cells: [Text], lines: [Line], policy: Policy) -> Bool {
   opaque
 
   cells.size == 5
-    and cells[0] == review.policy().currency.code
+    and cells[0] == policy.currency.code
     and spells(cells[1], lines.sum(line => line.expense.amount))
     and spells(cells[2], lines.sum(line => line.approved()))
     and spells(cells[3], lines.sum(line => line.refused()))
@@ -74,11 +84,11 @@ spec fn are_figures_of(cells: [Text], lines: [Line], review: Review) -> Bool {
     }))
 }
 
-spec fn is_payments_table(rows: [List<Text>], review: Review) -> Bool {
+spec fn is_payments_table(rows: [List<Text>], list: RepaymentList) -> Bool {
   rows.size > 0
     and rows[0] == ["claimant", "currency", "claimed", "repay", "refused", "pending"]
-    and (every row in rows[1..] { is_payment_row(row, review) })
-    and (every line in review.lines {
+    and (every row in rows[1..] { is_payment_row(row, list) })
+    and (every line in list.lines {
       any row in rows[1..] { row.first() == line.expense.claimant }
     })
     and every later in 1..rows.size {
@@ -86,27 +96,27 @@ spec fn is_payments_table(rows: [List<Text>], review: Review) -> Bool {
     }
 }
 
-spec fn is_payment_row(row: [Text], review: Review) -> Bool {
+spec fn is_payment_row(row: [Text], list: RepaymentList) -> Bool {
   person = row.first() else return false
-  own = own_lines(person, review.lines)
-  own.size > 0 and are_figures_of(row[1..], own, review)
+  own = own_lines(person, list.lines)
+  own.size > 0 and are_figures_of(row[1..], own, list.policy)
 }
 
-spec fn is_details_table(rows: [List<Text>], review: Review) -> Bool {
-  rows.size == review.lines.size + 1
+spec fn is_details_table(rows: [List<Text>], list: RepaymentList) -> Bool {
+  rows.size == list.lines.size + 1
     and rows[0] == [
       "claimant", "claim", "date", "merchant", "currency", "claimed", "repay", "refused", "pending",
       "reason",
     ]
     and (every row in rows[1..] {
-      any line in review.lines { is_row_of(row, line, review) }
+      any line in list.lines { is_row_of(row, line, list.policy) }
     })
-    and every line in review.lines {
-      any row in rows[1..] { is_row_of(row, line, review) }
+    and every line in list.lines {
+      any row in rows[1..] { is_row_of(row, line, list.policy) }
     }
 }
 
-spec fn is_row_of(row: [Text], line: Line, review: Review) -> Bool {
+spec fn is_row_of(row: [Text], line: Line, policy: Policy) -> Bool {
   opaque
 
   claim if result { row.size == 10 }
@@ -116,30 +126,30 @@ spec fn is_row_of(row: [Text], line: Line, review: Review) -> Bool {
     and row[1] == "#" + signed_decimal(line.id + 1)
     and row[2] == "{line.expense.date}"
     and row[3] == line.expense.merchant
-    and are_figures_of(row[4..9], [line], review)
-    and row[9] == remark_on(line, review)
+    and are_figures_of(row[4..9], [line], policy)
+    and row[9] == remark_on(line, policy)
 }
 
 // A row for each person, for whoever makes the payments.
-pub fn payments_csv(review: Review) -> Text {
-  claim any rows: List<List<Text>> { is_file_of(result, rows) and is_payments_table(rows, review) }
+pub fn payments_csv(list: RepaymentList) -> Text {
+  claim any rows: List<List<Text>> { is_file_of(result, rows) and is_payments_table(rows, list) }
 
   var rows: List<List<Text>> = [["claimant", "currency", "claimed", "repay", "refused", "pending"]]
-  statements = statements_for(review.lines)
-  rows += statements.map(statement => payment_row(statement, review))
-  prove is_payments_table(rows, review)
+  statements = statements_for(list.lines)
+  rows += statements.map(statement => payment_row(statement, list.policy))
+  prove is_payments_table(rows, list)
   write_table(rows)
 }
 
-fn payment_row(statement: Statement, review: Review) -> List<Text> {
-  claim result.first() == statement.person and are_figures_of(result[1..], statement.lines, review)
+fn payment_row(statement: Statement, policy: Policy) -> List<Text> {
+  claim result.first() == statement.person and are_figures_of(result[1..], statement.lines, policy)
 
-  [statement.person] + figures_of(statement.lines, review)
+  [statement.person] + figures_of(statement.lines, policy)
 }
 
 // A row for each claim, with its reason.
-pub fn details_csv(review: Review) -> Text {
-  claim any rows: List<List<Text>> { is_file_of(result, rows) and is_details_table(rows, review) }
+pub fn details_csv(list: RepaymentList) -> Text {
+  claim any rows: List<List<Text>> { is_file_of(result, rows) and is_details_table(rows, list) }
 
   var rows: List<List<Text>> = [
     [
@@ -147,10 +157,10 @@ pub fn details_csv(review: Review) -> Text {
       "reason",
     ],
   ]
-  lines = by_person(review.lines)
-  rows += lines.map(line => details_row(line, review))
-  prove every at, line in lines { is_row_of(rows[1..][at], line, review) }
-  prove is_details_table(rows, review)
+  lines = by_person(list.lines)
+  rows += lines.map(line => details_row(line, list.policy))
+  prove every at, line in lines { is_row_of(rows[1..][at], line, list.policy) }
+  prove is_details_table(rows, list)
   write_table(rows)
 }
 
@@ -180,22 +190,22 @@ fn by_person(lines: [Line]) -> List<Line> {
   listed
 }
 
-fn details_row(line: Line, review: Review) -> List<Text> {
-  claim is_row_of(result, line, review)
+fn details_row(line: Line, policy: Policy) -> List<Text> {
+  claim is_row_of(result, line, policy)
 
   expense = line.expense
   var row: List<Text> = [expense.claimant, line.number(), "{expense.date}", expense.merchant]
-  row += figures_of([line], review)
-  row.push(remark_on(line, review))
+  row += figures_of([line], policy)
+  row.push(remark_on(line, policy))
   row
 }
 
-fn figures_of(lines: [Line], review: Review) -> List<Text> {
-  claim result.size == 5 and are_figures_of(result, lines, review)
+fn figures_of(lines: [Line], policy: Policy) -> List<Text> {
+  claim result.size == 5 and are_figures_of(result, lines, policy)
 
   totals = totals_of(lines)
   [
-    Text(review.policy().currency.code),
+    Text(policy.currency.code),
     plain(totals.claimed),
     plain(totals.approved),
     plain(totals.refused),

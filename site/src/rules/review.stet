@@ -1,4 +1,4 @@
-// A month laid out for looking things up: each claim with its outcome and its neighbors.
+// The months laid out for looking things up: each claim with its outcome and its neighbors.
 import ./expense { Expense, Policy }
 import ./ledger { Ledger }
 import ./line { Line, Totals, totals_of }
@@ -62,8 +62,9 @@ spec fn are_claimants_of(claimants: Set<Text>, lines: [Line]) -> Bool {
 
 pub type Review {
   pub readonly ledger: Ledger,
-  // A line's position here is its id.
+  // Every month's lines. A line's position here is its id.
   pub readonly lines: List<Line>,
+  // The open month's totals.
   pub readonly totals: Totals,
   // Each line's group, by its id. A meal's or a stay's is empty.
   pub readonly groups: List<Group>,
@@ -76,6 +77,7 @@ pub type Review {
   claim every id, line in @lines {
     line.expense == @ledger.expenses[id]
       and line.entry == @ledger.entries.first_where(entry => entry.decision.id == id)
+      and line.closed_in == @ledger.past.claims.get(id)?.month
   }
   claim every id, line in @lines { @groups[id].is_that_of(line.expense, @lines) }
   claim are_claimants_of(@claimants, @lines)
@@ -88,9 +90,10 @@ pub spec fn Review.holds(self, line: Line) -> Bool {
 
 pub fn Review.new(month: Month) -> Review {
   claim result.lines.map(line => line.expense) == month.expenses
-  claim result.totals.claimed == month.expenses.sum(expense => expense.amount)
+  claim result.totals.claimed == result.lines_in(none).sum(line => line.expense.amount)
   claim result.ledger.expenses == month.expenses and result.policy() == month.policy
-  claim result.ledger.decisions() == month.standing()
+  claim identical(result.ledger.past, month.past)
+  claim result.ledger.decisions() == month.past.decisions() + month.standing()
   claim every id, line in result.lines {
     line.questions == month.questions.filter(question => question.id == id)
   }
@@ -101,7 +104,7 @@ pub fn Review.new(month: Month) -> Review {
   groups = lines.map(line => group_of(line.expense, lines, ids_by_day))
   claimants = Set.of(lines.map(line => line.expense.claimant))
   without_outsiders = days_without_outsiders(lines, claimants)
-  totals = totals_of(lines)
+  totals = totals_of(lines.filter(line => line.closed_in is none))
   Review { ledger, lines, totals, groups, claimants, without_outsiders, ids_by_day }
 }
 
@@ -170,6 +173,11 @@ pub fn Review.day_without_outsiders(self, day: Allowance) -> Int {
   claim result == @lines.sum(line => weight_without_outsiders(day, line, @claimants))
 
   @without_outsiders.get(day) else 0
+}
+
+// The lines of a closed month, or with none, those of the open one.
+pub fn Review.lines_in(self, month: Size?) -> List<Line> {
+  @lines.filter(line => line.closed_in == month)
 }
 
 pub fn Review.policy(self) -> Policy { @ledger.spending.policy }

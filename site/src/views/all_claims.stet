@@ -1,4 +1,4 @@
-// Every claim in one table, to search, filter and sort.
+// Every open claim in one table, to search, filter and sort.
 import fields
 import locale
 import time { Date }
@@ -37,7 +37,7 @@ pub view AllClaims() {
     column("claimed", "Claimed", searchable: false),
     column("approved", "Approved", searchable: false),
   ]
-  live rows = desk.review.lines.map(line => row_for(line))
+  live rows = desk.open_lines.map(line => row_for(line))
   live table =
     data_table.table(@rows, row => "{row.id}", @columns, @query, on.query: @query = value)
 

@@ -1,4 +1,4 @@
-// Everyone's meal or hotel allowance for every day on which anything is claimed.
+// Everyone's meal or hotel allowance for every day that the open month draws on.
 import fields
 import locale
 import time { Date }
@@ -17,7 +17,7 @@ pub view Allowances() {
   var category = Category.meal
   var picked: Allowance? = none
 
-  live used = allowances_in(desk.review, @category)
+  live used = allowances_in(desk.open_lines, @category)
   live table = data_table.table(
     people_in(@used),
     person => person.name,

@@ -1,4 +1,4 @@
-// The queue: every claim, in the pile where it belongs.
+// The queue: every open claim, in the pile where it belongs.
 import ../desk
 import ../rules/queue { Pile, Place }
 
@@ -6,7 +6,7 @@ pub view Piles() {
   <nav class="piles" aria-label="Queue" tabindex="-1">
     for pile in Pile.all {
       places = desk.places.filter(place => place.pile == pile)
-      if places.is_empty() { continue }
+      if places.is_empty() or pile == :closed { continue }
       <section class="pile-{pile.name}">
         <header>
           <h2 class="eyebrow">"{pile.label} · {places.size}"</h2>

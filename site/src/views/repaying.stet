@@ -5,13 +5,15 @@ import icons { Icon }
 import locale
 import ../desk
 import ../frame
+import ../rules/expense { Policy }
 import ../rules/line { Line }
 import ../rules/repayment { Statement }
 
 pub view Repaying() {
-  live statements = in_name_order(repayment.statements_for(desk.review.lines))
-  live dates = desk.month.expenses.map(expense => expense.date)
-  live pending = desk.review.lines.count(line => line.is_pending())
+  live list = repayment.list_of(desk.review, none)
+  live statements = in_name_order(repayment.statements_for(@list.lines))
+  live dates = @list.lines.map(line => line.expense.date)
+  live pending = @list.lines.count(line => line.is_pending())
 
   first = @dates.min() else return
   last = @dates.max() else return
@@ -26,13 +28,13 @@ pub view Repaying() {
         <button class="ghost" on.click={Window.print()}><Icon name={icons.printer}/>"Print"</button>
         <button
           class="ghost"
-          on.click={download(repayment.payments_csv(desk.review), "payments-{last}.csv")}
+          on.click={download(repayment.payments_csv(@list), "payments-{last}.csv")}
         >
           <Icon name={icons.download}/>"Totals only"
         </button>
         <button
           class="primary"
-          on.click={download(repayment.details_csv(desk.review), "repayment-list-{last}.csv")}
+          on.click={download(repayment.details_csv(@list), "repayment-list-{last}.csv")}
         >
           <Icon name={icons.download}/>"Download with reasons"
         </button>
@@ -43,11 +45,13 @@ pub view Repaying() {
         "This isn’t final, with {@pending.with_noun("claim", "claims")} for {desk.money(desk.review.totals.pending)} still pending."
       </p>
     }
-    for statement in @statements { <PersonsStatement statement={statement}/> }
+    for statement in @statements {
+      <PersonsStatement statement={statement} policy={@list.policy}/>
+    }
   </div>
 }
 
-view PersonsStatement(statement: Statement) {
+view PersonsStatement(statement: Statement, policy: Policy) {
   totals = statement.totals
 
   <section class="panel statement" aria-label={statement.person}>
@@ -64,13 +68,13 @@ view PersonsStatement(statement: Statement) {
       </p>
     </header>
     <ul>
-      for line in statement.lines key line.id { <Item line={line}/> }
+      for line in statement.lines key line.id { <Item line={line} policy={policy}/> }
     </ul>
   </section>
 }
 
-view Item(line: Line) {
-  remark = repayment.remark_on(line, desk.review)
+view Item(line: Line, policy: Policy) {
+  remark = repayment.remark_on(line, policy)
 
   <li class.cut={line.refused() > 0}>
     <span class="muted">{locale.date(line.expense.date, :month_and_day)}</span>
