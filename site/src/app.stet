@@ -8,13 +8,14 @@ import ./desk
 import ./frame { Screen }
 import ./views/all_claims { AllClaims }
 import ./views/allowances { Allowances }
+import ./views/closing { CloseDialog }
 import ./views/limits { LimitsDialog }
 import ./views/loader { LoadDialog }
 import ./views/repaying { Repaying }
 import ./views/reviewing { Reviewing }
 import ./views/tally { Tally }
 import ./views/toolbar { Toolbar }
-import ./views/welcome { Welcome }
+import ./views/welcome { NextMonth, Welcome }
 
 view Page() {
   <div class="page" on.keydown={commands.press(event)}>
@@ -36,7 +37,7 @@ view Page() {
     </header>
     <main>
       if desk.open_lines.is_empty() {
-        <Welcome/>
+        if desk.has_past { <NextMonth/> } else { <Welcome/> }
       } else {
         <Tally totals={desk.review.totals}/>
         <tabs.Panel id="screens" class="screen">
@@ -50,9 +51,11 @@ view Page() {
       }
     </main>
     match frame.popup {
-      // Its fields start over if another tab changes the limits, so that it can't put them back.
-      some(:limits) => <LimitsDialog key={desk.review.policy()}/>
+      // Its fields start over if another tab changes the limits, so that it can't put them back, or
+      // closes a first month, which fixes the currency.
+      some(:limits) => <LimitsDialog key={(desk.review.policy(), desk.has_past)}/>
       some(:loader) => <LoadDialog/>
+      some(:closing) => <CloseDialog/>
       some(:shortcuts) => <ShortcutsDialog/>
       none => {}
     }

@@ -35,6 +35,7 @@ pub live current: Size? = if @chosen is some(id) and id < @places.size and not @
   queue.next_to_review(@places)
 }
 
+pub live has_past = not @month.past.months.is_empty()
 pub live is_unreadable = @saved.is_unreadable
 pub live can_undo = @history.can_undo()
 pub live can_redo = @history.can_redo()
@@ -146,6 +147,8 @@ pub fn set_guests(id: Size, guests: [Text]) {
 }
 
 pub fn set_policy(policy: Policy) -> Bool { change(it => it.set_policy(policy)) }
+
+pub fn close_month(name: Str) -> Bool { change(it => it.close(name)) }
 
 pub fn start_month(expenses: [Expense]) -> Bool {
   lines = merging.new_lines([], expenses)

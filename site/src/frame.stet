@@ -8,7 +8,7 @@ pub table Screen | label: Str {
   repayment      | "Repayment"
 }
 
-pub type Popup = limits | loader | shortcuts
+pub type Popup = limits | loader | closing | shortcuts
 
 pub var screen = Screen.review
 pub var popup: Popup? = none

@@ -28,11 +28,11 @@ pub fn decide(tab: BrowserTab, number: Int, button: Str, note: Str = "") {
   wait(1s)
 }
 
-pub fn paste_rows(tab: BrowserTab, rows: Str) {
+pub fn paste_rows(tab: BrowserTab, rows: Str, more_columns: Str = "") {
   tab.click("Load lines")
   tab.paste(
     "Or paste rows from a spreadsheet",
-    "date,claimant,category,merchant,amount,guests\n{rows}",
+    "date,claimant,category,merchant,amount,guests{more_columns}\n{rows}",
   )
 }
 
@@ -42,4 +42,23 @@ pub fn open_with(rows: Str) -> BrowserTab {
   paste_rows(tab, rows)
   tab.click("Start reviewing")
   tab
+}
+
+pub fn set_limit(tab: BrowserTab, field: Str, amount: Str) {
+  tab.click("Limits")
+  tab.type(field, amount)
+  expect not tab.screen().contains("back to the queue")
+  tab.click("Save limits")
+}
+
+// Opens the dialog, and returns the name that it suggests.
+pub fn begin_closing(tab: BrowserTab) -> Text {
+  tab.click("Repayment")
+  tab.click("Close the month")
+  tab.value("Name")
+}
+
+pub fn close_month(tab: BrowserTab) {
+  _ = begin_closing(tab)
+  tab.click("Close it")
 }

@@ -113,6 +113,8 @@ pub fn Month.reopen(edit self, id: Size) {
 }
 
 pub fn Month.set_policy(edit self, policy: Policy) {
+  // What the closed months paid is in the currency that they had.
+  require @past.months.is_empty() or policy.currency == @policy.currency
   claim @is_revision_of(old self, none)
   claim @policy == policy and @expenses == old @expenses
   claim @decisions == @terms().standing((old self).standing())
@@ -135,6 +137,7 @@ pub fn Month.set_policy(edit self, policy: Policy) {
 
 // The claim is reopened, since any decision was about other shares.
 pub fn Month.set_guests(edit self, id: Size, guests: [Text]) {
+  require not @past.has(id)
   claim @is_revision_of(old self, id)
   claim @policy == old @policy
   claim @expenses == (old @expenses).with_item_at(id, Expense { ..(old @expenses)[id], guests })

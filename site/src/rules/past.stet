@@ -1,6 +1,7 @@
 // The closed months. Their claims stay among the month's expenses, and so keep their numbers. This
 // records what became of each, so that no later limit or decision has a say in it.
 import json { Json }
+import time { Date }
 import unicode
 import ./decision { Decision, Words }
 import ./expense { Expense, Policy }
@@ -55,6 +56,23 @@ pub fn Past.has_name(self, name: Str) -> Bool {
 
 // Two names that look alike on the page are one.
 fn key_of(name: Str) -> Text { unicode.name_key(name).words().list().join(" ") }
+
+// The calendar month that has most of the dates, or the latest on a tie. It's numbered if it's
+// used.
+pub fn Past.suggest_name(self, dates: [Date]) -> Text? {
+  var counts = Map<(Int, Int), Int>()
+  for date in dates { counts.increment((date.year, date.month)) }
+
+  (year, month) = try counts.keys().max_by(key => (counts[key], key))
+  plain = "{time.month_names[month - 1]} {year}"
+  var name = plain, number = 1
+  while @has_name(name) {
+    number += 1
+    name = "{plain} ({number})"
+  }
+
+  name
+}
 
 pub fn Past.add(edit self, month: ClosedMonth, entries: [Entry], line_count: Size) {
   require line_count >= @line_count

@@ -11,6 +11,10 @@ fn after_closing(expenses: List<Expense>, decisions: List<Decision>) -> Month {
   month
 }
 
+fn suggested(past: Past, dates: Str) -> Text? {
+  past.suggest_name(dates.split(' ').list().filter_map(date => Date.parse(date)))
+}
+
 fn fits(month: Month, id: Size) -> Int { month.ledger().fitting(month.expenses[id]).values().sum() }
 
 test "a closing needs a decided claim, and a name that isn't blank or used" {
@@ -22,6 +26,18 @@ test "a closing needs a decided claim, and a name that isn't blank or used" {
   expect month.past.months.map(closed => Text(closed.name)) == ["March", "Late  March"]
   expect month.past.has_name(each("March", " MARCH", "late march"))
   expect not month.past.has_name("March (2)")
+}
+
+test "the name suggested is the month with most claims, the latest on a tie, and is never used" {
+  expect suggested(Past(), "2026-11-30 2026-12-01 2026-11-02") == "November 2026"
+  expect suggested(Past(), each("2027-01-04 2026-12-30", "2026-12-30 2027-01-04")) == "January 2027"
+  expect suggested(Past(), "2025-03-01 2026-03-01 2026-02-01 2026-02-02") == "February 2026"
+
+  var past = Past()
+  for name in ["March 2026", "March 2026 (2)", "March 2026 (3)"] {
+    expect suggested(past, "2026-03-02") == name
+    past.add(ClosedMonth { name: name.upper_ascii(), policy: Policy {} }, [], 0)
+  }
 }
 
 test "a closed claim can't be decided again, and isn't reopened" {

@@ -42,10 +42,16 @@ pub view LimitsDialog() {
       />
       <label>
         "Currency"
-        <select aria-label="Currency" value={edit @currency}>
+        <select aria-label="Currency" disabled={desk.has_past} value={edit @currency}>
           for choice in Currency.all { <option value={choice.name}>{choice.code}</option> }
         </select>
-        <small>"This changes the sign, and converts nothing."</small>
+        <small>
+          if desk.has_past {
+            "This can’t be changed while there’s a closed month."
+          } else {
+            "This changes the sign, and converts nothing."
+          }
+        </small>
       </label>
       if @reopened > 0 {
         <p class="alert warning" role="status">

@@ -38,6 +38,11 @@ pub view Repaying() {
         >
           <Icon name={icons.download}/>"Download with reasons"
         </button>
+        if @pending < @list.lines.size {
+          <button on.click={frame.open(:closing)}>
+            <Icon name={icons.lock}/>"Close the month"
+          </button>
+        }
       </div>
     </header>
     if @pending > 0 {

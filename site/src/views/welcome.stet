@@ -1,4 +1,4 @@
-// The first screen, for as long as no lines are loaded.
+// The first screen, for as long as the open month has no lines.
 import ../desk
 import ../loading/sample
 import ../frame
@@ -40,6 +40,19 @@ pub view Welcome() {
         "No meal comes near the $75 daily limit, but the day is over it."
       </Catch>
     </ul>
+  </section>
+}
+
+// The sample isn't offered here, since its claims would count with the real ones.
+pub view NextMonth() {
+  <section class="welcome">
+    <h2>"Ready for the next month."</h2>
+    <p class="lead">
+      "Load the next file. Its claims are checked against all that the closed months paid."
+    </p>
+    <div class="row">
+      <button class="primary" on.click={frame.open(:loader)}>"Load the next file"</button>
+    </div>
   </section>
 }
 
