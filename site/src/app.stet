@@ -5,12 +5,13 @@ import widgets/toasts
 import widgets/tooltips
 import ./commands { ShortcutsDialog }
 import ./desk
-import ./frame { Screen }
+import ./frame
 import ./views/all_claims { AllClaims }
 import ./views/allowances { Allowances }
 import ./views/closing { CloseDialog }
 import ./views/limits { LimitsDialog }
 import ./views/loader { LoadDialog }
+import ./views/past_months { PastMonths }
 import ./views/repaying { Repaying }
 import ./views/reviewing { Reviewing }
 import ./views/tally { Tally }
@@ -21,12 +22,12 @@ view Page() {
   <div class="page" on.keydown={commands.press(event)}>
     <header>
       <h1><Icon name={icons.receipt_text}/>"Second Look"</h1>
-      if not desk.open_lines.is_empty() {
+      if not desk.review.lines.is_empty() {
         <tabs.Tabs
           id="screens"
           class="screens"
           aria-label="Screens"
-          items={Screen.all}
+          items={frame.screens}
           selected={frame.screen}
           on.select={frame.go_to(value)}
         >
@@ -36,16 +37,19 @@ view Page() {
       <Toolbar/>
     </header>
     <main>
-      if desk.open_lines.is_empty() {
-        if desk.has_past { <NextMonth/> } else { <Welcome/> }
+      if desk.review.lines.is_empty() {
+        <Welcome/>
       } else {
-        <Tally totals={desk.review.totals}/>
+        if frame.screen != :past_months and not desk.open_lines.is_empty() {
+          <Tally totals={desk.review.totals}/>
+        }
         <tabs.Panel id="screens" class="screen">
           match frame.screen {
-            :review => <Reviewing/>
+            :review => if desk.open_lines.is_empty() { <NextMonth/> } else { <Reviewing/> }
             :allowances => <Allowances/>
             :all_claims => <AllClaims/>
             :repayment => <Repaying/>
+            :past_months => <PastMonths/>
           }
         </tabs.Panel>
       }

@@ -43,6 +43,8 @@ pub live is_moving_on = move_on.running
 
 pub fn money(cents: Int) -> Text { @review.money(cents) }
 
+pub fn name_of(closed_month: Size) -> Text { @month.past.months[closed_month].name }
+
 pub fn show(id: Size?) {
   move_on.stop()
   turn_to(id)

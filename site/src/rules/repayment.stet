@@ -11,8 +11,7 @@ pub data RepaymentList { lines: List<Line>, policy: Policy }
 
 // The list of a closed month, or with none, that of the open one.
 pub fn list_of(review: Review, month: Size?) -> RepaymentList {
-  policy = if month is some(at) { review.ledger.past.months[at].policy } else { review.policy() }
-  RepaymentList { lines: review.lines_in(month), policy }
+  RepaymentList { lines: review.lines_in(month), policy: review.policy_in(month) }
 }
 
 pub data Statement { key person: Text, lines: List<Line>, totals: Totals }

@@ -182,4 +182,9 @@ pub fn Review.lines_in(self, month: Size?) -> List<Line> {
 
 pub fn Review.policy(self) -> Policy { @ledger.spending.policy }
 
+// A closed month's reasons name the limits that it closed under.
+pub fn Review.policy_in(self, month: Size?) -> Policy {
+  if month is some(at) { @ledger.past.months[at].policy } else { @policy() }
+}
+
 pub fn Review.money(self, cents: Int) -> Text { @policy().currency.show(cents) }

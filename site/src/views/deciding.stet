@@ -74,7 +74,7 @@ view PaidAlready(line: Line, other: Line) {
 }
 
 pub view Outcome(line: Line, entry: Entry) {
-  reason = reason_for(entry, desk.review.policy())
+  reason = reason_for(entry, desk.review.policy_in(line.closed_in))
 
   <section class="panel decided" aria-label="Your decision">
     <h3>
@@ -82,8 +82,12 @@ pub view Outcome(line: Line, entry: Entry) {
       if line.refused() > 0 { ", {desk.money(line.refused())} refused" }
     </h3>
     if reason != "" { <p>{reason}</p> }
-    <button disabled={desk.is_moving_on} on.click={desk.reopen(line.id)}>
-      <Icon name={icons.rotate_ccw}/>"Reopen"
-    </button>
+    if line.closed_in is some(month) {
+      <p class="muted">"It closed with {desk.name_of(month)}, so it can’t be changed."</p>
+    } else {
+      <button disabled={desk.is_moving_on} on.click={desk.reopen(line.id)}>
+        <Icon name={icons.rotate_ccw}/>"Reopen"
+      </button>
+    }
   </section>
 }

@@ -24,3 +24,4 @@ h3 { display: flex; align-items: center; gap: 0.4rem; font-size: 1rem; color: va
 .related:hover { border-color: var(--input); }
 .about { display: grid; flex: 1; white-space: normal; overflow-wrap: anywhere; }
 .outcome { display: grid; justify-items: end; gap: 0.1rem; }
+.closed-in { display: flex; align-items: center; gap: 0.25rem; font-weight: 500; }

@@ -35,6 +35,11 @@ pub view Related(id: Size) {
       <small class="muted">
         "{expense.claimant} · {locale.date(expense.date, :month_and_day)}"
       </small>
+      if line.closed_in is some(month) {
+        <small class="closed-in">
+          <Icon name={icons.lock} aria-label="Closed in"/>{desk.name_of(month)}
+        </small>
+      }
       if expense.is_shared() {
         <small class="muted">"With {locale.list(line.guests())}"</small>
       }

@@ -9,8 +9,9 @@ import ../rules/expense { Policy }
 import ../rules/line { Line }
 import ../rules/repayment { Statement }
 
-pub view Repaying() {
-  live list = repayment.list_of(desk.review, none)
+// With no `month`, it's the open one's.
+pub view Repaying(month: Size? = none) {
+  live list = repayment.list_of(desk.review, month)
   live statements = in_name_order(repayment.statements_for(@list.lines))
   live dates = @list.lines.map(line => line.expense.date)
   live pending = @list.lines.count(line => line.is_pending())
@@ -18,27 +19,33 @@ pub view Repaying() {
   first = @dates.min() else return
   last = @dates.max() else return
 
+  // Two closed months may end on one day, and their files mustn't be mistaken for each other.
+  name = month.map(at => desk.name_of(at))
+  suffix = name else "{last}"
+
   <div class="repaying">
     <header class="row">
       <hgroup>
-        <h2>"Repayment list"</h2>
+        <h2>
+          "Repayment list" if name is some(closed) { ": {closed}" }
+        </h2>
         <p class="muted">"{locale.date(first)} to {locale.date(last)}"</p>
       </hgroup>
       <div class="row end exports">
         <button class="ghost" on.click={Window.print()}><Icon name={icons.printer}/>"Print"</button>
         <button
           class="ghost"
-          on.click={download(repayment.payments_csv(@list), "payments-{last}.csv")}
+          on.click={download(repayment.payments_csv(@list), "payments-{suffix}.csv")}
         >
           <Icon name={icons.download}/>"Totals only"
         </button>
         <button
           class="primary"
-          on.click={download(repayment.details_csv(@list), "repayment-list-{last}.csv")}
+          on.click={download(repayment.details_csv(@list), "repayment-list-{suffix}.csv")}
         >
           <Icon name={icons.download}/>"Download with reasons"
         </button>
-        if @pending < @list.lines.size {
+        if month is none and @pending < @list.lines.size {
           <button on.click={frame.open(:closing)}>
             <Icon name={icons.lock}/>"Close the month"
           </button>

@@ -52,6 +52,7 @@ pub view NextMonth() {
     </p>
     <div class="row">
       <button class="primary" on.click={frame.open(:loader)}>"Load the next file"</button>
+      <button on.click={frame.go_to(:past_months)}>"See past months"</button>
     </div>
   </section>
 }
