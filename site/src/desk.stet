@@ -5,7 +5,7 @@ import widgets/toasts
 import ./loading/merging
 import ./loading/sheet { Sheet }
 import ./rules/decision { Decision, Words }
-import ./rules/expense { Expense, Policy }
+import ./rules/expense { Policy }
 import ./rules/month { Month, read_saved }
 import ./rules/queue
 import ./rules/review { Review }
@@ -152,9 +152,13 @@ pub fn set_policy(policy: Policy) -> Bool { change(it => it.set_policy(policy)) 
 
 pub fn close_month(name: Str) -> Bool { change(it => it.close(name)) }
 
-pub fn start_month(expenses: [Expense]) -> Bool {
-  lines = merging.new_lines([], expenses)
-  if not change(it => it = Month { policy: it.policy, expenses: lines }) { return false }
+pub fn start_month(found: Sheet) -> Bool {
+  is_made = change(it => {
+    it.drop_open_lines()
+    merging.add_lines(edit it, found.expenses, formerly: found.formerly)
+  })
+
+  if not is_made { return false }
   show(none)
   true
 }

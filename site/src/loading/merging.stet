@@ -1,6 +1,7 @@
 // Fits new lines in with those that are already loaded. The rules compare names exactly, so this is
 // where "ana ruiz" becomes the "Ana Ruíz" that the month already knows.
 import ../rules/expense { Expense }
+import ../rules/ledger { Ledger }
 import ../rules/month { Month }
 import ./names { Team, is_only_match, key_of, merchant_key_of }
 
@@ -63,8 +64,30 @@ pub fn add_lines(edit month: Month, incoming: [Expense], formerly: Map<Expense, 
 
   // Only a new claimant is matched to earlier guests, so that a manager's correction isn't undone.
   team = Team(lines.map(expense => expense.claimant))
-  month.set_expenses(lines.map(expense => with_full_names(expense, team, except: known)))
+  closed = Ledger(month.policy, month.expenses, past: month.past)
+  month.set_expenses(List.filled_by(lines.size, id => {
+    matched = with_full_names(lines[id], team, except: known)
+    if keeps_guests(closed, id, matched) { lines[id] } else { matched }
+  }))
+
   prove claimants_in(month.expenses) == claimants_in(lines)
+}
+
+// A closed claim's guests are never matched. Nor are an open one's, if that would part it from a
+// closed payment for the same guest, and so spare it a tick or a reason.
+fn keeps_guests(closed: Ledger, id: Size, matched: Expense) -> Bool {
+  if closed.past.has(id) { return true }
+  was = closed.expenses.get(id) else return false
+  if closed.past.claims.is_empty() or matched == was { return false }
+  (closed.has_paid_for(was) and not closed.has_paid_for(matched))
+    or closed.fitting(matched).values().sum() > closed.fitting(was).values().sum()
+}
+
+// How many of the incoming lines the closed months have. They're paired off before the open one's.
+pub fn count_closed(month: Month, incoming: [Expense], formerly: Map<Expense, Expense>) -> Int {
+  if month.past.claims.is_empty() { return 0 }
+  closed = month.past.claims.keys().sorted().map(id => month.expenses[id])
+  incoming.size - new_lines(closed, incoming, formerly: formerly).size
 }
 
 spec fn claimants_in(expenses: [Expense]) -> [Text] { expenses.map(expense => expense.claimant) }

@@ -1,5 +1,6 @@
 import unicode
 import ../rules/examples { approve, hotel, meal, purchase, reject, trim }
+import ../rules/ledger { Refusal }
 import ../rules/review { Review }
 
 test "a name takes the spelling that the month knows, or else its owner's" {
@@ -257,4 +258,35 @@ test "a guest has a claimant's first name only if it has the same words" (
   guest = lettered(other)
   added = new_lines([purchase(claimant, 5_00)], [meal("Ana Ruiz", 9_00, guests: [guest])])
   expect added[0].guests == [if have_same_words(one, other) { claimant } else { guest }]
+}
+
+// Ana's dinner with Dee is paid and closed, and a meal of Cy's with Dee is carried over.
+fn after_dee_arrives(carried: Expense) -> Month {
+  var month = Month { expenses: [meal("Ana", 120_00, guests: ["Dee"]), carried] }
+  month.decide([approve(0)])
+  month.close("March")
+  add_lines(edit month, [purchase("Dee Park", 5_00)])
+  month
+}
+
+test "a later claimant is matched to a carried meal's guest, and not to a closed one's" {
+  month = after_dee_arrives(meal("Cy", 30_00, guests: ["Dee"], at: "Deli", day: each(2, 3)))
+  expect month.expenses[..2].map(expense => expense.guests) == [["Dee"], ["Dee Park"]]
+}
+
+test "but no match spares a carried meal the tick or the reason that it needed" {
+  var copied = after_dee_arrives(meal("Cy", 120_00, guests: ["Dee"], day: 3))
+  expect copied.decide([approve(1)]) fails Refusal.paid_twice
+  var crowded = after_dee_arrives(meal("Cy", 30_02, guests: ["Dee"], at: "Deli"))
+  expect crowded.decide([approve(1)]) fails Refusal.over_limit
+}
+
+test "a line that's in a closed month and the open one is counted for the closed one first" {
+  lunch = meal("Ana", 9_00)
+  var month = Month { expenses: [lunch, lunch] }
+  month.decide([approve(1)])
+  month.close("March")
+  retyped = meal("ANA", 9_00, guests: ["Tom"], at: "luca")
+  expect count_closed(month, List.filled(each(1, 2, 3), retyped), Map()) == 1
+  expect new_lines(month.expenses, [lunch, lunch, lunch]) == [lunch]
 }

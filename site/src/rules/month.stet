@@ -158,6 +158,7 @@ pub fn Month.set_guests(edit self, id: Size, guests: [Text]) {
 // A line that's changed is reopened if it was approved or trimmed, and so are its duplicates.
 pub fn Month.set_expenses(edit self, take expenses: List<Expense>) {
   require expenses.size >= @expenses.size
+  require every id, _ in @past.claims { expenses.get(id) == @expenses.get(id) }
   claim @is_revision_of(old self, none)
   claim @policy == old @policy and @expenses == old expenses
 
@@ -221,6 +222,14 @@ pub fn Month.close(edit self, name: Str) {
   if @past.has_name(words) { fail Unclosable.used_name }
 
   @past.add(ClosedMonth { name: words, policy: @policy }, decided.open_entries(), @expenses.size)
+  @decisions = []
+}
+
+// Drops the open month, apart from the claims that were last carried over. Those are pending again.
+pub fn Month.drop_open_lines(edit self) {
+  carried = @past.line_count
+  @expenses.truncate(carried)
+  @questions.retain(question => question.id < carried)
   @decisions = []
 }
 

@@ -140,9 +140,10 @@ view Preview(found: Sheet) {
 view Choices(found: Sheet) {
   live new_count =
     merging.new_lines(desk.month.expenses, found.expenses, formerly: found.formerly).size
+  live closed_count = merging.count_closed(desk.month, found.expenses, found.formerly)
 
   fn start() {
-    if not desk.start_month(found.expenses) { return }
+    if not desk.start_month(found) { return }
     frame.go_to(:review)
     frame.close()
   }
@@ -151,13 +152,18 @@ view Choices(found: Sheet) {
     if desk.add_lines(found) { frame.close() }
   }
 
-  if @new_count < found.expenses.size {
-    <p class="muted">"This month already has {found.expenses.size - @new_count} of these."</p>
+  open_count = found.expenses.size - @new_count - @closed_count
+
+  if @closed_count > 0 {
+    <p class="muted">"Closed months already have {@closed_count} of these."</p>
+  }
+  if open_count > 0 {
+    <p class="muted">"This month already has {open_count} of these."</p>
   }
   <footer class="row">
     <button class="ghost end" on.click={frame.close()}>"Cancel"</button>
-    if desk.month.expenses.is_empty() {
-      <button class="primary" disabled={found.expenses.is_empty()} on.click={start()}>
+    if desk.open_lines.is_empty() {
+      <button class="primary" disabled={@new_count == 0} on.click={start()}>
         "Start reviewing"
       </button>
     } else {
@@ -175,9 +181,15 @@ view Choices(found: Sheet) {
 }
 
 fn agrees_to_replace() -> Bool {
+  kept = if desk.has_past {
+    "The closed months and the limits stay. So do the claims that were carried over, which will be pending again."
+  } else {
+    "The limits stay."
+  }
+
   await dialog.confirm(
     "Replace this month?",
-    detail: "Its claims and your decisions will go, so download the repayment list first if you need it. The limits stay.",
+    detail: "Its claims and your decisions will go, so download the repayment list first if you need it. {kept}",
     accept: "Replace",
     decline: "Keep it",
     is_destructive: true,

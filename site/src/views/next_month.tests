@@ -1,0 +1,71 @@
+// Loading lines once a month has been closed.
+import test_tabs { BrowserTab, css }
+import ../steps { begin_closing, close_month, decide, doubts_on, totals }
+import ./november
+
+with test_tabs
+
+fn replace_month(tab: BrowserTab, lines: Str) {
+  november.paste(tab, lines)
+  tab.click("Replace this month")
+  tab.click("Replace")
+}
+
+test "the lines that closed months have are skipped, and counted apart" {
+  set_time_limit(120s)
+  tab = november.closed()
+  november.paste(tab, november.rows)
+  expect tab.is_visible("Closed months already have 4 of these.")
+  expect tab.is_visible("This month already has 1 of these.") and tab.is_disabled("Add 0 lines")
+  tab.click("Cancel")
+  replace_month(tab, november.rows)
+  expect totals(tab) == ["$95.00", "$0.00", "$0.00", "$95.00"]
+}
+
+test "a closed month's claimants and spellings still count, and its guests aren't matched later" {
+  set_time_limit(120s)
+  tab = november.closed()
+  november.add(tab, "2026-12-08,ana ruiz,Dinner,Fork,140,Cy,,")
+  expect doubts_on(tab, 6) == ["No doubts"]
+  expect tab.texts(css(".receipt dd")) == ["Ana Ruiz", "Ana Ruiz, Cy Dale"]
+
+  november.add(tab, "2026-12-09,Ana Ruiz,Dinner,Luca,60,Dee,,")
+  tab.click("Approve all")
+  expect begin_closing(tab) == "December 2026"
+  tab.click("Close it")
+  november.add(tab, "2026-12-09,Dee Park,Lunch,Deli,70,,,")
+  expect doubts_on(tab, 8) == ["No doubts"]
+  for button in ["Past months", "December 2026", "#7 Luca"] { tab.click(button) }
+  expect tab.texts(css(".receipt dd")) == ["Ana Ruiz", "Ana Ruiz, Dee"]
+}
+
+test "replacing the month keeps the closed ones, and what was carried over is pending again" {
+  set_time_limit(120s)
+  tab = november.closed()
+  november.add(tab, "2026-12-02,Cy Dale,Books,Page One,30,,,")
+  decide(tab, 6, "Ask", note: "Which book?")
+  decide(tab, 6, "Approve")
+  decide(tab, 3, "Trim to $75.00")
+  replace_month(tab, "2026-12-09,Ben Okafor,Taxi,Cabs,20,,,")
+  expect totals(tab) == ["$115.00", "$0.00", "$0.00", "$115.00"]
+  expect tab.texts(css(".piles h2, .stub .muted"))
+    == ["No doubts · 1", "#6 Ben Okafor", "Waiting for an answer · 1", "#3 Ana Ruiz"]
+  for button in ["Past months", "November 2026"] { tab.click(button) }
+  expect totals(tab) == ["$665.00", "$595.00", "$70.00", "$0.00"]
+}
+
+test "an empty month's first file is numbered on, and checked against the closed nights" {
+  set_time_limit(120s)
+  stay = "2026-11-29,Ana Ruiz,Hotel,Harbor Inn,570,,3,"
+  tab = november.loaded(stay)
+  decide(tab, 1, "Approve")
+  close_month(tab)
+  november.paste(tab, stay)
+  expect tab.is_disabled("Start reviewing")
+  tab.click("Cancel")
+
+  november.paste(tab, "2026-12-01,Ana Ruiz,Hotel,Larimer,300,,2,")
+  tab.click("Start reviewing")
+  expect doubts_on(tab, 2) == ["Same night"] and tab.is_visible("Trim to $160.00")
+  expect tab.texts(css(".related .about b, .closed-in")) == ["#1 Harbor Inn", "November 2026"]
+}
