@@ -14,6 +14,7 @@ part proofs/doubts
 
 pub table Kind   | label: Str         | tone: Literal {
   claimed_twice  | "Claimed twice?"   | "danger"
+  refused_before | "Refused before"   | "warning"
   split_purchase | "Split purchase?"  | "danger"
   over_limit     | "Over the limit"   | "warning"
   adds_up        | "Adds up"          | "warning"
@@ -51,6 +52,8 @@ pub spec fn are_right(doubts: [Doubt], review: Review, line: Line) -> Bool {
   claim if result and doubts.is_empty() { grounds.is_beyond_doubt(review, line) }
 
   raises(doubts, :claimed_twice) == grounds.has_copy(review, line)
+    and raises(doubts, :refused_before)
+      == (any other in review.lines { grounds.was_refused_before(line, other) })
     and raises(doubts, :over_limit) == grounds.is_over_limit(review, line)
     and raises(doubts, :split_purchase) == grounds.is_split(review, line)
     and raises(doubts, :same_night)
@@ -71,6 +74,7 @@ pub fn doubts_about(review: Review, line: Line) -> List<Doubt> {
 
   var found = List<Doubt>()
   raise(edit found, claimed_twice(review, line))
+  raise(edit found, refused_before(review, line))
   raise(edit found, over_limit(review, line))
   match line.expense.category {
     :meal => {
@@ -125,6 +129,36 @@ table likeness(day: Bool, place: Bool, amount: Bool) -> Str {
   true  | true  | false => "day and place"
   true  | false | _     => "day and amount"
   false | _     | _     => "place and amount, a day apart"
+}
+
+fn refused_before(review: Review, line: Line) -> Doubt? {
+  claim (result is not none)
+    == any other in review.lines { grounds.was_refused_before(line, other) }
+  claim if result is some(doubt) {
+    doubt.kind == :refused_before
+      and lists(doubt.related, review.lines, other => grounds.was_refused_before(line, other))
+  }
+
+  if not line.is_pending() { return none }
+  day = line.expense.day()
+  related = distinct(
+    refused_copies(review, line, day - 1)
+      + refused_copies(review, line, day)
+      + refused_copies(review, line, day + 1)
+  )
+  if related.is_empty() { return none }
+
+  Doubt {
+    kind: :refused_before,
+    detail: "This may be the same bill as one that a closed month refused in full.",
+    related,
+  }
+}
+
+fn refused_copies(review: Review, line: Line, day: Int) -> List<Size> {
+  review.ids_on(day, other => {
+    other.is_closed() and other.approved() == 0 and may_be_same_bill(line.expense, other.expense)
+  })
 }
 
 fn over_limit(review: Review, line: Line) -> Doubt? {

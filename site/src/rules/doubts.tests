@@ -4,7 +4,11 @@ import ./month { Month }
 
 // The doubts about the first expense, each with the ids of its related claims.
 fn found(expenses: List<Expense>, decisions: List<Decision> = []) -> List<Text> {
-  review = Review(Month { expenses, decisions })
+  found_in(Month { expenses, decisions })
+}
+
+fn found_in(month: Month) -> List<Text> {
+  review = Review(month)
   doubts_about(review, review.lines[0]).map(doubt => {
     "{doubt.kind.name}{doubt.others(review, review.lines[0]).map(id => " {id}").join("")}"
   })
@@ -87,4 +91,26 @@ test "stays overlap by their nights, and not by the day of leaving" {
   expect found([hotel("Ana", 60_00, day: 3), hotel("Ana", 100_00, nights: 2)]) == ["same_night 1"]
   expect found([hotel("Ana", 100_00, nights: 2), hotel("Ana", 60_00, day: 4), hotel("Ben", 60_00)])
     == []
+}
+
+// The same, once those decisions have closed.
+fn found_after_closing(expenses: List<Expense>, decisions: List<Decision>) -> List<Text> {
+  var month = Month { expenses }
+  month.decide(decisions)
+  month.close("March")
+  found_in(month)
+}
+
+test "a bill that a closed month refused in full is a doubt, just after one that it paid" {
+  dinner = meal("Ana", 160_00, guests: ["Ben"])
+  late = meal("Ben", 160_00, guests: ["Ana"], day: each(1, 2, 3))
+  expect found_after_closing([dinner, dinner, late], [trim(1, 150_00), reject(2)])
+    == ["claimed_twice 1", "refused_before 2", "over_limit"]
+}
+
+test "a trim to nothing is a refusal in full, and another bill's refusal is no doubt" {
+  taxi = purchase("Ana", 45_00)
+  bought: List<Expense> = [taxi, purchase("Ana", 500_00), taxi, purchase("Ana", 46_00)]
+  expect found_after_closing(bought, [approve(1), trim(2, 0), reject(3)])
+    == ["refused_before 2", "split_purchase 1"]
 }

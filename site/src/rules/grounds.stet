@@ -6,7 +6,7 @@ import ./review { Review, counts_with, standing_with }
 import ./same_bill { may_be_same_bill }
 import ./shares { Allowance }
 
-// A claim that was refused in full casts no doubt on any other.
+// A claim that was refused in full casts no doubt on any other, apart from "Refused before".
 pub spec fn is_other(line: Line, other: Line) -> Bool {
   other.id != line.id and other.standing() > 0
 }
@@ -17,6 +17,13 @@ pub spec fn is_copy(line: Line, other: Line) -> Bool {
 
 pub spec fn has_copy(review: Review, line: Line) -> Bool {
   any other in review.lines { is_copy(line, other) }
+}
+
+pub spec fn was_refused_before(line: Line, other: Line) -> Bool {
+  line.is_pending()
+    and other.is_closed()
+    and other.approved() == 0
+    and may_be_same_bill(line.expense, other.expense)
 }
 
 // A copy in another category has its own limit, and so can't stand in for this line.
@@ -127,6 +134,6 @@ pub spec fn is_beyond_doubt(review: Review, line: Line) -> Bool {
       or surely_adds_up(review, line)
       or leans_on_outsiders(review, line))
     and every other in review.lines {
-      not shares_a_night(line, other) and not shares_guests(line, other)
+      not (was_refused_before(line, other) or shares_a_night(line, other) or shares_guests(line, other))
     }
 }

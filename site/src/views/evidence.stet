@@ -6,13 +6,16 @@ import ../desk
 import ../frame
 import ../rules/doubts { Doubt }
 import ../rules/line { Line }
+import ../rules/repayment { remark_on }
 
 pub view Doubts(line: Line, doubts: [Doubt]) {
   for doubt in doubts key doubt.kind {
     <section class="panel doubt tone-{doubt.kind.tone}">
       <h3><Icon name={icons.triangle_alert}/>{doubt.kind.label}</h3>
       <p>{doubt.detail}</p>
-      for id in doubt.others(desk.review, line) { <Related id={id}/> }
+      for id in doubt.others(desk.review, line) {
+        <Related id={id} shows_reason={doubt.kind == :refused_before}/>
+      }
     </section>
   }
   if doubts.is_empty() {
@@ -24,7 +27,7 @@ pub view Doubts(line: Line, doubts: [Doubt]) {
 }
 
 // Another claim in brief, which opens when it's pressed.
-pub view Related(id: Size) {
+pub view Related(id: Size, shows_reason: Bool = false) {
   line = desk.review.lines.get(id) else return
   expense = line.expense
 
@@ -44,6 +47,9 @@ pub view Related(id: Size) {
         <small class="muted">"With {locale.list(line.guests())}"</small>
       }
       if expense.note != "" { <small class="muted">"“{expense.note}”"</small> }
+      if shows_reason {
+        <small class="reason danger">{remark_on(line, desk.review.policy_in(line.closed_in))}</small>
+      }
     </span>
     <span class="outcome">
       <b class="money">{desk.money(expense.amount)}</b>

@@ -69,3 +69,15 @@ test "an empty month's first file is numbered on, and checked against the closed
   expect doubts_on(tab, 2) == ["Same night"] and tab.is_visible("Trim to $160.00")
   expect tab.texts(css(".related .about b, .closed-in")) == ["#1 Harbor Inn", "November 2026"]
 }
+
+test "a bill that November refused is shown with its reason, and can still be paid" {
+  set_time_limit(120s)
+  tab = november.closed()
+  november.add(tab, "2026-11-27,Cy Dale,Taxi,Cabs,45,,,Receipt attached")
+  expect doubts_on(tab, 6) == ["Refused before"]
+  expect tab.texts(css(".related .about b, .closed-in, .reason"))
+    == ["#4 Cabs", "November 2026", "No receipt"]
+  expect tab.texts(css(".piles h2")) == ["Needs a look · 1", "Waiting for an answer · 1"]
+  decide(tab, 6, "Approve")
+  expect totals(tab) == ["$140.00", "$45.00", "$0.00", "$95.00"]
+}
