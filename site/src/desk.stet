@@ -7,6 +7,7 @@ import ./loading/sheet { Sheet }
 import ./rules/decision { Decision, Words }
 import ./rules/expense { Policy }
 import ./rules/month { Month, read_saved }
+import ./rules/past { Past }
 import ./rules/queue
 import ./rules/review { Review }
 
@@ -162,6 +163,8 @@ pub fn start_month(found: Sheet) -> Bool {
   show(none)
   true
 }
+
+pub fn start_over() -> Bool { change(it => it = Month { policy: it.policy, past: Past() }) }
 
 pub fn add_lines(found: Sheet) -> Bool {
   decided_before = @review.ledger.entries.size

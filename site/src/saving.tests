@@ -4,7 +4,7 @@ import test_tabs { BrowserTab, css, open_blank_tab }
 import ./rules/examples { approve, meal, reject }
 import ./rules/expense { Policy }
 import ./rules/month { Month }
-import ./steps { decide, open_claim, paste_rows, totals }
+import ./steps { begin_closing, decide, open_claim, paste_rows, totals }
 
 with test_tabs
 
@@ -145,6 +145,11 @@ fn begin(tab: BrowserTab, button: Str) -> Text {
       paste_rows(tab, "2026-03-09,Eve,Taxi,Cab,20,")
       tab.click("Replace this month")
     }
+    "Close it" => {
+      tab.click("Approve")
+      _ = begin_closing(tab)
+    }
+    "Erase" => for step in ["Load lines", "Start over"] { tab.click(step) }
     "Undo" => tab.click("Approve")
     else => {}
   }
@@ -178,6 +183,33 @@ test "no button saves over a change that its tab has missed" {
 
   // Rows that were pasted are still there to try again.
   if button is "Add 1 line" | "Replace" { expect tab.is_visible("Add 1 line") }
+}
+
+test "nor does closing, or starting over" {
+  set_time_limit(120s)
+  var month = Month { expenses: [meal("Ana", 70_00, guests: ["Ben"])] }
+  tab = open_on(month)
+  button = begin(tab, each("Close it", "Erase"))
+  make(edit month, each(Elsewhere.all))
+  save_unheard(tab, month)
+  tab.click(button)
+  expect stored_in(tab) == month
+}
+
+test "nothing that was begun here changes a month that another tab has closed" {
+  set_time_limit(120s)
+  var month = Month { expenses: [meal("Ana", 70_00, guests: ["Ben"])] }
+  tab = open_on(month)
+  button = begin(tab, each("Approve", "Save limits", "Save guests", "Close it", "Undo"))
+  if button == "Save limits" { tab.type("Currency", "EUR") }
+  month.decide([reject(0)])
+  month.close("Late")
+  tab.store(:local, "month", json.encode(month), is_heard: each(true, false))
+  for _ in 0..2 {
+    if tab.is_visible(button) and not tab.is_disabled(button) { tab.click(button) }
+  }
+
+  expect stored_in(tab) == month
 }
 
 test "no dialog that was left open takes back a change from another tab" {

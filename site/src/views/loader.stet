@@ -12,6 +12,7 @@ import ../loading/sample
 import ../loading/sheet { Sheet, read_sheet }
 import ../rules/expense { Category, Expense }
 import ../rules/reasons { in_quotes }
+import ./starting_over { StartOver }
 
 // A team's month is far smaller. This stops a wrong file from freezing the page.
 const max_file_bytes = 1_000_000
@@ -161,6 +162,7 @@ view Choices(found: Sheet) {
     <p class="muted">"This month already has {open_count} of these."</p>
   }
   <footer class="row">
+    if not desk.month.expenses.is_empty() { <StartOver/> }
     <button class="ghost end" on.click={frame.close()}>"Cancel"</button>
     if desk.open_lines.is_empty() {
       <button class="primary" disabled={@new_count == 0} on.click={start()}>

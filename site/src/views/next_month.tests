@@ -1,6 +1,6 @@
 // Loading lines once a month has been closed.
 import test_tabs { BrowserTab, css }
-import ../steps { begin_closing, close_month, decide, doubts_on, totals }
+import ../steps { begin_closing, close_month, decide, doubts_on, heading, set_limit, totals }
 import ./november
 
 with test_tabs
@@ -80,4 +80,23 @@ test "a bill that November refused is shown with its reason, and can still be pa
   expect tab.texts(css(".piles h2")) == ["Needs a look · 1", "Waiting for an answer · 1"]
   decide(tab, 6, "Approve")
   expect totals(tab) == ["$140.00", "$45.00", "$0.00", "$95.00"]
+}
+
+test "Start over warns, and then erases every month and keeps the limits" {
+  set_time_limit(120s)
+  tab = november.closed()
+  set_limit(tab, "Hotels", "150")
+  tab.click(each("Load lines", "Past months"))
+  saved = tab.stored(:local, "month")
+  for button in ["Start over", "Keep them"] { tab.click(button) }
+  expect tab.stored(:local, "month") == saved
+
+  for button in ["Start over", "Erase"] { tab.click(button) }
+  expect tab.is_visible("Try a sample month") and not tab.is_visible("Past months")
+  for button in ["Undo", "Past months", "November 2026", "Redo"] { tab.click(button) }
+
+  november.paste(tab, "2026-11-30,Ana Ruiz,Hotel,Inn,160,,,")
+  tab.click("Start reviewing")
+  expect heading(tab) == "Claim #1 · Hotel" and tab.is_visible("Trim to $150.00")
+  expect not tab.is_visible("Past months")
 }

@@ -9,6 +9,7 @@ import ./deciding { Outcome }
 import ./questions { Questions }
 import ./receipt { Receipt }
 import ./repaying { Repaying }
+import ./starting_over { StartOver }
 import ./tally { Tally }
 
 data Row { at: Size, name: Text, claims: Int, claimed: Int, approved: Int, refused: Int }
@@ -37,7 +38,7 @@ view Months() {
   live rows = List.filled_by(desk.month.past.months.size, at => row_for(at)).reversed()
   live table = data_table.table(@rows, row => "{row.at}", @columns, is_paged: false)
 
-  <h2 id="past-top">"Past months"</h2>
+  <header><h2 id="past-top">"Past months"</h2><StartOver/></header>
   <section class="panel">
     <data_table.Table table={@table} label="Closed months, newest first">
       view cell(row, field) {
