@@ -13,7 +13,7 @@ main { display: grid; grid-template-columns: minmax(0, 1fr); gap: 1.25rem; }
 }
 /* All five tabs have to show on a phone, so a label may take two lines. */
 @media (max-width: 32rem) {
-  .screens { gap: 0; justify-content: space-between; }
-  .screens :global([role="tab"]) { flex: 0 1 auto; padding-inline: 0.25rem; font-size: 0.8rem; white-space: normal; }
+  .screens { gap: 0; }
+  .screens :global([role="tab"]) { flex: 1 1 auto; justify-content: center; padding-inline: 0.25rem; font-size: 0.8rem; white-space: normal; }
 }
 @media print { .screens { display: none; } }

@@ -10,7 +10,7 @@ const limit = 500_00
 
 type Pick = Int where 0 <= it <= 6
 data Buy { is_by_ana: Bool, day: Pick, size: Pick }
-type Move = settle(Pick) | excuse(Pick) | refuse(Pick) | reopen(Pick) | approve_all
+type Move = settle(Pick) | excuse(Pick) | refuse(Pick) | reopen(Pick) | approve_all | close
 
 // `paid` is none while a purchase is pending.
 data Part { id: Size, buy: Buy, amount: Int, paid: Int? }
@@ -64,6 +64,8 @@ fn play(edit month: Month, parts: [Part], move: Move) {
     :refuse(id) => month.decide([reject(id)])
     :reopen(id) => month.reopen(id)
     :approve_all => month.decide(approvals_in(places_in(Review(month))))
+    // The model knows nothing of months, since a closed purchase counts just as an open one does.
+    :close => if not month.decisions.is_empty() { month.close("Month {month.past.months.size}") }
   }
 }
 
