@@ -39,7 +39,7 @@ pub fn Line.new(id: Size, ledger: Ledger, questions: [Question]) -> Line {
     expense,
     shares: shares_of(expense),
     entry: ledger.entry_about(id),
-    questions: questions.filter(question => question.id == id),
+    questions,
     closed_in: ledger.past.claims.get(id)?.month,
   }
 }

@@ -99,7 +99,8 @@ pub fn Review.new(month: Month) -> Review {
   }
 
   ledger = month.ledger()
-  lines = List.filled_by(month.expenses.size, id => Line(id, ledger, month.questions))
+  questions = month.questions.group_by(question => question.id)
+  lines = List.filled_by(month.expenses.size, id => Line(id, ledger, questions.get(id) else []))
   ids_by_day = index_by_day(lines)
   groups = lines.map(line => group_of(line.expense, lines, ids_by_day))
   claimants = Set.of(lines.map(line => line.expense.claimant))
