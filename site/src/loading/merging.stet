@@ -47,16 +47,29 @@ pub fn add_lines(edit month: Month, incoming: [Expense], formerly: Map<Expense, 
     any source in incoming { differ_only_in_names(line, source) }
   }
 
-  // A guest becomes a new claimant who's the only one that they may be, and nobody else.
+  // A first month has every line of its file, once.
+  claim if (old month).expenses.is_empty() {
+    month.expenses.size == incoming.size
+      and every at, line in month.expenses { differ_only_in_names(line, incoming[at]) }
+  }
+
+  // A guest becomes a new claimant who's the only one that they may be, and nobody else. Only a
+  // closed claim is left out, or one that the match would part from a closed payment.
+  spec paid = Ledger((old month).policy, (old month).expenses, past: (old month).past)
   claim every id, was in (old month).expenses {
-    every at, guest in was.guests {
-      is_matched(
-        guest,
-        month.expenses[id].guests[at],
-        claimants_in((old month).expenses),
-        claimants_in(month.expenses),
-      )
-    }
+    (earlier, all) = (claimants_in((old month).expenses), claimants_in(month.expenses))
+    are_matched(was, month.expenses[id], earlier, all)
+      or month.past.has(id)
+      or (month.expenses[id] == was and not month.past.claims.is_empty() and any matched: Expense {
+        are_matched(was, matched, earlier, all) and not needs_as_much(paid, matched, was)
+      })
+  }
+
+  // So no match spares a line a tick or a reason that the closed months' payments call for.
+  claim every id, was in (old month).expenses {
+    month.past.claims.is_empty()
+      or month.expenses[id] == was
+      or needs_as_much(paid, month.expenses[id], was)
   }
 
   known = month.expenses.map(expense => expense.claimant)
@@ -65,12 +78,23 @@ pub fn add_lines(edit month: Month, incoming: [Expense], formerly: Map<Expense, 
   // Only a new claimant is matched to earlier guests, so that a manager's correction isn't undone.
   team = Team(lines.map(expense => expense.claimant))
   closed = Ledger(month.policy, month.expenses, past: month.past)
+  renamed = lines.map(expense => with_full_names(expense, team, except: known))
   month.set_expenses(List.filled_by(lines.size, id => {
-    matched = with_full_names(lines[id], team, except: known)
-    if keeps_guests(closed, id, matched) { lines[id] } else { matched }
+    if keeps_guests(closed, id, renamed[id]) { lines[id] } else { renamed[id] }
   }))
 
   prove claimants_in(month.expenses) == claimants_in(lines)
+  prove every id, was in (old month).expenses {
+    are_matched(was, renamed[id], claimants_in((old month).expenses), claimants_in(month.expenses))
+  }
+
+  prove every id, was in (old month).expenses {
+    month.expenses[id] == renamed[id]
+      or month.past.has(id)
+      or (month.expenses[id] == was
+        and not month.past.claims.is_empty()
+        and not needs_as_much(paid, renamed[id], was))
+  }
 }
 
 // A closed claim's guests are never matched. Nor are an open one's, if that would part it from a
@@ -91,6 +115,19 @@ pub fn count_closed(month: Month, incoming: [Expense], formerly: Map<Expense, Ex
 }
 
 spec fn claimants_in(expenses: [Expense]) -> [Text] { expenses.map(expense => expense.claimant) }
+
+spec fn needs_as_much(paid: Ledger, now: Expense, was: Expense) -> Bool {
+  (if paid.has_paid_for(was) { paid.has_paid_for(now) })
+    and paid.fitting(now).values().sum() <= paid.fitting(was).values().sum()
+}
+
+spec fn are_matched(was: Expense, now: Expense, known: [Text], claimants: [Text]) -> Bool {
+  opaque
+
+  now == Expense { ..was, guests: now.guests }
+    and now.guests.size == was.guests.size
+    and every at, guest in was.guests { is_matched(guest, now.guests[at], known, claimants) }
+}
 
 spec fn is_matched(guest: Text, now: Text, known: [Text], claimants: [Text]) -> Bool {
   opaque

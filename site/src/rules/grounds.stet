@@ -134,6 +134,8 @@ pub spec fn is_beyond_doubt(review: Review, line: Line) -> Bool {
       or surely_adds_up(review, line)
       or leans_on_outsiders(review, line))
     and every other in review.lines {
-      not (was_refused_before(line, other) or shares_a_night(line, other) or shares_guests(line, other))
+      not (was_refused_before(line, other)
+        or shares_a_night(line, other)
+        or shares_guests(line, other))
     }
 }

@@ -3,11 +3,12 @@
 // paid, which counts against the open month's claims and isn't judged again.
 import ./decision { Decision }
 import ./expense { Expense, Policy }
+import ./lookup { Lookup, ids_differ }
 import ./past { ClosedClaim, Past }
 import ./same_bill { may_be_same_bill }
 import ./shares { Allowance, Shares, draws_on, shares_of }
 import ./spending { Spending }
-import ./split { max_days_apart, may_be_one_purchase }
+import ./split { may_be_one_purchase }
 import ./terms { Terms, is_open, share }
 
 part proofs/ledger
@@ -34,6 +35,13 @@ pub type Entry {
   claim every _, cents in @paid { cents >= 0 }
   claim @paid.values().sum() == @decision.repays(@expense)
   claim if @decision.verdict == :approve { @paid == shares_of(@expense) }
+  claim if @decision.verdict is :trim(_) { identical(@paid, @fitted) }
+  claim if @decision.verdict == :reject {
+    every _, cents in @paid { cents == 0 }
+  }
+  claim every allowance: Allowance {
+    @fitted.has(allowance) == draws_on(@expense, allowance) and (@fitted.get(allowance) else 0) >= 0
+  }
   claim @fitted.values().sum() >= 0
   // A trim pays just what fitted, and an approval that didn't fit was over by at least a cent.
   claim match @decision.verdict {
@@ -55,11 +63,11 @@ fn Entry.pays_for(self, other: Expense) -> Bool {
   @repays() > 0 and may_be_same_bill(@expense, other)
 }
 
-fn Entry.pays_toward(self, purchase: Expense) -> Int {
+pub fn Entry.pays_toward(self, purchase: Expense) -> Int {
   if may_be_one_purchase(@expense, purchase) { @repays() } else { 0 }
 }
 
-spec fn charged(entries: [Entry], allowance: Allowance) -> Int {
+pub spec fn charged(entries: [Entry], allowance: Allowance) -> Int {
   entries.sum(entry => entry.charge(allowance))
 }
 
@@ -67,34 +75,25 @@ spec fn unexcused(entries: [Entry], allowance: Allowance) -> Int {
   entries.sum(entry => if entry.is_excused() { 0 } else { entry.charge(allowance) })
 }
 
-spec fn paid_into_group(entries: [Entry], purchase: Expense) -> Int {
+pub spec fn paid_into_group(entries: [Entry], purchase: Expense) -> Int {
   entries.sum(entry => entry.pays_toward(purchase))
 }
 
 pub spec fn decisions_in(entries: [Entry]) -> [Decision] { entries.map(entry => entry.decision) }
 
-// Only an entry that's near an expense's day can be its copy, or in its group.
-spec fn near_day(entries: [Entry], day: Int) -> [Entry] {
-  entries.filter(entry => (entry.expense.day() - day).abs() <= max_days_apart)
-}
-
 pub type Ledger {
   pub readonly expenses: List<Expense>,
   pub readonly past: Past,
   // The closed claims come first.
-  pub readonly entries: List<Entry> = [],
+  pub readonly entries: List<Entry>,
   pub readonly spending: Spending,
-  // What's been paid into each entry's group, by its id. Adding these up for each decision would be
-  // too slow, and so would looking through a whole year's entries.
-  group_totals: Map<Size, Int> = Map(),
-  entries_near: Map<Int, List<Entry>> = Map(),
+  lookup: Lookup,
 }
   claim @past.claims.size <= @entries.size
   claim decisions_in(@entries[..@past.claims.size]) == @past.decisions()
+  claim every entry in @entries[..@past.claims.size] { @past.records(entry) }
   claim every entry in @entries { @expenses.get(entry.decision.id) == entry.expense }
-  claim every later, entry in @entries {
-    every earlier in 0..later { @entries[earlier].decision.id != entry.decision.id }
-  }
+  claim ids_differ(@entries)
   claim every allowance: Allowance { @spending.used(allowance) == charged(@entries, allowance) }
   claim every allowance: Allowance {
     if allowance.category != :purchase {
@@ -105,12 +104,7 @@ pub type Ledger {
         )
     }
   }
-  claim every entry in @entries {
-    @group_totals.get(entry.decision.id) == paid_into_group(@entries, entry.expense)
-  }
-  claim every day: Int {
-    identical(@entries_near.get(day) else [], near_day(@entries, day))
-  }
+  claim @lookup.is_of(@entries)
   // A payment that leaves an allowance over its limit has a written reason.
   claim every at, entry in @entries {
     every allowance: Allowance {
@@ -178,18 +172,53 @@ pub type Ledger {
   }
 
 pub fn Ledger.new(policy: Policy, take expenses: List<Expense>, past: Past = Past()) -> Ledger {
-  var ledger = Ledger { expenses, past, spending: Spending(policy) }
-  for id, closed in past.claims {
-    ledger.add(restored(ledger.expenses[id], closed) else panic("this was checked as it was read"))
+  require past.line_count <= expenses.size
+  claim result.expenses == old expenses and result.spending.policy == policy
+  claim identical(result.past, past) and result.decisions() == past.decisions()
+
+  spec terms = Terms { policy, expenses, past }
+  var entries = List<Entry>(), spending = Spending(policy), lookup = Lookup()
+  for at, closed in past.claims.values() {
+    invariant decisions_in(entries) == past.decisions()[..at]
+    invariant lookup.is_of(entries) and ids_differ(entries) and spending.policy == policy
+    invariant every entry in entries {
+      past.records(entry) and expenses.get(entry.decision.id) == entry.expense
+    }
+
+    invariant every allowance: Allowance { spending.used(allowance) == charged(entries, allowance) }
+    invariant every allowance: Allowance {
+      spending.remaining(allowance) == terms.left(decisions_in(entries), allowance)
+    }
+
+    entry =
+      restored(expenses[closed.decision.id], closed) else panic("this was checked as it was read")
+    proof one_more_taken(terms, decisions_in(entries), entry.decision)
+    prove decisions_in(entries + [entry]) == decisions_in(entries) + [entry.decision]
+    prove every allowance: Allowance {
+      terms.takes(entry.decision, allowance) == entry.charge(allowance)
+    }
+
+    lookup.add(entries, entry)
+    spending.add(entry.paid)
+    entries.push(entry)
   }
 
-  ledger
+  Ledger { expenses, past, entries, spending, lookup }
 }
 
 // A closed claim's entry, as it was at closing. Returns none if the record has been damaged.
 pub fn restored(expense: Expense, closed: ClosedClaim) -> Entry? {
+  claim if result is some(entry) { entry.expense == expense and closed.is_record_of(entry) }
+  claim if result is some(entry) { identical(closed.fitted_for(expense), entry.fitted) }
+  claim if result is some(entry) and closed.decision.verdict == :approve {
+    every allowance: Allowance { entry.charge(allowance) == share(expense, allowance) }
+  }
+
   fitted = try closed.fitted_for(expense)
-  if fitted.values().sum() >= expense.amount and fitted != shares_of(expense) { return none }
+  if fitted != shares_of(expense) and not (0 <= fitted.values().sum() < expense.amount) {
+    return none
+  }
+
   entry_for(expense, closed.decision, fitted) catch _ { none }
 }
 
@@ -201,16 +230,21 @@ pub fn Ledger.open_entries(self) -> [Entry] { @entries[@past.claims.size..] }
 
 pub spec fn Ledger.decisions(self) -> [Decision] { decisions_in(@entries) }
 
-fn Ledger.near(self, expense: Expense) -> [Entry] {
-  claim identical(result, near_day(@entries, expense.day()))
-
-  @entries_near.get(expense.day()) else []
-}
-
 pub fn Ledger.entry_about(self, id: Size) -> Entry? {
-  claim result == @entries.first_where(entry => entry.decision.id == id)
+  claim identical(result, @entries.first_where(entry => entry.decision.id == id))
 
-  @near(try @expenses.get(id)).first_where(entry => entry.decision.id == id)
+  near = @lookup.near(try @expenses.get(id))
+  prove every entry in @entries {
+    if entry.decision.id == id {
+      any one in near { identical(one, entry) }
+    }
+  }
+
+  prove every one in near {
+    any entry in @entries { identical(one, entry) }
+  }
+
+  near.first_where(entry => entry.decision.id == id)
 }
 
 fn Ledger.is_open(self, id: Size) -> Bool { @entry_about(id) is none }
@@ -222,7 +256,7 @@ fn Ledger.is_paid(self, id: Size) -> Bool {
 pub fn Ledger.has_paid_for(self, expense: Expense) -> Bool {
   claim result == @entries.any(entry => entry.pays_for(expense))
 
-  @near(expense).any(entry => entry.pays_for(expense))
+  @lookup.near(expense).any(entry => entry.pays_for(expense))
 }
 
 pub fn Ledger.paid_copy_of(self, expense: Expense) -> Size? {
@@ -291,13 +325,7 @@ fn Ledger.room_for(self, purchase: Expense) -> Int {
   }
 
   proof groups_agree(self)
-  near = @near(purchase)
-  var fullest = near.sum(entry => entry.pays_toward(purchase))
-  for entry in near {
-    if entry.pays_toward(purchase) > 0 { fullest = max(fullest, @group_totals[entry.decision.id]) }
-  }
-
-  max(0, @spending.policy.purchase - fullest)
+  max(0, @spending.policy.purchase - @lookup.fullest_group(@entries, purchase))
 }
 
 pub fn Ledger.decide(edit self, decision: Decision) {
@@ -344,38 +372,9 @@ pub fn Ledger.decide(edit self, decision: Decision) {
   entry = entry_for(expense, decision, @fitting(expense))
   proof one_more_taken(@terms(), @decisions(), decision)
   prove decisions_in(@entries + [entry]) == @decisions() + [decision]
-  @add(entry)
-}
-
-fn Ledger.add(edit self, take entry: Entry) {
-  add_to_groups(edit @group_totals, @entries_near.get(entry.expense.day()) else [], entry)
-  list_near(edit @entries_near, entry)
+  @lookup.add(@entries, entry)
   @spending.add(entry.paid)
   @entries.push(entry)
-}
-
-fn add_to_groups(edit totals: Map<Size, Int>, near: [Entry], added: Entry) {
-  totals[added.decision.id] = added.pays_toward(added.expense)
-  if added.expense.category != :purchase { return }
-  for entry in near {
-    if may_be_one_purchase(entry.expense, added.expense) {
-      totals[entry.decision.id] += added.repays()
-      totals[added.decision.id] += entry.repays()
-    }
-  }
-}
-
-fn list_near(edit entries_near: Map<Int, List<Entry>>, added: Entry) {
-  claim every day: Int {
-    identical(
-      entries_near.get(day) else [],
-      ((old entries_near).get(day) else []) + near_day([added], day),
-    )
-  }
-
-  for day in added.expense.day() - max_days_apart..added.expense.day() + max_days_apart + 1 {
-    entries_near.get_or_insert(day, []).push(added)
-  }
 }
 
 fn entry_for(expense: Expense, decision: Decision, take fitted: Shares) -> Entry {

@@ -2,6 +2,7 @@
 // has accepted them, so not even a month that was edited by hand can break the rules.
 import json { Json }
 import ./change { Change, loses_original }
+import ./closing
 import ./decision { Decision, Words, written }
 import ./expense { Expense, Policy }
 import ./ledger { Ledger, restored }
@@ -42,7 +43,7 @@ pub spec fn Month.standing(self) -> [Decision] { @terms().standing(@decisions) }
 // Replays the decisions. It keeps every one that still stands, in order, and no other.
 pub fn Month.ledger(self) -> Ledger {
   claim result.expenses == @expenses and result.spending.policy == @policy
-  claim identical(result.past, @past)
+  claim identical(result.past, @past) and @past.line_count <= @expenses.size
   claim result.decisions() == @past.decisions() + @standing()
 
   var replayed = Ledger(@policy, @expenses, past: @past)
@@ -70,7 +71,7 @@ pub fn Month.decide(edit self, decisions: [Decision]) {
 
   // They're kept after those that stood, nothing else changes, and a replay finds them all.
   claim if succeeds { @decisions == made + decisions and @standing() == @decisions }
-  claim self == Month { ..old self, decisions: @decisions }
+  claim self == Month { ..old self, decisions: @decisions } and @keeps_closed(old self)
 
   var checked = @ledger()
   for at, decision in decisions {
@@ -83,11 +84,19 @@ pub fn Month.decide(edit self, decisions: [Decision]) {
   @decisions = checked.open_entries().map(entry => entry.decision)
 }
 
+// Whether each month that was closed `earlier` still has just the same claims.
+pub spec fn Month.keeps_closed(self, earlier: Month) -> Bool {
+  @past.keeps(earlier.past)
+    and every id, _ in earlier.past.claims { @expenses.get(id) == earlier.expenses.get(id) }
+}
+
 // What every change promises. It decides nothing, drops what it reopens, and leaves alone the
-// questions and every decision that it has no cause to undo.
+// closed months, the questions and every decision that it has no cause to undo.
 pub spec fn Month.is_revision_of(self, earlier: Month, reopened: Size?) -> Bool {
   made = Change { before: earlier.terms(), after: @terms(), reopened }
   @questions == earlier.questions
+    and identical(@past, earlier.past)
+    and @keeps_closed(earlier)
     and @standing() == @decisions
     and made.spares_the_rest(earlier.standing(), @decisions)
     and every decision in @decisions {
@@ -174,6 +183,7 @@ fn Month.revise(
   reopened: Size? = none,
 ) {
   require expenses.size >= @expenses.size
+  proved require every id, _ in @past.claims { expenses.get(id) == @expenses.get(id) }
   claim @is_revision_of(old self, reopened)
   claim @policy == old policy and @expenses == old expenses
   claim @decisions == Change { before: (old self).terms(), after: @terms(), reopened }.outcome(
@@ -195,7 +205,7 @@ fn Month.revise(
 }
 
 fn Month.standing_decisions(self) -> List<Decision> {
-  claim result == @standing()
+  claim result == @standing() and @past.line_count <= @expenses.size
 
   @ledger().open_entries().map(entry => entry.decision)
 }
@@ -214,8 +224,27 @@ pub table Unclosable | message: Str {
   used_name          | "A past month already has that name."
 }
 
+pub spec fn Month.is_closing_of(self, earlier: Month) -> Bool {
+  self == Month { ..earlier, decisions: [], past: @past }
+    and @keeps_closed(earlier)
+    and @past.months.size == earlier.past.months.size + 1
+    and @past.months.last()?.policy == @policy
+    and @past.line_count == @expenses.size
+    and @past.decisions() == earlier.past.decisions() + earlier.standing()
+    and every entry in earlier.ledger().open_entries() { @past.records(entry) }
+}
+
 // Every decided claim closes, and the pending ones are carried over.
 pub fn Month.close(edit self, name: Str) {
+  claim succeeds
+    == (not (old self).standing().is_empty()
+      and written(name) is some(given)
+      and not (old @past).has_name(given))
+  claim if fails { identical(self, old self) }
+  claim if succeeds {
+    @is_closing_of(old self) and @past.months.last()?.name == written(name)
+  }
+
   decided = @ledger()
   if decided.open_entries().is_empty() { fail Unclosable.nothing_decided }
   words = written(name) else fail Unclosable.blank_name
@@ -227,6 +256,11 @@ pub fn Month.close(edit self, name: Str) {
 
 // Drops the open month, apart from the claims that were last carried over. Those are pending again.
 pub fn Month.drop_open_lines(edit self) {
+  require @past.line_count <= @expenses.size
+  claim @keeps_closed(old self) and identical(@past, old @past) and @policy == old @policy
+  claim @expenses == (old @expenses)[..@past.line_count] and @decisions.is_empty()
+  claim @questions == (old @questions).filter(question => question.id < @expenses.size)
+
   carried = @past.line_count
   @expenses.truncate(carried)
   @questions.retain(question => question.id < carried)
@@ -234,7 +268,7 @@ pub fn Month.drop_open_lines(edit self) {
 }
 
 pub fn Month.ask(edit self, id: Size, text: Words) {
-  claim self == Month { ..old self, questions: @questions }
+  claim self == Month { ..old self, questions: @questions } and @keeps_closed(old self)
   claim @questions == old @questions + [Question { id, text, answer: none }]
 
   @questions.push(Question { id, text })
@@ -243,6 +277,7 @@ pub fn Month.ask(edit self, id: Size, text: Words) {
 // Answers the oldest open question about a claim.
 pub fn Month.answer(edit self, id: Size, text: Words) {
   claim self == Month { ..old self, questions: @questions }
+    and @keeps_closed(old self)
     and @questions.size == old @questions.size
   spec oldest =
     (old @questions).find_where(question => question.id == id and question.answer is none)

@@ -5,8 +5,9 @@ import time { Date }
 import unicode
 import ./decision { Decision, Words }
 import ./expense { Expense, Policy }
-import ./ledger { Entry }
-import ./shares { Shares, shares_of }
+import ./ledger { Entry, decisions_in }
+import ./lookup { ids_differ }
+import ./shares { Allowance, Shares, draws_on, shares_of }
 
 // The limits are those that it closed under, which its reasons name.
 pub data ClosedMonth { name: Words, policy: Policy }
@@ -21,6 +22,14 @@ pub data ClosedClaim {
 
 // Returns none if the record can't be this expense's.
 pub fn ClosedClaim.fitted_for(self, expense: Expense) -> Shares? {
+  claim (result is none) == (shares_of(expense).size != @fitted.size)
+  claim if result is some(fitted) {
+    (every allowance: Allowance { fitted.has(allowance) == draws_on(expense, allowance) })
+      and every at, allowance in shares_of(expense).keys() {
+        fitted.get(allowance) == Int(@fitted[at])
+      }
+  }
+
   allowances = shares_of(expense).keys()
   if allowances.size != @fitted.size { return none }
 
@@ -28,6 +37,15 @@ pub fn ClosedClaim.fitted_for(self, expense: Expense) -> Shares? {
   for at, allowance in allowances { fitted[allowance] = @fitted[at] }
 
   fitted
+}
+
+pub spec fn ClosedClaim.is_record_of(self, entry: Entry) -> Bool {
+  @decision == entry.decision
+    and shares_of(entry.expense) returns _
+    and @fitted.size == shares_of(entry.expense).size
+    and every at, allowance in shares_of(entry.expense).keys() {
+      entry.fitted.get(allowance) == Int(@fitted[at])
+    }
 }
 
 pub type Past {
@@ -49,6 +67,18 @@ pub fn Past.new() -> Past { Past {} }
 pub fn Past.has(self, id: Size) -> Bool { @claims.has(id) }
 
 pub spec fn Past.decisions(self) -> [Decision] { @claims.values().map(closed => closed.decision) }
+
+// Whether an entry is a closed claim's, just as it was recorded.
+pub spec fn Past.records(self, entry: Entry) -> Bool {
+  @claims.get(entry.decision.id) is some(closed) and closed.is_record_of(entry)
+}
+
+// No closed month has lost or gained a claim since `earlier`, or had one changed.
+pub spec fn Past.keeps(self, earlier: Past) -> Bool {
+  @months.starts_with(earlier.months)
+    and (every id, closed in earlier.claims { @claims.get(id) == closed })
+    and every id, closed in @claims { earlier.has(id) or closed.month >= earlier.months.size }
+}
 
 pub fn Past.has_name(self, name: Str) -> Bool {
   @months.any(month => key_of(month.name) == key_of(name))
@@ -76,16 +106,28 @@ pub fn Past.suggest_name(self, dates: [Date]) -> Text? {
 
 pub fn Past.add(edit self, month: ClosedMonth, entries: [Entry], line_count: Size) {
   require line_count >= @line_count
-  require every entry in entries { entry.decision.id < line_count }
+  proved require ids_differ(entries)
+  proved require every entry in entries {
+    entry.decision.id < line_count and not @has(entry.decision.id)
+  }
+
+  claim @keeps(old self) and @months == old @months + [month] and @line_count == line_count
+  claim @decisions() == (old self).decisions() + decisions_in(entries)
+  claim every entry in entries { @records(entry) }
 
   @line_count = line_count
   @months.push(month)
-  for entry in entries {
-    fitted = shares_of(entry.expense).keys().map(allowance => Size(entry.fitted[allowance]))
-    @claims[entry.decision.id] = ClosedClaim {
-      month: @months.size - 1,
-      decision: entry.decision,
-      fitted,
-    }
+  for at, entry in entries {
+    invariant @decisions() == (old self).decisions() + decisions_in(entries[..at])
+    invariant every one in entries[at..] { not @claims.has(one.decision.id) }
+
+    @claims[entry.decision.id] = record_of(entry, @months.size - 1)
   }
+}
+
+fn record_of(entry: Entry, month: Size) -> ClosedClaim {
+  claim result.month == month and result.is_record_of(entry)
+
+  fitted = shares_of(entry.expense).keys().map(allowance => Size(entry.fitted[allowance]))
+  ClosedClaim { month, decision: entry.decision, fitted }
 }

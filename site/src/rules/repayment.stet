@@ -11,6 +11,10 @@ pub data RepaymentList { lines: List<Line>, policy: Policy }
 
 // The list of a closed month, or with none, that of the open one.
 pub fn list_of(review: Review, month: Size?) -> RepaymentList {
+  claim identical(result.lines, review.lines.filter(line => line.closed_in == month))
+  claim result.policy
+    == if month is some(at) { review.ledger.past.months.get(at)?.policy } else { review.policy() }
+
   RepaymentList { lines: review.lines_in(month), policy: review.policy_in(month) }
 }
 

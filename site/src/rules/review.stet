@@ -76,7 +76,7 @@ pub type Review {
   // A line's outcome is the ledger's own, and none of those is left out.
   claim every id, line in @lines {
     line.expense == @ledger.expenses[id]
-      and line.entry == @ledger.entries.first_where(entry => entry.decision.id == id)
+      and identical(line.entry, @ledger.entries.first_where(entry => entry.decision.id == id))
       and line.closed_in == @ledger.past.claims.get(id)?.month
   }
   claim every id, line in @lines { @groups[id].is_that_of(line.expense, @lines) }
@@ -91,8 +91,9 @@ pub spec fn Review.holds(self, line: Line) -> Bool {
 pub fn Review.new(month: Month) -> Review {
   claim result.lines.map(line => line.expense) == month.expenses
   claim result.totals.claimed == result.lines_in(none).sum(line => line.expense.amount)
+  claim result.totals == totals_of(result.lines_in(none))
   claim result.ledger.expenses == month.expenses and result.policy() == month.policy
-  claim identical(result.ledger.past, month.past)
+  claim identical(result.ledger, month.ledger()) and identical(result.ledger.past, month.past)
   claim result.ledger.decisions() == month.past.decisions() + month.standing()
   claim every id, line in result.lines {
     line.questions == month.questions.filter(question => question.id == id)

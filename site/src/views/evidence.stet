@@ -48,7 +48,9 @@ pub view Related(id: Size, shows_reason: Bool = false) {
       }
       if expense.note != "" { <small class="muted">"“{expense.note}”"</small> }
       if shows_reason {
-        <small class="reason danger">{remark_on(line, desk.review.policy_in(line.closed_in))}</small>
+        <small class="reason danger">
+          {remark_on(line, desk.review.policy_in(line.closed_in))}
+        </small>
       }
     </span>
     <span class="outcome">

@@ -16,7 +16,7 @@ spec fn ids_differ(decisions: [Decision]) -> Bool {
 }
 
 pub proof fn replay_spares_the_rest(change: Change, stood: [Decision]) {
-  require change.before.all_stand(stood)
+  require change.before.all_stand(stood) and change.keeps_closed()
   require change.after.expenses.size >= change.before.expenses.size
   claim change.spares_the_rest(stood, change.outcome(stood))
 
@@ -28,12 +28,50 @@ pub proof fn replay_spares_the_rest(change: Change, stood: [Decision]) {
   prove every one in earlier { now.has(one) == kept.has(one) }
 
   if not change.reopens(last) and not change.may_unsettle(earlier, last, kept) {
-    still_stands(change, earlier, last, kept)
+    stands_after_closed(change, earlier, last, kept)
   }
 }
 
-proof fn still_stands(change: Change, earlier: [Decision], decision: Decision, kept: [Decision]) {
+pub spec fn Change.keeps_closed(self) -> Bool {
+  identical(@after.past, @before.past)
+    and every id, _ in @before.past.claims { @after.expenses.get(id) == @before.expenses.get(id) }
+}
+
+spec fn Change.keeps_line_of(self, decision: Decision) -> Bool {
+  decision.verdict == :reject
+    or @after.expenses.get(decision.id) == @before.expenses.get(decision.id)
+}
+
+// The closed months' decisions come before both, and they're all kept.
+proof fn stands_after_closed(
+  change: Change,
+  earlier: [Decision],
+  decision: Decision,
+  kept: [Decision],
+) {
+  spec closed = change.before.past.decisions()
+
+  require change.keeps_closed() and change.after.expenses.size >= change.before.expenses.size
+  require change.before.all_stand(earlier) and change.after.all_stand(kept)
   require every one in kept { earlier.has(one) and not change.reopens(one) }
+  require change.before.allows(closed + earlier, decision)
+  require not change.reopens(decision) and not change.may_unsettle(earlier, decision, kept)
+
+  claim change.after.allows(closed + kept, decision)
+
+  each_is_decided_once(change.before, earlier)
+  each_is_decided_once(change.after, kept)
+  still_stands(change, closed + earlier, decision, closed + kept)
+}
+
+proof fn each_is_decided_once(terms: Terms, stood: [Decision]) {
+  require terms.all_stand(stood)
+  claim ids_differ(terms.past.decisions() + stood)
+}
+
+proof fn still_stands(change: Change, earlier: [Decision], decision: Decision, kept: [Decision]) {
+  require identical(change.after.past, change.before.past)
+  require every one in kept { earlier.has(one) and change.keeps_line_of(one) }
   require change.after.expenses.size >= change.before.expenses.size
   require change.before.allows(earlier, decision)
   require not change.reopens(decision) and not change.may_unsettle(earlier, decision, kept)
@@ -61,7 +99,7 @@ proof fn leaves_as_much(
   many: [Decision],
   expense: Expense,
 ) {
-  require ids_differ(few)
+  require ids_differ(few) and identical(loose.past, tight.past)
   require every one in few {
     if may_crowd(loose, one, expense) {
       many.has(one) and tight.expenses.get(one.id) == loose.expenses.get(one.id)
@@ -164,6 +202,7 @@ spec fn has_same_limit(change: Change, decision: Decision) -> Bool {
 
 pub proof fn no_cause_keeps_all(change: Change, stood: [Decision]) {
   require change.before.all_stand(stood) and change.after.policy == change.before.policy
+  require change.keeps_closed()
   require change.after.expenses.size >= change.before.expenses.size
   claim if every decision in stood { not change.reopens(decision) } {
     change.outcome(stood) == stood
@@ -173,7 +212,7 @@ pub proof fn no_cause_keeps_all(change: Change, stood: [Decision]) {
   if stood.any(decision => change.reopens(decision)) { return }
   earlier = stood[..stood.size - 1]
   no_cause_keeps_all(change, earlier)
-  still_stands(change, earlier, last, earlier)
+  stands_after_closed(change, earlier, last, earlier)
 }
 
 // A duplicate that stands has a decision about its original, and there was only ever one of those.

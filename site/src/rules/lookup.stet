@@ -1,0 +1,139 @@
+// What the ledger keeps beside its entries, so that a decision needn't go through a whole year's.
+import ./expense { Expense }
+import ./ledger { Entry, paid_into_group }
+import ./split { max_days_apart }
+
+// Only an entry that's near an expense's day can be its copy, or in its group.
+pub spec fn near_day(entries: [Entry], day: Int) -> [Entry] {
+  entries.filter(entry => (entry.expense.day() - day).abs() <= max_days_apart)
+}
+
+pub spec fn ids_differ(entries: [Entry]) -> Bool {
+  every later, entry in entries {
+    every earlier in 0..later { entries[earlier].decision.id != entry.decision.id }
+  }
+}
+
+pub type Lookup {
+  // What's been paid into each entry's group, by its id.
+  group_totals: Map<Size, Int> = Map(),
+  entries_near: Map<Int, List<Entry>> = Map(),
+}
+
+pub spec fn Lookup.is_of(self, entries: [Entry]) -> Bool {
+  opaque
+
+  (every entry in entries {
+    @group_totals.get(entry.decision.id) == paid_into_group(entries, entry.expense)
+  })
+    and every day: Int {
+      identical(@entries_near.get(day) else [], near_day(entries, day))
+    }
+}
+
+pub fn Lookup.new() -> Lookup {
+  claim result.is_of([])
+
+  Lookup {}
+}
+
+pub fn Lookup.near(self, expense: Expense) -> [Entry] { @entries_near.get(expense.day()) else [] }
+
+// The most that's been paid into a purchase's own group, or that of a paid one that it counts with.
+pub fn Lookup.fullest_group(self, entries: [Entry], purchase: Expense) -> Int {
+  proved require @is_of(entries)
+  claim paid_into_group(entries, purchase) <= result
+  claim every entry in entries {
+    if entry.pays_toward(purchase) > 0 { paid_into_group(entries, entry.expense) <= result }
+  }
+
+  claim result == paid_into_group(entries, purchase) or any entry in entries {
+    entry.pays_toward(purchase) > 0 and paid_into_group(entries, entry.expense) == result
+  }
+
+  proof group_is_near(entries, purchase)
+  parts = @near(purchase).filter(entry => entry.pays_toward(purchase) > 0)
+  prove identical(parts, entries.filter(entry => entry.pays_toward(purchase) > 0))
+  own = @near(purchase).sum(entry => entry.pays_toward(purchase))
+  fullest = parts.max_by(entry => @group_totals[entry.decision.id]) else return own
+  prove any entry in entries {
+    identical(entry, fullest) and entry.pays_toward(purchase) > 0
+  }
+
+  max(own, @group_totals[fullest.decision.id])
+}
+
+pub fn Lookup.add(edit self, entries: [Entry], added: Entry) {
+  proved require @is_of(entries) and ids_differ(entries)
+  proved require every entry in entries { entry.decision.id != added.decision.id }
+  claim @is_of(entries + [added])
+
+  proof group_is_near(entries, added.expense)
+  add_to_groups(edit @group_totals, @entries_near.get(added.expense.day()) else [], added)
+  list_near(edit @entries_near, added)
+}
+
+fn add_to_groups(edit totals: Map<Size, Int>, near: [Entry], added: Entry) {
+  proved require ids_differ(near)
+  proved require every entry in near {
+    totals.has(entry.decision.id) and entry.decision.id != added.decision.id
+  }
+
+  claim every entry in near {
+    totals.get(entry.decision.id)
+      == (old totals)[entry.decision.id] + added.pays_toward(entry.expense)
+  }
+
+  claim totals.get(added.decision.id)
+    == paid_into_group(near, added.expense) + added.pays_toward(added.expense)
+  claim every id, cents in old totals {
+    totals.get(id) == cents
+      or id == added.decision.id
+      or any entry in near { entry.decision.id == id }
+  }
+
+  if added.expense.category != :purchase {
+    totals[added.decision.id] = 0
+    return
+  }
+
+  for at, entry in near {
+    invariant every done, one in near {
+      totals.get(one.decision.id)
+        == (old totals)[one.decision.id]
+          + if done < at { added.pays_toward(one.expense) } else { 0 }
+    }
+
+    invariant every id, cents in old totals {
+      totals.get(id) == cents or any one in near { one.decision.id == id }
+    }
+
+    if added.pays_toward(entry.expense) > 0 { totals[entry.decision.id] += added.repays() }
+  }
+
+  totals[added.decision.id] = near.sum(entry => entry.pays_toward(added.expense)) + added.repays()
+}
+
+fn list_near(edit entries_near: Map<Int, List<Entry>>, added: Entry) {
+  claim every day: Int {
+    identical(
+      entries_near.get(day) else [],
+      ((old entries_near).get(day) else []) + near_day([added], day),
+    )
+  }
+
+  for day in added.expense.day() - max_days_apart..added.expense.day() + max_days_apart + 1 {
+    entries_near.get_or_insert(day, []).push(added)
+  }
+}
+
+proof fn group_is_near(entries: [Entry], purchase: Expense) {
+  claim paid_into_group(near_day(entries, purchase.day()), purchase)
+    == paid_into_group(entries, purchase)
+  claim identical(
+    near_day(entries, purchase.day()).filter(entry => entry.pays_toward(purchase) > 0),
+    entries.filter(entry => entry.pays_toward(purchase) > 0),
+  )
+
+  if entries.size > 0 { group_is_near(entries[..entries.size - 1], purchase) }
+}
