@@ -71,6 +71,23 @@ pub fn Lookup.add(edit self, entries: [Entry], added: Entry) {
   proof group_is_near(entries, added.expense)
   add_to_groups(edit @group_totals, @entries_near.get(added.expense.day()) else [], added)
   list_near(edit @entries_near, added)
+  prove every entry in entries {
+    @group_totals.get(entry.decision.id)
+      == paid_into_group(entries, entry.expense) + added.pays_toward(entry.expense)
+  } by {
+    if (entry.expense.day() - added.expense.day()).abs() <= max_days_apart {
+      prove any one in near_day(entries, added.expense.day()) { identical(one, entry) }
+    } else {
+      prove added.pays_toward(entry.expense) == 0
+      prove every one in near_day(entries, added.expense.day()) {
+        one.decision.id != entry.decision.id
+      }
+    }
+  }
+
+  prove every day: Int {
+    identical(near_day(entries + [added], day), near_day(entries, day) + near_day([added], day))
+  }
 }
 
 fn add_to_groups(edit totals: Map<Size, Int>, near: [Entry], added: Entry) {
@@ -135,5 +152,12 @@ proof fn group_is_near(entries: [Entry], purchase: Expense) {
     entries.filter(entry => entry.pays_toward(purchase) > 0),
   )
 
-  if entries.size > 0 { group_is_near(entries[..entries.size - 1], purchase) }
+  last = entries.last() else return
+  earlier = entries[..entries.size - 1]
+  group_is_near(earlier, purchase)
+  prove identical(
+    near_day(entries, purchase.day()),
+    near_day(earlier, purchase.day()) + near_day([last], purchase.day()),
+  )
+  prove last.pays_toward(purchase) == 0 or identical(near_day([last], purchase.day()), [last])
 }

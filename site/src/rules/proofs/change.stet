@@ -59,14 +59,7 @@ proof fn stands_after_closed(
 
   claim change.after.allows(closed + kept, decision)
 
-  each_is_decided_once(change.before, earlier)
-  each_is_decided_once(change.after, kept)
   still_stands(change, closed + earlier, decision, closed + kept)
-}
-
-proof fn each_is_decided_once(terms: Terms, stood: [Decision]) {
-  require terms.all_stand(stood)
-  claim ids_differ(terms.past.decisions() + stood)
 }
 
 proof fn still_stands(change: Change, earlier: [Decision], decision: Decision, kept: [Decision]) {

@@ -23,18 +23,6 @@ proof fn closed_lines_are_recorded(review: Review) {
     any entry in review.ledger.entries {
       entry.decision.id == id and review.ledger.past.records(entry)
     }
-  } by {
-    closed_claim_has_entry(review.ledger, id)
-  }
-}
-
-proof fn closed_claim_has_entry(ledger: Ledger, id: Size) {
-  require ledger.past.has(id)
-  claim any entry in ledger.entries { entry.decision.id == id and ledger.past.records(entry) }
-
-  if ledger.past.claims.keys().find(id) is some(at) {
-    prove ledger.past.decisions()[at].id == id
-    prove ledger.entries[at].decision.id == id and ledger.past.records(ledger.entries[at])
   }
 }
 
@@ -84,6 +72,8 @@ proof fn same_entries(before: Ledger, after: Ledger) {
 
   prove every at, entry in before.entries { after.entries[at] == entry } by {
     prove after.entries[at].decision == entry.decision and after.past.records(after.entries[at])
+
+    // It had closed already, or else it has just been recorded.
     if at < before.past.claims.size {
       same_closed_entry(before.past, entry, after.past, after.entries[at])
     } else {
