@@ -177,7 +177,7 @@ pub fn Ledger.new(policy: Policy, take expenses: List<Expense>, past: Past = Pas
   claim identical(result.past, past) and result.decisions() == past.decisions()
 
   spec terms = Terms { policy, expenses, past }
-  var entries = List<Entry>(), spending = Spending(policy), lookup = Lookup()
+  var entries = List<Entry>(), spending = Spending(policy), lookup = Lookup(expenses.size)
   for at, closed in past.claims.values() {
     invariant decisions_in(entries) == past.decisions()[..at]
     invariant lookup.is_of(entries) and ids_differ(entries) and spending.policy == policy

@@ -16,7 +16,7 @@ pub spec fn ids_differ(entries: [Entry]) -> Bool {
 
 pub type Lookup {
   // What's been paid into each entry's group, by its id.
-  group_totals: Map<Size, Int> = Map(),
+  group_totals: List<Int>,
   entries_near: Map<Int, List<Entry>> = Map(),
 }
 
@@ -31,10 +31,10 @@ pub spec fn Lookup.is_of(self, entries: [Entry]) -> Bool {
     }
 }
 
-pub fn Lookup.new() -> Lookup {
+pub fn Lookup.new(line_count: Size) -> Lookup {
   claim result.is_of([])
 
-  Lookup {}
+  Lookup { group_totals: List.filled(line_count, 0) }
 }
 
 pub fn Lookup.near(self, expense: Expense) -> [Entry] { @entries_near.get(expense.day()) else [] }
@@ -52,15 +52,26 @@ pub fn Lookup.fullest_group(self, entries: [Entry], purchase: Expense) -> Int {
   }
 
   proof group_is_near(entries, purchase)
-  parts = @near(purchase).filter(entry => entry.pays_toward(purchase) > 0)
-  prove identical(parts, entries.filter(entry => entry.pays_toward(purchase) > 0))
-  own = @near(purchase).sum(entry => entry.pays_toward(purchase))
-  fullest = parts.max_by(entry => @group_totals[entry.decision.id]) else return own
-  prove any entry in entries {
-    identical(entry, fullest) and entry.pays_toward(purchase) > 0
+  near = @near(purchase)
+  var fullest = near.sum(entry => entry.pays_toward(purchase))
+  for at, entry in near {
+    invariant fullest >= paid_into_group(entries, purchase)
+    invariant every one in near[..at] {
+      if one.pays_toward(purchase) > 0 { paid_into_group(entries, one.expense) <= fullest }
+    }
+
+    invariant fullest == paid_into_group(entries, purchase) or any one in entries {
+      one.pays_toward(purchase) > 0 and paid_into_group(entries, one.expense) == fullest
+    }
+
+    if entry.pays_toward(purchase) > 0 { fullest = max(fullest, @group_totals[entry.decision.id]) }
   }
 
-  max(own, @group_totals[fullest.decision.id])
+  prove every one in near.filter(entry => entry.pays_toward(purchase) > 0) {
+    paid_into_group(entries, one.expense) <= fullest
+  }
+
+  fullest
 }
 
 pub fn Lookup.add(edit self, entries: [Entry], added: Entry) {
@@ -90,12 +101,14 @@ pub fn Lookup.add(edit self, entries: [Entry], added: Entry) {
   }
 }
 
-fn add_to_groups(edit totals: Map<Size, Int>, near: [Entry], added: Entry) {
+fn add_to_groups(edit totals: List<Int>, near: [Entry], added: Entry) {
   proved require ids_differ(near)
+  require added.decision.id < totals.size
   proved require every entry in near {
-    totals.has(entry.decision.id) and entry.decision.id != added.decision.id
+    entry.decision.id < totals.size and entry.decision.id != added.decision.id
   }
 
+  claim totals.size == old totals.size
   claim every entry in near {
     totals.get(entry.decision.id)
       == (old totals)[entry.decision.id] + added.pays_toward(entry.expense)
