@@ -1,4 +1,4 @@
-// An outsider is a guest who isn't a claimant in the month, and so may be nobody at all. This works
+// An outsider is a guest who isn't a claimant in any month, and so may be nobody at all. This works
 // out what each claimant's day would come to without them. It changes no allowance.
 import ./expense { Expense }
 import ./line { Line }

@@ -66,3 +66,12 @@ test "the currency is fixed while there's a closed month" {
   tab.click("Limits")
   expect not tab.is_disabled("Currency")
 }
+
+test "a closed claim that's damaged is reported, and doesn't come back to be paid again" {
+  set_time_limit(120s)
+  tab = november.closed()
+  saved = tab.stored(:local, "month") else panic("a month was stored")
+  tab.store(:local, "month", saved.replace(`"fitted":[7500]`, `"fitted":[7400]`))
+  tab.reload()
+  expect tab.has_text(css(".alert"), "can’t be read") and totals(tab) == []
+}
