@@ -152,7 +152,16 @@ fn list_near(edit entries_near: Map<Int, List<Entry>>, added: Entry) {
     )
   }
 
-  for day in added.expense.day() - max_days_apart..added.expense.day() + max_days_apart + 1 {
+  first = added.expense.day() - max_days_apart
+  for day in first..first + 2 * max_days_apart + 1 {
+    invariant every one: Int {
+      earlier = (old entries_near).get(one) else []
+      identical(
+        entries_near.get(one) else [],
+        if first <= one < day { earlier + [added] } else { earlier },
+      )
+    }
+
     entries_near.get_or_insert(day, []).push(added)
   }
 }
