@@ -10,8 +10,8 @@ part proofs/change
 
 pub spec data Change { before: Terms, after: Terms, reopened: Size? }
 
-// A line that's changed is reopened if it was approved or trimmed, since that was about other
-// allowances. A rejection used none, so it isn't.
+// A line that's changed is reopened if it was approved, trimmed or part paid, since that was about
+// other allowances. A rejection used none, so it isn't.
 pub spec fn Change.reopens(self, decision: Decision) -> Bool {
   is_same = @after.expenses.get(decision.id) == @before.expenses.get(decision.id)
   decision.id == @reopened or not (is_same or decision.verdict == :reject)
@@ -34,7 +34,7 @@ pub spec fn Change.may_unsettle(
   rise = @after.policy.limit(expense.category) - @before.policy.limit(expense.category)
   match decision.verdict {
     :reject => loses_original(decision, earlier, kept)
-    :approve => rise < 0 and not decision.excuses_excess()
+    :approve | :take_off(_, _) => rise < 0 and not decision.excuses_excess()
     :trim(_) => rise != 0
       or any one in earlier { not kept.has(one) and may_crowd(@before, one, expense) }
   }
@@ -45,7 +45,7 @@ pub spec fn loses_original(decision: Decision, stood: [Decision], kept: [Decisio
   any one in stood { one.id == decision.original() and not kept.has(one) }
 }
 
-// Whether an approval or a trim can have left less room for an expense.
+// Whether a payment can have left less room for an expense.
 pub spec fn may_crowd(terms: Terms, decision: Decision, expense: Expense) -> Bool {
   other = terms.expenses.get(decision.id) else return false
   if decision.verdict == :reject or other.category != expense.category { return false }

@@ -1,6 +1,7 @@
 // What a manager says about one claim. The ledger decides whether it can stand.
 import unicode
 import ./expense { Expense }
+import ./money { Amount }
 
 pub type Words = Text where not unicode.trim(it).is_empty(), "can't be blank"
 
@@ -10,8 +11,24 @@ pub fn written(text: Str) -> Words? {
   Words.of(unicode.trim(text))
 }
 
+// What may be on a bill, and is never repaid.
+pub table Item   | label: Str {
+  alcohol        | "Alcohol"
+  minibar        | "Minibar"
+  tip            | "Tip"
+  personal_items | "Personal items"
+}
+
 // A trim names the amount that the manager saw, so that it can't quietly turn into another.
-pub type Verdict = approve | trim(to: Int) | reject
+pub type Verdict = approve | trim(to: Int) | take_off(cents: Amount, item: Item) | reject
+
+// Whether it pays all of a claim's `rest`, whatever room there is for that.
+pub fn Verdict.approves_rest(self) -> Bool { self is :approve | :take_off(_, _) }
+
+// The bill that's held to the limits. Returns none if taking something off leaves nothing of it.
+pub fn Verdict.rest(self, expense: Expense) -> Expense? {
+  if self is :take_off(cents, _) { expense.less(cents) } else { expense }
+}
 
 pub data Decision {
   // A claim's id is its position among the month's expenses.
@@ -32,9 +49,11 @@ pub fn Decision.excuses_excess(self) -> Bool {
   }
 
   // A note on a claim that was within the limit doesn't, and a reason for going over always does.
-  claim if @reason is not none { result == (@verdict == :approve and @is_exception) }
+  claim if @reason is not none {
+    result == (@verdict is :approve | :take_off(_, _) and @is_exception)
+  }
 
-  @verdict == :approve and @is_exception and @reason is not none
+  @verdict.approves_rest() and @is_exception and @reason is not none
 }
 
 pub fn Decision.original(self) -> Size? {
@@ -45,6 +64,7 @@ pub fn Decision.repays(self, expense: Expense) -> Int {
   match @verdict {
     :approve => expense.amount
     :trim(to) => to
+    :take_off(cents, _) => expense.amount - cents
     :reject => 0
   }
 }

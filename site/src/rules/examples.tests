@@ -1,6 +1,6 @@
 // Short ways to write an expense or a decision in a test. They're all in March 2026.
 import time { Date }
-import ./decision { Decision, written }
+import ./decision { Decision, Item, written }
 import ./expense { Expense }
 import ./money { Amount }
 
@@ -29,6 +29,10 @@ pub fn approve(id: Size, because: Str = "") -> Decision {
 }
 
 pub fn trim(id: Size, to: Int) -> Decision { Decision { id, verdict: :trim(to) } }
+
+pub fn take_off(id: Size, cents: Amount, item: Item = :alcohol, because: Str = "") -> Decision {
+  Decision { id, verdict: :take_off(cents, item), reason: written(because), is_exception: true }
+}
 
 pub fn reject(id: Size, because: Str = "No receipt") -> Decision {
   Decision { id, verdict: :reject, reason: written(because) }

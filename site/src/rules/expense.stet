@@ -43,6 +43,16 @@ pub fn Expense.is_shared(self) -> Bool {
   @category == :meal and @guests.any(guest => guest != @claimant)
 }
 
+// The same bill for a smaller amount. Returns none if that would be less than a cent.
+pub fn Expense.less(self, cents: Amount) -> Expense? {
+  claim (result is none) == (cents >= @amount)
+  claim if result is some(rest) {
+    rest.amount + cents == @amount and rest == Expense { ..self, amount: rest.amount }
+  }
+
+  Expense { ..self, amount: try Amount.of(@amount - cents) }
+}
+
 pub data Policy {
   meal: Amount = 75_00,
   hotel: Amount = 200_00,

@@ -17,6 +17,8 @@ pub table Refusal | message: Str {
   unknown_claim   | "That claim is no longer in the month."
   already_decided | "That claim has already been decided."
   over_limit      | "This goes over a limit. Write a reason to approve it in full."
+  rest_over_limit | "The rest goes over a limit. Write a reason to approve it, or take more off."
+  nothing_left    | "Take off less than the claim. To repay none of it, reject it."
   unexplained     | "Write a reason to reject it. It goes on the repayment list."
   wrong_trim      | "The allowance has changed, so look at the figures again."
   paid_twice      | "This bill seems to be approved already. To pay it too, tick that it's a separate bill and write why."
@@ -27,7 +29,7 @@ pub type Entry {
   pub readonly expense: Expense,
   pub readonly decision: Decision,
   pub readonly paid: Shares,
-  // The part of each share that its allowance had room for, when this was decided.
+  // The part of each share of the rest that its allowance had room for, when this was decided.
   pub readonly fitted: Shares,
 }
   // What's repaid is charged to the expense's own diners or nights, once each, and to the cent.
@@ -35,6 +37,12 @@ pub type Entry {
   claim every _, cents in @paid { cents >= 0 }
   claim @paid.values().sum() == @decision.repays(@expense)
   claim if @decision.verdict == :approve { @paid == shares_of(@expense) }
+  // What's taken off is refused to the cent, and the rest is shared as a bill of that amount is.
+  claim if @decision.verdict is :take_off(cents, _) {
+    @paid.values().sum() == @expense.amount - cents
+      and @expense.less(cents) is some(rest)
+      and @paid == shares_of(rest)
+  }
   claim if @decision.verdict is :trim(_) { identical(@paid, @fitted) }
   claim if @decision.verdict == :reject {
     every _, cents in @paid { cents == 0 }
@@ -47,6 +55,7 @@ pub type Entry {
   claim match @decision.verdict {
     :trim(to) => @fitted.values().sum() == to < @expense.amount
     :approve => @fitted == @paid or @fitted.values().sum() < @expense.amount
+    :take_off(cents, _) => @fitted == @paid or @fitted.values().sum() < @expense.amount - cents
     :reject => true
   }
   // Nobody is repaid more than they claimed, or turned down without being told why.
@@ -54,6 +63,10 @@ pub type Entry {
   claim if @decision.verdict == :reject { @decision.reason is not none }
 
 pub fn Entry.repays(self) -> Int { @decision.repays(@expense) }
+
+pub fn Entry.rest(self) -> Expense {
+  @decision.verdict.rest(@expense) else panic("an entry always leaves something")
+}
 
 pub fn Entry.charge(self, allowance: Allowance) -> Int { @paid.get(allowance) else 0 }
 
@@ -210,16 +223,16 @@ pub fn Ledger.new(policy: Policy, take expenses: List<Expense>, past: Past = Pas
 pub fn restored(expense: Expense, closed: ClosedClaim) -> Entry? {
   claim if result is some(entry) { entry.expense == expense and closed.is_record_of(entry) }
   claim if result is some(entry) { identical(closed.fitted_for(expense), entry.fitted) }
-  claim if result is some(entry) and closed.decision.verdict == :approve {
-    every allowance: Allowance { entry.charge(allowance) == share(expense, allowance) }
+  claim if result is some(entry) and closed.decision.verdict.approves_rest() {
+    closed.decision.verdict.rest(expense) is some(bill)
+      and every allowance: Allowance { entry.charge(allowance) == share(bill, allowance) }
   }
 
+  rest = try closed.decision.verdict.rest(expense)
   fitted = try closed.fitted_for(expense)
-  if fitted != shares_of(expense) and not (0 <= fitted.values().sum() < expense.amount) {
-    return none
-  }
+  if fitted != shares_of(rest) and not (0 <= fitted.values().sum() < rest.amount) { return none }
 
-  entry_for(expense, closed.decision, fitted) catch _ { none }
+  entry_for(expense, rest, closed.decision, fitted) catch _ { none }
 }
 
 pub spec fn Ledger.terms(self) -> Terms {
@@ -342,7 +355,8 @@ pub fn Ledger.decide(edit self, decision: Decision) {
 
   // The figures that the page takes from `fitting` are the ones that are accepted, and kept.
   claim if succeeds {
-    @entries.last()?.fitted == (old self).fitting(@expenses[decision.id])
+    decision.verdict.rest(@expenses[decision.id]) is some(bill)
+      and @entries.last()?.fitted == (old self).fitting(bill)
   }
 
   claim if @expenses.get(decision.id) is some(claimed)
@@ -352,6 +366,8 @@ pub fn Ledger.decide(edit self, decision: Decision) {
     succeeds == match decision.verdict {
       :approve => fits == shares_of(claimed) or decision.excuses_excess()
       :trim(to) => to == fits.values().sum() and to < claimed.amount
+      :take_off(cents, _) => claimed.less(cents) is some(bill)
+        and ((old self).fitting(bill) == shares_of(bill) or decision.excuses_excess())
       :reject => decision.reason is not none
         and if decision.duplicate_of is some(original) { old @is_paid(original) }
     }
@@ -360,6 +376,7 @@ pub fn Ledger.decide(edit self, decision: Decision) {
   expense = @expenses.get(decision.id) else fail Refusal.unknown_claim
   proof finds_earlier_decisions(self, expense, decision.id)
   if not @is_open(decision.id) { fail Refusal.already_decided }
+  rest = decision.verdict.rest(expense) else fail Refusal.nothing_left
   is_explained = decision.is_separate_bill and decision.reason is not none
   if decision.repays(expense) > 0 and @has_paid_for(expense) and not is_explained {
     fail Refusal.paid_twice
@@ -369,7 +386,7 @@ pub fn Ledger.decide(edit self, decision: Decision) {
     fail Refusal.unpaid_original
   }
 
-  entry = entry_for(expense, decision, @fitting(expense))
+  entry = entry_for(expense, rest, decision, @fitting(rest))
   proof one_more_taken(@terms(), @decisions(), decision)
   prove decisions_in(@entries + [entry]) == @decisions() + [decision]
   @lookup.add(@entries, entry)
@@ -377,14 +394,15 @@ pub fn Ledger.decide(edit self, decision: Decision) {
   @entries.push(entry)
 }
 
-fn entry_for(expense: Expense, decision: Decision, take fitted: Shares) -> Entry {
-  proved require fitted == shares_of(expense) or 0 <= fitted.values().sum() < expense.amount
+fn entry_for(expense: Expense, rest: Expense, decision: Decision, take fitted: Shares) -> Entry {
+  proved require decision.verdict.rest(expense) == rest
+  proved require fitted == shares_of(rest) or 0 <= fitted.values().sum() < rest.amount
   proved require every allowance: Allowance {
     fitted.has(allowance) == draws_on(expense, allowance) and (fitted.get(allowance) else 0) >= 0
   }
 
   claim succeeds == match decision.verdict {
-    :approve => fitted == shares_of(expense) or decision.excuses_excess()
+    :approve | :take_off(_, _) => fitted == shares_of(rest) or decision.excuses_excess()
     :trim(to) => 0 <= to < expense.amount and to == fitted.values().sum()
     :reject => decision.reason is not none
   }
@@ -398,7 +416,7 @@ fn entry_for(expense: Expense, decision: Decision, take fitted: Shares) -> Entry
   claim if succeeds {
     every allowance: Allowance {
       result.charge(allowance) == match decision.verdict {
-        :approve => share(expense, allowance)
+        :approve | :take_off(_, _) => share(rest, allowance)
         :trim(_) => fitted.get(allowance) else 0
         :reject => 0
       }
@@ -410,14 +428,15 @@ fn entry_for(expense: Expense, decision: Decision, take fitted: Shares) -> Entry
       and every allowance: Allowance { result.charge(allowance) <= (fitted.get(allowance) else 0) }
   }
 
-  shares = shares_of(expense)
-  prove if fitted == shares { fitted.values().sum() == expense.amount } by {
+  shares = shares_of(rest)
+  prove if fitted == shares { fitted.values().sum() == rest.amount } by {
     permutation_of_equal_maps(fitted, shares)
   }
 
   paid = match decision.verdict {
-    :approve if fitted != shares and not decision.excuses_excess() => fail Refusal.over_limit
-    :approve => shares
+    :approve | :take_off(_, _) if fitted == shares or decision.excuses_excess() => shares
+    :approve => fail Refusal.over_limit
+    :take_off(_, _) => fail Refusal.rest_over_limit
     :trim(to) if to >= expense.amount or to != fitted.values().sum() => fail Refusal.wrong_trim
     :trim(_) => fitted
     :reject if decision.reason is none => fail Refusal.unexplained

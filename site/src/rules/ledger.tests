@@ -1,4 +1,4 @@
-import ./examples { approve, duplicate, meal, purchase, reject, trim }
+import ./examples { approve, duplicate, meal, purchase, reject, take_off, trim }
 
 test "the small step that crosses a daily limit needs a reason" {
   var ledger = Ledger(Policy {}, [meal("Ana", 40_00), meal("Ana", 35_00), meal("Ana", 1)])
@@ -58,4 +58,43 @@ test "the parts of a split purchase share one limit" {
   expect ledger.decide(approve(1)) fails Refusal.over_limit
   ledger.decide(trim(1, 100_00))
   ledger.decide(approve(2))
+}
+
+test "what's taken off has to leave a cent, and only the rest is shared" {
+  var ledger = Ledger(Policy {}, [meal("Ana", 130_00, guests: ["Ben"]), meal("Cy", 70_00)])
+  expect ledger.decide(take_off(1, each(70_00, 70_01))) fails Refusal.nothing_left
+  ledger.decide(take_off(1, 69_99))
+  ledger.decide(take_off(0, 29_99))
+  expect ledger.entries.map(entry => entry.paid.values()) == [[1], [50_01, 50_00]]
+  expect ledger.decide(take_off(0, 1)) fails Refusal.already_decided
+}
+
+test "a rest that's over a limit needs a written reason, whatever was taken off" {
+  (first, second) = each(
+    (meal("Ana", 25_00, at: "Deli"), meal("Ana", 70_00)),
+    (purchase("Ana", 450_00), purchase("Ana", 70_00, day: 4)),
+  )
+  var ledger = Ledger(Policy {}, [first, second])
+  ledger.decide(approve(0))
+  expect ledger.decide(take_off(1, 19_99)) fails Refusal.rest_over_limit
+  ledger.decide(each(take_off(1, 20_00), take_off(1, 19_99, because: "Only a cent")))
+}
+
+test "one diner's spare allowance doesn't cover another's share of the rest" {
+  var ledger =
+    Ledger(Policy {}, [meal("Ben", 50_00, at: "Deli"), meal("Ana", 100_00, guests: ["Ben"])])
+  ledger.decide(approve(0))
+  expect ledger.decide(take_off(1, 25_00)) fails Refusal.rest_over_limit
+  ledger.decide(take_off(1, 50_00))
+}
+
+test "taking something off either copy doesn't get a bill paid twice" {
+  var ledger = Ledger(Policy {}, [meal("Ana", 30_00), meal("Ana", 30_00)])
+  (first, second) = each(
+    (take_off(0, 22_00), approve(1, because: "Two cards")),
+    (approve(0), take_off(1, 22_00, because: "Two cards")),
+  )
+  ledger.decide(first)
+  expect ledger.decide(second) fails Refusal.paid_twice
+  ledger.decide(each(duplicate(1, of: 0), Decision { ..second, is_separate_bill: true }))
 }

@@ -10,6 +10,7 @@ pub table Status | label: Str  | tone: Literal {
   asked          | "Asked"     | "asking"
   approved       | "Approved"  | "success"
   trimmed        | "Trimmed"   | "warning"
+  part_paid      | "Part paid" | "warning"
   rejected       | "Rejected"  | "danger"
 }
 
@@ -74,6 +75,7 @@ pub fn Line.status(self) -> Status {
   match entry.decision.verdict {
     :approve => :approved
     :trim(_) => :trimmed
+    :take_off(_, _) => :part_paid
     :reject => :rejected
   }
 }
@@ -82,6 +84,7 @@ pub fn Line.approved(self) -> Int {
   claim result == match @entry?.decision.verdict {
     some(:approve) => Int(@expense.amount)
     some(:trim(to)) => to
+    some(:take_off(cents, _)) => @expense.amount - cents
     some(:reject) | none => 0
   }
 
@@ -89,6 +92,8 @@ pub fn Line.approved(self) -> Int {
 }
 
 pub fn Line.refused(self) -> Int {
+  claim if @entry?.decision.verdict is some(:take_off(cents, _)) { result == cents }
+
   if @is_pending() { 0 } else { @expense.amount - @approved() }
 }
 

@@ -164,7 +164,7 @@ pub fn Month.set_guests(edit self, id: Size, guests: [Text]) {
   )
 }
 
-// A line that's changed is reopened if it was approved or trimmed, and so are its duplicates.
+// A line that's changed is reopened unless it was rejected, and so are its duplicates.
 pub fn Month.set_expenses(edit self, take expenses: List<Expense>) {
   require expenses.size >= @expenses.size
   require every id, _ in @past.claims { expenses.get(id) == @expenses.get(id) }

@@ -1,4 +1,4 @@
-import ./examples { approve, meal, reject, trim }
+import ./examples { approve, meal, reject, take_off, trim }
 import ./ledger { Refusal }
 
 // Lunch was approved, and then dinner was trimmed to the $45 that was left.
@@ -52,4 +52,12 @@ test "a note on a claim that was within the limit doesn't excuse it under a lowe
   var month = Month { expenses: [meal("Ana", 70_00)] }
   month.decide([Decision { id: 0, verdict: :approve, reason: "Receipt seen" }])
   expect month.count_reopened_by(Policy { meal: 60_00 }) == 1
+}
+
+test "a part-paid claim stands under any limit that its rest fits, and repays no more" {
+  var month = Month { expenses: [meal("Ana", 70_00)] }
+  month.decide([take_off(0, 22_00)])
+  month.set_policy(Policy { meal: each(48_00, 70_00, 1_000_000_000) })
+  expect month.ledger().entries.map(entry => entry.repays()) == [48_00]
+  expect month.count_reopened_by(Policy { meal: 47_99 }) == 1
 }

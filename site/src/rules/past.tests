@@ -1,5 +1,5 @@
 import json
-import ./examples { approve, duplicate, hotel, meal, purchase, reject, trim }
+import ./examples { approve, duplicate, hotel, meal, purchase, reject, take_off, trim }
 import ./ledger { Refusal }
 import ./month { Month, Unclosable, read_saved }
 
@@ -111,4 +111,14 @@ test "closed months read back, unless they've been damaged" {
     (`"id":0`, `"id":1`),
   )
   expect saved.contains(part) and read_saved(saved.replace(part, damage)) is none
+}
+
+test "a closed part-paid claim counts for just its rest, and can't be edited to repay more" {
+  var month = after_closing([meal("Ana", 70_00), meal("Ana", 200_00)], [take_off(0, 22_00)])
+  month.set_policy(Policy { meal: 90_00 })
+  expect fits(month, 1) == 42_00
+
+  saved = json.encode(month)
+  expect read_saved(saved) == month and saved.contains("2200")
+  expect read_saved(saved.replace("2200", each("0", "2199", "2201", "7000"))) is none
 }

@@ -61,7 +61,7 @@ fn pile_for(line: Line, found: [Doubt]) -> Pile {
     // An answer has to be read, so a claim that was questioned is never approved in bulk.
     :waiting => if found.is_empty() and line.questions.is_empty() { :clear } else { :doubtful }
     :asked => :asked
-    :approved | :trimmed | :rejected => :decided
+    :approved | :trimmed | :part_paid | :rejected => :decided
   }
 }
 

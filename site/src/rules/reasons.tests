@@ -1,5 +1,5 @@
 import ./decision { Decision }
-import ./examples { approve, hotel, meal, purchase, reject, trim }
+import ./examples { approve, hotel, meal, purchase, reject, take_off, trim }
 import ./month { Month }
 
 test "a reason says how much was over which limit, and for whom" {
@@ -26,6 +26,33 @@ test "a reason says how much was over which limit, and for whom" {
     "$50.00 over the $200.00 nightly hotel limit across 2 nights. Book earlier.",
     "$10.00 over the $500.00 single purchase limit. Allowed: Agreed",
     "No receipt",
+  ]
+}
+
+test "a part-paid claim's reason says what was taken off, and then why the rest was approved" {
+  var month = Month {
+    expenses: [
+      meal("Ben", 20_00, at: "Deli"),
+      meal("Ana", 160_00, guests: ["Ben"]),
+      hotel("Ana", 450_00, nights: 2),
+      purchase("Cy", 90_00),
+      purchase("Cy", 90_00),
+    ],
+  }
+
+  month.decide([
+    take_off(0, 3_00, item: :tip),
+    take_off(1, 30_00, because: "A client came."),
+    take_off(2, 40_00, item: :minibar, because: "Nothing else was free."),
+    take_off(3, 1, item: :personal_items, because: "A stamp"),
+    Decision { ..take_off(4, 9_00, because: "Two cards"), is_separate_bill: true },
+  ])
+  expect month.ledger().entries.map(entry => reason_for(entry, month.policy)) == [
+    "$3.00 taken off: Tip.",
+    "$30.00 taken off: Alcohol. $7.00 over the $75.00 daily meal limit for Ben, counting claims already approved. Allowed: A client came.",
+    "$40.00 taken off: Minibar. $10.00 over the $200.00 nightly hotel limit across 2 nights. Allowed: Nothing else was free.",
+    "$0.01 taken off: Personal items. A stamp",
+    "$9.00 taken off: Alcohol. A separate bill: Two cards",
   ]
 }
 

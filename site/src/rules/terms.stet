@@ -35,6 +35,9 @@ pub spec fn Terms.allows(self, made: [Decision], decision: Decision) -> Bool {
     and match decision.verdict {
       :approve => decision.excuses_excess() or @fits(made, expense)
       :trim(to) => 0 <= to < expense.amount and @is_most_that_fits(made, expense, to)
+      // What it was for explains the cut, and is no reason for the rest to go over a limit.
+      :take_off(cents, _) =>
+        expense.less(cents) is some(rest) and (decision.excuses_excess() or @fits(made, rest))
       :reject => decision.reason is not none
         and if decision.duplicate_of is some(original) { @is_paid(made, original) }
     }
@@ -102,7 +105,15 @@ pub spec fn Terms.takes(self, decision: Decision, allowance: Allowance) -> Int {
     return max(0, closed.fitted_for(expense)?.get(allowance) else 0)
   }
 
-  if decision.verdict == :reject { 0 } else { share(expense, allowance) }
+  match decision.verdict {
+    :approve | :trim(_) => share(expense, allowance)
+    :take_off(cents, _) => if expense.less(cents) is some(rest) {
+      share(rest, allowance)
+    } else {
+      0
+    }
+    :reject => 0
+  }
 }
 
 // A payment has to fit its own group, and that of each paid purchase that it counts with.
