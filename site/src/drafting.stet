@@ -32,24 +32,28 @@ pub fn write_answer(line: Line, answer: Str) {
 }
 
 // The most that could be repaid now without going over a limit.
-pub fn within_limits(line: Line) -> Int { desk.review.ledger.fitting(line.expense).values().sum() }
+pub fn within_limits(bill: Expense) -> Int { desk.review.ledger.fitting(bill).values().sum() }
 
-pub fn excess(line: Line) -> Int { line.expense.amount - within_limits(line) }
+pub fn excess(bill: Expense) -> Int { bill.amount - within_limits(bill) }
 
 pub fn decide(line: Line, verdict: Verdict, duplicate_of: Size? = none) {
+  submit(line, verdict, duplicate_of: duplicate_of) catch refusal { complain(line, refusal.message) }
+}
+
+// Fails if the ledger refuses, for the caller to say why.
+pub fn submit(line: Line, verdict: Verdict, duplicate_of: Size? = none) {
   note = note_on(line)
   preface = duplicate_of.map(id => same_bill_as(desk.review.lines[id])) else ""
   decision = Decision {
     id: line.id,
     verdict,
     reason: written("{preface} {note.text}"),
-    is_exception: verdict == :approve and excess(line) > 0,
+    is_exception: verdict.approves_rest() and verdict.rest(line.expense) is some(rest) and excess(rest) > 0,
     is_separate_bill: note.is_separate_bill and desk.review.ledger.has_paid_for(line.expense),
     duplicate_of,
   }
 
-  is_made = desk.decide(decision) catch refusal { return complain(line, refusal.message) }
-  if is_made { @notes.swap_remove(key_of(line)) }
+  if desk.decide(decision) { @notes.swap_remove(key_of(line)) }
 }
 
 fn same_bill_as(original: Line) -> Text {
@@ -57,7 +61,7 @@ fn same_bill_as(original: Line) -> Text {
 }
 
 pub fn trim(line: Line) {
-  if excess(line) > 0 { decide(line, :trim(within_limits(line))) }
+  if excess(line.expense) > 0 { decide(line, :trim(within_limits(line.expense))) }
 }
 
 pub fn ask(line: Line) {

@@ -5,9 +5,12 @@ import ../drafting
 import ../rules/ledger { Entry }
 import ../rules/line { Line }
 import ../rules/reasons { reason_for }
+import ./taking_off { TakeOffDialog }
 
 pub view Deciding(line: Line) {
-  live excess = drafting.excess(line)
+  var is_taking_off = false
+
+  live excess = drafting.excess(line.expense)
   live paid_copy = desk.review.ledger.paid_copy_of(line.expense)
 
   note = drafting.note_on(line)
@@ -48,12 +51,16 @@ pub view Deciding(line: Line) {
         <Icon name={icons.scissors}/>
         if @excess > 0 { "Trim to {desk.money(line.expense.amount - @excess)}" } else { "Trim" }
       </button>
+      <button on.click={@is_taking_off = true}><Icon name={icons.circle_minus}/>"Take off"</button>
       <button on.click={drafting.decide(line, :reject)}><Icon name={icons.x}/>"Reject"</button>
       <button disabled={line.status() == :asked} on.click={drafting.ask(line)}>
         <Icon name={icons.message_circle}/>"Ask"
       </button>
     </div>
   </section>
+  if @is_taking_off {
+    <TakeOffDialog line={line} paid_copy={@paid_copy} on.close={@is_taking_off = false}/>
+  }
 }
 
 view PaidAlready(line: Line, other: Line) {
@@ -62,15 +69,19 @@ view PaidAlready(line: Line, other: Line) {
     <button class="primary" on.click={drafting.decide(line, :reject, duplicate_of: other.id)}>
       "Reject as a duplicate"
     </button>
-    <label>
-      <input
-        type="checkbox"
-        checked={drafting.note_on(line).is_separate_bill}
-        on.change={drafting.mark_separate(line, checked)}
-      />
-      "It’s a separate bill"
-    </label>
+    <SeparateBill line={line}/>
   </div>
+}
+
+pub view SeparateBill(line: Line) {
+  <label>
+    <input
+      type="checkbox"
+      checked={drafting.note_on(line).is_separate_bill}
+      on.change={drafting.mark_separate(line, checked)}
+    />
+    "It’s a separate bill"
+  </label>
 }
 
 pub view Outcome(line: Line, entry: Entry) {

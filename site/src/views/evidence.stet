@@ -62,6 +62,9 @@ pub view Related(id: Size, shows_reason: Bool = false) {
           {line.status().label}
         }
       </span>
+      if line.status() == :part_paid {
+        <small class="money muted">"{desk.money(line.approved())} approved"</small>
+      }
     </span>
   </button>
 }
