@@ -73,6 +73,18 @@ test "reopening, answering and correcting guests leave another month's claims al
   expect stored_in(tab) == replaced and tab.is_visible(look_again)
 }
 
+test "an amount isn't taken off a claim that another tab has decided or replaced" {
+  month = Month { expenses: [meal("Ana", 70_00)] }
+  tab = open_on(month)
+  tab.click("Take off")
+  tab.type("Amount", "22")
+  tab.click("Alcohol")
+  newer = each(Month { ..month, decisions: [approve(0)] }, Month { expenses: [meal("Ben", 60_00)] })
+  save_unheard(tab, newer)
+  tab.click("Confirm")
+  expect stored_in(tab) == newer and tab.is_visible(look_again) and not tab.is_visible("Confirm")
+}
+
 test "a list of guests that's being corrected isn't saved onto another month's meal" {
   tab = open_on(Month { expenses: [meal("Ana", 90_00, guests: ["Ben", "Cy"])] })
   tab.click("Correct the guests")

@@ -145,3 +145,82 @@ test "a higher limit doesn't repay the wine, and only the rest counts once the m
   expect tab.texts(css(".related .about b, .related .outcome > *"))
     == ["#1 Luca", "$70.00", "Part paid", "$48.00 approved"]
 }
+
+test "the choice is no reason for a rest that's over the limit" {
+  set_time_limit(120s)
+  tab = loaded("2026-12-01,Ana Ruiz,Dinner,Luca,102,,,")
+  fill_in(tab, 1, "27", "Alcohol")
+  expect tab.count(css("dialog .excess")) == 0
+  tab.type("Amount", "22")
+  expect tab.texts(css("dialog .excess b")) == ["$5.00 of the rest is over the limit."]
+  tab.type("Reason or note", each("", " \u{200b}"))
+  tab.click("Confirm")
+  expect tab.texts(css("dialog [role=alert]"))
+    == ["The rest goes over a limit. Write a reason to approve it, or take more off."]
+  expect totals(tab) == ["$102.00", "$0.00", "$0.00", "$102.00"]
+
+  tab.type("Reason or note", "Airport")
+  tab.click("Confirm")
+  set_limit(tab, "Meals", "60")
+  expect outcome_of(tab, 1)[2..] == [
+    "$80.00 to repay, $22.00 refused",
+    "$22.00 taken off: Alcohol. $20.00 over the $60.00 daily meal limit. Allowed: Airport",
+  ]
+}
+
+test "a note on a rest that fitted is no reason under a lower limit, though the claim was over" {
+  tab = loaded("2026-12-01,Ana Ruiz,Dinner,Luca,90,,,")
+  tab.type("Reason or question", "Two glasses")
+  take_off(tab, 1, "$22.00", "Alcohol")
+  expect outcome_of(tab, 1)[3] == "$22.00 taken off: Alcohol. Two glasses"
+  tab.click("Limits")
+  tab.type("Meals", "67.99")
+  expect tab.is_visible("This sends 1 decided claim back to the queue.")
+  tab.click("Save limits")
+  expect totals(tab) == ["$90.00", "$0.00", "$0.00", "$90.00"]
+}
+
+test "a copy of a part-paid bill needs the tick and a reason, even with something taken off" {
+  set_time_limit(120s)
+  tab = loaded("{dinner}\n{dinner}")
+  take_off(tab, 1, "40", "Alcohol")
+  expect doubts_on(tab, 2) == ["Claimed twice?"]
+  take_off(tab, 2, "30", "Tip", note: "Two cards")
+  expect tab.has_text(css("dialog [role=alert]"), "approved already")
+  expect totals(tab) == ["$140.00", "$30.00", "$40.00", "$70.00"]
+  tab.click(css("dialog [type=checkbox]"))
+  tab.click("Confirm")
+  expect outcome_of(tab, 2)[2..]
+    == ["$40.00 to repay, $30.00 refused", "$30.00 taken off: Tip. A separate bill: Two cards"]
+}
+
+test "no key decides the claim from the dialog, and Enter confirms" {
+  tab = loaded("2026-12-01,Ana Ruiz,Dinner,Luca,90,,,")
+  tab.type("Reason or question", "Seen")
+  fill_in(tab, 1, "22", "Tip")
+  for key in ["a", "t", "r", "q", "n"] { tab.press(key) }
+  expect totals(tab) == ["$90.00", "$0.00", "$0.00", "$90.00"]
+  tab.press_in("Amount", "enter")
+  expect totals(tab) == ["$90.00", "$68.00", "$22.00", "$0.00"]
+}
+
+test "on a phone, a refusal is in view and the claim can be part paid" {
+  set_time_limit(120s)
+  tab = loaded("2026-12-01,Ana Ruiz,Hotel,Harbor Inn,9999999,,1,")
+  tab.resize(340, 480)
+  fill_in(tab, 1, "22", "Personal items")
+  tab.press_in("Amount", "enter")
+  wait(1s)
+  (frame, alert) = (tab.bounding_box(css("dialog")), tab.bounding_box(css("[role=alert].danger")))
+  expect frame.x >= 0.0 and frame.x + frame.width <= 340.0 and frame.y + frame.height <= 480.0
+  expect frame.y <= alert.y and alert.y + alert.height <= frame.y + frame.height
+  expect not tab.overflows_horizontally(css("dialog"))
+
+  tab.type("Reason or note", "Agreed")
+  tab.click("Confirm")
+  expect outcome_of(tab, 1)[0] == "Part paid"
+  for screen in ["Review", "Allowances", "All claims", "Repayment"] {
+    tab.click(screen)
+    expect not tab.overflows_horizontally(css("html"))
+  }
+}
