@@ -20,4 +20,5 @@ report = drive("month.html", {"/month.csv": "\n".join(rows)})
 print(report["milliseconds"])
 claimed, approved, refused, pending = report["totals"]
 assert claimed == sum(amounts) == approved + refused + pending, report
+assert report["takenOff"] == 125, report
 assert min(approved, refused, pending) > 0 and sum(report["repaid"]) == approved, report

@@ -25,7 +25,7 @@ files = {
 }
 report = drive("year.html", files)
 
-print(report["milliseconds"], "decisions:", report["decisions"], "characters:", report["characters"])
+print({name: report[name] for name in ("milliseconds", "decisions", "cuts", "characters")})
 claimed, approved, refused, pending = report["totals"]
 assert claimed == sum(amounts[12]) == approved + refused and refused > 0 and pending == 0, report
 assert report["claimed"] == [sum(month) for month in reversed(amounts[:12])], report

@@ -14,10 +14,19 @@ export async function press(label) {
   return (milliseconds[label] = Math.round(performance.now() - start));
 }
 
-export function type(text) {
-  const [field] = all("textarea");
+export function type(text, selector = "textarea") {
+  const [field] = all(selector);
   field.value = text;
   field.dispatchEvent(new Event("input", { bubbles: true }));
+}
+
+// The reason and any tick let it through, whatever the claim in view is doubted for.
+export async function takeOff(amount) {
+  await press("Take off");
+  type(amount, "dialog [inputmode]");
+  type("Agreed", "dialog textarea");
+  for (const box of all("dialog [type=checkbox], dialog [type=radio]")) box.click();
+  return press("Confirm");
 }
 
 export const report = (found) => fetch("/report", { method: "POST", body: JSON.stringify({ milliseconds, ...found }) });

@@ -1,7 +1,7 @@
 <!doctype html>
 <iframe src="/index.html" width="1366" height="800"></iframe>
 <script type="module">
-  import { all, cents, drawn, press, report, type } from "./steps.js";
+  import { all, cents, drawn, press, report, takeOff, type } from "./steps.js";
 
   // Pressing a button for each doubtful claim would take too long, so these come as if from another
   // tab. It approves all but the last few of the open month's claims, with a tick and a reason.
@@ -23,7 +23,7 @@
     type(await (await fetch(`/${month}.csv`)).text());
     await press("Start reviewing");
     await press("Approve all");
-    await approveAllBut(month < 12 ? 0 : 5);
+    await approveAllBut(month < 12 ? 0 : 8);
     if (month < 12) for (const label of ["Repayment", "Close the month", "Close it"]) await press(label);
   }
 
@@ -34,6 +34,9 @@
     decisions.push(await press("Reject"));
   }
 
+  const cuts = [];
+  while (cuts.length < 3) cuts.push(await takeOff("1.25"));
+
   for (const label of ["Allowances", "All claims", "Repayment"]) await press(label);
 
   const frame = document.querySelector("iframe");
@@ -43,5 +46,5 @@
   await press("Past months");
   const claimed = cents("tbody tr > :nth-child(3)");
   await press("January 2026");
-  await report({ decisions, totals, claimed, repaid: cents(".due b"), characters: localStorage.month.length });
+  await report({ decisions, cuts, totals, claimed, repaid: cents(".due b"), characters: localStorage.month.length });
 </script>

@@ -1,5 +1,5 @@
 import unicode
-import ../rules/examples { approve, hotel, meal, purchase, reject, trim }
+import ../rules/examples { approve, hotel, meal, purchase, reject, take_off, trim }
 import ../rules/ledger { Refusal }
 import ../rules/review { Review }
 
@@ -69,7 +69,7 @@ const staff: List<Text> = ["Ana Ruiz", "Ben Okafor", "Ben Stone", "Cy Li"]
 const guest_names: List<Text> = ["Ben", "Cy", "Ben Stone", "Tom"]
 
 type Pick = Int where 0 <= it <= 3
-type Outcome = approved | trimmed | rejected | pending
+type Outcome = approved | trimmed | part_paid | rejected | pending
 data Dinner { host: Pick, guest: Pick, file: Pick, outcome: Outcome }
 
 // The first file to give a guest any namesake among the claimants settles who they are for good.
@@ -118,6 +118,7 @@ test "however the files come, a meal counts against its true diners, and was pai
       match dinner.outcome {
         :approved => month.decide([approve(line.id, because: "Agreed")])
         :trimmed => month.decide([trim(line.id, 75_00 * line.shares.size)])
+        :part_paid => month.decide([take_off(line.id, 130_00)])
         :rejected => month.decide([reject(line.id)])
         :pending => {}
       }

@@ -1,8 +1,10 @@
 // Plays generated months, which are crowded so that their claims often meet.
 import json
 import ../loading/merging
-import ./examples { approve, duplicate, march, meal, reject, trim }
+import ./examples { approve, duplicate, march, meal, reject, take_off, trim }
+import ./decision { Words }
 import ./expense { Category, Expense, Policy }
+import ./ledger { Refusal }
 import ./month { Month, read_saved }
 import ./repayment { RepaymentList, details_csv, list_of }
 
@@ -14,6 +16,7 @@ type Move =
   | settle(Pick)
   | excuse(Pick)
   | refuse(Pick)
+  | take_off(Pick, dollars: Pick)
   | reopen(Pick)
   | set_limits(Pick)
   | approve_clear
@@ -40,6 +43,9 @@ fn play(edit month: Month, move: Move) {
     :refuse(pick) => if review.lines[pick % count].is_pending() {
       month.decide([reject(pick % count)])
     }
+    :take_off(pick, dollars) => _ = month.decide([
+      take_off(pick % count, 1_00 * dollars + 1),
+    ]) catch _ {}
     :reopen(pick) => month.reopen(pick % count)
     :set_limits(pick) => month.set_policy(Policy {
       meal: 20_00 * (pick + 1),
@@ -163,6 +169,43 @@ test "a closed month's list is the one that it closed with, whatever comes later
 
     review = Review(read_saved(json.encode(month)) else panic("it was just saved"))
     expect List.filled_by(lists.size, at => details_csv(list_of(review, at))) == lists
+  }
+}
+
+test "the rest is paid as a bill of that amount would be, and no higher limit repays more" (
+  spends: [Spend; 8],
+  limits: Pick,
+  moves: [Move; 6],
+  pick: Pick,
+  eighths: Pick,
+  because: Words?,
+) {
+  set_time_limit(120s)
+  var month = Month { expenses: spends.map(spend => expense_for(spend)) }
+  play(edit month, :set_limits(limits))
+  for move in moves { play(edit month, move) }
+  month.reopen(pick)
+  if month.past.has(pick) { return }
+
+  // Copies are left out of this, since they're found by the amount that was claimed.
+  cents = month.expenses[pick].amount * eighths / 8 + 1
+  var smaller = copy month
+  smaller.expenses[pick].amount -= cents
+  if [month, smaller].any(one => one.ledger().has_paid_for(one.expenses[pick])) { return }
+  cut = take_off(pick, cents, because: because else "")
+  smaller.decide([Decision { ..cut, verdict: :approve }]) catch _ {
+    expect month.decide([cut]) fails Refusal.rest_over_limit
+    return
+  }
+
+  month.decide([cut])
+  expect month.ledger().spending == smaller.ledger().spending
+  expect Review(month).groups == Review(smaller).groups
+
+  for move in [Move.set_limits(7), :approve_clear, :close] {
+    play(edit month, move)
+    line = Review(month).lines[pick]
+    expect line.refused() == cents and line.status() == :part_paid
   }
 }
 

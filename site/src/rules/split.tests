@@ -1,5 +1,5 @@
 // Decides generated purchases in any order, beside a slow model that's written from README.md.
-import ./examples { approve, purchase, reject, trim }
+import ./examples { approve, purchase, reject, take_off, trim }
 import ./ledger { Refusal }
 import ./load { loads_for }
 import ./month { Month }
@@ -10,7 +10,15 @@ const limit = 500_00
 
 type Pick = Int where 0 <= it <= 6
 data Buy { is_by_ana: Bool, day: Pick, size: Pick }
-type Move = settle(Pick) | excuse(Pick) | refuse(Pick) | reopen(Pick) | approve_all | close
+
+type Move =
+  | settle(Pick)
+  | excuse(Pick)
+  | refuse(Pick)
+  | take_off(Pick)
+  | reopen(Pick)
+  | approve_all
+  | close
 
 // `paid` is none while a purchase is pending.
 data Part { id: Size, buy: Buy, amount: Int, paid: Int? }
@@ -54,7 +62,7 @@ fn split_with(own: Part, parts: [Part]) -> List<Size> {
 
 fn play(edit month: Month, parts: [Part], move: Move) {
   match move {
-    :settle(id) | :excuse(id) | :refuse(id) if parts[id].paid is not none => {}
+    :settle(id) | :excuse(id) | :refuse(id) | :take_off(id) if parts[id].paid is not none => {}
     :settle(id) if parts[id].amount <= left_for(parts[id], parts) => month.decide([approve(id)])
     :settle(id) => {
       expect month.decide([approve(id)]) fails Refusal.over_limit
@@ -62,6 +70,9 @@ fn play(edit month: Month, parts: [Part], move: Move) {
     }
     :excuse(id) => month.decide([approve(id, because: "Agreed")])
     :refuse(id) => month.decide([reject(id)])
+    :take_off(id) if parts[id].amount - 70_00 <= left_for(parts[id], parts) =>
+      month.decide([take_off(id, 70_00)])
+    :take_off(id) => expect month.decide([take_off(id, 70_00)]) fails Refusal.rest_over_limit
     :reopen(id) => month.reopen(id)
     :approve_all => month.decide(approvals_in(places_in(Review(month))))
     // The model knows nothing of months, since a closed purchase counts just as an open one does.
