@@ -37,7 +37,9 @@ pub fn within_limits(bill: Expense) -> Int { desk.review.ledger.fitting(bill).va
 pub fn excess(bill: Expense) -> Int { bill.amount - within_limits(bill) }
 
 pub fn decide(line: Line, verdict: Verdict, duplicate_of: Size? = none) {
-  submit(line, verdict, duplicate_of: duplicate_of) catch refusal { complain(line, refusal.message) }
+  submit(line, verdict, duplicate_of: duplicate_of) catch refusal {
+    complain(line, refusal.message)
+  }
 }
 
 // Fails if the ledger refuses, for the caller to say why.
@@ -48,7 +50,9 @@ pub fn submit(line: Line, verdict: Verdict, duplicate_of: Size? = none) {
     id: line.id,
     verdict,
     reason: written("{preface} {note.text}"),
-    is_exception: verdict.approves_rest() and verdict.rest(line.expense) is some(rest) and excess(rest) > 0,
+    is_exception: verdict.approves_rest()
+      and verdict.rest(line.expense) is some(rest)
+      and excess(rest) > 0,
     is_separate_bill: note.is_separate_bill and desk.review.ledger.has_paid_for(line.expense),
     duplicate_of,
   }

@@ -386,8 +386,18 @@ pub fn Ledger.decide(edit self, decision: Decision) {
     fail Refusal.unpaid_original
   }
 
-  entry = entry_for(expense, rest, decision, @fitting(rest))
+  fitted = @fitting(rest)
+  proof judges_its_rest(self, decision, expense, rest, fitted)
+  entry = entry_for(expense, rest, decision, fitted)
   proof one_more_taken(@terms(), @decisions(), decision)
+  proof takes_its_rest(self, decision, rest)
+  prove every allowance: Allowance {
+    left = @spending.remaining(allowance)
+    if allowance.category != :purchase {
+      @terms().left(@decisions() + [decision], allowance) == max(0, left - entry.charge(allowance))
+    }
+  }
+
   prove decisions_in(@entries + [entry]) == @decisions() + [decision]
   @lookup.add(@entries, entry)
   @spending.add(entry.paid)

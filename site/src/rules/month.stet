@@ -137,6 +137,15 @@ pub fn Month.set_policy(edit self, policy: Policy) {
     }
   }
 
+  // Raising a limit never brings what was taken off a claim back to be approved.
+  claim every decision in (old self).standing() {
+    category = @expenses[decision.id].category
+    if decision.verdict is :take_off(_, _)
+        and policy.limit(category) >= (old @policy).limit(category) {
+      @decisions.has(decision)
+    }
+  }
+
   spec before = self
   @revise(policy, @expenses)
   spec made = Change { before: before.terms(), after: @terms(), reopened: none }

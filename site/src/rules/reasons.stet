@@ -30,7 +30,7 @@ pub spec fn explains(text: [u8], entry: Entry, policy: Policy) -> Bool {
   }
 }
 
-spec fn names_item(text: [u8], cents: Amount, item: Item, policy: Policy) -> Bool {
+pub spec fn names_item(text: [u8], cents: Amount, item: Item, policy: Policy) -> Bool {
   name = match item {
     :alcohol => "Alcohol"
     :minibar => "Minibar"

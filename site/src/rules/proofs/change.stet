@@ -76,6 +76,15 @@ proof fn still_stands(change: Change, earlier: [Decision], decision: Decision, k
   expense = before.expenses[decision.id]
 
   if decision.excuses_excess() { return }
+  if decision.verdict is :take_off(cents, _) and expense.less(cents) is some(rest) {
+    prove every one in kept {
+      may_crowd(after, one, rest) == may_crowd(after, one, expense)
+    }
+
+    leaves_as_much(after, kept, before, earlier, rest)
+    return
+  }
+
   leaves_as_much(after, kept, before, earlier, expense)
   if decision.verdict is :trim(to) {
     leaves_as_much(before, earlier, after, kept, expense)

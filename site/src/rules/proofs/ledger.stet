@@ -69,6 +69,39 @@ proof fn fits_one_share(spending: Spending, shares: Shares, fitted: Shares, room
   claim fitted.values().sum() == min(shares.values().sum(), room)
 }
 
+proof fn judges_its_rest(
+  ledger: Ledger,
+  decision: Decision,
+  expense: Expense,
+  rest: Expense,
+  fitted: Shares,
+) {
+  spec (terms, made) = (ledger.terms(), ledger.decisions())
+
+  require ledger.expenses.get(decision.id) == expense and decision.verdict.rest(expense) == rest
+  require is_open(made, decision.id) and not terms.pays_twice(made, expense, decision)
+  require if decision.original() is some(original) { ledger.is_paid(original) }
+  require ledger.fitting(rest) returns _ and identical(fitted, ledger.fitting(rest))
+
+  claim terms.allows(made, decision) == match decision.verdict {
+    :approve | :take_off(_, _) => fitted == shares_of(rest) or decision.excuses_excess()
+    :trim(to) => 0 <= to < expense.amount and to == fitted.values().sum()
+    :reject => decision.reason is not none
+  }
+}
+
+proof fn takes_its_rest(ledger: Ledger, decision: Decision, rest: Expense) {
+  require ledger.expenses.get(decision.id) is some(expense)
+    and decision.verdict.rest(expense) == rest
+  require is_open(ledger.decisions(), decision.id)
+  claim every allowance: Allowance {
+    ledger.terms().takes(decision, allowance)
+      == if decision.verdict == :reject { 0 } else { share(rest, allowance) }
+  }
+
+  prove not ledger.past.has(decision.id)
+}
+
 proof fn one_more_taken(terms: Terms, made: [Decision], decision: Decision) {
   claim every allowance: Allowance {
     terms.left(made + [decision], allowance)
