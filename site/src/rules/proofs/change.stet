@@ -77,10 +77,6 @@ proof fn still_stands(change: Change, earlier: [Decision], decision: Decision, k
 
   if decision.excuses_excess() { return }
   if decision.verdict is :take_off(cents, _) and expense.less(cents) is some(rest) {
-    prove every one in kept {
-      may_crowd(after, one, rest) == may_crowd(after, one, expense)
-    }
-
     leaves_as_much(after, kept, before, earlier, rest)
     return
   }
