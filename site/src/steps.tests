@@ -28,6 +28,20 @@ pub fn decide(tab: BrowserTab, number: Int, button: Str, note: Str = "") {
   wait(1s)
 }
 
+pub fn fill_in(tab: BrowserTab, number: Int, amount: Str, item: Str) {
+  open_claim(tab, number)
+  tab.click("Take off")
+  tab.type("Amount", amount)
+  tab.click(item)
+}
+
+pub fn take_off(tab: BrowserTab, number: Int, amount: Str, item: Str, note: Str = "") {
+  fill_in(tab, number, amount, item)
+  if note != "" { tab.type("Reason or note", note) }
+  tab.click("Confirm")
+  wait(1s)
+}
+
 pub fn paste_rows(tab: BrowserTab, rows: Str, more_columns: Str = "") {
   tab.click("Load lines")
   tab.paste(

@@ -1,25 +1,11 @@
 import csv
 import test_tabs { BrowserTab, css, wait }
-import ../steps { close_month, decide, doubts_on, open_claim, set_limit, totals }
+import ../steps { close_month, decide, doubts_on, fill_in, open_claim, set_limit, take_off, totals }
 import ./november { loaded }
 
 with test_tabs
 
 const dinner = "2026-12-01,Ana Ruiz,Dinner,Luca,70,,,"
-
-fn fill_in(tab: BrowserTab, number: Int, amount: Str, item: Str) {
-  open_claim(tab, number)
-  tab.click("Take off")
-  tab.type("Amount", amount)
-  tab.click(item)
-}
-
-fn take_off(tab: BrowserTab, number: Int, amount: Str, item: Str, note: Str = "") {
-  fill_in(tab, number, amount, item)
-  if note != "" { tab.type("Reason or note", note) }
-  tab.click("Confirm")
-  wait(1s)
-}
 
 // Opens a decided claim, and returns its stamp, its amount, what it repays and why.
 fn outcome_of(tab: BrowserTab, number: Int) -> List<Text> {

@@ -1,0 +1,59 @@
+// A claim that was part paid, when it's back in the queue.
+import test_tabs { BrowserTab, css }
+import ../steps { close_month, decide, doubts_on, open_claim, take_off, totals }
+import ./november { add, loaded }
+
+with test_tabs
+
+const dinner = "2026-12-01,Ana Ruiz,Dinner,Luca,70,,,"
+const wine = "$22.00 was taken off this claim for Alcohol. Approving it now repays that too."
+
+// The heading and the words of a claim's first doubt.
+fn flag_on(tab: BrowserTab, number: Int) -> List<Text> {
+  open_claim(tab, number)
+  tab.texts(css(".doubt h3, .doubt p"))[..2]
+}
+
+fn set_meal_limit(tab: BrowserTab, amount: Str) {
+  tab.click("Limits")
+  tab.type("Meals", amount)
+  tab.click("Save limits")
+}
+
+test "the wine isn't paid once a matched guest has sent the dinner back, even in the next month" {
+  set_time_limit(120s)
+  tab = loaded("2026-12-01,Ana Ruiz,Dinner,Luca,70,Ben,,")
+  take_off(tab, 1, "22", "Alcohol")
+  add(tab, "2026-12-08,Ben Okafor,Taxi,Cabs,20,,,")
+  tab.click("Approve all")
+  expect totals(tab) == ["$90.00", "$20.00", "$0.00", "$70.00"]
+  expect flag_on(tab, 1) == ["Taken off before", wine]
+
+  close_month(tab)
+  tab.reload()
+  expect flag_on(tab, 1) == ["Taken off before", wine]
+  take_off(tab, 1, "22", "Alcohol")
+  expect totals(tab) == ["$70.00", "$48.00", "$22.00", "$0.00"]
+  expect doubts_on(tab, 1) == ["No doubts"]
+}
+
+test "only Undo forgets a cut, and the flag names the last one and needs no reason" {
+  set_time_limit(120s)
+  tab = loaded(dinner)
+  take_off(tab, 1, "22", "Alcohol")
+  tab.click("Undo")
+  expect tab.texts(css(".piles h2")) == ["No doubts · 1"]
+  tab.click("Redo")
+  decide(tab, 1, "Reopen")
+  expect flag_on(tab, 1) == ["Taken off before", wine]
+
+  tip = "$10.00 was taken off this claim for Tip. Approving it now repays that too."
+  take_off(tab, 1, "10", "Tip")
+  set_meal_limit(tab, "40")
+  expect flag_on(tab, 1) == ["Taken off before", tip]
+  decide(tab, 1, "Trim to $40.00")
+  set_meal_limit(tab, "75")
+  expect flag_on(tab, 1) == ["Taken off before", tip]
+  decide(tab, 1, "Approve")
+  expect totals(tab) == ["$70.00", "$70.00", "$0.00", "$0.00"]
+}
