@@ -69,5 +69,21 @@ pub fn Decision.repays(self, expense: Expense) -> Int {
   }
 }
 
+// What was taken off a claim. It's remembered after the decision has gone.
+pub data Cut { id: Size, cents: Amount, item: Item }
+
+pub fn cuts_in(decisions: [Decision]) -> List<Cut> {
+  claim every decision in decisions {
+    if decision.verdict is :take_off(cents, item) {
+      result.has(Cut { id: decision.id, cents, item })
+    }
+  }
+
+  decisions.filter_map(decision => match decision.verdict {
+    :take_off(cents, item) => Cut { id: decision.id, cents, item }
+    else => none
+  })
+}
+
 expect written(" \u{a0}\n") is none
 expect written(" Client visit ") == "Client visit"

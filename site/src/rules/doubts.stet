@@ -15,6 +15,7 @@ part proofs/doubts
 pub table Kind   | label: Str         | tone: Literal {
   claimed_twice  | "Claimed twice?"   | "danger"
   refused_before | "Refused before"   | "warning"
+  cut_before     | "Taken off before" | "warning"
   split_purchase | "Split purchase?"  | "danger"
   over_limit     | "Over the limit"   | "warning"
   adds_up        | "Adds up"          | "warning"
@@ -54,6 +55,7 @@ pub spec fn are_right(doubts: [Doubt], review: Review, line: Line) -> Bool {
   raises(doubts, :claimed_twice) == grounds.has_copy(review, line)
     and raises(doubts, :refused_before)
       == (any other in review.lines { grounds.was_refused_before(line, other) })
+    and raises(doubts, :cut_before) == grounds.was_cut_before(line)
     and raises(doubts, :over_limit) == grounds.is_over_limit(review, line)
     and raises(doubts, :split_purchase) == grounds.is_split(review, line)
     and raises(doubts, :same_night)
@@ -75,6 +77,7 @@ pub fn doubts_about(review: Review, line: Line) -> List<Doubt> {
   var found = List<Doubt>()
   raise(edit found, claimed_twice(review, line))
   raise(edit found, refused_before(review, line))
+  raise(edit found, cut_before(review, line))
   raise(edit found, over_limit(review, line))
   match line.expense.category {
     :meal => {
@@ -159,6 +162,18 @@ fn refused_copies(review: Review, line: Line, day: Int) -> List<Size> {
   review.ids_on(day, other => {
     other.is_closed() and other.approved() == 0 and may_be_same_bill(line.expense, other.expense)
   })
+}
+
+fn cut_before(review: Review, line: Line) -> Doubt? {
+  claim (result is not none) == grounds.was_cut_before(line)
+  claim if result is some(doubt) { doubt.kind == :cut_before }
+
+  if not line.is_pending() { return none }
+  cut = try line.cuts.last()
+  Doubt {
+    kind: :cut_before,
+    detail: "{review.money(cut.cents)} was taken off this claim for {cut.item.label}. Approving it now repays that too.",
+  }
 }
 
 fn over_limit(review: Review, line: Line) -> Doubt? {

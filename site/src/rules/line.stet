@@ -1,4 +1,5 @@
 // One claim as it stands, and the totals of any number of them.
+import ./decision { Cut }
 import ./expense { Expense }
 import ./ledger { Entry, Ledger }
 import ./month { Question }
@@ -21,6 +22,8 @@ pub type Line {
   // This is none while the claim is pending.
   pub readonly entry: Entry?,
   pub readonly questions: List<Question>,
+  // All that has been taken off it, even by a decision that has gone. The oldest is first.
+  pub readonly cuts: List<Cut>,
   // Its month's position among the closed ones. This is none while it's in the open month.
   pub readonly closed_in: Size?,
 }
@@ -33,7 +36,7 @@ pub type Line {
       and (@shares.get(allowance) else 0) == terms.share(@expense, allowance)
   }
 
-pub fn Line.new(id: Size, ledger: Ledger, questions: [Question]) -> Line {
+pub fn Line.new(id: Size, ledger: Ledger, questions: [Question], cuts: [Cut]) -> Line {
   expense = ledger.expenses[id]
   Line {
     id,
@@ -41,6 +44,7 @@ pub fn Line.new(id: Size, ledger: Ledger, questions: [Question]) -> Line {
     shares: shares_of(expense),
     entry: ledger.entry_about(id),
     questions,
+    cuts,
     closed_in: ledger.past.claims.get(id)?.month,
   }
 }

@@ -3,7 +3,7 @@
 import json { Json }
 import ./change { Change, loses_original }
 import ./closing
-import ./decision { Decision, Words, written }
+import ./decision { Cut, Decision, Words, cuts_in, written }
 import ./expense { Expense, Policy }
 import ./ledger { Ledger, restored }
 import ./past { ClosedMonth, Past }
@@ -18,6 +18,8 @@ pub data Month {
   decisions: List<Decision> = [],
   questions: List<Question> = [],
   past: Past = Past(),
+  // All that has been taken off any month's claims, whether or not it stands. The oldest is first.
+  cuts: List<Cut> = [],
 }
 
 pub Month is Json
@@ -28,7 +30,14 @@ pub proof fn reads_back_as_saved(month: Month) {
 
 // A closed claim that's damaged makes it all unreadable, since dropping one could repay it twice.
 pub fn read_saved(text: Str) -> Month? {
-  month = try json.try_decode<Month>(text)
+  claim if result is some(read) {
+    every cut in cuts_in(read.decisions) { read.cuts.has(cut) }
+  }
+
+  var month = try json.try_decode<Month>(text)
+
+  // An earlier version kept a cut only in its decision.
+  month.cuts += cuts_in(month.decisions).filter(cut => not month.cuts.has(cut))
   is_whole = month.past.line_count <= month.expenses.size
     and month.past.claims.all((id, closed) => restored(month.expenses[id], closed) is not none)
   if is_whole { month } else { none }
@@ -69,9 +78,10 @@ pub fn Month.decide(edit self, decisions: [Decision]) {
   claim succeeds == (old self).accepts(decisions)
   claim if fails { identical(self, old self) }
 
-  // They're kept after those that stood, nothing else changes, and a replay finds them all.
+  // They're kept after those that stood, a replay finds them all, and their cuts are remembered.
   claim if succeeds { @decisions == made + decisions and @standing() == @decisions }
-  claim self == Month { ..old self, decisions: @decisions } and @keeps_closed(old self)
+  claim if succeeds { @cuts == old @cuts + cuts_in(decisions) }
+  claim self == Month { ..old self, decisions: @decisions, cuts: @cuts } and @keeps_closed(old self)
 
   var checked = @ledger()
   for at, decision in decisions {
@@ -82,6 +92,7 @@ pub fn Month.decide(edit self, decisions: [Decision]) {
 
   proof terms.replay_keeps_all(@terms(), made + decisions)
   @decisions = checked.open_entries().map(entry => entry.decision)
+  @cuts += cuts_in(decisions)
 }
 
 // Whether each month that was closed `earlier` still has just the same claims.
@@ -91,10 +102,11 @@ pub spec fn Month.keeps_closed(self, earlier: Month) -> Bool {
 }
 
 // What every change promises. It decides nothing, drops what it reopens, and leaves alone the
-// closed months, the questions and every decision that it has no cause to undo.
+// closed months, the questions, the cuts and every decision that it has no cause to undo.
 pub spec fn Month.is_revision_of(self, earlier: Month, reopened: Size?) -> Bool {
   made = Change { before: earlier.terms(), after: @terms(), reopened }
   @questions == earlier.questions
+    and @cuts == earlier.cuts
     and identical(@past, earlier.past)
     and @keeps_closed(earlier)
     and @standing() == @decisions
@@ -269,10 +281,12 @@ pub fn Month.drop_open_lines(edit self) {
   claim @keeps_closed(old self) and identical(@past, old @past) and @policy == old @policy
   claim @expenses == (old @expenses)[..@past.line_count] and @decisions.is_empty()
   claim @questions == (old @questions).filter(question => question.id < @expenses.size)
+  claim @cuts == (old @cuts).filter(cut => cut.id < @expenses.size)
 
   carried = @past.line_count
   @expenses.truncate(carried)
   @questions.retain(question => question.id < carried)
+  @cuts.retain(cut => cut.id < carried)
   @decisions = []
 }
 

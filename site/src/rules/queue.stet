@@ -1,5 +1,5 @@
 // The order in which claims come to the manager.
-import ./decision { Decision }
+import ./decision { Cut, Decision }
 import ./doubts { Doubt, are_right, doubts_about }
 import ./expense { Expense }
 import ./grounds { is_beyond_doubt }
@@ -88,6 +88,16 @@ pub proof fn approve_all_always_succeeds(month: Month) {
       and places_in(review) returns places
       and approvals_in(places) returns approvals {
     clear_claims_stand(review, places, approvals)
+  }
+}
+
+// Deciding adds to a month's cuts, and every other change keeps those of the claims that it keeps.
+pub proof fn approve_all_pays_no_claim_that_was_cut(month: Month, cut: Cut) {
+  require month.cuts.has(cut)
+  claim if Review(month) returns review
+      and places_in(review) returns places
+      and approvals_in(places) returns approvals {
+    every approval in approvals { approval.id != cut.id }
   }
 }
 

@@ -97,11 +97,16 @@ pub fn Review.new(month: Month) -> Review {
   claim result.ledger.decisions() == month.past.decisions() + month.standing()
   claim every id, line in result.lines {
     line.questions == month.questions.filter(question => question.id == id)
+      and line.cuts == month.cuts.filter(cut => cut.id == id)
   }
 
   ledger = month.ledger()
   questions = month.questions.group_by(question => question.id)
-  lines = List.filled_by(month.expenses.size, id => Line(id, ledger, questions.get(id) else []))
+  cuts = month.cuts.group_by(cut => cut.id)
+  lines = List.filled_by(month.expenses.size, id => {
+    Line(id, ledger, questions.get(id) else [], cuts.get(id) else [])
+  })
+
   ids_by_day = index_by_day(lines)
   groups = lines.map(line => group_of(line.expense, lines, ids_by_day))
   claimants = Set.of(lines.map(line => line.expense.claimant))

@@ -1,5 +1,5 @@
 // A claim that was part paid, when it's back in the queue.
-import test_tabs { BrowserTab, css }
+import test_tabs { BrowserTab, css, open_tab }
 import ../steps { close_month, decide, doubts_on, open_claim, take_off, totals }
 import ./november { add, loaded }
 
@@ -56,4 +56,31 @@ test "only Undo forgets a cut, and the flag names the last one and needs no reas
   expect flag_on(tab, 1) == ["Taken off before", tip]
   decide(tab, 1, "Approve")
   expect totals(tab) == ["$70.00", "$70.00", "$0.00", "$0.00"]
+}
+
+test "a cut that an earlier version saved is remembered too" {
+  tab = open_tab("/")
+  tab.store(
+    :local,
+    "month",
+    `{"expenses":[{"date":"2026-12-01","claimant":"Ana","category":"meal","merchant":"Luca","amount":7000}],`
+      + `"decisions":[{"id":0,"verdict":{"take_off":[2200,"alcohol"]}}]}`,
+  )
+  tab.reload()
+  decide(tab, 1, "Reopen")
+  tab.reload()
+  expect flag_on(tab, 1) == ["Taken off before", wine]
+}
+
+test "Replace keeps a carried claim's cut, and gives no new claim that of one which it drops" {
+  set_time_limit(120s)
+  tab = loaded("{dinner}\n2026-12-08,Ben Okafor,Taxi,Cabs,20,,,")
+  decide(tab, 2, "Approve")
+  close_month(tab)
+  add(tab, "2026-12-09,Cy Dale,Kit,Depot,200,,,")
+  for number in [1, 3] { take_off(tab, number, "22", "Alcohol") }
+  november.paste(tab, "2026-12-10,Dee Park,Kit,Shop,100,,,")
+  for button in ["Replace this month", "Replace"] { tab.click(button) }
+  expect flag_on(tab, 1) == ["Taken off before", wine]
+  expect doubts_on(tab, 3) == ["No doubts"]
 }
