@@ -1,0 +1,55 @@
+// A bill that was rejected or cut, when all or part of it is handed in again.
+import test_tabs { BrowserTab, css }
+import ../steps { close_month, decide, doubts_on, open_claim, take_off, totals }
+import ./november { add, loaded }
+
+with test_tabs
+
+// The headings of a claim's doubts, and each claim that they show with its reason.
+fn evidence_on(tab: BrowserTab, number: Int) -> List<Text> {
+  open_claim(tab, number)
+  tab.texts(css(".doubt h3, .related .about b, .reason"))
+}
+
+fn start_next_month(tab: BrowserTab, lines: Str) {
+  close_month(tab)
+  november.paste(tab, lines)
+  for button in ["Start reviewing", "Review"] { tab.click(button) }
+}
+
+test "Approve all pays no bill that was cut or rejected, whether or not its month has closed" {
+  set_time_limit(120s)
+  tab = loaded(
+    "2026-12-01,Ana Ruiz,Dinner,Luca,50,,,\n2026-12-02,Cy Dale,Other,Gym,60,,,Membership"
+  )
+  take_off(tab, 1, "22", "Alcohol")
+  decide(tab, 2, "Reject", note: "Not for work")
+  again = """
+    2026-12-01,Ana Ruiz,Dinner,Luca,28,,,No wine
+    2026-12-02,Cy Dale,Other,Gym,60,,,Wellbeing
+    2026-12-01,Ben Okafor,Dinner,Luca,28,,,
+    2026-12-08,Ana Ruiz,Dinner,Luca,28,,,
+    """
+  if each(false, true) { start_next_month(tab, again) } else { add(tab, again) }
+
+  expect tab.texts(css(".pile-clear .stub .muted")) == ["#5 Ben Okafor", "#6 Ana Ruiz"]
+  tab.click("Approve all")
+  expect totals(tab)[3] == "$88.00"
+  expect evidence_on(tab, 3) == ["Refused before", "#1 Luca", "$22.00 taken off: Alcohol."]
+  expect evidence_on(tab, 4) == ["Refused before", "#2 Gym", "Not for work"]
+}
+
+test "only a lower-numbered claim raises the flag, which needs no reason, in any category" {
+  set_time_limit(120s)
+  tab = loaded("2026-12-01,Ana Ruiz,Dinner,Luca,70,,,\n2026-12-01,Ana Ruiz,Parking,Luca,5,,,")
+  decide(tab, 2, "Reject", note: "No receipt")
+  expect doubts_on(tab, 1) == ["No doubts"]
+  decide(tab, 2, "Reopen")
+  take_off(tab, 1, "22", "Alcohol")
+  expect doubts_on(tab, 2) == ["Refused before"]
+  decide(tab, 2, "Approve")
+  expect totals(tab) == ["$75.00", "$53.00", "$22.00", "$0.00"]
+
+  start_next_month(tab, "2026-12-01,Ana Ruiz,Drinks,Luca,22,,,Wine")
+  expect evidence_on(tab, 3) == ["Refused before", "#1 Luca", "$22.00 taken off: Alcohol."]
+}
