@@ -251,6 +251,42 @@ test "whatever happens after a cut, Approve all leaves its claim, which names th
   }
 }
 
+fn people_in(expense: Expense) -> List<Text> {
+  [expense.claimant] + expense.guests.filter(_ => expense.category == :meal)
+}
+
+test "Approve all pays nothing from the day, place and people of an earlier refusal, which is shown" (
+  spends: [Spend; 8],
+  limits: Pick,
+  moves: [Move; 8],
+) {
+  set_time_limit(120s)
+  var month = Month { expenses: spends.map(spend => expense_for(spend)) }
+  play(edit month, :set_limits(limits))
+  for move in moves {
+    play(edit month, move)
+    review = Review(month)
+    places = places_in(review)
+    for line in review.lines.filter(one => one.is_pending()) {
+      flag = places[line.id].doubts.first_where(doubt => doubt.kind == :refused_before)
+      for other in review.lines {
+        (bill, earlier) = (line.expense, other.expense)
+        is_again = other.id < line.id
+          and other.status() is :rejected | :trimmed | :part_paid
+          and (earlier.date, earlier.merchant) == (bill.date, bill.merchant)
+          and people_in(earlier).any(person => people_in(bill).has(person))
+        is_closed_copy =
+          other.is_closed() and other.approved() == 0 and same_bill.may_be_same_bill(bill, earlier)
+        if is_again {
+          expect approvals_in(places).all(approval => approval.id != line.id)
+        }
+
+        expect (flag?.related.has(other.id) else false) == (is_again or is_closed_copy)
+      }
+    }
+  }
+}
+
 data Dinner { host: Few, guests: (Pick?, Pick?), size: Pick }
 
 // Only the first three of the eight people ever claim.
