@@ -164,7 +164,9 @@ pub fn start_month(found: Sheet) -> Bool {
   true
 }
 
-pub fn start_over() -> Bool { change(it => it = Month { policy: it.policy, past: Past(), cuts: [] }) }
+pub fn start_over() -> Bool {
+  change(it => it = Month { policy: it.policy, past: Past(), cuts: [] })
+}
 
 pub fn add_lines(found: Sheet) -> Bool {
   decided_before = @review.ledger.entries.size

@@ -7,7 +7,7 @@ import ./load { Load, Part, are_true_parts, load_on, weight_on }
 import ./proofs/sums { sum_within }
 import ./reasons { in_quotes }
 import ./review { Review, counts_with, lists }
-import ./same_bill { may_be_same_bill }
+import ./same_bill { may_be_same_bill, may_be_same_visit }
 import ./shares { Allowance }
 
 part proofs/doubts
@@ -144,18 +144,23 @@ fn refused_before(review: Review, line: Line) -> Doubt? {
 
   if not line.is_pending() { return none }
   day = line.expense.day()
-  related = distinct(
-    refused_copies(review, line, day - 1)
-      + refused_copies(review, line, day)
-      + refused_copies(review, line, day + 1)
-  )
+  copies = refused_copies(review, line, day - 1)
+    + refused_copies(review, line, day)
+    + refused_copies(review, line, day + 1)
+  visits = review.ids_on(day, other => {
+    other.id < line.id and other.refused() > 0 and may_be_same_visit(line.expense, other.expense)
+  })
+
+  related = distinct(copies + visits)
   if related.is_empty() { return none }
 
-  Doubt {
-    kind: :refused_before,
-    detail: "This may be the same bill as one that a closed month refused in full.",
-    related,
+  detail = if copies.is_empty() {
+    "An earlier claim with the same day, place and a person in common was rejected or cut."
+  } else {
+    "This may be the same bill as one that a closed month refused in full."
   }
+
+  Doubt { kind: :refused_before, detail, related }
 }
 
 fn refused_copies(review: Review, line: Line, day: Int) -> List<Size> {

@@ -3,7 +3,7 @@ import ./line { Line }
 import ./load { weight_on }
 import ./outsiders { weight_without_outsiders }
 import ./review { Review, counts_with, standing_with }
-import ./same_bill { may_be_same_bill }
+import ./same_bill { may_be_same_bill, may_be_same_visit }
 import ./shares { Allowance }
 
 // A claim that was refused in full casts no doubt on any other, apart from "Refused before".
@@ -20,10 +20,17 @@ pub spec fn has_copy(review: Review, line: Line) -> Bool {
 }
 
 pub spec fn was_refused_before(line: Line, other: Line) -> Bool {
-  line.is_pending()
-    and other.is_closed()
-    and other.approved() == 0
-    and may_be_same_bill(line.expense, other.expense)
+  line.is_pending() and (copies_closed_refusal(line, other) or follows_refusal(line, other))
+}
+
+spec fn copies_closed_refusal(line: Line, other: Line) -> Bool {
+  other.is_closed() and other.approved() == 0 and may_be_same_bill(line.expense, other.expense)
+}
+
+pub spec fn follows_refusal(line: Line, other: Line) -> Bool {
+  other.id < line.id
+    and other.status() is :rejected | :trimmed | :part_paid
+    and may_be_same_visit(line.expense, other.expense)
 }
 
 pub spec fn was_cut_before(line: Line) -> Bool { line.is_pending() and not line.cuts.is_empty() }

@@ -101,6 +101,14 @@ pub proof fn approve_all_pays_no_claim_that_was_cut(month: Month, cut: Cut) {
   }
 }
 
+// Nor does it pay what may be all or part of an earlier bill that stands rejected or cut.
+pub proof fn no_clear_claim_follows_a_refusal(review: Review, places: [Place], line: Line) {
+  require are_places_in(review, places) and review.holds(line) and places[line.id].pile == :clear
+  claim every earlier in review.lines[..line.id] {
+    earlier.refused() == 0 or not same_bill.may_be_same_visit(line.expense, earlier.expense)
+  }
+}
+
 // "Approve all" pays no meal that only fits thanks to a guest who isn't a claimant. With such
 // guests `struck` off it would still fit, even if every other pending meal were paid too.
 pub proof fn no_clear_meal_needs_an_outsider(

@@ -40,6 +40,16 @@ pub fn may_be_same_bill(a: Expense, b: Expense) -> Bool {
   (is_repeated_line(a, b) or is_like_shared_meal(a, b)) and have_person_in_common(a, b)
 }
 
+// Whatever their amounts and categories, one of these may be all or part of the other's bill.
+pub fn may_be_same_visit(a: Expense, b: Expense) -> Bool {
+  spec people = if a.category == :meal { [a.claimant] + a.guests } else { [a.claimant] }
+  spec others = if b.category == :meal { [b.claimant] + b.guests } else { [b.claimant] }
+  claim result
+    == (a.date == b.date and a.merchant == b.merchant and people.any(one => others.has(one)))
+
+  a.date == b.date and a.merchant == b.merchant and have_person_in_common(a, b)
+}
+
 fn is_repeated_line(a: Expense, b: Expense) -> Bool {
   a.amount == b.amount and a.date == b.date and a.merchant == b.merchant
 }

@@ -108,7 +108,8 @@ test "in any order, the flags, the trims and the need for a reason follow the gr
       if own.paid is none {
         others = split_with(own, parts)
         expect place.doubts.any(doubt => doubt.kind == :split_purchase) == not others.is_empty()
-        expect place.doubts.flat_map(doubt => doubt.others(review, review.lines[own.id])).sorted()
+        about_groups = place.doubts.filter(doubt => doubt.kind != :refused_before)
+        expect about_groups.flat_map(doubt => doubt.others(review, review.lines[own.id])).sorted()
           == others
         expect loads_for(review, review.lines[own.id]).map(load => load.left())
           == [left_for(own, parts)]

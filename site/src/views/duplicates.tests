@@ -40,7 +40,8 @@ test "the duplicate can be paid once its original is rejected" {
   reopen(tab, 1)
   decide(tab, 1, "Reject", note: "Ben paid")
   expect totals(tab) == ["$240.00", "$0.00", "$120.00", "$120.00"]
-  tab.click("Approve all")
+  expect doubts_on(tab, 2) == ["Refused before"]
+  decide(tab, 2, "Approve")
   tab.click("Repayment")
   expect tab.texts(css(".statement h3, .due b")) == ["Ana Ruiz", "$0.00", "Ben Okafor", "$120.00"]
 }

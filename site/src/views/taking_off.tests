@@ -170,7 +170,7 @@ test "a copy of a part-paid bill needs the tick and a reason, even with somethin
   set_time_limit(120s)
   tab = loaded("{dinner}\n{dinner}")
   take_off(tab, 1, "40", "Alcohol")
-  expect doubts_on(tab, 2) == ["Claimed twice?"]
+  expect doubts_on(tab, 2) == ["Claimed twice?", "Refused before"]
   take_off(tab, 2, "30", "Tip", note: "Two cards")
   expect tab.has_text(css("dialog [role=alert]"), "approved already")
   expect totals(tab) == ["$140.00", "$30.00", "$40.00", "$70.00"]
