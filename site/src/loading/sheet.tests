@@ -201,3 +201,28 @@ test "a heading is named as unread exactly when its cells make no difference" (p
 }
 
 expect sheet_of("\u{feff}date,name,type,place,cost, Paid  in ,, ").unread == ["Paid in"]
+
+fn four_taxis(notes: [Text]) -> Text {
+  """
+    {all_columns}
+    2026-12-01,Ana Ruiz,Taxi,Cabs,10,,,{notes[0]}
+    2026-12-02,Ana Ruiz,Taxi,Cabs,20,,,{notes[1]}
+    2026-12-03,Ben Okafor,Taxi,Cabs,40,,,{notes[2]}
+    2026-12-04,Cy Dale,Taxi,Cabs,80,,,{notes[3]}
+    """
+}
+
+test "a quote that would swallow a claim is text" {
+  dittos: List<Text> = ["Client visit", `"`, `"`, "Airport"]
+  inches: List<Text> = [`"Pro model`, "", "", `Monitor 27"`]
+  notes = each(dittos, inches)
+  sheet = sheet_of(four_taxis(notes).replace(",", each(",", "\t")))
+  expect sheet.expenses.map(expense => Int(expense.amount)) == [10_00, 20_00, 40_00, 80_00]
+  expect sheet.expenses.map(expense => expense.note) == notes and sheet.problems == []
+}
+
+test "any other quoted cell may run over several lines" {
+  sheet = sheet_of(four_taxis(["\"To the airport,\nand back\"", "", "", ""]))
+  expect sheet.expenses.map(expense => expense.note) == ["To the airport, and back", "", "", ""]
+  expect sheet.problems == []
+}

@@ -208,3 +208,27 @@ test "the preview names the columns that it won't read, and still offers the lin
   tab.type("Or paste rows from a spreadsheet", sample.text())
   expect tab.is_visible("24 lines for $4,591.78") and tab.count(css(".unread")) == 0
 }
+
+test "ditto marks in the notes lose nobody's claim, from a file or pasted with tabs" {
+  set_time_limit(120s)
+  file = """
+    date,claimant,category,merchant,amount,guests,nights,note
+    2026-12-01,Ana Ruiz,Taxi,Cabs,10,,,Client visit
+    2026-12-02,Ana Ruiz,Taxi,Cabs,20,,,"
+    2026-12-03,Ben Okafor,Taxi,Cabs,40,,,"
+    2026-12-04,Cy Dale,Taxi,Cabs,80,,,Airport
+    """
+  tab = open_tab("/")
+  tab.click("Load lines")
+  if each(true, false) {
+    tab.add_file("december.csv", "text/csv", file.bytes)
+    tab.drop_files(css(".drop-zone"), ["december.csv"])
+  } else {
+    tab.paste("Or paste rows from a spreadsheet", file.replace(",", "\t"))
+  }
+
+  expect tab.texts(css(".found b")) == ["4 lines for $150.00"]
+  for button in ["Start reviewing", "Approve all", "Repayment"] { tab.click(button) }
+  expect tab.texts(css(".statement h3, .due b"))
+    == ["Ana Ruiz", "$30.00", "Ben Okafor", "$40.00", "Cy Dale", "$80.00"]
+}
