@@ -226,3 +226,36 @@ test "any other quoted cell may run over several lines" {
   expect sheet.expenses.map(expense => expense.note) == ["To the airport, and back", "", "", ""]
   expect sheet.problems == []
 }
+
+table Jotting  | typed: Str {
+  plain        | "Airport"
+  ditto        | `"`
+  spaced_ditto | `" `
+  three_quotes | `"""`
+  opening      | `"Pro model`
+  closing      | `Monitor 27"`
+  quoted       | `"Hotel, ""Inn"""`
+  two_lines    | "\"To the airport,\nand back\""
+}
+
+data Ride { note: Jotting, is_refund: Bool, has_year_last: Bool }
+
+test "wherever quotes stray, every line that would be a claim by itself is loaded" (
+  rides: [Ride; 5],
+  has_stray_heading: Bool,
+  column: u8,
+) {
+  separator = each(",", ";", "\t")
+  var rows: List<List<Text>> = [["date", "claimant", "category", "merchant", "amount", "guests"]]
+  var claimed = List<Int>()
+  rows[0].insert(column % 7, if has_stray_heading { `"note` } else { "note" })
+  for at, ride in rides {
+    date = if ride.has_year_last { "3/2/2026" } else { "2026-03-02" }
+    rows.push([date, "Ana", "Taxi", "Cabs", if ride.is_refund { "-5" } else { "{at + 1}" }, ""])
+    rows[at + 1].insert(column % 7, ride.note.typed)
+    if not ride.is_refund { claimed.push((at + 1) * 1_00) }
+  }
+
+  sheet = sheet_of(rows.map(row => row.join(separator)).join(each("\n", "\r\n", "\r")))
+  expect sheet.expenses.map(expense => Int(expense.amount)) == claimed
+}
