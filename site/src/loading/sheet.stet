@@ -1,8 +1,9 @@
 // Reads a CSV file, or rows pasted from a spreadsheet. Each row becomes an expense or a problem.
-import csv
+import csv { Separator }
 import ../rules/expense { Category, Expense, Nights }
 import ../rules/money { Currency }
 import ./cells { DateOrder }
+import ./quotes
 
 table Column | is_required: Bool | headings: Str {
   date       | true              | "date,day,expense date,transaction date"
@@ -29,6 +30,9 @@ pub data Sheet {
 
 type Problem { message: Text }
 
+// What the first row says about the others.
+type Layout { separator: Separator, width: Size, positions: Map<Column, Int> }
+
 type Row { cells: Map<Column, Text> }
 
 pub fn read_sheet(text: Str, currency: Currency, order: DateOrder) -> Sheet {
@@ -42,27 +46,61 @@ pub fn read_sheet(text: Str, currency: Currency, order: DateOrder) -> Sheet {
   }
 }
 
-fn read_rows(text: Str, currency: Currency, order: DateOrder) -> Sheet {
-  // Only the heading is used, since a list of guests may have separators of its own.
-  separator = csv.guess_separator(text.trim().cut('\n').0)
-  repaired = csv.repair(text, separator, csv.Leniency { quotes: :allow_bare })
+fn read_rows(file: Str, currency: Currency, order: DateOrder) -> Sheet {
+  // An old Mac ends its lines with a lone CR.
+  text = if first_line(file).has('\r') { file.replace("\r", "\n") } else { Text(file) }
+
+  separator = separator_in(first_line(text))
+  layouts = possible_layouts(text, separator)
+  repaired = quotes.as_csv(text, separator, line => {
+    layouts.any(layout => is_claim(line, layout, currency))
+  })
+
   var reader = csv.reader(repaired, separator), sheet = Sheet {}
   if not reader.next() { return sheet }
-  width = reader.row.size
-  positions = find_columns(reader.row)
-  sheet.unread = unread_headings(reader.row, positions)
+  layout = Layout(reader.row, separator)
+  sheet.unread = unread_headings(reader.row, layout.positions)
 
   while reader.next() {
     if reader.row.all(cell => cell.is_blank()) { continue }
-    {
-      if separator == ',' { refuse_split_amount(reader.row, positions, width, currency) }
-      sheet.add(Row(reader.row, positions, width), currency, order)
-    } catch problem {
+    sheet.add(Row(reader.row, layout, currency), currency, order) catch problem {
       sheet.problems.push("Line {reader.line}: {problem.message}")
     }
   }
 
   sheet
+}
+
+fn first_line(text: Str) -> Str { text.trim().cut('\n').0.trim_end() }
+
+// Only the heading is used, since a list of guests may have separators of its own. A quote without
+// a partner would hide those that follow it.
+fn separator_in(heading: Str) -> Separator {
+  is_paired = heading.bytes.count(byte => byte == '"') % 2 == 0
+  csv.guess_separator(if is_paired { Text(heading) } else { heading.replace(`"`, "") })
+}
+
+// The heading's own quotes may be stray or meant, so it's read both as one line and as several.
+fn possible_layouts(text: Str, separator: Separator) -> List<Layout> {
+  [first_line(text), text].filter_map(one => Layout(first_row(one, separator), separator) catch _ {
+    none
+  })
+}
+
+fn first_row(text: Str, separator: Separator) -> List<Text> {
+  repaired = quotes.as_csv(text, separator, _ => false)
+  var reader = csv.reader(repaired, separator)
+  if reader.next() { reader.row } else { [] }
+}
+
+// Whether a line would be a claim by itself. Either order of dates will do, so that the choice
+// can't hide a line.
+fn is_claim(line: Str, layout: Layout, currency: Currency) -> Bool {
+  row = Row(first_row(line, layout.separator), layout, currency) catch _ { return false }
+  DateOrder.all.any(order => {
+    _ = row.expense(currency, order) catch _ { return false }
+    true
+  })
 }
 
 fn Sheet.add(edit self, row: Row, currency: Currency, order: DateOrder) {
@@ -82,7 +120,7 @@ fn Sheet.add(edit self, row: Row, currency: Currency, order: DateOrder) {
   if former != expense { @formerly[expense] = former }
 }
 
-fn find_columns(heading: [Text]) -> Map<Column, Int> {
+fn Layout.new(heading: [Text], separator: Separator) -> Layout {
   names = heading.map(cell => cells.tidy(cell).lower_ascii())
   var positions = Map<Column, Int>(), missing = List<Text>()
   for column in Column.all {
@@ -98,7 +136,7 @@ fn find_columns(heading: [Text]) -> Map<Column, Int> {
     }
   }
 
-  positions
+  Layout { separator, width: heading.size, positions }
 }
 
 fn unread_headings(heading: [Text], positions: Map<Column, Int>) -> List<Text> {
@@ -133,7 +171,10 @@ fn refuse_split_amount(
   }
 }
 
-fn Row.new(texts: [Text], positions: Map<Column, Int>, width: Size) -> Row {
+fn Row.new(texts: [Text], layout: Layout, currency: Currency) -> Row {
+  Layout { separator, width, positions } = layout
+  if separator == ',' { refuse_split_amount(texts, positions, width, currency) }
+
   // Otherwise an unquoted 1,200.00 would be read as 1.
   if texts.size > width {
     fail Problem {

@@ -257,5 +257,29 @@ test "wherever quotes stray, every line that would be a claim by itself is loade
   }
 
   sheet = sheet_of(rows.map(row => row.join(separator)).join(each("\n", "\r\n", "\r")))
+
+  // A refund's quote may close the heading's, which swallows no claim but leaves no columns.
+  if has_stray_heading and rides[0].is_refund and sheet.expenses.is_empty() and claimed.size > 0 {
+    expect sheet.problems[0].starts_with("The first line has to name the columns.")
+    return
+  }
+
   expect sheet.expenses.map(expense => Int(expense.amount)) == claimed
+}
+
+test "a quote that's never closed is text, in the last line or the heading" {
+  notes: List<Text> = ["", "", "", `"`]
+  expect sheet_of(four_taxis(notes)).expenses.map(expense => expense.note) == notes
+
+  sheet = sheet_of("\"id;date;name;type;place;cost\r7;2026-03-02;Ana;Taxi;Shop;5")
+  expect sheet.expenses == [purchase("Ana", 5_00)] and sheet.unread == [`"id`]
+}
+
+test "a quote can still swallow a line that's no claim, and a note's line that is one is split off" {
+  refund = "2026-12-02,Ana,Kit,Depot,-20,,,"
+  swallowed = sheet_of("{all_columns}\n2026-12-01,Ana,Kit,Depot,20,,,\"\n{refund}\"")
+  expect swallowed.expenses.map(expense => expense.note) == [refund] and swallowed.problems == []
+
+  quoted = sheet_of(four_taxis(["\"As on\n2026-11-02,Ana,Taxi,Cabs,5,,,then\"", "", "", ""]))
+  expect quoted.expenses.map(expense => expense.note)[..3] == [`"As on`, `then"`, ""]
 }
