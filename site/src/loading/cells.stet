@@ -1,4 +1,5 @@
 // Reads single cells as people and their spreadsheets write them, and refuses what's ambiguous.
+import json { Json }
 import text_search
 import time { Date }
 import unicode
@@ -10,6 +11,8 @@ pub table DateOrder | label: Str {
   month_first       | "Month first, as in 12/31/2026"
   day_first         | "Day first, as in 31/12/2026"
 }
+
+pub DateOrder is Json
 
 const meal_words: List<Text> = [
   "meal", "breakfast", "brunch", "lunch", "dinner", "supper", "dining", "coffee", "drink", "snack",
@@ -49,8 +52,12 @@ fn cents_in(number: Str, decimal_mark: u8, group_mark: Str) -> Int? {
   "{groups.join("")}{places.pad_end(2, fill: '0')}".parse_digits(10)
 }
 
-pub fn read_date(cell: Str, order: DateOrder) -> Date? {
+pub fn read_date(cell: Str, order: DateOrder?) -> Date? {
+  // The order is never guessed, and makes no difference to a date that begins with its year.
+  claim if order is none or Date.parse(cell) is not none { result == Date.parse(cell) }
+
   if Date.parse(cell) is some(date) { return date }
+  if order is none { return none }
   slashed = cell.replace(".", "/")
   [first, second, year] = slashed.split('/').list() else return none
   (month, day) = if order == :month_first { (first, second) } else { (second, first) }
@@ -61,6 +68,10 @@ pub fn read_date(cell: Str, order: DateOrder) -> Date? {
   }
 
   Date.of(try full_year.parse_digits(10), try month.parse_digits(10), try day.parse_digits(10))
+}
+
+pub fn has_year_last(cell: Str) -> Bool {
+  read_date(cell, none) is none and DateOrder.all.any(order => read_date(cell, order) is not none)
 }
 
 // README.md's words for each limit. They're written out again here, so that a slip in the lists

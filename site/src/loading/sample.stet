@@ -8,7 +8,7 @@ const bytes: [u8] = embed "sample.csv"
 pub fn text() -> Text { bytes.utf8_lossy() }
 
 pub fn expenses() -> List<Expense> {
-  merging.new_lines([], sheet.read_sheet(text(), :dollar, :month_first).expenses)
+  merging.new_lines([], sheet.read_sheet(text(), :dollar, none).expenses)
 }
 
 expect expenses().size == 24

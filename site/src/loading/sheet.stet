@@ -26,6 +26,8 @@ pub data Sheet {
   problems: List<Text> = [],
   // The headings of the columns that aren't read, as the file has them.
   unread: List<Text> = [],
+  // A date has its year last and no order was chosen, so nothing has been read.
+  needs_order: Bool = false,
 }
 
 type Problem { message: Text }
@@ -35,7 +37,7 @@ type Layout { separator: Separator, width: Size, positions: Map<Column, Int> }
 
 type Row { cells: Map<Column, Text> }
 
-pub fn read_sheet(text: Str, currency: Currency, order: DateOrder) -> Sheet {
+pub fn read_sheet(text: Str, currency: Currency, order: DateOrder?) -> Sheet {
   read_rows(text, currency, order) catch error {
     message = match error {
       Problem(problem) => problem.message
@@ -46,7 +48,7 @@ pub fn read_sheet(text: Str, currency: Currency, order: DateOrder) -> Sheet {
   }
 }
 
-fn read_rows(file: Str, currency: Currency, order: DateOrder) -> Sheet {
+fn read_rows(file: Str, currency: Currency, order: DateOrder?) -> Sheet {
   // An old Mac ends its lines with a lone CR.
   text = if first_line(file).has('\r') { file.replace("\r", "\n") } else { Text(file) }
 
@@ -63,6 +65,7 @@ fn read_rows(file: Str, currency: Currency, order: DateOrder) -> Sheet {
 
   while reader.next() {
     if reader.row.all(cell => cell.is_blank()) { continue }
+    if order is none and has_year_last(reader.row, layout) { return Sheet { needs_order: true } }
     sheet.add(Row(reader.row, layout, currency), currency, order) catch problem {
       sheet.problems.push("Line {reader.line}: {problem.message}")
     }
@@ -103,7 +106,11 @@ fn is_claim(line: Str, layout: Layout, currency: Currency) -> Bool {
   })
 }
 
-fn Sheet.add(edit self, row: Row, currency: Currency, order: DateOrder) {
+fn has_year_last(texts: [Text], layout: Layout) -> Bool {
+  texts.get(layout.positions[:date]) is some(date) and cells.has_year_last(cells.tidy(date))
+}
+
+fn Sheet.add(edit self, row: Row, currency: Currency, order: DateOrder?) {
   // The line is held to the limit that its category names, which is the one that the preview shows.
   claim if succeeds {
     row.text(:category) returns written
@@ -198,7 +205,7 @@ fn Row.is_not(self, column: Column, wanted: Str) -> Problem {
   Problem { message: "“{@text(column)}” isn’t {wanted}." }
 }
 
-fn Row.expense(self, currency: Currency, order: DateOrder, ignoring: [Text] = []) -> Expense {
+fn Row.expense(self, currency: Currency, order: DateOrder?, ignoring: [Text] = []) -> Expense {
   code = @text(:currency).upper_ascii()
   if code != "" and code != currency.code and code != currency.sign {
     fail @is_not(:currency, "this month’s currency, {currency.code}")

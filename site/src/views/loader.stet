@@ -2,6 +2,7 @@
 import browser
 import icons { Icon }
 import locale
+import storage
 import uploads
 import widgets/dialog
 import ../desk
@@ -20,8 +21,11 @@ const comfortable_lines = 2000
 const problems_shown = 5
 
 pub view LoadDialog() {
+  // It's kept apart from the month, so that Undo and "Start over" leave it alone.
+  live last_order = storage.slot<DateOrder?>("date_order", none)
+
   var text = ""
-  var order = if locale.is_month_first() { DateOrder.month_first } else { DateOrder.day_first }
+  var order = @last_order.value
   var file_problem = ""
 
   live found = read_sheet(@text, desk.review.policy().currency, @order)
@@ -35,6 +39,11 @@ pub view LoadDialog() {
     if Files.size(file) > max_file_bytes { return refuse("That file is over 1 MB.") }
     @text = await Files.read_text(file)
       else return refuse("That file isn’t text. Save it as “CSV UTF-8”, or paste its rows.")
+  }
+
+  fn choose(chosen: DateOrder?) {
+    @order = chosen
+    @last_order.set(chosen)
   }
 
   fn refuse(problem: Str) { @file_problem = problem }
@@ -81,7 +90,8 @@ pub view LoadDialog() {
           on.input={@file_problem = ""}
         ></textarea>
       </label>
-      <select aria-label="Order of dates" value={edit @order}>
+      <select aria-label="Order of dates" value={@order} on.change={choose(value)}>
+        if @order is none { <option value="">"Choose the order of dates"</option> }
         for choice in DateOrder.all { <option value={choice.name}>{choice.label}</option> }
       </select>
       if @file_problem != "" { <p class="alert danger" role="alert">{@file_problem}</p> }
@@ -94,6 +104,11 @@ pub view LoadDialog() {
 view Preview(found: Sheet) {
   dates = found.expenses.map(expense => expense.date)
 
+  if found.needs_order {
+    <p class="alert warning" role="status">
+      "These dates have the year last, so choose their order to load them."
+    </p>
+  }
   if dates.min() is some(first) and dates.max() is some(last) {
     total = desk.money(found.expenses.sum(expense => Int(expense.amount)))
     counts = Category.all.map(

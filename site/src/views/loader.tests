@@ -1,5 +1,5 @@
 import json
-import test_tabs { BrowserTab, css, open_blank_tab, open_tab }
+import test_tabs { BrowserTab, css, open_tab }
 import ../rules/month { Month }
 import ../steps { decide, open_claim, open_sample, open_with, paste_rows, totals }
 
@@ -27,6 +27,7 @@ test "a late line joins the month's decisions, and a bad one is named" {
   tab = open_sample()
   decide(tab, 19, "Approve")
   paste_rows(tab, "14/12/2026,ANA RUIZ,lunch,Cart,20\n14/12/2026,Ben,lunch,Cart,free")
+  tab.type("Order of dates", "Month first, as in 12/31/2026")
   expect tab.is_visible("Nothing could be read")
   tab.type("Order of dates", "Day first, as in 31/12/2026")
   expect tab.texts(css(".problems > *"))
@@ -164,17 +165,6 @@ test "a file that an earlier version loaded adds nothing, whatever its categorie
   tab.paste("Or paste rows from a spreadsheet", file)
   expect tab.texts(css(".loader footer .primary")) == ["Add 0 lines"]
   expect tab.is_visible("This month already has 36 of these.")
-}
-
-test "a date is read in the order that the browser's language writes it" {
-  (language, month) = each(("en-US", 3), ("en-GB", 4))
-  tab = open_blank_tab()
-  tab.set_language(language)
-  tab.visit("/")
-  paste_rows(tab, "3/4/2026,Ana Ruiz,Lunch,Fork,9,")
-  tab.click("Start reviewing")
-  saved = json.decode<Month>(tab.stored(:local, "month") else "")
-  expect saved.expenses.map(expense => Int(expense.date.month)) == [month]
 }
 
 fn preview_with(currency_heading: Str) -> BrowserTab {
