@@ -160,3 +160,23 @@ test "a guest called Li Na isn't taken for Lina Berg" {
   expect doubts_on(tab, 2) == ["No doubts"]
   expect tab.texts(css(".gauge li")) == ["This claim: $70.00 pending"]
 }
+
+test "a claimant whose file comes later keeps his own spelling, and his dinner is caught" {
+  set_time_limit(120s)
+  tab = open_with("""
+    2026-12-01,Ana Ruiz,Lunch,Deli,30,{each("ben.okafor", "- Ben Okafor")}
+    2026-12-08,Ana Ruiz,Dinner,Luca,70,Ben
+    """)
+  decide(tab, 1, "Approve")
+  paste_rows(tab, "2026-12-08,Ben Okafor,Dinner,Luca,70,")
+  tab.click("Add 1 line")
+  for number in [2, 3] { expect doubts_on(tab, number) == ["Claimed twice?"] }
+  expect not tab.screen().contains("back to the queue")
+  open_claim(tab, 1)
+  expect tab.texts(css(".stamp, .gauge p > *"))
+    == ["Approved", "Ana Ruiz", "$60.00 left", "Ben Okafor", "$60.00 left"]
+
+  for button in ["Repayment", "Totals only"] { tab.click(button) }
+  expect tab.texts(css(".statement h3")) == ["Ana Ruiz", "Ben Okafor"]
+  expect tab.downloads()[0].text().lines()[2] == "Ben Okafor,USD,70.00,0.00,0.00,70.00"
+}
