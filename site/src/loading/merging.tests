@@ -179,10 +179,64 @@ test "however a guest is written, they become the colleague whose own file comes
   month.decide([approve(0)])
   add_lines(edit month, colleagues.map(name => purchase(name, 5_00)))
 
-  // They may go on under the guest list's spelling, so this asks who has their purchase.
-  guests = month.expenses[0].guests
-  expect guests == [month.expenses[1 + mention.who].claimant]
-  expect month.decisions.is_empty() == (guests != [as_written(mention)])
+  expect month.expenses[1..].map(expense => expense.claimant) == colleagues
+  expect month.expenses[0].guests == [colleagues[mention.who]]
+  expect month.decisions.is_empty() == (mention.is_first_name or mention.has_aside)
+}
+
+fn misspelled(who: Pick, how: Pick) -> Text {
+  name = colleagues[who]
+  match how {
+    0 => unicode.lower(name).replace(" ", ".")
+    1 => "- {name}"
+    2 => unicode.upper(name)
+    else => name
+  }
+}
+
+data Party { guests: [(Pick, Pick); 2], size: Pick, outcome: Outcome }
+
+// What each diner was paid for each decided claim, whatever they're called.
+fn payments_in(month: Month) -> List<List<Int>> {
+  month.ledger().entries.map(entry => entry.paid.values())
+}
+
+test "a claimant's spelling beats any open guest's, and no decision or payment changes" (
+  parties: [Party; 4],
+  closed_count: Pick,
+) {
+  var month = Month {}
+  for id, party in parties {
+    guests = party.guests.map(((who, how)) => misspelled(who, how))
+    add_lines(edit month, [
+      meal("Host {id}", 70_01 * (party.size + 1), guests: guests, at: "Place {id}"),
+    ])
+    fits = month.ledger().fitting(month.expenses[id]).values().sum()
+    decision = match party.outcome {
+      :approved => approve(id, because: "Agreed")
+      :trimmed => trim(id, fits)
+      :part_paid => take_off(id, 50_00)
+      :rejected => reject(id)
+      :pending => approve(id)
+    }
+
+    _ = month.decide([decision]) catch _ {}
+    if id < closed_count and not month.decisions.is_empty() { month.close("Month {id}") }
+  }
+
+  before = month
+  closed_guests = month.past.claims.keys().flat_map(id => month.expenses[id].guests)
+  add_lines(edit month, colleagues.map(name => purchase(name, 5_00)))
+  expect month.decisions == before.decisions and payments_in(month) == payments_in(before)
+
+  names = colleagues.map(own => {
+    closed_guests.first_where(guest => key_of(guest) == key_of(own)) else own
+  })
+
+  expect month.expenses[parties.size..].map(expense => expense.claimant) == names
+  for id, party in parties {
+    expect month.expenses[id].guests == party.guests.map(((who, _)) => names[who])
+  }
 }
 
 test "brackets that tell two people apart still do" {
