@@ -33,7 +33,9 @@ fn Spellings.respell(edit self, expense: Expense) -> Expense {
 }
 
 pub fn add_lines(edit month: Month, incoming: [Expense], formerly: Map<Expense, Expense> = Map()) {
-  claim month.is_revision_of(old month, none) and month.policy == (old month).policy
+  spec respelled = Month { ..old month, expenses: with_own_spellings(old month, incoming) }
+  claim month.is_revision_of(respelled, none) and month.policy == (old month).policy
+  claim month.keeps_closed(old month)
 
   // Every earlier line keeps its place, and all but the names of its guests.
   claim month.expenses.size >= (old month).expenses.size
@@ -55,9 +57,9 @@ pub fn add_lines(edit month: Month, incoming: [Expense], formerly: Map<Expense, 
 
   // A guest becomes a new claimant who's the only one that they may be, and nobody else. Only a
   // closed claim is left out, or one that the match would part from a closed payment.
-  spec paid = Ledger((old month).policy, (old month).expenses, past: (old month).past)
-  claim every id, was in (old month).expenses {
-    (earlier, all) = (claimants_in((old month).expenses), claimants_in(month.expenses))
+  spec paid = closed_payments(old month)
+  claim every id, was in respelled.expenses {
+    (earlier, all) = (claimants_in(respelled.expenses), claimants_in(month.expenses))
     are_matched(was, month.expenses[id], earlier, all)
       or month.past.has(id)
       or (month.expenses[id] == was and not month.past.claims.is_empty() and any matched: Expense {
@@ -72,23 +74,26 @@ pub fn add_lines(edit month: Month, incoming: [Expense], formerly: Map<Expense, 
       or needs_as_much(paid, month.expenses[id], was)
   }
 
+  closed = closed_payments(month)
+  month.expenses = with_own_spellings(month, incoming)
   known = month.expenses.map(expense => expense.claimant)
   lines = month.expenses + new_lines(month.expenses, incoming, formerly: formerly)
 
   // Only a new claimant is matched to earlier guests, so that a manager's correction isn't undone.
   team = Team(lines.map(expense => expense.claimant))
-  closed = Ledger(month.policy, month.expenses, past: month.past)
   renamed = lines.map(expense => with_full_names(expense, team, except: known))
   month.set_expenses(List.filled_by(lines.size, id => {
-    if keeps_guests(closed, id, renamed[id]) { lines[id] } else { renamed[id] }
+    keeps_guests =
+      closed.past.has(id) or (id < known.size and spares(closed, renamed[id], lines[id]))
+    if keeps_guests { lines[id] } else { renamed[id] }
   }))
 
   prove claimants_in(month.expenses) == claimants_in(lines)
-  prove every id, was in (old month).expenses {
-    are_matched(was, renamed[id], claimants_in((old month).expenses), claimants_in(month.expenses))
+  prove every id, was in respelled.expenses {
+    are_matched(was, renamed[id], claimants_in(respelled.expenses), claimants_in(month.expenses))
   }
 
-  prove every id, was in (old month).expenses {
+  prove every id, was in respelled.expenses {
     month.expenses[id] == renamed[id]
       or month.past.has(id)
       or (month.expenses[id] == was
@@ -97,11 +102,65 @@ pub fn add_lines(edit month: Month, incoming: [Expense], formerly: Map<Expense, 
   }
 }
 
-// A closed claim's guests are never matched. Nor are an open one's, if that would part it from a
-// closed payment for the same guest, and so spare it a tick or a reason.
-fn keeps_guests(closed: Ledger, id: Size, matched: Expense) -> Bool {
-  if closed.past.has(id) { return true }
-  was = closed.expenses.get(id) else return false
+// A new claimant's own spelling replaces the one that they had as a guest, unless a closed month
+// has that. They're the same diner, so unlike a match this reopens nothing.
+fn with_own_spellings(month: Month, incoming: [Expense]) -> List<Expense> {
+  spec after = Month { ..month, expenses: result }
+  claim after.standing() == month.standing() and after.keeps_closed(month)
+  claim result.size == month.expenses.size
+  claim every id, was in month.expenses {
+    is_respelling(result[id], was)
+      and (month.past.claims.is_empty()
+        or result[id] == was
+        or needs_as_much(closed_payments(month), result[id], was))
+  }
+
+  var settled = Set.of(month.expenses.map(expense => key_of(expense.claimant)))
+  for expense in closed_lines(month) {
+    for guest in expense.guests { settled.add(key_of(guest)) }
+  }
+
+  var own = Map<Text, Text>()
+  for expense in incoming {
+    key = key_of(expense.claimant)
+    if settled.add(key) { own[key] = expense.claimant }
+  }
+
+  expenses = List.filled_by(month.expenses.size, id => {
+    was = month.expenses[id]
+    if month.past.has(id) { return was }
+    Expense { ..was, guests: was.guests.map(guest => own.get(key_of(guest)) else guest) }
+  })
+
+  if expenses == month.expenses { return expenses }
+
+  // An earlier version may have saved one guest under two spellings, and so as two diners.
+  closed = closed_payments(month)
+  for id, was in month.expenses {
+    if spares(closed, expenses[id], was) { return month.expenses }
+  }
+
+  stands = Month { ..month, expenses }.standing_decisions() == month.standing_decisions()
+  if stands { expenses } else { month.expenses }
+}
+
+spec fn is_respelling(now: Expense, was: Expense) -> Bool {
+  now == Expense { ..was, guests: now.guests }
+    and now.guests.size == was.guests.size
+    and every at, guest in was.guests { key_of(now.guests[at]) == key_of(guest) }
+}
+
+fn closed_lines(month: Month) -> List<Expense> {
+  month.past.claims.keys().sorted().map(id => month.expenses[id])
+}
+
+fn closed_payments(month: Month) -> Ledger {
+  Ledger(month.policy, month.expenses, past: month.past)
+}
+
+// Whether new names for a meal's guests would part it from a closed payment for the same guest, and
+// so spare it a tick or a reason.
+fn spares(closed: Ledger, matched: Expense, was: Expense) -> Bool {
   if closed.past.claims.is_empty() or matched == was { return false }
   (closed.has_paid_for(was) and not closed.has_paid_for(matched))
     or closed.fitting(matched).values().sum() > closed.fitting(was).values().sum()
@@ -110,8 +169,7 @@ fn keeps_guests(closed: Ledger, id: Size, matched: Expense) -> Bool {
 // How many of the incoming lines the closed months have. They're paired off before the open one's.
 pub fn count_closed(month: Month, incoming: [Expense], formerly: Map<Expense, Expense>) -> Int {
   if month.past.claims.is_empty() { return 0 }
-  closed = month.past.claims.keys().sorted().map(id => month.expenses[id])
-  incoming.size - new_lines(closed, incoming, formerly: formerly).size
+  incoming.size - new_lines(closed_lines(month), incoming, formerly: formerly).size
 }
 
 spec fn claimants_in(expenses: [Expense]) -> [Text] { expenses.map(expense => expense.claimant) }

@@ -239,6 +239,12 @@ test "a claimant's spelling beats any open guest's, and no decision or payment c
   }
 }
 
+test "two spellings that were saved as two diners stay, if making them one would undo a decision" {
+  var month = Month { expenses: [meal("Ana", 210_00, guests: ["ben.okafor", "BEN OKAFOR"])] }
+  month.decide([approve(0)])
+  expect with_own_spellings(month, [purchase("Ben Okafor", 5_00)]) == month.expenses
+}
+
 test "brackets that tell two people apart still do" {
   team = [meal("Ben Okafor", 1), meal("Cy Li (IT)", 2), meal("Cy Li (Sales)", 3)]
   guests: List<Text> = ["Ben (Northwind)", "Cy Li (IT)", "Cy Li", "Tom (Acme)", "Tom (Zeta)"]

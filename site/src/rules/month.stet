@@ -225,7 +225,7 @@ fn Month.revise(
   proof terms.replay_keeps_all(@terms(), @decisions)
 }
 
-fn Month.standing_decisions(self) -> List<Decision> {
+pub fn Month.standing_decisions(self) -> List<Decision> {
   claim result == @standing() and @past.line_count <= @expenses.size
 
   @ledger().open_entries().map(entry => entry.decision)
