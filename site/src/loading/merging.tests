@@ -351,3 +351,16 @@ test "a line that's in a closed month and the open one is counted for the closed
   expect count_closed(month, List.filled(each(1, 2, 3), retyped), Map()) == 1
   expect new_lines(month.expenses, [lunch, lunch, lunch]) == [lunch]
 }
+
+test "nor is a meal spared its tick by coming in the same file as the claimant" {
+  var month = Month { expenses: [meal("Ana", 120_00, guests: ["Dee"])] }
+  month.decide([approve(0)])
+  month.close("March")
+  add_lines(edit month, [
+    meal("Cy", 120_00, guests: ["Dee", "Ben"], day: 3),
+    purchase("Dee Park", 5_00),
+    purchase("Ben Okafor", 5_00),
+  ])
+  expect month.decide([approve(1)]) fails Refusal.paid_twice
+  expect month.expenses[1].guests == ["Dee", "Ben Okafor"]
+}

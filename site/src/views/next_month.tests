@@ -1,6 +1,8 @@
 // Loading lines once a month has been closed.
 import test_tabs { BrowserTab, css }
-import ../steps { begin_closing, close_month, decide, doubts_on, heading, set_limit, totals }
+import ../steps {
+  begin_closing, close_month, decide, doubts_on, heading, set_limit, take_off, totals,
+}
 import ./november
 
 with test_tabs
@@ -99,4 +101,20 @@ test "Start over warns, and then erases every month and keeps the limits" {
   tab.click("Start reviewing")
   expect heading(tab) == "Claim #1 · Hotel" and tab.is_visible("Trim to $150.00")
   expect not tab.is_visible("Past months")
+}
+
+test "matching a guest doesn't spare the rest of a meal the reason that a closed payment calls for" {
+  set_time_limit(120s)
+  tab = november.loaded("2026-11-30,Ana Ruiz,Dinner,Luca,150,Dee,,")
+  decide(tab, 1, "Approve")
+  close_month(tab)
+  november.paste(tab, "2026-11-30,Ben Okafor,Lunch,Fork,300,Dee;Dee Park,,")
+  for button in ["Start reviewing", "Review"] { tab.click(button) }
+  for has_arrived in [false, true] {
+    if has_arrived { november.add(tab, "2026-12-02,Dee Park,Taxi,Cabs,20,,,") }
+    take_off(tab, 2, "210", "Alcohol")
+    expect totals(tab)[1] == "$0.00"
+    expect tab.has_text(css("dialog [role=alert]"), "The rest goes over a limit.")
+    tab.click("Cancel")
+  }
 }
