@@ -2,6 +2,7 @@
 // where "ana ruiz" becomes the "Ana Ruíz" that the month already knows.
 import ../rules/expense { Expense }
 import ../rules/ledger { Ledger }
+import ../rules/money { Amount }
 import ../rules/month { Month }
 import ./names { Team, is_only_match, key_of, merchant_key_of }
 
@@ -177,6 +178,13 @@ spec fn claimants_in(expenses: [Expense]) -> [Text] { expenses.map(expense => ex
 spec fn needs_as_much(paid: Ledger, now: Expense, was: Expense) -> Bool {
   (if paid.has_paid_for(was) { paid.has_paid_for(now) })
     and paid.fitting(now).values().sum() <= paid.fitting(was).values().sum()
+    and every cents: Amount {
+      if was.category == :meal
+          and now.less(cents) is some(rest)
+          and was.less(cents) is some(before) {
+        paid.terms().fits(paid.decisions(), before) or not paid.terms().fits(paid.decisions(), rest)
+      }
+    }
 }
 
 spec fn are_matched(was: Expense, now: Expense, known: [Text], claimants: [Text]) -> Bool {

@@ -1,5 +1,6 @@
 import unicode
 import ../rules/examples { approve, hotel, meal, purchase, reject, take_off, trim }
+import ../rules/expense { Policy }
 import ../rules/ledger { Refusal }
 import ../rules/review { Review }
 
@@ -363,4 +364,56 @@ test "nor is a meal spared its tick by coming in the same file as the claimant" 
   ])
   expect month.decide([approve(1)]) fails Refusal.paid_twice
   expect month.expenses[1].guests == ["Dee", "Ben Okafor"]
+}
+
+const diners: List<Text> = ["Dee", "Dee Park", "Cy", "Tom"]
+
+// The amounts are a few cents, so that every cut can be tried and the odd cents count.
+type Cents = Int where 1 <= it <= 24
+data Snack { guests: [Pick?; 3], cents: Cents }
+
+fn snack_of(host: Str, snack: Snack) -> Expense {
+  guests = snack.guests.filter_map(guest => guest.map(who => diners[who]))
+  meal(host, snack.cents, guests: guests)
+}
+
+// Whether each payment of a line, from a cent up to all of it, is refused with nothing written.
+fn refusals(month: Month, id: Size) -> List<Bool> {
+  amount = month.expenses[id].amount
+  List.filled_by(amount, paid => {
+    var tried = copy month
+    decision = if paid + 1 == amount { approve(id) } else { take_off(id, amount - paid - 1) }
+    tried.decide([decision]) catch _ { return true }
+    false
+  })
+}
+
+test "whatever is taken off, a guest is matched unless that would spare a tick or a reason" (
+  closed: Snack,
+  open: Snack,
+  is_same_place: Bool,
+  is_in_one_file: Bool,
+) {
+  set_time_limit(120s)
+  var month = Month { policy: Policy { meal: 4 }, expenses: [snack_of("Ana", closed)] }
+  month.decide([approve(0, because: "Agreed")])
+  month.close("March")
+  line = Expense { ..snack_of("Ben", open), merchant: if is_same_place { "Luca" } else { "Fork" } }
+  unmatched = Month { ..month, expenses: month.expenses + [line] }
+
+  if not is_in_one_file { add_lines(edit month, [line]) }
+  add_lines(edit month, [line, purchase("Dee Park", 5_00)])
+  (before, after) = (refusals(unmatched, 1), refusals(month, 1))
+  for at, was_refused in before { expect after[at] or not was_refused }
+
+  var matched = copy unmatched
+  matched.expenses[1].guests =
+    line.guests.map(guest => if guest == "Dee" { diners[1] } else { guest })
+  if month.expenses[1] != matched.expenses[1] {
+    (was, now) = (unmatched.ledger(), matched.ledger())
+    would = refusals(matched, 1)
+    expect any at in 0..line.amount { before[at] and not would[at] }
+      or (was.has_paid_for(line) and not now.has_paid_for(matched.expenses[1]))
+      or now.fitting(matched.expenses[1]).values().sum() > was.fitting(line).values().sum()
+  }
 }
