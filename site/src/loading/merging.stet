@@ -4,6 +4,7 @@ import ../rules/expense { Expense }
 import ../rules/ledger { Ledger }
 import ../rules/money { Amount }
 import ../rules/month { Month }
+import ../rules/shares { largest_within }
 import ./names { Team, is_only_match, key_of, merchant_key_of }
 
 pub type Spellings { people: Map<Text, Text>, places: Map<Text, Text> }
@@ -75,21 +76,28 @@ pub fn add_lines(edit month: Month, incoming: [Expense], formerly: Map<Expense, 
       or needs_as_much(paid, month.expenses[id], was)
   }
 
+  // Nor is a new line spared one by the matching of its own guests.
+  claim every at, was in new_lines(respelled.expenses, incoming, formerly: formerly) {
+    now = month.expenses[respelled.expenses.size + at]
+    month.past.claims.is_empty() or now == was or needs_as_much(paid, now, was)
+  }
+
   closed = closed_payments(month)
   month.expenses = with_own_spellings(month, incoming)
+  added = new_lines(month.expenses, incoming, formerly: formerly)
   known = month.expenses.map(expense => expense.claimant)
-  lines = month.expenses + new_lines(month.expenses, incoming, formerly: formerly)
+  team = Team(known + added.map(expense => expense.claimant))
 
   // Only a new claimant is matched to earlier guests, so that a manager's correction isn't undone.
-  team = Team(lines.map(expense => expense.claimant))
-  renamed = lines.map(expense => with_full_names(expense, team, except: known))
-  month.set_expenses(List.filled_by(lines.size, id => {
-    keeps_guests =
-      closed.past.has(id) or (id < known.size and spares(closed, renamed[id], lines[id]))
-    if keeps_guests { lines[id] } else { renamed[id] }
-  }))
+  renamed = month.expenses.map(expense => with_full_names(expense, team, except: known))
+  kept = List.filled_by(renamed.size, id => {
+    was = month.expenses[id]
+    if closed.past.has(id) or spares(closed, renamed[id], was) { was } else { renamed[id] }
+  })
 
-  prove claimants_in(month.expenses) == claimants_in(lines)
+  month.set_expenses(kept + added.map(line => with_safe_matches(line, team, closed)))
+
+  prove claimants_in(month.expenses) == team.claimants
   prove every id, was in respelled.expenses {
     are_matched(was, renamed[id], claimants_in(respelled.expenses), claimants_in(month.expenses))
   }
@@ -101,6 +109,24 @@ pub fn add_lines(edit month: Month, incoming: [Expense], formerly: Map<Expense, 
         and not month.past.claims.is_empty()
         and not needs_as_much(paid, renamed[id], was))
   }
+}
+
+// Matches a new line's guests, apart from any whose match would spare it a tick or a reason.
+fn with_safe_matches(line: Expense, team: Team, closed: Ledger) -> Expense {
+  claim result == Expense { ..line, guests: result.guests }
+  claim closed.past.claims.is_empty() or result == line or needs_as_much(closed, result, line)
+
+  matched = with_full_names(line, team)
+  if not spares(closed, matched, line) { return matched }
+
+  var safe = line
+  for at, guest in line.guests {
+    guests = safe.guests.map(one => if one == guest { matched.guests[at] } else { one })
+    tried = Expense { ..line, guests }
+    if not spares(closed, tried, line) { safe = tried }
+  }
+
+  safe
 }
 
 // A new claimant's own spelling replaces the one that they had as a guest, unless a closed month
@@ -165,6 +191,12 @@ fn spares(closed: Ledger, matched: Expense, was: Expense) -> Bool {
   if closed.past.claims.is_empty() or matched == was { return false }
   (closed.has_paid_for(was) and not closed.has_paid_for(matched))
     or closed.fitting(matched).values().sum() > closed.fitting(was).values().sum()
+    or largest_rest(closed, matched) > largest_rest(closed, was)
+}
+
+// The most that "Take off" could leave of a meal, and need no reason.
+fn largest_rest(closed: Ledger, meal: Expense) -> Int {
+  largest_within(meal, allowance => closed.spending.remaining(allowance))
 }
 
 // How many of the incoming lines the closed months have. They're paired off before the open one's.
@@ -224,7 +256,6 @@ pub fn new_lines(
 
   var spellings = Spellings(loaded), unmatched = Map<Expense, Int>()
   spellings.learn(incoming)
-  team = Team((loaded + incoming).map(expense => spellings.of(expense.claimant)))
   for expense in loaded { unmatched.increment(identity(expense)) }
 
   // Exact copies are paired off first, so that another line's former reading can't take their
@@ -249,7 +280,7 @@ pub fn new_lines(
       continue
     }
 
-    lines.push(with_full_names(spellings.respell(expense), team))
+    lines.push(spellings.respell(expense))
   }
 
   lines

@@ -1,8 +1,16 @@
 import unicode
 import ../rules/examples { approve, hotel, meal, purchase, reject, take_off, trim }
+import ../rules/decision { Decision }
 import ../rules/expense { Policy }
 import ../rules/ledger { Refusal }
 import ../rules/review { Review }
+
+// The lines that a file adds to a month, with their guests matched.
+fn added_to(loaded: [Expense], incoming: [Expense]) -> List<Expense> {
+  var month = Month { expenses: loaded }
+  add_lines(edit month, incoming)
+  month.expenses[loaded.size..]
+}
 
 test "a name takes the spelling that the month knows, or else its owner's" {
   loaded = [meal("Ana Ruíz", 5_00, at: "Joe's Café")]
@@ -31,7 +39,7 @@ test "loading anything twice adds nothing" (expenses: List<Expense>) {
 
 test "a guest's first name is completed only if just one claimant has it" {
   team = [meal("Ben Okafor", 1), meal("Cy Li", 2), meal("Cy Wu", 3)]
-  added = new_lines(team, [meal("Ana Ruiz", 4, guests: ["ben", "Cy", "Ana", "Ben Hale"])])
+  added = added_to(team, [meal("Ana Ruiz", 4, guests: ["ben", "Cy", "Ana", "Ben Hale"])])
   expect added[0].guests == ["Ben Okafor", "Cy", "Ana Ruiz", "Ben Hale"]
 }
 
@@ -249,7 +257,7 @@ test "two spellings that were saved as two diners stay, if making them one would
 test "brackets that tell two people apart still do" {
   team = [meal("Ben Okafor", 1), meal("Cy Li (IT)", 2), meal("Cy Li (Sales)", 3)]
   guests: List<Text> = ["Ben (Northwind)", "Cy Li (IT)", "Cy Li", "Tom (Acme)", "Tom (Zeta)"]
-  expect new_lines(team, [meal("Ana Ruiz", 4, guests: guests)])[0].guests == guests
+  expect added_to(team, [meal("Ana Ruiz", 4, guests: guests)])[0].guests == guests
 }
 
 test "a claimant isn't repaid under the name of a restaurant" {
@@ -308,7 +316,7 @@ test "a guest is a claimant only if their names have the same words, apart from 
 ) {
   claimant = "Dee {lettered(one)}"
   guest = "Dee{each(" ", "-", "(Sales)", " (Sales) ")}{lettered(other)}"
-  added = new_lines([purchase(claimant, 5_00)], [meal("Ana Ruiz", 9_00, guests: [guest])])
+  added = added_to([purchase(claimant, 5_00)], [meal("Ana Ruiz", 9_00, guests: [guest])])
   expect added[0].guests == [if have_same_words(one, other) { claimant } else { guest }]
 }
 
@@ -318,7 +326,7 @@ test "a guest has a claimant's first name only if it has the same words" (
 ) {
   claimant = "{lettered(one).replace(" ", "-")} Berg"
   guest = lettered(other)
-  added = new_lines([purchase(claimant, 5_00)], [meal("Ana Ruiz", 9_00, guests: [guest])])
+  added = added_to([purchase(claimant, 5_00)], [meal("Ana Ruiz", 9_00, guests: [guest])])
   expect added[0].guests == [if have_same_words(one, other) { claimant } else { guest }]
 }
 
@@ -377,15 +385,30 @@ fn snack_of(host: Str, snack: Snack) -> Expense {
   meal(host, snack.cents, guests: guests)
 }
 
-// Whether each payment of a line, from a cent up to all of it, is refused with nothing written.
-fn refusals(month: Month, id: Size) -> List<Bool> {
+// Whether a line needs the tick, and whether each payment of it, from a cent up to all of it, needs
+// a reason for going over.
+fn needs_of(month: Month, id: Size) -> List<Bool> {
   amount = month.expenses[id].amount
-  List.filled_by(amount, paid => {
+  are_over = List.filled_by(amount, cut => {
     var tried = copy month
-    decision = if paid + 1 == amount { approve(id) } else { take_off(id, amount - paid - 1) }
-    tried.decide([decision]) catch _ { return true }
+    payment = if cut == 0 { approve(id) } else { take_off(id, cut) }
+    tried.decide([
+      Decision { ..payment, reason: "Two cards", is_separate_bill: true, is_exception: false },
+    ]) catch _ {
+      return true
+    }
+
     false
   })
+
+  [month.ledger().has_paid_for(month.expenses[id])] + are_over
+}
+
+fn is_spared(before: Month, after: Month, id: Size) -> Bool {
+  (needed, needs) = (needs_of(before, id), needs_of(after, id))
+  (any at, was_needed in needed { was_needed and not needs[at] })
+    or after.ledger().fitting(after.expenses[id]).values().sum()
+      > before.ledger().fitting(before.expenses[id]).values().sum()
 }
 
 test "whatever is taken off, a guest is matched unless that would spare a tick or a reason" (
@@ -403,17 +426,10 @@ test "whatever is taken off, a guest is matched unless that would spare a tick o
 
   if not is_in_one_file { add_lines(edit month, [line]) }
   add_lines(edit month, [line, purchase("Dee Park", 5_00)])
-  (before, after) = (refusals(unmatched, 1), refusals(month, 1))
-  for at, was_refused in before { expect after[at] or not was_refused }
 
   var matched = copy unmatched
   matched.expenses[1].guests =
     line.guests.map(guest => if guest == "Dee" { diners[1] } else { guest })
-  if month.expenses[1] != matched.expenses[1] {
-    (was, now) = (unmatched.ledger(), matched.ledger())
-    would = refusals(matched, 1)
-    expect any at in 0..line.amount { before[at] and not would[at] }
-      or (was.has_paid_for(line) and not now.has_paid_for(matched.expenses[1]))
-      or now.fitting(matched.expenses[1]).values().sum() > was.fitting(line).values().sum()
-  }
+  expect month.expenses[1]
+    == if is_spared(unmatched, matched, 1) { line } else { matched.expenses[1] }
 }

@@ -35,6 +35,24 @@ pub fn shares_of(expense: Expense) -> Shares {
   divide(expense.amount, allowances_of(expense))
 }
 
+// The most that a bill for the same diners or nights could come to, up to this one's amount, and
+// still have every share within its `room`.
+pub fn largest_within(expense: Expense, room: fn(Allowance) -> Int) -> Int {
+  claim every amount: Amount {
+    bill = Expense { ..expense, amount }
+    if amount <= expense.amount and shares_of(bill) returns shares {
+      (amount <= result) == every allowance, cents in shares { cents <= room(allowance) }
+    }
+  }
+
+  // Cents are dealt out in turn, so each allowance has had its fill after that many rounds.
+  allowances = allowances_of(expense).keys()
+  var most = Int(expense.amount)
+  for turn, allowance in allowances { most = min(most, room(allowance) * allowances.size + turn) }
+
+  most
+}
+
 fn allowances_of(expense: Expense) -> Set<Allowance> {
   claim result.size > 0
   claim every allowance: Allowance { result.has(allowance) == draws_on(expense, allowance) }
