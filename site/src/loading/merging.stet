@@ -4,7 +4,6 @@ import ../rules/expense { Expense }
 import ../rules/ledger { Ledger }
 import ../rules/money { Amount }
 import ../rules/month { Month }
-import ../rules/shares { largest_within }
 import ./names { Team, is_only_match, key_of, merchant_key_of }
 
 pub type Spellings { people: Map<Text, Text>, places: Map<Text, Text> }
@@ -149,6 +148,8 @@ fn with_own_spellings(month: Month, incoming: [Expense]) -> List<Expense> {
 
   var own = Map<Text, Text>()
   for expense in incoming {
+    invariant every known, name in own { key_of(name) == known }
+
     key = key_of(expense.claimant)
     if settled.add(key) { own[key] = expense.claimant }
   }
@@ -188,15 +189,24 @@ fn closed_payments(month: Month) -> Ledger {
 // Whether new names for a meal's guests would part it from a closed payment for the same guest, and
 // so spare it a tick or a reason.
 fn spares(closed: Ledger, matched: Expense, was: Expense) -> Bool {
-  if closed.past.claims.is_empty() or matched == was { return false }
-  (closed.has_paid_for(was) and not closed.has_paid_for(matched))
-    or closed.fitting(matched).values().sum() > closed.fitting(was).values().sum()
-    or largest_rest(closed, matched) > largest_rest(closed, was)
-}
+  proved require matched == Expense { ..was, guests: matched.guests }
+  claim result
+    == (not closed.past.claims.is_empty()
+      and matched != was
+      and not needs_as_much(closed, matched, was))
 
-// The most that "Take off" could leave of a meal, and need no reason.
-fn largest_rest(closed: Ledger, meal: Expense) -> Int {
-  largest_within(meal, allowance => closed.spending.remaining(allowance))
+  if closed.past.claims.is_empty() or matched == was { return false }
+  if closed.has_paid_for(was) and not closed.has_paid_for(matched) { return true }
+  if closed.fitting(matched).values().sum() > closed.fitting(was).values().sum() { return true }
+  if was.category != :meal { return false }
+
+  (before, now) = (closed.largest_in_full(was), closed.largest_in_full(matched))
+  prove if now > before {
+    closed.terms().fits(closed.decisions(), Expense { ..matched, amount: Amount(now) })
+      and not closed.terms().fits(closed.decisions(), Expense { ..was, amount: Amount(now) })
+  }
+
+  now > before
 }
 
 // How many of the incoming lines the closed months have. They're paired off before the open one's.
@@ -210,11 +220,12 @@ spec fn claimants_in(expenses: [Expense]) -> [Text] { expenses.map(expense => ex
 spec fn needs_as_much(paid: Ledger, now: Expense, was: Expense) -> Bool {
   (if paid.has_paid_for(was) { paid.has_paid_for(now) })
     and paid.fitting(now).values().sum() <= paid.fitting(was).values().sum()
-    and every cents: Amount {
+    // Taking something off can leave any smaller amount.
+    and every amount: Amount {
       if was.category == :meal
-          and now.less(cents) is some(rest)
-          and was.less(cents) is some(before) {
-        paid.terms().fits(paid.decisions(), before) or not paid.terms().fits(paid.decisions(), rest)
+          and amount <= was.amount
+          and paid.terms().fits(paid.decisions(), Expense { ..now, amount }) {
+        paid.terms().fits(paid.decisions(), Expense { ..was, amount })
       }
     }
 }

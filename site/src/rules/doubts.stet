@@ -151,6 +151,12 @@ fn refused_before(review: Review, line: Line) -> Doubt? {
     other.id < line.id and other.refused() > 0 and may_be_same_visit(line.expense, other.expense)
   })
 
+  prove lists(visits, review.lines, other => grounds.follows_refusal(line, other))
+  prove every id in copies { id < review.lines.size }
+  prove every other in review.lines {
+    copies.has(other.id) == grounds.copies_closed_refusal(line, other)
+  }
+
   related = distinct(copies + visits)
   if related.is_empty() { return none }
 

@@ -23,7 +23,7 @@ pub spec fn was_refused_before(line: Line, other: Line) -> Bool {
   line.is_pending() and (copies_closed_refusal(line, other) or follows_refusal(line, other))
 }
 
-spec fn copies_closed_refusal(line: Line, other: Line) -> Bool {
+pub spec fn copies_closed_refusal(line: Line, other: Line) -> Bool {
   other.is_closed() and other.approved() == 0 and may_be_same_bill(line.expense, other.expense)
 }
 

@@ -4,9 +4,10 @@
 import ./decision { Decision }
 import ./expense { Expense, Policy }
 import ./lookup { Lookup, ids_differ }
+import ./money { Amount }
 import ./past { ClosedClaim, Past }
 import ./same_bill { may_be_same_bill }
-import ./shares { Allowance, Shares, draws_on, shares_of }
+import ./shares { Allowance, Shares, draws_on, largest_within, shares_of }
 import ./spending { Spending }
 import ./split { may_be_one_purchase }
 import ./terms { Terms, is_open, share }
@@ -312,6 +313,21 @@ pub fn Ledger.fitting(self, expense: Expense) -> Shares {
   proof group_covers_allowance(@entries, expense, shares.entry_list()[0].key)
   proof fits_one_share(@spending, shares, fitted, room)
   fitted
+}
+
+// The largest rest of a meal that could be approved now without going over a limit.
+pub fn Ledger.largest_in_full(self, meal: Expense) -> Int {
+  proved require meal.category == :meal
+  claim 0 <= result <= meal.amount
+  claim every amount: Amount {
+    if amount <= meal.amount {
+      (amount <= result) == @terms().fits(@decisions(), Expense { ..meal, amount })
+    }
+  } by {
+    fits_what_remains(self, Expense { ..meal, amount })
+  }
+
+  largest_within(meal, allowance => @spending.remaining(allowance))
 }
 
 // A payment has to fit its own group, and that of each paid purchase that it counts with.

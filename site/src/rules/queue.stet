@@ -99,6 +99,11 @@ pub proof fn approve_all_pays_no_claim_that_was_cut(month: Month, cut: Cut) {
       and approvals_in(places) returns approvals {
     every approval in approvals { approval.id != cut.id }
   }
+
+  if Review(month) returns review and places_in(review) returns places and cut.id < places.size {
+    prove review.lines[cut.id].cuts.has(cut)
+    prove places[cut.id].pile != :clear
+  }
 }
 
 // Nor does it pay what may be all or part of an earlier bill that stands rejected or cut.

@@ -2,6 +2,8 @@
 import ./expense { Category, Expense }
 import ./money { Amount }
 
+part proofs/shares
+
 // What one person may spend on a day's meals, on a night's hotel, or at one merchant in a day.
 // Only a purchase's allowance names a merchant. The day is a date's `day_number`.
 pub data Allowance { category: Category, person: Text, day: Int, merchant: Text = "" }
@@ -48,7 +50,23 @@ pub fn largest_within(expense: Expense, room: fn(Allowance) -> Int) -> Int {
   // Cents are dealt out in turn, so each allowance has had its fill after that many rounds.
   allowances = allowances_of(expense).keys()
   var most = Int(expense.amount)
-  for turn, allowance in allowances { most = min(most, room(allowance) * allowances.size + turn) }
+  for turn, allowance in allowances {
+    invariant most <= expense.amount and every amount in 1..=expense.amount {
+      (amount <= most)
+        == every done in 0..turn { amount <= room(allowances[done]) * allowances.size + done }
+    }
+
+    most = min(most, room(allowance) * allowances.size + turn)
+  }
+
+  prove every amount: Amount {
+    bill = Expense { ..expense, amount }
+    if amount <= expense.amount and shares_of(bill) returns shares {
+      (amount <= most) == every allowance, cents in shares { cents <= room(allowance) }
+    }
+  } by {
+    fits_in_turn(expense, amount, room)
+  }
 
   most
 }
@@ -88,6 +106,7 @@ fn divide(amount: Amount, allowances: Set<Allowance>) -> Shares {
   require allowances.size > 0
   claim every allowance: Allowance { result.has(allowance) == allowances.has(allowance) }
   claim result.values().sum() == amount
+  claim is_dealt(result, amount, allowances.keys())
   claim every _, cents in result { 0 <= cents - amount / allowances.size <= 1 }
 
   (even, odd) = (amount / allowances.size, amount % allowances.size)
@@ -95,6 +114,11 @@ fn divide(amount: Amount, allowances: Set<Allowance>) -> Shares {
   for allowance in allowances {
     invariant every one: Allowance {
       shares.has(one) == (allowances.has(one) and not _rest.has(one))
+    }
+
+    invariant shares.keys() == allowances.keys()[..shares.size]
+    invariant every turn, one in shares.entry_list() {
+      one.value == if turn < odd { even + 1 } else { even }
     }
 
     invariant shares.size + _rest.size() == allowances.size

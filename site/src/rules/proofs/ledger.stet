@@ -108,3 +108,14 @@ proof fn one_more_taken(terms: Terms, made: [Decision], decision: Decision) {
       == max(0, terms.left(made, allowance) - terms.takes(decision, allowance))
   }
 }
+
+proof fn fits_what_remains(ledger: Ledger, meal: Expense) {
+  require meal.category == :meal
+  claim ledger.terms().fits(ledger.decisions(), meal)
+    == every allowance, cents in shares_of(meal) { cents <= ledger.spending.remaining(allowance) }
+
+  prove every allowance, cents in shares_of(meal) {
+    share(meal, allowance) == cents
+      and ledger.spending.remaining(allowance) == ledger.terms().left(ledger.decisions(), allowance)
+  }
+}
