@@ -42,26 +42,52 @@ pub fn take_off(tab: BrowserTab, number: Int, amount: Str, item: Str, note: Str 
   wait(1s)
 }
 
-pub fn paste_rows(tab: BrowserTab, rows: Str, more_columns: Str = "") {
+// A row may leave off its last cells.
+pub fn paste_rows(tab: BrowserTab, rows: Str) {
   tab.click("Load lines")
   tab.paste(
     "Or paste rows from a spreadsheet",
-    "date,claimant,category,merchant,amount,guests{more_columns}\n{rows}",
+    "date,claimant,category,merchant,amount,guests,nights,note\n{rows}",
   )
+}
+
+// Loads the first lines of a month that has none.
+pub fn start_month(tab: BrowserTab, rows: Str) {
+  paste_rows(tab, rows)
+  tab.click("Start reviewing")
 }
 
 // Starts from an empty page, with the usual limits.
 pub fn open_with(rows: Str) -> BrowserTab {
   tab = open_tab("/")
-  paste_rows(tab, rows)
-  tab.click("Start reviewing")
+  start_month(tab, rows)
   tab
 }
 
-pub fn set_limit(tab: BrowserTab, field: Str, amount: Str) {
+// Every row has to be new. It ends on the Review screen.
+pub fn add_rows(tab: BrowserTab, rows: Str) {
+  paste_rows(tab, rows)
+  tab.click("Add {rows.lines().size.with_noun("line", "lines")}")
+  tab.click("Review")
+}
+
+pub fn replace_month(tab: BrowserTab, rows: Str) {
+  paste_rows(tab, rows)
+  tab.click("Replace this month")
+  tab.click("Replace")
+}
+
+// The dialog has to warn of just as many claims as the new limit `sends_back` to the queue.
+pub fn set_limit(tab: BrowserTab, field: Str, amount: Str, sends_back: Int = 0) {
   tab.click("Limits")
   tab.type(field, amount)
-  expect not tab.screen().contains("back to the queue")
+  if sends_back == 0 {
+    expect not tab.screen().contains("back to the queue")
+  } else {
+    claims = sends_back.with_noun("decided claim", "decided claims")
+    expect tab.is_visible("This sends {claims} back to the queue.")
+  }
+
   tab.click("Save limits")
 }
 
@@ -75,4 +101,10 @@ pub fn begin_closing(tab: BrowserTab) -> Text {
 pub fn close_month(tab: BrowserTab) {
   _ = begin_closing(tab)
   tab.click("Close it")
+}
+
+// Closes a month whose claims are all decided, and loads the next.
+pub fn start_next_month(tab: BrowserTab, rows: Str) {
+  close_month(tab)
+  start_month(tab, rows)
 }

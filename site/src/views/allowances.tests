@@ -1,5 +1,5 @@
-import test_tabs { css, open_tab }
-import ../steps { decide, heading, open_sample, paste_rows }
+import test_tabs { css }
+import ../steps { decide, heading, open_sample, open_with }
 
 with test_tabs
 
@@ -29,9 +29,7 @@ test "each day shows what's left, and the days that are overclaimed stand out" {
 }
 
 test "a month with no meals says so" {
-  tab = open_tab("/")
-  paste_rows(tab, "2027-01-04,Ana,taxi,Cab,20")
-  tab.click("Start reviewing")
+  tab = open_with("2027-01-04,Ana,taxi,Cab,20")
   tab.click("Allowances")
   expect tab.is_visible("There are no such claims this month.")
 }

@@ -1,11 +1,11 @@
 import test_tabs { css }
-import ../steps { begin_closing, close_month, decide, open_claim, totals }
+import ../steps { begin_closing, close_month, decide, open_claim, open_with, totals }
 import ./november
 
 with test_tabs
 
 test "a month can't be closed until a claim is decided" {
-  tab = november.loaded()
+  tab = open_with(november.rows)
   decide(tab, 3, "Ask", note: "Which client?")
   tab.click("Repayment")
   expect tab.is_visible("Totals only") and not tab.is_visible("Close the month")
@@ -48,7 +48,7 @@ test "a blank or used name is refused" {
 }
 
 test "an empty month invites the next file, and not the sample" {
-  tab = november.loaded("2026-11-29,Ana Ruiz,Hotel,Harbor Inn,570,,3,")
+  tab = open_with("2026-11-29,Ana Ruiz,Hotel,Harbor Inn,570,,3,")
   decide(tab, 1, "Approve")
   close_month(tab)
   expect not tab.is_visible("Try a sample month")

@@ -1,6 +1,6 @@
 // A claim that was rejected as a duplicate, when its original goes back to the queue.
 import test_tabs { BrowserTab, css }
-import ../steps { decide, doubts_on, open_claim, open_with, paste_rows, totals }
+import ../steps { add_rows, decide, doubts_on, open_claim, open_with, set_limit, totals }
 
 with test_tabs
 
@@ -48,17 +48,13 @@ test "the duplicate can be paid once its original is rejected" {
 
 test "a lower limit counts the duplicate among the claims that it sends back" {
   tab = pay_first_copy(dinner_twice)
-  tab.click("Limits")
-  tab.type("Meals", "50")
-  expect tab.is_visible("This sends 2 decided claims back to the queue.")
-  tab.click("Save limits")
+  set_limit(tab, "Meals", "50", sends_back: 2)
   expect totals(tab) == both_pending
 }
 
 test "so does a guest who's matched late, whatever the duplicate's category" {
   tab = pay_first_copy("2026-12-01,Ana Ruiz,Dinner,Luca,60,Ben\n2026-12-01,Ana Ruiz,Visit,Luca,60,")
-  paste_rows(tab, "2026-12-08,Ben Okafor,Taxi,Cabs,20,")
-  tab.click("Add 1 line")
+  add_rows(tab, "2026-12-08,Ben Okafor,Taxi,Cabs,20,")
   expect totals(tab) == ["$140.00", "$0.00", "$0.00", "$140.00"]
   expect tab.is_visible(
     "A guest was matched to a new claimant, so 2 claims went back to the queue."

@@ -1,5 +1,5 @@
 import test_tabs { css }
-import ../steps { decide, doubts_on, open_claim, open_sample, open_with, paste_rows, totals }
+import ../steps { add_rows, decide, doubts_on, open_claim, open_sample, open_with, totals }
 
 with test_tabs
 
@@ -146,8 +146,7 @@ test "meals with outside guests are added up, and one without any is left alone"
 test "a guest is named as a doubt until they have a claim of their own" {
   tab = open_with("2026-12-01,Ana Ruiz,Dinner,Luca,140,Ben Okafor")
   expect doubts_on(tab, 1) == ["Check the guests"] and tab.has_text(css(".doubt p"), "Ben Okafor")
-  paste_rows(tab, "2026-12-08,Ben Okafor,Taxi,Cabs,20,")
-  tab.click("Add 1 line")
+  add_rows(tab, "2026-12-08,Ben Okafor,Taxi,Cabs,20,")
   expect tab.texts(css(".piles h2")) == ["No doubts · 2"]
 }
 
@@ -168,8 +167,7 @@ test "a claimant whose file comes later keeps his own spelling, and his dinner i
     2026-12-08,Ana Ruiz,Dinner,Luca,70,Ben
     """)
   decide(tab, 1, "Approve")
-  paste_rows(tab, "2026-12-08,Ben Okafor,Dinner,Luca,70,")
-  tab.click("Add 1 line")
+  add_rows(tab, "2026-12-08,Ben Okafor,Dinner,Luca,70,")
   for number in [2, 3] { expect doubts_on(tab, number) == ["Claimed twice?"] }
   expect not tab.screen().contains("back to the queue")
   open_claim(tab, 1)

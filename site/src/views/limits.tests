@@ -1,15 +1,12 @@
 import test_tabs { css }
-import ../steps { decide, open_claim, open_sample, totals }
+import ../steps { decide, open_claim, open_sample, set_limit, totals }
 
 with test_tabs
 
 test "a lower limit warns of what it will reopen, and then reopens it" {
   tab = open_sample()
   tab.click("Approve all")
-  tab.click("Limits")
-  tab.type("Hotels", "187.50")
-  expect tab.is_visible("This sends 1 decided claim back to the queue.")
-  tab.click("Save limits")
+  set_limit(tab, "Hotels", "187.50", sends_back: 1)
   expect totals(tab)[1] == "$1,215.82"
   decide(tab, 8, "Trim to $375.00")
   expect totals(tab)[2] == "$3.00"
@@ -43,8 +40,6 @@ test "a reason outlasts a lower limit only if it was written about going over" {
   tab = open_sample()
   decide(tab, 19, "Approve", note: "Receipt seen")
   decide(tab, 17, "Approve", note: "Bid deadline")
-  tab.click("Limits")
-  tab.type("Meals", "50")
-  tab.click("Save limits")
+  set_limit(tab, "Meals", "50", sends_back: 1)
   expect totals(tab)[1] == "$112.30"
 }

@@ -1,22 +1,17 @@
 // Loading lines once a month has been closed.
-import test_tabs { BrowserTab, css }
+import test_tabs { css }
 import ../steps {
-  begin_closing, close_month, decide, doubts_on, heading, set_limit, take_off, totals,
+  add_rows, begin_closing, close_month, decide, doubts_on, heading, open_with, paste_rows,
+  replace_month, set_limit, start_month, start_next_month, take_off, totals,
 }
 import ./november
 
 with test_tabs
 
-fn replace_month(tab: BrowserTab, lines: Str) {
-  november.paste(tab, lines)
-  tab.click("Replace this month")
-  tab.click("Replace")
-}
-
 test "the lines that closed months have are skipped, and counted apart" {
   set_time_limit(120s)
   tab = november.closed()
-  november.paste(tab, november.rows)
+  paste_rows(tab, november.rows)
   expect tab.is_visible("Closed months already have 4 of these.")
   expect tab.is_visible("This month already has 1 of these.") and tab.is_disabled("Add 0 lines")
   tab.click("Cancel")
@@ -27,15 +22,15 @@ test "the lines that closed months have are skipped, and counted apart" {
 test "a closed month's claimants and spellings still count, and its guests aren't matched later" {
   set_time_limit(120s)
   tab = november.closed()
-  november.add(tab, "2026-12-08,ana ruiz,Dinner,Fork,140,Cy,,")
+  add_rows(tab, "2026-12-08,ana ruiz,Dinner,Fork,140,Cy,,")
   expect doubts_on(tab, 6) == ["No doubts"]
   expect tab.texts(css(".receipt dd")) == ["Ana Ruiz", "Ana Ruiz, Cy Dale"]
 
-  november.add(tab, "2026-12-09,Ana Ruiz,Dinner,Luca,60,Dee,,")
+  add_rows(tab, "2026-12-09,Ana Ruiz,Dinner,Luca,60,Dee,,")
   tab.click("Approve all")
   expect begin_closing(tab) == "December 2026"
   tab.click("Close it")
-  november.add(tab, "2026-12-09,Dee Park,Lunch,Deli,70,,,")
+  add_rows(tab, "2026-12-09,Dee Park,Lunch,Deli,70,,,")
   expect doubts_on(tab, 8) == ["No doubts"]
   for button in ["Past months", "December 2026", "#7 Luca"] { tab.click(button) }
   expect tab.texts(css(".receipt dd")) == ["Ana Ruiz", "Ana Ruiz, Dee"]
@@ -44,7 +39,7 @@ test "a closed month's claimants and spellings still count, and its guests aren'
 test "replacing the month keeps the closed ones, and what was carried over is pending again" {
   set_time_limit(120s)
   tab = november.closed()
-  november.add(tab, "2026-12-02,Cy Dale,Books,Page One,30,,,")
+  add_rows(tab, "2026-12-02,Cy Dale,Books,Page One,30,,,")
   decide(tab, 6, "Ask", note: "Which book?")
   decide(tab, 6, "Approve")
   decide(tab, 3, "Trim to $75.00")
@@ -59,15 +54,14 @@ test "replacing the month keeps the closed ones, and what was carried over is pe
 test "an empty month's first file is numbered on, and checked against the closed nights" {
   set_time_limit(120s)
   stay = "2026-11-29,Ana Ruiz,Hotel,Harbor Inn,570,,3,"
-  tab = november.loaded(stay)
+  tab = open_with(stay)
   decide(tab, 1, "Approve")
   close_month(tab)
-  november.paste(tab, stay)
+  paste_rows(tab, stay)
   expect tab.is_disabled("Start reviewing")
   tab.click("Cancel")
 
-  november.paste(tab, "2026-12-01,Ana Ruiz,Hotel,Larimer,300,,2,")
-  tab.click("Start reviewing")
+  start_month(tab, "2026-12-01,Ana Ruiz,Hotel,Larimer,300,,2,")
   expect doubts_on(tab, 2) == ["Same night"] and tab.is_visible("Trim to $160.00")
   expect tab.texts(css(".related .about b, .closed-in")) == ["#1 Harbor Inn", "November 2026"]
 }
@@ -75,7 +69,7 @@ test "an empty month's first file is numbered on, and checked against the closed
 test "a bill that November refused is shown with its reason, and can still be paid" {
   set_time_limit(120s)
   tab = november.closed()
-  november.add(tab, "2026-11-27,Cy Dale,Taxi,Cabs,45,,,Receipt attached")
+  add_rows(tab, "2026-11-27,Cy Dale,Taxi,Cabs,45,,,Receipt attached")
   expect doubts_on(tab, 6) == ["Refused before"]
   expect tab.texts(css(".related .about b, .closed-in, .reason"))
     == ["#4 Cabs", "November 2026", "No receipt"]
@@ -97,21 +91,18 @@ test "Start over warns, and then erases every month and keeps the limits" {
   expect tab.is_visible("Try a sample month") and not tab.is_visible("Past months")
   for button in ["Undo", "Past months", "November 2026", "Redo"] { tab.click(button) }
 
-  november.paste(tab, "2026-11-30,Ana Ruiz,Hotel,Inn,160,,,")
-  tab.click("Start reviewing")
+  start_month(tab, "2026-11-30,Ana Ruiz,Hotel,Inn,160,,,")
   expect heading(tab) == "Claim #1 · Hotel" and tab.is_visible("Trim to $150.00")
   expect not tab.is_visible("Past months")
 }
 
 test "matching a guest doesn't spare the rest of a meal the reason that a closed payment calls for" {
   set_time_limit(120s)
-  tab = november.loaded("2026-11-30,Ana Ruiz,Dinner,Luca,150,Dee,,")
+  tab = open_with("2026-11-30,Ana Ruiz,Dinner,Luca,150,Dee,,")
   decide(tab, 1, "Approve")
-  close_month(tab)
-  november.paste(tab, "2026-11-30,Ben Okafor,Lunch,Fork,300,Dee;Dee Park,,")
-  for button in ["Start reviewing", "Review"] { tab.click(button) }
+  start_next_month(tab, "2026-11-30,Ben Okafor,Lunch,Fork,300,Dee;Dee Park,,")
   for has_arrived in [false, true] {
-    if has_arrived { november.add(tab, "2026-12-02,Dee Park,Taxi,Cabs,20,,,") }
+    if has_arrived { add_rows(tab, "2026-12-02,Dee Park,Taxi,Cabs,20,,,") }
     take_off(tab, 2, "210", "Alcohol")
     expect totals(tab)[1] == "$0.00"
     expect tab.has_text(css("dialog [role=alert]"), "The rest goes over a limit.")

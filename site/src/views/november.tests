@@ -1,6 +1,6 @@
 // The month that the tests of closing start from.
-import test_tabs { BrowserTab, open_tab }
-import ../steps { close_month, decide, paste_rows }
+import test_tabs { BrowserTab }
+import ../steps { close_month, decide, open_with }
 
 pub const rows = """
   2026-11-30,Ana Ruiz,Dinner,Luca,120,Ben Okafor,,
@@ -10,24 +10,9 @@ pub const rows = """
   2026-11-29,Cy Dale,Dinner,Elm,100,,,
   """
 
-pub fn paste(tab: BrowserTab, lines: Str) { paste_rows(tab, lines, more_columns: ",nights,note") }
-
-pub fn add(tab: BrowserTab, lines: Str) {
-  paste(tab, lines)
-  tab.click("Add {lines.lines().size.with_noun("line", "lines")}")
-  tab.click("Review")
-}
-
-pub fn loaded(lines: Str = rows) -> BrowserTab {
-  tab = open_tab("/")
-  paste(tab, lines)
-  tab.click("Start reviewing")
-  tab
-}
-
 // Only #3 is left pending.
 pub fn decided() -> BrowserTab {
-  tab = loaded()
+  tab = open_with(rows)
   for number in [1, 2] { decide(tab, number, "Approve") }
   decide(tab, 3, "Ask", note: "Which client?")
   decide(tab, 4, "Reject", note: "No receipt")

@@ -1,7 +1,7 @@
 import csv
 import test_tabs { BrowserTab, css }
 import ../steps {
-  begin_closing, close_month, decide, doubts_on, heading, open_claim, set_limit, totals,
+  add_rows, begin_closing, close_month, decide, doubts_on, heading, open_claim, set_limit, totals,
 }
 import ./november
 
@@ -73,7 +73,7 @@ test "a closed claim can be read, and no button or key changes it" {
 test "a dinner that November paid is only paid again with the tick and a reason" {
   set_time_limit(120s)
   tab = november.closed()
-  november.add(tab, "2026-11-30,Ben Okafor,Dinner,Luca,120,Ana Ruiz,,")
+  add_rows(tab, "2026-11-30,Ben Okafor,Dinner,Luca,120,Ana Ruiz,,")
   expect doubts_on(tab, 6) == ["Claimed twice?"]
   expect tab.texts(css(".related .about b, .closed-in")) == ["#1 Luca", "November 2026"]
 
@@ -86,7 +86,7 @@ test "a dinner that November paid is only paid again with the tick and a reason"
 test "a duplicate names a closed claim, and the newest month is listed first" {
   set_time_limit(120s)
   tab = november.closed()
-  november.add(tab, "2026-11-30,Ben Okafor,Dinner,Luca,120,Ana Ruiz,,")
+  add_rows(tab, "2026-11-30,Ben Okafor,Dinner,Luca,120,Ana Ruiz,,")
   decide(tab, 6, "Reject as a duplicate")
   decide(tab, 3, "Trim to $75.00")
   expect begin_closing(tab) == "November 2026 (2)"
@@ -109,10 +109,7 @@ test "a duplicate names a closed claim, and the newest month is listed first" {
 test "what November paid counts in a purchase's group and a diner's day" {
   set_time_limit(120s)
   tab = november.closed()
-  november.add(
-    tab,
-    "2026-12-01,Ben Okafor,Kit,Depot,300,,,\n2026-11-30,Ben Okafor,Lunch,Fork,25,,,",
-  )
+  add_rows(tab, "2026-12-01,Ben Okafor,Kit,Depot,300,,,\n2026-11-30,Ben Okafor,Lunch,Fork,25,,,")
   expect doubts_on(tab, 6) == ["Split purchase?"]
   expect tab.texts(css(".related .about b")) == ["#2 Depot"]
   decide(tab, 6, "Trim to $100.00")
@@ -141,7 +138,7 @@ test "a new limit holds open claims, whatever their dates, and leaves November a
 
   set_limit(tab, "Meals", "90")
   expect tab.texts(css(".remark")) == ["No receipt", "$25.00 over the $75.00 daily meal limit."]
-  november.add(tab, "2026-11-29,Cy Dale,Lunch,Fork,20,,,")
+  add_rows(tab, "2026-11-29,Cy Dale,Lunch,Fork,20,,,")
   open_claim(tab, 6)
   expect tab.is_visible("Trim to $15.00")
   set_limit(tab, "Meals", "50")

@@ -1,7 +1,8 @@
 // A bill that was rejected or cut, when all or part of it is handed in again.
 import test_tabs { BrowserTab, css }
-import ../steps { close_month, decide, doubts_on, open_claim, take_off, totals }
-import ./november { add, loaded }
+import ../steps {
+  add_rows, decide, doubts_on, open_claim, open_with, start_next_month, take_off, totals,
+}
 
 with test_tabs
 
@@ -11,15 +12,9 @@ fn evidence_on(tab: BrowserTab, number: Int) -> List<Text> {
   tab.texts(css(".doubt h3, .related .about b, .reason"))
 }
 
-fn start_next_month(tab: BrowserTab, lines: Str) {
-  close_month(tab)
-  november.paste(tab, lines)
-  for button in ["Start reviewing", "Review"] { tab.click(button) }
-}
-
 test "Approve all pays no bill that was cut or rejected, whether or not its month has closed" {
   set_time_limit(120s)
-  tab = loaded(
+  tab = open_with(
     "2026-12-01,Ana Ruiz,Dinner,Luca,50,,,\n2026-12-02,Cy Dale,Other,Gym,60,,,Membership"
   )
   take_off(tab, 1, "22", "Alcohol")
@@ -30,7 +25,7 @@ test "Approve all pays no bill that was cut or rejected, whether or not its mont
     2026-12-01,Ben Okafor,Dinner,Luca,28,,,
     2026-12-08,Ana Ruiz,Dinner,Luca,28,,,
     """
-  if each(false, true) { start_next_month(tab, again) } else { add(tab, again) }
+  if each(false, true) { start_next_month(tab, again) } else { add_rows(tab, again) }
 
   expect tab.texts(css(".pile-clear .stub .muted")) == ["#5 Ben Okafor", "#6 Ana Ruiz"]
   tab.click("Approve all")
@@ -41,7 +36,7 @@ test "Approve all pays no bill that was cut or rejected, whether or not its mont
 
 test "only a lower-numbered claim raises the flag, which needs no reason, in any category" {
   set_time_limit(120s)
-  tab = loaded("2026-12-01,Ana Ruiz,Dinner,Luca,70,,,\n2026-12-01,Ana Ruiz,Parking,Luca,5,,,")
+  tab = open_with("2026-12-01,Ana Ruiz,Dinner,Luca,70,,,\n2026-12-01,Ana Ruiz,Parking,Luca,5,,,")
   decide(tab, 2, "Reject", note: "No receipt")
   expect doubts_on(tab, 1) == ["No doubts"]
   decide(tab, 2, "Reopen")

@@ -1,7 +1,9 @@
 // A claim that was part paid, when it's back in the queue.
 import test_tabs { BrowserTab, css, open_tab }
-import ../steps { close_month, decide, doubts_on, open_claim, take_off, totals }
-import ./november { add, loaded }
+import ../steps {
+  add_rows, close_month, decide, doubts_on, open_claim, open_with, replace_month, set_limit,
+  take_off, totals,
+}
 
 with test_tabs
 
@@ -14,17 +16,11 @@ fn flag_on(tab: BrowserTab, number: Int) -> List<Text> {
   tab.texts(css(".doubt h3, .doubt p"))[..2]
 }
 
-fn set_meal_limit(tab: BrowserTab, amount: Str) {
-  tab.click("Limits")
-  tab.type("Meals", amount)
-  tab.click("Save limits")
-}
-
 test "the wine isn't paid once a matched guest has sent the dinner back, even in the next month" {
   set_time_limit(120s)
-  tab = loaded("2026-12-01,Ana Ruiz,Dinner,Luca,70,Ben,,")
+  tab = open_with("2026-12-01,Ana Ruiz,Dinner,Luca,70,Ben,,")
   take_off(tab, 1, "22", "Alcohol")
-  add(tab, "2026-12-08,Ben Okafor,Taxi,Cabs,20,,,")
+  add_rows(tab, "2026-12-08,Ben Okafor,Taxi,Cabs,20,,,")
   tab.click("Approve all")
   expect totals(tab) == ["$90.00", "$20.00", "$0.00", "$70.00"]
   expect flag_on(tab, 1) == ["Taken off before", wine]
@@ -39,7 +35,7 @@ test "the wine isn't paid once a matched guest has sent the dinner back, even in
 
 test "only Undo forgets a cut, and the flag names the last one and needs no reason" {
   set_time_limit(120s)
-  tab = loaded(dinner)
+  tab = open_with(dinner)
   take_off(tab, 1, "22", "Alcohol")
   tab.click("Undo")
   expect tab.texts(css(".piles h2")) == ["No doubts · 1"]
@@ -49,10 +45,10 @@ test "only Undo forgets a cut, and the flag names the last one and needs no reas
 
   tip = "$10.00 was taken off this claim for Tip. Approving it now repays that too."
   take_off(tab, 1, "10", "Tip")
-  set_meal_limit(tab, "40")
+  set_limit(tab, "Meals", "40", sends_back: 1)
   expect flag_on(tab, 1) == ["Taken off before", tip]
   decide(tab, 1, "Trim to $40.00")
-  set_meal_limit(tab, "75")
+  set_limit(tab, "Meals", "75", sends_back: 1)
   expect flag_on(tab, 1) == ["Taken off before", tip]
   decide(tab, 1, "Approve")
   expect totals(tab) == ["$70.00", "$70.00", "$0.00", "$0.00"]
@@ -74,13 +70,12 @@ test "a cut that an earlier version saved is remembered too" {
 
 test "Replace keeps a carried claim's cut, and gives no new claim that of one which it drops" {
   set_time_limit(120s)
-  tab = loaded("{dinner}\n2026-12-08,Ben Okafor,Taxi,Cabs,20,,,")
+  tab = open_with("{dinner}\n2026-12-08,Ben Okafor,Taxi,Cabs,20,,,")
   decide(tab, 2, "Approve")
   close_month(tab)
-  add(tab, "2026-12-09,Cy Dale,Kit,Depot,200,,,")
+  add_rows(tab, "2026-12-09,Cy Dale,Kit,Depot,200,,,")
   for number in [1, 3] { take_off(tab, number, "22", "Alcohol") }
-  november.paste(tab, "2026-12-10,Dee Park,Kit,Shop,100,,,")
-  for button in ["Replace this month", "Replace"] { tab.click(button) }
+  replace_month(tab, "2026-12-10,Dee Park,Kit,Shop,100,,,")
   expect flag_on(tab, 1) == ["Taken off before", wine]
   expect doubts_on(tab, 3) == ["No doubts"]
 }

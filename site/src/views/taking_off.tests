@@ -1,7 +1,9 @@
 import csv
 import test_tabs { BrowserTab, css, wait }
-import ../steps { close_month, decide, doubts_on, fill_in, open_claim, set_limit, take_off, totals }
-import ./november { loaded }
+import ../steps {
+  close_month, decide, doubts_on, fill_in, open_claim, open_with, set_limit, start_month, take_off,
+  totals,
+}
 
 with test_tabs
 
@@ -15,7 +17,7 @@ fn outcome_of(tab: BrowserTab, number: Int) -> List<Text> {
 
 test "the wine is refused and the rest repaid, through an undo, a reload and the downloads" {
   set_time_limit(120s)
-  tab = loaded(dinner)
+  tab = open_with(dinner)
   fill_in(tab, 1, "22", "Alcohol")
   expect tab.is_visible("That leaves $48.00 to repay.")
   tab.click("Confirm")
@@ -41,7 +43,7 @@ test "the wine is refused and the rest repaid, through an undo, a reload and the
 
 test "the amount is at least a cent and less than the claim, and it has to be for something" {
   set_time_limit(120s)
-  tab = loaded(dinner)
+  tab = open_with(dinner)
   saved = tab.stored(:local, "month")
   tab.click("Take off")
   tab.type("Amount", "22")
@@ -78,7 +80,7 @@ test "the amount is at least a cent and less than the claim, and it has to be fo
 }
 
 test "the rest of a stay is shared among its nights, and the reason ends with what was written" {
-  tab = loaded("2026-12-02,Ben Okafor,Hotel,Harbor Inn,430,,2,")
+  tab = open_with("2026-12-02,Ben Okafor,Hotel,Harbor Inn,430,,2,")
   take_off(tab, 1, "48.01", "Minibar", note: "See the second page.")
   expect outcome_of(tab, 1)[2..]
     == ["$381.99 to repay, $48.01 refused", "$48.01 taken off: Minibar. See the second page."]
@@ -87,7 +89,7 @@ test "the rest of a stay is shared among its nights, and the reason ends with wh
 }
 
 test "the rest of a meal is shared among its diners, and reopening it reopens the trim it caused" {
-  tab = loaded("""
+  tab = open_with("""
     2026-12-03,Ana Ruiz,Dinner,Fork,130,Ben Okafor,,
     2026-12-03,Ben Okafor,Lunch,Deli,30,,,
     """)
@@ -102,7 +104,7 @@ test "the rest of a meal is shared among its diners, and reopening it reopens th
 }
 
 test "only the rest of a purchase counts in its group" {
-  tab = loaded("""
+  tab = open_with("""
     2026-12-04,Cy Dale,Kit,Depot,450,,,
     2026-12-05,Cy Dale,Kit,Depot,120,,,
     """)
@@ -116,7 +118,7 @@ test "only the rest of a purchase counts in its group" {
 
 test "a higher limit doesn't repay the wine, and only the rest counts once the month is closed" {
   set_time_limit(120s)
-  tab = loaded(dinner)
+  tab = open_with(dinner)
   take_off(tab, 1, "22", "Alcohol")
   set_limit(tab, "Meals", "90")
   expect totals(tab) == ["$70.00", "$48.00", "$22.00", "$0.00"]
@@ -125,8 +127,7 @@ test "a higher limit doesn't repay the wine, and only the rest counts once the m
   for button in ["Past months", "December 2026"] { tab.click(button) }
   expect tab.texts(css(".due b, .remark")) == ["$48.00", "$22.00 taken off: Alcohol."]
 
-  november.paste(tab, "2026-12-01,Ana Ruiz,Lunch,Deli,50,,,")
-  for button in ["Start reviewing", "Review"] { tab.click(button) }
+  start_month(tab, "2026-12-01,Ana Ruiz,Lunch,Deli,50,,,")
   expect doubts_on(tab, 2) == ["Adds up"] and tab.is_visible("Trim to $42.00")
   expect tab.texts(css(".related .about b, .related .outcome > *"))
     == ["#1 Luca", "$70.00", "Part paid", "$48.00 approved"]
@@ -134,7 +135,7 @@ test "a higher limit doesn't repay the wine, and only the rest counts once the m
 
 test "the choice is no reason for a rest that's over the limit" {
   set_time_limit(120s)
-  tab = loaded("2026-12-01,Ana Ruiz,Dinner,Luca,102,,,")
+  tab = open_with("2026-12-01,Ana Ruiz,Dinner,Luca,102,,,")
   fill_in(tab, 1, "27", "Alcohol")
   expect tab.count(css("dialog .excess")) == 0
   tab.type("Amount", "22")
@@ -155,20 +156,17 @@ test "the choice is no reason for a rest that's over the limit" {
 }
 
 test "a note on a rest that fitted is no reason under a lower limit, though the claim was over" {
-  tab = loaded("2026-12-01,Ana Ruiz,Dinner,Luca,90,,,")
+  tab = open_with("2026-12-01,Ana Ruiz,Dinner,Luca,90,,,")
   tab.type("Reason or question", "Two glasses")
   take_off(tab, 1, "$22.00", "Alcohol")
   expect outcome_of(tab, 1)[3] == "$22.00 taken off: Alcohol. Two glasses"
-  tab.click("Limits")
-  tab.type("Meals", "67.99")
-  expect tab.is_visible("This sends 1 decided claim back to the queue.")
-  tab.click("Save limits")
+  set_limit(tab, "Meals", "67.99", sends_back: 1)
   expect totals(tab) == ["$90.00", "$0.00", "$0.00", "$90.00"]
 }
 
 test "a copy of a part-paid bill needs the tick and a reason, even with something taken off" {
   set_time_limit(120s)
-  tab = loaded("{dinner}\n{dinner}")
+  tab = open_with("{dinner}\n{dinner}")
   take_off(tab, 1, "40", "Alcohol")
   expect doubts_on(tab, 2) == ["Claimed twice?", "Refused before"]
   take_off(tab, 2, "30", "Tip", note: "Two cards")
@@ -181,7 +179,7 @@ test "a copy of a part-paid bill needs the tick and a reason, even with somethin
 }
 
 test "no key decides the claim from the dialog, and Enter confirms" {
-  tab = loaded("2026-12-01,Ana Ruiz,Dinner,Luca,90,,,")
+  tab = open_with("2026-12-01,Ana Ruiz,Dinner,Luca,90,,,")
   tab.type("Reason or question", "Seen")
   fill_in(tab, 1, "22", "Tip")
   for key in ["a", "t", "r", "q", "n"] { tab.press(key) }
@@ -192,7 +190,7 @@ test "no key decides the claim from the dialog, and Enter confirms" {
 
 test "on a phone, a refusal is in view and the claim can be part paid" {
   set_time_limit(120s)
-  tab = loaded("2026-12-01,Ana Ruiz,Hotel,Harbor Inn,9999999,,1,")
+  tab = open_with("2026-12-01,Ana Ruiz,Hotel,Harbor Inn,9999999,,1,")
   tab.resize(340, 480)
   fill_in(tab, 1, "22", "Personal items")
   tab.press_in("Amount", "enter")
