@@ -1,5 +1,5 @@
 import unicode
-import ../rules/examples { approve, hotel, meal, purchase, reject, take_off, trim }
+import ../rules/examples { after_closing, approve, hotel, meal, purchase, reject, take_off, trim }
 import ../rules/decision { Decision }
 import ../rules/expense { Policy }
 import ../rules/ledger { Refusal }
@@ -332,9 +332,7 @@ test "a guest has a claimant's first name only if it has the same words" (
 
 // Ana's dinner with Dee is paid and closed, and a meal of Cy's with Dee is carried over.
 fn after_dee_arrives(carried: Expense) -> Month {
-  var month = Month { expenses: [meal("Ana", 120_00, guests: ["Dee"]), carried] }
-  month.decide([approve(0)])
-  month.close("March")
+  var month = after_closing([meal("Ana", 120_00, guests: ["Dee"]), carried], [approve(0)])
   add_lines(edit month, [purchase("Dee Park", 5_00)])
   month
 }
@@ -353,18 +351,14 @@ test "but no match spares a carried meal the tick or the reason that it needed" 
 
 test "a line that's in a closed month and the open one is counted for the closed one first" {
   lunch = meal("Ana", 9_00)
-  var month = Month { expenses: [lunch, lunch] }
-  month.decide([approve(1)])
-  month.close("March")
+  month = after_closing([lunch, lunch], [approve(1)])
   retyped = meal("ANA", 9_00, guests: ["Tom"], at: "luca")
   expect count_closed(month, List.filled(each(1, 2, 3), retyped), Map()) == 1
   expect new_lines(month.expenses, [lunch, lunch, lunch]) == [lunch]
 }
 
 test "nor is a meal spared its tick by coming in the same file as the claimant" {
-  var month = Month { expenses: [meal("Ana", 120_00, guests: ["Dee"])] }
-  month.decide([approve(0)])
-  month.close("March")
+  var month = after_closing([meal("Ana", 120_00, guests: ["Dee"])], [approve(0)])
   add_lines(edit month, [
     meal("Cy", 120_00, guests: ["Dee", "Ben"], day: 3),
     purchase("Dee Park", 5_00),

@@ -1,5 +1,5 @@
 import ./decision { Decision }
-import ./examples { approve, hotel, meal, purchase, reject, trim }
+import ./examples { after_closing, approve, hotel, meal, purchase, reject, trim }
 import ./month { Month }
 
 // The doubts about the first expense, each with the ids of its related claims.
@@ -93,24 +93,16 @@ test "stays overlap by their nights, and not by the day of leaving" {
     == []
 }
 
-// The same, once those decisions have closed.
-fn found_after_closing(expenses: List<Expense>, decisions: List<Decision>) -> List<Text> {
-  var month = Month { expenses }
-  month.decide(decisions)
-  month.close("March")
-  found_in(month)
-}
-
 test "a bill that a closed month refused in full is a doubt, just after one that it paid" {
   dinner = meal("Ana", 160_00, guests: ["Ben"])
   late = meal("Ben", 160_00, guests: ["Ana"], day: each(1, 2, 3))
-  expect found_after_closing([dinner, dinner, late], [trim(1, 150_00), reject(2)])
+  expect found_in(after_closing([dinner, dinner, late], [trim(1, 150_00), reject(2)]))
     == ["claimed_twice 1", "refused_before 2", "over_limit"]
 }
 
 test "a trim to nothing is a refusal in full, and another bill's refusal is no doubt" {
   taxi = purchase("Ana", 45_00)
   bought: List<Expense> = [taxi, purchase("Ana", 500_00), taxi, purchase("Ana", 46_00)]
-  expect found_after_closing(bought, [approve(1), trim(2, 0), reject(3)])
+  expect found_in(after_closing(bought, [approve(1), trim(2, 0), reject(3)]))
     == ["refused_before 2", "split_purchase 1"]
 }

@@ -1,8 +1,10 @@
-// Short ways to write an expense or a decision in a test. They're all in March 2026.
+// Short ways to write an expense, a decision or a closed month in a test. They're all in March
+// 2026.
 import time { Date }
 import ./decision { Decision, Item, written }
 import ./expense { Expense }
 import ./money { Amount }
+import ./month { Month }
 
 pub fn march(day: Int) -> Date { Date.of(2026, 3, day) else panic("March has no such day") }
 
@@ -40,4 +42,12 @@ pub fn reject(id: Size, because: Str = "No receipt") -> Decision {
 
 pub fn duplicate(id: Size, of: Size) -> Decision {
   Decision { ..reject(id, because: "The same bill"), duplicate_of: of }
+}
+
+// Decides some of the expenses, and closes them.
+pub fn after_closing(expenses: List<Expense>, decisions: List<Decision>) -> Month {
+  var month = Month { expenses }
+  month.decide(decisions)
+  month.close("March")
+  month
 }

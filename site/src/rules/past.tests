@@ -1,15 +1,9 @@
 import json
-import ./examples { approve, duplicate, hotel, meal, purchase, reject, take_off, trim }
+import ./examples {
+  after_closing, approve, duplicate, hotel, meal, purchase, reject, take_off, trim,
+}
 import ./ledger { Refusal }
 import ./month { Month, Unclosable, read_saved }
-
-// Decides some of the expenses, and closes them.
-fn after_closing(expenses: List<Expense>, decisions: List<Decision>) -> Month {
-  var month = Month { expenses }
-  month.decide(decisions)
-  month.close("March")
-  month
-}
 
 fn suggested(past: Past, dates: Str) -> Text? {
   past.suggest_name(dates.split(' ').list().filter_map(date => Date.parse(date)))
