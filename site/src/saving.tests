@@ -4,7 +4,9 @@ import test_tabs { BrowserTab, css, open_blank_tab }
 import ./rules/examples { approve, meal, reject }
 import ./rules/expense { Policy }
 import ./rules/month { Month }
-import ./steps { begin_closing, decide, open_claim, paste_rows, totals }
+import ./steps {
+  begin_closing, close_month, decide, open_claim, open_with, paste_rows, take_off, totals,
+}
 
 with test_tabs
 
@@ -267,4 +269,42 @@ test "a press that saves nothing leaves the note just as the manager wrote it" {
   tab.click("Reject as a duplicate")
   if tab.is_visible("Reject as a duplicate") { tab.click("Reject as a duplicate") }
   expect tab.texts(css(".decided p")) == ["The same bill as claim #1 from Ana. {note}".trim()]
+}
+
+// The names here are those in people's browsers, whatever the code calls them.
+test "what's saved keeps its form" {
+  set_time_limit(120s)
+  tab = open_with("""
+    2026-12-01,Ana Ruiz,Dinner,Luca,70,Tom,,Kickoff
+    2026-12-02,Cy Dale,Hotel,Inn,430,,2,
+    """)
+  take_off(tab, 1, "22", "Alcohol")
+  decide(tab, 2, "Ask", note: "Why two nights?")
+  close_month(tab)
+  tab.click("Review")
+  decide(tab, 2, "Trim to $400.00")
+
+  policy = `"policy":{"meal":7500,"hotel":20000,"purchase":50000,"currency":"dollar"}`
+  flags = `"is_exception":false,"is_separate_bill":false`
+  saved = [
+    `{`,
+    policy,
+    `,"expenses":[`,
+    `{"date":"2026-12-01","claimant":"Ana Ruiz","category":"meal","merchant":"Luca",`,
+    `"amount":7000,"guests":["Tom"],"nights":1,"note":"Kickoff"},`,
+    `{"date":"2026-12-02","claimant":"Cy Dale","category":"hotel","merchant":"Inn",`,
+    `"amount":43000,"guests":[],"nights":2,"note":""}],`,
+    `"decisions":[{"id":1,"verdict":{"trim":40000},`,
+    flags,
+    `}],`,
+    `"questions":[{"id":1,"text":"Why two nights?"}],`,
+    `"past":{"months":[{"name":"December 2026",`,
+    policy,
+    `}],`,
+    `"claims":[[0,{"month":0,"decision":{"id":0,"verdict":{"take_off":[2200,"alcohol"]},`,
+    flags,
+    `},"fitted":[2400,2400]}]],"line_count":2},`,
+    `"cuts":[{"id":0,"cents":2200,"item":"alcohol"}]}`,
+  ]
+  expect tab.stored(:local, "month") == saved.join("")
 }

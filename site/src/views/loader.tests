@@ -222,3 +222,82 @@ test "ditto marks in the notes lose nobody's claim, from a file or pasted with t
   expect tab.texts(css(".statement h3, .due b"))
     == ["Ana Ruiz", "$30.00", "Ben Okafor", "$40.00", "Cy Dale", "$80.00"]
 }
+
+test "the preview names the first five lines that it leaves out, and counts the rest" {
+  tab = open_tab("/")
+  paste_rows(tab, """
+    2026-12-01,Ana Ruiz,Taxi,Cabs,10,,,
+    2026-12-32,Ana Ruiz,Taxi,Cabs,10,,,
+    2026-12-02,,Taxi,Cabs,10,,,
+    2026-12-03,Ana Ruiz,Taxi,Cabs,-10,,,
+    2026-12-04,Ana Ruiz,Taxi,Cabs,€10,,,
+    2026-12-05,Ana Ruiz,Hotel,Inn,10,,0,
+    2026-12-06,Ana Ruiz,Taxi,,10,,,
+    2026-12-07,Ana Ruiz,,Cabs,10,,,
+    """)
+  expect tab.texts(css(".found b, .problems > *")) == [
+    "1 line for $10.00",
+    "7 lines will be left out",
+    "Line 3: “2026-12-32” isn’t a date.",
+    "Line 4: the claimant is missing.",
+    "Line 5: “-10” isn’t an amount above zero in USD.",
+    "Line 6: “€10” isn’t an amount above zero in USD.",
+    "Line 7: “0” isn’t from 1 to 366 nights.",
+    "And 2 more.",
+  ]
+
+  tab.click("Start reviewing")
+  decide(tab, 1, "Ask", note: "Which client?")
+  tab.click("Next claim")
+  expect tab.texts(css(".finished h2, .finished p")) == [
+    "That’s all for now.",
+    "You’ve approved $0.00 and refused $0.00. You’re waiting to hear about 1 claim.",
+  ]
+}
+
+test "the example loads, but not two files at once, or one over 1 MB" {
+  set_time_limit(120s)
+  tab = open_tab("/")
+  for button in ["Load lines", "Download an example"] { tab.click(button) }
+  expect tab.downloads().map(file => file.name) == ["example-expenses.csv"]
+  for name in ["one.csv", "two.csv"] { tab.add_file(name, "text/csv", tab.downloads()[0].body) }
+  tab.add_file("large.csv", "text/csv", "x".repeat(1_000_001).bytes)
+
+  tab.drop_files(css(".drop-zone"), ["one.csv", "two.csv"])
+  expect tab.texts(css(".alert, .found b")) == ["Load one file at a time."]
+  tab.drop_files(css(".drop-zone"), ["large.csv"])
+  expect tab.texts(css(".alert, .found b")) == ["That file is over 1 MB."]
+  tab.drop_files(css(".drop-zone"), ["one.csv"])
+  expect tab.texts(css(".alert, .found b")) == ["24 lines for $4,591.78"]
+}
+
+// This and the next are among README.md's known limits.
+test "a cell that goes on after its closing quote makes the whole file unreadable" {
+  tab = open_tab("/")
+  paste_rows(tab, """
+    2026-12-01,Ana Ruiz,Taxi,Cabs,10,,,
+    2026-12-02,Ana Ruiz,Books,Page One,30,,,"Dune" for the team
+    """)
+  expect tab.texts(css(".problems > *")) == [
+    "Nothing could be read",
+    "This isn’t valid CSV: there's text after a cell's closing quote, on line 3 (a quote inside a quoted cell has to be doubled).",
+  ]
+  expect tab.is_disabled("Start reviewing")
+}
+
+test "a note of two lines loses its first, if it comes before all that makes a claim" {
+  tab = open_tab("/")
+  tab.click("Load lines")
+  tab.paste(
+    "Or paste rows from a spreadsheet",
+    """
+      note,date,claimant,category,merchant,amount
+      "To the airport,
+      and back",2026-12-01,Ana Ruiz,Taxi,Cabs,10
+      """,
+  )
+  expect tab.texts(css(".problems > *"))
+    == ["1 line will be left out", "Line 2: the category is missing."]
+  tab.click("Start reviewing")
+  expect tab.texts(css(".receipt dd, .receipt .money")) == ["Ana Ruiz", `and back"`, "$10.00"]
+}

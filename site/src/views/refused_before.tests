@@ -48,3 +48,24 @@ test "only a lower-numbered claim raises the flag, which needs no reason, in any
   start_next_month(tab, "2026-12-01,Ana Ruiz,Drinks,Luca,22,,,Wine")
   expect evidence_on(tab, 3) == ["Refused before", "#1 Luca", "$22.00 taken off: Alcohol."]
 }
+
+test "a guest is a person in common, and a stay's day is its first night" {
+  set_time_limit(120s)
+  tab = open_with("""
+    2026-12-01,Ana Ruiz,Dinner,Luca,160,Ben Okafor,,
+    2026-12-01,Ben Okafor,Parking,Luca,5,,,
+    2026-12-07,Cy Dale,Hotel,Inn,330,,2,
+    2026-12-07,Cy Dale,Other,Inn,30,,,Minibar
+    2026-12-08,Cy Dale,Other,Inn,12,,,Laundry
+    """)
+  decide(tab, 1, "Trim to $150.00")
+  take_off(tab, 3, "30", "Minibar")
+  expect evidence_on(tab, 2) == [
+    "Refused before",
+    "#1 Luca",
+    "$10.00 over the $75.00 daily meal limit for Ana Ruiz and Ben Okafor.",
+  ]
+  expect evidence_on(tab, 4) == ["Refused before", "#3 Inn", "$30.00 taken off: Minibar."]
+  tab.click("Approve all")
+  expect totals(tab) == ["$537.00", "$462.00", "$40.00", "$35.00"]
+}

@@ -79,3 +79,16 @@ test "Replace keeps a carried claim's cut, and gives no new claim that of one wh
   expect flag_on(tab, 1) == ["Taken off before", wine]
   expect doubts_on(tab, 3) == ["No doubts"]
 }
+
+test "the flag is on just its own claim, which Replace drops with it, and Undo brings back" {
+  set_time_limit(120s)
+  tab = open_with("{dinner}\n2026-12-01,Ana Ruiz,Parking,Luca,5,,,")
+  take_off(tab, 1, "22", "Alcohol")
+  decide(tab, 1, "Reopen")
+  expect doubts_on(tab, 1) == ["Taken off before"] and doubts_on(tab, 2) == ["No doubts"]
+
+  replace_month(tab, dinner)
+  expect totals(tab)[0] == "$70.00" and doubts_on(tab, 1) == ["No doubts"]
+  tab.click("Undo")
+  expect totals(tab)[0] == "$75.00" and flag_on(tab, 1) == ["Taken off before", wine]
+}
