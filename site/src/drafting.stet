@@ -15,20 +15,22 @@ pub data Note {
 // The expense is part of the key, so that a note can't pass to another month's claim.
 var notes = Map<(Size, Expense), Note>()
 
-pub fn key_of(line: Line) -> (Size, Expense) { (line.id, Expense { ..line.expense, guests: [] }) }
+pub fn claim_key_of(line: Line) -> (Size, Expense) {
+  (line.id, Expense { ..line.expense, guests: [] })
+}
 
-pub fn note_on(line: Line) -> Note { @notes.get(key_of(line)) else Note {} }
+pub fn note_on(line: Line) -> Note { @notes.get(claim_key_of(line)) else Note {} }
 
 pub fn write(line: Line, text: Str) {
-  @notes[key_of(line)] = Note { ..note_on(line), text, problem: "" }
+  @notes[claim_key_of(line)] = Note { ..note_on(line), text, problem: "" }
 }
 
 pub fn mark_separate(line: Line, is_separate_bill: Bool) {
-  @notes[key_of(line)] = Note { ..note_on(line), is_separate_bill, problem: "" }
+  @notes[claim_key_of(line)] = Note { ..note_on(line), is_separate_bill, problem: "" }
 }
 
 pub fn write_answer(line: Line, answer: Str) {
-  @notes[key_of(line)] = Note { ..note_on(line), answer }
+  @notes[claim_key_of(line)] = Note { ..note_on(line), answer }
 }
 
 // The most that could be repaid now without going over a limit.
@@ -57,7 +59,7 @@ pub fn submit(line: Line, verdict: Verdict, duplicate_of: Size? = none) {
     duplicate_of,
   }
 
-  if desk.decide(decision) { @notes.swap_remove(key_of(line)) }
+  if desk.decide(decision) { @notes.swap_remove(claim_key_of(line)) }
 }
 
 fn same_bill_as(original: Line) -> Text {
@@ -71,7 +73,7 @@ pub fn trim(line: Line) {
 pub fn ask(line: Line) {
   if line.status() == :asked { return }
   question = written(note_on(line).text) else return complain(line, "Write your question first.")
-  if desk.ask(line.id, question) { @notes.swap_remove(key_of(line)) }
+  if desk.ask(line.id, question) { @notes.swap_remove(claim_key_of(line)) }
 }
 
 pub fn save_answer(line: Line) {
@@ -79,6 +81,6 @@ pub fn save_answer(line: Line) {
 }
 
 fn complain(line: Line, problem: Str) {
-  @notes[key_of(line)] = Note { ..note_on(line), problem }
+  @notes[claim_key_of(line)] = Note { ..note_on(line), problem }
   Window.focus("note")
 }

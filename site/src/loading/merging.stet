@@ -4,7 +4,7 @@ import ../rules/expense { Expense }
 import ../rules/ledger { Ledger }
 import ../rules/money { Amount }
 import ../rules/month { Month }
-import ./names { Team, is_only_match, key_of, merchant_key_of }
+import ./names { Team, is_only_match, person_key_of, merchant_key_of }
 
 pub type Spellings { people: Map<Text, Text>, places: Map<Text, Text> }
 
@@ -20,7 +20,9 @@ fn Spellings.learn(edit self, expenses: [Expense]) {
   for expense in expenses { _ = @respell(expense) }
 }
 
-pub fn Spellings.of(edit self, name: Str) -> Text { @people.get_or_insert(key_of(name), name) }
+pub fn Spellings.of(edit self, name: Str) -> Text {
+  @people.get_or_insert(person_key_of(name), name)
+}
 
 fn Spellings.respell(edit self, expense: Expense) -> Expense {
   claim differ_only_in_names(result, expense)
@@ -141,23 +143,23 @@ fn with_own_spellings(month: Month, incoming: [Expense]) -> List<Expense> {
         or needs_as_much(closed_payments(month), result[id], was))
   }
 
-  var settled = Set.of(month.expenses.map(expense => key_of(expense.claimant)))
+  var settled = Set.of(month.expenses.map(expense => person_key_of(expense.claimant)))
   for expense in closed_lines(month) {
-    for guest in expense.guests { settled.add(key_of(guest)) }
+    for guest in expense.guests { settled.add(person_key_of(guest)) }
   }
 
   var own = Map<Text, Text>()
   for expense in incoming {
-    invariant every known, name in own { key_of(name) == known }
+    invariant every known, name in own { person_key_of(name) == known }
 
-    key = key_of(expense.claimant)
+    key = person_key_of(expense.claimant)
     if settled.add(key) { own[key] = expense.claimant }
   }
 
   expenses = List.filled_by(month.expenses.size, id => {
     was = month.expenses[id]
     if month.past.has(id) { return was }
-    Expense { ..was, guests: was.guests.map(guest => own.get(key_of(guest)) else guest) }
+    Expense { ..was, guests: was.guests.map(guest => own.get(person_key_of(guest)) else guest) }
   })
 
   if expenses == month.expenses { return expenses }
@@ -175,7 +177,7 @@ fn with_own_spellings(month: Month, incoming: [Expense]) -> List<Expense> {
 spec fn is_respelling(now: Expense, was: Expense) -> Bool {
   now == Expense { ..was, guests: now.guests }
     and now.guests.size == was.guests.size
-    and every at, guest in was.guests { key_of(now.guests[at]) == key_of(guest) }
+    and every at, guest in was.guests { person_key_of(now.guests[at]) == person_key_of(guest) }
 }
 
 fn closed_lines(month: Month) -> List<Expense> {

@@ -239,7 +239,7 @@ test "a claimant's spelling beats any open guest's, and no decision or payment c
   expect month.decisions == before.decisions and payments_in(month) == payments_in(before)
 
   names = colleagues.map(own => {
-    closed_guests.first_where(guest => key_of(guest) == key_of(own)) else own
+    closed_guests.first_where(guest => person_key_of(guest) == person_key_of(own)) else own
   })
 
   expect month.expenses[parties.size..].map(expense => expense.claimant) == names

@@ -4,7 +4,7 @@ import unicode
 
 // A person's key has the words of their name, so Li Na is LI-NA and isn't Lina. A character that
 // can't be seen doesn't part two words.
-pub fn key_of(name: Str) -> Text {
+pub fn person_key_of(name: Str) -> Text {
   visible = unicode.split_where(text_search.fold(name), unicode.is_default_ignorable).join("")
   words_joined(visible, by: " ")
 }
@@ -49,8 +49,8 @@ pub fn bracket_pairs(cell: Str) -> Map<Int, Int> {
 
 // "Ben" and "Ben Okafor (Sales)" may be Ben Okafor, but "Ben (Northwind)" is some other Ben.
 spec fn may_be(guest: Text, claimant: Text) -> Bool {
-  key_of(guest) == key_of(claimant.cut(' ').0)
-    or key_of(without_asides(guest)) == key_of(without_asides(claimant))
+  person_key_of(guest) == person_key_of(claimant.cut(' ').0)
+    or person_key_of(without_asides(guest)) == person_key_of(without_asides(claimant))
 }
 
 pub spec fn is_only_match(guest: Text, name: Text, claimants: [Text]) -> Bool {
@@ -58,8 +58,8 @@ pub spec fn is_only_match(guest: Text, name: Text, claimants: [Text]) -> Bool {
 }
 
 type Member { name: Text, first_name_key: Text, full_name_key: Text }
-  claim @first_name_key == key_of(@name.cut(' ').0)
-  claim @full_name_key == key_of(without_asides(@name))
+  claim @first_name_key == person_key_of(@name.cut(' ').0)
+  claim @full_name_key == person_key_of(without_asides(@name))
 
 // The claimants, with each one's keys worked out once.
 pub type Team { pub readonly claimants: List<Text>, members: List<Member> }
@@ -76,8 +76,8 @@ pub fn Team.new(claimants: [Text]) -> Team {
     if members.any(member => member.name == name) { continue }
     members.push(Member {
       name,
-      first_name_key: key_of(name.cut(' ').0),
-      full_name_key: key_of(without_asides(name)),
+      first_name_key: person_key_of(name.cut(' ').0),
+      full_name_key: person_key_of(without_asides(name)),
     })
   }
 
@@ -88,7 +88,7 @@ pub fn Team.new(claimants: [Text]) -> Team {
 pub fn Team.find(self, guest: Text) -> Text? {
   claim every name: Text { (result == name) == is_only_match(guest, name, @claimants) }
 
-  (whole, bare) = (key_of(guest), key_of(without_asides(guest)))
+  (whole, bare) = (person_key_of(guest), person_key_of(without_asides(guest)))
   found = @members.filter(member => member.first_name_key == whole or member.full_name_key == bare)
   first = try found.first()
   if found.all(member => member.name == first.name) { first.name } else { none }

@@ -3,7 +3,7 @@
 import ./expense { Category, Expense }
 import ./grounds
 import ./line { Line }
-import ./load { Load, Part, are_true_parts, load_on, weight_on }
+import ./usage { Usage, Part, are_true_parts, usage_of, weight_on }
 import ./proofs/sums { sum_within }
 import ./reasons { in_quotes }
 import ./review { Review, counts_with, lists }
@@ -211,10 +211,10 @@ fn adds_up(review: Review, line: Line) -> Doubt? {
     not grounds.surely_adds_up(review, line)
   }
 
-  crossed = crossed_loads(review, line)
-  worst = try crossed.max_by(load => load.total())
-  related =
-    distinct(crossed.flat_map(load => load.parts.map(part => part.id))).filter(id => id != line.id)
+  crossed = crossed_usages(review, line)
+  worst = try crossed.max_by(usage => usage.total())
+  related = distinct(crossed.flat_map(usage => usage.parts.map(part => part.id)))
+    .filter(id => id != line.id)
 
   meals = "{worst.allowance.person}’s {worst.parts.size} meals that day"
   Doubt {
@@ -224,7 +224,7 @@ fn adds_up(review: Review, line: Line) -> Doubt? {
   }
 }
 
-fn crossed_loads(review: Review, line: Line) -> List<Load> {
+fn crossed_usages(review: Review, line: Line) -> List<Usage> {
   proved require review.holds(line) and line.expense.category == :meal
   claim if result.is_empty() {
     not grounds.surely_adds_up(review, line)
@@ -232,16 +232,16 @@ fn crossed_loads(review: Review, line: Line) -> List<Load> {
     grounds.may_add_up(review, line)
   }
 
-  var crossed = List<Load>()
+  var crossed = List<Usage>()
   for allowance, _ in line.shares {
-    if crossed_load(review, line, allowance) is some(load) { crossed.push(load) }
+    if crossed_usage(review, line, allowance) is some(usage) { crossed.push(usage) }
   }
 
   crossed
 }
 
 // Returns a diner's meals that day, if there are several and they come to more than the limit.
-fn crossed_load(review: Review, line: Line, allowance: Allowance) -> Load? {
+fn crossed_usage(review: Review, line: Line, allowance: Allowance) -> Usage? {
   proved require review.holds(line)
   spec limit = review.policy().limit(allowance.category)
   spec own = weight_on(allowance, line)
@@ -250,7 +250,7 @@ fn crossed_load(review: Review, line: Line, allowance: Allowance) -> Load? {
     grounds.asked_at_least(review, allowance) <= max(own, limit)
   }
 
-  var meals = load_on(review, allowance, in_view: line.id)
+  var meals = usage_of(review, allowance, in_view: line.id)
   spec counted = meals.parts
   proof counts_at_least(review, allowance, meals)
 

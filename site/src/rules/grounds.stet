@@ -1,6 +1,6 @@
 // Says when each doubt has to be raised, by looking at every line. None of this is built.
 import ./line { Line }
-import ./load { weight_on }
+import ./usage { weight_on }
 import ./outsiders { weight_without_outsiders }
 import ./review { Review, counts_with, standing_with }
 import ./same_bill { may_be_same_bill, may_be_same_visit }

@@ -10,7 +10,7 @@ import ./same_bill { may_be_same_bill }
 import ./shares { Allowance, Shares, draws_on, largest_within, shares_of }
 import ./spending { Spending }
 import ./split { may_be_one_purchase }
-import ./terms { Terms, is_open, share }
+import ./terms { Terms, is_pending, share }
 
 part proofs/ledger
 
@@ -261,7 +261,7 @@ pub fn Ledger.entry_about(self, id: Size) -> Entry? {
   near.first_where(entry => entry.decision.id == id)
 }
 
-fn Ledger.is_open(self, id: Size) -> Bool { @entry_about(id) is none }
+fn Ledger.is_pending(self, id: Size) -> Bool { @entry_about(id) is none }
 
 fn Ledger.is_paid(self, id: Size) -> Bool {
   @entries.any(entry => entry.decision.id == id and entry.repays() > 0)
@@ -376,7 +376,7 @@ pub fn Ledger.decide(edit self, decision: Decision) {
   }
 
   claim if @expenses.get(decision.id) is some(claimed)
-      and old @is_open(decision.id)
+      and old @is_pending(decision.id)
       and not old @has_paid_for(claimed) {
     fits = old @fitting(claimed)
     succeeds == match decision.verdict {
@@ -391,7 +391,7 @@ pub fn Ledger.decide(edit self, decision: Decision) {
 
   expense = @expenses.get(decision.id) else fail Refusal.unknown_claim
   proof finds_earlier_decisions(self, expense, decision.id)
-  if not @is_open(decision.id) { fail Refusal.already_decided }
+  if not @is_pending(decision.id) { fail Refusal.already_decided }
   rest = decision.verdict.rest(expense) else fail Refusal.nothing_left
   is_explained = decision.is_separate_bill and decision.reason is not none
   if decision.repays(expense) > 0 and @has_paid_for(expense) and not is_explained {

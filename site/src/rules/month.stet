@@ -173,7 +173,7 @@ pub fn Month.set_guests(edit self, id: Size, guests: [Text]) {
   claim @expenses == (old @expenses).with_item_at(id, Expense { ..(old @expenses)[id], guests })
 
   // The page only offers this for a pending claim, and then no decision changes.
-  claim if terms.is_open((old self).standing(), id) { @decisions == (old self).standing() }
+  claim if terms.is_pending((old self).standing(), id) { @decisions == (old self).standing() }
 
   spec before = self
   var corrected = @expenses

@@ -2,7 +2,7 @@
 // out what each claimant's day would come to without them. It changes no allowance.
 import ./expense { Expense }
 import ./line { Line }
-import ./load { weight_on }
+import ./usage { weight_on }
 import ./money { Amount }
 import ./shares { Allowance, Shares, shares_of }
 

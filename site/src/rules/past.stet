@@ -81,11 +81,11 @@ pub spec fn Past.keeps(self, earlier: Past) -> Bool {
 }
 
 pub fn Past.has_name(self, name: Str) -> Bool {
-  @months.any(month => key_of(month.name) == key_of(name))
+  @months.any(month => month_key_of(month.name) == month_key_of(name))
 }
 
 // Two names that look alike on the page are one.
-fn key_of(name: Str) -> Text { unicode.name_key(name).words().list().join(" ") }
+fn month_key_of(name: Str) -> Text { unicode.name_key(name).words().list().join(" ") }
 
 // The calendar month that has most of the dates, or the latest on a tie. It's numbered if it's
 // used.

@@ -4,14 +4,14 @@ import ./doubts { Doubt, are_right, doubts_about }
 import ./expense { Expense }
 import ./grounds { is_beyond_doubt }
 import ./line { Line }
-import ./load { weight_on }
+import ./usage { weight_on }
 import ./month { Month }
 import ./outsiders { weight_without_outsiders }
 import ./proofs/sums { sum_le_apart_from, sum_within }
 import ./review { Review, counts_with, standing_with }
 import ./same_bill
 import ./shares { Allowance, draws_on }
-import ./terms { Terms, is_open, share }
+import ./terms { Terms, is_pending, share }
 
 part proofs/queue
 

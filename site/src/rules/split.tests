@@ -1,7 +1,7 @@
 // Decides generated purchases in any order, beside a slow model that's written from README.md.
 import ./examples { approve, purchase, reject, take_off, trim }
 import ./ledger { Refusal }
-import ./load { loads_for }
+import ./usage { usages_for }
 import ./month { Month }
 import ./queue { approvals_in, places_in }
 import ./review { Review }
@@ -111,7 +111,7 @@ test "in any order, the flags, the trims and the need for a reason follow the gr
         about_groups = place.doubts.filter(doubt => doubt.kind != :refused_before)
         expect about_groups.flat_map(doubt => doubt.others(review, review.lines[own.id])).sorted()
           == others
-        expect loads_for(review, review.lines[own.id]).map(load => load.left())
+        expect usages_for(review, review.lines[own.id]).map(usage => usage.left())
           == [left_for(own, parts)]
       } else if move == :approve_all
           and group_of(own, parts).any(part => part != earlier[part.id]) {

@@ -27,10 +27,12 @@ pub spec fn Terms.all_stand(self, decisions: [Decision]) -> Bool {
 pub spec fn Terms.allows(self, made: [Decision], decision: Decision) -> Bool {
   opaque
 
-  claim if result { decision.id < @expenses.size and is_open(made, decision.id) }
+  claim if result {
+    decision.id < @expenses.size and is_pending(made, decision.id)
+  }
 
   expense = @expenses.get(decision.id) else return false
-  is_open(made, decision.id)
+  is_pending(made, decision.id)
     and not @pays_twice(made, expense, decision)
     and match decision.verdict {
       :approve => decision.excuses_excess() or @fits(made, expense)
@@ -43,7 +45,7 @@ pub spec fn Terms.allows(self, made: [Decision], decision: Decision) -> Bool {
     }
 }
 
-pub spec fn is_open(made: [Decision], id: Int) -> Bool {
+pub spec fn is_pending(made: [Decision], id: Int) -> Bool {
   every one in made { one.id != id }
 }
 

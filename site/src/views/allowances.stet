@@ -5,7 +5,7 @@ import time { Date }
 import extra/data_table { Column }
 import ../desk
 import ../rules/expense { Category }
-import ../rules/load { allowances_in, load_on }
+import ../rules/usage { allowances_in, usage_of }
 import ../rules/shares { Allowance }
 import ./evidence { Related }
 import ./gauges { Gauge, balance, percent }
@@ -77,29 +77,29 @@ pub view Allowances() {
 }
 
 view Day(allowance: Allowance, is_shown: Bool, on.pick) {
-  load = load_on(desk.review, allowance)
-  full = max(load.limit, load.total())
+  usage = usage_of(desk.review, allowance)
+  full = max(usage.limit, usage.total())
 
   <button
     class="plain day"
-    class.crossed={load.total() > load.limit}
+    class.crossed={usage.total() > usage.limit}
     aria-pressed={is_shown}
-    aria-label="{allowance.person}, {short_date(allowance.day)}: {balance(load)}"
+    aria-label="{allowance.person}, {short_date(allowance.day)}: {balance(usage)}"
     on.click={on.pick()}
   >
-    <span class="balance">{balance(load)}</span>
+    <span class="balance">{balance(usage)}</span>
     <span class="level">
-      <span class="is-approved" style.width="{percent(load.approved(), full)}%"></span>
-      <span class="is-pending" style.width="{percent(load.pending(), full)}%"></span>
+      <span class="is-approved" style.width="{percent(usage.approved(), full)}%"></span>
+      <span class="is-pending" style.width="{percent(usage.pending(), full)}%"></span>
     </span>
-    if load.pending() > 0 { <small>"+{desk.money(load.pending())}"</small> }
+    if usage.pending() > 0 { <small>"+{desk.money(usage.pending())}"</small> }
   </button>
 }
 
 view Breakdown(allowance: Allowance) {
   <section class="panel breakdown">
     <h2>{locale.date(Date.from_day_number(allowance.day), :full)}</h2>
-    <Gauge load={load_on(desk.review, allowance)}/>
+    <Gauge usage={usage_of(desk.review, allowance)}/>
     for id in desk.review.ids_on(allowance.day, line => line.shares.has(allowance)) {
       <Related id={id}/>
     }
@@ -132,7 +132,7 @@ fn columns_for(used: [Allowance]) -> List<Column> {
 }
 
 fn fullest(used: [Allowance]) -> Allowance? {
-  used.max_by(one => load_on(desk.review, one).total())
+  used.max_by(one => usage_of(desk.review, one).total())
 }
 
 fn short_date(day: Int) -> Text { locale.date(Date.from_day_number(day), :month_and_day) }

@@ -4,7 +4,7 @@ import time { Date }
 import ../desk
 import ../rules/expense { Category }
 import ../rules/line { Line }
-import ../rules/load { Load, Part, loads_for }
+import ../rules/usage { Usage, Part, usages_for }
 
 table scope(category: Category) -> Str {
   :meal     => "a person a day"
@@ -19,49 +19,51 @@ pub view Gauges(line: Line) {
     <h3 class="eyebrow">
       "Allowance · {desk.money(desk.review.policy().limit(category))} {scope(category)}"
     </h3>
-    for at, load in loads_for(desk.review, line) key at { <Gauge load={load} in_view={line.id}/> }
+    for at, usage in usages_for(desk.review, line) key at {
+      <Gauge usage={usage} in_view={line.id}/>
+    }
   </section>
 }
 
-pub view Gauge(load: Load, in_view: Size? = none) {
+pub view Gauge(usage: Usage, in_view: Size? = none) {
   // The bar has room past the limit, so that going over it shows.
-  full = max(load.limit * 5 / 4, load.total())
+  full = max(usage.limit * 5 / 4, usage.total())
 
   <div class="gauge">
     <p>
-      <b class="clipped">{owner(load)}</b>
-      <span class="money left" class.danger={load.left() < 0}>{balance(load)}</span>
+      <b class="clipped">{owner(usage)}</b>
+      <span class="money left" class.danger={usage.left() < 0}>{balance(usage)}</span>
     </p>
     <div class="track" aria-hidden="true">
-      for part in load.parts {
+      for part in usage.parts {
         <span class="part {fill(part, in_view)}" style.width="{percent(part.cents, full)}%"></span>
       }
-      if load.total() > load.limit {
+      if usage.total() > usage.limit {
         <span
           class="overflow"
-          style.left="{percent(load.limit, full)}%"
-          style.right="{percent(full - load.total(), full)}%"
+          style.left="{percent(usage.limit, full)}%"
+          style.right="{percent(full - usage.total(), full)}%"
         ></span>
       }
-      <span class="beyond" style.width="{percent(full - load.limit, full)}%"></span>
+      <span class="beyond" style.width="{percent(full - usage.limit, full)}%"></span>
     </div>
     <ul>
-      for part in load.parts {
+      for part in usage.parts {
         <li class="swatch {fill(part, in_view)}">{caption(part, in_view)}</li>
       }
     </ul>
   </div>
 }
 
-pub fn balance(load: Load) -> Text {
-  "{desk.money(load.left().abs())} {if load.left() < 0 { "over" } else { "left" }}"
+pub fn balance(usage: Usage) -> Text {
+  "{desk.money(usage.left().abs())} {if usage.left() < 0 { "over" } else { "left" }}"
 }
 
-fn owner(load: Load) -> Text {
-  match load.allowance.category {
-    :meal => load.allowance.person
-    :hotel => "Night of {locale.date(Date.from_day_number(load.allowance.day), :month_and_day)}"
-    :purchase => load.allowance.merchant
+fn owner(usage: Usage) -> Text {
+  match usage.allowance.category {
+    :meal => usage.allowance.person
+    :hotel => "Night of {locale.date(Date.from_day_number(usage.allowance.day), :month_and_day)}"
+    :purchase => usage.allowance.merchant
   }
 }
 

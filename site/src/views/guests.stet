@@ -5,7 +5,7 @@ import widgets/dialog
 import ../desk
 import ../loading/cells { read_typed_names }
 import ../rules/line { Line }
-import ../rules/load { allowances_in }
+import ../rules/usage { allowances_in }
 
 pub view GuestsDialog(line: Line, on.close) {
   var guests = line.guests()

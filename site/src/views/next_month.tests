@@ -1,6 +1,9 @@
 // Loading lines once a month has been closed.
 import test_tabs { css }
-import ../steps { add_rows, begin_closing, close_month, decide, doubts_on, heading, open_with, paste_rows, replace_month, set_limit, start_month, start_next_month, take_off, totals }
+import ../steps {
+  add_rows, begin_closing, close_month, decide, doubts_on, heading, open_with, paste_rows,
+  replace_month, set_limit, start_month, start_next_month, take_off, totals,
+}
 import ./november
 
 with test_tabs

@@ -1,6 +1,8 @@
 import csv
 import test_tabs { BrowserTab, css }
-import ../steps { add_rows, begin_closing, close_month, decide, doubts_on, heading, open_claim, set_limit, totals }
+import ../steps {
+  add_rows, begin_closing, close_month, decide, doubts_on, heading, open_claim, set_limit, totals,
+}
 import ./november
 
 with test_tabs

@@ -18,7 +18,7 @@ pub view Reviewing() {
       if desk.current is some(id) {
         line = desk.review.lines[id]
         // Another tab may put a different claim at this id, which mustn't inherit an open dialog.
-        <OneClaim key={drafting.key_of(line)} line={line} doubts={desk.places[id].doubts}/>
+        <OneClaim key={drafting.claim_key_of(line)} line={line} doubts={desk.places[id].doubts}/>
       } else {
         <Finished/>
       }

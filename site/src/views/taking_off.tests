@@ -1,6 +1,9 @@
 import csv
 import test_tabs { BrowserTab, css, wait }
-import ../steps { close_month, decide, doubts_on, fill_in, open_claim, open_with, set_limit, start_month, take_off, totals }
+import ../steps {
+  close_month, decide, doubts_on, fill_in, open_claim, open_with, set_limit, start_month, take_off,
+  totals,
+}
 
 with test_tabs
 

@@ -1,7 +1,7 @@
-// Bounds a load's total by sums over all of the lines.
+// Bounds a usage's total by sums over all of the lines.
 part of doubts
 
-proof fn counts_at_least(review: Review, allowance: Allowance, counted: Load) {
+proof fn counts_at_least(review: Review, allowance: Allowance, counted: Usage) {
   require counted.is_true_to(review, allowance)
   claim grounds.asked_at_least(review, allowance) <= counted.parts.sum(part => part.cents)
   claim every line in review.lines {

@@ -2,7 +2,7 @@
 part of ledger
 
 proof fn finds_earlier_decisions(ledger: Ledger, bill: Expense, id: Size) {
-  claim ledger.is_open(id) == is_open(ledger.decisions(), id)
+  claim ledger.is_pending(id) == is_pending(ledger.decisions(), id)
   claim ledger.has_paid_for(bill)
     == any one in ledger.decisions() { ledger.terms().pays_for(one, bill) }
 }
@@ -79,7 +79,7 @@ proof fn judges_its_rest(
   spec (terms, made) = (ledger.terms(), ledger.decisions())
 
   require ledger.expenses.get(decision.id) == expense and decision.verdict.rest(expense) == rest
-  require is_open(made, decision.id) and not terms.pays_twice(made, expense, decision)
+  require is_pending(made, decision.id) and not terms.pays_twice(made, expense, decision)
   require if decision.original() is some(original) { ledger.is_paid(original) }
   require ledger.fitting(rest) returns _ and identical(fitted, ledger.fitting(rest))
 
@@ -93,7 +93,7 @@ proof fn judges_its_rest(
 proof fn takes_its_rest(ledger: Ledger, decision: Decision, rest: Expense) {
   require ledger.expenses.get(decision.id) is some(expense)
     and decision.verdict.rest(expense) == rest
-  require is_open(ledger.decisions(), decision.id)
+  require is_pending(ledger.decisions(), decision.id)
   claim every allowance: Allowance {
     ledger.terms().takes(decision, allowance)
       == if decision.verdict == :reject { 0 } else { share(rest, allowance) }

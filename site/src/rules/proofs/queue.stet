@@ -57,7 +57,7 @@ proof fn approval_stands(review: Review, earlier: [Decision], approval: Decision
 
   line = review.lines[approval.id]
   made = review.ledger.decisions() + earlier
-  prove repay_what_stands(review, made) and is_open(made, line.id)
+  prove repay_what_stands(review, made) and is_pending(made, line.id)
   no_copy_is_paid(review, made, line)
   if line.expense.category == :purchase {
     purchase_fits(review, made, line)
@@ -74,7 +74,7 @@ proof fn entries_have_lines(review: Review) {
 
 proof fn no_copy_is_paid(review: Review, made: [Decision], line: Line) {
   require review.holds(line) and is_beyond_doubt(review, line)
-  require repay_what_stands(review, made) and is_open(made, line.id)
+  require repay_what_stands(review, made) and is_pending(made, line.id)
   claim every one in made { not review.ledger.terms().pays_for(one, line.expense) } by {
     same_bill.order_does_not_matter(line.expense, review.lines[one.id].expense)
   }
@@ -84,7 +84,7 @@ proof fn no_copy_is_paid(review: Review, made: [Decision], line: Line) {
 proof fn purchase_fits(review: Review, made: [Decision], line: Line) {
   require review.holds(line) and is_beyond_doubt(review, line)
   require line.is_pending() and line.expense.category == :purchase
-  require repay_what_stands(review, made) and is_open(made, line.id)
+  require repay_what_stands(review, made) and is_pending(made, line.id)
   claim review.ledger.terms().fits(made, line.expense)
 
   (rules, own) = (review.ledger.terms(), line.expense)

@@ -7,18 +7,18 @@ import ./shares { Allowance, draws_on }
 
 pub data Part { key id: Size, cents: Int, is_pending: Bool }
 
-pub data Load { allowance: Allowance, limit: Int, parts: List<Part> }
+pub data Usage { allowance: Allowance, limit: Int, parts: List<Part> }
 
-pub fn Load.total(self) -> Int { @parts.sum(part => part.cents) }
+pub fn Usage.total(self) -> Int { @parts.sum(part => part.cents) }
 
-pub fn Load.approved(self) -> Int {
+pub fn Usage.approved(self) -> Int {
   @parts.sum(part => if part.is_pending { 0 } else { part.cents })
 }
 
-pub fn Load.pending(self) -> Int { @total() - @approved() }
+pub fn Usage.pending(self) -> Int { @total() - @approved() }
 
 // This is negative once something has been approved over the limit.
-pub fn Load.left(self) -> Int { @limit - @approved() }
+pub fn Usage.left(self) -> Int { @limit - @approved() }
 
 // What a line has been paid from an allowance, or asks of it while it's pending.
 pub spec fn weight_on(allowance: Allowance, line: Line) -> Int {
@@ -51,7 +51,7 @@ pub spec fn stand_for(parts: [Part], line: Line, lines: [Line]) -> Bool {
   }
 }
 
-pub spec fn Load.is_true_to(self, review: Review, allowance: Allowance) -> Bool {
+pub spec fn Usage.is_true_to(self, review: Review, allowance: Allowance) -> Bool {
   @allowance == allowance
     and @limit == review.policy().limit(allowance.category)
     and are_true_parts(@parts, allowance, review.lines)
@@ -62,7 +62,7 @@ pub spec fn Load.is_true_to(self, review: Review, allowance: Allowance) -> Bool 
 
 // A bill that was handed in twice counts once. That's the copy that was paid if there is one, or
 // else the largest. The claim that's `in_view` always counts, to show what paying it would do.
-pub fn load_on(review: Review, allowance: Allowance, in_view: Size? = none) -> Load {
+pub fn usage_of(review: Review, allowance: Allowance, in_view: Size? = none) -> Usage {
   claim result.is_true_to(review, allowance)
 
   var candidates = parts_on(review, allowance)
@@ -79,7 +79,7 @@ pub fn load_on(review: Review, allowance: Allowance, in_view: Size? = none) -> L
     if not part.is_pending or part.id == in_view or not is_copy { parts.push(part) }
   }
 
-  Load { allowance, limit: review.ledger.spending.limit(allowance), parts }
+  Usage { allowance, limit: review.ledger.spending.limit(allowance), parts }
 }
 
 fn parts_on(review: Review, allowance: Allowance) -> List<Part> {
@@ -94,10 +94,10 @@ fn parts_on(review: Review, allowance: Allowance) -> List<Part> {
     .filter(part => part.cents > 0)
 }
 
-pub fn loads_for(review: Review, line: Line) -> List<Load> {
+pub fn usages_for(review: Review, line: Line) -> List<Usage> {
   line.shares.map((allowance, _) => match allowance.category {
-    :meal | :hotel => load_on(review, allowance, in_view: line.id)
-    :purchase => Load {
+    :meal | :hotel => usage_of(review, allowance, in_view: line.id)
+    :purchase => Usage {
       allowance,
       limit: review.policy().purchase,
       parts: parts_of_purchase(review, line),

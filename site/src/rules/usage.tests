@@ -11,8 +11,8 @@ fn approved_and_pending_for_cy(decisions: List<Decision>, in_view: Size? = none)
     meal("Ben", 99_00, guests: ["Ana", "Cy"]),
   ]
   allowance = Allowance { category: :meal, person: "Cy", day: march(2).day_number() }
-  load = load_on(Review(Month { expenses, decisions }), allowance, in_view: in_view)
-  (load.approved(), load.pending())
+  usage = usage_of(Review(Month { expenses, decisions }), allowance, in_view: in_view)
+  (usage.approved(), usage.pending())
 }
 
 test "a dinner that's claimed twice counts once against a guest" {
