@@ -165,7 +165,7 @@ pub fn start_month(found: Sheet) -> Bool {
 }
 
 pub fn start_over() -> Bool {
-  change(it => it = Month { policy: it.policy, past: Past(), cuts: [] })
+  change(it => it = Month { policy: it.policy, past: Past(), take_offs: [] })
 }
 
 pub fn add_lines(found: Sheet) -> Bool {

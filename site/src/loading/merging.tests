@@ -370,7 +370,7 @@ test "nor is a meal spared its tick by coming in the same file as the claimant" 
 
 const diners: List<Text> = ["Dee", "Dee Park", "Cy", "Tom"]
 
-// The amounts are a few cents, so that every cut can be tried and the odd cents count.
+// The amounts are a few cents, so that every rest can be tried and the odd cents count.
 type Cents = Int where 1 <= it <= 24
 data Snack { guests: [Pick?; 3], cents: Cents }
 
@@ -383,9 +383,9 @@ fn snack_of(host: Str, snack: Snack) -> Expense {
 // a reason for going over.
 fn needs_of(month: Month, id: Size) -> List<Bool> {
   amount = month.expenses[id].amount
-  are_over = List.filled_by(amount, cut => {
+  are_over = List.filled_by(amount, taken => {
     var tried = copy month
-    payment = if cut == 0 { approve(id) } else { take_off(id, cut) }
+    payment = if taken == 0 { approve(id) } else { take_off(id, taken) }
     tried.decide([
       Decision { ..payment, reason: "Two cards", is_separate_bill: true, is_exception: false },
     ]) catch _ {

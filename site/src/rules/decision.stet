@@ -69,18 +69,18 @@ pub fn Decision.repays(self, expense: Expense) -> Int {
   }
 }
 
-// What was taken off a claim. It's remembered after the decision has gone.
-pub data Cut { id: Size, cents: Amount, item: Item }
+// What "Take off" refused of a claim. It's remembered after the decision has gone.
+pub data TakeOff { id: Size, cents: Amount, item: Item }
 
-pub fn cuts_in(decisions: [Decision]) -> List<Cut> {
+pub fn take_offs_in(decisions: [Decision]) -> List<TakeOff> {
   claim every decision in decisions {
     if decision.verdict is :take_off(cents, item) {
-      result.has(Cut { id: decision.id, cents, item })
+      result.has(TakeOff { id: decision.id, cents, item })
     }
   }
 
   decisions.filter_map(decision => match decision.verdict {
-    :take_off(cents, item) => Cut { id: decision.id, cents, item }
+    :take_off(cents, item) => TakeOff { id: decision.id, cents, item }
     else => none
   })
 }

@@ -12,16 +12,16 @@ import ./shares { Allowance }
 
 part proofs/doubts
 
-pub table Kind   | label: Str         | tone: Literal {
-  claimed_twice  | "Claimed twice?"   | "danger"
-  refused_before | "Refused before"   | "warning"
-  cut_before     | "Taken off before" | "warning"
-  split_purchase | "Split purchase?"  | "danger"
-  over_limit     | "Over the limit"   | "warning"
-  adds_up        | "Adds up"          | "warning"
-  same_night     | "Same night"       | "warning"
-  same_guests    | "Same guests"      | "warning"
-  check_guests   | "Check the guests" | "warning"
+pub table Kind     | label: Str         | tone: Literal {
+  claimed_twice    | "Claimed twice?"   | "danger"
+  refused_before   | "Refused before"   | "warning"
+  taken_off_before | "Taken off before" | "warning"
+  split_purchase   | "Split purchase?"  | "danger"
+  over_limit       | "Over the limit"   | "warning"
+  adds_up          | "Adds up"          | "warning"
+  same_night       | "Same night"       | "warning"
+  same_guests      | "Same guests"      | "warning"
+  check_guests     | "Check the guests" | "warning"
 }
 
 // `related` has the ids of the other claims that raise the doubt. A split purchase has the ids of
@@ -55,7 +55,7 @@ pub spec fn are_right(doubts: [Doubt], review: Review, line: Line) -> Bool {
   raises(doubts, :claimed_twice) == grounds.has_copy(review, line)
     and raises(doubts, :refused_before)
       == (any other in review.lines { grounds.was_refused_before(line, other) })
-    and raises(doubts, :cut_before) == grounds.was_cut_before(line)
+    and raises(doubts, :taken_off_before) == grounds.was_taken_off_before(line)
     and raises(doubts, :over_limit) == grounds.is_over_limit(review, line)
     and raises(doubts, :split_purchase) == grounds.is_split(review, line)
     and raises(doubts, :same_night)
@@ -77,7 +77,7 @@ pub fn doubts_about(review: Review, line: Line) -> List<Doubt> {
   var found = List<Doubt>()
   raise(edit found, claimed_twice(review, line))
   raise(edit found, refused_before(review, line))
-  raise(edit found, cut_before(review, line))
+  raise(edit found, taken_off_before(review, line))
   raise(edit found, over_limit(review, line))
   match line.expense.category {
     :meal => {
@@ -175,15 +175,15 @@ fn refused_copies(review: Review, line: Line, day: Int) -> List<Size> {
   })
 }
 
-fn cut_before(review: Review, line: Line) -> Doubt? {
-  claim (result is not none) == grounds.was_cut_before(line)
-  claim if result is some(doubt) { doubt.kind == :cut_before }
+fn taken_off_before(review: Review, line: Line) -> Doubt? {
+  claim (result is not none) == grounds.was_taken_off_before(line)
+  claim if result is some(doubt) { doubt.kind == :taken_off_before }
 
   if not line.is_pending() { return none }
-  cut = try line.cuts.last()
+  taken = try line.take_offs.last()
   Doubt {
-    kind: :cut_before,
-    detail: "{review.money(cut.cents)} was taken off this claim for {cut.item.label}. Approving it now repays that too.",
+    kind: :taken_off_before,
+    detail: "{review.money(taken.cents)} was taken off this claim for {taken.item.label}. Approving it now repays that too.",
   }
 }
 

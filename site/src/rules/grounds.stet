@@ -33,7 +33,9 @@ pub spec fn follows_refusal(line: Line, other: Line) -> Bool {
     and may_be_same_visit(line.expense, other.expense)
 }
 
-pub spec fn was_cut_before(line: Line) -> Bool { line.is_pending() and not line.cuts.is_empty() }
+pub spec fn was_taken_off_before(line: Line) -> Bool {
+  line.is_pending() and not line.take_offs.is_empty()
+}
 
 // A copy in another category has its own limit, and so can't stand in for this line.
 pub spec fn has_copy_in_category(review: Review, line: Line) -> Bool {
@@ -138,7 +140,7 @@ pub spec fn is_beyond_doubt(review: Review, line: Line) -> Bool {
   opaque
 
   not (has_copy(review, line)
-      or was_cut_before(line)
+      or was_taken_off_before(line)
       or is_over_limit(review, line)
       or is_split(review, line)
       or surely_adds_up(review, line)

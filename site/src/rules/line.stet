@@ -1,5 +1,5 @@
 // One claim as it stands, and the totals of any number of them.
-import ./decision { Cut }
+import ./decision { TakeOff }
 import ./expense { Expense }
 import ./ledger { Entry, Ledger }
 import ./month { Question }
@@ -23,7 +23,7 @@ pub type Line {
   pub readonly entry: Entry?,
   pub readonly questions: List<Question>,
   // All that has been taken off it, even by a decision that has gone. The oldest is first.
-  pub readonly cuts: List<Cut>,
+  pub readonly take_offs: List<TakeOff>,
   // Its month's position among the closed ones. This is none while it's in the open month.
   pub readonly closed_in: Size?,
 }
@@ -36,7 +36,7 @@ pub type Line {
       and (@shares.get(allowance) else 0) == terms.share(@expense, allowance)
   }
 
-pub fn Line.new(id: Size, ledger: Ledger, questions: [Question], cuts: [Cut]) -> Line {
+pub fn Line.new(id: Size, ledger: Ledger, questions: [Question], take_offs: [TakeOff]) -> Line {
   expense = ledger.expenses[id]
   Line {
     id,
@@ -44,7 +44,7 @@ pub fn Line.new(id: Size, ledger: Ledger, questions: [Question], cuts: [Cut]) ->
     shares: shares_of(expense),
     entry: ledger.entry_about(id),
     questions,
-    cuts,
+    take_offs,
     closed_in: ledger.past.claims.get(id)?.month,
   }
 }

@@ -3,7 +3,7 @@
 import json { Json }
 import ./change { Change, loses_original }
 import ./closing
-import ./decision { Cut, Decision, Words, cuts_in, written }
+import ./decision { TakeOff, Decision, Words, take_offs_in, written }
 import ./expense { Expense, Policy }
 import ./ledger { Ledger, restored }
 import ./past { ClosedMonth, Past }
@@ -19,10 +19,11 @@ pub data Month {
   questions: List<Question> = [],
   past: Past = Past(),
   // All that has been taken off any month's claims, whether or not it stands. The oldest is first.
-  cuts: List<Cut> = [],
+  take_offs: List<TakeOff> = [],
 }
 
-pub Month is Json
+// Browsers have the take-offs saved under this name.
+pub Month is Json { take_offs as "cuts" }
 
 pub proof fn reads_back_as_saved(month: Month) {
   claim json.try_decode<Month>(json.encode(month)) == month
@@ -31,13 +32,13 @@ pub proof fn reads_back_as_saved(month: Month) {
 // A closed claim that's damaged makes it all unreadable, since dropping one could repay it twice.
 pub fn read_saved(text: Str) -> Month? {
   claim if result is some(read) {
-    every cut in cuts_in(read.decisions) { read.cuts.has(cut) }
+    every taken in take_offs_in(read.decisions) { read.take_offs.has(taken) }
   }
 
   var month = try json.try_decode<Month>(text)
 
-  // An earlier version kept a cut only in its decision.
-  month.cuts += cuts_in(month.decisions).filter(cut => not month.cuts.has(cut))
+  // An earlier version kept a take-off only in its decision.
+  month.take_offs += take_offs_in(month.decisions).filter(taken => not month.take_offs.has(taken))
   is_whole = month.past.line_count <= month.expenses.size
     and month.past.claims.all((id, closed) => restored(month.expenses[id], closed) is not none)
   if is_whole { month } else { none }
@@ -78,10 +79,11 @@ pub fn Month.decide(edit self, decisions: [Decision]) {
   claim succeeds == (old self).accepts(decisions)
   claim if fails { identical(self, old self) }
 
-  // They're kept after those that stood, a replay finds them all, and their cuts are remembered.
+  // They're kept after those that stood, a replay finds them all, and each take-off is remembered.
   claim if succeeds { @decisions == made + decisions and @standing() == @decisions }
-  claim if succeeds { @cuts == old @cuts + cuts_in(decisions) }
-  claim self == Month { ..old self, decisions: @decisions, cuts: @cuts } and @keeps_closed(old self)
+  claim if succeeds { @take_offs == old @take_offs + take_offs_in(decisions) }
+  claim self == Month { ..old self, decisions: @decisions, take_offs: @take_offs }
+    and @keeps_closed(old self)
 
   var checked = @ledger()
   for at, decision in decisions {
@@ -92,7 +94,7 @@ pub fn Month.decide(edit self, decisions: [Decision]) {
 
   proof terms.replay_keeps_all(@terms(), made + decisions)
   @decisions = checked.open_entries().map(entry => entry.decision)
-  @cuts += cuts_in(decisions)
+  @take_offs += take_offs_in(decisions)
 }
 
 // Whether each month that was closed `earlier` still has just the same claims.
@@ -102,11 +104,11 @@ pub spec fn Month.keeps_closed(self, earlier: Month) -> Bool {
 }
 
 // What every change promises. It decides nothing, drops what it reopens, and leaves alone the
-// closed months, the questions, the cuts and every decision that it has no cause to undo.
+// closed months, the questions, the take-offs and every decision that it has no cause to undo.
 pub spec fn Month.is_revision_of(self, earlier: Month, reopened: Size?) -> Bool {
   made = Change { before: earlier.terms(), after: @terms(), reopened }
   @questions == earlier.questions
-    and @cuts == earlier.cuts
+    and @take_offs == earlier.take_offs
     and identical(@past, earlier.past)
     and @keeps_closed(earlier)
     and @standing() == @decisions
@@ -281,12 +283,12 @@ pub fn Month.drop_open_lines(edit self) {
   claim @keeps_closed(old self) and identical(@past, old @past) and @policy == old @policy
   claim @expenses == (old @expenses)[..@past.line_count] and @decisions.is_empty()
   claim @questions == (old @questions).filter(question => question.id < @expenses.size)
-  claim @cuts == (old @cuts).filter(cut => cut.id < @expenses.size)
+  claim @take_offs == (old @take_offs).filter(taken => taken.id < @expenses.size)
 
   carried = @past.line_count
   @expenses.truncate(carried)
   @questions.retain(question => question.id < carried)
-  @cuts.retain(cut => cut.id < carried)
+  @take_offs.retain(taken => taken.id < carried)
   @decisions = []
 }
 

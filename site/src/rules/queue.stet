@@ -1,5 +1,5 @@
 // The order in which claims come to the manager.
-import ./decision { Cut, Decision }
+import ./decision { TakeOff, Decision }
 import ./doubts { Doubt, are_right, doubts_about }
 import ./expense { Expense }
 import ./grounds { is_beyond_doubt }
@@ -91,18 +91,18 @@ pub proof fn approve_all_always_succeeds(month: Month) {
   }
 }
 
-// Deciding adds to a month's cuts, and every other change keeps those of the claims that it keeps.
-pub proof fn approve_all_pays_no_claim_that_was_cut(month: Month, cut: Cut) {
-  require month.cuts.has(cut)
+// Deciding adds to the take-offs, and every other change keeps those of the claims that it keeps.
+pub proof fn approve_all_pays_no_claim_with_a_take_off(month: Month, taken: TakeOff) {
+  require month.take_offs.has(taken)
   claim if Review(month) returns review
       and places_in(review) returns places
       and approvals_in(places) returns approvals {
-    every approval in approvals { approval.id != cut.id }
+    every approval in approvals { approval.id != taken.id }
   }
 
-  if Review(month) returns review and places_in(review) returns places and cut.id < places.size {
-    prove review.lines[cut.id].cuts.has(cut)
-    prove places[cut.id].pile != :clear
+  if Review(month) returns review and places_in(review) returns places and taken.id < places.size {
+    prove review.lines[taken.id].take_offs.has(taken)
+    prove places[taken.id].pile != :clear
   }
 }
 

@@ -64,9 +64,9 @@ pub fn reason_for(entry: Entry, policy: Policy) -> Text {
     :trim(_) => "{excess_in_words(entry, policy)} {written}"
     :approve => approval_in_words(entry, policy)
     :take_off(cents, item) => {
-      cut = "{policy.currency.show(cents)} taken off: {item.label}."
+      taken = "{policy.currency.show(cents)} taken off: {item.label}."
       approval = approval_in_words(entry, policy)
-      if approval == "" { cut } else { "{cut} {approval}" }
+      if approval == "" { taken } else { "{taken} {approval}" }
     }
   }
 }

@@ -97,14 +97,14 @@ pub fn Review.new(month: Month) -> Review {
   claim result.ledger.decisions() == month.past.decisions() + month.standing()
   claim every id, line in result.lines {
     line.questions == month.questions.filter(question => question.id == id)
-      and line.cuts == month.cuts.filter(cut => cut.id == id)
+      and line.take_offs == month.take_offs.filter(taken => taken.id == id)
   }
 
   ledger = month.ledger()
   questions = month.questions.group_by(question => question.id)
-  cuts = month.cuts.group_by(cut => cut.id)
+  take_offs = month.take_offs.group_by(taken => taken.id)
   lines = List.filled_by(month.expenses.size, id => {
-    Line(id, ledger, questions.get(id) else [], cuts.get(id) else [])
+    Line(id, ledger, questions.get(id) else [], take_offs.get(id) else [])
   })
 
   ids_by_day = index_by_day(lines)

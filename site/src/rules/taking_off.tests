@@ -29,13 +29,13 @@ test "the rest is paid as a bill of that amount would be, and no higher limit re
   var smaller = copy month
   smaller.expenses[pick].amount -= cents
   if [month, smaller].any(one => one.ledger().has_paid_for(one.expenses[pick])) { return }
-  cut = take_off(pick, cents, because: because else "")
-  smaller.decide([Decision { ..cut, verdict: :approve }]) catch _ {
-    expect month.decide([cut]) fails Refusal.rest_over_limit
+  decision = take_off(pick, cents, because: because else "")
+  smaller.decide([Decision { ..decision, verdict: :approve }]) catch _ {
+    expect month.decide([decision]) fails Refusal.rest_over_limit
     return
   }
 
-  month.decide([cut])
+  month.decide([decision])
   expect month.ledger().spending == smaller.ledger().spending
   expect Review(month).groups == Review(smaller).groups
 
@@ -59,12 +59,13 @@ fn upset(edit month: Month, how: Upset) {
   }
 }
 
-test "whatever happens after a cut, Approve all leaves its claim, which names the last one" (
+test "whatever happens after a take-off, Approve all leaves its claim, which names the last one" (
   spends: [Spend; 8],
   rounds: [(Pick, Pick, [Upset; 2]); 4],
 ) {
   set_time_limit(120s)
-  var month = Month { expenses: spends.map(spend => expense_for(spend)) }, cuts = Map<Size, Int>()
+  var month = Month { expenses: spends.map(spend => expense_for(spend)) }
+  var take_offs = Map<Size, Int>()
   for edit expense in month.expenses {
     if expense.category == :meal { expense.guests.push("P3") }
   }
@@ -75,9 +76,9 @@ test "whatever happens after a cut, Approve all leaves its claim, which names th
       review = Review(month)
       places = places_in(review)
       for line in review.lines {
-        if line.status() == :part_paid { cuts[line.id] = line.refused() }
+        if line.status() == :part_paid { take_offs[line.id] = line.refused() }
         flags = places[line.id].doubts.filter(doubt => doubt.kind.label == "Taken off before")
-        if line.is_pending() and cuts.get(line.id) is some(cents) {
+        if line.is_pending() and take_offs.get(line.id) is some(cents) {
           expect approvals_in(places).all(approval => approval.id != line.id)
           expect flags.size == 1 and flags[0].detail.starts_with(review.money(cents))
         } else {

@@ -33,7 +33,7 @@ test "the wine isn't paid once a matched guest has sent the dinner back, even in
   expect doubts_on(tab, 1) == ["No doubts"]
 }
 
-test "only Undo forgets a cut, and the flag names the last one and needs no reason" {
+test "only Undo forgets a take-off, and the flag names the last one and needs no reason" {
   set_time_limit(120s)
   tab = open_with(dinner)
   take_off(tab, 1, "22", "Alcohol")
@@ -54,7 +54,7 @@ test "only Undo forgets a cut, and the flag names the last one and needs no reas
   expect totals(tab) == ["$70.00", "$70.00", "$0.00", "$0.00"]
 }
 
-test "a cut that an earlier version saved is remembered too" {
+test "a take-off that an earlier version saved is remembered too" {
   tab = open_tab("/")
   tab.store(
     :local,
@@ -68,7 +68,7 @@ test "a cut that an earlier version saved is remembered too" {
   expect flag_on(tab, 1) == ["Taken off before", wine]
 }
 
-test "Replace keeps a carried claim's cut, and gives no new claim that of one which it drops" {
+test "Replace keeps a carried claim's take-off, and gives no new claim that of one which it drops" {
   set_time_limit(120s)
   tab = open_with("{dinner}\n2026-12-08,Ben Okafor,Taxi,Cabs,20,,,")
   decide(tab, 2, "Approve")
