@@ -1,12 +1,12 @@
-// The page's state: the saved month, its history, and the claim that the manager is looking at.
+// The page's state: the saved books, their history, and the claim that the manager is looking at.
 import storage
 import extra/undo
 import widgets/toasts
 import ./loading/merging
 import ./loading/sheet { Sheet }
+import ./rules/books { Books, read_saved }
 import ./rules/decision { Decision, Words }
 import ./rules/expense { Policy }
-import ./rules/month { Month, read_saved }
 import ./rules/past { Past }
 import ./rules/queue
 import ./rules/review { Review }
@@ -15,28 +15,28 @@ import ./rules/review { Review }
 const stamp_time = 700ms
 
 // Undo goes back to the claim that was changed, so that its effect can be seen.
-data Step { month: Month, shown: Size? }
+data Step { books: Books, shown: Size? }
 
 var history = undo.History<Step>.new(max_steps: 100)
 
 live saved =
-  storage.slot("month", Month {}, from_text: read_saved, on.outside_change: @history.clear())
+  storage.slot("month", Books {}, from_text: read_saved, on.outside_change: @history.clear())
 
 // With none, the queue chooses.
 var chosen: Size? = none
 
-pub live month = @saved.value
-pub live review = Review(@month)
+pub live books = @saved.value
+pub live review = Review(@books)
 pub live open_lines = @review.lines_in(none)
 pub live places = queue.places_in(@review)
 
-pub live current: Size? = if @chosen is some(id) and id < @places.size and not @month.past.has(id) {
+pub live current: Size? = if @chosen is some(id) and id < @places.size and not @books.past.has(id) {
   id
 } else {
   queue.next_to_review(@places)
 }
 
-pub live has_past = not @month.past.months.is_empty()
+pub live has_past = not @books.past.months.is_empty()
 pub live is_unreadable = @saved.is_unreadable
 pub live can_undo = @history.can_undo()
 pub live can_redo = @history.can_redo()
@@ -44,7 +44,7 @@ pub live is_moving_on = move_on.running
 
 pub fn money(cents: Int) -> Text { @review.money(cents) }
 
-pub fn name_of(closed_month: Size) -> Text { @month.past.months[closed_month].name }
+pub fn name_of(closed_month: Size) -> Text { @books.past.months[closed_month].name }
 
 pub fn show(id: Size?) {
   move_on.stop()
@@ -70,10 +70,10 @@ fn turn_to(id: Size?) {
   Window.scroll_into_view("receipt")
 }
 
-// Every change to the month comes through here. If it fails, nothing is saved.
-// A tab that's frozen misses what another one saves, so a change is only made to the month that the
+// Every change to the books comes through here. If it fails, nothing is saved.
+// A tab that's frozen misses what another one saves, so a change is only made to the books that the
 // manager saw. Returns false if they have to look again first.
-fn change<E>(make_change: fn(edit Month) fails E) -> Bool fails E {
+fn change<E>(make_change: fn(edit Books) fails E) -> Bool fails E {
   seen = @saved.value
   @saved.read_again()
   if @saved.value != seen {
@@ -84,9 +84,9 @@ fn change<E>(make_change: fn(edit Month) fails E) -> Bool fails E {
     return false
   }
 
-  var step = Step { month: seen, shown: @current }
-  @history.change(edit step, it => make_change(edit it.month))
-  @saved.set(step.month)
+  var step = Step { books: seen, shown: @current }
+  @history.change(edit step, it => make_change(edit it.books))
+  @saved.set(step.books)
   true
 }
 
@@ -94,10 +94,10 @@ pub type Direction = back | forward
 
 pub fn travel(direction: Direction) {
   @saved.read_again()
-  var step = Step { month: @saved.value, shown: @current }
+  var step = Step { books: @saved.value, shown: @current }
   has_moved = if direction == :back { @history.undo(edit step) } else { @history.redo(edit step) }
   if not has_moved { return }
-  @saved.set(step.month)
+  @saved.set(step.books)
   show(step.shown)
 }
 
@@ -144,14 +144,14 @@ pub fn ask(id: Size, question: Words) -> Bool {
 pub fn answer(id: Size, text: Words) -> Bool { change(it => it.answer(id, text)) }
 
 pub fn set_guests(id: Size, guests: [Text]) {
-  var spellings = merging.Spellings(@month.expenses)
+  var spellings = merging.Spellings(@books.expenses)
   respelled = guests.map(guest => spellings.of(guest))
   if change(it => it.set_guests(id, respelled)) { show(id) }
 }
 
 pub fn set_policy(policy: Policy) -> Bool { change(it => it.set_policy(policy)) }
 
-pub fn close_month(name: Str) -> Bool { change(it => it.close(name)) }
+pub fn close_month(name: Str) -> Bool { change(it => it.close_month(name)) }
 
 pub fn start_month(found: Sheet) -> Bool {
   is_made = change(it => {
@@ -165,7 +165,7 @@ pub fn start_month(found: Sheet) -> Bool {
 }
 
 pub fn start_over() -> Bool {
-  change(it => it = Month { policy: it.policy, past: Past(), take_offs: [] })
+  change(it => it = Books { policy: it.policy, past: Past(), take_offs: [] })
 }
 
 pub fn add_lines(found: Sheet) -> Bool {

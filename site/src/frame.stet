@@ -40,7 +40,7 @@ pub fn go_to_past(wanted: Reading) {
 }
 
 pub fn go_to_claim(id: Size) {
-  if desk.month.past.has(id) { return go_to_past(:closed_claim(id)) }
+  if desk.books.past.has(id) { return go_to_past(:closed_claim(id)) }
   @chosen = :review
   desk.show(id)
 }

@@ -1,9 +1,9 @@
 // What reaches the browser's storage, including when another tab writes there at the same time.
 import json
 import test_tabs { BrowserTab, css, open_blank_tab }
+import ./rules/books { Books }
 import ./rules/examples { approve, meal, reject }
 import ./rules/expense { Policy }
-import ./rules/month { Month }
 import ./steps {
   begin_closing, close_month, decide, open_claim, open_with, paste_rows, take_off, totals,
 }
@@ -12,24 +12,24 @@ with test_tabs
 
 const look_again = "The month was changed in another tab, so that wasn’t saved. Look again."
 
-fn open_on(month: Month) -> BrowserTab {
+fn open_on(books: Books) -> BrowserTab {
   tab = open_blank_tab()
-  tab.store(:local, "month", json.encode(month))
+  tab.store(:local, "month", json.encode(books))
   tab.visit("/")
   tab
 }
 
-fn stored_in(tab: BrowserTab) -> Month? { json.try_decode<Month>(try tab.stored(:local, "month")) }
+fn stored_in(tab: BrowserTab) -> Books? { json.try_decode<Books>(try tab.stored(:local, "month")) }
 
 // A tab that's frozen in the background doesn't hear what another one saves.
-fn save_unheard(tab: BrowserTab, month: Month) {
-  tab.store(:local, "month", json.encode(month), is_heard: false)
+fn save_unheard(tab: BrowserTab, books: Books) {
+  tab.store(:local, "month", json.encode(books), is_heard: false)
 }
 
 test "a reason that was written about one claim never approves another" {
-  tab = open_on(Month { expenses: [meal("Ana", 80_00)] })
+  tab = open_on(Books { expenses: [meal("Ana", 80_00)] })
   tab.type("Reason or question", "Only $5 over.")
-  replaced = Month { expenses: [meal("Ben", 900_00)] }
+  replaced = Books { expenses: [meal("Ben", 900_00)] }
   save_unheard(tab, replaced)
   tab.click(each("Approve", "Trim to $75.00", "Reject", "Ask"))
   expect totals(tab) == ["$900.00", "$0.00", "$0.00", "$900.00"]
@@ -37,22 +37,22 @@ test "a reason that was written about one claim never approves another" {
 }
 
 test "Approve all doesn't pay a claim that another tab has questioned" {
-  var month = Month { expenses: [meal("Ana", 9_00), meal("Ben", 20_00)] }
-  tab = open_on(month)
-  month.ask(0, "Was this for work?")
-  save_unheard(tab, month)
+  var books = Books { expenses: [meal("Ana", 9_00), meal("Ben", 20_00)] }
+  tab = open_on(books)
+  books.ask(0, "Was this for work?")
+  save_unheard(tab, books)
   tab.click("Approve all")
-  expect stored_in(tab) == month and tab.is_visible(look_again)
+  expect stored_in(tab) == books and tab.is_visible(look_again)
   tab.click("Approve all")
   expect totals(tab) == ["$29.00", "$20.00", "$0.00", "$9.00"]
 }
 
 test "a reason outlasts the look again, and the decision is then saved beside the other tab's" {
-  var month = Month { expenses: [meal("Ana", 80_00), meal("Ben", 20_00)] }
-  tab = open_on(month)
+  var books = Books { expenses: [meal("Ana", 80_00), meal("Ben", 20_00)] }
+  tab = open_on(books)
   tab.type("Reason or question", "Airport")
-  month.decide([reject(1)])
-  save_unheard(tab, month)
+  books.decide([reject(1)])
+  save_unheard(tab, books)
   tab.click("Approve")
   tab.click("Approve")
   expect stored_in(tab)?.decisions == [reject(1), approve(0, because: "Airport")]
@@ -61,42 +61,42 @@ test "a reason outlasts the look again, and the decision is then saved beside th
 }
 
 test "reopening, answering and correcting guests leave another month's claims alone" {
-  var month = Month { expenses: [meal("Ana", 9_00), meal("Ben", 20_00)], decisions: [approve(0)] }
-  month.ask(1, "Who with?")
-  tab = open_on(month)
+  var books = Books { expenses: [meal("Ana", 9_00), meal("Ben", 20_00)], decisions: [approve(0)] }
+  books.ask(1, "Who with?")
+  tab = open_on(books)
   button = each("Reopen", "Save answer", "Save guests")
   open_claim(tab, if button == "Reopen" { 1 } else { 2 })
   if button == "Save answer" { tab.type("Their answer", "Cy") }
   if button == "Save guests" { tab.click("Correct the guests") }
 
-  replaced = Month { ..month, expenses: [meal("Cy", 5_00), meal("Dee", 30_00, guests: ["Eve"])] }
+  replaced = Books { ..books, expenses: [meal("Cy", 5_00), meal("Dee", 30_00, guests: ["Eve"])] }
   save_unheard(tab, replaced)
   tab.click(button)
   expect stored_in(tab) == replaced and tab.is_visible(look_again)
 }
 
 test "an amount isn't taken off a claim that another tab has decided or replaced" {
-  month = Month { expenses: [meal("Ana", 70_00)] }
-  tab = open_on(month)
+  books = Books { expenses: [meal("Ana", 70_00)] }
+  tab = open_on(books)
   tab.click("Take off")
   tab.type("Amount", "22")
   tab.click("Alcohol")
-  newer = each(Month { ..month, decisions: [approve(0)] }, Month { expenses: [meal("Ben", 60_00)] })
+  newer = each(Books { ..books, decisions: [approve(0)] }, Books { expenses: [meal("Ben", 60_00)] })
   save_unheard(tab, newer)
   tab.click("Confirm")
   expect stored_in(tab) == newer and tab.is_visible(look_again) and not tab.is_visible("Confirm")
 }
 
 test "a list of guests that's being corrected isn't saved onto another month's meal" {
-  tab = open_on(Month { expenses: [meal("Ana", 90_00, guests: ["Ben", "Cy"])] })
+  tab = open_on(Books { expenses: [meal("Ana", 90_00, guests: ["Ben", "Cy"])] })
   tab.click("Correct the guests")
   expect tab.is_visible("Save guests")
-  tab.store(:local, "month", json.encode(Month { expenses: [meal("Dee", 200_00)] }))
+  tab.store(:local, "month", json.encode(Books { expenses: [meal("Dee", 200_00)] }))
   expect not tab.is_visible("Save guests")
 }
 
 test "the manager is told if a decision couldn't be stored, and the next save makes up for it" {
-  tab = open_on(Month { expenses: [meal("Ana", 9_00), meal("Ben", 20_00)] })
+  tab = open_on(Books { expenses: [meal("Ana", 9_00), meal("Ben", 20_00)] })
   tab.set_storage_full(true)
   decide(tab, 1, "Approve")
   expect tab.screen().contains("Your changes couldn't be saved on this device.")
@@ -107,7 +107,7 @@ test "the manager is told if a decision couldn't be stored, and the next save ma
 }
 
 test "an undo and a redo are saved too" {
-  tab = open_on(Month { expenses: [meal("Ana", 9_00)] })
+  tab = open_on(Books { expenses: [meal("Ana", 9_00)] })
   decide(tab, 1, "Reject", note: "No receipt")
   tab.press("ctrl+z")
   expect stored_in(tab)?.decisions == []
@@ -116,33 +116,33 @@ test "an undo and a redo are saved too" {
 }
 
 test "a tab that still shows no month doesn't replace the one that another has saved" {
-  tab = open_on(Month {})
-  month = Month { expenses: [meal("Ana", 9_00)], decisions: [reject(0)] }
-  save_unheard(tab, month)
+  tab = open_on(Books {})
+  books = Books { expenses: [meal("Ana", 9_00)], decisions: [reject(0)] }
+  save_unheard(tab, books)
   tab.click("Try a sample month")
-  expect stored_in(tab) == month and tab.is_visible(look_again)
+  expect stored_in(tab) == books and tab.is_visible(look_again)
 }
 
 test "saving a meal limit doesn't undo the hotel limit that another tab has just set" {
-  var month = Month { expenses: [meal("Ana", 9_00)] }
-  tab = open_on(month)
+  var books = Books { expenses: [meal("Ana", 9_00)] }
+  tab = open_on(books)
   tab.click("Limits")
-  month.set_policy(Policy { hotel: 100_00 })
-  tab.store(:local, "month", json.encode(month))
+  books.set_policy(Policy { hotel: 100_00 })
+  tab.store(:local, "month", json.encode(books))
   tab.type("Meals", "60")
   tab.click("Save limits")
   expect stored_in(tab)?.policy == Policy { meal: 60_00, hotel: 100_00 }
 }
 
 test "a guests dialog that was left open doesn't undo another tab's rejection" {
-  var month = Month { expenses: [meal("Ana", 90_00, guests: ["Ben"])] }
-  tab = open_on(month)
+  var books = Books { expenses: [meal("Ana", 90_00, guests: ["Ben"])] }
+  tab = open_on(books)
   open_claim(tab, 1)
   tab.click("Correct the guests")
-  month.decide([reject(0)])
-  tab.store(:local, "month", json.encode(month))
+  books.decide([reject(0)])
+  tab.store(:local, "month", json.encode(books))
   if tab.is_visible("Save guests") { tab.click("Save guests") }
-  expect stored_in(tab) == month
+  expect stored_in(tab) == books
 }
 
 // Gets a change ready, and returns the button that would save it.
@@ -173,27 +173,27 @@ fn begin(tab: BrowserTab, button: Str) -> Text {
 
 type Elsewhere = limit | rejection | guests | question
 
-fn make(edit month: Month, change: Elsewhere) {
+fn make(edit books: Books, change: Elsewhere) {
   match change {
-    :limit => month.set_policy(Policy { hotel: 100_00 })
-    :rejection => month.decide([reject(0)])
-    :guests => month.set_guests(0, ["Cy"])
-    :question => month.ask(0, "Who with?")
+    :limit => books.set_policy(Policy { hotel: 100_00 })
+    :rejection => books.decide([reject(0)])
+    :guests => books.set_guests(0, ["Cy"])
+    :question => books.ask(0, "Who with?")
   }
 }
 
 test "no button saves over a change that its tab has missed" {
   set_time_limit(120s)
-  var month = Month { expenses: [meal("Ana", 70_00, guests: ["Ben"])] }
-  tab = open_on(month)
+  var books = Books { expenses: [meal("Ana", 70_00, guests: ["Ben"])] }
+  tab = open_on(books)
   button = begin(
     tab,
     each("Approve", "Approve all", "Save limits", "Save guests", "Add 1 line", "Replace", "Undo"),
   )
-  make(edit month, each(Elsewhere.all))
-  save_unheard(tab, month)
+  make(edit books, each(Elsewhere.all))
+  save_unheard(tab, books)
   tab.click(button)
-  expect stored_in(tab) == month
+  expect stored_in(tab) == books
 
   // Rows that were pasted are still there to try again.
   if button is "Add 1 line" | "Replace" { expect tab.is_visible("Add 1 line") }
@@ -201,56 +201,56 @@ test "no button saves over a change that its tab has missed" {
 
 test "nor does closing, or starting over" {
   set_time_limit(120s)
-  var month = Month { expenses: [meal("Ana", 70_00, guests: ["Ben"])] }
-  tab = open_on(month)
+  var books = Books { expenses: [meal("Ana", 70_00, guests: ["Ben"])] }
+  tab = open_on(books)
   button = begin(tab, each("Close it", "Erase"))
-  make(edit month, each(Elsewhere.all))
-  save_unheard(tab, month)
+  make(edit books, each(Elsewhere.all))
+  save_unheard(tab, books)
   tab.click(button)
-  expect stored_in(tab) == month
+  expect stored_in(tab) == books
 }
 
 test "nothing that was begun here changes a month that another tab has closed" {
   set_time_limit(120s)
-  var month = Month { expenses: [meal("Ana", 70_00, guests: ["Ben"])] }
-  tab = open_on(month)
+  var books = Books { expenses: [meal("Ana", 70_00, guests: ["Ben"])] }
+  tab = open_on(books)
   button = begin(tab, each("Approve", "Save limits", "Save guests", "Close it", "Undo"))
   if button == "Save limits" { tab.type("Currency", "EUR") }
-  month.decide([reject(0)])
-  month.close("Late")
-  tab.store(:local, "month", json.encode(month), is_heard: each(true, false))
+  books.decide([reject(0)])
+  books.close_month("Late")
+  tab.store(:local, "month", json.encode(books), is_heard: each(true, false))
   for _ in 0..2 {
     if tab.is_visible(button) and not tab.is_disabled(button) { tab.click(button) }
   }
 
-  expect stored_in(tab) == month
+  expect stored_in(tab) == books
 }
 
 test "no dialog that was left open takes back a change from another tab" {
   set_time_limit(120s)
-  var month = Month { expenses: [meal("Ana", 90_00, guests: ["Ben"])] }
-  tab = open_on(month)
+  var books = Books { expenses: [meal("Ana", 90_00, guests: ["Ben"])] }
+  tab = open_on(books)
   button = begin(tab, each("Save limits", "Save guests", "Add 1 line"))
-  make(edit month, each(Elsewhere.all))
-  tab.store(:local, "month", json.encode(month))
+  make(edit books, each(Elsewhere.all))
+  tab.store(:local, "month", json.encode(books))
   if tab.is_visible(button) { tab.click(button) }
 
   saved = stored_in(tab) else panic("a month was stored")
-  expect saved.policy.hotel == month.policy.hotel and saved.expenses[0] == month.expenses[0]
-  expect saved.decisions == month.decisions and saved.questions == month.questions
+  expect saved.policy.hotel == books.policy.hotel and saved.expenses[0] == books.expenses[0]
+  expect saved.decisions == books.decisions and saved.questions == books.questions
 }
 
-fn dinner_claimed_twice() -> Month {
-  Month {
+fn dinner_claimed_twice() -> Books {
+  Books {
     expenses: [meal("Ana", 200_00, guests: ["Ben"]), meal("Ben", 200_00, guests: ["Ana"])],
     decisions: [approve(0, because: "Agreed")],
   }
 }
 
 test "the words for rejecting a duplicate never become a reason to approve it" {
-  month = dinner_claimed_twice()
-  tab = open_on(month)
-  save_unheard(tab, Month { ..month, decisions: [reject(0)] })
+  books = dinner_claimed_twice()
+  tab = open_on(books)
+  save_unheard(tab, Books { ..books, decisions: [reject(0)] })
   tab.click("Reject as a duplicate")
   tab.click("Approve")
   expect totals(tab) == ["$400.00", "$0.00", "$200.00", "$200.00"]
@@ -258,11 +258,11 @@ test "the words for rejecting a duplicate never become a reason to approve it" {
 
 test "a press that saves nothing leaves the note just as the manager wrote it" {
   set_time_limit(120s)
-  month = dinner_claimed_twice()
-  tab = open_on(month)
+  books = dinner_claimed_twice()
+  tab = open_on(books)
   note = each("", "See receipt")
   tab.type("Reason or question", note)
-  save_unheard(tab, Month { ..month, policy: Policy { hotel: 100_00 } })
+  save_unheard(tab, Books { ..books, policy: Policy { hotel: 100_00 } })
   tab.click(each("Approve", "Trim to $0.00", "Reject", "Ask", "Reject as a duplicate"))
   expect tab.value("Reason or question") == note
 

@@ -1,10 +1,10 @@
 // Fits new lines in with those that are already loaded. The rules compare names exactly, so this is
 // where "ana ruiz" becomes the "Ana Ruíz" that the month already knows.
+import ../rules/books { Books }
 import ../rules/expense { Expense }
 import ../rules/ledger { Ledger }
 import ../rules/money { Amount }
-import ../rules/month { Month }
-import ./names { Team, is_only_match, person_key_of, merchant_key_of }
+import ./names { Team, is_only_match, merchant_key_of, person_key_of }
 
 pub type Spellings { people: Map<Text, Text>, places: Map<Text, Text> }
 
@@ -35,79 +35,79 @@ fn Spellings.respell(edit self, expense: Expense) -> Expense {
   }
 }
 
-pub fn add_lines(edit month: Month, incoming: [Expense], formerly: Map<Expense, Expense> = Map()) {
-  spec respelled = Month { ..old month, expenses: with_own_spellings(old month, incoming) }
-  claim month.is_revision_of(respelled, none) and month.policy == (old month).policy
-  claim month.keeps_closed(old month)
+pub fn add_lines(edit books: Books, incoming: [Expense], formerly: Map<Expense, Expense> = Map()) {
+  spec respelled = Books { ..old books, expenses: with_own_spellings(old books, incoming) }
+  claim books.is_revision_of(respelled, none) and books.policy == (old books).policy
+  claim books.keeps_closed(old books)
 
   // Every earlier line keeps its place, and all but the names of its guests.
-  claim month.expenses.size >= (old month).expenses.size
-  claim every id, was in (old month).expenses {
-    now = month.expenses[id]
+  claim books.expenses.size >= (old books).expenses.size
+  claim every id, was in (old books).expenses {
+    now = books.expenses[id]
     now == Expense { ..was, guests: now.guests } and now.guests.size == was.guests.size
   }
 
   // The lines after those come from the file, and keep their amounts and categories.
-  claim every line in month.expenses[(old month).expenses.size..] {
+  claim every line in books.expenses[(old books).expenses.size..] {
     any source in incoming { differ_only_in_names(line, source) }
   }
 
   // A first month has every line of its file, once.
-  claim if (old month).expenses.is_empty() {
-    month.expenses.size == incoming.size
-      and every at, line in month.expenses { differ_only_in_names(line, incoming[at]) }
+  claim if (old books).expenses.is_empty() {
+    books.expenses.size == incoming.size
+      and every at, line in books.expenses { differ_only_in_names(line, incoming[at]) }
   }
 
   // A guest becomes a new claimant who's the only one that they may be, and nobody else. Only a
   // closed claim is left out, or one that the match would part from a closed payment.
-  spec paid = closed_payments(old month)
+  spec paid = closed_payments(old books)
   claim every id, was in respelled.expenses {
-    (earlier, all) = (claimants_in(respelled.expenses), claimants_in(month.expenses))
-    are_matched(was, month.expenses[id], earlier, all)
-      or month.past.has(id)
-      or (month.expenses[id] == was and not month.past.claims.is_empty() and any matched: Expense {
+    (earlier, all) = (claimants_in(respelled.expenses), claimants_in(books.expenses))
+    are_matched(was, books.expenses[id], earlier, all)
+      or books.past.has(id)
+      or (books.expenses[id] == was and not books.past.claims.is_empty() and any matched: Expense {
         are_matched(was, matched, earlier, all) and not needs_as_much(paid, matched, was)
       })
   }
 
   // So no match spares a line a tick or a reason that the closed months' payments call for.
-  claim every id, was in (old month).expenses {
-    month.past.claims.is_empty()
-      or month.expenses[id] == was
-      or needs_as_much(paid, month.expenses[id], was)
+  claim every id, was in (old books).expenses {
+    books.past.claims.is_empty()
+      or books.expenses[id] == was
+      or needs_as_much(paid, books.expenses[id], was)
   }
 
   // Nor is a new line spared one by the matching of its own guests.
   claim every at, was in new_lines(respelled.expenses, incoming, formerly: formerly) {
-    now = month.expenses[respelled.expenses.size + at]
-    month.past.claims.is_empty() or now == was or needs_as_much(paid, now, was)
+    now = books.expenses[respelled.expenses.size + at]
+    books.past.claims.is_empty() or now == was or needs_as_much(paid, now, was)
   }
 
-  closed = closed_payments(month)
-  month.expenses = with_own_spellings(month, incoming)
-  added = new_lines(month.expenses, incoming, formerly: formerly)
-  known = month.expenses.map(expense => expense.claimant)
+  closed = closed_payments(books)
+  books.expenses = with_own_spellings(books, incoming)
+  added = new_lines(books.expenses, incoming, formerly: formerly)
+  known = books.expenses.map(expense => expense.claimant)
   team = Team(known + added.map(expense => expense.claimant))
 
   // Only a new claimant is matched to earlier guests, so that a manager's correction isn't undone.
-  renamed = month.expenses.map(expense => with_full_names(expense, team, except: known))
+  renamed = books.expenses.map(expense => with_full_names(expense, team, except: known))
   kept = List.filled_by(renamed.size, id => {
-    was = month.expenses[id]
+    was = books.expenses[id]
     if closed.past.has(id) or spares(closed, renamed[id], was) { was } else { renamed[id] }
   })
 
-  month.set_expenses(kept + added.map(line => with_safe_matches(line, team, closed)))
+  books.set_expenses(kept + added.map(line => with_safe_matches(line, team, closed)))
 
-  prove claimants_in(month.expenses) == team.claimants
+  prove claimants_in(books.expenses) == team.claimants
   prove every id, was in respelled.expenses {
-    are_matched(was, renamed[id], claimants_in(respelled.expenses), claimants_in(month.expenses))
+    are_matched(was, renamed[id], claimants_in(respelled.expenses), claimants_in(books.expenses))
   }
 
   prove every id, was in respelled.expenses {
-    month.expenses[id] == renamed[id]
-      or month.past.has(id)
-      or (month.expenses[id] == was
-        and not month.past.claims.is_empty()
+    books.expenses[id] == renamed[id]
+      or books.past.has(id)
+      or (books.expenses[id] == was
+        and not books.past.claims.is_empty()
         and not needs_as_much(paid, renamed[id], was))
   }
 }
@@ -132,19 +132,19 @@ fn with_safe_matches(line: Expense, team: Team, closed: Ledger) -> Expense {
 
 // A new claimant's own spelling replaces the one that they had as a guest, unless a closed month
 // has that. They're the same diner, so unlike a match this reopens nothing.
-fn with_own_spellings(month: Month, incoming: [Expense]) -> List<Expense> {
-  spec after = Month { ..month, expenses: result }
-  claim after.standing() == month.standing() and after.keeps_closed(month)
-  claim result.size == month.expenses.size
-  claim every id, was in month.expenses {
+fn with_own_spellings(books: Books, incoming: [Expense]) -> List<Expense> {
+  spec after = Books { ..books, expenses: result }
+  claim after.standing() == books.standing() and after.keeps_closed(books)
+  claim result.size == books.expenses.size
+  claim every id, was in books.expenses {
     is_respelling(result[id], was)
-      and (month.past.claims.is_empty()
+      and (books.past.claims.is_empty()
         or result[id] == was
-        or needs_as_much(closed_payments(month), result[id], was))
+        or needs_as_much(closed_payments(books), result[id], was))
   }
 
-  var settled = Set.of(month.expenses.map(expense => person_key_of(expense.claimant)))
-  for expense in closed_lines(month) {
+  var settled = Set.of(books.expenses.map(expense => person_key_of(expense.claimant)))
+  for expense in closed_lines(books) {
     for guest in expense.guests { settled.add(person_key_of(guest)) }
   }
 
@@ -156,22 +156,22 @@ fn with_own_spellings(month: Month, incoming: [Expense]) -> List<Expense> {
     if settled.add(key) { own[key] = expense.claimant }
   }
 
-  expenses = List.filled_by(month.expenses.size, id => {
-    was = month.expenses[id]
-    if month.past.has(id) { return was }
+  expenses = List.filled_by(books.expenses.size, id => {
+    was = books.expenses[id]
+    if books.past.has(id) { return was }
     Expense { ..was, guests: was.guests.map(guest => own.get(person_key_of(guest)) else guest) }
   })
 
-  if expenses == month.expenses { return expenses }
+  if expenses == books.expenses { return expenses }
 
   // An earlier version may have saved one guest under two spellings, and so as two diners.
-  closed = closed_payments(month)
-  for id, was in month.expenses {
-    if spares(closed, expenses[id], was) { return month.expenses }
+  closed = closed_payments(books)
+  for id, was in books.expenses {
+    if spares(closed, expenses[id], was) { return books.expenses }
   }
 
-  stands = Month { ..month, expenses }.standing_decisions() == month.standing_decisions()
-  if stands { expenses } else { month.expenses }
+  stands = Books { ..books, expenses }.standing_decisions() == books.standing_decisions()
+  if stands { expenses } else { books.expenses }
 }
 
 spec fn is_respelling(now: Expense, was: Expense) -> Bool {
@@ -180,12 +180,12 @@ spec fn is_respelling(now: Expense, was: Expense) -> Bool {
     and every at, guest in was.guests { person_key_of(now.guests[at]) == person_key_of(guest) }
 }
 
-fn closed_lines(month: Month) -> List<Expense> {
-  month.past.claims.keys().sorted().map(id => month.expenses[id])
+fn closed_lines(books: Books) -> List<Expense> {
+  books.past.claims.keys().sorted().map(id => books.expenses[id])
 }
 
-fn closed_payments(month: Month) -> Ledger {
-  Ledger(month.policy, month.expenses, past: month.past)
+fn closed_payments(books: Books) -> Ledger {
+  Ledger(books.policy, books.expenses, past: books.past)
 }
 
 // Whether new names for a meal's guests would part it from a closed payment for the same guest, and
@@ -212,9 +212,9 @@ fn spares(closed: Ledger, matched: Expense, was: Expense) -> Bool {
 }
 
 // How many of the incoming lines the closed months have. They're paired off before the open one's.
-pub fn count_closed(month: Month, incoming: [Expense], formerly: Map<Expense, Expense>) -> Int {
-  if month.past.claims.is_empty() { return 0 }
-  incoming.size - new_lines(closed_lines(month), incoming, formerly: formerly).size
+pub fn count_closed(books: Books, incoming: [Expense], formerly: Map<Expense, Expense>) -> Int {
+  if books.past.claims.is_empty() { return 0 }
+  incoming.size - new_lines(closed_lines(books), incoming, formerly: formerly).size
 }
 
 spec fn claimants_in(expenses: [Expense]) -> [Text] { expenses.map(expense => expense.claimant) }

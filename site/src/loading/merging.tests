@@ -1,15 +1,15 @@
 import unicode
-import ../rules/examples { after_closing, approve, hotel, meal, purchase, reject, take_off, trim }
 import ../rules/decision { Decision }
+import ../rules/examples { after_closing, approve, hotel, meal, purchase, reject, take_off, trim }
 import ../rules/expense { Policy }
 import ../rules/ledger { Refusal }
 import ../rules/review { Review }
 
 // The lines that a file adds to a month, with their guests matched.
 fn added_to(loaded: [Expense], incoming: [Expense]) -> List<Expense> {
-  var month = Month { expenses: loaded }
-  add_lines(edit month, incoming)
-  month.expenses[loaded.size..]
+  var books = Books { expenses: loaded }
+  add_lines(edit books, incoming)
+  books.expenses[loaded.size..]
 }
 
 test "a name takes the spelling that the month knows, or else its owner's" {
@@ -44,34 +44,34 @@ test "a guest's first name is completed only if just one claimant has it" {
 }
 
 test "a late match also reopens the trim that the meal had caused" {
-  var month = Month {
+  var books = Books {
     expenses: [meal("Ana Ruiz", 140_00, guests: ["BEN"]), meal("Ana Ruiz", 9_00, at: "Cafe")],
   }
 
-  month.decide([approve(0), trim(1, 5_00)])
-  add_lines(edit month, [meal("Ben Okafor", 70_00, at: "Fork")])
-  expect month.decisions.is_empty()
+  books.decide([approve(0), trim(1, 5_00)])
+  add_lines(edit books, [meal("Ben Okafor", 70_00, at: "Fork")])
+  expect books.decisions.is_empty()
 }
 
 test "a guest who was corrected to another Ben isn't matched again by more of Ben's lines" {
-  var month = Month {}
-  add_lines(edit month, [
+  var books = Books {}
+  add_lines(edit books, [
     meal("Ana Ruiz", 140_00, guests: ["Ben"]),
     meal("Ben Okafor", 5_00, day: 5),
   ])
-  month.set_guests(0, ["Ben"])
-  add_lines(edit month, [meal("Ben Okafor", 6_00, day: 6)])
-  expect month.expenses[0].guests == ["Ben"]
+  books.set_guests(0, ["Ben"])
+  add_lines(edit books, [meal("Ben Okafor", 6_00, day: 6)])
+  expect books.expenses[0].guests == ["Ben"]
 }
 
 test "a saved decision about no claim doesn't decide a line that's added later" {
-  var month = Month {
+  var books = Books {
     expenses: [meal("Ana", 9_00)],
     decisions: [approve(0), approve(1, because: "Agreed")],
   }
 
-  add_lines(edit month, [meal("Ben", 900_00)])
-  expect month.decisions == [approve(0)]
+  add_lines(edit books, [meal("Ben", 900_00)])
+  expect books.decisions == [approve(0)]
 }
 
 const staff: List<Text> = ["Ana Ruiz", "Ben Okafor", "Ben Stone", "Cy Li"]
@@ -108,12 +108,12 @@ test "however the files come, a meal counts against its true diners, and was pai
     meal(staff[dinners[id].host], 200_00, guests: [guest_names[dinners[id].guest]], day: 1 + 2 * id)
   })
 
-  var month = Month {}
+  var books = Books {}
   for file in 0..=3 {
-    earlier = Review(month).lines
+    earlier = Review(books).lines
     loaded = dinners.count(dinner => dinner.file <= file)
-    add_lines(edit month, meals[earlier.size..loaded])
-    for line in Review(month).lines {
+    add_lines(edit books, meals[earlier.size..loaded])
+    for line in Review(books).lines {
       dinner = dinners[line.id]
       expect Set.of(line.shares.map((allowance, _) => allowance.person))
         == Set.of([staff[dinner.host], true_guest(dinner, dinners, file)])
@@ -125,16 +125,16 @@ test "however the files come, a meal counts against its true diners, and was pai
       }
 
       match dinner.outcome {
-        :approved => month.decide([approve(line.id, because: "Agreed")])
-        :trimmed => month.decide([trim(line.id, 75_00 * line.shares.size)])
-        :part_paid => month.decide([take_off(line.id, 130_00)])
-        :rejected => month.decide([reject(line.id)])
+        :approved => books.decide([approve(line.id, because: "Agreed")])
+        :trimmed => books.decide([trim(line.id, 75_00 * line.shares.size)])
+        :part_paid => books.decide([take_off(line.id, 130_00)])
+        :rejected => books.decide([reject(line.id)])
         :pending => {}
       }
     }
   }
 
-  expect month.expenses.size == dinners.size
+  expect books.expenses.size == dinners.size
 }
 
 const colleagues: List<Text> = ["Ana Ruiz", "Ben Okafor", "Jean-Luc Roy", "Zoë O’Neil"]
@@ -172,10 +172,10 @@ test "however colleagues are written as guests, each has one share and nobody el
     meal(colleagues[host], 90_00, guests: mentions.map(mention => as_written(mention)), day: 1 + id)
   })
 
-  var month = Month {}
-  add_lines(edit month, meals + colleagues.map(name => purchase(name, 5_00)))
+  var books = Books {}
+  add_lines(edit books, meals + colleagues.map(name => purchase(name, 5_00)))
   for id, (host, mentions) in dinners {
-    expect Set.of(Review(month).lines[id].shares.map((allowance, _) => allowance.person))
+    expect Set.of(Review(books).lines[id].shares.map((allowance, _) => allowance.person))
       == Set.of([colleagues[host]] + mentions.map(mention => colleagues[mention.who]))
   }
 }
@@ -183,14 +183,14 @@ test "however colleagues are written as guests, each has one share and nobody el
 test "however a guest is written, they become the colleague whose own file comes later" (
   mention: Mention,
 ) {
-  var month = Month {}
-  add_lines(edit month, [meal("Dee Wu", 90_00, guests: [as_written(mention)])])
-  month.decide([approve(0)])
-  add_lines(edit month, colleagues.map(name => purchase(name, 5_00)))
+  var books = Books {}
+  add_lines(edit books, [meal("Dee Wu", 90_00, guests: [as_written(mention)])])
+  books.decide([approve(0)])
+  add_lines(edit books, colleagues.map(name => purchase(name, 5_00)))
 
-  expect month.expenses[1..].map(expense => expense.claimant) == colleagues
-  expect month.expenses[0].guests == [colleagues[mention.who]]
-  expect month.decisions.is_empty() == (mention.is_first_name or mention.has_aside)
+  expect books.expenses[1..].map(expense => expense.claimant) == colleagues
+  expect books.expenses[0].guests == [colleagues[mention.who]]
+  expect books.decisions.is_empty() == (mention.is_first_name or mention.has_aside)
 }
 
 fn misspelled(who: Pick, how: Pick) -> Text {
@@ -206,21 +206,21 @@ fn misspelled(who: Pick, how: Pick) -> Text {
 data Party { guests: [(Pick, Pick); 2], size: Pick, outcome: Outcome }
 
 // What each diner was paid for each decided claim, whatever they're called.
-fn payments_in(month: Month) -> List<List<Int>> {
-  month.ledger().entries.map(entry => entry.paid.values())
+fn payments_in(books: Books) -> List<List<Int>> {
+  books.ledger().entries.map(entry => entry.paid.values())
 }
 
 test "a claimant's spelling beats any open guest's, and no decision or payment changes" (
   parties: [Party; 4],
   closed_count: Pick,
 ) {
-  var month = Month {}
+  var books = Books {}
   for id, party in parties {
     guests = party.guests.map(((who, how)) => misspelled(who, how))
-    add_lines(edit month, [
+    add_lines(edit books, [
       meal("Host {id}", 70_01 * (party.size + 1), guests: guests, at: "Place {id}"),
     ])
-    fits = month.ledger().fitting(month.expenses[id]).values().sum()
+    fits = books.ledger().fitting(books.expenses[id]).values().sum()
     decision = match party.outcome {
       :approved => approve(id, because: "Agreed")
       :trimmed => trim(id, fits)
@@ -229,29 +229,29 @@ test "a claimant's spelling beats any open guest's, and no decision or payment c
       :pending => approve(id)
     }
 
-    _ = month.decide([decision]) catch _ {}
-    if id < closed_count and not month.decisions.is_empty() { month.close("Month {id}") }
+    _ = books.decide([decision]) catch _ {}
+    if id < closed_count and not books.decisions.is_empty() { books.close_month("Month {id}") }
   }
 
-  before = month
-  closed_guests = month.past.claims.keys().flat_map(id => month.expenses[id].guests)
-  add_lines(edit month, colleagues.map(name => purchase(name, 5_00)))
-  expect month.decisions == before.decisions and payments_in(month) == payments_in(before)
+  before = books
+  closed_guests = books.past.claims.keys().flat_map(id => books.expenses[id].guests)
+  add_lines(edit books, colleagues.map(name => purchase(name, 5_00)))
+  expect books.decisions == before.decisions and payments_in(books) == payments_in(before)
 
   names = colleagues.map(own => {
     closed_guests.first_where(guest => person_key_of(guest) == person_key_of(own)) else own
   })
 
-  expect month.expenses[parties.size..].map(expense => expense.claimant) == names
+  expect books.expenses[parties.size..].map(expense => expense.claimant) == names
   for id, party in parties {
-    expect month.expenses[id].guests == party.guests.map(((who, _)) => names[who])
+    expect books.expenses[id].guests == party.guests.map(((who, _)) => names[who])
   }
 }
 
 test "two spellings that were saved as two diners stay, if making them one would undo a decision" {
-  var month = Month { expenses: [meal("Ana", 210_00, guests: ["ben.okafor", "BEN OKAFOR"])] }
-  month.decide([approve(0)])
-  expect with_own_spellings(month, [purchase("Ben Okafor", 5_00)]) == month.expenses
+  var books = Books { expenses: [meal("Ana", 210_00, guests: ["ben.okafor", "BEN OKAFOR"])] }
+  books.decide([approve(0)])
+  expect with_own_spellings(books, [purchase("Ben Okafor", 5_00)]) == books.expenses
 }
 
 test "brackets that tell two people apart still do" {
@@ -275,10 +275,10 @@ test "people and places never take each other's spellings" (
     meal(people[host], 9_00, guests: [people[guest]], at: places[place])
   })
 
-  var month = Month {}
-  add_lines(edit month, meals[..first_file % (meals.size + 1)])
-  add_lines(edit month, meals)
-  expect month.expenses == meals
+  var books = Books {}
+  add_lines(edit books, meals[..first_file % (meals.size + 1)])
+  add_lines(edit books, meals)
+  expect books.expenses == meals
 }
 
 // The letters L, I, N and A, with a gap or none after each of the first three.
@@ -331,15 +331,15 @@ test "a guest has a claimant's first name only if it has the same words" (
 }
 
 // Ana's dinner with Dee is paid and closed, and a meal of Cy's with Dee is carried over.
-fn after_dee_arrives(carried: Expense) -> Month {
-  var month = after_closing([meal("Ana", 120_00, guests: ["Dee"]), carried], [approve(0)])
-  add_lines(edit month, [purchase("Dee Park", 5_00)])
-  month
+fn after_dee_arrives(carried: Expense) -> Books {
+  var books = after_closing([meal("Ana", 120_00, guests: ["Dee"]), carried], [approve(0)])
+  add_lines(edit books, [purchase("Dee Park", 5_00)])
+  books
 }
 
 test "a later claimant is matched to a carried meal's guest, and not to a closed one's" {
-  month = after_dee_arrives(meal("Cy", 30_00, guests: ["Dee"], at: "Deli", day: each(2, 3)))
-  expect month.expenses[..2].map(expense => expense.guests) == [["Dee"], ["Dee Park"]]
+  books = after_dee_arrives(meal("Cy", 30_00, guests: ["Dee"], at: "Deli", day: each(2, 3)))
+  expect books.expenses[..2].map(expense => expense.guests) == [["Dee"], ["Dee Park"]]
 }
 
 test "but no match spares a carried meal the tick or the reason that it needed" {
@@ -351,21 +351,21 @@ test "but no match spares a carried meal the tick or the reason that it needed" 
 
 test "a line that's in a closed month and the open one is counted for the closed one first" {
   lunch = meal("Ana", 9_00)
-  month = after_closing([lunch, lunch], [approve(1)])
+  books = after_closing([lunch, lunch], [approve(1)])
   retyped = meal("ANA", 9_00, guests: ["Tom"], at: "luca")
-  expect count_closed(month, List.filled(each(1, 2, 3), retyped), Map()) == 1
-  expect new_lines(month.expenses, [lunch, lunch, lunch]) == [lunch]
+  expect count_closed(books, List.filled(each(1, 2, 3), retyped), Map()) == 1
+  expect new_lines(books.expenses, [lunch, lunch, lunch]) == [lunch]
 }
 
 test "nor is a meal spared its tick by coming in the same file as the claimant" {
-  var month = after_closing([meal("Ana", 120_00, guests: ["Dee"])], [approve(0)])
-  add_lines(edit month, [
+  var books = after_closing([meal("Ana", 120_00, guests: ["Dee"])], [approve(0)])
+  add_lines(edit books, [
     meal("Cy", 120_00, guests: ["Dee", "Ben"], day: 3),
     purchase("Dee Park", 5_00),
     purchase("Ben Okafor", 5_00),
   ])
-  expect month.decide([approve(1)]) fails Refusal.paid_twice
-  expect month.expenses[1].guests == ["Dee", "Ben Okafor"]
+  expect books.decide([approve(1)]) fails Refusal.paid_twice
+  expect books.expenses[1].guests == ["Dee", "Ben Okafor"]
 }
 
 const diners: List<Text> = ["Dee", "Dee Park", "Cy", "Tom"]
@@ -381,10 +381,10 @@ fn snack_of(host: Str, snack: Snack) -> Expense {
 
 // Whether a line needs the tick, and whether each payment of it, from a cent up to all of it, needs
 // a reason for going over.
-fn needs_of(month: Month, id: Size) -> List<Bool> {
-  amount = month.expenses[id].amount
+fn needs_of(books: Books, id: Size) -> List<Bool> {
+  amount = books.expenses[id].amount
   are_over = List.filled_by(amount, taken => {
-    var tried = copy month
+    var tried = copy books
     payment = if taken == 0 { approve(id) } else { take_off(id, taken) }
     tried.decide([
       Decision { ..payment, reason: "Two cards", is_separate_bill: true, is_exception: false },
@@ -395,10 +395,10 @@ fn needs_of(month: Month, id: Size) -> List<Bool> {
     false
   })
 
-  [month.ledger().has_paid_for(month.expenses[id])] + are_over
+  [books.ledger().has_paid_for(books.expenses[id])] + are_over
 }
 
-fn is_spared(before: Month, after: Month, id: Size) -> Bool {
+fn is_spared(before: Books, after: Books, id: Size) -> Bool {
   (needed, needs) = (needs_of(before, id), needs_of(after, id))
   (any at, was_needed in needed { was_needed and not needs[at] })
     or after.ledger().fitting(after.expenses[id]).values().sum()
@@ -412,18 +412,18 @@ test "whatever is taken off, a guest is matched unless that would spare a tick o
   is_in_one_file: Bool,
 ) {
   set_time_limit(120s)
-  var month = Month { policy: Policy { meal: 4 }, expenses: [snack_of("Ana", closed)] }
-  month.decide([approve(0, because: "Agreed")])
-  month.close("March")
+  var books = Books { policy: Policy { meal: 4 }, expenses: [snack_of("Ana", closed)] }
+  books.decide([approve(0, because: "Agreed")])
+  books.close_month("March")
   line = Expense { ..snack_of("Ben", open), merchant: if is_same_place { "Luca" } else { "Fork" } }
-  unmatched = Month { ..month, expenses: month.expenses + [line] }
+  unmatched = Books { ..books, expenses: books.expenses + [line] }
 
-  if not is_in_one_file { add_lines(edit month, [line]) }
-  add_lines(edit month, [line, purchase("Dee Park", 5_00)])
+  if not is_in_one_file { add_lines(edit books, [line]) }
+  add_lines(edit books, [line, purchase("Dee Park", 5_00)])
 
   var matched = copy unmatched
   matched.expenses[1].guests =
     line.guests.map(guest => if guest == "Dee" { diners[1] } else { guest })
-  expect month.expenses[1]
+  expect books.expenses[1]
     == if is_spared(unmatched, matched, 1) { line } else { matched.expenses[1] }
 }

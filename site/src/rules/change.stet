@@ -1,4 +1,4 @@
-// Says which decisions a change to a month has to leave alone. None of this is built.
+// Says which decisions a change to the books has to leave alone. None of this is built.
 import ./decision { Decision }
 import ./expense { Expense }
 import ./proofs/sums { sum_within }

@@ -1,8 +1,8 @@
 // Says what closing a month may never do. None of this is built.
+import ./books { Books }
 import ./decision { Decision }
 import ./ledger { Entry, Ledger, charged }
 import ./line { Line }
-import ./month { Month }
 import ./past { Past }
 import ./review { Review }
 import ./shares { Allowance, shares_of }
@@ -15,8 +15,8 @@ spec fn have_same_outcome(one: Line, other: Line) -> Bool {
   one.id == other.id and one.expense == other.expense and one.entry == other.entry
 }
 
-// Each change to a month claims that it `keeps_closed`.
-pub proof fn a_closed_list_never_changes(earlier: Month, later: Month, month: Size) {
+// Each change to the books claims that it `keeps_closed`.
+pub proof fn a_closed_list_never_changes(earlier: Books, later: Books, month: Size) {
   require later.keeps_closed(earlier) and month < earlier.past.months.size
   claim if Review(earlier) returns before and Review(later) returns after {
     after.policy_in(month) == before.policy_in(month) and has_same_list(before, after, month)
@@ -52,7 +52,7 @@ pub proof fn each_claim_has_a_month(review: Review) {
 }
 
 // The decided claims move to the new month just as they were, so no total over all months changes.
-pub proof fn closing_changes_no_outcome(earlier: Month, later: Month) {
+pub proof fn closing_changes_no_outcome(earlier: Books, later: Books) {
   require later.is_closing_of(earlier)
   claim if Review(earlier) returns before and Review(later) returns after {
     has_closed_the_decided(before, after)
@@ -74,7 +74,7 @@ spec fn has_closed_the_decided(before: Review, after: Review) -> Bool {
 }
 
 // So a tick or a reason that a claim needed before is needed after.
-pub proof fn closing_allows_just_the_same(earlier: Month, later: Month, decision: Decision) {
+pub proof fn closing_allows_just_the_same(earlier: Books, later: Books, decision: Decision) {
   require later.is_closing_of(earlier)
   claim if earlier.ledger() returns _ and later.ledger() returns _ {
     later.accepts([decision]) == earlier.accepts([decision])

@@ -1,7 +1,7 @@
 import json
 import ../loading/merging
+import ./books { read_saved }
 import ./doubts { Doubt, doubts_about }
-import ./month { read_saved }
 import ./playing { Move, Pick, Spend, expense_for, play }
 import ./repayment { RepaymentList, details_csv, list_of }
 
@@ -30,13 +30,13 @@ test "closing changes no total, and nothing that a pending claim needs" (
   rounds: [(Pick, [Move; 3]); 3],
 ) {
   set_time_limit(120s)
-  var month = Month { expenses: spends.map(spend => expense_for(spend)) }
+  var books = Books { expenses: spends.map(spend => expense_for(spend)) }
   for (pick, moves) in rounds {
-    for move in moves { play(edit month, move) }
-    play(edit month, :settle(pick))
-    before = Review(month)
-    play(edit month, :close)
-    after = Review(month)
+    for move in moves { play(edit books, move) }
+    play(edit books, :settle(pick))
+    before = Review(books)
+    play(edit books, :close)
+    after = Review(books)
     expect over_all_months(after) == over_all_months(before)
     expect after.lines.map(line => line.is_closed())
       == before.lines.map(line => not line.is_pending())
@@ -50,14 +50,14 @@ test "a closed month's list is the one that it closed with, whatever comes later
   rounds: [([Spend; 3], Bool, [Move; 3]); 3],
 ) {
   set_time_limit(120s)
-  var month = Month {}, lists = List<Text>()
+  var books = Books {}, lists = List<Text>()
   for (spends, is_replaced, moves) in rounds {
-    if is_replaced { month.drop_open_lines() }
-    merging.add_lines(edit month, spends.map(spend => expense_for(spend)))
+    if is_replaced { books.drop_open_lines() }
+    merging.add_lines(edit books, spends.map(spend => expense_for(spend)))
     for move in [Move.settle(0), :settle(4), moves[0], :close, moves[1], moves[2]] {
-      open = list_of(Review(month), none)
-      play(edit month, move)
-      if month.past.months.size > lists.size {
+      open = list_of(Review(books), none)
+      play(edit books, move)
+      if books.past.months.size > lists.size {
         lists.push(details_csv(RepaymentList {
           ..open,
           lines: open.lines.filter(line => not line.is_pending()),
@@ -65,7 +65,7 @@ test "a closed month's list is the one that it closed with, whatever comes later
       }
     }
 
-    review = Review(read_saved(json.encode(month)) else panic("it was just saved"))
+    review = Review(read_saved(json.encode(books)) else panic("it was just saved"))
     expect List.filled_by(lists.size, at => details_csv(list_of(review, at))) == lists
   }
 }

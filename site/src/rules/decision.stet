@@ -31,7 +31,7 @@ pub fn Verdict.rest(self, expense: Expense) -> Expense? {
 }
 
 pub data Decision {
-  // A claim's id is its position among the month's expenses.
+  // A claim's id is its position among the books' expenses.
   id: Size,
   verdict: Verdict,
   reason: Words? = none,

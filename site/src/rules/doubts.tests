@@ -1,14 +1,14 @@
+import ./books { Books }
 import ./decision { Decision }
 import ./examples { after_closing, approve, hotel, meal, purchase, reject, trim }
-import ./month { Month }
 
 // The doubts about the first expense, each with the ids of its related claims.
 fn found(expenses: List<Expense>, decisions: List<Decision> = []) -> List<Text> {
-  found_in(Month { expenses, decisions })
+  found_in(Books { expenses, decisions })
 }
 
-fn found_in(month: Month) -> List<Text> {
-  review = Review(month)
+fn found_in(books: Books) -> List<Text> {
+  review = Review(books)
   doubts_about(review, review.lines[0]).map(doubt => {
     "{doubt.kind.name}{doubt.others(review, review.lines[0]).map(id => " {id}").join("")}"
   })

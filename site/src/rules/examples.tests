@@ -1,10 +1,10 @@
 // Short ways to write an expense, a decision or a closed month in a test. They're all in March
 // 2026.
 import time { Date }
+import ./books { Books }
 import ./decision { Decision, Item, written }
 import ./expense { Expense }
 import ./money { Amount }
-import ./month { Month }
 
 pub fn march(day: Int) -> Date { Date.of(2026, 3, day) else panic("March has no such day") }
 
@@ -45,9 +45,9 @@ pub fn duplicate(id: Size, of: Size) -> Decision {
 }
 
 // Decides some of the expenses, and closes them.
-pub fn after_closing(expenses: List<Expense>, decisions: List<Decision>) -> Month {
-  var month = Month { expenses }
-  month.decide(decisions)
-  month.close("March")
-  month
+pub fn after_closing(expenses: List<Expense>, decisions: List<Decision>) -> Books {
+  var books = Books { expenses }
+  books.decide(decisions)
+  books.close_month("March")
+  books
 }

@@ -1,8 +1,8 @@
 // One claim as it stands, and the totals of any number of them.
+import ./books { Question }
 import ./decision { TakeOff }
 import ./expense { Expense }
 import ./ledger { Entry, Ledger }
-import ./month { Question }
 import ./shares { Allowance, Shares, draws_on, shares_of }
 import ./terms
 

@@ -1,6 +1,6 @@
+import ./books { Books }
 import ./doubts { doubts_about }
 import ./examples { meal }
-import ./month { Month }
 import ./playing { Few, Move, Pick, play }
 import ./queue { approvals_in, places_in }
 import ./review { Review }
@@ -8,8 +8,8 @@ import ./review { Review }
 data Dinner { host: Few, guests: (Pick?, Pick?), size: Pick }
 
 // Only the first three of the eight people ever claim.
-fn one_evening(dinners: [Dinner]) -> Month {
-  Month {
+fn one_evening(dinners: [Dinner]) -> Books {
+  Books {
     expenses: dinners.map(
       dinner => meal(
         "P{dinner.host}",
@@ -26,15 +26,15 @@ test "a meal that Approve all pays would fit without the guests who aren't claim
   moves: [Move; 4],
 ) {
   set_time_limit(120s)
-  var month = one_evening(dinners)
-  claimants = month.expenses.map(expense => expense.claimant)
+  var books = one_evening(dinners)
+  claimants = books.expenses.map(expense => expense.claimant)
   for move in moves {
-    play(edit month, move)
-    approvals = approvals_in(places_in(Review(month)))
+    play(edit books, move)
+    approvals = approvals_in(places_in(Review(books)))
     for approval in approvals {
-      var rest = copy month
+      var rest = copy books
       rest.decide(approvals.filter(other => other != approval))
-      paid = month.expenses[approval.id]
+      paid = books.expenses[approval.id]
       struck = Expense { ..paid, guests: paid.guests.filter(guest => claimants.has(guest)) }
       expect rest.ledger().fitting(struck).values().sum() == paid.amount
     }
@@ -67,15 +67,15 @@ test "the guests are to be checked on just the meals that the model says, after 
   moves: [Move; 4],
 ) {
   set_time_limit(120s)
-  var month = one_evening(dinners)
+  var books = one_evening(dinners)
   for move in moves {
-    play(edit month, move)
-    review = Review(month)
+    play(edit books, move)
+    review = Review(books)
     for line in review.lines {
       diners = [line.expense.claimant] + line.expense.guests
       is_flagged = line.is_pending()
         and diners.any(diner => not has_claimed(diner, review.lines))
-        and diners.any(diner => day_without_outsiders(diner, review.lines) > month.policy.meal)
+        and diners.any(diner => day_without_outsiders(diner, review.lines) > books.policy.meal)
       found = doubts_about(review, line)
       expect found.find_where(doubt => doubt.kind == :check_guests)
         == if is_flagged { found.size - 1 } else { none }

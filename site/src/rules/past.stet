@@ -1,4 +1,4 @@
-// The closed months. Their claims stay among the month's expenses, and so keep their numbers. This
+// The closed months. Their claims stay among the books' expenses, and so keep their numbers. This
 // records what became of each, so that no later limit or decision has a say in it.
 import json { Json }
 import time { Date }

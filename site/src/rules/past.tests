@@ -1,25 +1,25 @@
 import json
+import ./books { Books, Unclosable, read_saved }
 import ./examples {
   after_closing, approve, duplicate, hotel, meal, purchase, reject, take_off, trim,
 }
 import ./ledger { Refusal }
-import ./month { Month, Unclosable, read_saved }
 
 fn suggested(past: Past, dates: Str) -> Text? {
   past.suggest_name(dates.split(' ').list().filter_map(date => Date.parse(date)))
 }
 
-fn fits(month: Month, id: Size) -> Int { month.ledger().fitting(month.expenses[id]).values().sum() }
+fn fits(books: Books, id: Size) -> Int { books.ledger().fitting(books.expenses[id]).values().sum() }
 
 test "a closing needs a decided claim, and a name that isn't blank or used" {
-  var month = after_closing([meal("Ana", 9_00), meal("Ben", 8_00)], [approve(0)])
-  expect month.close("April") fails Unclosable.nothing_decided
-  month.decide([reject(1)])
-  expect month.close(each("", " ", "\u{200b}")) fails Unclosable.blank_name
-  month.close(" Late  March ")
-  expect month.past.months.map(closed => Text(closed.name)) == ["March", "Late  March"]
-  expect month.past.has_name(each("March", " MARCH", "late march"))
-  expect not month.past.has_name("March (2)")
+  var books = after_closing([meal("Ana", 9_00), meal("Ben", 8_00)], [approve(0)])
+  expect books.close_month("April") fails Unclosable.nothing_decided
+  books.decide([reject(1)])
+  expect books.close_month(each("", " ", "\u{200b}")) fails Unclosable.blank_name
+  books.close_month(" Late  March ")
+  expect books.past.months.map(closed => Text(closed.name)) == ["March", "Late  March"]
+  expect books.past.has_name(each("March", " MARCH", "late march"))
+  expect not books.past.has_name("March (2)")
 }
 
 test "the name suggested is the month with most claims, the latest on a tie, and is never used" {
@@ -35,16 +35,16 @@ test "the name suggested is the month with most claims, the latest on a tie, and
 }
 
 test "a closed claim can't be decided again, and isn't reopened" {
-  var month = after_closing([meal("Ana", 70_00)], [approve(0)])
-  paid = month.ledger().entries
-  month.reopen(0)
-  month.set_policy(Policy { meal: 10_00 })
-  expect month.decide([reject(0)]) fails Refusal.already_decided
-  expect month.ledger().entries == paid
+  var books = after_closing([meal("Ana", 70_00)], [approve(0)])
+  paid = books.ledger().entries
+  books.reopen(0)
+  books.set_policy(Policy { meal: 10_00 })
+  expect books.decide([reject(0)]) fails Refusal.already_decided
+  expect books.ledger().entries == paid
 }
 
 test "a closed trim counts for what each diner was paid, under whatever limit comes later" {
-  var month = after_closing(
+  var books = after_closing(
     [
       meal("Ben", 20_00, at: "Deli"),
       meal("Ana", 160_00, guests: ["Ben"]),
@@ -54,8 +54,8 @@ test "a closed trim counts for what each diner was paid, under whatever limit co
     [approve(0), trim(1, 130_00)],
   )
   (limit, left) = each((50_00, 0), (75_00, 0), (90_00, 15_00))
-  month.set_policy(Policy { meal: limit })
-  expect (fits(month, 2), fits(month, 3)) == (left, left)
+  books.set_policy(Policy { meal: limit })
+  expect (fits(books, 2), fits(books, 3)) == (left, left)
 }
 
 test "a closed stay takes from its nights" {
@@ -73,28 +73,28 @@ test "a payment has to fit a closed purchase's group, though it's far from the o
 }
 
 test "a closed bill isn't paid again without the tick, and its duplicate outlasts a lower limit" {
-  var month = after_closing([meal("Ana", 30_00), meal("Ana", 30_00)], [approve(0)])
-  expect month.decide([approve(1, because: "Agreed")]) fails Refusal.paid_twice
-  month.decide([duplicate(1, of: 0)])
-  month.set_policy(Policy { meal: 10_00 })
-  expect month.decisions == [duplicate(1, of: 0)]
+  var books = after_closing([meal("Ana", 30_00), meal("Ana", 30_00)], [approve(0)])
+  expect books.decide([approve(1, because: "Agreed")]) fails Refusal.paid_twice
+  books.decide([duplicate(1, of: 0)])
+  books.set_policy(Policy { meal: 10_00 })
+  expect books.decisions == [duplicate(1, of: 0)]
 }
 
 test "a saved decision that no longer stands doesn't close" {
-  var month = Month {
+  var books = Books {
     expenses: [meal("Ana", 90_00), meal("Ben", 9_00)],
     decisions: [approve(0), approve(1)],
   }
 
-  month.close("March")
-  month.set_policy(Policy { meal: 90_00 })
-  expect month.ledger().entries.map(entry => entry.decision) == [approve(1)]
+  books.close_month("March")
+  books.set_policy(Policy { meal: 90_00 })
+  expect books.ledger().entries.map(entry => entry.decision) == [approve(1)]
 }
 
 test "closed months read back, unless they've been damaged" {
-  month = after_closing([meal("Ana", 90_00)], [trim(0, 75_00)])
-  saved = json.encode(month)
-  expect read_saved(saved) == month
+  books = after_closing([meal("Ana", 90_00)], [trim(0, 75_00)])
+  saved = json.encode(books)
+  expect read_saved(saved) == books
 
   (part, damage) = each(
     ("[7500]", "[7400]"),
@@ -108,11 +108,11 @@ test "closed months read back, unless they've been damaged" {
 }
 
 test "a closed part-paid claim counts for just its rest, and can't be edited to repay more" {
-  var month = after_closing([meal("Ana", 70_00), meal("Ana", 200_00)], [take_off(0, 22_00)])
-  month.set_policy(Policy { meal: 90_00 })
-  expect fits(month, 1) == 42_00
+  var books = after_closing([meal("Ana", 70_00), meal("Ana", 200_00)], [take_off(0, 22_00)])
+  books.set_policy(Policy { meal: 90_00 })
+  expect fits(books, 1) == 42_00
 
-  saved = json.encode(month)
-  expect read_saved(saved) == month and saved.contains("2200")
+  saved = json.encode(books)
+  expect read_saved(saved) == books and saved.contains("2200")
   expect read_saved(saved.replace("2200", each("0", "2199", "2201", "7000"))) is none
 }

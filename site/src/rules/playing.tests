@@ -1,9 +1,9 @@
 // Draws months and plays moves in them, for the tests beside this. The months are crowded, so that
 // their claims often meet.
+import ./books { Books }
 import ./examples { approve, duplicate, march, reject, take_off, trim }
 import ./expense { Category, Expense, Policy }
 import ./line { Line }
-import ./month { Month }
 import ./queue { approvals_in, places_in }
 import ./review { Review }
 
@@ -33,36 +33,38 @@ pub fn expense_for(spend: Spend) -> Expense {
   }
 }
 
-pub fn play(edit month: Month, move: Move) {
-  review = Review(month)
+pub fn play(edit books: Books, move: Move) {
+  review = Review(books)
   count = review.lines.size
   match move {
-    :settle(pick) => settle(edit month, review, review.lines[pick % count])
-    :excuse(pick) => _ = month.decide([approve(pick % count, because: "Agreed")]) catch _ {}
+    :settle(pick) => settle(edit books, review, review.lines[pick % count])
+    :excuse(pick) => _ = books.decide([approve(pick % count, because: "Agreed")]) catch _ {}
     :refuse(pick) => if review.lines[pick % count].is_pending() {
-      month.decide([reject(pick % count)])
+      books.decide([reject(pick % count)])
     }
-    :take_off(pick, dollars) => _ = month.decide([
+    :take_off(pick, dollars) => _ = books.decide([
       take_off(pick % count, 1_00 * dollars + 1),
     ]) catch _ {}
-    :reopen(pick) => month.reopen(pick % count)
-    :set_limits(pick) => month.set_policy(Policy {
+    :reopen(pick) => books.reopen(pick % count)
+    :set_limits(pick) => books.set_policy(Policy {
       meal: 20_00 * (pick + 1),
       hotel: 15_00 * (pick + 1),
       purchase: 25_00 * (pick + 1),
     })
-    :approve_clear => month.decide(approvals_in(places_in(review)))
-    :close => if not month.decisions.is_empty() { month.close("Month {month.past.months.size}") }
+    :approve_clear => books.decide(approvals_in(places_in(review)))
+    :close => if not books.decisions.is_empty() {
+      books.close_month("Month {books.past.months.size}")
+    }
   }
 }
 
 // Presses the button that the page would suggest, which the ledger must never refuse.
-fn settle(edit month: Month, review: Review, line: Line) {
+fn settle(edit books: Books, review: Review, line: Line) {
   if not line.is_pending() { return }
   if review.ledger.paid_copy_of(line.expense) is some(original) {
-    return month.decide([duplicate(line.id, of: original)])
+    return books.decide([duplicate(line.id, of: original)])
   }
 
   fits = review.ledger.fitting(line.expense).values().sum()
-  month.decide([if fits == line.expense.amount { approve(line.id) } else { trim(line.id, fits) }])
+  books.decide([if fits == line.expense.amount { approve(line.id) } else { trim(line.id, fits) }])
 }

@@ -1,17 +1,17 @@
 // The order in which claims come to the manager.
-import ./decision { TakeOff, Decision }
+import ./books { Books }
+import ./decision { Decision, TakeOff }
 import ./doubts { Doubt, are_right, doubts_about }
 import ./expense { Expense }
 import ./grounds { is_beyond_doubt }
 import ./line { Line }
-import ./usage { weight_on }
-import ./month { Month }
 import ./outsiders { weight_without_outsiders }
 import ./proofs/sums { sum_le_apart_from, sum_within }
 import ./review { Review, counts_with, standing_with }
 import ./same_bill
 import ./shares { Allowance, draws_on }
 import ./terms { Terms, is_pending, share }
+import ./usage { weight_on }
 
 part proofs/queue
 
@@ -77,14 +77,14 @@ pub fn approvals_in(places: [Place]) -> List<Decision> {
 
 spec fn plain_approval(id: Size) -> Decision { Decision { id, verdict: :approve, reason: none } }
 
-pub proof fn approve_all_always_succeeds(month: Month) {
-  claim if Review(month) returns review
+pub proof fn approve_all_always_succeeds(books: Books) {
+  claim if Review(books) returns review
       and places_in(review) returns places
       and approvals_in(places) returns approvals {
-    month.accepts(approvals)
+    books.accepts(approvals)
   }
 
-  if Review(month) returns review
+  if Review(books) returns review
       and places_in(review) returns places
       and approvals_in(places) returns approvals {
     clear_claims_stand(review, places, approvals)
@@ -92,15 +92,15 @@ pub proof fn approve_all_always_succeeds(month: Month) {
 }
 
 // Deciding adds to the take-offs, and every other change keeps those of the claims that it keeps.
-pub proof fn approve_all_pays_no_claim_with_a_take_off(month: Month, taken: TakeOff) {
-  require month.take_offs.has(taken)
-  claim if Review(month) returns review
+pub proof fn approve_all_pays_no_claim_with_a_take_off(books: Books, taken: TakeOff) {
+  require books.take_offs.has(taken)
+  claim if Review(books) returns review
       and places_in(review) returns places
       and approvals_in(places) returns approvals {
     every approval in approvals { approval.id != taken.id }
   }
 
-  if Review(month) returns review and places_in(review) returns places and taken.id < places.size {
+  if Review(books) returns review and places_in(review) returns places and taken.id < places.size {
     prove review.lines[taken.id].take_offs.has(taken)
     prove places[taken.id].pile != :clear
   }

@@ -7,12 +7,12 @@ test "what the page suggests is accepted, and whatever is refused has a doubt to
   moves: [Move; 10],
 ) {
   set_time_limit(120s)
-  var month = Month { expenses: spends.map(spend => expense_for(spend)) }
-  play(edit month, :set_limits(limits))
+  var books = Books { expenses: spends.map(spend => expense_for(spend)) }
+  play(edit books, :set_limits(limits))
   for move in moves {
-    play(edit month, move)
-    review = Review(month)
-    expect review.ledger.open_entries().size == month.decisions.size
+    play(edit books, move)
+    review = Review(books)
+    expect review.ledger.open_entries().size == books.decisions.size
     for line in review.lines.filter(one => one.is_pending()) {
       is_over = review.ledger.fitting(line.expense) != line.shares
       if is_over or review.ledger.has_paid_for(line.expense) {
@@ -27,16 +27,16 @@ test "whatever was saved, a claim that's in the queue is never decided unasked" 
   limits: Pick,
   pick: Pick,
 ) {
-  var month = Month { expenses: spends.map(spend => expense_for(spend)) }
-  play(edit month, :set_limits(limits))
-  month.decisions = List.filled_by(spends.size, id => approve(id))
-  saved = month
-  play(edit month, each(Move.reopen(pick), Move.set_limits(pick)))
+  var books = Books { expenses: spends.map(spend => expense_for(spend)) }
+  play(edit books, :set_limits(limits))
+  books.decisions = List.filled_by(spends.size, id => approve(id))
+  saved = books
+  play(edit books, each(Move.reopen(pick), Move.set_limits(pick)))
 
   stood = saved.ledger().entries.map(entry => entry.decision)
-  expect month.decisions.all(decision => stood.has(decision))
-  if month.policy != saved.policy {
-    expect saved.count_reopened_by(month.policy) == stood.size - month.decisions.size
+  expect books.decisions.all(decision => stood.has(decision))
+  if books.policy != saved.policy {
+    expect saved.count_reopened_by(books.policy) == stood.size - books.decisions.size
   }
 }
 
@@ -50,11 +50,11 @@ test "Approve all pays nothing from the day, place and people of an earlier refu
   moves: [Move; 8],
 ) {
   set_time_limit(120s)
-  var month = Month { expenses: spends.map(spend => expense_for(spend)) }
-  play(edit month, :set_limits(limits))
+  var books = Books { expenses: spends.map(spend => expense_for(spend)) }
+  play(edit books, :set_limits(limits))
   for move in moves {
-    play(edit month, move)
-    review = Review(month)
+    play(edit books, move)
+    review = Review(books)
     places = places_in(review)
     for line in review.lines.filter(one => one.is_pending()) {
       flag = places[line.id].doubts.first_where(doubt => doubt.kind == :refused_before)

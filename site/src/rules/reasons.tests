@@ -1,9 +1,9 @@
+import ./books { Books }
 import ./decision { Decision }
 import ./examples { approve, hotel, meal, purchase, reject, take_off, trim }
-import ./month { Month }
 
 test "a reason says how much was over which limit, and for whom" {
-  var month = Month {
+  var books = Books {
     expenses: [
       meal("Ben", 20_00, at: "Deli"),
       meal("Ana", 140_00, guests: ["Ben"]),
@@ -13,14 +13,14 @@ test "a reason says how much was over which limit, and for whom" {
     ],
   }
 
-  month.decide([
+  books.decide([
     approve(0),
     trim(1, 125_00),
     Decision { ..trim(2, 400_00), reason: "Book earlier." },
     approve(3, because: "Agreed"),
     reject(4),
   ])
-  expect month.ledger().entries.map(entry => reason_for(entry, month.policy)) == [
+  expect books.ledger().entries.map(entry => reason_for(entry, books.policy)) == [
     "",
     "$15.00 over the $75.00 daily meal limit for Ben, counting claims already approved.",
     "$50.00 over the $200.00 nightly hotel limit across 2 nights. Book earlier.",
@@ -30,7 +30,7 @@ test "a reason says how much was over which limit, and for whom" {
 }
 
 test "a part-paid claim's reason says what was taken off, and then why the rest was approved" {
-  var month = Month {
+  var books = Books {
     expenses: [
       meal("Ben", 20_00, at: "Deli"),
       meal("Ana", 160_00, guests: ["Ben"]),
@@ -40,14 +40,14 @@ test "a part-paid claim's reason says what was taken off, and then why the rest 
     ],
   }
 
-  month.decide([
+  books.decide([
     take_off(0, 3_00, item: :tip),
     take_off(1, 30_00, because: "A client came."),
     take_off(2, 40_00, item: :minibar, because: "Nothing else was free."),
     take_off(3, 1, item: :personal_items, because: "A stamp"),
     Decision { ..take_off(4, 9_00, because: "Two cards"), is_separate_bill: true },
   ])
-  expect month.ledger().entries.map(entry => reason_for(entry, month.policy)) == [
+  expect books.ledger().entries.map(entry => reason_for(entry, books.policy)) == [
     "$3.00 taken off: Tip.",
     "$30.00 taken off: Alcohol. $7.00 over the $75.00 daily meal limit for Ben, counting claims already approved. Allowed: A client came.",
     "$40.00 taken off: Minibar. $10.00 over the $200.00 nightly hotel limit across 2 nights. Allowed: Nothing else was free.",
@@ -64,10 +64,10 @@ test "a trimmed meal's reason names just the diners who had no room, and says if
 ) {
   diners: List<Text> = ["Ana", "Ben", "Cy"]
   head = 30 + extra
-  var month = Month {}, short = List<Text>(), cut = 0, is_crowded = false
+  var books = Books {}, short = List<Text>(), cut = 0, is_crowded = false
   for at, lunch in lunches {
     if lunch > 0 {
-      month.expenses.push(meal(diners[at], lunch * 100, at: "Deli"))
+      books.expenses.push(meal(diners[at], lunch * 100, at: "Deli"))
     }
 
     if lunch + head <= 75 { continue }
@@ -83,10 +83,10 @@ test "a trimmed meal's reason names just the diners who had no room, and says if
     else => "Ana, Ben and Cy"
   }
 
-  dinner = month.expenses.size
-  month.expenses.push(meal("Ana", 3_00 * head, guests: ["Ben", "Cy"]))
-  month.decide(List.filled_by(dinner, id => approve(id)) + [trim(dinner, 3_00 * head - 100 * cut)])
+  dinner = books.expenses.size
+  books.expenses.push(meal("Ana", 3_00 * head, guests: ["Ben", "Cy"]))
+  books.decide(List.filled_by(dinner, id => approve(id)) + [trim(dinner, 3_00 * head - 100 * cut)])
   ending = if is_crowded { ", counting claims already approved." } else { "." }
-  expect reason_for(month.ledger().entries[dinner], month.policy)
+  expect reason_for(books.ledger().entries[dinner], books.policy)
     == "${cut}.00 over the $75.00 daily meal limit for {names}{ending}"
 }

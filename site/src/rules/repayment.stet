@@ -1,10 +1,10 @@
 // The result of a month: what each person is repaid, and why that isn't more.
+import ./books { Books }
 import ./csv_file { is_file_of, write_table }
 import ./decision { Decision }
 import ./expense { Policy }
 import ./line { Line, Totals, totals_of }
 import ./money { plain, spells }
-import ./month { Month }
 import ./reasons { explains, names_item, reason_for }
 import ./review { Review }
 
@@ -74,11 +74,11 @@ pub fn remark_on(line: Line, policy: Policy) -> Text {
 
 // Whatever the limits are, and whether its month is open or closed, what a decision that stands has
 // taken off is refused to the cent, and the list says what it was for.
-pub proof fn what_is_taken_off_is_never_repaid(month: Month, decision: Decision, policy: Policy) {
-  require (month.past.decisions() + month.standing()).has(decision)
-  claim if decision.verdict is :take_off(cents, item) and Review(month) returns review {
+pub proof fn what_is_taken_off_is_never_repaid(books: Books, decision: Decision, policy: Policy) {
+  require (books.past.decisions() + books.standing()).has(decision)
+  claim if decision.verdict is :take_off(cents, item) and Review(books) returns review {
     review.lines.get(decision.id) is some(line)
-      and line.expense == month.expenses[decision.id]
+      and line.expense == books.expenses[decision.id]
       and line.status() == :part_paid
       and line.refused() == cents
       and 0 < line.approved() == line.expense.amount - cents

@@ -1,9 +1,9 @@
 import csv
+import ./books { Books }
 import ./examples { approve, meal, purchase, reject, trim }
-import ./month { Month }
 
-fn half_done() -> Month {
-  var month = Month {
+fn half_done() -> Books {
+  var books = Books {
     expenses: [
       meal("Ana", 80_05),
       purchase("Ben", 9_00, at: "=1+1"),
@@ -12,9 +12,9 @@ fn half_done() -> Month {
     ],
   }
 
-  month.decide([trim(0, 75_00), reject(1, because: "Personal, not work"), approve(2)])
-  month.ask(3, "Where?")
-  month
+  books.decide([trim(0, 75_00), reject(1, because: "Personal, not work"), approve(2)])
+  books.ask(3, "Where?")
+  books
 }
 
 test "the payments file has a row for each person" {
@@ -37,12 +37,12 @@ test "the full list has every reason, and no cell that a spreadsheet would run" 
 }
 
 test "a closed month's list keeps its own claims and reasons, and the open one has the rest" {
-  var month = half_done()
-  whole = details_csv(list_of(Review(month), none)).lines()
-  month.close("March")
-  month.set_policy(Policy { meal: 90_00 })
+  var books = half_done()
+  whole = details_csv(list_of(Review(books), none)).lines()
+  books.close_month("March")
+  books.set_policy(Policy { meal: 90_00 })
 
-  review = Review(month)
+  review = Review(books)
   expect details_csv(list_of(review, 0)).lines() == whole[..4]
   expect details_csv(list_of(review, none)).lines() == [whole[0], whole[4]]
   expect review.totals.claimed == 7_00

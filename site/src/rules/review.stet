@@ -1,8 +1,8 @@
 // The months laid out for looking things up: each claim with its outcome and its neighbors.
+import ./books { Books }
 import ./expense { Expense, Policy }
 import ./ledger { Ledger }
 import ./line { Line, Totals, totals_of }
-import ./month { Month }
 import ./outsiders { are_days_of, days_without_outsiders, weight_without_outsiders }
 import ./proofs/sums { sum_within }
 import ./shares { Allowance, Shares }
@@ -88,22 +88,22 @@ pub spec fn Review.holds(self, line: Line) -> Bool {
   line.id < @lines.size and identical(@lines[line.id], line)
 }
 
-pub fn Review.new(month: Month) -> Review {
-  claim result.lines.map(line => line.expense) == month.expenses
+pub fn Review.new(books: Books) -> Review {
+  claim result.lines.map(line => line.expense) == books.expenses
   claim result.totals.claimed == result.lines_in(none).sum(line => line.expense.amount)
   claim result.totals == totals_of(result.lines_in(none))
-  claim result.ledger.expenses == month.expenses and result.policy() == month.policy
-  claim identical(result.ledger, month.ledger()) and identical(result.ledger.past, month.past)
-  claim result.ledger.decisions() == month.past.decisions() + month.standing()
+  claim result.ledger.expenses == books.expenses and result.policy() == books.policy
+  claim identical(result.ledger, books.ledger()) and identical(result.ledger.past, books.past)
+  claim result.ledger.decisions() == books.past.decisions() + books.standing()
   claim every id, line in result.lines {
-    line.questions == month.questions.filter(question => question.id == id)
-      and line.take_offs == month.take_offs.filter(taken => taken.id == id)
+    line.questions == books.questions.filter(question => question.id == id)
+      and line.take_offs == books.take_offs.filter(taken => taken.id == id)
   }
 
-  ledger = month.ledger()
-  questions = month.questions.group_by(question => question.id)
-  take_offs = month.take_offs.group_by(taken => taken.id)
-  lines = List.filled_by(month.expenses.size, id => {
+  ledger = books.ledger()
+  questions = books.questions.group_by(question => question.id)
+  take_offs = books.take_offs.group_by(taken => taken.id)
+  lines = List.filled_by(books.expenses.size, id => {
     Line(id, ledger, questions.get(id) else [], take_offs.get(id) else [])
   })
 

@@ -1,10 +1,10 @@
 // Decides generated purchases in any order, beside a slow model that's written from README.md.
+import ./books { Books }
 import ./examples { approve, purchase, reject, take_off, trim }
 import ./ledger { Refusal }
-import ./usage { usages_for }
-import ./month { Month }
 import ./queue { approvals_in, places_in }
 import ./review { Review }
+import ./usage { usages_for }
 
 const limit = 500_00
 
@@ -23,8 +23,8 @@ type Move =
 // `paid` is none while a purchase is pending.
 data Part { id: Size, buy: Buy, amount: Int, paid: Int? }
 
-fn parts_in(buys: [Buy], month: Month) -> List<Part> {
-  Review(month).lines.map(line => Part {
+fn parts_in(buys: [Buy], books: Books) -> List<Part> {
+  Review(books).lines.map(line => Part {
     id: line.id,
     buy: buys[line.id],
     amount: line.expense.amount,
@@ -60,23 +60,25 @@ fn split_with(own: Part, parts: [Part]) -> List<Size> {
   parts.filter(part => part != own and crossed.any(group => group.has(part))).map(part => part.id)
 }
 
-fn play(edit month: Month, parts: [Part], move: Move) {
+fn play(edit books: Books, parts: [Part], move: Move) {
   match move {
     :settle(id) | :excuse(id) | :refuse(id) | :take_off(id) if parts[id].paid is not none => {}
-    :settle(id) if parts[id].amount <= left_for(parts[id], parts) => month.decide([approve(id)])
+    :settle(id) if parts[id].amount <= left_for(parts[id], parts) => books.decide([approve(id)])
     :settle(id) => {
-      expect month.decide([approve(id)]) fails Refusal.over_limit
-      month.decide([trim(id, max(0, left_for(parts[id], parts)))])
+      expect books.decide([approve(id)]) fails Refusal.over_limit
+      books.decide([trim(id, max(0, left_for(parts[id], parts)))])
     }
-    :excuse(id) => month.decide([approve(id, because: "Agreed")])
-    :refuse(id) => month.decide([reject(id)])
+    :excuse(id) => books.decide([approve(id, because: "Agreed")])
+    :refuse(id) => books.decide([reject(id)])
     :take_off(id) if parts[id].amount - 70_00 <= left_for(parts[id], parts) =>
-      month.decide([take_off(id, 70_00)])
-    :take_off(id) => expect month.decide([take_off(id, 70_00)]) fails Refusal.rest_over_limit
-    :reopen(id) => month.reopen(id)
-    :approve_all => month.decide(approvals_in(places_in(Review(month))))
+      books.decide([take_off(id, 70_00)])
+    :take_off(id) => expect books.decide([take_off(id, 70_00)]) fails Refusal.rest_over_limit
+    :reopen(id) => books.reopen(id)
+    :approve_all => books.decide(approvals_in(places_in(Review(books))))
     // The model knows nothing of months, since a closed purchase counts just as an open one does.
-    :close => if not month.decisions.is_empty() { month.close("Month {month.past.months.size}") }
+    :close => if not books.decisions.is_empty() {
+      books.close_month("Month {books.past.months.size}")
+    }
   }
 }
 
@@ -87,7 +89,7 @@ test "in any order, the flags, the trims and the need for a reason follow the gr
   set_time_limit(120s)
 
   // The odd cents keep any two from looking like one bill.
-  var month = Month {
+  var books = Books {
     expenses: List.filled_by(buys.size, id => {
       buy = buys[id]
       purchase(
@@ -99,10 +101,10 @@ test "in any order, the flags, the trims and the need for a reason follow the gr
   }
 
   for move in moves {
-    earlier = parts_in(buys, month)
-    play(edit month, earlier, move)
-    parts = parts_in(buys, month)
-    review = Review(month)
+    earlier = parts_in(buys, books)
+    play(edit books, earlier, move)
+    parts = parts_in(buys, books)
+    review = Review(books)
     for place in places_in(review) {
       own = parts[place.id]
       if own.paid is none {

@@ -1,7 +1,7 @@
+import ./books { Books }
 import ./decision { Decision }
 import ./examples { approve, march, meal, reject }
 import ./expense { Expense }
-import ./month { Month }
 
 // Cy bought lunch, and was a guest at a dinner that Ana and Ben have both claimed.
 fn approved_and_pending_for_cy(decisions: List<Decision>, in_view: Size? = none) -> (Int, Int) {
@@ -11,7 +11,7 @@ fn approved_and_pending_for_cy(decisions: List<Decision>, in_view: Size? = none)
     meal("Ben", 99_00, guests: ["Ana", "Cy"]),
   ]
   allowance = Allowance { category: :meal, person: "Cy", day: march(2).day_number() }
-  usage = usage_of(Review(Month { expenses, decisions }), allowance, in_view: in_view)
+  usage = usage_of(Review(Books { expenses, decisions }), allowance, in_view: in_view)
   (usage.approved(), usage.pending())
 }
 

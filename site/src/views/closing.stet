@@ -7,7 +7,7 @@ import ../frame
 pub view CloseDialog() {
   live closing = desk.open_lines.filter(line => not line.is_pending())
 
-  var name = desk.month.past.suggest_name(@closing.map(line => line.expense.date)) else ""
+  var name = desk.books.past.suggest_name(@closing.map(line => line.expense.date)) else ""
   var problem = ""
 
   fn close() {

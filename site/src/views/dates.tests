@@ -1,7 +1,7 @@
 // The order of dates that are written with the year last.
 import json
 import test_tabs { BrowserTab, css, open_blank_tab }
-import ../rules/month { Month }
+import ../rules/books { Books }
 import ../steps { doubts_on, paste_rows }
 
 with test_tabs
@@ -17,7 +17,7 @@ fn open_in(language: Str) -> BrowserTab {
 }
 
 fn saved_dates(tab: BrowserTab) -> List<Text> {
-  json.decode<Month>(tab.stored(:local, "month") else "\{}").expenses.map(one => "{one.date}")
+  json.decode<Books>(tab.stored(:local, "month") else "\{}").expenses.map(one => "{one.date}")
 }
 
 test "no browser guesses the order of dates, and the one that's chosen outlasts a reload" {

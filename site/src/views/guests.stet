@@ -45,7 +45,7 @@ pub view GuestsDialog(line: Line, on.close) {
 
 fn known_people() -> List<Text> {
   var seen = Set<Text>()
-  claimants = desk.month.expenses.map(expense => expense.claimant)
+  claimants = desk.books.expenses.map(expense => expense.claimant)
   diners = allowances_in(desk.review.lines, :meal).map(allowance => allowance.person)
   (claimants + diners).filter(name => seen.add(name))
 }

@@ -13,7 +13,7 @@ pub view LimitsDialog() {
   var currency = desk.review.policy().currency
 
   live policy = read_policy(@meal, @hotel, @purchase, @currency)
-  live reopened = @policy.map(wanted => desk.month.count_reopened_by(wanted)) else 0
+  live reopened = @policy.map(wanted => desk.books.count_reopened_by(wanted)) else 0
 
   fn save() {
     if desk.set_policy(@policy else return) { frame.close() }

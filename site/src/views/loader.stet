@@ -21,7 +21,7 @@ const comfortable_lines = 2000
 const problems_shown = 5
 
 pub view LoadDialog() {
-  // It's kept apart from the month, so that Undo and "Start over" leave it alone.
+  // It's kept apart from the books, so that Undo and "Start over" leave it alone.
   live last_order = storage.slot<DateOrder?>("date_order", none)
 
   var text = ""
@@ -155,8 +155,8 @@ view Preview(found: Sheet) {
 
 view Choices(found: Sheet) {
   live new_count =
-    merging.new_lines(desk.month.expenses, found.expenses, formerly: found.formerly).size
-  live closed_count = merging.count_closed(desk.month, found.expenses, found.formerly)
+    merging.new_lines(desk.books.expenses, found.expenses, formerly: found.formerly).size
+  live closed_count = merging.count_closed(desk.books, found.expenses, found.formerly)
 
   fn start() {
     if not desk.start_month(found) { return }
@@ -177,7 +177,7 @@ view Choices(found: Sheet) {
     <p class="muted">"This month already has {open_count} of these."</p>
   }
   <footer class="row">
-    if not desk.month.expenses.is_empty() { <StartOver/> }
+    if not desk.books.expenses.is_empty() { <StartOver/> }
     <button class="ghost end" on.click={frame.close()}>"Cancel"</button>
     if desk.open_lines.is_empty() {
       <button class="primary" disabled={@new_count == 0} on.click={start()}>

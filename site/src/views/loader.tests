@@ -1,6 +1,6 @@
 import json
 import test_tabs { BrowserTab, css, open_tab }
-import ../rules/month { Month }
+import ../rules/books { Books }
 import ../steps { decide, open_claim, open_sample, open_with, paste_rows, totals }
 
 with test_tabs
@@ -157,7 +157,7 @@ test "a file that an earlier version loaded adds nothing, whatever its categorie
   // That version made nothing of these three words.
   as_seen = file.replace("Supper", "x").replace("brunch", "x").replace("MOTEL", "x")
   tab = open_tab("/")
-  tab.store(:local, "month", json.encode(Month {
+  tab.store(:local, "month", json.encode(Books {
     expenses: read_sheet(as_seen, :dollar, :day_first).expenses,
   }))
 

@@ -20,8 +20,8 @@ pub view PastMonths() {
   <div id="past" class="past" tabindex="-1">
     // Undo or another tab may have taken back what was being read.
     match frame.reading {
-      :month(at) if at < desk.month.past.months.size => <OneMonth at={at}/>
-      :closed_claim(id) if desk.month.past.has(id) => <OneClaim line={desk.review.lines[id]}/>
+      :month(at) if at < desk.books.past.months.size => <OneMonth at={at}/>
+      :closed_claim(id) if desk.books.past.has(id) => <OneClaim line={desk.review.lines[id]}/>
       else => <Months/>
     }
   </div>
@@ -35,7 +35,7 @@ view Months() {
     column("approved", "Approved", sortable: false),
     column("refused", "Refused", sortable: false),
   ]
-  live rows = List.filled_by(desk.month.past.months.size, at => row_for(at)).reversed()
+  live rows = List.filled_by(desk.books.past.months.size, at => row_for(at)).reversed()
   live table = data_table.table(@rows, row => "{row.at}", @columns, is_paged: false)
 
   <header><h2 id="past-top">"Past months"</h2><StartOver/></header>

@@ -1,9 +1,10 @@
-// Everything that's saved. The open month only lists its decisions, and they count once the ledger
-// has accepted them, so not even a month that was edited by hand can break the rules.
+// The books are everything that's saved: the limits, the open month and all the closed ones. The
+// open month only lists its decisions, and they count once the ledger has accepted them, so not
+// even books that were edited by hand can break the rules.
 import json { Json }
 import ./change { Change, loses_original }
 import ./closing
-import ./decision { TakeOff, Decision, Words, take_offs_in, written }
+import ./decision { Decision, TakeOff, Words, take_offs_in, written }
 import ./expense { Expense, Policy }
 import ./ledger { Ledger, restored }
 import ./past { ClosedMonth, Past }
@@ -11,7 +12,7 @@ import ./terms { Terms }
 
 pub data Question { id: Size, text: Words, answer: Words? = none }
 
-pub data Month {
+pub data Books {
   policy: Policy = Policy {},
   // The expenses and the questions are those of every month, and the decisions just the open one's.
   expenses: List<Expense> = [],
@@ -23,35 +24,35 @@ pub data Month {
 }
 
 // Browsers have the take-offs saved under this name.
-pub Month is Json { take_offs as "cuts" }
+pub Books is Json { take_offs as "cuts" }
 
-pub proof fn reads_back_as_saved(month: Month) {
-  claim json.try_decode<Month>(json.encode(month)) == month
+pub proof fn reads_back_as_saved(books: Books) {
+  claim json.try_decode<Books>(json.encode(books)) == books
 }
 
 // A closed claim that's damaged makes it all unreadable, since dropping one could repay it twice.
-pub fn read_saved(text: Str) -> Month? {
+pub fn read_saved(text: Str) -> Books? {
   claim if result is some(read) {
     every taken in take_offs_in(read.decisions) { read.take_offs.has(taken) }
   }
 
-  var month = try json.try_decode<Month>(text)
+  var books = try json.try_decode<Books>(text)
 
   // An earlier version kept a take-off only in its decision.
-  month.take_offs += take_offs_in(month.decisions).filter(taken => not month.take_offs.has(taken))
-  is_whole = month.past.line_count <= month.expenses.size
-    and month.past.claims.all((id, closed) => restored(month.expenses[id], closed) is not none)
-  if is_whole { month } else { none }
+  books.take_offs += take_offs_in(books.decisions).filter(taken => not books.take_offs.has(taken))
+  is_whole = books.past.line_count <= books.expenses.size
+    and books.past.claims.all((id, closed) => restored(books.expenses[id], closed) is not none)
+  if is_whole { books } else { none }
 }
 
-pub spec fn Month.terms(self) -> Terms {
+pub spec fn Books.terms(self) -> Terms {
   Terms { policy: @policy, expenses: @expenses, past: @past }
 }
 
-pub spec fn Month.standing(self) -> [Decision] { @terms().standing(@decisions) }
+pub spec fn Books.standing(self) -> [Decision] { @terms().standing(@decisions) }
 
 // Replays the decisions. It keeps every one that still stands, in order, and no other.
-pub fn Month.ledger(self) -> Ledger {
+pub fn Books.ledger(self) -> Ledger {
   claim result.expenses == @expenses and result.spending.policy == @policy
   claim identical(result.past, @past) and @past.line_count <= @expenses.size
   claim result.decisions() == @past.decisions() + @standing()
@@ -67,14 +68,14 @@ pub fn Month.ledger(self) -> Ledger {
   replayed
 }
 
-pub spec fn Month.accepts(self, decisions: [Decision]) -> Bool {
+pub spec fn Books.accepts(self, decisions: [Decision]) -> Bool {
   every at, decision in decisions {
     @terms().allows(@past.decisions() + @standing() + decisions[..at], decision)
   }
 }
 
 // Makes all of the decisions, or else none.
-pub fn Month.decide(edit self, decisions: [Decision]) {
+pub fn Books.decide(edit self, decisions: [Decision]) {
   spec made = (old self).standing()
   claim succeeds == (old self).accepts(decisions)
   claim if fails { identical(self, old self) }
@@ -82,7 +83,7 @@ pub fn Month.decide(edit self, decisions: [Decision]) {
   // They're kept after those that stood, a replay finds them all, and each take-off is remembered.
   claim if succeeds { @decisions == made + decisions and @standing() == @decisions }
   claim if succeeds { @take_offs == old @take_offs + take_offs_in(decisions) }
-  claim self == Month { ..old self, decisions: @decisions, take_offs: @take_offs }
+  claim self == Books { ..old self, decisions: @decisions, take_offs: @take_offs }
     and @keeps_closed(old self)
 
   var checked = @ledger()
@@ -98,14 +99,14 @@ pub fn Month.decide(edit self, decisions: [Decision]) {
 }
 
 // Whether each month that was closed `earlier` still has just the same claims.
-pub spec fn Month.keeps_closed(self, earlier: Month) -> Bool {
+pub spec fn Books.keeps_closed(self, earlier: Books) -> Bool {
   @past.keeps(earlier.past)
     and every id, _ in earlier.past.claims { @expenses.get(id) == earlier.expenses.get(id) }
 }
 
 // What every change promises. It decides nothing, drops what it reopens, and leaves alone the
 // closed months, the questions, the take-offs and every decision that it has no cause to undo.
-pub spec fn Month.is_revision_of(self, earlier: Month, reopened: Size?) -> Bool {
+pub spec fn Books.is_revision_of(self, earlier: Books, reopened: Size?) -> Bool {
   made = Change { before: earlier.terms(), after: @terms(), reopened }
   @questions == earlier.questions
     and @take_offs == earlier.take_offs
@@ -120,7 +121,7 @@ pub spec fn Month.is_revision_of(self, earlier: Month, reopened: Size?) -> Bool 
 
 // This also reopens a later trim that now has more room, and the duplicates of whatever goes back,
 // so that nobody is left short.
-pub fn Month.reopen(edit self, id: Size) {
+pub fn Books.reopen(edit self, id: Size) {
   claim @is_revision_of(old self, id)
   claim @policy == old @policy and @expenses == old @expenses
   claim every decision in (old self).standing() {
@@ -135,7 +136,7 @@ pub fn Month.reopen(edit self, id: Size) {
   proof change.duplicates_keep_originals(@terms(), stood, @decisions)
 }
 
-pub fn Month.set_policy(edit self, policy: Policy) {
+pub fn Books.set_policy(edit self, policy: Policy) {
   // What the closed months paid is in the currency that they had.
   require @past.months.is_empty() or policy.currency == @policy.currency
   claim @is_revision_of(old self, none)
@@ -168,7 +169,7 @@ pub fn Month.set_policy(edit self, policy: Policy) {
 }
 
 // The claim is reopened, since any decision was about other shares.
-pub fn Month.set_guests(edit self, id: Size, guests: [Text]) {
+pub fn Books.set_guests(edit self, id: Size, guests: [Text]) {
   require not @past.has(id)
   claim @is_revision_of(old self, id)
   claim @policy == old @policy
@@ -188,7 +189,7 @@ pub fn Month.set_guests(edit self, id: Size, guests: [Text]) {
 }
 
 // A line that's changed is reopened unless it was rejected, and so are its duplicates.
-pub fn Month.set_expenses(edit self, take expenses: List<Expense>) {
+pub fn Books.set_expenses(edit self, take expenses: List<Expense>) {
   require expenses.size >= @expenses.size
   require every id, _ in @past.claims { expenses.get(id) == @expenses.get(id) }
   claim @is_revision_of(old self, none)
@@ -197,9 +198,9 @@ pub fn Month.set_expenses(edit self, take expenses: List<Expense>) {
   @revise(@policy, expenses)
 }
 
-// If a decision that no longer stands were kept, a change could bring it back unasked. A month that
-// was saved under earlier rules may start with some.
-fn Month.revise(
+// If a decision that no longer stands were kept, a change could bring it back unasked. Books that
+// were saved under earlier rules may start with some.
+fn Books.revise(
   edit self,
   take policy: Policy,
   take expenses: List<Expense>,
@@ -227,18 +228,18 @@ fn Month.revise(
   proof terms.replay_keeps_all(@terms(), @decisions)
 }
 
-pub fn Month.standing_decisions(self) -> List<Decision> {
+pub fn Books.standing_decisions(self) -> List<Decision> {
   claim result == @standing() and @past.line_count <= @expenses.size
 
   @ledger().open_entries().map(entry => entry.decision)
 }
 
-pub fn Month.count_reopened_by(self, policy: Policy) -> Int {
+pub fn Books.count_reopened_by(self, policy: Policy) -> Int {
   // That's just as many as `set_policy` would drop.
   claim result == @standing().size - Terms { ..@terms(), policy }.standing(@standing()).size
 
   decisions = @standing_decisions()
-  decisions.size - Month { ..self, policy, decisions }.ledger().open_entries().size
+  decisions.size - Books { ..self, policy, decisions }.ledger().open_entries().size
 }
 
 pub table Unclosable | message: Str {
@@ -247,8 +248,8 @@ pub table Unclosable | message: Str {
   used_name          | "A past month already has that name."
 }
 
-pub spec fn Month.is_closing_of(self, earlier: Month) -> Bool {
-  self == Month { ..earlier, decisions: [], past: @past }
+pub spec fn Books.is_closing_of(self, earlier: Books) -> Bool {
+  self == Books { ..earlier, decisions: [], past: @past }
     and @keeps_closed(earlier)
     and @past.months.size == earlier.past.months.size + 1
     and @past.months.last()?.policy == @policy
@@ -258,7 +259,7 @@ pub spec fn Month.is_closing_of(self, earlier: Month) -> Bool {
 }
 
 // Every decided claim closes, and the pending ones are carried over.
-pub fn Month.close(edit self, name: Str) {
+pub fn Books.close_month(edit self, name: Str) {
   claim succeeds
     == (not (old self).standing().is_empty()
       and written(name) is some(given)
@@ -278,7 +279,7 @@ pub fn Month.close(edit self, name: Str) {
 }
 
 // Drops the open month, apart from the claims that were last carried over. Those are pending again.
-pub fn Month.drop_open_lines(edit self) {
+pub fn Books.drop_open_lines(edit self) {
   require @past.line_count <= @expenses.size
   claim @keeps_closed(old self) and identical(@past, old @past) and @policy == old @policy
   claim @expenses == (old @expenses)[..@past.line_count] and @decisions.is_empty()
@@ -292,16 +293,16 @@ pub fn Month.drop_open_lines(edit self) {
   @decisions = []
 }
 
-pub fn Month.ask(edit self, id: Size, text: Words) {
-  claim self == Month { ..old self, questions: @questions } and @keeps_closed(old self)
+pub fn Books.ask(edit self, id: Size, text: Words) {
+  claim self == Books { ..old self, questions: @questions } and @keeps_closed(old self)
   claim @questions == old @questions + [Question { id, text, answer: none }]
 
   @questions.push(Question { id, text })
 }
 
 // Answers the oldest open question about a claim.
-pub fn Month.answer(edit self, id: Size, text: Words) {
-  claim self == Month { ..old self, questions: @questions }
+pub fn Books.answer(edit self, id: Size, text: Words) {
+  claim self == Books { ..old self, questions: @questions }
     and @keeps_closed(old self)
     and @questions.size == old @questions.size
   spec oldest =

@@ -1,63 +1,0 @@
-import ./examples { approve, meal, reject, take_off, trim }
-import ./ledger { Refusal }
-
-// Lunch was approved, and then dinner was trimmed to the $45 that was left.
-fn lunch_and_dinner() -> Month {
-  var month = Month {
-    expenses: [meal("Ana", 30_00), meal("Ana", 60_00), meal("Ben", 90_00), meal("Cy", 9_00)],
-  }
-
-  month.decide([approve(0), trim(1, 45_00), approve(2, because: "Airport"), reject(3)])
-  month
-}
-
-fn decided(month: Month) -> List<Int> { month.decisions.map(decision => Int(decision.id)) }
-
-test "reopening a claim reopens the trim that it caused" {
-  var month = lunch_and_dinner()
-  month.reopen(0)
-  expect decided(month) == [2, 3]
-}
-
-test "a lower limit reopens what has no reason, and raising it again doesn't undo that" {
-  var month = lunch_and_dinner()
-  expect month.count_reopened_by(Policy { meal: 25_00 }) == 2
-  month.set_policy(Policy { meal: 25_00 })
-  month.set_policy(Policy {})
-  expect decided(month) == [2, 3]
-}
-
-test "a higher limit reopens only the trim" {
-  var month = lunch_and_dinner()
-  month.set_policy(Policy { meal: 80_00 })
-  expect decided(month) == [0, 2, 3]
-}
-
-test "several decisions are made together or not at all" {
-  var month = Month { expenses: [meal("Ana", 30_00), meal("Ana", 60_00)] }
-  expect month.decide([approve(0), approve(1)]) fails Refusal.over_limit
-  expect month.decisions.is_empty()
-}
-
-test "a month reads back as it was saved" {
-  var month = lunch_and_dinner()
-  month.ask(1, "Who was there?")
-  month.ask(1, "Where?")
-  month.answer(1, "Just me")
-  expect month.questions.map(question => question.answer is none) == [false, true]
-  expect json.try_decode<Month>(json.encode(month)) == month
-}
-
-test "a note on a claim that was within the limit doesn't excuse it under a lower one" {
-  var month = Month { expenses: [meal("Ana", 70_00)] }
-  month.decide([Decision { id: 0, verdict: :approve, reason: "Receipt seen" }])
-  expect month.count_reopened_by(Policy { meal: 60_00 }) == 1
-}
-
-test "a part-paid claim stands under any limit that its rest fits, and repays no more" {
-  var month = Month { expenses: [meal("Ana", 70_00)] }
-  month.decide([take_off(0, 22_00)])
-  month.set_policy(Policy { meal: each(48_00, 70_00, 1_000_000_000) })
-  expect month.ledger().entries.map(entry => entry.repays()) == [48_00]
-  expect month.count_reopened_by(Policy { meal: 47_99 }) == 1
-}
