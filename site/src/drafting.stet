@@ -33,10 +33,8 @@ pub fn write_answer(line: Line, answer: Str) {
   @notes[claim_key_of(line)] = Note { ..note_on(line), answer }
 }
 
-// The most that could be repaid now without going over a limit.
-pub fn within_limits(bill: Expense) -> Int { desk.review.ledger.fitting(bill).values().sum() }
-
-pub fn excess(bill: Expense) -> Int { bill.amount - within_limits(bill) }
+// How much of a bill would go over a limit, if it were approved now.
+pub fn excess(bill: Expense) -> Int { bill.amount - desk.review.ledger.most_that_fits(bill) }
 
 pub fn decide(line: Line, verdict: Verdict, duplicate_of: Size? = none) {
   submit(line, verdict, duplicate_of: duplicate_of) catch refusal {
@@ -67,7 +65,8 @@ fn same_bill_as(original: Line) -> Text {
 }
 
 pub fn trim(line: Line) {
-  if excess(line.expense) > 0 { decide(line, :trim(within_limits(line.expense))) }
+  most = desk.review.ledger.most_that_fits(line.expense)
+  if most < line.expense.amount { decide(line, :trim(most)) }
 }
 
 pub fn ask(line: Line) {

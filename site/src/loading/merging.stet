@@ -199,7 +199,7 @@ fn spares(closed: Ledger, matched: Expense, was: Expense) -> Bool {
 
   if closed.past.claims.is_empty() or matched == was { return false }
   if closed.has_paid_for(was) and not closed.has_paid_for(matched) { return true }
-  if closed.fitting(matched).values().sum() > closed.fitting(was).values().sum() { return true }
+  if closed.most_that_fits(matched) > closed.most_that_fits(was) { return true }
   if was.category != :meal { return false }
 
   (before, now) = (closed.largest_in_full(was), closed.largest_in_full(matched))
@@ -221,7 +221,7 @@ spec fn claimants_in(expenses: [Expense]) -> [Text] { expenses.map(expense => ex
 
 spec fn needs_as_much(paid: Ledger, now: Expense, was: Expense) -> Bool {
   (if paid.has_paid_for(was) { paid.has_paid_for(now) })
-    and paid.fitting(now).values().sum() <= paid.fitting(was).values().sum()
+    and paid.most_that_fits(now) <= paid.most_that_fits(was)
     // Taking something off can leave any smaller amount.
     and every amount: Amount {
       if was.category == :meal

@@ -220,7 +220,7 @@ test "a claimant's spelling beats any open guest's, and no decision or payment c
     add_lines(edit books, [
       meal("Host {id}", 70_01 * (party.size + 1), guests: guests, at: "Place {id}"),
     ])
-    fits = books.ledger().fitting(books.expenses[id]).values().sum()
+    fits = books.ledger().most_that_fits(books.expenses[id])
     decision = match party.outcome {
       :approved => approve(id, because: "Agreed")
       :trimmed => trim(id, fits)
@@ -401,8 +401,8 @@ fn needs_of(books: Books, id: Size) -> List<Bool> {
 fn is_spared(before: Books, after: Books, id: Size) -> Bool {
   (needed, needs) = (needs_of(before, id), needs_of(after, id))
   (any at, was_needed in needed { was_needed and not needs[at] })
-    or after.ledger().fitting(after.expenses[id]).values().sum()
-      > before.ledger().fitting(before.expenses[id]).values().sum()
+    or after.ledger().most_that_fits(after.expenses[id])
+      > before.ledger().most_that_fits(before.expenses[id])
 }
 
 test "whatever is taken off, a guest is matched unless that would spare a tick or a reason" (

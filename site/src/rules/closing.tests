@@ -9,7 +9,7 @@ import ./repayment { RepaymentList, details_csv, list_of }
 fn outlook(review: Review, line: Line) -> (Bool, Int, List<Doubt>) {
   (
     review.ledger.has_paid_for(line.expense),
-    review.ledger.fitting(line.expense).values().sum(),
+    review.ledger.most_that_fits(line.expense),
     doubts_about(review, line).filter(doubt => doubt.kind != :refused_before),
   )
 }

@@ -36,7 +36,7 @@ test "a meal that Approve all pays would fit without the guests who aren't claim
       rest.decide(approvals.filter(other => other != approval))
       paid = books.expenses[approval.id]
       struck = Expense { ..paid, guests: paid.guests.filter(guest => claimants.has(guest)) }
-      expect rest.ledger().fitting(struck).values().sum() == paid.amount
+      expect rest.ledger().most_that_fits(struck) == paid.amount
     }
   }
 }

@@ -9,7 +9,7 @@ fn suggested(past: Past, dates: Str) -> Text? {
   past.suggest_name(dates.split(' ').list().filter_map(date => Date.parse(date)))
 }
 
-fn fits(books: Books, id: Size) -> Int { books.ledger().fitting(books.expenses[id]).values().sum() }
+fn fits(books: Books, id: Size) -> Int { books.ledger().most_that_fits(books.expenses[id]) }
 
 test "a closing needs a decided claim, and a name that isn't blank or used" {
   var books = after_closing([meal("Ana", 9_00), meal("Ben", 8_00)], [approve(0)])

@@ -65,6 +65,6 @@ fn settle(edit books: Books, review: Review, line: Line) {
     return books.decide([duplicate(line.id, of: original)])
   }
 
-  fits = review.ledger.fitting(line.expense).values().sum()
+  fits = review.ledger.most_that_fits(line.expense)
   books.decide([if fits == line.expense.amount { approve(line.id) } else { trim(line.id, fits) }])
 }

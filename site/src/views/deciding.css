@@ -5,6 +5,6 @@ textarea { min-height: 3.25rem; }
 @media (max-width: 32rem) { .buttons button { flex-basis: 40%; } }
 
 .paid-already { display: flex; flex-wrap: wrap; align-items: center; gap: 0.5rem 1rem; padding-bottom: 0.75rem; border-bottom: 1px solid var(--border); }
-.paid-already p { flex-basis: 100%; }
+.paid-already :global(p) { flex-basis: 100%; }
 
 .decided { justify-items: start; overflow-wrap: anywhere; }

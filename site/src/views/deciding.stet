@@ -6,6 +6,7 @@ import ../rules/ledger { Entry }
 import ../rules/line { Line }
 import ../rules/reasons { reason_for }
 import ./taking_off { TakeOffDialog }
+import ./warnings { OverLimit, PaidAlready }
 
 pub view Deciding(line: Line) {
   var is_taking_off = false
@@ -17,14 +18,15 @@ pub view Deciding(line: Line) {
 
   <section class="panel deciding" aria-label="Your decision">
     if @paid_copy is some(id) {
-      <PaidAlready line={line} other={desk.review.lines[id]}/>
+      <div class="paid-already">
+        <PaidAlready line={line} by={id}>
+          <button class="primary" on.click={drafting.decide(line, :reject, duplicate_of: id)}>
+            "Reject as a duplicate"
+          </button>
+        </PaidAlready>
+      </div>
     }
-    if @excess > 0 {
-      <p class="excess">
-        <b class="warning">"{desk.money(@excess)} of this is over the limit."</b>
-        " Approving it needs a reason."
-      </p>
-    }
+    <OverLimit excess={@excess} of="this"/>
     <label>
       "Reason or question"
       <textarea
@@ -61,27 +63,6 @@ pub view Deciding(line: Line) {
   if @is_taking_off {
     <TakeOffDialog line={line} paid_copy={@paid_copy} on.close={@is_taking_off = false}/>
   }
-}
-
-view PaidAlready(line: Line, other: Line) {
-  <div class="paid-already">
-    <p><b class="danger">"Claim {other.number()} already pays for this bill."</b></p>
-    <button class="primary" on.click={drafting.decide(line, :reject, duplicate_of: other.id)}>
-      "Reject as a duplicate"
-    </button>
-    <SeparateBill line={line}/>
-  </div>
-}
-
-pub view SeparateBill(line: Line) {
-  <label>
-    <input
-      type="checkbox"
-      checked={drafting.note_on(line).is_separate_bill}
-      on.change={drafting.mark_separate(line, checked)}
-    />
-    "It’s a separate bill"
-  </label>
 }
 
 pub view Outcome(line: Line, entry: Entry) {

@@ -5,7 +5,7 @@ import ../drafting
 import ../loading/cells { read_amount }
 import ../rules/decision { Item }
 import ../rules/line { Line }
-import ./deciding { SeparateBill }
+import ./warnings { OverLimit, PaidAlready }
 
 pub view TakeOffDialog(line: Line, paid_copy: Size?, on.close) {
   var amount = ""
@@ -54,18 +54,8 @@ pub view TakeOffDialog(line: Line, paid_copy: Size?, on.close) {
           </label>
         }
       </fieldset>
-      if paid_copy is some(id) {
-        <p>
-          <b class="danger">"Claim {desk.review.lines[id].number()} already pays for this bill."</b>
-        </p>
-        <SeparateBill line={line}/>
-      }
-      if @excess > 0 {
-        <p class="excess">
-          <b class="warning">"{desk.money(@excess)} of the rest is over the limit."</b>
-          " Approving it needs a reason."
-        </p>
-      }
+      if paid_copy is some(id) { <PaidAlready line={line} by={id}/> }
+      <OverLimit excess={@excess} of="the rest"/>
       <label>
         "Reason or note"
         <textarea
