@@ -156,7 +156,7 @@ pub fn close_month(name: Str) -> Bool { change(it => it.close_month(name)) }
 pub fn start_month(found: Sheet) -> Bool {
   is_made = change(it => {
     it.drop_open_lines()
-    merging.add_lines(edit it, found.expenses, formerly: found.formerly)
+    merging.add_lines(edit it, found)
   })
 
   if not is_made { return false }
@@ -170,7 +170,7 @@ pub fn start_over() -> Bool {
 
 pub fn add_lines(found: Sheet) -> Bool {
   decided_before = @review.ledger.entries.size
-  is_made = change(it => merging.add_lines(edit it, found.expenses, formerly: found.formerly))
+  is_made = change(it => merging.add_lines(edit it, found))
   if not is_made { return false }
   reopened = decided_before - @review.ledger.entries.size
   if reopened > 0 {

@@ -21,9 +21,6 @@ const meal_words: List<Text> = [
 
 const hotel_words: List<Text> = ["hotel", "motel", "lodging", "accommodation"]
 
-// A saved month may have lines that were loaded before these words were known.
-pub const newer_words: List<Text> = ["brunch", "supper", "motel"]
-
 const words_for_nobody: List<Text> = ["n/a", "none", "nobody", "alone", "self", "me", "myself"]
 
 // Reads 1,234.50 and 1.234,50 alike. The sign of any other currency is refused.
@@ -106,19 +103,17 @@ pub spec fn category_named(cell: Str) -> Category {
 }
 
 // Whatever isn't a meal or a hotel, such as a taxi, is held to the limit for single purchases.
-pub fn read_category(cell: Str, ignoring: [Text] = []) -> Category {
-  claim if ignoring.is_empty() { result == category_named(cell) }
+pub fn read_category(cell: Str) -> Category {
+  claim result == category_named(cell)
 
   folded = text_search.fold(cell)
-  if has_any(folded, meal_words, ignoring) { return :meal }
+  if has_any(folded, meal_words) { return :meal }
 
   // "Remotely" has "motel" inside it.
-  if has_any(folded.replace("remotely", " "), hotel_words, ignoring) { :hotel } else { :purchase }
+  if has_any(folded.replace("remotely", " "), hotel_words) { :hotel } else { :purchase }
 }
 
-fn has_any(text: Str, words: [Text], ignoring: [Text]) -> Bool {
-  words.any(word => text.contains(word) and not ignoring.has(word))
-}
+fn has_any(text: Str, words: [Text]) -> Bool { words.any(word => text.contains(word)) }
 
 // A comma separates names, unless they're written `like` one that has a comma, such as "Ruiz, Ana".
 pub fn read_names(cell: Str, like: Str = "") -> List<Text> {

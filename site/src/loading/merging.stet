@@ -5,6 +5,7 @@ import ../rules/expense { Expense }
 import ../rules/ledger { Ledger }
 import ../rules/money { Amount }
 import ./names { Team, is_only_match, merchant_key_of, person_key_of }
+import ./sheet { Sheet }
 
 pub type Spellings { people: Map<Text, Text>, places: Map<Text, Text> }
 
@@ -35,7 +36,8 @@ fn Spellings.respell(edit self, expense: Expense) -> Expense {
   }
 }
 
-pub fn add_lines(edit books: Books, incoming: [Expense], formerly: Map<Expense, Expense> = Map()) {
+pub fn add_lines(edit books: Books, sheet: Sheet) {
+  spec incoming = sheet.expenses
   spec respelled = Books { ..old books, expenses: with_own_spellings(old books, incoming) }
   claim books.is_revision_of(respelled, none) and books.policy == (old books).policy
   claim books.keeps_closed(old books)
@@ -78,14 +80,14 @@ pub fn add_lines(edit books: Books, incoming: [Expense], formerly: Map<Expense, 
   }
 
   // Nor is a new line spared one by the matching of its own guests.
-  claim every at, was in new_lines(respelled.expenses, incoming, formerly: formerly) {
+  claim every at, was in new_lines(respelled.expenses, sheet) {
     now = books.expenses[respelled.expenses.size + at]
     books.past.claims.is_empty() or now == was or needs_as_much(paid, now, was)
   }
 
   closed = closed_payments(books)
-  books.expenses = with_own_spellings(books, incoming)
-  added = new_lines(books.expenses, incoming, formerly: formerly)
+  books.expenses = with_own_spellings(books, sheet.expenses)
+  added = new_lines(books.expenses, sheet)
   known = books.expenses.map(expense => expense.claimant)
   team = Team(known + added.map(expense => expense.claimant))
 
@@ -212,9 +214,9 @@ fn spares(closed: Ledger, matched: Expense, was: Expense) -> Bool {
 }
 
 // How many of the incoming lines the closed months have. They're paired off before the open one's.
-pub fn count_closed(books: Books, incoming: [Expense], formerly: Map<Expense, Expense>) -> Int {
+pub fn count_closed(books: Books, sheet: Sheet) -> Int {
   if books.past.claims.is_empty() { return 0 }
-  incoming.size - new_lines(closed_lines(books), incoming, formerly: formerly).size
+  sheet.expenses.size - new_lines(closed_lines(books), sheet).size
 }
 
 spec fn claimants_in(expenses: [Expense]) -> [Text] { expenses.map(expense => expense.claimant) }
@@ -251,32 +253,28 @@ spec fn is_matched(guest: Text, now: Text, known: [Text], claimants: [Text]) -> 
 
 // Returns the incoming lines that aren't loaded yet, so loading a file twice adds nothing. A line
 // that's repeated within a file is kept, since that's something for the manager to see.
-pub fn new_lines(
-  loaded: [Expense],
-  incoming: [Expense],
-  formerly: Map<Expense, Expense> = Map(),
-) -> List<Expense> {
+pub fn new_lines(loaded: [Expense], sheet: Sheet) -> List<Expense> {
   // Only names are changed, so a line keeps the limit that the preview showed for it.
   claim every line in result {
-    any source in incoming { differ_only_in_names(line, source) }
+    any source in sheet.expenses { differ_only_in_names(line, source) }
   }
 
   // A new month has every line of its file, once.
   claim if loaded.is_empty() {
-    result.size == incoming.size
-      and every at, line in result { differ_only_in_names(line, incoming[at]) }
+    result.size == sheet.expenses.size
+      and every at, line in result { differ_only_in_names(line, sheet.expenses[at]) }
   }
 
   var spellings = Spellings(loaded), unmatched = Map<Expense, Int>()
-  spellings.learn(incoming)
+  spellings.learn(sheet.expenses)
   for expense in loaded { unmatched.increment(identity(expense)) }
 
   // Exact copies are paired off first, so that another line's former reading can't take their
   // place.
   var inexact = List<Expense>(), lines = List<Expense>()
-  for at, expense in incoming {
-    invariant every one in inexact { incoming.has(one) }
-    invariant if loaded.is_empty() { unmatched.is_empty() and inexact == incoming[..at] }
+  for at, expense in sheet.expenses {
+    invariant every one in inexact { sheet.expenses.has(one) }
+    invariant if loaded.is_empty() { unmatched.is_empty() and inexact == sheet.expenses[..at] }
 
     if not pair_off(edit unmatched, spellings.respell(expense)) { inexact.push(expense) }
   }
@@ -285,10 +283,10 @@ pub fn new_lines(
     invariant if loaded.is_empty() {
       unmatched.is_empty()
         and lines.size == at
-        and every done, line in lines { differ_only_in_names(line, incoming[done]) }
+        and every done, line in lines { differ_only_in_names(line, sheet.expenses[done]) }
     }
 
-    if formerly.get(expense) is some(former)
+    if sheet.old_readings.of(expense) is some(former)
         and pair_off(edit unmatched, spellings.respell(former)) {
       continue
     }

@@ -1,40 +1,28 @@
 import unicode
 import ../rules/decision { Decision }
-import ../rules/examples { after_closing, approve, hotel, meal, purchase, reject, take_off, trim }
+import ../rules/examples { after_closing, approve, meal, purchase, reject, take_off, trim }
 import ../rules/expense { Policy }
 import ../rules/ledger { Refusal }
 import ../rules/review { Review }
-
-// The lines that a file adds to a month, with their guests matched.
-fn added_to(loaded: [Expense], incoming: [Expense]) -> List<Expense> {
-  var books = Books { expenses: loaded }
-  add_lines(edit books, incoming)
-  books.expenses[loaded.size..]
-}
+import ./files { added_to, load, new_to }
 
 test "a name takes the spelling that the month knows, or else its owner's" {
   loaded = [meal("Ana Ruíz", 5_00, at: "Joe's Café")]
   incoming = [meal("ANA RUIZ", 9_00, guests: ["ben"], at: "JOES CAFE"), meal("Ben", 7_00)]
-  expect new_lines(loaded, incoming)
+  expect new_to(loaded, incoming)
     == [meal("Ana Ruíz", 9_00, guests: ["Ben"], at: "Joe's Café"), meal("Ben", 7_00)]
 }
 
 test "a repeat within a file is kept, and one that's already loaded isn't" {
   lunch = meal("Ana", 9_00)
-  expect new_lines([], [lunch, lunch]) == [lunch, lunch]
-  expect new_lines([lunch], [lunch, lunch]) == [lunch]
-}
-
-test "a motel isn't mistaken for its parking, when the file has both" {
-  (motel, parking) = (hotel("Ana", 20_00), purchase("Ana", 20_00, at: "Inn"))
-  expect new_lines([parking], [motel, parking], formerly: Map.of_pairs([(motel, parking)]))
-    == [motel]
+  expect new_to([], [lunch, lunch]) == [lunch, lunch]
+  expect new_to([lunch], [lunch, lunch]) == [lunch]
 }
 
 test "loading anything twice adds nothing" (expenses: List<Expense>) {
-  first = new_lines([], expenses)
+  first = new_to([], expenses)
   expect first.map(expense => expense.amount) == expenses.map(expense => expense.amount)
-  expect new_lines(first, expenses).is_empty()
+  expect new_to(first, expenses).is_empty()
 }
 
 test "a guest's first name is completed only if just one claimant has it" {
@@ -49,18 +37,15 @@ test "a late match also reopens the trim that the meal had caused" {
   }
 
   books.decide([approve(0), trim(1, 5_00)])
-  add_lines(edit books, [meal("Ben Okafor", 70_00, at: "Fork")])
+  load(edit books, [meal("Ben Okafor", 70_00, at: "Fork")])
   expect books.decisions.is_empty()
 }
 
 test "a guest who was corrected to another Ben isn't matched again by more of Ben's lines" {
   var books = Books {}
-  add_lines(edit books, [
-    meal("Ana Ruiz", 140_00, guests: ["Ben"]),
-    meal("Ben Okafor", 5_00, day: 5),
-  ])
+  load(edit books, [meal("Ana Ruiz", 140_00, guests: ["Ben"]), meal("Ben Okafor", 5_00, day: 5)])
   books.set_guests(0, ["Ben"])
-  add_lines(edit books, [meal("Ben Okafor", 6_00, day: 6)])
+  load(edit books, [meal("Ben Okafor", 6_00, day: 6)])
   expect books.expenses[0].guests == ["Ben"]
 }
 
@@ -70,7 +55,7 @@ test "a saved decision about no claim doesn't decide a line that's added later" 
     decisions: [approve(0), approve(1, because: "Agreed")],
   }
 
-  add_lines(edit books, [meal("Ben", 900_00)])
+  load(edit books, [meal("Ben", 900_00)])
   expect books.decisions == [approve(0)]
 }
 
@@ -112,7 +97,7 @@ test "however the files come, a meal counts against its true diners, and was pai
   for file in 0..=3 {
     earlier = Review(books).lines
     loaded = dinners.count(dinner => dinner.file <= file)
-    add_lines(edit books, meals[earlier.size..loaded])
+    load(edit books, meals[earlier.size..loaded])
     for line in Review(books).lines {
       dinner = dinners[line.id]
       expect Set.of(line.shares.map((allowance, _) => allowance.person))
@@ -173,7 +158,7 @@ test "however colleagues are written as guests, each has one share and nobody el
   })
 
   var books = Books {}
-  add_lines(edit books, meals + colleagues.map(name => purchase(name, 5_00)))
+  load(edit books, meals + colleagues.map(name => purchase(name, 5_00)))
   for id, (host, mentions) in dinners {
     expect Set.of(Review(books).lines[id].shares.map((allowance, _) => allowance.person))
       == Set.of([colleagues[host]] + mentions.map(mention => colleagues[mention.who]))
@@ -184,9 +169,9 @@ test "however a guest is written, they become the colleague whose own file comes
   mention: Mention,
 ) {
   var books = Books {}
-  add_lines(edit books, [meal("Dee Wu", 90_00, guests: [as_written(mention)])])
+  load(edit books, [meal("Dee Wu", 90_00, guests: [as_written(mention)])])
   books.decide([approve(0)])
-  add_lines(edit books, colleagues.map(name => purchase(name, 5_00)))
+  load(edit books, colleagues.map(name => purchase(name, 5_00)))
 
   expect books.expenses[1..].map(expense => expense.claimant) == colleagues
   expect books.expenses[0].guests == [colleagues[mention.who]]
@@ -217,7 +202,7 @@ test "a claimant's spelling beats any open guest's, and no decision or payment c
   var books = Books {}
   for id, party in parties {
     guests = party.guests.map(((who, how)) => misspelled(who, how))
-    add_lines(edit books, [
+    load(edit books, [
       meal("Host {id}", 70_01 * (party.size + 1), guests: guests, at: "Place {id}"),
     ])
     fits = books.ledger().most_that_fits(books.expenses[id])
@@ -235,7 +220,7 @@ test "a claimant's spelling beats any open guest's, and no decision or payment c
 
   before = books
   closed_guests = books.past.claims.keys().flat_map(id => books.expenses[id].guests)
-  add_lines(edit books, colleagues.map(name => purchase(name, 5_00)))
+  load(edit books, colleagues.map(name => purchase(name, 5_00)))
   expect books.decisions == before.decisions and payments_in(books) == payments_in(before)
 
   names = colleagues.map(own => {
@@ -262,7 +247,7 @@ test "brackets that tell two people apart still do" {
 
 test "a claimant isn't repaid under the name of a restaurant" {
   loaded = [meal("Ana", 9_00, at: "Wendy's")]
-  expect new_lines(loaded, [purchase("Wendy S.", 30_00)]) == [purchase("Wendy S.", 30_00)]
+  expect new_to(loaded, [purchase("Wendy S.", 30_00)]) == [purchase("Wendy S.", 30_00)]
 }
 
 test "people and places never take each other's spellings" (
@@ -276,8 +261,8 @@ test "people and places never take each other's spellings" (
   })
 
   var books = Books {}
-  add_lines(edit books, meals[..first_file % (meals.size + 1)])
-  add_lines(edit books, meals)
+  load(edit books, meals[..first_file % (meals.size + 1)])
+  load(edit books, meals)
   expect books.expenses == meals
 }
 
@@ -306,7 +291,7 @@ test "the same letters are one person only if they make the same words, but alwa
 ) {
   (first, second) = (lettered(one), lettered(other))
   loaded = [purchase(first, 5_00, at: first)]
-  expect new_lines(loaded, [purchase(second, 9_00, at: second)])
+  expect new_to(loaded, [purchase(second, 9_00, at: second)])
     == [purchase(if have_same_words(one, other) { first } else { second }, 9_00, at: first)]
 }
 
@@ -333,7 +318,7 @@ test "a guest has a claimant's first name only if it has the same words" (
 // Ana's dinner with Dee is paid and closed, and a meal of Cy's with Dee is carried over.
 fn after_dee_arrives(carried: Expense) -> Books {
   var books = after_closing([meal("Ana", 120_00, guests: ["Dee"]), carried], [approve(0)])
-  add_lines(edit books, [purchase("Dee Park", 5_00)])
+  load(edit books, [purchase("Dee Park", 5_00)])
   books
 }
 
@@ -353,13 +338,13 @@ test "a line that's in a closed month and the open one is counted for the closed
   lunch = meal("Ana", 9_00)
   books = after_closing([lunch, lunch], [approve(1)])
   retyped = meal("ANA", 9_00, guests: ["Tom"], at: "luca")
-  expect count_closed(books, List.filled(each(1, 2, 3), retyped), Map()) == 1
-  expect new_lines(books.expenses, [lunch, lunch, lunch]) == [lunch]
+  expect count_closed(books, Sheet { expenses: List.filled(each(1, 2, 3), retyped) }) == 1
+  expect new_to(books.expenses, [lunch, lunch, lunch]) == [lunch]
 }
 
 test "nor is a meal spared its tick by coming in the same file as the claimant" {
   var books = after_closing([meal("Ana", 120_00, guests: ["Dee"])], [approve(0)])
-  add_lines(edit books, [
+  load(edit books, [
     meal("Cy", 120_00, guests: ["Dee", "Ben"], day: 3),
     purchase("Dee Park", 5_00),
     purchase("Ben Okafor", 5_00),
@@ -418,8 +403,8 @@ test "whatever is taken off, a guest is matched unless that would spare a tick o
   line = Expense { ..snack_of("Ben", open), merchant: if is_same_place { "Luca" } else { "Fork" } }
   unmatched = Books { ..books, expenses: books.expenses + [line] }
 
-  if not is_in_one_file { add_lines(edit books, [line]) }
-  add_lines(edit books, [line, purchase("Dee Park", 5_00)])
+  if not is_in_one_file { load(edit books, [line]) }
+  load(edit books, [line, purchase("Dee Park", 5_00)])
 
   var matched = copy unmatched
   matched.expenses[1].guests =

@@ -104,17 +104,23 @@ pub fn Row.text(self, column: Column) -> Text {
   text
 }
 
+pub fn Row.with_text(self, column: Column, text: Str) -> Row {
+  var changed = self
+  changed.cells[column] = text
+  changed
+}
+
 fn Row.is_not(self, column: Column, wanted: Str) -> Problem {
   Problem { message: "“{@text(column)}” isn’t {wanted}." }
 }
 
-pub fn Row.expense(self, currency: Currency, order: DateOrder?, ignoring: [Text] = []) -> Expense {
+pub fn Row.expense(self, currency: Currency, order: DateOrder?) -> Expense {
   code = @text(:currency).upper_ascii()
   if code != "" and code != currency.code and code != currency.sign {
     fail @is_not(:currency, "this month’s currency, {currency.code}")
   }
 
-  category = cells.read_category(@text(:category), ignoring: ignoring)
+  category = cells.read_category(@text(:category))
   date = cells.read_date(@text(:date), order) else fail @is_not(:date, "a date")
   nights: Nights = if category == :hotel { @nights() } else { 1 }
   if date.plus_days(nights) is none { fail @is_not(:date, "a real date") }

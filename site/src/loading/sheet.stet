@@ -3,6 +3,7 @@ import csv
 import ../rules/expense { Category, Expense }
 import ../rules/money { Currency }
 import ./cells { DateOrder }
+import ./old_categories { OldReadings }
 import ./quotes
 import ./row { Layout, Problem, Row, first_line }
 
@@ -10,13 +11,12 @@ pub data Sheet {
   expenses: List<Expense> = [],
   // How each of their categories was read, by the file's words for it.
   categories: Map<Text, Category> = Map(),
-  // How an earlier version would have saved an expense, where that's different.
-  formerly: Map<Expense, Expense> = Map(),
   problems: List<Text> = [],
   // The headings of the columns that aren't read, as the file has them.
   unread: List<Text> = [],
   // A date has its year last and no order was chosen, so nothing has been read.
   needs_order: Bool = false,
+  old_readings: OldReadings = OldReadings(),
 }
 
 pub fn read_sheet(text: Str, currency: Currency, order: DateOrder?) -> Sheet {
@@ -63,8 +63,5 @@ fn Sheet.add(edit self, row: Row, currency: Currency, order: DateOrder?) {
   expense = row.expense(currency, order)
   @categories[row.text(:category)] = expense.category
   @expenses.push(expense)
-
-  // A row that the earlier version refused can't be in a saved month.
-  former = row.expense(currency, order, ignoring: cells.newer_words) catch Problem(_) { return }
-  if former != expense { @formerly[expense] = former }
+  @old_readings.add(expense, row, currency, order)
 }

@@ -1,5 +1,5 @@
 import json
-import ../loading/merging
+import ../loading/files { load }
 import ./books { read_saved }
 import ./doubts { Doubt, doubts_about }
 import ./playing { Move, Pick, Spend, expense_for, play }
@@ -53,7 +53,7 @@ test "a closed month's list is the one that it closed with, whatever comes later
   var books = Books {}, lists = List<Text>()
   for (spends, is_replaced, moves) in rounds {
     if is_replaced { books.drop_open_lines() }
-    merging.add_lines(edit books, spends.map(spend => expense_for(spend)))
+    load(edit books, spends.map(spend => expense_for(spend)))
     for move in [Move.settle(0), :settle(4), moves[0], :close, moves[1], moves[2]] {
       open = list_of(Review(books), none)
       play(edit books, move)

@@ -1,6 +1,6 @@
 // Takes something off a claim in drawn months, and follows it through whatever comes later.
 import json
-import ../loading/merging
+import ../loading/files { load }
 import ./books { Books, read_saved }
 import ./decision { Decision, Words }
 import ./examples { meal, take_off }
@@ -52,7 +52,7 @@ type Upset = move(Move) | match_guests | correct_guests(Pick) | replace | reload
 fn upset(edit books: Books, how: Upset) {
   match how {
     :move(move) => play(edit books, move)
-    :match_guests => merging.add_lines(edit books, [meal("P3 Okafor", 5_00, day: 20)])
+    :match_guests => load(edit books, [meal("P3 Okafor", 5_00, day: 20)])
     :correct_guests(pick) => if not books.past.has(pick) { books.set_guests(pick, ["P1"]) }
     :replace => if books.past.line_count > 0 { books.drop_open_lines() }
     :reload => books = read_saved(json.encode(books)) else panic("it was just saved")

@@ -154,9 +154,8 @@ view Preview(found: Sheet) {
 }
 
 view Choices(found: Sheet) {
-  live new_count =
-    merging.new_lines(desk.books.expenses, found.expenses, formerly: found.formerly).size
-  live closed_count = merging.count_closed(desk.books, found.expenses, found.formerly)
+  live new_count = merging.new_lines(desk.books.expenses, found).size
+  live closed_count = merging.count_closed(desk.books, found)
 
   fn start() {
     if not desk.start_month(found) { return }

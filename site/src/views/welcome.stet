@@ -1,8 +1,7 @@
 // The first screen, for as long as the open month has no lines.
 import ../desk
-import ../loading/sample
-import ../loading/sheet { Sheet }
 import ../frame
+import ../loading/sample
 
 pub view Welcome() {
   <section class="welcome">
@@ -18,10 +17,7 @@ pub view Welcome() {
       "You finish with a repayment list that has a reason for every cut."
     </p>
     <div class="row">
-      <button
-        class="primary"
-        on.click={_ = desk.start_month(Sheet { expenses: sample.expenses() })}
-      >
+      <button class="primary" on.click={_ = desk.start_month(sample.as_sheet())}>
         "Try a sample month"
       </button>
       <button on.click={frame.open(:loader)}>"Load your expenses"</button>
