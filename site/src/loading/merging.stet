@@ -2,9 +2,10 @@
 // where "ana ruiz" becomes the "Ana Ruíz" that the month already knows.
 import ../rules/books { Books }
 import ../rules/expense { Expense }
-import ../rules/ledger { Ledger }
-import ../rules/money { Amount }
-import ./names { Team, is_only_match, merchant_key_of, person_key_of }
+import ./closed_payments { spares_tick_or_reason }
+import ./matching { with_guests_matched }
+import ./names { merchant_key_of, person_key_of }
+import ./promises { are_matched, claimants_in, differ_only_in_names, is_respelling, needs_as_much }
 import ./sheet { Sheet }
 
 pub type Spellings { people: Map<Text, Text>, places: Map<Text, Text> }
@@ -62,7 +63,7 @@ pub fn add_lines(edit books: Books, sheet: Sheet) {
 
   // A guest becomes a new claimant who's the only one that they may be, and nobody else. Only a
   // closed claim is left out, or one that the match would part from a closed payment.
-  spec paid = closed_payments(old books)
+  spec paid = (old books).closed_ledger()
   claim every id, was in respelled.expenses {
     (earlier, all) = (claimants_in(respelled.expenses), claimants_in(books.expenses))
     are_matched(was, books.expenses[id], earlier, all)
@@ -85,51 +86,10 @@ pub fn add_lines(edit books: Books, sheet: Sheet) {
     books.past.claims.is_empty() or now == was or needs_as_much(paid, now, was)
   }
 
-  closed = closed_payments(books)
+  closed = books.closed_ledger()
   books.expenses = with_own_spellings(books, sheet.expenses)
   added = new_lines(books.expenses, sheet)
-  known = books.expenses.map(expense => expense.claimant)
-  team = Team(known + added.map(expense => expense.claimant))
-
-  // Only a new claimant is matched to earlier guests, so that a manager's correction isn't undone.
-  renamed = books.expenses.map(expense => with_full_names(expense, team, except: known))
-  kept = List.filled_by(renamed.size, id => {
-    was = books.expenses[id]
-    if closed.past.has(id) or spares(closed, renamed[id], was) { was } else { renamed[id] }
-  })
-
-  books.set_expenses(kept + added.map(line => with_safe_matches(line, team, closed)))
-
-  prove claimants_in(books.expenses) == team.claimants
-  prove every id, was in respelled.expenses {
-    are_matched(was, renamed[id], claimants_in(respelled.expenses), claimants_in(books.expenses))
-  }
-
-  prove every id, was in respelled.expenses {
-    books.expenses[id] == renamed[id]
-      or books.past.has(id)
-      or (books.expenses[id] == was
-        and not books.past.claims.is_empty()
-        and not needs_as_much(paid, renamed[id], was))
-  }
-}
-
-// Matches a new line's guests, apart from any whose match would spare it a tick or a reason.
-fn with_safe_matches(line: Expense, team: Team, closed: Ledger) -> Expense {
-  claim result == Expense { ..line, guests: result.guests }
-  claim closed.past.claims.is_empty() or result == line or needs_as_much(closed, result, line)
-
-  matched = with_full_names(line, team)
-  if not spares(closed, matched, line) { return matched }
-
-  var safe = line
-  for at, guest in line.guests {
-    guests = safe.guests.map(one => if one == guest { matched.guests[at] } else { one })
-    tried = Expense { ..line, guests }
-    if not spares(closed, tried, line) { safe = tried }
-  }
-
-  safe
+  books.set_expenses(with_guests_matched(books.expenses, added, closed))
 }
 
 // A new claimant's own spelling replaces the one that they had as a guest, unless a closed month
@@ -142,11 +102,11 @@ fn with_own_spellings(books: Books, incoming: [Expense]) -> List<Expense> {
     is_respelling(result[id], was)
       and (books.past.claims.is_empty()
         or result[id] == was
-        or needs_as_much(closed_payments(books), result[id], was))
+        or needs_as_much(books.closed_ledger(), result[id], was))
   }
 
   var settled = Set.of(books.expenses.map(expense => person_key_of(expense.claimant)))
-  for expense in closed_lines(books) {
+  for expense in books.closed_expenses() {
     for guest in expense.guests { settled.add(person_key_of(guest)) }
   }
 
@@ -167,88 +127,19 @@ fn with_own_spellings(books: Books, incoming: [Expense]) -> List<Expense> {
   if expenses == books.expenses { return expenses }
 
   // An earlier version may have saved one guest under two spellings, and so as two diners.
-  closed = closed_payments(books)
+  closed = books.closed_ledger()
   for id, was in books.expenses {
-    if spares(closed, expenses[id], was) { return books.expenses }
+    if spares_tick_or_reason(closed, expenses[id], was) { return books.expenses }
   }
 
   stands = Books { ..books, expenses }.standing_decisions() == books.standing_decisions()
   if stands { expenses } else { books.expenses }
 }
 
-spec fn is_respelling(now: Expense, was: Expense) -> Bool {
-  now == Expense { ..was, guests: now.guests }
-    and now.guests.size == was.guests.size
-    and every at, guest in was.guests { person_key_of(now.guests[at]) == person_key_of(guest) }
-}
-
-fn closed_lines(books: Books) -> List<Expense> {
-  books.past.claims.keys().sorted().map(id => books.expenses[id])
-}
-
-fn closed_payments(books: Books) -> Ledger {
-  Ledger(books.policy, books.expenses, past: books.past)
-}
-
-// Whether new names for a meal's guests would part it from a closed payment for the same guest, and
-// so spare it a tick or a reason.
-fn spares(closed: Ledger, matched: Expense, was: Expense) -> Bool {
-  proved require matched == Expense { ..was, guests: matched.guests }
-  claim result
-    == (not closed.past.claims.is_empty()
-      and matched != was
-      and not needs_as_much(closed, matched, was))
-
-  if closed.past.claims.is_empty() or matched == was { return false }
-  if closed.has_paid_for(was) and not closed.has_paid_for(matched) { return true }
-  if closed.most_that_fits(matched) > closed.most_that_fits(was) { return true }
-  if was.category != :meal { return false }
-
-  (before, now) = (closed.largest_in_full(was), closed.largest_in_full(matched))
-  prove if now > before {
-    closed.terms().fits(closed.decisions(), Expense { ..matched, amount: Amount(now) })
-      and not closed.terms().fits(closed.decisions(), Expense { ..was, amount: Amount(now) })
-  }
-
-  now > before
-}
-
 // How many of the incoming lines the closed months have. They're paired off before the open one's.
 pub fn count_closed(books: Books, sheet: Sheet) -> Int {
   if books.past.claims.is_empty() { return 0 }
-  sheet.expenses.size - new_lines(closed_lines(books), sheet).size
-}
-
-spec fn claimants_in(expenses: [Expense]) -> [Text] { expenses.map(expense => expense.claimant) }
-
-spec fn needs_as_much(paid: Ledger, now: Expense, was: Expense) -> Bool {
-  (if paid.has_paid_for(was) { paid.has_paid_for(now) })
-    and paid.most_that_fits(now) <= paid.most_that_fits(was)
-    // Taking something off can leave any smaller amount.
-    and every amount: Amount {
-      if was.category == :meal
-          and amount <= was.amount
-          and paid.terms().fits(paid.decisions(), Expense { ..now, amount }) {
-        paid.terms().fits(paid.decisions(), Expense { ..was, amount })
-      }
-    }
-}
-
-spec fn are_matched(was: Expense, now: Expense, known: [Text], claimants: [Text]) -> Bool {
-  opaque
-
-  now == Expense { ..was, guests: now.guests }
-    and now.guests.size == was.guests.size
-    and every at, guest in was.guests { is_matched(guest, now.guests[at], known, claimants) }
-}
-
-spec fn is_matched(guest: Text, now: Text, known: [Text], claimants: [Text]) -> Bool {
-  opaque
-
-  (now == guest or (is_only_match(guest, now, claimants) and not known.has(now)))
-    and every name in claimants {
-      if is_only_match(guest, name, claimants) and not known.has(name) { now == name }
-    }
+  sheet.expenses.size - new_lines(books.closed_expenses(), sheet).size
 }
 
 // Returns the incoming lines that aren't loaded yet, so loading a file twice adds nothing. A line
@@ -297,10 +188,6 @@ pub fn new_lines(loaded: [Expense], sheet: Sheet) -> List<Expense> {
   lines
 }
 
-pub spec fn differ_only_in_names(a: Expense, b: Expense) -> Bool {
-  a == Expense { ..b, claimant: a.claimant, merchant: a.merchant, guests: a.guests }
-}
-
 // Uses up one loaded copy of a line, and returns false if there's none left.
 fn pair_off(edit unmatched: Map<Expense, Int>, expense: Expense) -> Bool {
   claim if (old unmatched).is_empty() { unmatched.is_empty() and not result }
@@ -309,21 +196,6 @@ fn pair_off(edit unmatched: Map<Expense, Int>, expense: Expense) -> Bool {
   if copies == 0 { return false }
   unmatched[identity(expense)] = copies - 1
   true
-}
-
-fn with_full_names(expense: Expense, team: Team, except: [Text] = []) -> Expense {
-  claim result == Expense { ..expense, guests: result.guests }
-  claim result.guests.size == expense.guests.size
-  claim every at, guest in expense.guests {
-    is_matched(guest, result.guests[at], except, team.claimants)
-  }
-
-  guests = expense.guests.map(guest => match team.find(guest) {
-    some(name) if not except.has(name) => name
-    else => guest
-  })
-
-  Expense { ..expense, guests }
 }
 
 // The guests are left out, since the manager may have corrected them.

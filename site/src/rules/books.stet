@@ -68,6 +68,13 @@ pub fn Books.ledger(self) -> Ledger {
   replayed
 }
 
+// The ledger before any of the open month's decisions.
+pub fn Books.closed_ledger(self) -> Ledger { Ledger(@policy, @expenses, past: @past) }
+
+pub fn Books.closed_expenses(self) -> List<Expense> {
+  @past.claims.keys().sorted().map(id => @expenses[id])
+}
+
 pub spec fn Books.accepts(self, decisions: [Decision]) -> Bool {
   every at, decision in decisions {
     @terms().allows(@past.decisions() + @standing() + decisions[..at], decision)
