@@ -4,9 +4,10 @@ import extra/undo
 import widgets/toasts
 import ./loading/merging
 import ./loading/sheet { Sheet }
+import ./loading/spelling
 import ./rules/books { Books, read_saved }
 import ./rules/decision { Decision, Words }
-import ./rules/expense { Policy }
+import ./rules/expense { Expense, Policy }
 import ./rules/past { Past }
 import ./rules/queue
 import ./rules/review { Review }
@@ -144,9 +145,9 @@ pub fn ask(id: Size, question: Words) -> Bool {
 pub fn answer(id: Size, text: Words) -> Bool { change(it => it.answer(id, text)) }
 
 pub fn set_guests(id: Size, guests: [Text]) {
-  var spellings = merging.Spellings(@books.expenses)
-  respelled = guests.map(guest => spellings.of(guest))
-  if change(it => it.set_guests(id, respelled)) { show(id) }
+  typed = Expense { ..@books.expenses[id], guests }
+  respelled = spelling.respell([typed], @books.expenses)[0]
+  if change(it => it.set_guests(id, respelled.guests)) { show(id) }
 }
 
 pub fn set_policy(policy: Policy) -> Bool { change(it => it.set_policy(policy)) }

@@ -3,6 +3,7 @@ import ../rules/books { Books }
 import ../rules/expense { Expense }
 import ./merging
 import ./sheet { Sheet }
+import ./skipping
 
 pub fn load(edit books: Books, lines: [Expense]) {
   merging.add_lines(edit books, Sheet { expenses: lines })
@@ -17,5 +18,5 @@ pub fn added_to(loaded: [Expense], lines: [Expense]) -> List<Expense> {
 
 // The same, but before any guest is matched.
 pub fn new_to(loaded: [Expense], lines: [Expense]) -> List<Expense> {
-  merging.new_lines(loaded, Sheet { expenses: lines })
+  skipping.new_lines(loaded, Sheet { expenses: lines })
 }

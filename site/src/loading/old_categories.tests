@@ -1,6 +1,6 @@
 import ../rules/examples { hotel, meal, purchase }
-import ./merging { new_lines }
 import ./sheet { Sheet, read_sheet }
+import ./skipping { new_lines }
 
 fn sheet_of(rows: Str) -> Sheet {
   read_sheet("date,claimant,category,merchant,amount,guests,nights\n{rows}", :dollar, none)

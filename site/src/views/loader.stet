@@ -8,9 +8,9 @@ import widgets/dialog
 import ../desk
 import ../frame
 import ../loading/cells { DateOrder }
-import ../loading/merging
 import ../loading/sample
 import ../loading/sheet { Sheet, read_sheet }
+import ../loading/skipping
 import ../rules/expense { Category, Expense }
 import ../rules/reasons { in_quotes }
 import ./starting_over { StartOver }
@@ -154,8 +154,8 @@ view Preview(found: Sheet) {
 }
 
 view Choices(found: Sheet) {
-  live new_count = merging.new_lines(desk.books.expenses, found).size
-  live closed_count = merging.count_closed(desk.books, found)
+  live new_count = skipping.new_lines(desk.books.expenses, found).size
+  live closed_count = skipping.count_closed(desk.books, found)
 
   fn start() {
     if not desk.start_month(found) { return }
