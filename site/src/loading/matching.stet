@@ -4,10 +4,22 @@ import ../rules/expense { Expense }
 import ../rules/ledger { Ledger }
 import ./closed_payments { spares_tick_or_reason }
 import ./names { Team }
-import ./promises { is_matched, needs_as_much }
+import ./promises { are_matched, are_matched_if_safe, claimants_in, is_matched, is_safe_renaming }
 
 // Returns the loaded lines, and then the added ones.
 pub fn with_guests_matched(loaded: [Expense], added: [Expense], closed: Ledger) -> List<Expense> {
+  claim result.size == loaded.size + added.size
+  claim every id, was in loaded {
+    is_safe_renaming(closed, result[id], was)
+      and if closed.past.has(id) {
+        result[id] == was
+      } else {
+        are_matched_if_safe(was, result[id], claimants_in(loaded), claimants_in(result), closed)
+      }
+  }
+
+  claim every at, was in added { is_safe_renaming(closed, result[loaded.size + at], was) }
+
   known = loaded.map(expense => expense.claimant)
   team = Team(known + added.map(expense => expense.claimant))
   earlier = List.filled_by(loaded.size, id => {
@@ -18,22 +30,27 @@ pub fn with_guests_matched(loaded: [Expense], added: [Expense], closed: Ledger) 
     }
   })
 
-  earlier + added.map(line => match_one_by_one(line, team, closed))
+  lines = earlier + added.map(line => match_one_by_one(line, team, closed))
+  prove claimants_in(lines) == team.claimants
+  lines
 }
 
 // A line that's already loaded is only matched to new claimants, so that a manager's correction
 // isn't undone. Its guests have had their chance with the `known` ones, so if the match is refused
 // it loses nothing that it had, and stays just as the manager saw it, with any decision.
 fn match_all_or_none(line: Expense, team: Team, known: [Text], closed: Ledger) -> Expense {
+  claim is_safe_renaming(closed, result, line)
+  claim are_matched_if_safe(line, result, known, team.claimants, closed)
+
   matched = with_full_names(line, team, except: known)
+  prove are_matched(line, matched, known, team.claimants)
   if spares_tick_or_reason(closed, matched, line) { line } else { matched }
 }
 
 // A new line has no decision to keep, and this is its only chance with the claimants so far. If one
 // guest's refusal held back the others, their own copies of its bill would never be caught.
 fn match_one_by_one(line: Expense, team: Team, closed: Ledger) -> Expense {
-  claim result == Expense { ..line, guests: result.guests }
-  claim closed.past.claims.is_empty() or result == line or needs_as_much(closed, result, line)
+  claim is_safe_renaming(closed, result, line)
 
   matched = with_full_names(line, team)
   if not spares_tick_or_reason(closed, matched, line) { return matched }

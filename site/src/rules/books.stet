@@ -198,7 +198,7 @@ pub fn Books.set_guests(edit self, id: Size, guests: [Text]) {
 // A line that's changed is reopened unless it was rejected, and so are its duplicates.
 pub fn Books.set_expenses(edit self, take expenses: List<Expense>) {
   require expenses.size >= @expenses.size
-  require every id, _ in @past.claims { expenses.get(id) == @expenses.get(id) }
+  proved require every id, _ in @past.claims { expenses.get(id) == @expenses.get(id) }
   claim @is_revision_of(old self, none)
   claim @policy == old @policy and @expenses == old expenses
 
