@@ -1,7 +1,8 @@
 import json
 import ../loading/files { load }
 import ./books { read_saved }
-import ./doubts { Doubt, doubts_about }
+import ./doubts { doubts_about }
+import ./doubts/doubt { Doubt }
 import ./playing { Move, Pick, Spend, expense_for, play }
 import ./repayment { RepaymentList, details_csv, list_of }
 

@@ -1,6 +1,7 @@
 import ./books { Books }
 import ./decision { Decision }
 import ./examples { after_closing, approve, hotel, meal, purchase, reject, trim }
+import ./expense { Expense }
 
 // The doubts about the first expense, each with the ids of its related claims.
 fn found(expenses: List<Expense>, decisions: List<Decision> = []) -> List<Text> {

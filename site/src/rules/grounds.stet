@@ -1,10 +1,37 @@
 // Says when each doubt has to be raised, by looking at every line. None of this is built.
+import ./doubts/doubt { Doubt, Kind }
 import ./line { Line }
-import ./usage { weight_on }
 import ./outsiders { weight_without_outsiders }
 import ./review { Review, counts_with, standing_with }
 import ./same_bill { may_be_same_bill, may_be_same_visit }
 import ./shares { Allowance }
+import ./usage { weight_on }
+
+pub spec fn raises(doubts: [Doubt], kind: Kind) -> Bool {
+  any doubt in doubts { doubt.kind == kind }
+}
+
+// Each doubt is raised whenever there are grounds for it, and only then.
+pub spec fn are_right(doubts: [Doubt], review: Review, line: Line) -> Bool {
+  opaque
+
+  claim if result and doubts.is_empty() { is_beyond_doubt(review, line) }
+
+  raises(doubts, :claimed_twice) == has_copy(review, line)
+    and raises(doubts, :refused_before)
+      == (any other in review.lines { was_refused_before(line, other) })
+    and raises(doubts, :taken_off_before) == was_taken_off_before(line)
+    and raises(doubts, :over_limit) == is_over_limit(review, line)
+    and raises(doubts, :split_purchase) == is_split(review, line)
+    and raises(doubts, :same_night) == (any other in review.lines { shares_a_night(line, other) })
+    and raises(doubts, :same_guests) == (any other in review.lines { shares_guests(line, other) })
+    and raises(doubts, :check_guests) == leans_on_outsiders(review, line)
+    and if raises(doubts, :adds_up) {
+      may_add_up(review, line)
+    } else {
+      not surely_adds_up(review, line)
+    }
+}
 
 // A claim that was refused in full casts no doubt on any other, apart from "Refused before".
 pub spec fn is_other(line: Line, other: Line) -> Bool {

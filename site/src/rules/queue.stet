@@ -1,9 +1,10 @@
 // The order in which claims come to the manager.
 import ./books { Books }
 import ./decision { Decision, TakeOff }
-import ./doubts { Doubt, are_right, doubts_about }
+import ./doubts { doubts_about }
+import ./doubts/doubt { Doubt }
 import ./expense { Expense }
-import ./grounds { is_beyond_doubt }
+import ./grounds { are_right, is_beyond_doubt }
 import ./line { Line }
 import ./outsiders { weight_without_outsiders }
 import ./proofs/sums { sum_le_apart_from, sum_within }

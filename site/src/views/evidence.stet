@@ -4,7 +4,7 @@ import icons { Icon }
 import locale
 import ../desk
 import ../frame
-import ../rules/doubts { Doubt }
+import ../rules/doubts/doubt { Doubt }
 import ../rules/line { Line }
 import ../rules/repayment { remark_on }
 

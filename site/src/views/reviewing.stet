@@ -3,7 +3,7 @@ import icons { Icon }
 import ../desk
 import ../drafting
 import ../frame
-import ../rules/doubts { Doubt }
+import ../rules/doubts/doubt { Doubt }
 import ../rules/line { Line }
 import ./deciding { Deciding, Outcome }
 import ./evidence { Doubts }

@@ -1,7 +1,13 @@
 // Bounds a usage's total by sums over all of the lines.
-part of doubts
+import ../expense { Expense }
+import ../grounds
+import ../review { Review }
+import ../same_bill { may_be_same_bill }
+import ../shares { Allowance }
+import ../usage { Part, Usage, are_true_parts, weight_on }
+import ./sums { sum_within }
 
-proof fn counts_at_least(review: Review, allowance: Allowance, counted: Usage) {
+pub proof fn counts_at_least(review: Review, allowance: Allowance, counted: Usage) {
   require counted.is_true_to(review, allowance)
   claim grounds.asked_at_least(review, allowance) <= counted.parts.sum(part => part.cents)
   claim every line in review.lines {
@@ -24,7 +30,7 @@ proof fn counts_at_least(review: Review, allowance: Allowance, counted: Usage) {
   )
 }
 
-proof fn counts_at_most(review: Review, allowance: Allowance, parts: [Part]) {
+pub proof fn counts_at_most(review: Review, allowance: Allowance, parts: [Part]) {
   require are_true_parts(parts, allowance, review.lines)
   claim parts.sum(part => part.cents) <= grounds.asked_at_most(review, allowance)
 
