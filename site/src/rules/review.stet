@@ -1,6 +1,7 @@
 // The months laid out for looking things up: each claim with its outcome and its neighbors.
 import ./books { Books }
 import ./expense { Expense, Policy }
+import ./ids { distinct }
 import ./ledger { Ledger }
 import ./line { Line, Totals, totals_of }
 import ./outsiders { are_days_of, days_without_outsiders, weight_without_outsiders }
@@ -173,6 +174,34 @@ pub fn Review.ids_on(self, day: Int, wanted: fn(Line) -> Bool) -> List<Size> {
   prove lists(@ids_by_day.get(day) else [], @lines, line => falls_on(line, day))
   ids = @ids_by_day.get(day) else return []
   ids.filter(id => wanted(@lines[id]))
+}
+
+// The same for several days, with the earliest day's first. A stay is listed just once.
+pub fn Review.ids_between(
+  self,
+  first_day: Int,
+  last_day: Int,
+  wanted: fn(Line) -> Bool,
+) -> List<Size> {
+  require first_day <= last_day
+  claim lists(result, @lines, line => {
+    wanted(line) and line.expense.day() <= last_day and first_day <= line.expense.last_day()
+  })
+
+  var found = List<Size>()
+  for day in first_day..last_day + 1 {
+    invariant every id in found { id < @lines.size }
+    invariant every line in @lines {
+      found.has(line.id)
+        == (wanted(line)
+          and max(first_day, line.expense.day()) < day
+          and first_day <= line.expense.last_day())
+    }
+
+    found += @ids_on(day, wanted)
+  }
+
+  distinct(found)
 }
 
 // What a claimant's day of meals would come to, if only claimants shared them.

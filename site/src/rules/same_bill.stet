@@ -2,28 +2,10 @@
 import time
 import ./expense { Expense }
 
+// A card may post a day late, so a bill's copy is looked for on the days either side too.
+pub const max_days_between_copies = 1
+
 pub fn may_be_same_bill(a: Expense, b: Expense) -> Bool {
-  claim if a == b { result }
-
-  // Whichever of a meal's guests hands it in again, and whomever they list, it's caught.
-  claim if a.category == :meal
-      and b.category == :meal
-      and a.date == b.date
-      and a.merchant == b.merchant
-      and a.claimant != b.claimant
-      and a.guests.has(b.claimant) {
-    result
-  }
-
-  // No choice of category hides a bill that one person had a part in both times.
-  claim every person: Text {
-    if (a.date, a.merchant, a.amount) == (b.date, b.merchant, b.amount)
-        and (a.claimant == person or a.has_diner(person))
-        and (b.claimant == person or b.has_diner(person)) {
-      result
-    }
-  }
-
   // The whole rule, as README.md gives it.
   spec alike = [a.date == b.date, a.merchant == b.merchant, a.amount == b.amount].count_of(true)
   spec people = if a.category == :meal { [a.claimant] + a.guests } else { [a.claimant] }
@@ -61,7 +43,9 @@ fn is_like_shared_meal(a: Expense, b: Expense) -> Bool {
   is_alike = if a.date == b.date {
     a.amount == b.amount or a.merchant == b.merchant
   } else {
-    a.amount == b.amount and a.merchant == b.merchant and (a.day() - b.day()).abs() == 1
+    a.amount == b.amount
+      and a.merchant == b.merchant
+      and (a.day() - b.day()).abs() <= max_days_between_copies
   }
 
   is_alike and (a.is_shared() or b.is_shared())
@@ -79,4 +63,26 @@ fn has_part_in(person: Text, expense: Expense) -> Bool {
 // So it doesn't matter which of the two the manager comes to first.
 pub proof fn order_does_not_matter(a: Expense, b: Expense) {
   claim may_be_same_bill(a, b) == may_be_same_bill(b, a)
+}
+
+// These follow from the rule as it is today. They're here so that no change to it can hide a copy.
+pub proof fn no_plain_copy_is_missed(a: Expense, b: Expense) {
+  // Whichever of a meal's guests hands it in again, and whomever they list, it's caught.
+  claim if a.category == :meal
+      and b.category == :meal
+      and a.date == b.date
+      and a.merchant == b.merchant
+      and a.claimant != b.claimant
+      and a.guests.has(b.claimant) {
+    may_be_same_bill(a, b)
+  }
+
+  // No choice of category hides a bill that one person had a part in both times.
+  claim every person: Text {
+    if (a.date, a.merchant, a.amount) == (b.date, b.merchant, b.amount)
+        and (a.claimant == person or a.has_diner(person))
+        and (b.claimant == person or b.has_diner(person)) {
+      may_be_same_bill(a, b)
+    }
+  }
 }

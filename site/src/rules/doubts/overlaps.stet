@@ -1,10 +1,9 @@
 // The doubts that another claim may be for the same thing: one bill, one party or one night.
 import ../expense { Expense }
 import ../grounds
-import ../ids { distinct }
 import ../line { Line }
 import ../review { Review, lists }
-import ../same_bill { may_be_same_bill }
+import ../same_bill { max_days_between_copies, may_be_same_bill }
 import ./doubt { Doubt }
 import ./wording
 
@@ -15,7 +14,10 @@ pub fn claimed_twice(review: Review, line: Line) -> Doubt? {
       and lists(doubt.related, review.lines, other => grounds.is_copy(line, other))
   }
 
-  related = others_within(1, review, line, other => may_be_same_bill(line.expense, other))
+  related = others_within(max_days_between_copies, review, line, other => {
+    may_be_same_bill(line.expense, other)
+  })
+
   other = review.lines[try related.first()].expense
   Doubt { kind: :claimed_twice, detail: wording.claimed_twice(line.expense, other), related }
 }
@@ -67,22 +69,7 @@ fn others_within(days: Int, review: Review, line: Line, wanted: fn(Expense) -> B
       and line.expense.day() <= other.expense.last_day() + days
   })
 
-  var found = List<Size>()
-  first_day = line.expense.day() - days
-  for day in first_day..line.expense.last_day() + days + 1 {
-    invariant every id in found { id < review.lines.size }
-    invariant every other in review.lines {
-      found.has(other.id)
-        == (grounds.is_other(line, other)
-          and wanted(other.expense)
-          and max(first_day, other.expense.day()) < day
-          and first_day <= other.expense.last_day())
-    }
-
-    found += review.ids_on(day, other => {
-      other.id != line.id and other.standing() > 0 and wanted(other.expense)
-    })
-  }
-
-  distinct(found)
+  review.ids_between(line.expense.day() - days, line.expense.last_day() + days, other => {
+    other.id != line.id and other.standing() > 0 and wanted(other.expense)
+  })
 }

@@ -3,10 +3,11 @@ import ../grounds
 import ../ids { distinct }
 import ../line { Line }
 import ../review { Review, lists }
-import ../same_bill { may_be_same_bill, may_be_same_visit }
+import ../same_bill { max_days_between_copies, may_be_same_bill, may_be_same_visit }
 import ./doubt { Doubt }
 import ./wording
 
+// Two rules raise this one doubt. If both do, it has the closed copies first, and their sentence.
 pub fn refused_before(review: Review, line: Line) -> Doubt? {
   claim (result is not none)
     == any other in review.lines { grounds.was_refused_before(line, other) }
@@ -16,20 +17,8 @@ pub fn refused_before(review: Review, line: Line) -> Doubt? {
   }
 
   if not line.is_pending() { return none }
-  day = line.expense.day()
-  copies = refused_copies(review, line, day - 1)
-    + refused_copies(review, line, day)
-    + refused_copies(review, line, day + 1)
-  visits = review.ids_on(day, other => {
-    other.id < line.id and other.refused() > 0 and may_be_same_visit(line.expense, other.expense)
-  })
-
-  prove lists(visits, review.lines, other => grounds.follows_refusal(line, other))
-  prove every id in copies { id < review.lines.size }
-  prove every other in review.lines {
-    copies.has(other.id) == grounds.copies_closed_refusal(line, other)
-  }
-
+  copies = closed_refused_copies(review, line)
+  visits = earlier_cut_visits(review, line)
   related = distinct(copies + visits)
   if related.is_empty() { return none }
 
@@ -37,9 +26,22 @@ pub fn refused_before(review: Review, line: Line) -> Doubt? {
   Doubt { kind: :refused_before, detail, related }
 }
 
-fn refused_copies(review: Review, line: Line, day: Int) -> List<Size> {
-  review.ids_on(day, other => {
+// The claims that a closed month refused in full, and that may be the same bill as this one.
+fn closed_refused_copies(review: Review, line: Line) -> List<Size> {
+  claim lists(result, review.lines, other => grounds.copies_closed_refusal(line, other))
+
+  day = line.expense.day()
+  review.ids_between(day - max_days_between_copies, day + max_days_between_copies, other => {
     other.is_closed() and other.approved() == 0 and may_be_same_bill(line.expense, other.expense)
+  })
+}
+
+// The lower-numbered claims, open or closed, that were cut and may be from the same visit.
+fn earlier_cut_visits(review: Review, line: Line) -> List<Size> {
+  claim lists(result, review.lines, other => grounds.follows_refusal(line, other))
+
+  review.ids_on(line.expense.day(), other => {
+    other.id < line.id and other.refused() > 0 and may_be_same_visit(line.expense, other.expense)
   })
 }
 
