@@ -317,14 +317,18 @@ pub fn Ledger.fitting(self, expense: Expense) -> Shares {
 
 // The most that could be repaid now without going over a limit, which is what a trim pays.
 pub fn Ledger.most_that_fits(self, expense: Expense) -> Int {
-  claim result == @fitting(expense).values().sum()
   claim if @terms().fits(@decisions(), expense) {
     result == expense.amount
   } else {
     0 <= result < expense.amount and @terms().is_most_that_fits(@decisions(), expense, result)
   }
 
-  @fitting(expense).values().sum()
+  fitted = @fitting(expense)
+  prove if fitted == shares_of(expense) { fitted.values().sum() == expense.amount } by {
+    permutation_of_equal_maps(fitted, shares_of(expense))
+  }
+
+  fitted.values().sum()
 }
 
 // The largest rest of a meal that could be approved now without going over a limit.
