@@ -137,3 +137,49 @@ test "random use never breaks the page" {
   set_time_limit(120s)
   open_sample().run_random_steps(80)
 }
+
+test "README.md's example runs as shown" {
+  tab = open_tab("/")
+  tab.click("Load your expenses")
+  tab.paste(
+    "Or paste rows from a spreadsheet",
+    """
+      date,claimant,category,merchant,amount,guests
+      2026-12-01,Ana Ruiz,Dinner,Luca,120,Ben Okafor
+      2026-12-01,Ben Okafor,Dinner,Luca,120,Ana Ruiz
+      2026-12-02,Cy Dale,Hotel,Harbor Inn,230,
+      2026-12-03,Ben Okafor,Taxi,Cabs,25,
+      """,
+  )
+  tab.click("Start reviewing")
+  for (doubt, button) in [
+    ("Claimed twice?", "Approve"),
+    ("Claimed twice?", "Reject as a duplicate"),
+    ("Over the limit", "Trim to $200.00"),
+    ("No doubts", "Approve all"),
+  ] {
+    expect tab.texts(css(".doubt h3")) == [doubt]
+    tab.click(button)
+    wait(1s)
+  }
+
+  tab.click("See the repayment list")
+  expect totals(tab) == ["$495.00", "$345.00", "$150.00", "$0.00"]
+  expect tab.texts(css(".statement h3, .statement li button, .remark, .amounts > *")) == [
+    "Ana Ruiz",
+    "#1 Luca",
+    "$120.00",
+    "Ben Okafor",
+    "#2 Luca",
+    "The same bill as claim #1 from Ana Ruiz.",
+    "$120.00",
+    "$0.00",
+    "#4 Cabs",
+    "$25.00",
+    "Cy Dale",
+    "#3 Harbor Inn",
+    "$30.00 over the $200.00 nightly hotel limit.",
+    "$230.00",
+    "$200.00",
+  ]
+}
