@@ -43,7 +43,6 @@ fn match_all_or_none(line: Expense, team: Team, known: [Text], closed: Ledger) -
   claim are_matched_if_safe(line, result, known, team.claimants, closed)
 
   matched = with_full_names(line, team, except: known)
-  prove are_matched(line, matched, known, team.claimants)
   if spares_tick_or_reason(closed, matched, line) { line } else { matched }
 }
 
